@@ -1,0 +1,16 @@
+fn rounded_root(square: Int) -> Int? {
+  root_rounded_up(Integer.from_int(square)).integer().to_int()
+}
+
+test "a root that has two digits stays as it is, and a hair more goes up" {
+  (root, next) = each((10, 11), (99, 100), (100, 110), (300, 310), (99_000, 100_000))
+  expect rounded_root(root * root) == root
+  expect rounded_root(root * root + 1) == next
+}
+
+test "it agrees with counting upward" (extra: u32) {
+  square = 100 + Int(extra)
+  var root = square.isqrt()
+  while root * root < square or "{root}"[2..].bytes.any(digit => digit != '0') { root += 1 }
+  expect rounded_root(square) == root
+}
