@@ -16,7 +16,7 @@ pub fn TwoDigits.integer(self) -> Integer {
   number.power_of_ten(@exponent).mul_int(@digits)
 }
 
-spec fn reaches_root(candidate: Int, square: Int) -> Bool { candidate * candidate >= square }
+pub spec fn reaches_root(candidate: Int, square: Int) -> Bool { candidate * candidate >= square }
 
 // Whether `rounded` is the least number of two significant digits that isn't below the root.
 pub spec fn is_root_rounded_up(rounded: TwoDigits, square: Int) -> Bool {

@@ -1,0 +1,91 @@
+fn parsed(text: Str) -> Number { Number.read(text) else panic("it's a number") }
+
+fn term(uncertainty: Str, sensitivity: Str, freedom: Str) -> Term {
+  Term {
+    uncertainty: parsed(uncertainty),
+    sensitivity: parsed(sensitivity),
+    freedom: StatedFreedom.read(freedom) else panic("those are degrees of freedom"),
+  }
+}
+
+fn summary(terms: [Term]) -> Text {
+  outcome = evaluate(terms, parsed("1"))
+  factor = coverage.factor_text(outcome.factor)
+  "{outcome.combined_text()} {outcome.freedom} {factor} {outcome.expanded_text()}"
+}
+
+// The GUM gives 32 nm, and 16.7 degrees of freedom that it rounds down to 16.
+test "the end gauge of the GUM's example H.1" {
+  terms = [
+    term("25", "1", "18"),
+    term("9.7", "1", "25.6"),
+    term("0.58e-6", "5e6", "50"),
+    term("0.029", "-575", "2"),
+  ]
+
+  expect summary(terms) == "31.7104 16 2.17 69"
+}
+
+test "degrees of freedom that are exactly whole aren't rounded to the one below" {
+  same = term(each("0.1", "0.7", "3e-9"), "1", "3")
+  expect "{evaluate([same, same, same], parsed("1")).freedom}" == "9"
+}
+
+test "degrees of freedom just short of a whole number are rounded down" {
+  expect summary([term("1", "1", "1.{"9".repeat(40)}")]) == "1.00000 1 13.97 14"
+}
+
+test "one finite contribution, however small, makes the degrees of freedom finite" {
+  large = term("1e39", "1e39", "infinite")
+  expect evaluate([large, large], parsed("1")).freedom is :infinite
+  expect evaluate([large, term("1e-40", "1e-40", "1")], parsed("1")).freedom is :finite(_)
+}
+
+test "a line that equals its claim isn't flagged, and a hair more is" {
+  exact = [term("0.05", "3", "infinite")]
+  expect summary(exact) == "0.150000 infinite 2.00 0.30"
+  expect not evaluate(exact, parsed("0.3")).is_flagged
+  expect evaluate([exact[0], term("1e-40", "1", "infinite")], parsed("0.3")).is_flagged
+}
+
+test "it's the rounded uncertainty that's compared with the claim" {
+  expect evaluate([term("0.0605", "1", "infinite")], parsed("0.125")).is_flagged
+}
+
+test "the smallest budget has two digits too" {
+  expanded = evaluate([term("1e-40", "1e-40", "infinite")], parsed("1")).expanded_text()
+  expect expanded == "0.{"0".repeat(79)}20"
+}
+
+expect StatedFreedom.read("0.99") is none
+
+type Small = Int where 1 <= it <= 999
+data Drawn { thousandths: Small, tenths: Small, is_negative: Bool, degrees: Small? }
+
+test "it agrees with the textbook's formulas in floats" (first: Drawn, others: List<Drawn>) {
+  var terms = List<Term>(), variance = 0.0, shares = 0.0
+  for drawn in [first] + others {
+    sign = if drawn.is_negative { "-" } else { "" }
+    freedom = drawn.degrees.map(degrees => "{degrees}") else "infinite"
+    terms.push(term("{drawn.thousandths}e-3", "{sign}{drawn.tenths}e-1", freedom))
+    scaled = F64(drawn.thousandths) / 1000.0 * F64(drawn.tenths) / 10.0
+    variance += scaled.powi(2)
+    if drawn.degrees is some(degrees) { shares += scaled.powi(4) / F64(degrees) }
+  }
+
+  // The floats are the inexact side.
+  (under, over) = (1.0 - 1e-12, 1.0 + 1e-12)
+  outcome = evaluate(terms, parsed("1"))
+  match outcome.freedom {
+    :infinite => expect shares == 0.0
+    :finite(degrees) => {
+      whole = degrees.to_float() else panic("it's small enough")
+      expect whole * under <= variance.powi(2) / shares < (whole + 1.0) * over
+    }
+  }
+
+  exact = F64(outcome.factor) / 100.0 * variance.sqrt()
+  shown = outcome.expanded_text().to_float() else panic("it's a number")
+  expect exact * under <= shown < exact * 1.1 * over
+  expect outcome.is_flagged == (shown > 1.0)
+}
