@@ -7,10 +7,12 @@ import system
 import server/auth
 import server/config
 import server/http
+import server/mail
 import server/members
 import server/saved_state
 import ./accounts
 import ./labs
+import ./mailing
 import ./state { database, staff_role }
 
 fn add_routes(edit router: http.Router<Text>) {
@@ -31,19 +33,24 @@ fn main() {
 
   // Check the settings first, since opening the data may upgrade it, and that can't be undone.
   http_config.validate(host)
+  sender = mailing.sender_from_settings()
+  _ = mailing.relay_from_settings()
+
   options = saved_state.Options { members: members.Options { names: :emails } }
-  with saved_state.Store = database.open(options) {
+  with saved_state.Store = database.open(options), settings.Given = settings.give(sender) {
     members.add_admin_from_env("ADMIN_EMAIL", "ADMIN_PASSWORD", database, role: staff_role)
     cores.each(config.core_count(port), _ => {
-      http.serve(
-        host,
-        port,
-        http_config,
-        sign_in,
-        http.coded_errors,
-        add_routes,
-        store: database.upkeep(),
-      )
+      with mail.Transport = mailing.relay_from_settings() {
+        http.serve(
+          host,
+          port,
+          http_config,
+          sign_in,
+          http.coded_errors,
+          add_routes,
+          store: database.upkeep(),
+        )
+      }
     })
   }
 }

@@ -1,10 +1,10 @@
 // These tests run the real server on a simulated network, disk and clock.
 import server/scenarios { anonymous }
-import ./steps { log_in }
+import ./steps { log_in, new_lab }
 
 with scenarios
 
-fn with_server(scene: fn()) { scenarios.run(main, settings: steps.settings(), scene) }
+fn with_server(scene: fn()) { steps.run(main, scene) }
 
 test "the accreditation body registers a lab" {
   with_server(() => {
@@ -12,5 +12,38 @@ test "the accreditation body registers a lab" {
     expect staff.post("/labs", `{"name":"North"}`).text_at("name") == "North"
     expect staff.post("/labs", `{"name":"Two\nlines"}`).status() == 400
     expect anonymous().post("/labs", `{"name":"South"}`).status() == 401
+  })
+}
+
+test "a manager is invited by mail, and lists their labs until they're dismissed" {
+  with_server(() => {
+    staff = log_in("staff")
+    (ann, bo) = (new_lab(staff, "ann"), new_lab(staff, "bo"))
+    expect staff.get("/labs").int_at("items.size") == 2
+    expect ann.client.get("/labs").int_at("items.size") == 1
+    expect ann.client.post("{bo.path}/managers", `{"email":"ann@example.com"}`).status() == 403
+
+    // She keeps her account and her password at a second lab.
+    expect staff.post("{bo.path}/managers", `{"email":"Ann@example.com"}`).status() == 201
+    expect staff.get("{bo.path}/managers").int_at("items.size") == 2
+    expect staff.delete(ann.seat).status() == 204
+    expect staff.delete(ann.seat).status() == 404
+    labs = ann.client.get("/labs")
+    expect labs.int_at("items.size") == 1 and labs.text_at("items.0.name") == "bo's lab"
+
+    expect staff.post("{bo.path}/managers", `{"email":"no address"}`).status() == 400
+    expect staff.post("/labs/none/managers", `{"email":"cy@example.com"}`).status() == 404
+  })
+}
+
+test "a manager who forgets their password is mailed a code" {
+  with_server(() => {
+    ann = new_lab(log_in("staff"), "ann")
+    steps.choose_password("ann", () => {
+      expect anonymous().post("/forgot", `{"name":"ann@example.com"}`).status() == 202
+    })
+
+    expect ann.client.get("/labs").status() == 401
+    expect log_in("ann").get("/labs").status() == 200
   })
 }

@@ -1,11 +1,47 @@
 // The steps that the scenes share.
-import server/scenarios { TestClient, anonymous, as_user }
+import server/scenarios { TestClient, anonymous, as_user, checkpoint, last_as_reply, wait_for }
 
-pub fn settings() -> List<Str> {
-  ["ADMIN_EMAIL=staff@example.com", "ADMIN_PASSWORD=staff password"]
+pub fn run(main: concurrent fn() -> u8, scene: fn()) {
+  settings: List<Str> = [
+    "ADMIN_EMAIL=staff@example.com",
+    "ADMIN_PASSWORD=staff password",
+    "MAIL_FROM=rechecks@example.com",
+    "SMTP={scenarios.mail_relay_address("smtp")}",
+  ]
+
+  scenarios.run(main, settings: settings, scene)
 }
 
 pub fn log_in(name: Str) -> TestClient {
   form = "name={name}@example.com&password={name}+password"
   as_user(name).with_login(anonymous().post("/login", form, :form))
+}
+
+// Waits for the code that `ask` has mailed to someone, and chooses their password with it.
+pub fn choose_password(name: Str, ask: fn()) {
+  since = checkpoint()
+  ask()
+  wait_for(20s, () => not since.outgoing_calls("MAIL {name}@").is_empty())
+  mail = last_as_reply(since.outgoing_calls("MAIL {name}@")).body
+  code = (mail.cut_text("Code: ").1 else panic("the mail has a code")).trim()
+  expect anonymous().post("/password", "code={code}&password={name}+password", :form).status()
+    == 204
+}
+
+// `path` is the lab's, and `seat` is the path at which staff can dismiss this manager.
+pub data Manager { client: TestClient, path: Text, seat: Text }
+
+pub fn appoint(staff: TestClient, path: Str, name: Str) -> Manager {
+  var id = ""
+  choose_password(name, () => {
+    id = staff.post("{path}/managers", "\{\"email\":\"{name}@example.com\"}").text_at("id")
+  })
+
+  Manager { client: log_in(name), path, seat: "{path}/managers/{id}" }
+}
+
+// Registers a lab, and returns its first quality manager.
+pub fn new_lab(staff: TestClient, name: Str) -> Manager {
+  id = staff.post("/labs", "\{\"name\":\"{name}'s lab\"}").text_at("id")
+  appoint(staff, "/labs/{id}", name)
 }
