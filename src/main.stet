@@ -13,11 +13,13 @@ import server/saved_state
 import ./accounts
 import ./labs
 import ./mailing
+import ./standards
 import ./state { database, staff_role }
 
 fn add_routes(edit router: http.Router<Text>) {
   accounts.add_routes(edit router)
   labs.add_routes(edit router)
+  standards.add_routes(edit router)
   router.health("/healthz", () => true)
 }
 

@@ -1,6 +1,6 @@
 // These tests run the real server on a simulated network, disk and clock.
 import server/scenarios { anonymous }
-import ./steps { log_in, new_lab }
+import ./steps { add_standard, certificate, log_in, new_lab, upload }
 
 with scenarios
 
@@ -45,5 +45,43 @@ test "a manager who forgets their password is mailed a code" {
 
     expect ann.client.get("/labs").status() == 401
     expect log_in("ann").get("/labs").status() == 200
+  })
+}
+
+test "staff upload certificates, and every current manager reads them" {
+  with_server(() => {
+    staff = log_in("staff")
+    ann = new_lab(staff, "ann")
+    expect add_standard(staff, "zener").status() == 201
+    expect upload(staff, "zener", certificate("C-2", "1.5e-1", "12.5")).status() == 201
+    expect upload(ann.client, "zener", certificate("C-3", "1")).status() == 403
+
+    current = ann.client.get("/standards").json_at("items.0.certificate")
+    expect current == certificate("C-2", "0.15", "12.5")
+    history = ann.client.get("/standards/zener/certificates?limit=1")
+    expect history.json_at("items.0") == current
+    older = ann.client.get("/standards/zener/certificates?from={history.text_at("next")}")
+    expect older.text_at("items.0.number") == "C-1"
+
+    expect staff.delete(ann.seat).status() == 204
+    expect ann.client.get("/standards").status() == 403
+    expect ann.client.get("/standards/zener/certificates").status() == 403
+  })
+}
+
+test "a certificate that's repeated, out of date or impossible is refused" {
+  with_server(() => {
+    staff = log_in("staff")
+    expect add_standard(staff, "zener").status() == 201
+    expect add_standard(staff, "zener").status() == 409
+    expect add_standard(staff, "..").status() == 400
+    expect upload(staff, "shunt", certificate("C-2", "1")).status() == 404
+    expect upload(staff, "zener", certificate("C-1", "2")).status() == 409
+    expect upload(staff, "zener", certificate("C-2", "2", date: "2027-01-31")).status() == 409
+    expect upload(staff, "zener", certificate("C-2", "2", date: "2027-03-02")).status() == 400
+    expect upload(staff, "zener", certificate("C-2", "0")).status() == 400
+    expect upload(staff, "zener", certificate("C-2", "2", "0.5")).status() == 400
+    expect staff.get("/standards/zener/certificates").int_at("items.size") == 1
+    expect upload(staff, "zener", certificate("C-2", "2", date: "2027-03-01")).status() == 201
   })
 }

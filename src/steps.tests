@@ -1,5 +1,8 @@
 // The steps that the scenes share.
-import server/scenarios { TestClient, anonymous, as_user, checkpoint, last_as_reply, wait_for }
+import json
+import server/scenarios {
+  Reply, TestClient, anonymous, as_user, checkpoint, last_as_reply, wait_for,
+}
 
 pub fn run(main: concurrent fn() -> u8, scene: fn()) {
   settings: List<Str> = [
@@ -44,4 +47,31 @@ pub fn appoint(staff: TestClient, path: Str, name: Str) -> Manager {
 pub fn new_lab(staff: TestClient, name: Str) -> Manager {
   id = staff.post("/labs", "\{\"name\":\"{name}'s lab\"}").text_at("id")
   appoint(staff, "/labs/{id}", name)
+}
+
+pub fn certificate(
+  number: Str,
+  uncertainty: Str,
+  freedom: Str = "infinite",
+  date: Str = "2027-02-01",
+) -> Text {
+  json.object()
+    .put("number", number)
+    .put("calibrated_on", date)
+    .put("standard_uncertainty", uncertainty)
+    .put("degrees_of_freedom", freedom)
+    .finish()
+}
+
+// Registers a standard whose first certificate, C-1, has an uncertainty of 1.
+pub fn add_standard(staff: TestClient, id: Str) -> Reply {
+  first = certificate("C-1", "1")
+  staff.post(
+    "/standards",
+    "\{\"id\":\"{id}\",\"name\":\"Reference\",\"unit\":\"µV\",\"certificate\":{first}}",
+  )
+}
+
+pub fn upload(staff: TestClient, standard: Str, body: Str) -> Reply {
+  staff.post("/standards/{standard}/certificates", body)
 }

@@ -1,0 +1,104 @@
+// The routes for the register of reference standards and their certificates.
+import error
+import json { Json }
+import time
+import server/http { Created, MaybeStaff, Request, Response, Staff }
+import server/saved_state { Tx }
+import server/verbs { Verbs }
+import ./access
+import ./budget { StatedFreedom }
+import ./number { Positive }
+import ./paging { Page, Wanted }
+import ./state { database, Certificate, Code, Label, Standard, State }
+
+pub fn add_routes(edit router: http.Router<Text>) {
+  router.write("POST /standards", register)
+  router.read("GET /standards", list)
+  router.write("POST /standards/:standard/certificates", upload)
+  router.read("GET /standards/:standard/certificates", list_certificates)
+}
+
+data CertificateBody is Json {
+  number: Label,
+  calibrated_on: time.Date,
+  standard_uncertainty: Positive,
+  degrees_of_freedom: StatedFreedom,
+}
+
+fn body_of(certificate: Certificate) -> CertificateBody {
+  CertificateBody {
+    number: certificate.number,
+    calibrated_on: certificate.calibrated_on,
+    standard_uncertainty: certificate.uncertainty,
+    degrees_of_freedom: certificate.freedom,
+  }
+}
+
+// `certificate` is the current one.
+data StandardBody is Json { id: Code, name: Label, unit: Label, certificate: CertificateBody }
+
+fn register(caller: Staff<Text>, request: Request, new: StandardBody) -> Response {
+  database.write(request, caller, (state, tx) => {
+    if state.standards.has(new.id) { fail error.conflict("that id is in use", code: "taken") }
+    state.standards.insert(new.id, Standard { name: new.name, unit: new.unit })
+    add_certificate(edit state, tx, new.id, new.certificate)
+    Created(new).respond()
+  })
+}
+
+fn list(viewer: MaybeStaff<Text>, request: Request, wanted: Wanted) -> Page<StandardBody> {
+  database.read(request, state => {
+    access.permit_register(state, viewer)
+    paging.reply(state.standards.all().page(wanted.from, wanted.limit, (id, standard) => {
+      current = state.current_certificate(id) else panic("a standard starts with a certificate")
+      StandardBody { id, name: standard.name, unit: standard.unit, certificate: body_of(current) }
+    }))
+  })
+}
+
+fn upload(caller: Staff<Text>, request: Request, standard: Str, new: CertificateBody) -> Response {
+  database.write(request, caller, (state, tx) => {
+    current = error.found(state.current_certificate(standard))
+    if new.calibrated_on < current.calibrated_on {
+      fail error.conflict("the current certificate is from a later calibration", code: "superseded")
+    }
+
+    add_certificate(edit state, tx, standard, new)
+    Created(new).respond()
+  })
+}
+
+fn add_certificate(edit state: State, tx: Tx, standard: Str, new: CertificateBody) {
+  // A mistyped year would otherwise shut out every later certificate. The furthest time zone is 14
+  // hours ahead.
+  error.check(new.calibrated_on <= time.date(tx.now + 14h), "the calibration is in the future")
+
+  key = (standard, state.edition(standard) + 1)
+  certificate = Certificate {
+    number: new.number,
+    calibrated_on: new.calibrated_on,
+    uncertainty: new.standard_uncertainty,
+    freedom: new.degrees_of_freedom,
+  }
+
+  if state.certificates.has_conflict(key, certificate) {
+    fail error.conflict("the standard already has a certificate of that number", code: "taken")
+  }
+
+  state.certificates.insert(key, certificate)
+}
+
+// The newest is first.
+fn list_certificates(
+  viewer: MaybeStaff<Text>,
+  request: Request,
+  standard: Str,
+  wanted: Wanted,
+) -> Page<CertificateBody> {
+  database.read(request, state => {
+    access.permit_register(state, viewer)
+    if not state.standards.has(standard) { fail error.not_found() }
+    history = state.certificates.all().under(standard).reversed()
+    paging.reply(history.page(wanted.from, wanted.limit, (_, certificate) => body_of(certificate)))
+  })
+}
