@@ -1,11 +1,38 @@
 // Who may see what. Routes that are only for the accreditation body take a `Staff`, and every other
 // test of the caller is here.
 import error
-import server/http { MaybeStaff }
+import server/http { MaybeStaff, SignedIn }
+import server/private_rows { Private, Reader }
+import ./scope { Assessment, Line }
 import ./state { State }
 
 // The register of standards is open to every lab, and closed to a manager who has left them all.
 pub fn permit_register(state: State, viewer: MaybeStaff<Text>) {
   is_manager = state.managers.count_by(it => it.member, viewer.caller.id) > 0
   if viewer.staff is none and not is_manager { fail error.forbidden() }
+}
+
+// The right to read one lab's rows.
+pub check Viewer { reader: Reader }
+
+// Someone else's lab gets 404, as if it didn't exist.
+pub fn viewer_for(state: State, caller: SignedIn<Text>, lab: Str) -> Viewer {
+  claim succeeds == state.is_manager(lab, caller.id)
+  claim if succeeds { result.reader.owner == lab }
+
+  if not state.is_manager(lab, caller.id) { fail error.not_found() }
+  Viewer { reader: private_rows.read_as(lab) }
+}
+
+pub fn Viewer.lab(self) -> Str { @reader.owner }
+
+// For a row that was found under the viewer's own lab.
+pub fn Viewer.open<T: Copy>(self, stored: Private<T>) -> T {
+  stored.read(@reader) else panic("a row belongs to the lab in its key")
+}
+
+pub fn Viewer.line(self, state: State, id: Str) -> (Line, Assessment)? {
+  line = try state.lines.get((@lab(), id))
+  assessment = state.assessments.get((@lab(), id)) else panic("every line has an assessment")
+  (@open(line), @open(assessment))
 }

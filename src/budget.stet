@@ -4,6 +4,7 @@
 // A Number counts steps of 10^-40. So a sensitivity times an uncertainty counts steps of 10^-80,
 // and that times a coverage factor counts steps of 10^-82.
 import big { Integer }
+import server/store
 import ./coverage { Factor, Freedom }
 import ./number { NonZero, Number, Positive }
 import ./rounding { TwoDigits }
@@ -49,6 +50,7 @@ pub type Outcome {
 }
 
 pub Outcome is Equal
+pub Outcome is store.Row
 
 pub fn evaluate(terms: [Term], accredited: Positive) -> Outcome {
   require not terms.is_empty()

@@ -1,11 +1,14 @@
 // Coverage factors from Student's t distribution, for a coverage probability of 95.45%.
 import big { Integer }
+import server/store
 import ./number
 
 pub type Degrees = Integer where it.sign() > 0
 
 // Effective degrees of freedom, once they've been rounded down.
 pub type Freedom = finite(Degrees) | infinite
+
+pub Freedom is store.Row
 
 pub Freedom is Shown {
   fn text(self) -> Text {

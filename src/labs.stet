@@ -5,8 +5,9 @@ import server/http { Created, MaybeStaff, Request, Response, Staff }
 import server/members
 import server/password_reset
 import server/verbs { Verbs }
+import ./names { Label }
 import ./paging { Page, Wanted }
-import ./state { database, Lab, Label, Manager }
+import ./state { database, Lab, Manager }
 
 pub fn add_routes(edit router: http.Router<Text>) {
   router.write("POST /labs", register)

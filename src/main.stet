@@ -9,17 +9,24 @@ import server/config
 import server/http
 import server/mail
 import server/members
+import server/private_rows
 import server/saved_state
+import ./access
 import ./accounts
 import ./labs
+import ./lines
 import ./mailing
 import ./standards
 import ./state { database, staff_role }
+
+// A lab's rows are read only for one of its managers, or by the store's rules.
+claim never uses private_rows.read_as except [access.viewer_for, state.State.rules]
 
 fn add_routes(edit router: http.Router<Text>) {
   accounts.add_routes(edit router)
   labs.add_routes(edit router)
   standards.add_routes(edit router)
+  lines.add_routes(edit router)
   router.health("/healthz", () => true)
 }
 

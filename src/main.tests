@@ -1,6 +1,7 @@
 // These tests run the real server on a simulated network, disk and clock.
+import json
 import server/scenarios { anonymous }
-import ./steps { add_standard, certificate, log_in, new_lab, upload }
+import ./steps { add_standard, certificate, cites, log_in, new_lab, states, upload }
 
 with scenarios
 
@@ -83,5 +84,71 @@ test "a certificate that's repeated, out of date or impossible is refused" {
     expect upload(staff, "zener", certificate("C-2", "2", "0.5")).status() == 400
     expect staff.get("/standards/zener/certificates").int_at("items.size") == 1
     expect upload(staff, "zener", certificate("C-2", "2", date: "2027-03-01")).status() == 201
+  })
+}
+
+// u = √(1² + 1²), the degrees of freedom are 2² / (1 / 3) = 12, and 2.23 × 1.414 = 3.154.
+test "a line is computed as it's saved" {
+  with_server(() => {
+    staff = log_in("staff")
+    ann = new_lab(staff, "ann")
+    _ = add_standard(staff, "zener")
+    budget = [cites("zener"), states("1", "3")]
+    saved = ann.save("volts", "3.2", budget)
+    expect saved.status() == 201
+    expect saved.json_at("line.budget") == "[{budget.join(",")}]"
+    expect saved.json_at("result")
+      == json.object()
+        .put("combined_uncertainty", "1.41421")
+        .put("effective_degrees_of_freedom", "12")
+        .put("coverage_factor", "2.23")
+        .put("expanded_uncertainty", "3.2")
+        .put("flagged", false)
+        .put("awaits_recheck", false)
+        .finish()
+
+    expect ann.save("volts", "3.19", budget).status() == 200
+    expect ann.client.get("{ann.path}/lines").json_at("items.0.result.flagged") == "true"
+    expect ann.client.delete("{ann.path}/lines/volts").status() == 204
+    expect ann.line("volts").status() == 404
+  })
+}
+
+test "a budget that can't be computed is refused" {
+  with_server(() => {
+    staff = log_in("staff")
+    ann = new_lab(staff, "ann")
+    _ = add_standard(staff, "zener")
+    bad = [
+      "",
+      cites("shunt"),
+      states("0", "3"),
+      states("-1", "3"),
+      states("1", "0"),
+      `{"name":"Nothing","sensitivity":0,"standard":"zener"}`,
+      `{"name":"Both","sensitivity":1,"standard":"zener","degrees_of_freedom":3}`,
+      `{"name":"Half","sensitivity":1,"standard_uncertainty":1}`,
+      List.filled(101, cites("zener")).join(","),
+    ]
+
+    for budget in bad { expect ann.save("volts", "1", [budget]).status() == 400 }
+    expect ann.save("volts", "0", [cites("zener")]).status() == 400
+    expect ann.line("volts").status() == 404
+  })
+}
+
+test "a lab's lines are only for its current managers" {
+  with_server(() => {
+    staff = log_in("staff")
+    (ann, bo) = (new_lab(staff, "ann"), new_lab(staff, "bo"))
+    expect ann.save("volts", "3", [states("1", "3")]).status() == 201
+    expect staff.delete(ann.seat).status() == 204
+    for client in [ann.client, bo.client, staff] {
+      outsider = steps.Manager { ..ann, client }
+      expect outsider.line("volts").status() == 404
+      expect outsider.save("volts", "3", [states("1", "3")]).status() == 404
+      expect client.get("{ann.path}/lines").status() == 404
+      expect client.delete("{ann.path}/lines/volts").status() == 404
+    }
   })
 }

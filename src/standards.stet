@@ -7,9 +7,10 @@ import server/saved_state { Tx }
 import server/verbs { Verbs }
 import ./access
 import ./budget { StatedFreedom }
+import ./names { Code, Label }
 import ./number { Positive }
 import ./paging { Page, Wanted }
-import ./state { database, Certificate, Code, Label, Standard, State }
+import ./state { database, Certificate, Standard, State }
 
 pub fn add_routes(edit router: http.Router<Text>) {
   router.write("POST /standards", register)

@@ -1,28 +1,13 @@
 // The stored data, and the rules that it follows. Rows are kept in memory, and each change is
 // synced to a log on disk before its response is sent.
 import time
+import server/private_rows { Private, Reader }
 import server/saved_state { Tx }
 import server/store
 import ./budget { StatedFreedom }
+import ./names { Label }
 import ./number { Positive }
-
-// Short text that people write. It's kept to one line, so that it can't pass for more in a mail.
-pub type Label = Text where is_label(it), "must be one line of 1 to 120 bytes"
-
-fn is_label(text: Str) -> Bool {
-  text.size <= 120 and not text.is_blank() and not text.chars.any(c => c.is_unsafe_to_print())
-}
-
-// An id that people choose, and that can go in a path as it is.
-pub type Code = Text
-  where is_code(it),
-    "must be 1 to 64 letters, digits, dots, dashes or underscores, and not begin with a dot"
-
-fn is_code(text: Str) -> Bool {
-  1 <= text.size <= 64
-    and not text.starts_with(".")
-    and text.bytes.all(b => b.is_letter() or b.is_digit() or b is '.' | '-' | '_')
-}
+import ./scope { Assessment, Citation, Line }
 
 pub data Lab { name: Label }
 
@@ -66,6 +51,10 @@ pub type State {
   // By standard and edition. A standard's first certificate is edition 1.
   pub certificates: store.Table<(Text, Int), Certificate, store.InMemory, CertificateIndexes> =
     store.Table(),
+
+  // Both are by lab and line. They're apart so that a recheck doesn't rewrite whole budgets.
+  pub lines: store.Table<(Text, Text), Private<Line>> = store.Table(),
+  pub assessments: store.Table<(Text, Text), Private<Assessment>> = store.Table(),
 }
 
 pub State is store.Tables
@@ -79,6 +68,10 @@ pub fn State.current_certificate(self, standard: Str) -> Certificate? {
   @certificates.get((standard, @edition(standard)))
 }
 
+pub fn State.current_citations(self, line: Line) -> List<Citation> {
+  line.cited().map(standard => Citation { standard, edition: @edition(standard) })
+}
+
 pub const database = saved_state.Database<State>.new()
 
 pub State is saved_state.Stored {
@@ -89,7 +82,7 @@ pub State is saved_state.Stored {
   // saved.
   fn rules(before: State, after: State, edit tx: Tx) {
     // A new table won't compile until it's listed here.
-    State { labs, managers, standards, certificates } = after
+    State { labs, managers, standards, certificates, lines, assessments } = after
 
     is_staff = tx.role >= staff_role
     staff_keep_labs = labs.all_changes(before.labs, (_, _, _) => is_staff)
@@ -101,5 +94,42 @@ pub State is saved_state.Stored {
       (_, was, _) => is_staff and was is none,
     ) and certificates.all_changes(before.certificates, (_, was, _) => is_staff and was is none)
     tx.guard_rule("only staff add to the register, and nobody alters it", register_grows)
+
+    managers_keep_lines =
+      lines.all_changes(before.lines, ((lab, _), _, _) => after.is_manager(lab, tx.user_id))
+    tx.guard_rule("only a lab's managers change its lines", managers_keep_lines)
+
+    // This has to hold for a line that's touched in either table.
+    is_assessed = lines.all_changes(
+      before.lines,
+      (key, _, _) => after.is_up_to_date(key, private_rows.read_as(key.0)),
+    )
+      and assessments.all_changes(
+        before.assessments,
+        (key, _, _) => after.is_up_to_date(key, private_rows.read_as(key.0)),
+      )
+    tx.guard_rule("a line is saved with a result from the current certificates", is_assessed)
+
+    within_limit =
+      lines.all_changes(before.lines, ((lab, _), _, _) => lines.count_under(lab) <= 10_000)
+    tx.guard_rule(
+      "a lab has at most 10,000 lines",
+      within_limit,
+      message: "A lab may have up to 10,000 lines.",
+    )
+  }
+}
+
+// Whether a line and its assessment are both gone, or are both the reader's and cite the current
+// certificates.
+fn State.is_up_to_date(self, key: (Text, Text), reader: Reader) -> Bool {
+  match (@lines.get(key), @assessments.get(key)) {
+    (none, none) => true
+    (some(stored_line), some(stored_assessment)) => {
+      stored_line.read(reader) is some(line)
+        and stored_assessment.read(reader) is some(assessment)
+        and assessment.citations == @current_citations(line)
+    }
+    else => false
   }
 }

@@ -1,7 +1,9 @@
 // These tests break each rule in `State.rules` on purpose. The routes never do, so nothing else
 // would notice if a rule were weakened or removed.
 
+import ./inputs
 import ./number { Number }
+import ./scope { Contribution }
 
 fn amount(text: Str) -> Number { Number.read(text) else panic("it's a number") }
 
@@ -15,12 +17,39 @@ fn certify(edit state: State, standard: Str, edition: Int, uncertainty: Str) {
   })
 }
 
-// Ann manages the lab "north".
+fn line_citing(standard: Str) -> Line {
+  contribution = Contribution {
+    name: "Reference",
+    sensitivity: amount("1"),
+    source: :cited(standard),
+  }
+
+  Line {
+    quantity: "DC",
+    range: "10 V",
+    unit: "V",
+    accredited: amount("3"),
+    contributions: [contribution],
+  }
+}
+
+fn assess(edit state: State, id: Str, line: Line) {
+  assessment = inputs.of_line(state, line).assess()
+  state.assessments.put(("north", id), Private("north", assessment))
+}
+
+fn save_line(edit state: State, id: Str, line: Line) {
+  state.lines.put(("north", id), Private("north", line))
+  assess(edit state, id, line)
+}
+
+// Ann manages the lab "north", whose line "volts" cites the zener.
 fn example() -> State {
   var state = State {}
   state.labs.put("north", Lab { name: "North" })
   state.managers.put(("north", "ann"), Manager {})
   for standard in ["zener", "shunt"] { certify(edit state, standard, 1, "1") }
+  save_line(edit state, "volts", line_citing("zener"))
   state
 }
 
@@ -47,4 +76,31 @@ test "only staff add to the register, and nobody alters it" {
   expect broken_rule("ann", state => certify(edit state, "shunt", 2, "2")) == rule
   expect broken_rule("staff", state => certify(edit state, "shunt", 1, "2")) == rule
   expect broken_rule("staff", state => state.standards.remove("shunt")) == rule
+}
+
+test "only a lab's managers change its lines" {
+  line = line_citing("shunt")
+  expect broken_rule("ann", state => save_line(edit state, "volts", line)) is none
+  expect broken_rule(each("bo", "staff", ""), state => save_line(edit state, "volts", line))
+    == "only a lab's managers change its lines"
+}
+
+test "a line is saved with a result from the current certificates" {
+  rule = "a line is saved with a result from the current certificates"
+  key: (Text, Text) = ("north", "volts")
+  line = line_citing("shunt")
+  expect broken_rule("ann", state => state.lines.put(key, Private("north", line))) == rule
+  expect broken_rule("ann", state => state.lines.put(key, Private("south", line_citing("zener"))))
+    == rule
+  expect broken_rule("ann", state => state.assessments.remove(key)) == rule
+  expect broken_rule("", state => assess(edit state, "volts", line)) == rule
+}
+
+test "a lab has at most 10,000 lines" {
+  set_time_limit(120s)
+  line = line_citing("zener")
+  expect broken_rule("ann", state => for i in 1..10_000 { save_line(edit state, "{i}", line) })
+    is none
+  expect broken_rule("ann", state => for i in 1..10_001 { save_line(edit state, "{i}", line) })
+    == "A lab may have up to 10,000 lines."
 }

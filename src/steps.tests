@@ -75,3 +75,32 @@ pub fn add_standard(staff: TestClient, id: Str) -> Reply {
 pub fn upload(staff: TestClient, standard: Str, body: Str) -> Reply {
   staff.post("/standards/{standard}/certificates", body)
 }
+
+pub fn cites(standard: Str) -> Text {
+  json.object().put("name", "Reference").put("sensitivity", "1").put("standard", standard).finish()
+}
+
+pub fn states(uncertainty: Str, freedom: Str) -> Text {
+  json.object()
+    .put("name", "Repeatability")
+    .put("sensitivity", "-1")
+    .put("standard_uncertainty", uncertainty)
+    .put("degrees_of_freedom", freedom)
+    .finish()
+}
+
+pub fn Manager.save(
+  self,
+  id: Str,
+  accredited: Str,
+  budget: [Text],
+  quantity: Str = "DC voltage",
+) -> Reply {
+  @client.put(
+    "{@path}/lines/{id}",
+    "\{\"quantity\":{json.quote(quantity)},\"range\":\"1 V to 10 V\",\"unit\":\"µV\","
+      + "\"accredited_claim\":{accredited},\"budget\":[{budget.join(",")}]}",
+  )
+}
+
+pub fn Manager.line(self, id: Str) -> Reply { @client.get("{@path}/lines/{id}") }

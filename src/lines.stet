@@ -1,0 +1,152 @@
+// The routes for the lines of a lab's scope.
+import error
+import json { Json }
+import server/http { Request, Response, SignedIn }
+import server/private_rows { Private }
+import server/verbs { Verbs }
+import ./access { Viewer }
+import ./budget { StatedFreedom }
+import ./coverage
+import ./inputs
+import ./names { Code, Label }
+import ./number { NonZero, Positive }
+import ./paging { Page, Wanted }
+import ./scope { Contribution, Line, Source }
+import ./state { database, State }
+
+pub fn add_routes(edit router: http.Router<Text>) {
+  router.write("PUT /labs/:lab/lines/:line", save)
+  router.read("GET /labs/:lab/lines/:line", show)
+  router.read("GET /labs/:lab/lines", list)
+  router.write("DELETE /labs/:lab/lines/:line", remove)
+}
+
+data ContributionBody is Json {
+  name: Label,
+  sensitivity: NonZero,
+  standard: Code? = none,
+  standard_uncertainty: Positive? = none,
+  degrees_of_freedom: StatedFreedom? = none,
+}
+
+type BudgetBody = List<ContributionBody> where 1 <= it.size <= scope.max_contributions
+
+data LineBody is Json {
+  quantity: Label,
+  range: Label,
+  unit: Label,
+  accredited_claim: Positive,
+  budget: BudgetBody,
+}
+
+data ResultView is Json {
+  combined_uncertainty: Text,
+  effective_degrees_of_freedom: Text,
+  coverage_factor: Text,
+  expanded_uncertainty: Text,
+  flagged: Bool,
+  awaits_recheck: Bool,
+}
+
+data LineView is Json { id: Text, line: LineBody, result: ResultView }
+
+fn save(
+  caller: SignedIn<Text>,
+  request: Request,
+  lab: Str,
+  line: Code,
+  body: LineBody,
+) -> Response {
+  database.write(request, caller, (state, _) => {
+    viewer = access.viewer_for(state, caller, lab)
+    new = Line {
+      quantity: body.quantity,
+      range: body.range,
+      unit: body.unit,
+      accredited: body.accredited_claim,
+      contributions: body.budget.map(sent => {
+        Contribution {
+          name: sent.name,
+          sensitivity: sent.sensitivity,
+          source: source_of(state, sent),
+        }
+      }),
+    }
+
+    status: u16 = if state.lines.has((lab, line)) { 200 } else { 201 }
+    assessment = inputs.of_line(state, new).assess()
+    state.assessments.put((lab, line), Private(lab, assessment))
+    state.lines.put((lab, line), Private(lab, new))
+    http.json_of(status, view(state, viewer, line))
+  })
+}
+
+fn source_of(state: State, sent: ContributionBody) -> Source {
+  match (sent.standard, sent.standard_uncertainty, sent.degrees_of_freedom) {
+    (none, some(uncertainty), some(freedom)) => :stated(uncertainty, freedom)
+    (some(standard), none, none) => {
+      error.check(state.standards.has(standard), "a cited standard isn't in the register")
+      :cited(standard)
+    }
+    else => fail error.bad_request(
+      "a contribution has either standard, or both standard_uncertainty and degrees_of_freedom"
+    )
+  }
+}
+
+fn show(caller: SignedIn<Text>, request: Request, lab: Str, line: Str) -> LineView {
+  database.read(request, state => view(state, access.viewer_for(state, caller, lab), line))
+}
+
+fn list(caller: SignedIn<Text>, request: Request, lab: Str, wanted: Wanted) -> Page<LineView> {
+  database.read(request, state => {
+    viewer = access.viewer_for(state, caller, lab)
+    rows = state.lines.all().under(lab)
+    paging.reply(rows.page(wanted.from, wanted.limit, ((_, id), _) => view(state, viewer, id)))
+  })
+}
+
+fn remove(caller: SignedIn<Text>, request: Request, lab: Str, line: Str) -> Response {
+  database.write(request, caller, (state, _) => {
+    _ = error.found(access.viewer_for(state, caller, lab).line(state, line))
+    state.lines.remove((lab, line))
+    state.assessments.remove((lab, line))
+    http.empty(204)
+  })
+}
+
+fn view(state: State, viewer: Viewer, id: Str) -> LineView {
+  (line, assessment) = error.found(viewer.line(state, id))
+  outcome = assessment.outcome
+  LineView {
+    id,
+    line: LineBody {
+      quantity: line.quantity,
+      range: line.range,
+      unit: line.unit,
+      accredited_claim: line.accredited,
+      budget: line.contributions.map(body_of),
+    },
+    result: ResultView {
+      combined_uncertainty: outcome.combined_text(),
+      effective_degrees_of_freedom: "{outcome.freedom}",
+      coverage_factor: coverage.factor_text(outcome.factor),
+      expanded_uncertainty: outcome.expanded_text(),
+      flagged: outcome.is_flagged,
+      awaits_recheck: assessment.citations != state.current_citations(line),
+    },
+  }
+}
+
+fn body_of(contribution: Contribution) -> ContributionBody {
+  Contribution { name, sensitivity, source } = contribution
+  match source {
+    :cited(standard) => ContributionBody { name, sensitivity, standard }
+    :stated(uncertainty, freedom) => ContributionBody {
+      name,
+      sensitivity,
+      standard_uncertainty: uncertainty,
+      degrees_of_freedom: freedom,
+    }
+  }
+}

@@ -1,0 +1,37 @@
+// A line of a lab's scope, the budget behind it, and what was last computed for it.
+import ./budget { Outcome, StatedFreedom }
+import ./names { Code, Label }
+import ./number { NonZero, Positive }
+
+// A contribution that cites a standard takes both numbers from its current certificate.
+pub type Source = stated(uncertainty: Positive, freedom: StatedFreedom) | cited(Code)
+
+pub data Contribution { name: Label, sensitivity: NonZero, source: Source }
+
+pub const max_contributions = 100
+
+pub type Contributions = List<Contribution> where 1 <= it.size <= max_contributions
+
+// `unit` is that of the claim, and of each contribution once it's multiplied by its sensitivity.
+pub data Line {
+  quantity: Label,
+  range: Label,
+  unit: Label,
+  accredited: Positive,
+  contributions: Contributions,
+}
+
+// The standards that the budget cites, each once.
+pub fn Line.cited(self) -> List<Text> {
+  var standards = List<Text>()
+  for contribution in @contributions {
+    if contribution.source is :cited(standard) { standards.push_unique(standard) }
+  }
+
+  standards
+}
+
+// Which of a standard's certificates was used.
+pub data Citation { standard: Text, edition: Int }
+
+pub data Assessment { outcome: Outcome, citations: List<Citation> }
