@@ -4,7 +4,7 @@ import error
 import server/http { MaybeStaff, SignedIn }
 import server/private_rows { Private, Reader }
 import ./scope { Assessment, Line }
-import ./state { State }
+import ./state { Recheck, State }
 
 // The register of standards is open to every lab, and closed to a manager who has left them all.
 pub fn permit_register(state: State, viewer: MaybeStaff<Text>) {
@@ -24,6 +24,10 @@ pub fn viewer_for(state: State, caller: SignedIn<Text>, lab: Str) -> Viewer {
   Viewer { reader: private_rows.read_as(lab) }
 }
 
+// A recheck runs whoever manages the lab. package.stet keeps this from every module that has
+// routes.
+pub fn viewer_for_recheck(lab: Str) -> Viewer { Viewer { reader: private_rows.read_as(lab) } }
+
 pub fn Viewer.lab(self) -> Str { @reader.owner }
 
 // For a row that was found under the viewer's own lab.
@@ -35,4 +39,8 @@ pub fn Viewer.line(self, state: State, id: Str) -> (Line, Assessment)? {
   line = try state.lines.get((@lab(), id))
   assessment = state.assessments.get((@lab(), id)) else panic("every line has an assessment")
   (@open(line), @open(assessment))
+}
+
+pub fn Viewer.recheck(self, state: State, id: Str) -> Recheck? {
+  @open(try state.rechecks.get((@lab(), id)))
 }

@@ -4,6 +4,7 @@
 import cores
 import settings
 import system
+import tasks
 import server/auth
 import server/config
 import server/http
@@ -16,17 +17,25 @@ import ./accounts
 import ./labs
 import ./lines
 import ./mailing
+import ./recheck_jobs
+import ./rechecks
 import ./standards
 import ./state { database, staff_role }
 
-// A lab's rows are read only for one of its managers, or by the store's rules.
-claim never uses private_rows.read_as except [access.viewer_for, state.State.rules]
+// A lab's rows are read only for one of its managers, by a recheck, or by the store's rules.
+claim never uses private_rows.read_as except [
+  access.viewer_for,
+  access.viewer_for_recheck,
+  state.State.rules,
+]
 
 fn add_routes(edit router: http.Router<Text>) {
   accounts.add_routes(edit router)
   labs.add_routes(edit router)
   standards.add_routes(edit router)
   lines.add_routes(edit router)
+  rechecks.add_routes(edit router)
+  recheck_jobs.add_jobs(edit router)
   router.health("/healthz", () => true)
 }
 
@@ -46,18 +55,25 @@ fn main() {
   _ = mailing.relay_from_settings()
 
   options = saved_state.Options { members: members.Options { names: :emails } }
-  with saved_state.Store = database.open(options), settings.Given = settings.give(sender) {
+  with saved_state.Store = database.open(options),
+      settings.Given = settings.give(sender),
+      recheck_jobs.Workers = recheck_jobs.new_work_queue() {
     members.add_admin_from_env("ADMIN_EMAIL", "ADMIN_PASSWORD", database, role: staff_role)
+
+    // Each core has a worker for as long as it serves.
     cores.each(config.core_count(port), _ => {
       with mail.Transport = mailing.relay_from_settings() {
-        http.serve(
-          host,
-          port,
-          http_config,
-          sign_in,
-          http.coded_errors,
-          add_routes,
-          store: database.upkeep(),
+        tasks.cancel_when(
+          () => http.serve(
+            host,
+            port,
+            http_config,
+            sign_in,
+            http.coded_errors,
+            add_routes,
+            store: database.upkeep(),
+          ),
+          recheck_jobs.run_worker,
         )
       }
     })

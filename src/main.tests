@@ -152,3 +152,61 @@ test "a lab's lines are only for its current managers" {
     }
   })
 }
+
+test "a new certificate recomputes the lines that cite it in every lab, and no others" {
+  with_server(() => {
+    staff = log_in("staff")
+    (ann, bo, cy) = (new_lab(staff, "ann"), new_lab(staff, "bo"), new_lab(staff, "cy"))
+    for standard in ["zener", "shunt"] { _ = add_standard(staff, standard) }
+    _ = ann.save("tight", "3", [cites("zener")])
+    _ = ann.save("loose", "30", [cites("zener"), cites("zener"), cites("shunt")])
+    _ = bo.save("volts", "4.6", [cites("zener")])
+
+    // These two cited the zener once, but no longer do.
+    for lab in [ann, cy] {
+      _ = lab.save("amps", "3", [cites("zener")])
+      _ = lab.save("amps", "3", [cites("shunt")])
+    }
+
+    before = ann.line("amps").body
+    expect upload(staff, "zener", certificate("C-2", "2", "10")).int_at("labs_to_recheck") == 2
+    for lab in [ann, bo] { lab.wait_for_rechecks() }
+
+    // 2.28 × 2 = 4.56.
+    for (line, flagged) in [(ann.line("tight"), "true"), (bo.line("volts"), "false")] {
+      expect line.text_at("result.expanded_uncertainty") == "4.6"
+      expect line.json_at("result.flagged") == flagged
+      expect line.json_at("result.awaits_recheck") == "false"
+    }
+
+    expect ann.line("amps").body == before
+    expect cy.rechecks().int_at("items.size") == 0
+    recheck = ann.client.get("{ann.path}/rechecks/{ann.rechecks().text_at("items.0.id")}")
+    expect recheck.text_at("certificate") == "C-2"
+    expect recheck.int_at("recomputed") == 2 and recheck.int_at("flagged") == 1
+  })
+}
+
+// The disk is slow, so that each batch takes time. Ann's lab is the older, so her jobs come first.
+test "a small lab's recheck doesn't wait for a large lab's" {
+  set_time_limit(120s)
+  with_server(() => {
+    staff = log_in("staff")
+    (ann, bo) = (new_lab(staff, "ann"), new_lab(staff, "bo"))
+    for standard in ["zener", "shunt"] { _ = add_standard(staff, standard) }
+    for i in 0..1000 { _ = ann.save("line-{i}", "3", [cites("zener")]) }
+    _ = bo.save("amps", "3", [cites("shunt")])
+
+    scenarios.set_disk_fault(:slow(100ms))
+    for number in ["C-2", "C-3"] { _ = upload(staff, "zener", certificate(number, "2")) }
+    _ = upload(staff, "shunt", certificate("C-2", "2"))
+    bo.wait_for_rechecks()
+    so_far = ann.rechecks()
+    expect so_far.int_at("items.0.recomputed") + so_far.int_at("items.1.recomputed") <= 250
+    expect ann.line("line-999").json_at("result.awaits_recheck") == "true"
+
+    ann.wait_for_rechecks()
+    for at in 0..2 { expect ann.rechecks().int_at("items.{at}.flagged") == 1000 }
+    expect ann.line("line-999").json_at("result.awaits_recheck") == "false"
+  })
+}

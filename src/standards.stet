@@ -10,6 +10,7 @@ import ./budget { StatedFreedom }
 import ./names { Code, Label }
 import ./number { Positive }
 import ./paging { Page, Wanted }
+import ./recheck_jobs
 import ./state { database, Certificate, Standard, State }
 
 pub fn add_routes(edit router: http.Router<Text>) {
@@ -57,6 +58,8 @@ fn list(viewer: MaybeStaff<Text>, request: Request, wanted: Wanted) -> Page<Stan
   })
 }
 
+data Uploaded is Json { certificate: CertificateBody, labs_to_recheck: Int }
+
 fn upload(caller: Staff<Text>, request: Request, standard: Str, new: CertificateBody) -> Response {
   database.write(request, caller, (state, tx) => {
     current = error.found(state.current_certificate(standard))
@@ -65,7 +68,8 @@ fn upload(caller: Staff<Text>, request: Request, standard: Str, new: Certificate
     }
 
     add_certificate(edit state, tx, standard, new)
-    Created(new).respond()
+    labs_to_recheck = recheck_jobs.start(edit state, edit tx, standard)
+    Created(Uploaded { certificate: new, labs_to_recheck }).respond()
   })
 }
 

@@ -4,7 +4,7 @@ import time
 import server/private_rows { Private, Reader }
 import server/saved_state { Tx }
 import server/store
-import ./budget { StatedFreedom }
+import ./budget { Outcome, StatedFreedom }
 import ./names { Label }
 import ./number { Positive }
 import ./scope { Assessment, Citation, Line }
@@ -37,6 +37,40 @@ pub CertificateIndexes is store.Indexes<(Text, Int), Certificate> {
   }
 }
 
+// `cites` is by standard and lab.
+pub data LineIndexes { cites: store.Index<(Text, Text)> }
+
+pub LineIndexes is store.Indexes<(Text, Text), Private<Line>> {
+  fn add_keys(edit self, key: (Text, Text), stored: Private<Line>) {
+    for standard in stored.read_for_index(@cites).cited() { @cites.add((standard, key.0)) }
+  }
+}
+
+// One lab's recheck for one new certificate. It takes lines in order of id, and has done those up
+// to `last_line`.
+pub data Recheck {
+  standard: Text,
+  certificate: Text,
+  started_at: Moment,
+  finished_at: Moment? = none,
+  last_line: Text = "",
+  recomputed: Int = 0,
+  flagged: Int = 0,
+}
+
+// What a recheck found for a line. It has its own copy of the line's text, which may be edited
+// later. `certificate` is the number of the one that was used, which is newer than the recheck's
+// own if another came before the line's turn.
+pub data Finding {
+  quantity: Text,
+  range: Text,
+  unit: Text,
+  accredited: Positive,
+  certificate: Text,
+  previous: Outcome,
+  outcome: Outcome,
+}
+
 // The role of the accreditation body's accounts.
 pub const staff_role = 1
 
@@ -53,8 +87,12 @@ pub type State {
     store.Table(),
 
   // Both are by lab and line. They're apart so that a recheck doesn't rewrite whole budgets.
-  pub lines: store.Table<(Text, Text), Private<Line>> = store.Table(),
+  pub lines: store.Table<(Text, Text), Private<Line>, store.InMemory, LineIndexes> = store.Table(),
   pub assessments: store.Table<(Text, Text), Private<Assessment>> = store.Table(),
+
+  // By lab and recheck, and then by line.
+  pub rechecks: store.Table<(Text, Text), Private<Recheck>> = store.Table(),
+  pub findings: store.Table<(Text, Text, Text), Private<Finding>> = store.Table(),
 }
 
 pub State is store.Tables
@@ -82,7 +120,8 @@ pub State is saved_state.Stored {
   // saved.
   fn rules(before: State, after: State, edit tx: Tx) {
     // A new table won't compile until it's listed here.
-    State { labs, managers, standards, certificates, lines, assessments } = after
+    State { labs, managers, standards, certificates, lines, assessments, rechecks, findings } =
+      after
 
     is_staff = tx.role >= staff_role
     staff_keep_labs = labs.all_changes(before.labs, (_, _, _) => is_staff)
@@ -110,6 +149,22 @@ pub State is saved_state.Stored {
       )
     tx.guard_rule("a line is saved with a result from the current certificates", is_assessed)
 
+    others_keep_results = assessments.all_changes(before.assessments, (key, was, now) => {
+      reader = private_rows.read_as(key.0)
+      was == now
+        or lines.get(key) != before.lines.get(key)
+        or citations_in(was, reader) != citations_in(now, reader)
+    })
+
+    tx.guard_rule(
+      "a result changes only with its line or a certificate that it cites",
+      others_keep_results,
+    )
+
+    history_is_kept = findings.all_old_rows(before.findings, _ => false)
+      and rechecks.all_changes(before.rechecks, (_, _, now) => now is not none)
+    tx.guard_rule("rechecks and their findings are kept", history_is_kept)
+
     within_limit =
       lines.all_changes(before.lines, ((lab, _), _, _) => lines.count_under(lab) <= 10_000)
     tx.guard_rule(
@@ -132,4 +187,8 @@ fn State.is_up_to_date(self, key: (Text, Text), reader: Reader) -> Bool {
     }
     else => false
   }
+}
+
+fn citations_in(stored: Private<Assessment>?, reader: Reader) -> List<Citation>? {
+  (try (try stored).read(reader)).citations
 }

@@ -50,6 +50,21 @@ fn example() -> State {
   state.managers.put(("north", "ann"), Manager {})
   for standard in ["zener", "shunt"] { certify(edit state, standard, 1, "1") }
   save_line(edit state, "volts", line_citing("zener"))
+
+  recheck = Recheck { standard: "zener", certificate: "C-1", started_at: Moment.epoch() }
+  state.rechecks.put(("north", "first"), Private("north", recheck))
+  outcome = inputs.of_line(state, line_citing("zener")).assess().outcome
+  finding = Finding {
+    quantity: "DC",
+    range: "10 V",
+    unit: "V",
+    accredited: amount("3"),
+    certificate: "C-1",
+    previous: outcome,
+    outcome,
+  }
+
+  state.findings.put(("north", "first", "volts"), Private("north", finding))
   state
 }
 
@@ -94,6 +109,25 @@ test "a line is saved with a result from the current certificates" {
     == rule
   expect broken_rule("ann", state => state.assessments.remove(key)) == rule
   expect broken_rule("", state => assess(edit state, "volts", line)) == rule
+}
+
+test "a result changes only with its line or a certificate that it cites" {
+  stricter = Line { ..line_citing("zener"), accredited: amount("1") }
+  expect broken_rule("", state => assess(edit state, "volts", stricter))
+    == "a result changes only with its line or a certificate that it cites"
+  expect broken_rule("ann", state => save_line(edit state, "volts", stricter)) is none
+  after_upload = broken_rule("staff", state => {
+    certify(edit state, "zener", 2, "2")
+    assess(edit state, "volts", line_citing("zener"))
+  })
+
+  expect after_upload is none
+}
+
+test "rechecks and their findings are kept" {
+  rule = "rechecks and their findings are kept"
+  expect broken_rule("", state => state.rechecks.remove(("north", "first"))) == rule
+  expect broken_rule("", state => state.findings.remove(("north", "first", "volts"))) == rule
 }
 
 test "a lab has at most 10,000 lines" {

@@ -104,3 +104,9 @@ pub fn Manager.save(
 }
 
 pub fn Manager.line(self, id: Str) -> Reply { @client.get("{@path}/lines/{id}") }
+
+pub fn Manager.rechecks(self) -> Reply { @client.get("{@path}/rechecks") }
+
+pub fn Manager.wait_for_rechecks(self) {
+  wait_for(10m, () => not @rechecks().body.contains(`"finished_at":null`))
+}

@@ -1,0 +1,134 @@
+// Recomputing the budgets that cite a new certificate.
+//
+// Each lab that cites the standard gets a recheck, which goes through its lines a batch at a time.
+// The next batch is a saved job, so a restart loses nothing. A lab has one batch under way at once,
+// and labs take turns, so a small lab waits for a batch of a large one's and not for all of it.
+import json { Json }
+import tasks
+import server/http
+import server/jobs
+import server/private_rows { Private }
+import server/saved_state { Tx }
+import server/work_queue
+import ./access { Viewer }
+import ./inputs { Inputs }
+import ./scope { Assessment }
+import ./state { database, Finding, Recheck, State }
+
+const batch_size = 25
+const max_labs_at_once = 16
+
+data NextBatch { lab: Text, recheck: Text }
+NextBatch is Json { is_saved = true }
+
+data Batches {}
+
+Batches is jobs.Queue {
+  name = "recheck batches"
+  Value = NextBatch
+}
+
+pub data Computed { inputs: Inputs, assessment: Assessment }
+
+// The arithmetic is handed to workers, so that it's spread over the cores and holds up no change.
+pub locked port Workers = work_queue.Queue<List<Inputs>, List<Computed>>
+
+// It has room to spare for a batch from each lab that's under way.
+pub fn new_work_queue() -> work_queue.Queue<List<Inputs>, List<Computed>> {
+  work_queue.new(4 * max_labs_at_once)
+}
+
+pub fn run_worker() { work_queue.worker(Workers, compute) }
+
+pub fn add_jobs(edit router: http.Router<Text>) {
+  options = jobs.Options {
+    give_up: :not_ever,
+    max_concurrent: max_labs_at_once,
+    max_concurrent_per_owner: 1,
+  }
+
+  router.background(() => Batches {}.run(database, :exact, compute_next_batch, save_batch, options))
+}
+
+// Call this in the change that adds the certificate. It returns how many labs cite the standard.
+pub fn start(edit state: State, edit tx: Tx, standard: Str) -> Int {
+  certificate = state.current_certificate(standard) else panic("it was just added")
+  citing =
+    state.labs.all().keys().filter(lab => state.lines.count_by(it => it.cites, (standard, lab)) > 0)
+  for lab in citing {
+    id = tx.new_id()
+    recheck = Recheck { standard, certificate: certificate.number, started_at: tx.now }
+    state.rechecks.insert((lab, id), Private(lab, recheck))
+    Batches {}.add(edit tx, lab, NextBatch { lab, recheck: id })
+  }
+
+  citing.size
+}
+
+fn recheck_of(state: State, viewer: Viewer, job: NextBatch) -> Recheck {
+  viewer.recheck(state, job.recheck) else panic("rechecks are never removed")
+}
+
+// The ids of the next batch of lines that cite the recheck's standard.
+fn next_lines(state: State, lab: Str, recheck: Recheck) -> List<Text> {
+  citing = state.lines.all_with_key(it => it.cites, (recheck.standard, lab))
+  citing.after((lab, recheck.last_line)).limit(batch_size).keys().map(((_, id)) => id)
+}
+
+fn compute_next_batch(job: jobs.Job<NextBatch>) -> List<Computed> {
+  work_queue.call(Workers, inputs_of_next_batch(database.state(), job.value))
+}
+
+fn inputs_of_next_batch(state: State, job: NextBatch) -> List<Inputs> {
+  viewer = access.viewer_for_recheck(job.lab)
+  next_lines(state, job.lab, recheck_of(state, viewer, job)).map(id => {
+    (line, _) = viewer.line(state, id) else panic("it's in the index")
+    inputs.of_line(state, line)
+  })
+}
+
+fn compute(batch: List<Inputs>) -> List<Computed> {
+  batch.map(given => {
+    _ = tasks.yield_now()  // Requests share this core.
+    Computed { inputs: given, assessment: given.assess() }
+  })
+}
+
+// Lines and certificates may have changed while the worker ran. So this finds the batch again, and
+// uses an answer only for exactly the inputs that it came from. It computes any other line itself,
+// so that a stream of edits can't keep a recheck from ending.
+fn save_batch(edit state: State, edit tx: Tx, job: NextBatch, computed: List<Computed>) {
+  viewer = access.viewer_for_recheck(job.lab)
+  var recheck = recheck_of(state, viewer, job)
+  certificate =
+    state.current_certificate(recheck.standard) else panic("standards are never removed")
+  for id in next_lines(state, job.lab, recheck) {
+    (line, previous) = viewer.line(state, id) else panic("it's in the index")
+    current = inputs.of_line(state, line)
+    assessment =
+      computed.first_where(answer => answer.inputs == current)?.assessment else current.assess()
+    finding = Finding {
+      quantity: line.quantity,
+      range: line.range,
+      unit: line.unit,
+      accredited: line.accredited,
+      certificate: certificate.number,
+      previous: previous.outcome,
+      outcome: assessment.outcome,
+    }
+
+    recheck.last_line = id
+    recheck.recomputed += 1
+    if finding.outcome.is_flagged { recheck.flagged += 1 }
+    state.findings.insert((job.lab, job.recheck, id), Private(job.lab, finding))
+    state.assessments.put((job.lab, id), Private(job.lab, assessment))
+  }
+
+  if next_lines(state, job.lab, recheck).is_empty() {
+    recheck.finished_at = tx.now
+  } else {
+    Batches {}.add(edit tx, job.lab, job)
+  }
+
+  state.rechecks.put((job.lab, job.recheck), Private(job.lab, recheck))
+}
