@@ -1,4 +1,5 @@
 // These tests run the real server on a simulated network, disk and clock.
+import csv
 import json
 import server/scenarios { anonymous }
 import ./steps { add_standard, certificate, cites, log_in, new_lab, states, upload }
@@ -204,9 +205,38 @@ test "a small lab's recheck doesn't wait for a large lab's" {
     so_far = ann.rechecks()
     expect so_far.int_at("items.0.recomputed") + so_far.int_at("items.1.recomputed") <= 250
     expect ann.line("line-999").json_at("result.awaits_recheck") == "true"
+    expect ann.download().status() == 409
 
     ann.wait_for_rechecks()
     for at in 0..2 { expect ann.rechecks().int_at("items.{at}.flagged") == 1000 }
     expect ann.line("line-999").json_at("result.awaits_recheck") == "false"
+  })
+}
+
+fn rows_of(sheet: scenarios.Reply) -> List<Text> {
+  csv.rows(sheet.body.trim_prefix("\u{feff}"), ',').map(row => row.join("|"))
+}
+
+test "the download has each recomputed line as the recheck found it" {
+  with_server(() => {
+    staff = log_in("staff")
+    ann = new_lab(staff, "ann")
+    _ = add_standard(staff, "zener")
+    _ = ann.save("loose", "30", [cites("zener"), states("1", "3")], quantity: "=SUM(1,2)")
+    _ = ann.save("other", "1", [states("1", "3")])
+    _ = ann.save("tight", "3", [cites("zener")])
+    _ = upload(staff, "zener", certificate("C-2", "2"))
+    ann.wait_for_rechecks()
+    expect ann.client.delete("{ann.path}/lines/tight").status() == 204
+
+    sheet = ann.download()
+    expect sheet.header("content-type") == "text/csv; charset=utf-8"
+    expect rows_of(sheet) == [
+      "line|quantity|range|unit|certificate|combined_uncertainty|effective_degrees_of_freedom|"
+        + "coverage_factor|expanded_uncertainty|accredited_claim|flagged|"
+        + "previous_expanded_uncertainty|previously_flagged",
+      "loose|'=SUM(1,2)|1 V to 10 V|µV|C-2|2.23606|75|2.03|4.6|30|false|3.2|false",
+      "tight|DC voltage|1 V to 10 V|µV|C-2|2.00000|infinite|2.00|4.0|3|true|2.0|false",
+    ]
   })
 }

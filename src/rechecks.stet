@@ -1,15 +1,19 @@
 // The routes that show a lab its rechecks.
+import csv
 import error
 import json { Json }
-import server/http { Request, SignedIn }
+import server/http { Request, Response, SignedIn }
+import server/sheets
 import server/verbs { Verbs }
 import ./access
+import ./coverage
 import ./paging { Page, Wanted }
-import ./state { database, Recheck }
+import ./state { database, Finding, Recheck }
 
 pub fn add_routes(edit router: http.Router<Text>) {
   router.read("GET /labs/:lab/rechecks", list)
   router.read("GET /labs/:lab/rechecks/:recheck", show)
+  router.read("GET /labs/:lab/rechecks/:recheck/lines.csv", download)
 }
 
 data RecheckView {
@@ -45,4 +49,57 @@ fn show(caller: SignedIn<Text>, request: Request, lab: Str, recheck: Str) -> Rec
     viewer = access.viewer_for(state, caller, lab)
     view(recheck, error.found(viewer.recheck(state, recheck)))
   })
+}
+
+// An unfinished recheck is refused, since its file would pass for the whole of it.
+fn download(caller: SignedIn<Text>, request: Request, lab: Str, recheck: Str) -> Response {
+  database.read(request, state => {
+    viewer = access.viewer_for(state, caller, lab)
+    if error.found(viewer.recheck(state, recheck)).finished_at is none {
+      fail error.conflict("the recheck is still running", code: "unfinished")
+    }
+
+    var sheet = csv.Writer.for_people(',', Column.all.map(column => column.format))
+    sheet.write_row(Column.all.map(column => "{column.name}"))
+    for row in state.findings.all().under((lab, recheck)) {
+      finding = viewer.open(row.value())
+      sheet.write_row(Column.all.map(column => cell(column, row.key().2, finding)))
+    }
+
+    sheets.download("recheck-{recheck}.csv", sheet)
+  })
+}
+
+table Column                    | format: csv.ColumnFormat {
+  line                          | :words
+  quantity                      | :words
+  range                         | :words
+  unit                          | :words
+  certificate                   | :words
+  combined_uncertainty          | :general
+  effective_degrees_of_freedom  | :general
+  coverage_factor               | :general
+  expanded_uncertainty          | :general
+  accredited_claim              | :general
+  flagged                       | :general
+  previous_expanded_uncertainty | :general
+  previously_flagged            | :general
+}
+
+fn cell(column: Column, line: Str, finding: Finding) -> Text {
+  match column {
+    :line => line
+    :quantity => finding.quantity
+    :range => finding.range
+    :unit => finding.unit
+    :certificate => finding.certificate
+    :combined_uncertainty => finding.outcome.combined_text()
+    :effective_degrees_of_freedom => "{finding.outcome.freedom}"
+    :coverage_factor => coverage.factor_text(finding.outcome.factor)
+    :expanded_uncertainty => finding.outcome.expanded_text()
+    :accredited_claim => "{finding.accredited}"
+    :flagged => "{finding.outcome.is_flagged}"
+    :previous_expanded_uncertainty => finding.previous.expanded_text()
+    :previously_flagged => "{finding.previous.is_flagged}"
+  }
 }

@@ -110,3 +110,8 @@ pub fn Manager.rechecks(self) -> Reply { @client.get("{@path}/rechecks") }
 pub fn Manager.wait_for_rechecks(self) {
   wait_for(10m, () => not @rechecks().body.contains(`"finished_at":null`))
 }
+
+// The CSV of the newest recheck.
+pub fn Manager.download(self) -> Reply {
+  @client.get("{@path}/rechecks/{@rechecks().text_at("items.0.id")}/lines.csv")
+}
