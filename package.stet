@@ -8,3 +8,4 @@ limits src/main.stet
   may edit ($DATA or data) including $MORE_DATA
   may connect to $SMTP
   only src/recheck_jobs may use src/access.viewer_for_recheck
+  only src/access, src/notices may use src/access.viewer_for_member

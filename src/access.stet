@@ -20,8 +20,15 @@ pub fn viewer_for(state: State, caller: SignedIn<Text>, lab: Str) -> Viewer {
   claim succeeds == state.is_manager(lab, caller.id)
   claim if succeeds { result.reader.owner == lab }
 
-  if not state.is_manager(lab, caller.id) { fail error.not_found() }
-  Viewer { reader: private_rows.read_as(lab) }
+  error.found(viewer_for_member(state, caller.id, lab))
+}
+
+// For mail, which has a recipient and no caller.
+pub fn viewer_for_member(state: State, member: Str, lab: Str) -> Viewer? {
+  claim (result is not none) == state.is_manager(lab, member)
+  claim if result is some(viewer) { viewer.reader.owner == lab }
+
+  if state.is_manager(lab, member) { Viewer { reader: private_rows.read_as(lab) } } else { none }
 }
 
 // A recheck runs whoever manages the lab. package.stet keeps this from every module that has

@@ -17,6 +17,7 @@ import ./accounts
 import ./labs
 import ./lines
 import ./mailing
+import ./notices
 import ./recheck_jobs
 import ./rechecks
 import ./standards
@@ -24,7 +25,7 @@ import ./state { database, staff_role }
 
 // A lab's rows are read only for one of its managers, by a recheck, or by the store's rules.
 claim never uses private_rows.read_as except [
-  access.viewer_for,
+  access.viewer_for_member,
   access.viewer_for_recheck,
   state.State.rules,
 ]
@@ -36,6 +37,7 @@ fn add_routes(edit router: http.Router<Text>) {
   lines.add_routes(edit router)
   rechecks.add_routes(edit router)
   recheck_jobs.add_jobs(edit router)
+  notices.add_jobs(edit router)
   router.health("/healthz", () => true)
 }
 

@@ -1,7 +1,7 @@
 // These tests run the real server on a simulated network, disk and clock.
 import csv
 import json
-import server/scenarios { anonymous }
+import server/scenarios { anonymous, checkpoint, set_peer, wait }
 import ./steps { add_standard, certificate, cites, log_in, new_lab, states, upload }
 
 with scenarios
@@ -238,5 +238,64 @@ test "the download has each recomputed line as the recheck found it" {
       "loose|'=SUM(1,2)|1 V to 10 V|µV|C-2|2.23606|75|2.03|4.6|30|false|3.2|false",
       "tight|DC voltage|1 V to 10 V|µV|C-2|2.00000|infinite|2.00|4.0|3|true|2.0|false",
     ]
+  })
+}
+
+test "each manager is mailed their own lab's lines that exceed their claim" {
+  with_server(() => {
+    staff = log_in("staff")
+    (ann, bo) = (new_lab(staff, "ann"), new_lab(staff, "bo"))
+    _ = steps.appoint(staff, ann.path, "cy")
+    _ = add_standard(staff, "zener")
+    for (id, accredited) in [("loose", "4"), ("never", "1"), ("tight", "3.9")] {
+      _ = ann.save(id, accredited, [cites("zener")])
+    }
+
+    _ = ann.save("unrelated", "1", [states("1", "3")])
+    _ = bo.save("volts", "4", [cites("zener")])
+    since = checkpoint()
+    _ = upload(staff, "zener", certificate("C-2", "2"))
+    wait(1h)
+
+    expect since.outgoing_calls("MAIL").size == 2
+    for name in ["ann", "cy"] {
+      sent = since.outgoing_calls("MAIL {name}@example.com")[0]
+      expect sent.header("subject") == "ann's lab: 2 lines over the accredited claim"
+      expect sent.body.lines() == [
+        "Standard zener has a new certificate, C-2.",
+        "Lines recomputed: 3",
+        "Lines over their claim: 2",
+        "",
+        "- never: DC voltage, 1 V to 10 V",
+        "  4.0 µV exceeds 1 (already flagged)",
+        "- tight: DC voltage, 1 V to 10 V",
+        "  4.0 µV exceeds 3.9",
+        "",
+        "The full recheck: GET {ann.path}/rechecks/{ann.rechecks().text_at("items.0.id")}/lines.csv",
+      ]
+    }
+  })
+}
+
+test "mail outlasts an outage of the relay, but not its manager's dismissal" {
+  with_server(() => {
+    staff = log_in("staff")
+    ann = new_lab(staff, "ann")
+    cy = steps.appoint(staff, ann.path, "cy")
+    _ = add_standard(staff, "zener")
+    _ = ann.save("volts", "3", [cites("zener")])
+
+    set_peer("smtp", :down)
+    _ = upload(staff, "zener", certificate("C-2", "2"))
+    wait(3h)
+    expect staff.delete(cy.seat).status() == 204
+    scenarios.power_loss()
+    scenarios.start([])
+
+    since = checkpoint()
+    set_peer("smtp", :ok)
+    wait(1h)
+    expect since.outgoing_calls("MAIL ann@example.com").size == 1
+    expect since.outgoing_calls("MAIL").size == 1
   })
 }

@@ -12,6 +12,7 @@ import server/saved_state { Tx }
 import server/work_queue
 import ./access { Viewer }
 import ./inputs { Inputs }
+import ./notices
 import ./scope { Assessment }
 import ./state { database, Finding, Recheck, State }
 
@@ -126,6 +127,7 @@ fn save_batch(edit state: State, edit tx: Tx, job: NextBatch, computed: List<Com
 
   if next_lines(state, job.lab, recheck).is_empty() {
     recheck.finished_at = tx.now
+    if recheck.flagged > 0 { notices.queue(state, edit tx, job.lab, job.recheck) }
   } else {
     Batches {}.add(edit tx, job.lab, job)
   }
