@@ -1,7 +1,11 @@
 // These tests run the real server on a simulated network, disk and clock.
 import csv
 import json
+import tasks
+import server/access_test { Customer }
+import server/request_search
 import server/scenarios { anonymous, checkpoint, set_peer, wait }
+import server/two_worlds
 import ./steps { add_standard, certificate, cites, log_in, new_lab, states, upload }
 
 with scenarios
@@ -297,5 +301,164 @@ test "mail outlasts an outage of the relay, but not its manager's dismissal" {
     wait(1h)
     expect since.outgoing_calls("MAIL ann@example.com").size == 1
     expect since.outgoing_calls("MAIL").size == 1
+  })
+}
+
+// The recheck takes two batches, so some faults fall between them.
+test "whatever fails, a certificate leads to one whole recheck and its mail" {
+  set_time_limit(5m)
+  with_server(() => {
+    staff = log_in("staff")
+    ann = new_lab(staff, "ann")
+    _ = add_standard(staff, "zener")
+    for i in 0..30 { _ = ann.save("line-{i}", "3", [cites("zener")]) }
+
+    since = checkpoint()
+    uploader = staff.with_header("idempotency-key", "upload")
+    first = simulate(() => {
+      reply = upload(uploader, "zener", certificate("C-2", "2"))
+      wait(1s)
+      reply
+    })
+
+    if first.end is not :status(201) {
+      expect upload(uploader, "zener", certificate("C-2", "2")).status() == 201
+    }
+
+    wait(1h)
+    rechecks = ann.rechecks()
+    expect rechecks.int_at("items.size") == 1 and rechecks.int_at("items.0.flagged") == 30
+    expect rows_of(ann.download()).count(row => row.ends_with("|4.0|3|true|2.0|false")) == 30
+
+    // A second copy has the first one's id.
+    ids = since.outgoing_calls("MAIL ann@example.com").map(sent => sent.header("message-id"))
+    expect Set.of(ids).size == 1
+  })
+}
+
+test "when uploads and an edit race, the line ends with the latest of all three" {
+  set_time_limit(5m)
+  with_server(() => {
+    staff = log_in("staff")
+    ann = new_lab(staff, "ann")
+    for standard in ["zener", "shunt"] { _ = add_standard(staff, standard) }
+    _ = ann.save("volts", "30", [cites("zener")])
+
+    simulate(only: [], () => {
+      statuses = tasks.map_index(3, i => match i {
+        0 => upload(staff, "zener", certificate("C-2", "3")).status()
+        1 => upload(staff, "shunt", certificate("C-2", "4")).status()
+        else => ann.save("volts", "9", [cites("zener"), cites("shunt")]).status()
+      })
+
+      expect statuses == [201, 201, 200]
+      wait(1s)
+    })
+
+    ann.wait_for_rechecks()
+    line = ann.line("volts")
+    expect line.text_at("result.expanded_uncertainty") == "10"
+    expect line.json_at("result.flagged") == "true"
+  })
+}
+
+type Reference = zener | shunt
+type Slot = Int where 0 <= it <= 2
+type Uncertainty = Int where 5 <= it <= 49
+type Step = save(Slot, Reference) | remove(Slot) | upload(Reference, Uncertainty) | crash | pause
+type Steps = List<Step> where it.size <= 12
+
+// Each line cites one standard, so its expanded uncertainty is twice the certificate's.
+test "after any steps, every line comes to match the current certificates" (planned: Steps) {
+  set_time_limit(5m)
+  with_server(() => {
+    staff = log_in("staff")
+    ann = new_lab(staff, "ann")
+    var cited = Map<Slot, Reference>(), certified = Map<Text, Int>()
+    for reference in Reference.all {
+      _ = add_standard(staff, reference.name)
+      _ = upload(staff, reference.name, certificate("first", "5"))
+      certified[reference.name] = 5
+    }
+
+    for at, step in planned {
+      match step {
+        :save(slot, reference) => {
+          _ = ann.save("{slot}", "50", [cites(reference.name)])
+          cited[slot] = reference
+        }
+        :remove(slot) => {
+          _ = ann.client.delete("{ann.path}/lines/{slot}")
+          _ = cited.swap_remove(slot)
+        }
+        :upload(reference, uncertainty) => {
+          _ = upload(staff, reference.name, certificate("step {at}", "{uncertainty}"))
+          certified[reference.name] = uncertainty
+        }
+        :crash => {
+          scenarios.power_loss()
+          scenarios.start([])
+        }
+        :pause => wait(1s)
+      }
+    }
+
+    ann.wait_for_rechecks()
+    expect ann.client.get("{ann.path}/lines").int_at("items.size") == cited.size
+    for slot, reference in cited {
+      expanded = 2 * (certified.get(reference.name) else panic("both are certified"))
+      line = ann.line("{slot}")
+      expect line.text_at("result.expanded_uncertainty") == "{expanded}"
+      expect line.json_at("result.flagged") == "{expanded > 50}"
+    }
+  })
+}
+
+// A customer is a lab with a finished recheck. The next two tests find each route by themselves.
+fn set_up_customer(name: Str) -> Customer {
+  staff = log_in("staff")
+  (manager, standard) = (new_lab(staff, name), "standard-{staff.get("/labs").int_at("items.size")}")
+  spare = steps.appoint(staff, manager.path, "{name}-spare")
+  _ = add_standard(staff, standard)
+  _ = manager.save(
+    "{name}-volts",
+    "3",
+    [cites(standard), states("1", "3")],
+    quantity: "{name}'s volts",
+  )
+  _ = upload(staff, standard, certificate("C-2", "2"))
+  manager.wait_for_rechecks()
+  Customer {
+    people: [manager.client],
+    staff: [staff],
+    staff_only: ["POST /labs", "/labs/:lab/managers/*", "POST /standards/*"],
+    leavers: [(spare.client, staff.new_request("DELETE", spare.seat, ""))],
+  }
+}
+
+test "each route keeps labs apart" {
+  set_time_limit(5m)
+
+  // Every lab may read the register, and cite any standard in it.
+  access_test.run(with_server, set_up_customer, [
+    :shared("GET /standards/*"),
+    :shared_input("PUT /labs/:lab/lines/:line", "standard"),
+  ])
+}
+
+test "no sequence of requests breaks a rule" (seed: request_search.Seed) {
+  request_search.run(with_server, seed, set_up_customer)
+}
+
+test "no other lab can tell that Ann has a line" {
+  two_worlds.run(with_server, worlds => {
+    staff = log_in("staff")
+    (ann, bo) = (new_lab(staff, "ann"), new_lab(staff, "bo"))
+    _ = add_standard(staff, "zener")
+    _ = worlds.secretly(
+      owner: ann.client,
+      outsiders: [bo.client, anonymous()],
+      () => ann.save("volts", "1", [cites("zener")]),
+    )
   })
 }
