@@ -1,0 +1,146 @@
+#!/usr/bin/env python3
+"""Runs the built server with a lab of 10,000 lines, kills it partway through a recheck, and checks
+the download against exact fractions. The argument is how many lines have the largest budget."""
+import csv, http.client, io, json, os, random, re, subprocess, sys, time
+from concurrent.futures import ThreadPoolExecutor
+from fractions import Fraction
+
+LINES = 10_000
+LARGEST_LINES = int(sys.argv[1]) if len(sys.argv) > 1 else 100
+PASSWORD = "a long password"
+rng = random.Random(1)
+
+
+def call(token, method, path, body=None, status=(200, 201, 204)):
+    connection = http.client.HTTPConnection("127.0.0.1", int(os.environ["PORT"]), timeout=60)
+    headers = {"content-type": "application/json"} if body else {}
+    if token:
+        headers["authorization"] = f"Bearer {token}"
+    connection.request(method, path, body and json.dumps(body), headers)
+    reply = connection.getresponse()
+    text = reply.read().decode("utf-8-sig")
+    connection.close()
+    assert reply.status in status, (method, path, reply.status, text)
+    return json.loads(text) if text.startswith("{") else text
+
+
+def wait_for(find):
+    deadline = time.monotonic() + 300
+    while not (found := find()):
+        assert server.poll() is None and time.monotonic() < deadline, log()[-2000:]
+        time.sleep(0.02)
+    return found
+
+
+def log():
+    with open("server.log") as file:
+        return file.read()
+
+
+def start():
+    settings = dict(ADMIN_EMAIL="staff@example.com", ADMIN_PASSWORD=PASSWORD, SMTP="log",
+                    MAIL_FROM="rechecks@example.com")
+    process = subprocess.Popen([os.environ["PROGRAM"]], env=os.environ | settings,
+                               stdout=subprocess.PIPE, stderr=open("server.log", "a"))
+    assert process.stdout.readline(), log()
+    return process
+
+
+def log_in(name):
+    return call("", "POST", "/login", {"name": f"{name}@example.com", "password": PASSWORD})["token"]
+
+
+def new_lab(name):
+    path = "/labs/" + call(staff, "POST", "/labs", {"name": name})["id"]
+    seen = len(log())
+    call(staff, "POST", f"{path}/managers", {"email": f"{name}@example.com"})
+    code = wait_for(lambda: re.search(r"Code: ([\w.-]+)", log()[seen:]))[1]
+    call("", "POST", "/password", {"code": code, "password": PASSWORD})
+    return log_in(name), path
+
+
+def certificate(number, uncertainty):
+    return {"number": number, "calibrated_on": "2020-01-01", "standard_uncertainty": uncertainty,
+            "degrees_of_freedom": "30"}
+
+
+def new_line(is_largest):
+    def number():
+        if is_largest:
+            return f"{rng.randrange(10**79, 10**80)}e-40"
+        return f"{rng.randrange(100, 1000)}e-2"
+
+    label = "x" * (120 if is_largest else 20)
+    own = [{"name": label, "sensitivity": number(), "standard_uncertainty": number(),
+            "degrees_of_freedom": number()} for _ in range(99 if is_largest else 5)]
+    return {"quantity": label, "range": label, "unit": label, "accredited_claim": "200",
+            "budget": own + [{"name": label, "sensitivity": number(), "standard": "zener"}]}
+
+
+def check(row, line, current):
+    terms = [(Fraction(part["sensitivity"]), current | part) for part in line["budget"]]
+    terms = [((scale * Fraction(part["standard_uncertainty"])) ** 2,
+              Fraction(part["degrees_of_freedom"])) for scale, part in terms]
+    variance = sum(own for own, _ in terms)
+    degrees = variance**2 // sum(own**2 / freedom for own, freedom in terms)
+    assert int(row["effective_degrees_of_freedom"]) == degrees, row
+
+    square = Fraction(row["coverage_factor"]) ** 2 * variance
+    step = Fraction(1, 100)
+    while (99 * step) ** 2 < square:
+        step *= 10
+    expanded = next(digits * step for digits in range(10, 100) if (digits * step) ** 2 >= square)
+    assert Fraction(row["expanded_uncertainty"]) == expanded, row
+    assert row["flagged"] == str(expanded > 200).lower(), row
+
+
+def newest_recheck(token, path):
+    return call(token, "GET", f"{path}/rechecks")["items"][0]
+
+
+def report(step):
+    print(f"{time.monotonic() - began:5.1f} s  {step}", flush=True)
+
+
+began = time.monotonic()
+server = start()
+try:
+    staff = log_in("staff")
+    call(staff, "POST", "/standards",
+         {"id": "zener", "name": "Zener", "unit": "V", "certificate": certificate("C-1", "1")})
+    (ann, large), (bo, small) = new_lab("ann"), new_lab("bo")
+    lines = {f"line-{i:05}": new_line(i < LARGEST_LINES) for i in range(LINES)}
+    with ThreadPoolExecutor(8) as pool:
+        list(pool.map(lambda id: call(ann, "PUT", f"{large}/lines/{id}", lines[id]) and None, lines))
+    call(ann, "PUT", f"{large}/lines/one-more", new_line(False), status=[409])
+    call(bo, "PUT", f"{small}/lines/only", new_line(False))
+    assert call(ann, "GET", f"{large}/lines?limit=200")["next"]
+    report("saved the lines")
+
+    current = certificate("C-2", "7.5")
+    call(staff, "POST", "/standards/zener/certificates", current)
+    wait_for(lambda: newest_recheck(bo, small)["finished_at"])
+    done = newest_recheck(ann, large)["recomputed"]
+    report(f"the small lab finished, with {done} of the large lab's lines done")
+
+    server.kill()
+    server.wait()
+    server = start()
+    report("restarted")
+    wait_for(lambda: newest_recheck(ann, large)["finished_at"])
+    recheck = newest_recheck(ann, large)
+    wait_for(lambda: f"ann: {recheck['flagged']} lines over" in log().replace(",", ""))
+    report("the large lab finished, and was mailed")
+
+    sheet = call(ann, "GET", f"{large}/rechecks/{recheck['id']}/lines.csv")
+    report("downloaded")
+    rows = list(csv.DictReader(io.StringIO(sheet)))
+    assert [row["line"] for row in rows] == list(lines)
+    assert recheck["flagged"] == sum(row["flagged"] == "true" for row in rows)
+    for row in rows[:LARGEST_LINES][:100] + rows[LARGEST_LINES:]:
+        check(row, lines[row["line"]], current)
+
+    server.terminate()
+    assert server.wait(30) == 0
+finally:
+    server.kill()
