@@ -34,6 +34,8 @@ pub fn root_rounded_up(square: Integer) -> TwoDigits {
   var step = Integer.from_int(1)
   while is_below_root(step.mul_int(99), square) {
     invariant step.value() == big.power(10, exponent)
+
+    // This shows that no smaller exponent would do.
     invariant exponent == 0 or not reaches_root(99 * big.power(10, exponent - 1), square.value())
 
     exponent += 1
@@ -73,22 +75,12 @@ proof fn nothing_lies_between(rounded: TwoDigits, other: TwoDigits, square: Int)
 
   if other.exponent < rounded.exponent {
     powers_grow(other.exponent, rounded.exponent - 1)
-    squares_grow(other.value(), 99 * big.power(10, rounded.exponent - 1))
   } else if other.exponent > rounded.exponent {
     powers_grow(rounded.exponent + 1, other.exponent)
-  } else if other.digits < rounded.digits {
-    squares_grow(other.value(), (rounded.digits - 1) * big.power(10, rounded.exponent))
   }
 }
 
 proof fn powers_grow(low: Int, high: Int) {
   require 0 <= low <= high
   claim big.power(10, low) <= big.power(10, high)
-
-  big.exponents_add(10, low, high - low)
-}
-
-proof fn squares_grow(low: Int, high: Int) {
-  require 0 <= low <= high
-  claim low * low <= high * high
 }
