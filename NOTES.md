@@ -14,3 +14,17 @@
 4. A new certificate recomputes every budget that cites it, even if the server crashes, and every other line keeps its result.
 5. My recheck doesn't wait for another lab's thousand lines.
 6. I'm mailed my lab's lines that exceed their claim, and nobody but its current quality managers sees or changes its lines.
+
+## Other rules
+- A number has up to 40 digits on each side of its point. A longer one is refused, and never rounded.
+- A contribution's degrees of freedom needn't be whole, but are at least 1, since less could round down to 0.
+- A lab has up to 10,000 lines, and a budget 1 to 100 contributions. Names are one line of up to 120 bytes. The ids of lines and standards are up to 64 letters, digits, dots, dashes or underscores, and their case matters.
+- A certificate's uncertainty is in its standard's unit, which never changes. Units aren't converted, so that's up to the sensitivity.
+- A certificate is refused if its standard already has one of that number, or one from a later calibration, or if its date is in the future. To correct one, upload another with a new number.
+- A line is computed as it's saved. If it's over its claim then, the reply says so, and no mail is sent.
+- A recheck uses the certificates that are current when it reaches each line, so a corrected one takes over at once. The CSV says which of the standard's certificates each line used.
+- A recheck has only the lines that cite the standard, as they were at the time. A lab with none gets no recheck. The download is refused until the recheck has finished.
+- The combined uncertainty is shown cut to six digits, for information only.
+- Mail goes to those who are managers when the recheck finishes, and still are when it's sent. It's retried for 30 days. After a crash it may arrive twice, with the same Message-ID.
+- The body doesn't see a lab's lines or rechecks, though it can appoint any other address as a manager.
+- Labs, accounts, standards and rechecks can't be deleted.

@@ -1,3 +1,85 @@
 # Accreditation Scope Recheck
 
-An HTTP service that recomputes laboratories' uncertainty budgets when a reference certificate changes. SPEC.md describes it.
+An HTTP service for an accreditation body and its calibration labs. The body keeps a register of reference standards, and each lab's quality managers enter their scope, with an uncertainty budget behind every line. When the body uploads a standard's new certificate, each budget that cites it is recomputed in the background. The managers are mailed the lines that exceed their accredited claim, and can download the whole recheck as CSV.
+
+A budget's contributions are taken as uncorrelated. Their effective degrees of freedom come from the Welch-Satterthwaite formula, and the coverage factor is Student's t at 95.45%. The arithmetic is exact, with no floats. NOTES.md has the decisions that SPEC.md left open.
+
+## Running it
+
+    stet build
+    ADMIN_EMAIL=body@example.com ADMIN_PASSWORD='a long password' \
+      MAIL_FROM=rechecks@example.com SMTP=log tmp/main
+
+| Setting | Meaning |
+|-|-|
+| `ADMIN_EMAIL`, `ADMIN_PASSWORD` | Adds an account for the accreditation body, the first time that this address is given |
+| `MAIL_FROM` | The address that mail comes from |
+| `SMTP`, `SMTP_LOGIN` | The relay's `host:port`, or `log` to print mail, and if it needs one, `user:password@host` |
+| `HOST`, `PORT`, `HOSTS` | Where it listens (127.0.0.1 and 8080), and the names that it answers to |
+| `DATA` | The folder for its data (`data`) |
+
+Then, in another shell, the body registers a standard and a lab, and appoints a manager:
+
+    api() { curl -s "127.0.0.1:8080$2" -H "Authorization: Bearer $1" "${@:3}"; }
+    field() { python3 -c "import json, sys; print(json.load(sys.stdin)$1)"; }
+    log_in() { curl -s 127.0.0.1:8080/login -d "name=$1&password=a+long+password" | field '["token"]'; }
+
+    BODY=$(log_in body@example.com)
+    api $BODY /standards --json '{"id": "zener-10v", "name": "Zener reference, 10 V", "unit": "µV",
+      "certificate": {"number": "C-1", "calibrated_on": "2025-11-03",
+        "standard_uncertainty": 1, "degrees_of_freedom": "infinite"}}'
+    LAB=/labs/$(api $BODY /labs --json '{"name": "North Lab"}' | field '["id"]')
+    api $BODY $LAB/managers --json '{"email": "ann@example.com"}'
+
+Ann is mailed a code, which `SMTP=log` prints. With that in `CODE`, she chooses a password and saves a line, whose expanded uncertainty is 3.2 µV:
+
+    curl -s 127.0.0.1:8080/password -d "code=$CODE&password=a+long+password"
+    ANN=$(log_in ann@example.com)
+    api $ANN $LAB/lines/dcv-10 -X PUT --json '{"quantity": "DC voltage", "range": "1 V to 10 V",
+      "unit": "µV", "accredited_claim": 3.5, "budget": [
+        {"name": "Reference", "sensitivity": 1, "standard": "zener-10v"},
+        {"name": "Repeatability", "sensitivity": 1, "standard_uncertainty": 1, "degrees_of_freedom": 3}]}'
+
+A new certificate takes it to 4.7 µV, so she's mailed, and downloads the recheck:
+
+    api $BODY /standards/zener-10v/certificates --json '{"number": "C-2",
+      "calibrated_on": "2026-11-02", "standard_uncertainty": 2, "degrees_of_freedom": 50}'
+    sleep 1
+    api $ANN $LAB/rechecks/$(api $ANN $LAB/rechecks | field '["items"][0]["id"]')/lines.csv
+
+## Routes
+
+| Who | Route | What it does |
+|-|-|-|
+| Anyone | `POST /login`, `/forgot`, `/password` | Logs in with `name` and `password`, mails a code to `name`, or sets a `password` with a `code` |
+| Anyone | `GET /healthz` | Says that it's up |
+| Signed in | `POST /logout`, `GET /labs` | Logs out, or lists the caller's labs. The body sees them all |
+| The body | `POST /labs` | Registers a lab |
+| The body | `POST`, `GET /labs/:lab/managers`, `DELETE …/:manager` | Appoints, lists or dismisses managers |
+| The body | `POST /standards`, `POST /standards/:standard/certificates` | Registers a standard, or uploads a certificate and starts the rechecks |
+| The body, any manager | `GET /standards`, `GET /standards/:standard/certificates` | Lists the register, or a standard's certificates |
+| The lab's managers | `GET /labs/:lab/lines`, and `PUT`, `GET`, `DELETE …/:line` | Lists, saves, shows or removes lines, with their results |
+| The lab's managers | `GET /labs/:lab/rechecks`, `GET …/:recheck`, `GET …/:recheck/lines.csv` | Lists rechecks, shows one's progress, or downloads it |
+
+A list has `items` and `next`, and takes `?limit=` (up to 200) and `?from=` with the last page's `next`. Send a quantity as a JSON number or a string. It comes back as a string, so that no digit is lost. A line's `awaits_recheck` is true while its result is from an older certificate.
+
+## What's proved and what's tested
+
+**Proved,** for any budget's numbers:
+- The effective degrees of freedom are the formula's exact value rounded down, and are infinite exactly when every contribution's are.
+- Fewer degrees of freedom never get a smaller coverage factor.
+- The expanded uncertainty is the least number of two significant digits that isn't below the coverage factor times the combined uncertainty.
+- A line is flagged exactly when that exceeds its claim. So a line whose unrounded uncertainty exceeds its claim is always flagged.
+
+Reading and printing those numbers, and taking them from the current certificates, are only tested. So is that each coverage factor is the t quantile, to the nearest hundredth.
+
+It's also proved that the check which opens a lab's rows to a request or a mail passes exactly its current managers. The compiler checks that only rechecks and the store's own rules read them in any other way.
+
+**Checked at every change,** which saves nothing if it breaks one:
+- A result changes only with its line, or with a certificate that the line cites, and it names the certificates that are current when it's saved.
+- Only the body changes labs, managers and the register, and only a lab's managers change its lines.
+- Certificates, and what a recheck found, are never altered or removed.
+
+**Only tested:** that every citing line is recomputed, through crashes, disk faults and racing edits; that a small lab doesn't wait for a large one; the mail and the CSV; and that no route shows one lab another's data. test/real_size.py runs the built server with 10,000 lines, and compares its download with exact fractions.
+
+All data is held in memory, and saved to disk before each reply. On four cores, a lab of 10,000 ordinary lines is rechecked in about 2 s. With 100 contributions of the longest numbers in every line, it takes about 15 s and 460 MB.
