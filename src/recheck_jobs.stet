@@ -53,6 +53,8 @@ pub fn add_jobs(edit router: http.Router<Text>) {
 
 // Call this in the change that adds the certificate. It returns how many labs cite the standard.
 pub fn start(edit state: State, edit tx: Tx, standard: Str) -> Int {
+  require state.current_certificate(standard) is not none
+
   certificate = state.current_certificate(standard) else panic("it was just added")
   citing =
     state.labs.all().keys().filter(lab => state.lines.count_by(it => it.cites, (standard, lab)) > 0)
