@@ -21,8 +21,14 @@ pub data Line {
   contributions: Contributions,
 }
 
+pub spec fn Line.cites(self, standard: Text) -> Bool {
+  any contribution in @contributions { contribution.source is :cited(id) and id == standard }
+}
+
 // The standards that the budget cites, each once.
 pub fn Line.cited(self) -> List<Text> {
+  claim every standard: Text { result.has(standard) == @cites(standard) }
+
   var standards = List<Text>()
   for contribution in @contributions {
     if contribution.source is :cited(standard) { standards.push_unique(standard) }

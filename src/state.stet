@@ -103,7 +103,14 @@ pub fn State.is_manager(self, lab: Str, member: Str) -> Bool { @managers.has((la
 pub fn State.edition(self, standard: Str) -> Int { @certificates.count_under(standard) }
 
 pub fn State.current_certificate(self, standard: Str) -> Certificate? {
+  claim result == @newest_certificate(standard)
+
   @certificates.get((standard, @edition(standard)))
+}
+
+// One of the rules has each new certificate take the edition that this looks up.
+pub spec fn State.newest_certificate(self, standard: Text) -> Certificate? {
+  @certificates.row((standard, @certificates.count_under(standard)))
 }
 
 pub fn State.current_citations(self, line: Line) -> List<Citation> {
@@ -133,6 +140,14 @@ pub State is saved_state.Stored {
       (_, was, _) => is_staff and was is none,
     ) and certificates.all_changes(before.certificates, (_, was, _) => is_staff and was is none)
     tx.guard_rule("only staff add to the register, and nobody alters it", register_grows)
+
+    newest_is_current = certificates.all_changes(
+      before.certificates,
+      ((standard, edition), was, _) => was is not none or edition == after.edition(standard),
+    )
+    kept_newest_is_current =
+      tx.keeps_rule("a new certificate becomes its standard's current one", newest_is_current)
+    proved require kept_newest_is_current
 
     managers_keep_lines =
       lines.all_changes(before.lines, ((lab, _), _, _) => after.is_manager(lab, tx.user_id))

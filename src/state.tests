@@ -93,6 +93,11 @@ test "only staff add to the register, and nobody alters it" {
   expect broken_rule("staff", state => state.standards.remove("shunt")) == rule
 }
 
+test "a new certificate becomes its standard's current one" {
+  expect broken_rule("staff", state => certify(edit state, "shunt", each(0, 3), "2"))
+    == "a new certificate becomes its standard's current one"
+}
+
 test "only a lab's managers change its lines" {
   line = line_citing("shunt")
   expect broken_rule("ann", state => save_line(edit state, "volts", line)) is none
