@@ -3,6 +3,7 @@
 import error
 import server/http { MaybeStaff, SignedIn }
 import server/private_rows { Private, Reader }
+import server/saved_state { Tx }
 import ./scope { Assessment, Line }
 import ./state { Recheck, State }
 
@@ -21,6 +22,14 @@ pub fn viewer_for(state: State, caller: SignedIn<Text>, lab: Str) -> Viewer {
   claim if succeeds { result.reader.owner == lab }
 
   error.found(viewer_for_member(state, caller.id, lab))
+}
+
+// For a change. The store's rules are about its user, who is the route's caller.
+pub fn writer_for(state: State, tx: Tx, lab: Str) -> Viewer {
+  claim succeeds == state.is_manager(lab, tx.user_id)
+  claim if succeeds { result.reader.owner == lab }
+
+  error.found(viewer_for_member(state, tx.user_id, lab))
 }
 
 // For mail, which has a recipient and no caller.

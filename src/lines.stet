@@ -57,8 +57,8 @@ fn save(
   line: Code,
   body: LineBody,
 ) -> Response {
-  database.write(request, caller, (state, _) => {
-    viewer = access.viewer_for(state, caller, lab)
+  database.write(request, caller, (state, tx) => {
+    viewer = access.writer_for(state, tx, lab)
     new = Line {
       quantity: body.quantity,
       range: body.range,
@@ -107,8 +107,8 @@ fn list(caller: SignedIn<Text>, request: Request, lab: Str, wanted: Wanted) -> P
 }
 
 fn remove(caller: SignedIn<Text>, request: Request, lab: Str, line: Str) -> Response {
-  database.write(request, caller, (state, _) => {
-    _ = error.found(access.viewer_for(state, caller, lab).line(state, line))
+  database.write(request, caller, (state, tx) => {
+    _ = error.found(access.writer_for(state, tx, lab).line(state, line))
     state.lines.remove((lab, line))
     state.assessments.remove((lab, line))
     http.empty(204)

@@ -97,7 +97,12 @@ pub type State {
 
 pub State is store.Tables
 
-pub fn State.is_manager(self, lab: Str, member: Str) -> Bool { @managers.has((lab, member)) }
+pub fn State.is_manager(self, lab: Str, member: Str) -> Bool {
+  // The rules and the routes both call this, so only this claim would notice a mistake in it.
+  claim result == (@managers.row((lab, member)) is not none)
+
+  @managers.has((lab, member))
+}
 
 // The edition of the standard's current certificate, or 0 if there's no such standard.
 pub fn State.edition(self, standard: Str) -> Int { @certificates.count_under(standard) }
@@ -133,13 +138,17 @@ pub State is saved_state.Stored {
     is_staff = tx.role >= staff_role
     staff_keep_labs = labs.all_changes(before.labs, (_, _, _) => is_staff)
       and managers.all_changes(before.managers, (_, _, _) => is_staff)
-    tx.guard_rule("only staff register labs and choose their managers", staff_keep_labs)
+    kept_staff_keep_labs =
+      tx.keeps_rule("only staff register labs and choose their managers", staff_keep_labs)
+    proved require kept_staff_keep_labs
 
     register_grows = standards.all_changes(
       before.standards,
       (_, was, _) => is_staff and was is none,
     ) and certificates.all_changes(before.certificates, (_, was, _) => is_staff and was is none)
-    tx.guard_rule("only staff add to the register, and nobody alters it", register_grows)
+    kept_register_grows =
+      tx.keeps_rule("only staff add to the register, and nobody alters it", register_grows)
+    proved require kept_register_grows
 
     newest_is_current = certificates.all_changes(
       before.certificates,
@@ -151,7 +160,9 @@ pub State is saved_state.Stored {
 
     managers_keep_lines =
       lines.all_changes(before.lines, ((lab, _), _, _) => after.is_manager(lab, tx.user_id))
-    tx.guard_rule("only a lab's managers change its lines", managers_keep_lines)
+    kept_managers_keep_lines =
+      tx.keeps_rule("only a lab's managers change its lines", managers_keep_lines)
+    proved require kept_managers_keep_lines
 
     // This has to hold for a line that's touched in either table.
     is_assessed = lines.all_changes(
@@ -178,7 +189,8 @@ pub State is saved_state.Stored {
 
     history_is_kept = findings.all_old_rows(before.findings, _ => false)
       and rechecks.all_changes(before.rechecks, (_, _, now) => now is not none)
-    tx.guard_rule("rechecks and their findings are kept", history_is_kept)
+    kept_history_is_kept = tx.keeps_rule("rechecks and their findings are kept", history_is_kept)
+    proved require kept_history_is_kept
 
     within_limit =
       lines.all_changes(before.lines, ((lab, _), _, _) => lines.count_under(lab) <= 10_000)
