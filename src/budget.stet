@@ -54,14 +54,21 @@ pub Outcome is store.Row
 
 pub fn evaluate(terms: [Term], accredited: Positive) -> Outcome {
   require not terms.is_empty()
-  claim is_effective_freedom(result.freedom, terms)
-  claim result.factor == coverage.factor(result.freedom)
-  claim rounding.is_root_rounded_up(result.expanded, expanded_square(terms, result.factor))
-  claim result.is_flagged == (result.expanded.value() > in_expanded_steps(accredited))
+  claim result.is_right_for(terms)
+  claim result.is_judged_against(accredited)
 
   // The harm: rounding never lets a line pass whose exact uncertainty is over its claim.
   claim result.is_flagged
-    or rounding.reaches_root(in_expanded_steps(accredited), expanded_square(terms, result.factor))
+      or rounding.reaches_root(
+        in_expanded_steps(accredited),
+        expanded_square(terms, result.factor),
+      ) by {
+    rounding.more_reaches_too(
+      result.expanded.value(),
+      in_expanded_steps(accredited),
+      expanded_square(terms, result.factor),
+    )
+  }
 
   variance = combined_variance(terms)
   freedom = effective_freedom(terms, variance)
@@ -129,6 +136,17 @@ fn effective_freedom(terms: [Term], variance: Integer) -> Freedom {
 }
 
 // What the claims mean.
+
+pub spec fn Outcome.is_right_for(self, terms: [Term]) -> Bool {
+  opaque
+  is_effective_freedom(@freedom, terms)
+    and @factor == coverage.factor(@freedom)
+    and rounding.is_root_rounded_up(@expanded, expanded_square(terms, @factor))
+}
+
+pub spec fn Outcome.is_judged_against(self, accredited: Number) -> Bool {
+  @is_flagged == (@expanded.value() > in_expanded_steps(accredited))
+}
 
 spec fn variance_of(term: Term) -> Int {
   scaled = term.sensitivity.units.value() * term.uncertainty.units.value()

@@ -1,13 +1,17 @@
 // Everything that a line's assessment depends on, taken from the line and the current certificates.
-import ./budget { Term }
+import ./budget { Outcome, Term }
 import ./number { Positive }
 import ./scope { Assessment, Citation, Contribution, Line }
-import ./state { State }
+import ./state { Certificates, State }
 
 pub data Inputs { terms: List<Term>, accredited: Positive, citations: List<Citation> }
 
 pub fn of_line(state: State, line: Line) -> Inputs {
-  claim result.are_current(state, line)
+  claim current_terms(state.certificates, line.contributions) == some(result.terms) by {
+    terms_match(state.certificates, line.contributions, result.terms)
+  }
+
+  claim result.accredited == line.accredited
 
   Inputs {
     terms: line.contributions.map(contribution => term_of(state, contribution)),
@@ -17,7 +21,7 @@ pub fn of_line(state: State, line: Line) -> Inputs {
 }
 
 fn term_of(state: State, contribution: Contribution) -> Term {
-  claim is_current_term(result, state, contribution)
+  claim current_term(state.certificates, contribution) == some(result)
 
   sensitivity = contribution.sensitivity
   match contribution.source {
@@ -30,7 +34,7 @@ fn term_of(state: State, contribution: Contribution) -> Term {
 }
 
 pub fn Inputs.assess(self) -> Assessment {
-  claim result.outcome == budget.evaluate(@terms, @accredited)
+  claim @lead_to(result.outcome)
   claim result.citations == @citations
 
   Assessment { outcome: budget.evaluate(@terms, @accredited), citations: @citations }
@@ -38,20 +42,44 @@ pub fn Inputs.assess(self) -> Assessment {
 
 // What the claims mean.
 
-// Whether these are the line's own claim and its contributions, each once, as they stand now.
-pub spec fn Inputs.are_current(self, state: State, line: Line) -> Bool {
-  @accredited == line.accredited
-    and @terms.size == line.contributions.size
-    and every at, term in @terms { is_current_term(term, state, line.contributions[at]) }
+// Whether this is the outcome that the line has with these certificates.
+pub spec fn is_current(outcome: Outcome, certificates: Certificates, line: Line) -> Bool {
+  opaque
+  current_terms(certificates, line.contributions) is some(terms)
+    and outcome.is_right_for(terms)
+    and outcome.is_judged_against(line.accredited)
 }
 
-spec fn is_current_term(term: Term, state: State, contribution: Contribution) -> Bool {
-  term.sensitivity == contribution.sensitivity and match contribution.source {
-    :stated(uncertainty, freedom) => term.uncertainty == uncertainty and term.freedom == freedom
+pub spec fn Inputs.lead_to(self, outcome: Outcome) -> Bool {
+  outcome.is_right_for(@terms) and outcome.is_judged_against(@accredited)
+}
+
+// One term for each contribution, or none if a cited standard has no certificate.
+spec fn current_terms(certificates: Certificates, contributions: [Contribution]) -> [Term]? {
+  last = contributions.last() else return []
+  others = try current_terms(certificates, contributions[..contributions.size - 1])
+  others + [try current_term(certificates, last)]
+}
+
+spec fn current_term(certificates: Certificates, contribution: Contribution) -> Term? {
+  sensitivity = contribution.sensitivity
+  match contribution.source {
+    :stated(uncertainty, freedom) => Term { uncertainty, sensitivity, freedom }
     :cited(standard) => {
-      state.newest_certificate(standard) is some(certificate)
-        and term.uncertainty == certificate.uncertainty
-        and term.freedom == certificate.freedom
+      // One of the store's rules gives the newest certificate this edition.
+      edition = min(certificates.count_in(:under(standard)), Int.max_value())
+      certificate = try certificates.row((standard, edition))
+      Term { uncertainty: certificate.uncertainty, sensitivity, freedom: certificate.freedom }
     }
+  }
+}
+
+proof fn terms_match(certificates: Certificates, contributions: [Contribution], terms: [Term]) {
+  require terms.size == contributions.size
+  require every at, term in terms { current_term(certificates, contributions[at]) == some(term) }
+  claim current_terms(certificates, contributions) == some(terms)
+
+  if terms.size > 0 {
+    terms_match(certificates, contributions[..terms.size - 1], terms[..terms.size - 1])
   }
 }

@@ -13,7 +13,8 @@ import server/work_queue
 import ./access { Viewer }
 import ./inputs { Inputs }
 import ./notices
-import ./scope { Assessment }
+import ./promises
+import ./scope { Assessment, Line }
 import ./state { database, Finding, Recheck, State }
 
 const batch_size = 25
@@ -29,7 +30,9 @@ Batches is jobs.Queue {
   Value = NextBatch
 }
 
-pub data Computed { inputs: Inputs, assessment: Assessment }
+// A worker's answer.
+pub type Computed { inputs: Inputs, assessment: Assessment }
+  claim @inputs.lead_to(@assessment.outcome)
 
 // The arithmetic is handed to workers, so that it's spread over the cores and holds up no change.
 pub locked port Workers = work_queue.Queue<List<Inputs>, List<Computed>>
@@ -97,19 +100,27 @@ fn compute(batch: List<Inputs>) -> List<Computed> {
   })
 }
 
-// Lines and certificates may have changed while the worker ran. So this finds the batch again, and
-// uses an answer only for exactly the inputs that it came from. It computes any other line itself,
-// so that a stream of edits can't keep a recheck from ending.
+// Lines and certificates may have changed while the worker ran. So this uses an answer only for
+// exactly the inputs that it came from. It computes any other line itself, so that a stream of
+// edits can't keep a recheck from ending.
+fn reassess(state: State, line: Line, computed: [Computed]) -> Assessment {
+  claim inputs.is_current(result.outcome, state.certificates, line)
+
+  current = inputs.of_line(state, line)
+  computed.first_where(answer => answer.inputs == current)?.assessment else current.assess()
+}
+
+// This finds the batch again, since its lines may have changed.
 fn save_batch(edit state: State, edit tx: Tx, job: NextBatch, computed: List<Computed>) {
   viewer = access.viewer_for_recheck(job.lab)
   var recheck = recheck_of(state, viewer, job)
   certificate =
     state.current_certificate(recheck.standard) else panic("standards are never removed")
   for id in next_lines(state, job.lab, recheck) {
+    invariant promises.saves_current_results(old state, state)
+
     (line, previous) = viewer.line(state, id) else panic("it's in the index")
-    current = inputs.of_line(state, line)
-    assessment =
-      computed.first_where(answer => answer.inputs == current)?.assessment else current.assess()
+    assessment = reassess(state, line, computed)
     finding = Finding {
       quantity: line.quantity,
       range: line.range,

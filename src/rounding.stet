@@ -80,6 +80,12 @@ proof fn nothing_lies_between(rounded: TwoDigits, other: TwoDigits, square: Int)
   }
 }
 
+pub proof fn more_reaches_too(candidate: Int, other: Int, square: Int) {
+  claim if 0 <= candidate <= other and reaches_root(candidate, square) {
+    reaches_root(other, square)
+  }
+}
+
 proof fn powers_grow(low: Int, high: Int) {
   require 0 <= low <= high
   claim big.power(10, low) <= big.power(10, high)

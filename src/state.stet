@@ -7,6 +7,7 @@ import server/store
 import ./budget { Outcome, StatedFreedom }
 import ./names { Label }
 import ./number { Positive }
+import ./promises
 import ./scope { Assessment, Citation, Line }
 
 pub data Lab { name: Label }
@@ -36,6 +37,8 @@ pub CertificateIndexes is store.Indexes<(Text, Int), Certificate> {
     @number.add_unique((key.0, certificate.number))
   }
 }
+
+pub type Certificates = store.Table<(Text, Int), Certificate, store.InMemory, CertificateIndexes>
 
 // `cites` is by standard and lab.
 pub data LineIndexes { cites: store.Index<(Text, Text)> }
@@ -108,14 +111,7 @@ pub fn State.is_manager(self, lab: Str, member: Str) -> Bool {
 pub fn State.edition(self, standard: Str) -> Int { @certificates.count_under(standard) }
 
 pub fn State.current_certificate(self, standard: Str) -> Certificate? {
-  claim result == @newest_certificate(standard)
-
   @certificates.get((standard, @edition(standard)))
-}
-
-// One of the rules has each new certificate take the edition that this looks up.
-pub spec fn State.newest_certificate(self, standard: Text) -> Certificate? {
-  @certificates.row((standard, @certificates.count_under(standard)))
 }
 
 pub fn State.current_citations(self, line: Line) -> List<Citation> {
@@ -199,6 +195,11 @@ pub State is saved_state.Stored {
       within_limit,
       message: "A lab may have up to 10,000 lines.",
     )
+
+    // This would take too long to test at every change, so it's only proved.
+    if not tx.skips_proof {
+      proved require promises.saves_current_results(before, after)
+    }
   }
 }
 
