@@ -13,6 +13,21 @@ pub spec fn saves_current_results(before: State, after: State) -> Bool {
   }
 }
 
+// A new finding has its line's text and claim, and its results from before and after the change.
+pub spec fn records_what_it_saves(before: State, after: State) -> Bool {
+  every key: (Text, Text, Text) {
+    (lab, _, id) = key
+    if before.findings.row(key) is none and opened(after.findings.row(key)) is some(finding) {
+      opened(after.lines.row((lab, id))) is some(line)
+        and (finding.quantity, finding.range, finding.unit)
+          == (line.quantity, line.range, line.unit)
+        and finding.accredited == line.accredited
+        and opened(before.assessments.row((lab, id)))?.outcome == finding.previous
+        and opened(after.assessments.row((lab, id)))?.outcome == finding.outcome
+    }
+  }
+}
+
 pub spec fn is_current(
   line: Private<Line>?,
   assessment: Private<Assessment>?,

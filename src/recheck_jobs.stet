@@ -118,6 +118,16 @@ fn save_batch(edit state: State, edit tx: Tx, job: NextBatch, computed: List<Com
     state.current_certificate(recheck.standard) else panic("standards are never removed")
   for id in next_lines(state, job.lab, recheck) {
     invariant promises.saves_current_results(old state, state)
+    invariant promises.records_what_it_saves(old state, state)
+    invariant every key: (Text, Text) {
+      identical(state.assessments.row(key), (old state).assessments.row(key))
+        or key.0 == job.lab and state.findings.row((key.0, job.recheck, key.1)) is not none
+    }
+
+    invariant every key: (Text, Text, Text) {
+      identical(state.findings.row(key), (old state).findings.row(key))
+        or (key.0, key.1) == (job.lab, job.recheck)
+    }
 
     (line, previous) = viewer.line(state, id) else panic("it's in the index")
     assessment = reassess(state, line, computed)

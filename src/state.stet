@@ -196,9 +196,10 @@ pub State is saved_state.Stored {
       message: "A lab may have up to 10,000 lines.",
     )
 
-    // This would take too long to test at every change, so it's only proved.
+    // These would take too long to test at every change, so they're only proved.
     if not tx.skips_proof {
       proved require promises.saves_current_results(before, after)
+      proved require promises.records_what_it_saves(before, after)
     }
   }
 }
