@@ -28,6 +28,16 @@ pub spec fn records_what_it_saves(before: State, after: State) -> Bool {
   }
 }
 
+pub spec fn only_starts_rechecks(before: State, after: State) -> Bool {
+  every key: (Text, Text) {
+    identical(after.rechecks.row(key), before.rechecks.row(key))
+      or before.rechecks.row(key) is none
+        and opened(after.rechecks.row(key)) is some(recheck)
+        and recheck.recomputed == 0
+        and recheck.flagged == 0
+  }
+}
+
 pub spec fn is_current(
   line: Private<Line>?,
   assessment: Private<Assessment>?,

@@ -62,6 +62,8 @@ pub fn start(edit state: State, edit tx: Tx, standard: Str) -> Int {
   citing =
     state.labs.all().keys().filter(lab => state.lines.count_by(it => it.cites, (standard, lab)) > 0)
   for lab in citing {
+    invariant promises.only_starts_rechecks(old state, state)
+
     id = tx.new_id()
     recheck = Recheck { standard, certificate: certificate.number, started_at: tx.now }
     state.rechecks.insert((lab, id), Private(lab, recheck))
@@ -142,12 +144,13 @@ fn save_batch(edit state: State, edit tx: Tx, job: NextBatch, computed: List<Com
     }
 
     recheck.last_line = id
-    recheck.recomputed += 1
-    if finding.outcome.is_flagged { recheck.flagged += 1 }
     state.findings.insert((job.lab, job.recheck, id), Private(job.lab, finding))
     state.assessments.put((job.lab, id), Private(job.lab, assessment))
   }
 
+  (recomputed, flagged) = state.count_findings(job.lab, job.recheck)
+  recheck.recomputed = recomputed
+  recheck.flagged = flagged
   if next_lines(state, job.lab, recheck).is_empty() {
     recheck.finished_at = tx.now
     if recheck.flagged > 0 { notices.queue(state, edit tx, job.lab, job.recheck) }

@@ -74,6 +74,15 @@ pub data Finding {
   outcome: Outcome,
 }
 
+// `flagged` is by lab and recheck.
+pub data FindingIndexes { flagged: store.Index<(Text, Text)> }
+
+pub FindingIndexes is store.Indexes<(Text, Text, Text), Private<Finding>> {
+  fn add_keys(edit self, key: (Text, Text, Text), stored: Private<Finding>) {
+    if stored.read_for_index(@flagged).outcome.is_flagged { @flagged.add((key.0, key.1)) }
+  }
+}
+
 // The role of the accreditation body's accounts.
 pub const staff_role = 1
 
@@ -95,7 +104,8 @@ pub type State {
 
   // By lab and recheck, and then by line.
   pub rechecks: store.Table<(Text, Text), Private<Recheck>> = store.Table(),
-  pub findings: store.Table<(Text, Text, Text), Private<Finding>> = store.Table(),
+  pub findings: store.Table<(Text, Text, Text), Private<Finding>, store.InMemory, FindingIndexes> =
+    store.Table(),
 }
 
 pub State is store.Tables
@@ -116,6 +126,11 @@ pub fn State.current_certificate(self, standard: Str) -> Certificate? {
 
 pub fn State.current_citations(self, line: Line) -> List<Citation> {
   line.cited().map(standard => Citation { standard, edition: @edition(standard) })
+}
+
+// How many findings a recheck has, and how many of those are flagged.
+pub fn State.count_findings(self, lab: Str, recheck: Str) -> (Int, Int) {
+  (@findings.count_under((lab, recheck)), @findings.count_by(it => it.flagged, (lab, recheck)))
 }
 
 pub const database = saved_state.Database<State>.new()
@@ -188,6 +203,18 @@ pub State is saved_state.Stored {
     kept_history_is_kept = tx.keeps_rule("rechecks and their findings are kept", history_is_kept)
     proved require kept_history_is_kept
 
+    counts_add_up = findings.all_changes(
+      before.findings,
+      ((lab, id, _), _, _) => counts_in(rechecks.get((lab, id))) == after.count_findings(lab, id),
+    )
+      and rechecks.all_changes(before.rechecks, ((lab, id), was, now) => {
+        counts_in(now) == counts_in(was) or counts_in(now) == after.count_findings(lab, id)
+      })
+
+    kept_counts_add_up =
+      tx.keeps_rule("a recheck's counts are those of its findings", counts_add_up)
+    proved require kept_counts_add_up
+
     within_limit =
       lines.all_changes(before.lines, ((lab, _), _, _) => lines.count_under(lab) <= 10_000)
     tx.guard_rule(
@@ -220,4 +247,10 @@ fn State.is_up_to_date(self, key: (Text, Text), reader: Reader) -> Bool {
 
 fn citations_in(stored: Private<Assessment>?, reader: Reader) -> List<Citation>? {
   (try (try stored).read(reader)).citations
+}
+
+fn counts_in(stored: Private<Recheck>?) -> (Int, Int) {
+  row = stored else return (0, 0)
+  recheck = row.read(private_rows.read_as(row.owner)) else panic("it's read as its owner")
+  (recheck.recomputed, recheck.flagged)
 }

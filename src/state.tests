@@ -43,6 +43,35 @@ fn save_line(edit state: State, id: Str, line: Line) {
   assess(edit state, id, line)
 }
 
+// Its expanded uncertainty is 2.0.
+fn add_finding(edit state: State, id: Str, accredited: Str) {
+  line = Line { ..line_citing("zener"), accredited: amount(accredited) }
+  outcome = inputs.of_line(state, line).assess().outcome
+  finding = Finding {
+    quantity: "DC",
+    range: "10 V",
+    unit: "V",
+    accredited: line.accredited,
+    certificate: "C-1",
+    previous: outcome,
+    outcome,
+  }
+
+  state.findings.put(("north", "first", id), Private("north", finding))
+}
+
+fn set_counts(edit state: State, recomputed: Int, flagged: Int) {
+  recheck = Recheck {
+    standard: "zener",
+    certificate: "C-1",
+    started_at: Moment.epoch(),
+    recomputed,
+    flagged,
+  }
+
+  state.rechecks.put(("north", "first"), Private("north", recheck))
+}
+
 // Ann manages the lab "north", whose line "volts" cites the zener.
 fn example() -> State {
   var state = State {}
@@ -51,20 +80,8 @@ fn example() -> State {
   for standard in ["zener", "shunt"] { certify(edit state, standard, 1, "1") }
   save_line(edit state, "volts", line_citing("zener"))
 
-  recheck = Recheck { standard: "zener", certificate: "C-1", started_at: Moment.epoch() }
-  state.rechecks.put(("north", "first"), Private("north", recheck))
-  outcome = inputs.of_line(state, line_citing("zener")).assess().outcome
-  finding = Finding {
-    quantity: "DC",
-    range: "10 V",
-    unit: "V",
-    accredited: amount("3"),
-    certificate: "C-1",
-    previous: outcome,
-    outcome,
-  }
-
-  state.findings.put(("north", "first", "volts"), Private("north", finding))
+  add_finding(edit state, "volts", "3")
+  set_counts(edit state, 1, 0)
   state
 }
 
@@ -133,6 +150,21 @@ test "rechecks and their findings are kept" {
   rule = "rechecks and their findings are kept"
   expect broken_rule("", state => state.rechecks.remove(("north", "first"))) == rule
   expect broken_rule("", state => state.findings.remove(("north", "first", "volts"))) == rule
+}
+
+test "a recheck's counts are those of its findings" {
+  rule = "a recheck's counts are those of its findings"
+  expect broken_rule("", state => set_counts(edit state, 2, 0)) == rule
+  expect broken_rule("", state => set_counts(edit state, 1, 1)) == rule
+  expect broken_rule("", state => add_finding(edit state, "amps", "1")) == rule
+  for flagged in 0..=2 {
+    broken = broken_rule("", state => {
+      add_finding(edit state, "amps", "1")
+      set_counts(edit state, 2, flagged)
+    })
+
+    expect broken == if flagged == 1 { none } else { some(rule) }
+  }
 }
 
 test "a lab has at most 10,000 lines" {
