@@ -281,6 +281,41 @@ test "each manager is mailed their own lab's lines that exceed their claim" {
   })
 }
 
+// A batch has 25 lines, so these are at the ends of batches, and the last batch may flag none.
+test "the mail has the flagged lines of every batch, and there's none without one" {
+  set_time_limit(120s)
+  size = each(50, 51)
+  over: List<Int> = each([], [0], [size - 1], [0, 24, 25, 49])
+  with_server(() => {
+    staff = log_in("staff")
+    ann = new_lab(staff, "ann")
+    _ = add_standard(staff, "zener")
+    for i in 0..size {
+      _ = ann.save(i.zero_pad(2), if over.has(i) { "3.{i.zero_pad(2)}5" } else { "4" }, [
+        cites("zener"),
+      ])
+    }
+
+    since = checkpoint()
+    _ = upload(staff, "zener", certificate("C-2", "2"))
+    wait(1h)
+    expect rows_of(ann.download()).size == 1 + size
+
+    sent = since.outgoing_calls("MAIL")
+    expect sent.size == min(over.size, 1)
+    for letter in sent {
+      text = letter.body.lines()
+      expect text[1..3] == ["Lines recomputed: {size}", "Lines over their claim: {over.size}"]
+      expect text[4..text.size - 2].join("\n")
+        == over
+          .map(i => {
+            "- {i.zero_pad(2)}: DC voltage, 1 V to 10 V\n  4.0 µV exceeds 3.{i.zero_pad(2)}5"
+          })
+          .join("\n")
+    }
+  })
+}
+
 test "mail outlasts an outage of the relay, but not its manager's dismissal" {
   with_server(() => {
     staff = log_in("staff")

@@ -29,10 +29,20 @@ pub fn add_jobs(edit router: http.Router<Text>) {
 
 // Call this in the change that finishes the recheck.
 pub fn queue(state: State, edit tx: Tx, lab: Str, recheck: Str) {
+  claim every key: (Text, Text) {
+    if key.0 == lab and state.managers.row(key) is not none {
+      any queue_notice(_, notice) returned _ {
+        notice.lab == lab and notice.recheck == recheck and notice.manager == key.1
+      }
+    }
+  }
+
   for (_, manager) in state.managers.all().under(lab).keys() {
-    Notices {}.add(edit tx, lab, Notice { lab, recheck, manager })
+    queue_notice(edit tx, Notice { lab, recheck, manager })
   }
 }
+
+fn queue_notice(edit tx: Tx, notice: Notice) { Notices {}.add(edit tx, notice.lab, notice) }
 
 fn send(job: jobs.Job<Notice>) {
   Letter { subject, text } = letter_for(database.state(), job.value) else return

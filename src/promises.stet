@@ -2,7 +2,7 @@
 import server/private_rows { Private }
 import ./inputs
 import ./scope { Assessment, Line }
-import ./state { Certificates, State }
+import ./state { Certificates, Findings, State }
 
 // A line that's saved or recomputed has the result that the current certificates give it.
 pub spec fn saves_current_results(before: State, after: State) -> Bool {
@@ -35,6 +35,15 @@ pub spec fn only_starts_rechecks(before: State, after: State) -> Bool {
         and opened(after.rechecks.row(key)) is some(recheck)
         and recheck.recomputed == 0
         and recheck.flagged == 0
+  }
+}
+
+pub spec fn has_flagged_a_line(findings: Findings, lab: Text, recheck: Text) -> Bool {
+  any key: (Text, Text, Text) {
+    key.0 == lab
+      and key.1 == recheck
+      and opened(findings.row(key)) is some(finding)
+      and finding.outcome.is_flagged
   }
 }
 

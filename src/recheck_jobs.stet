@@ -67,11 +67,14 @@ pub fn start(edit state: State, edit tx: Tx, standard: Str) -> Int {
     id = tx.new_id()
     recheck = Recheck { standard, certificate: certificate.number, started_at: tx.now }
     state.rechecks.insert((lab, id), Private(lab, recheck))
-    Batches {}.add(edit tx, lab, NextBatch { lab, recheck: id })
+    queue_batch(edit tx, NextBatch { lab, recheck: id })
   }
 
   citing.size
 }
+
+// The lab owns the job, and owners take turns.
+fn queue_batch(edit tx: Tx, job: NextBatch) { Batches {}.add(edit tx, job.lab, job) }
 
 fn recheck_of(state: State, viewer: Viewer, job: NextBatch) -> Recheck {
   viewer.recheck(state, job.recheck) else panic("rechecks are never removed")
@@ -114,6 +117,14 @@ fn reassess(state: State, line: Line, computed: [Computed]) -> Assessment {
 
 // This finds the batch again, since its lines may have changed.
 fn save_batch(edit state: State, edit tx: Tx, job: NextBatch, computed: List<Computed>) {
+  // A recheck goes on until it's finished, and then there's mail exactly if it flagged a line.
+  claim job.is_finished_in(state) or queue_batch(job: job) called
+  claim if not job.is_finished_in(old state) {
+    (notices.queue(lab: job.lab, recheck: job.recheck) called)
+      == (job.is_finished_in(state)
+        and promises.has_flagged_a_line(state.findings, job.lab, job.recheck))
+  }
+
   viewer = access.viewer_for_recheck(job.lab)
   var recheck = recheck_of(state, viewer, job)
   certificate =
@@ -155,8 +166,15 @@ fn save_batch(edit state: State, edit tx: Tx, job: NextBatch, computed: List<Com
     recheck.finished_at = tx.now
     if recheck.flagged > 0 { notices.queue(state, edit tx, job.lab, job.recheck) }
   } else {
-    Batches {}.add(edit tx, job.lab, job)
+    queue_batch(edit tx, job)
   }
 
   state.rechecks.put((job.lab, job.recheck), Private(job.lab, recheck))
+}
+
+// What the claims mean.
+
+spec fn NextBatch.is_finished_in(self, state: State) -> Bool {
+  promises.opened(state.rechecks.row((@lab, @recheck))) is some(recheck)
+    and recheck.finished_at is not none
 }

@@ -79,9 +79,18 @@ pub data FindingIndexes { flagged: store.Index<(Text, Text)> }
 
 pub FindingIndexes is store.Indexes<(Text, Text, Text), Private<Finding>> {
   fn add_keys(edit self, key: (Text, Text, Text), stored: Private<Finding>) {
+    claim every other: (Text, Text) {
+      @flagged.has(other)
+        == ((old @flagged).has(other)
+          or other == (key.0, key.1) and promises.opened(some(stored))?.outcome.is_flagged == true)
+    }
+
     if stored.read_for_index(@flagged).outcome.is_flagged { @flagged.add((key.0, key.1)) }
   }
 }
+
+pub type Findings =
+  store.Table<(Text, Text, Text), Private<Finding>, store.InMemory, FindingIndexes>
 
 // The role of the accreditation body's accounts.
 pub const staff_role = 1
@@ -130,6 +139,8 @@ pub fn State.current_citations(self, line: Line) -> List<Citation> {
 
 // How many findings a recheck has, and how many of those are flagged.
 pub fn State.count_findings(self, lab: Str, recheck: Str) -> (Int, Int) {
+  claim (result.1 > 0) == promises.has_flagged_a_line(@findings, lab, recheck)
+
   (@findings.count_under((lab, recheck)), @findings.count_by(it => it.flagged, (lab, recheck)))
 }
 
