@@ -28,6 +28,62 @@ pub spec fn records_what_it_saves(before: State, after: State) -> Bool {
   }
 }
 
+// A standard's next certificate starts a recheck in each lab that has a line which cites it.
+pub spec fn rechecks_every_citing_lab(before: State, after: State) -> Bool {
+  every key: (Text, Int) {
+    is_new = before.certificates.row(key) is none and before.standards.row(key.0) is not none
+    if is_new and after.certificates.row(key) is some(certificate) {
+      starts_rechecks(before, after, key.0, certificate.number)
+    }
+  }
+}
+
+// `rechecks_every_citing_lab` speaks of registered labs, and this says that there are no others.
+pub spec fn labs_are_registered(state: State) -> Bool {
+  every key: (Text, Text) {
+    if state.managers.row(key) is not none or state.lines.row(key) is not none {
+      state.labs.row(key.0) is not none
+    }
+  }
+}
+
+pub proof fn a_new_server_has_no_other_labs() { claim labs_are_registered(State {}) }
+
+pub spec fn starts_rechecks(
+  before: State,
+  after: State,
+  standard: Text,
+  certificate: Text,
+) -> Bool {
+  every key: (Text, Text) {
+    if after.labs.row(key.0) is not none and cites(after.lines.row(key), standard) {
+      starts_a_recheck(before, after, key.0, standard, certificate)
+    }
+  }
+}
+
+pub spec fn starts_a_recheck(
+  before: State,
+  after: State,
+  lab: Text,
+  standard: Text,
+  certificate: Text,
+) -> Bool {
+  any key: (Text, Text) {
+    key.0 == lab
+      and before.rechecks.row(key) is none
+      and opened(after.rechecks.row(key)) is some(recheck)
+      and recheck.standard == standard
+      and recheck.certificate == certificate
+      and recheck.last_line == ""
+      and recheck.finished_at is none
+  }
+}
+
+pub spec fn cites(stored: Private<Line>?, standard: Text) -> Bool {
+  opened(stored) is some(line) and line.cites(standard)
+}
+
 pub spec fn only_starts_rechecks(before: State, after: State) -> Bool {
   every key: (Text, Text) {
     identical(after.rechecks.row(key), before.rechecks.row(key))

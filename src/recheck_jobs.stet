@@ -57,12 +57,34 @@ pub fn add_jobs(edit router: http.Router<Text>) {
 // Call this in the change that adds the certificate. It returns how many labs cite the standard.
 pub fn start(edit state: State, edit tx: Tx, standard: Str) -> Int {
   require state.current_certificate(standard) is not none
+  claim if (old state).current_certificate(standard) is some(newest) {
+    promises.starts_rechecks(old state, state, standard, newest.number)
+  }
+
+  claim promises.only_starts_rechecks(old state, state)
+  claim identical(state, State { ..old state, rechecks: state.rechecks })
+  claim every key: (Text, Text) {
+    if (old state).rechecks.row(key) is none and state.rechecks.row(key) is not none {
+      any queue_batch(_, job) returned _ { job.lab == key.0 and job.recheck == key.1 }
+    }
+  }
 
   certificate = state.current_certificate(standard) else panic("it was just added")
   citing =
     state.labs.all().keys().filter(lab => state.lines.count_by(it => it.cites, (standard, lab)) > 0)
-  for lab in citing {
+  prove every key: (Text, Text) {
+    if state.labs.row(key.0) is not none and promises.cites(state.lines.row(key), standard) {
+      citing.has(key.0)
+    }
+  } by {
+    prove state.lines.rows_with(it => it.cites, (standard, key.0)).has(key)
+  }
+
+  for done, lab in citing {
     invariant promises.only_starts_rechecks(old state, state)
+    invariant every earlier in citing[..done] {
+      promises.starts_a_recheck(old state, state, earlier, standard, certificate.number)
+    }
 
     id = tx.new_id()
     recheck = Recheck { standard, certificate: certificate.number, started_at: tx.now }

@@ -45,7 +45,24 @@ pub data LineIndexes { cites: store.Index<(Text, Text)> }
 
 pub LineIndexes is store.Indexes<(Text, Text), Private<Line>> {
   fn add_keys(edit self, key: (Text, Text), stored: Private<Line>) {
-    for standard in stored.read_for_index(@cites).cited() { @cites.add((standard, key.0)) }
+    claim every other: (Text, Text) {
+      @cites.has(other)
+        == ((old @cites).has(other) or other.1 == key.0 and promises.cites(some(stored), other.0))
+    }
+
+    cited = stored.read_for_index(@cites).cited()
+    prove every standard: Text {
+      cited.has(standard) == promises.cites(some(stored), standard)
+    }
+
+    for done, standard in cited {
+      invariant every other: (Text, Text) {
+        @cites.has(other)
+          == ((old @cites).has(other) or other.1 == key.0 and cited[..done].has(other.0))
+      }
+
+      @cites.add((standard, key.0))
+    }
   }
 }
 
@@ -238,6 +255,8 @@ pub State is saved_state.Stored {
     if not tx.skips_proof {
       proved require promises.saves_current_results(before, after)
       proved require promises.records_what_it_saves(before, after)
+      proved require promises.rechecks_every_citing_lab(before, after)
+      proved require if promises.labs_are_registered(before) { promises.labs_are_registered(after) }
     }
   }
 }
