@@ -104,6 +104,8 @@ fn recheck_of(state: State, viewer: Viewer, job: NextBatch) -> Recheck {
 
 // The ids of the next batch of lines that cite the recheck's standard.
 fn next_lines(state: State, lab: Str, recheck: Recheck) -> List<Text> {
+  claim every id in result { promises.cites(state.lines.row((lab, id)), recheck.standard) }
+
   citing = state.lines.all_with_key(it => it.cites, (recheck.standard, lab))
   citing.after((lab, recheck.last_line)).limit(batch_size).keys().map(((_, id)) => id)
 }
@@ -147,6 +149,12 @@ fn save_batch(edit state: State, edit tx: Tx, job: NextBatch, computed: List<Com
         and promises.has_flagged_a_line(state.findings, job.lab, job.recheck))
   }
 
+  // Only lines that cite the standard are recomputed.
+  claim every key: (Text, Text) {
+    identical(state.assessments.row(key), (old state).assessments.row(key))
+      or key.0 == job.lab and job.is_for(state.lines.row(key), state)
+  }
+
   viewer = access.viewer_for_recheck(job.lab)
   var recheck = recheck_of(state, viewer, job)
   certificate =
@@ -156,7 +164,9 @@ fn save_batch(edit state: State, edit tx: Tx, job: NextBatch, computed: List<Com
     invariant promises.records_what_it_saves(old state, state)
     invariant every key: (Text, Text) {
       identical(state.assessments.row(key), (old state).assessments.row(key))
-        or key.0 == job.lab and state.findings.row((key.0, job.recheck, key.1)) is not none
+        or key.0 == job.lab
+          and state.findings.row((key.0, job.recheck, key.1)) is not none
+          and promises.cites(state.lines.row(key), recheck.standard)
     }
 
     invariant every key: (Text, Text, Text) {
@@ -199,4 +209,9 @@ fn save_batch(edit state: State, edit tx: Tx, job: NextBatch, computed: List<Com
 spec fn NextBatch.is_finished_in(self, state: State) -> Bool {
   promises.opened(state.rechecks.row((@lab, @recheck))) is some(recheck)
     and recheck.finished_at is not none
+}
+
+spec fn NextBatch.is_for(self, line: Private<Line>?, state: State) -> Bool {
+  promises.opened(state.rechecks.row((@lab, @recheck))) is some(recheck)
+    and promises.cites(line, recheck.standard)
 }

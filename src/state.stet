@@ -243,6 +243,15 @@ pub State is saved_state.Stored {
       tx.keeps_rule("a recheck's counts are those of its findings", counts_add_up)
     proved require kept_counts_add_up
 
+    // The prover can't follow a batch's walk of the index, so this isn't proved.
+    none_left_behind = rechecks.all_changes(before.rechecks, ((lab, _), _, now) => {
+      reader = private_rows.read_as(lab)
+      recheck = now?.read(reader) else return false
+      recheck.finished_at is none or after.has_caught_up(recheck, reader)
+    })
+
+    tx.guard_rule("a finished recheck leaves no line on an older certificate", none_left_behind)
+
     within_limit =
       lines.all_changes(before.lines, ((lab, _), _, _) => lines.count_under(lab) <= 10_000)
     tx.guard_rule(
@@ -273,6 +282,18 @@ fn State.is_up_to_date(self, key: (Text, Text), reader: Reader) -> Bool {
     }
     else => false
   }
+}
+
+// Whether each of the reader's lines that cites the standard has a result from the recheck's
+// certificate, or from a later one.
+fn State.has_caught_up(self, recheck: Recheck, reader: Reader) -> Bool {
+  standard = recheck.standard
+  ((_, edition), _) =
+    @certificates.find(it => it.number, (standard, recheck.certificate)) else return false
+  @lines.all_with_key(it => it.cites, (standard, reader.owner)).keys().all(key => {
+    citations = citations_in(@assessments.get(key), reader) else return false
+    citations.any(used => used.standard == standard and used.edition >= edition)
+  })
 }
 
 fn citations_in(stored: Private<Assessment>?, reader: Reader) -> List<Citation>? {

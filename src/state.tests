@@ -167,6 +167,30 @@ test "a recheck's counts are those of its findings" {
   }
 }
 
+fn finish(edit state: State, standard: Str, edition: Int) {
+  (certificate, now) = ("C-{edition}", Moment.epoch())
+  recheck = Recheck { standard, certificate, started_at: now, finished_at: now }
+  state.rechecks.put(("north", "second"), Private("north", recheck))
+}
+
+test "a finished recheck leaves no line on an older certificate" {
+  rule = "a finished recheck leaves no line on an older certificate"
+  (standard, edition, is_recomputed, broken) = each<(Str, Int, Bool, Str?)>(
+    ("zener", 2, false, some(rule)),
+    ("zener", 2, true, none),
+    ("zener", 1, false, none),  // The newer certificate has a recheck of its own.
+    ("zener", 1, true, none),
+    ("zener", 3, true, some(rule)),
+    ("shunt", 1, false, none),
+  )
+
+  expect broken == broken_rule("staff", state => {
+    certify(edit state, "zener", 2, "2")
+    if is_recomputed { assess(edit state, "volts", line_citing("zener")) }
+    finish(edit state, standard, edition)
+  })
+}
+
 test "a lab has at most 10,000 lines" {
   set_time_limit(120s)
   line = line_citing("zener")
