@@ -7,6 +7,7 @@ import big { Integer }
 import server/store
 import ./coverage { Factor, Freedom }
 import ./number { NonZero, Number, Positive }
+import ./numerals
 import ./rounding { TwoDigits }
 
 const combined_places = 2 * number.places
@@ -79,7 +80,32 @@ pub fn evaluate(terms: [Term], accredited: Positive) -> Outcome {
 }
 
 pub fn Outcome.expanded_text(self) -> Text {
+  claim numerals.spells(result, @expanded.value(), expanded_places) by {
+    decimal_back(@expanded.digits)
+    numerals.in_steps(result, @expanded.digits, @expanded.exponent, expanded_places)
+  }
+
   number.with_point("{@expanded.digits}", @expanded.exponent - expanded_places)
+}
+
+// Someone who compares the two printed numbers reaches the same verdict as the flag.
+pub proof fn flag_agrees_with_what_is_printed(outcome: Outcome, accredited: Positive) {
+  require outcome.is_judged_against(accredited)
+  claim numerals.exceeds(outcome.expanded_text(), accredited.text()) == some(outcome.is_flagged)
+
+  numerals.in_finer_steps(
+    accredited.text(),
+    accredited.units.value(),
+    number.places,
+    expanded_places - number.places,
+  )
+  numerals.texts_compare_by_value(
+    outcome.expanded_text(),
+    accredited.text(),
+    outcome.expanded.value(),
+    in_expanded_steps(accredited),
+    expanded_places,
+  )
 }
 
 // The combined standard uncertainty's first six digits, for people who check a budget by hand.

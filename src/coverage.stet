@@ -2,6 +2,7 @@
 import big { Integer }
 import server/store
 import ./number
+import ./numerals
 
 pub type Degrees = Integer where it.sign() > 0
 
@@ -24,7 +25,11 @@ pub const factor_places = 2
 // A coverage factor, in hundredths.
 pub type Factor = Int where 200 <= it <= 1397
 
-pub fn factor_text(k: Factor) -> Text { number.with_point("{k}", -factor_places) }
+pub fn factor_text(k: Factor) -> Text {
+  claim numerals.spells(result, k, factor_places) by { decimal_back(k) }
+
+  number.with_point("{k}", -factor_places)
+}
 
 const normal_factor = 200
 

@@ -2,6 +2,7 @@
 // little over 0.3 as a float, and so would be rounded up to 0.31 and flagged.
 import big { Integer }
 import decimal
+import ./numerals { are_digits, spells }
 
 // A number may have this many digits on each side of its point.
 pub const places = 40
@@ -16,10 +17,27 @@ pub Number is Equal
 
 pub Number is Shown {
   fn text(self) -> Text {
+    claim if @units.value() > 0 { spells(result, @units.value(), places) }
+
     if @units.is_zero() { return "0" }
     all_digits = @units.magnitude.decimal()
     last = all_digits.bytes.find_last_where(digit => digit != '0') else panic("it isn't zero")
     sign = if @units.negative { "-" } else { "" }
+    proof {
+      spec digits = all_digits[..last + 1]
+      spec zeros = all_digits[last + 1..]
+      prove are_digits(all_digits)
+      prove digits + zeros == all_digits
+      decimal_back(@units.magnitude.value())
+      numerals.zeros_after(digits, zeros)
+      numerals.in_steps(
+        with_point(all_digits[..last + 1], zeros.size - places),
+        value_of_digits(digits, 10),
+        zeros.size,
+        places,
+      )
+    }
+
     sign + with_point(all_digits[..last + 1], all_digits.size - 1 - last - places)
   }
 }
@@ -49,8 +67,17 @@ pub fn power_of_ten(exponent: Size) -> Integer {
 // Writes `digits` × 10^exponent without an exponent. It keeps any zeros that end `digits`, since
 // they're significant in an uncertainty such as 0.10.
 pub fn with_point(digits: Str, exponent: Int) -> Text {
+  claim if digits.size > 0 and are_digits(digits) {
+    spells(result, value_of_digits(digits, 10) * big.power(10, exponent), max(-exponent, 0))
+  }
+
+  proof numerals.whole_number(digits, "0".repeat(exponent))
   if exponent >= 0 { return digits + "0".repeat(exponent) }
   padded = digits.pad_start(1 - exponent, '0')
   point = padded.size + exponent
+  proof numerals.zeros_before(repeated_byte('0', 1 - exponent - digits.char_count()), digits)
+  prove if are_digits(digits) { are_digits(padded) }
+  prove value_of_digits(padded, 10) == value_of_digits(digits, 10)
+  proof numerals.fraction(padded, point)
   "{padded[..point]}.{padded[point..]}"
 }

@@ -25,6 +25,21 @@ test "a number reads back as it was printed" (digits: i32, exponent: Exponent) {
   expect Number.read("{number}") == number
 }
 
+type Digit = u8 where '0' <= it <= '9'
+type Digits = List<Digit> where it.size <= 40
+
+// The store saves a number as its text too.
+test "every digit is read, however the number is spelled" (whole: Digits, fraction: Digits) {
+  (before, after) = (concat(["0", whole]).utf8_lossy(), concat([fraction]).utf8_lossy())
+  sign = each("", "-")
+  units = Integer.parse_decimal("{sign}{before}{after.pad_end(40, '0')}") else panic("it's digits")
+  spelled =
+    each("{before}.{after}", "{before}{after}e-{after.size}", ".{before}{after}0E+{before.size}")
+  number = Number.read("{sign}{spelled}")
+  expect number == Number { units }
+  expect number is some(read) and Number.read("{read}") == number
+}
+
 data Sent is Json { value: Positive }
 
 test "JSON may have a number or a string, and neither goes through a float" {
