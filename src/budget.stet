@@ -171,6 +171,7 @@ pub spec fn Outcome.is_right_for(self, terms: [Term]) -> Bool {
 }
 
 pub spec fn Outcome.is_judged_against(self, accredited: Number) -> Bool {
+  opaque
   @is_flagged == (@expanded.value() > in_expanded_steps(accredited))
 }
 

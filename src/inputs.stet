@@ -45,6 +45,9 @@ pub fn Inputs.assess(self) -> Assessment {
 // Whether this is the outcome that the line has with these certificates.
 pub spec fn is_current(outcome: Outcome, certificates: Certificates, line: Line) -> Bool {
   opaque
+
+  claim if result { outcome.is_judged_against(line.accredited) }
+
   current_terms(certificates, line.contributions) is some(terms)
     and outcome.is_right_for(terms)
     and outcome.is_judged_against(line.accredited)

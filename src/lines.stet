@@ -10,7 +10,9 @@ import ./coverage
 import ./inputs
 import ./names { Code, Label }
 import ./number { NonZero, Positive }
+import ./numerals
 import ./paging { Page, Wanted }
+import ./promises
 import ./scope { Contribution, Line, Source }
 import ./state { database, State }
 
@@ -116,8 +118,17 @@ fn remove(caller: SignedIn<Text>, request: Request, lab: Str, line: Str) -> Resp
 }
 
 fn view(state: State, viewer: Viewer, id: Str) -> LineView {
+  claim if succeeds and promises.flags_follow_claims(state) {
+    numerals.exceeds(result.result.expanded_uncertainty, result.line.accredited_claim.text())
+      == some(result.result.flagged)
+  }
+
   (line, assessment) = error.found(viewer.line(state, id))
   outcome = assessment.outcome
+  proof if outcome.is_judged_against(line.accredited) {
+    budget.flag_agrees_with_what_is_printed(outcome, line.accredited)
+  }
+
   LineView {
     id,
     line: LineBody {

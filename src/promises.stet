@@ -47,7 +47,25 @@ pub spec fn labs_are_registered(state: State) -> Bool {
   }
 }
 
-pub proof fn a_new_server_has_no_other_labs() { claim labs_are_registered(State {}) }
+// Each flag was decided against the claim that's stored with it, which is the one that's shown.
+pub spec fn flags_follow_claims(state: State) -> Bool {
+  in_lines = every key: (Text, Text) {
+    if opened(state.lines.row(key)) is some(line)
+        and opened(state.assessments.row(key)) is some(assessment) {
+      assessment.outcome.is_judged_against(line.accredited)
+    }
+  }
+
+  in_lines and every key: (Text, Text, Text) {
+    if opened(state.findings.row(key)) is some(finding) {
+      finding.outcome.is_judged_against(finding.accredited)
+    }
+  }
+}
+
+pub proof fn both_hold_on_a_new_server() {
+  claim labs_are_registered(State {}), flags_follow_claims(State {})
+}
 
 pub spec fn starts_rechecks(
   before: State,

@@ -141,6 +141,10 @@ fn reassess(state: State, line: Line, computed: [Computed]) -> Assessment {
 
 // This finds the batch again, since its lines may have changed.
 fn save_batch(edit state: State, edit tx: Tx, job: NextBatch, computed: List<Computed>) {
+  claim promises.saves_current_results(old state, state)
+  claim promises.records_what_it_saves(old state, state)
+  claim if promises.flags_follow_claims(old state) { promises.flags_follow_claims(state) }
+
   // A recheck goes on until it's finished, and then there's mail exactly if it flagged a line.
   claim job.is_finished_in(state) or queue_batch(job: job) called
   claim if not job.is_finished_in(old state) {
@@ -162,6 +166,7 @@ fn save_batch(edit state: State, edit tx: Tx, job: NextBatch, computed: List<Com
   for id in next_lines(state, job.lab, recheck) {
     invariant promises.saves_current_results(old state, state)
     invariant promises.records_what_it_saves(old state, state)
+    invariant if promises.flags_follow_claims(old state) { promises.flags_follow_claims(state) }
     invariant every key: (Text, Text) {
       identical(state.assessments.row(key), (old state).assessments.row(key))
         or key.0 == job.lab

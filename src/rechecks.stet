@@ -6,7 +6,9 @@ import server/http { Request, Response, SignedIn }
 import server/sheets
 import server/verbs { Verbs }
 import ./access
+import ./budget
 import ./coverage
+import ./numerals
 import ./paging { Page, Wanted }
 import ./state { database, Finding, Recheck }
 
@@ -102,4 +104,16 @@ fn cell(column: Column, line: Str, finding: Finding) -> Text {
     :previous_expanded_uncertainty => finding.previous.expanded_text()
     :previously_flagged => "{finding.previous.is_flagged}"
   }
+}
+
+// `promises.flags_follow_claims` says that every saved finding meets the `require`.
+pub proof fn a_row_is_flagged_as_its_numbers_say(line: Str, finding: Finding) {
+  require finding.outcome.is_judged_against(finding.accredited)
+  claim if cell(:expanded_uncertainty, line, finding) returns expanded
+      and cell(:accredited_claim, line, finding) returns accredited
+      and cell(:flagged, line, finding) returns flagged {
+    numerals.exceeds(expanded, accredited) == some(flagged == "true")
+  }
+
+  budget.flag_agrees_with_what_is_printed(finding.outcome, finding.accredited)
 }
