@@ -217,6 +217,39 @@ test "a small lab's recheck doesn't wait for a large lab's" {
   })
 }
 
+fn progress_of(labs: [steps.Manager]) -> List<Int> {
+  labs.map(lab => lab.rechecks().int_at("items.0.recomputed"))
+}
+
+// Each large lab has six batches. Bo's lab is the newest, and its certificate comes last.
+test "labs take turns when more are large than may run at once" {
+  set_time_limit(120s)
+  with_server(() => {
+    staff = log_in("staff")
+    ann = new_lab(staff, "ann")
+    for standard in ["zener", "shunt"] { _ = add_standard(staff, standard) }
+    large = List.filled_by(recheck_jobs.max_labs_at_once + 4, _ => ann.join_new_lab(staff, "ann"))
+    for lab in large {
+      for i in 0..150 { _ = lab.save("line-{i}", "4", [cites("zener")]) }
+    }
+
+    bo = new_lab(staff, "bo")
+    _ = bo.save("amps", "4", [cites("shunt")])
+
+    scenarios.set_disk_fault(:slow(1s))
+    for standard in ["zener", "shunt"] { _ = upload(staff, standard, certificate("C-2", "2")) }
+    bo.wait_for_rechecks()
+    expect progress_of(large).all(done => done <= 100)
+
+    // Those that didn't fit at first don't wait for another to finish, either.
+    expect scenarios.becomes_true(10m, () => progress_of(large).has(150))
+    expect progress_of(large).all(done => done >= 50)
+
+    for lab in large { lab.wait_for_rechecks() }
+    expect progress_of(large).all(done => done == 150)
+  })
+}
+
 fn rows_of(sheet: scenarios.Reply) -> List<Text> {
   csv.rows(sheet.body.trim_prefix("\u{feff}"), ',').map(row => row.join("|"))
 }

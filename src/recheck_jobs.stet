@@ -18,7 +18,7 @@ import ./scope { Assessment, Line }
 import ./state { database, Finding, Recheck, State }
 
 const batch_size = 25
-const max_labs_at_once = 16
+pub const max_labs_at_once = 16
 
 data NextBatch { lab: Text, recheck: Text }
 NextBatch is Json { is_saved = true }

@@ -49,6 +49,13 @@ pub fn new_lab(staff: TestClient, name: Str) -> Manager {
   appoint(staff, "/labs/{id}", name)
 }
 
+// Registers another lab for a manager who already has an account.
+pub fn Manager.join_new_lab(self, staff: TestClient, name: Str) -> Manager {
+  path = "/labs/{staff.post("/labs", `{"name":"Another"}`).text_at("id")}"
+  id = staff.post("{path}/managers", "\{\"email\":\"{name}@example.com\"}").text_at("id")
+  Manager { client: @client, path, seat: "{path}/managers/{id}" }
+}
+
 pub fn certificate(
   number: Str,
   uncertainty: Str,
@@ -108,7 +115,7 @@ pub fn Manager.line(self, id: Str) -> Reply { @client.get("{@path}/lines/{id}") 
 pub fn Manager.rechecks(self) -> Reply { @client.get("{@path}/rechecks") }
 
 pub fn Manager.wait_for_rechecks(self) {
-  wait_for(10m, () => not @rechecks().body.contains(`"finished_at":null`))
+  expect scenarios.becomes_true(10m, () => not @rechecks().body.contains(`"finished_at":null`))
 }
 
 // The CSV of the newest recheck.
