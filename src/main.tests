@@ -531,3 +531,41 @@ test "no other lab can tell that Ann has a line" {
     )
   })
 }
+
+test "no other lab can tell that Ann was rechecked too" {
+  set_time_limit(5m)
+  two_worlds.run(with_server, worlds => {
+    staff = log_in("staff")
+    (ann, bo) = (new_lab(staff, "ann"), new_lab(staff, "bo"))
+    _ = add_standard(staff, "zener")
+    _ = bo.save("volts", "3", [cites("zener")])
+    _ = worlds.secretly(
+      owner: ann.client,
+      outsiders: [bo.client, anonymous()],
+      () => ann.save("volts", "1", [cites("zener")]),
+    )
+
+    _ = upload(staff, "zener", certificate("C-2", "2"))
+    wait(1h)
+  })
+}
+
+// The body is told how many labs cite a standard, so here Ann cites it in both worlds.
+test "neither the body nor another lab can tell what Ann's recheck found" {
+  set_time_limit(5m)
+  two_worlds.run(with_server, worlds => {
+    staff = log_in("staff")
+    (ann, bo) = (new_lab(staff, "ann"), new_lab(staff, "bo"))
+    _ = add_standard(staff, "zener")
+    _ = bo.save("volts", "3", [cites("zener")])
+    _ = worlds.secretly_either(
+      owner: ann.client,
+      outsiders: [staff, bo.client, anonymous()],
+      () => ann.save("volts", "3", [cites("zener")]),
+      () => ann.save("amps", "30", [cites("zener"), states("1", "3")]),
+    )
+
+    _ = upload(staff, "zener", certificate("C-2", "2"))
+    wait(1h)
+  })
+}

@@ -80,13 +80,14 @@ pub fn start(edit state: State, edit tx: Tx, standard: Str) -> Int {
     prove state.lines.rows_with(it => it.cites, (standard, key.0)).has(key)
   }
 
+  // The labs share one id. Ids count up, so one of its own would tell a lab who came before it.
+  id = tx.new_id()
   for done, lab in citing {
     invariant promises.only_starts_rechecks(old state, state)
     invariant every earlier in citing[..done] {
       promises.starts_a_recheck(old state, state, earlier, standard, certificate.number)
     }
 
-    id = tx.new_id()
     recheck = Recheck { standard, certificate: certificate.number, started_at: tx.now }
     state.rechecks.insert((lab, id), Private(lab, recheck))
     queue_batch(edit tx, NextBatch { lab, recheck: id })
