@@ -35,17 +35,21 @@ fn save_line(edit state: State, id: Str, standard: Str, sensitivity: Int) {
   state.lines.put(("north", id), Private("north", line))
 }
 
+// Starts a recheck of lines that cite the zener, whose uncertainty has gone from 1 to 2.
+fn start_with(edit state: State, edit tx: Tx, ids: [Text]) -> NextBatch {
+  state.labs.insert("north", Lab { name: "North" })
+  for standard in ["zener", "shunt"] { certify(edit state, standard, 1) }
+  for id in ids { save_line(edit state, id, "zener", 1) }
+  certify(edit state, "zener", 2)
+  expect start(edit state, edit tx, "zener") == 1
+  NextBatch { lab: "north", recheck: state.rechecks.all().keys()[0].1 }
+}
+
 // Returns each line's expanded uncertainty after a recheck of the zener, whose worker is overtaken
 // by `meanwhile`.
 fn overtaken_by(meanwhile: fn(edit State)) -> List<Text> {
   var state = State {}, tx = saved_state.fake_tx("", Moment.epoch())
-  state.labs.insert("north", Lab { name: "North" })
-  for standard in ["zener", "shunt"] { certify(edit state, standard, 1) }
-  for id in ["a", "b"] { save_line(edit state, id, "zener", 1) }
-  certify(edit state, "zener", 2)
-  expect start(edit state, edit tx, "zener") == 1
-
-  job = NextBatch { lab: "north", recheck: state.rechecks.all().keys()[0].1 }
+  job = start_with(edit state, edit tx, ["a", "b"])
   computed = compute(inputs_of_next_batch(state, job))
   meanwhile(edit state)
   save_batch(edit state, edit tx, job, computed)
@@ -69,4 +73,62 @@ test "a line that's removed meanwhile doesn't come back" {
   })
 
   expect left == ["4.0"]
+}
+
+test "a finding names the certificate that was used, which may be newer than its recheck's" {
+  var state = State {}, tx = saved_state.fake_tx("", Moment.epoch())
+  job = start_with(edit state, edit tx, ["a"])
+  certify(edit state, "zener", 3)
+  save_batch(edit state, edit tx, job, [])
+  expect findings_in(state).map(finding => finding.certificate) == ["C-3"]
+}
+
+fn findings_in(state: State) -> List<Finding> {
+  state.findings.all().values().map(stored => access.viewer_for_recheck("north").open(stored))
+}
+
+type Slot = Int where 0 <= it <= 79
+type Edit = cite_zener(Slot) | cite_shunt(Slot) | remove(Slot) | upload
+type Edits = List<Edit> where it.size <= 6
+
+// No proof follows the walk from one batch to the next. Some ids begin with others, as 1 and 10 do.
+test "a recheck finds each citing line once, whatever is edited between its batches" (
+  gaps: [Edits; 3],
+) {
+  var state = State {}, tx = saved_state.fake_tx("", Moment.epoch())
+  var untouched = List.filled_by(each(50, 51, 76), i => "{i}")
+  job = start_with(edit state, edit tx, untouched)
+  viewer = access.viewer_for_recheck("north")
+
+  var batches = 0
+  while recheck_of(state, viewer, job).finished_at is none {
+    computed = compute(inputs_of_next_batch(state, job))
+    for change in gaps.get(batches) else [] {
+      match change {
+        :cite_zener(slot) => save_line(edit state, "{slot}", "zener", 2)
+        :cite_shunt(slot) => save_line(edit state, "{slot}", "shunt", 1)
+        :remove(slot) => {
+          state.lines.remove(("north", "{slot}"))
+          state.assessments.remove(("north", "{slot}"))
+        }
+        :upload => certify(edit state, "zener", 2)
+      }
+
+      if change is :cite_zener(slot) | :cite_shunt(slot) | :remove(slot) {
+        untouched.retain(id => id != "{slot}")
+      }
+    }
+
+    save_batch(edit state, edit tx, job, computed)
+    batches += 1
+    expect batches <= 4
+  }
+
+  for id in untouched {
+    finding = state.findings.get(("north", job.recheck, id)).map(stored => viewer.open(stored))
+    expect finding is some(found)
+      and (found.previous.expanded_text(), found.outcome.expanded_text()) == ("2.0", "4.0")
+  }
+
+  expect findings_in(state).all(finding => finding.outcome.expanded_text() != "2.0")
 }
