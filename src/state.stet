@@ -231,12 +231,14 @@ pub State is saved_state.Stored {
     kept_history_is_kept = tx.keeps_rule("rechecks and their findings are kept", history_is_kept)
     proved require kept_history_is_kept
 
-    counts_add_up = findings.all_changes(
-      before.findings,
-      ((lab, id, _), _, _) => counts_in(rechecks.get((lab, id))) == after.count_findings(lab, id),
-    )
-      and rechecks.all_changes(before.rechecks, ((lab, id), was, now) => {
-        counts_in(now) == counts_in(was) or counts_in(now) == after.count_findings(lab, id)
+    // Counting is slow, so a batch's findings leave it to their recheck, whose counts have changed.
+    counts_add_up = rechecks.all_changes(before.rechecks, ((lab, id), was, now) => {
+      counts_in(now) == counts_in(was) or counts_in(now) == after.count_findings(lab, id)
+    })
+      and findings.all_changes(before.findings, ((lab, id, _), _, _) => {
+        counts = counts_in(rechecks.get((lab, id)))
+        counts != counts_in(before.rechecks.get((lab, id)))
+          or counts == after.count_findings(lab, id)
       })
 
     kept_counts_add_up =
