@@ -81,7 +81,6 @@ pub fn evaluate(terms: [Term], accredited: Positive) -> Outcome {
 
 pub fn Outcome.expanded_text(self) -> Text {
   claim numerals.spells(result, @expanded.value(), expanded_places) by {
-    decimal_back(@expanded.digits)
     numerals.in_steps(result, @expanded.digits, @expanded.exponent, expanded_places)
   }
 
@@ -93,6 +92,7 @@ pub proof fn flag_agrees_with_what_is_printed(outcome: Outcome, accredited: Posi
   require outcome.is_judged_against(accredited)
   claim numerals.exceeds(outcome.expanded_text(), accredited.text()) == some(outcome.is_flagged)
 
+  // Once both count the same steps, they compare as the values that the flag used.
   numerals.in_finer_steps(
     accredited.text(),
     accredited.units.value(),
@@ -128,11 +128,7 @@ fn combined_variance(terms: [Term]) -> Integer {
   claim result.value() == total_variance(terms)
 
   var total = Integer.from_int(0)
-  for at, term in terms {
-    invariant total.value() == total_variance(terms[..at])
-
-    total = total.add(term.variance())
-  }
+  for term in terms { total = total.add(term.variance()) }
 
   total
 }

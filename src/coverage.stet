@@ -26,7 +26,7 @@ pub const factor_places = 2
 pub type Factor = Int where 200 <= it <= 1397
 
 pub fn factor_text(k: Factor) -> Text {
-  claim numerals.spells(result, k, factor_places) by { decimal_back(k) }
+  claim numerals.spells(result, k, factor_places)
 
   number.with_point("{k}", -factor_places)
 }

@@ -26,9 +26,7 @@ pub Number is Shown {
     proof {
       spec digits = all_digits[..last + 1]
       spec zeros = all_digits[last + 1..]
-      prove are_digits(all_digits)
       prove digits + zeros == all_digits
-      decimal_back(@units.magnitude.value())
       numerals.zeros_after(digits, zeros)
       numerals.in_steps(
         with_point(all_digits[..last + 1], zeros.size - places),
@@ -77,7 +75,5 @@ pub fn with_point(digits: Str, exponent: Int) -> Text {
   point = padded.size + exponent
   proof numerals.zeros_before(repeated_byte('0', 1 - exponent - digits.char_count()), digits)
   prove if are_digits(digits) { are_digits(padded) }
-  prove value_of_digits(padded, 10) == value_of_digits(digits, 10)
-  proof numerals.fraction(padded, point)
   "{padded[..point]}.{padded[point..]}"
 }

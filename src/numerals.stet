@@ -40,36 +40,14 @@ pub proof fn texts_compare_by_value(
 ) {
   require spells(text, units, places), spells(other, other_units, places)
   claim exceeds(text, other) == some(units > other_units)
-
-  if numeral(text) is some(first) and numeral(other) is some(second) {
-    cross_multiply(
-      first.digits,
-      big.power(10, first.places),
-      second.digits,
-      big.power(10, second.places),
-      units,
-      other_units,
-      big.power(10, places),
-    )
-  }
-}
-
-// Fractions that equal two with a common denominator compare as those numerators do.
-proof fn cross_multiply(a: Int, b: Int, c: Int, d: Int, x: Int, y: Int, common: Int) {
-  require b > 0, d > 0, common > 0, a * common == x * b, c * common == y * d
-  claim (a * d > c * b) == (x > y)
-
-  prove (a * d - c * b) * common == (x - y) * (b * d)
-  prove b * d > 0
 }
 
 pub proof fn in_finer_steps(text: [u8], units: Int, places: Int, more: Int) {
   require places >= 0, more >= 0, spells(text, units, places)
   claim spells(text, units * big.power(10, more), places + more)
-
-  big.exponents_add(10, places, more)
 }
 
+// Zeros after some digits multiply their value by a power of ten, and zeros before them do nothing.
 pub proof fn zeros_after(digits: [u8], zeros: [u8]) {
   require every c in zeros { c == '0' }
   claim value_of_digits(digits + zeros, 10)
@@ -99,21 +77,6 @@ pub proof fn whole_number(digits: [u8], zeros: [u8]) {
   zeros_after(digits, zeros)
 }
 
-pub proof fn fraction(digits: [u8], point: Int) {
-  require 0 < point <= digits.size
-  claim if are_digits(digits) {
-    spells(
-      digits[..point] + ['.'] + digits[point..],
-      value_of_digits(digits, 10),
-      digits.size - point,
-    )
-  }
-
-  text = digits[..point] + ['.'] + digits[point..]
-  prove if are_digits(digits) { text.find('.') == some(point) }
-  prove text[..point] + text[point + 1..] == digits
-}
-
 // Restates digits × 10^(exponent - places) in steps of 10^-places.
 pub proof fn in_steps(text: [u8], digits: Int, exponent: Int, places: Int) {
   require exponent >= 0, places >= 0
@@ -121,7 +84,6 @@ pub proof fn in_steps(text: [u8], digits: Int, exponent: Int, places: Int) {
   claim spells(text, digits * big.power(10, exponent), places)
 
   if exponent >= places {
-    in_finer_steps(text, digits * big.power(10, exponent - places), 0, places)
     big.exponents_add(10, exponent - places, places)
   } else {
     in_finer_steps(text, digits, places - exponent, exponent)

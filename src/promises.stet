@@ -102,6 +102,7 @@ pub spec fn cites(stored: Private<Line>?, standard: Text) -> Bool {
   opened(stored) is some(line) and line.cites(standard)
 }
 
+// Whether the only change to the rechecks is that some were added, with nothing counted yet.
 pub spec fn only_starts_rechecks(before: State, after: State) -> Bool {
   every key: (Text, Text) {
     identical(after.rechecks.row(key), before.rechecks.row(key))
@@ -130,6 +131,7 @@ pub spec fn is_current(
   opened(assessment) is some(found) and inputs.is_current(found.outcome, certificates, saved)
 }
 
+// A row as its owner would read it.
 pub spec fn opened<T: Copy>(stored: Private<T>?) -> T? {
   row = try stored
   row.read(private_rows.read_as(row.owner))

@@ -76,8 +76,6 @@ pub fn start(edit state: State, edit tx: Tx, standard: Str) -> Int {
     if state.labs.row(key.0) is not none and promises.cites(state.lines.row(key), standard) {
       citing.has(key.0)
     }
-  } by {
-    prove state.lines.rows_with(it => it.cites, (standard, key.0)).has(key)
   }
 
   // The labs share one id. Ids count up, so one of its own would tell a lab who came before it.

@@ -44,6 +44,7 @@ pub fn root_rounded_up(square: Integer) -> TwoDigits {
 
   var digits: Digits = 10
   while is_below_root(step.mul_int(digits), square) {
+    // This shows that no smaller digits would do.
     invariant digits == 10 or not reaches_root((digits - 1) * step.value(), square.value())
 
     digits += 1

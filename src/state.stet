@@ -51,10 +51,6 @@ pub LineIndexes is store.Indexes<(Text, Text), Private<Line>> {
     }
 
     cited = stored.read_for_index(@cites).cited()
-    prove every standard: Text {
-      cited.has(standard) == promises.cites(some(stored), standard)
-    }
-
     for done, standard in cited {
       invariant every other: (Text, Text) {
         @cites.has(other)
