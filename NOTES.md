@@ -6,6 +6,7 @@
 - **Who uploads certificates?** Many labs cite one standard, so the accreditation body keeps one register of them, and only it uploads. A lab's quality managers enter its lines, including each accredited claim.
 - **Does "now exceed" mean "newly exceed"?** The mail has every recomputed line that exceeds its claim, and marks those that already did. If none does, there's no mail.
 - **Can a certificate have several points?** It has one standard uncertainty. An instrument that's certified at several points is registered as one standard for each.
+- **May the body learn how many labs cite a standard?** The reply to an upload tells it, as `labs_to_recheck`. With few labs, that can give away which ones do.
 
 ## Rules that must always hold
 1. My effective degrees of freedom are rounded down, never up, and are infinite only when every contribution's are.
@@ -24,6 +25,7 @@
 - A line is computed as it's saved. If it's over its claim then, the reply says so, and no mail is sent.
 - A recheck uses the certificates that are current when it reaches each line, so a corrected one takes over at once. The CSV says which of the standard's certificates each line used.
 - A recheck has only the lines that cite the standard, as they were at the time. A lab with none gets no recheck. The download is refused until the recheck has finished.
+- A recheck's id is unique only within its lab. The rechecks that one upload starts all have the same one.
 - The combined uncertainty is shown cut to six digits, for information only.
 - Mail goes to those who are managers when the recheck finishes, and still are when it's sent. It's retried for 30 days. After a crash it may arrive twice, with the same Message-ID.
 - The body doesn't see a lab's lines or rechecks, though it can appoint any other address as a manager.

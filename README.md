@@ -70,16 +70,37 @@ A list has `items` and `next`, and takes `?limit=` (up to 200) and `?from=` with
 - Fewer degrees of freedom never get a smaller coverage factor.
 - The expanded uncertainty is the least number of two significant digits that isn't below the coverage factor times the combined uncertainty.
 - A line is flagged exactly when that exceeds its claim. So a line whose unrounded uncertainty exceeds its claim is always flagged.
+- The expanded uncertainty, the coverage factor and the claim are printed exactly. In a line's reply and in a row of the download, the flag is true exactly when the printed expanded uncertainty is more than the printed claim.
 
-Reading and printing those numbers, and taking them from the current certificates, are only tested. So is that each coverage factor is the t quantile, to the nearest hundredth.
+Those proofs start once a request's numbers have been read, and stop at the fields and cells that the libraries write as JSON and CSV.
 
-It's also proved that the check which opens a lab's rows to a request or a mail passes exactly its current managers. The compiler checks that only rechecks and the store's own rules read them in any other way.
-
-**Checked at every change,** which saves nothing if it breaks one:
-- A result changes only with its line, or with a certificate that the line cites, and it names the certificates that are current when it's saved.
+**Proved for every route and job:**
+- A line that's saved or recomputed gets that result, from its own claim and each of its contributions once, with the numbers of each cited standard's newest certificate. That holds if the line or a certificate changed while a worker was computing it.
+- A new certificate starts a recheck in every lab that has a line which cites its standard.
+- What a recheck records for a line is the line's own text and claim, its previous result, and the result that was saved for it. A recheck's counts are those of its records.
 - Only the body changes labs, managers and the register, and only a lab's managers change its lines.
 - Certificates, and what a recheck found, are never altered or removed.
 
-**Only tested:** that every citing line is recomputed, through crashes, disk faults and racing edits; that a small lab doesn't wait for a large one; the mail and the CSV; and that no route shows one lab another's data. test/real_size.py runs the built server with 10,000 lines, and compares its download with exact fractions.
+**Proved of a recheck's own code:** it recomputes only lines that cite its standard. It queues its first batch, and then another until it has finished. Then it queues mail for each of the lab's managers exactly if it flagged a line. These proofs stop at the call that queues a job.
+
+It's also proved that the check which opens a lab's rows to a request or a mail passes exactly its current managers. The compiler checks that only rechecks and the store's own rules read them in any other way.
+
+The proofs take the store's and the sign-in library's word for what they do, and say nothing of a call that panics. They cover what this build saves, and don't look again at older rows.
+
+**Checked at every change, but not proved.** A change that breaks one of these saves nothing:
+- A recheck can't finish while a line that cites its standard has a result from an older certificate than the recheck's.
+- A result changes only with its line, or with a certificate that the line cites, and it names the certificates that are current when it's saved.
+- A lab has at most 10,000 lines.
+
+**Only tested:**
+- Reading numbers, from a request or from the saved data, and printing the degrees of freedom and the combined uncertainty.
+- That each coverage factor is the t quantile, to the nearest hundredth.
+- That a valid request is accepted, and saves the line or the certificate that it was sent.
+- That a recheck does finish, through crashes, disk faults and racing edits, and that its download has a row for each citing line.
+- That a small lab doesn't wait for large ones, even if there are more of those than may run at once. Their turns aren't exactly equal.
+- The mail's text and its delivery, and the rest of the CSV.
+- That no reply shows or depends on another lab's lines or rechecks.
+
+test/real_size.py runs the built server with 10,000 lines, and compares its download with exact fractions.
 
 All data is held in memory, and saved to disk before each reply. On four cores, a lab of 10,000 ordinary lines is rechecked in about 2 s. With 100 contributions of the longest numbers in every line, it takes about 15 s and 460 MB.
