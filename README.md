@@ -70,7 +70,7 @@ A list has `items` and `next`, and takes `?limit=` (up to 200) and `?from=` with
 - Fewer degrees of freedom never get a smaller coverage factor.
 - The expanded uncertainty is the least number of two significant digits that isn't below the coverage factor times the combined uncertainty.
 - A line is flagged exactly when that exceeds its claim. So a line whose unrounded uncertainty exceeds its claim is always flagged.
-- The expanded uncertainty, the coverage factor and the claim are printed exactly. In a line's reply and in a row of the download, the flag is true exactly when the printed expanded uncertainty is more than the printed claim.
+- Printing an expanded uncertainty, a coverage factor or a claim keeps its exact value. In a line's reply and in a row of the download, the flag is true exactly when the printed expanded uncertainty is more than the printed claim.
 
 Those proofs start once a request's numbers have been read, and stop at the fields and cells that the libraries write as JSON and CSV.
 
@@ -98,7 +98,7 @@ The proofs take the store's and the sign-in library's word for what they do, and
 - That a valid request is accepted, and saves the line or the certificate that it was sent.
 - That a recheck does finish, through crashes, disk faults and racing edits, and that its download has a row for each citing line.
 - That a small lab doesn't wait for large ones, even if there are more of those than may run at once. Their turns aren't exactly equal.
-- The mail's text and its delivery, and the rest of the CSV.
+- The mail's text and its delivery, and that each other field of a reply or the CSV shows what its name says.
 - That no reply shows or depends on another lab's lines or rechecks.
 
 test/real_size.py runs the built server with 10,000 lines, and compares its download with exact fractions.
