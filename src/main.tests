@@ -42,6 +42,20 @@ test "a manager is invited by mail, and lists their labs until they're dismissed
   })
 }
 
+// An invitation lasts for seven days.
+test "a manager whose invitation has expired gets in once they're appointed again" {
+  with_server(() => {
+    staff = log_in("staff")
+    path = "/labs/{staff.post("/labs", `{"name":"North"}`).text_at("id")}"
+    expect staff.post("{path}/managers", `{"email":"ann@example.com"}`).status() == 201
+    wait(8 * 24h)
+
+    ann = steps.appoint(staff, path, "ann")
+    expect ann.client.get("{path}/lines").status() == 200
+    expect staff.get("{path}/managers").int_at("items.size") == 1
+  })
+}
+
 test "a manager who forgets their password is mailed a code" {
   with_server(() => {
     ann = new_lab(log_in("staff"), "ann")
