@@ -46,13 +46,50 @@ test "a manager is invited by mail, and lists their labs until they're dismissed
 test "a manager whose invitation has expired gets in once they're appointed again" {
   with_server(() => {
     staff = log_in("staff")
-    path = "/labs/{staff.post("/labs", `{"name":"North"}`).text_at("id")}"
-    expect staff.post("{path}/managers", `{"email":"ann@example.com"}`).status() == 201
+    path = steps.register_lab(staff, "North")
+    _ = steps.seat_for(staff, path, "ann")
     wait(8 * 24h)
 
     ann = steps.appoint(staff, path, "ann")
     expect ann.client.get("{path}/lines").status() == 200
     expect staff.get("{path}/managers").int_at("items.size") == 1
+  })
+}
+
+type Days = Int where 1 <= it <= 10
+type AccountEvent = appointed(Bool) | dismissed | forgot | used_code | days_pass(Days) | crash
+type AccountHistory = List<AccountEvent> where it.size <= 8
+
+// Ann starts out invited. `appointed` says whether that's to the same lab, or to a new one.
+test "whatever came before, a manager who's appointed can get in" (history: AccountHistory) {
+  set_time_limit(5m)
+  with_server(() => {
+    since = checkpoint()
+    var path = steps.register_lab(log_in("staff"), "North")
+    var seat = steps.seat_for(log_in("staff"), path, "ann")
+    var has_password = false
+    for event in history + [:appointed(true)] {
+      wait(1m)  // Any code has been mailed by then.
+      staff = log_in("staff")
+      match event {
+        :appointed(is_same_lab) => {
+          if not is_same_lab { path = steps.register_lab(staff, "Another") }
+          seat = steps.seat_for(staff, path, "ann")
+        }
+        :dismissed => _ = staff.delete(seat)
+        :forgot => _ = anonymous().post("/forgot", `{"name":"ann@example.com"}`)
+        :used_code => if steps.use_newest_code(since, "ann").status() == 204 { has_password = true }
+        :days_pass(days) => wait(days * 24h)
+        :crash => {
+          scenarios.power_loss()
+          scenarios.start([])
+        }
+      }
+    }
+
+    wait(1m)
+    if not has_password { expect steps.use_newest_code(since, "ann").status() == 204 }
+    expect log_in("ann").get("{path}/lines").status() == 200
   })
 }
 

@@ -20,40 +20,50 @@ pub fn log_in(name: Str) -> TestClient {
   as_user(name).with_login(anonymous().post("/login", form, :form))
 }
 
+// Chooses someone's password with the last code that they were mailed.
+pub fn use_newest_code(since: scenarios.Checkpoint, name: Str) -> Reply {
+  mail = last_as_reply(since.outgoing_calls("MAIL {name}@")).body
+  code = (mail.cut_text("Code: ").1 else panic("the mail has a code")).trim()
+  anonymous().post("/password", "code={code}&password={name}+password", :form)
+}
+
 // Waits for the code that `ask` has mailed to someone, and chooses their password with it.
 pub fn choose_password(name: Str, ask: fn()) {
   since = checkpoint()
   ask()
   wait_for(20s, () => not since.outgoing_calls("MAIL {name}@").is_empty())
-  mail = last_as_reply(since.outgoing_calls("MAIL {name}@")).body
-  code = (mail.cut_text("Code: ").1 else panic("the mail has a code")).trim()
-  expect anonymous().post("/password", "code={code}&password={name}+password", :form).status()
-    == 204
+  expect use_newest_code(since, name).status() == 204
 }
 
 // `path` is the lab's, and `seat` is the path at which staff can dismiss this manager.
 pub data Manager { client: TestClient, path: Text, seat: Text }
 
-pub fn appoint(staff: TestClient, path: Str, name: Str) -> Manager {
-  var id = ""
-  choose_password(name, () => {
-    id = staff.post("{path}/managers", "\{\"email\":\"{name}@example.com\"}").text_at("id")
-  })
+// Returns the lab's path.
+pub fn register_lab(staff: TestClient, name: Str) -> Text {
+  "/labs/{staff.post("/labs", json.object().put("name", name).finish()).text_at("id")}"
+}
 
-  Manager { client: log_in(name), path, seat: "{path}/managers/{id}" }
+// Appoints someone, who does nothing about it.
+pub fn seat_for(staff: TestClient, path: Str, name: Str) -> Text {
+  id = staff.post("{path}/managers", "\{\"email\":\"{name}@example.com\"}").text_at("id")
+  "{path}/managers/{id}"
+}
+
+pub fn appoint(staff: TestClient, path: Str, name: Str) -> Manager {
+  var seat = ""
+  choose_password(name, () => { seat = seat_for(staff, path, name) })
+  Manager { client: log_in(name), path, seat }
 }
 
 // Registers a lab, and returns its first quality manager.
 pub fn new_lab(staff: TestClient, name: Str) -> Manager {
-  id = staff.post("/labs", "\{\"name\":\"{name}'s lab\"}").text_at("id")
-  appoint(staff, "/labs/{id}", name)
+  appoint(staff, register_lab(staff, "{name}'s lab"), name)
 }
 
 // Registers another lab for a manager who already has an account.
 pub fn Manager.join_new_lab(self, staff: TestClient, name: Str) -> Manager {
-  path = "/labs/{staff.post("/labs", `{"name":"Another"}`).text_at("id")}"
-  id = staff.post("{path}/managers", "\{\"email\":\"{name}@example.com\"}").text_at("id")
-  Manager { client: @client, path, seat: "{path}/managers/{id}" }
+  path = register_lab(staff, "Another")
+  Manager { client: @client, path, seat: seat_for(staff, path, name) }
 }
 
 pub fn certificate(
