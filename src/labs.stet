@@ -50,12 +50,16 @@ fn list(viewer: MaybeStaff<Text>, request: Request, wanted: Wanted) -> Page<LabV
 data NewManager is Json { email: Text }
 data ManagerView is Json { id: Text, email: Text }
 
-// Someone who hasn't chosen a password yet is mailed a code for it.
+// Someone who hasn't chosen a password yet is mailed a new code for it. That's their only way in
+// once an invitation has expired.
 fn appoint(caller: Staff<Text>, request: Request, lab: Str, new: NewManager) -> Response {
   database.write(request, caller, (state, tx) => {
     _ = error.found(state.labs.get(lab))
-    member = tx.members.by_name(new.email)
-      else password_reset.invite(edit tx, new.email, members.as_staff(caller), database)
+    member = match tx.members.by_name(new.email) {
+      some(known) if not known.invited => known
+      else => password_reset.invite(edit tx, new.email, members.as_staff(caller), database)
+    }
+
     state.managers.put((lab, member.id), Manager {})
     Created(ManagerView { id: member.id, email: member.name }).respond()
   })
