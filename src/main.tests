@@ -209,6 +209,19 @@ test "a lab's lines are only for its current managers" {
   })
 }
 
+test "the body can't appoint its own account, and so open a lab's lines" {
+  with_server(() => {
+    staff = log_in("staff")
+    ann = new_lab(staff, "ann")
+    _ = ann.save("volts", "3", [states("1", "3")])
+    for address in ["staff@example.com", "Staff@Example.com"] {
+      reply = staff.post("{ann.path}/managers", json.object().put("email", address).finish())
+      expect staff.get("{ann.path}/lines/volts").status() == 404
+      expect reply.status() == 409
+    }
+  })
+}
+
 test "a new certificate recomputes the lines that cite it in every lab, and no others" {
   with_server(() => {
     staff = log_in("staff")
