@@ -177,6 +177,14 @@ pub State is saved_state.Stored {
       tx.keeps_rule("only staff register labs and choose their managers", staff_keep_labs)
     proved require kept_staff_keep_labs
 
+    // A seat opens the lab's rows to whoever holds it.
+    staff_stay_out = managers.all_changes(before.managers, ((_, id), _, now) => {
+      now is none or (tx.members.get(id)?.role else 0) < staff_role
+    })
+
+    kept_staff_stay_out = tx.keeps_rule("staff aren't appointed as managers", staff_stay_out)
+    proved require kept_staff_stay_out
+
     register_grows = standards.all_changes(
       before.standards,
       (_, was, _) => is_staff and was is none,

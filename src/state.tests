@@ -1,6 +1,7 @@
 // These tests break each rule in `State.rules` on purpose. The routes never do, so nothing else
 // would notice if a rule were weakened or removed.
 
+import server/members
 import ./inputs
 import ./number { Number }
 import ./scope { Contribution }
@@ -100,6 +101,22 @@ test "only staff register labs and choose their managers" {
   expect broken_rule("staff", state => state.managers.put(("north", "bo"), Manager {})) is none
   expect broken_rule("bo", state => state.managers.put(("north", "bo"), Manager {})) == rule
   expect broken_rule("ann", state => state.labs.put("south", Lab { name: "South" })) == rule
+}
+
+// An earlier build may have appointed one, who can still be dismissed.
+test "staff aren't appointed as managers" {
+  role = each(0, staff_role, staff_role + 1)
+  var tx = saved_state.fake_tx("staff", Moment.epoch(), role: staff_role)
+  id = members.add_account(edit tx, "bo@example.com", members.no_password(), database).id
+  members.set_role(edit tx, id, role, members.allowed_by_app(), database)
+  var seated = example()
+  seated.managers.put(("north", id), Manager {})
+
+  saved_state.run_rules(seated, example(), edit tx)
+  expect tx.broken_rule is none
+  saved_state.run_rules(example(), seated, edit tx)
+  expect tx.broken_rule.map(broken => "{broken.text()}")
+    == if role == 0 { none } else { some("staff aren't appointed as managers") }
 }
 
 test "only staff add to the register, and nobody alters it" {
