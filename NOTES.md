@@ -29,5 +29,5 @@
 - The combined uncertainty is shown cut to six digits, for information only.
 - Mail goes to those who are managers when the recheck finishes, and still are when it's sent. It's retried for 30 days. After a crash it may arrive twice, with the same Message-ID.
 - A manager who has no password yet is mailed a code each time that they're appointed. Only the newest works, for seven days. After that `/forgot` sends nothing, and the body has to appoint them again.
-- The body doesn't see a lab's lines or rechecks, though it can appoint any other address as a manager.
+- The body's accounts don't see a lab's lines or rechecks, and appointing one as a manager is refused.
 - Labs, accounts, standards and rechecks can't be deleted.

@@ -79,6 +79,7 @@ Those proofs start once a request's numbers have been read, and stop at the fiel
 - A new certificate starts a recheck in every lab that has a line which cites its standard.
 - What a recheck records for a line is the line's own text and claim, its previous result, and the result that was saved for it. A recheck's counts are those of its records.
 - Only the body changes labs, managers and the register, and only a lab's managers change its lines.
+- None of the body's own accounts is appointed as a manager. The body can still appoint any other address, including one whose mail it reads.
 - Certificates, and what a recheck found, are never altered or removed.
 
 **Proved of a recheck's own code:** it recomputes only lines that cite its standard. It queues its first batch, and then another until it has finished. Then it queues mail for each of the lab's managers exactly if it flagged a line. These proofs stop at the call that queues a job.

@@ -7,7 +7,7 @@ import server/password_reset
 import server/verbs { Verbs }
 import ./names { Label }
 import ./paging { Page, Wanted }
-import ./state { database, Lab, Manager }
+import ./state { database, staff_role, Lab, Manager }
 
 pub fn add_routes(edit router: http.Router<Text>) {
   router.write("POST /labs", register)
@@ -58,6 +58,12 @@ fn appoint(caller: Staff<Text>, request: Request, lab: Str, new: NewManager) -> 
     member = match tx.members.by_name(new.email) {
       some(known) if not known.invited => known
       else => password_reset.invite(edit tx, new.email, members.as_staff(caller), database)
+    }
+
+    // The store's rule reads the role by id, and the prover can't tell that it's `member.role`.
+    role = tx.members.get(member.id)?.role else panic("the account was just found or added")
+    if role >= staff_role {
+      fail error.conflict("the accreditation body's own account can't manage a lab", code: "staff")
     }
 
     state.managers.put((lab, member.id), Manager {})
