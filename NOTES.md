@@ -19,6 +19,7 @@
 ## Other rules
 - A number has up to 40 digits on each side of its point. A longer one is refused, and never rounded.
 - A contribution's degrees of freedom needn't be whole, but are at least 1, since less could round down to 0.
+- A request's body has up to 64 KiB.
 - A lab has up to 10,000 lines, and a budget 1 to 100 contributions. Names are one line of up to 120 bytes. The ids of lines and standards are up to 64 letters, digits, dots, dashes or underscores, and their case matters.
 - A certificate's uncertainty is in its standard's unit, which never changes. Units aren't converted, so that's up to the sensitivity.
 - A certificate is refused if its standard already has one of that number, or one from a later calibration, or if its date is in the future. To correct one, upload another with a new number.
@@ -27,7 +28,7 @@
 - A recheck has only the lines that cite the standard, as they were at the time. A lab with none gets no recheck. The download is refused until the recheck has finished.
 - A recheck's id is unique only within its lab. The rechecks that one upload starts all have the same one.
 - The combined uncertainty is shown cut to six digits, for information only.
-- Mail goes to those who are managers when the recheck finishes, and still are when it's sent. It's retried for 30 days. After a crash it may arrive twice, with the same Message-ID.
+- Mail goes to those who are managers when the recheck finishes, and still are when it's sent. It's retried for 30 days, unless the relay refuses the address or the message for good. After a crash it may arrive twice, with the same Message-ID.
 - A manager who has no password yet is mailed a code each time that they're appointed. Only the newest works, for seven days. After that `/forgot` sends nothing, and the body has to appoint them again.
 - The body's accounts don't see a lab's lines or rechecks, and appointing one as a manager is refused.
 - Labs, accounts, standards and rechecks can't be deleted.

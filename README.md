@@ -14,7 +14,7 @@ A budget's contributions are taken as uncorrelated. Their effective degrees of f
 |-|-|
 | `ADMIN_EMAIL`, `ADMIN_PASSWORD` | Adds an account for the accreditation body, the first time that this address is given |
 | `MAIL_FROM` | The address that mail comes from |
-| `SMTP`, `SMTP_LOGIN` | The relay's `host:port`, or `log` to print mail, and if it needs one, `user:password@host` |
+| `SMTP`, `SMTP_LOGIN` | The relay's `host:port`, or `log` to print mail, and if it needs one, `user:password@host`. The relay has to offer TLS |
 | `HOST`, `PORT`, `HOSTS` | Where it listens (127.0.0.1 and 8080), and the names that it answers to |
 | `DATA` | The folder for its data (`data`) |
 
@@ -69,7 +69,7 @@ A list has `items` and `next`, and takes `?limit=` (up to 200) and `?from=` with
 - The effective degrees of freedom are the formula's exact value rounded down, and are infinite exactly when every contribution's are.
 - Fewer degrees of freedom never get a smaller coverage factor.
 - The expanded uncertainty is the least number of two significant digits that isn't below the coverage factor times the combined uncertainty.
-- A line is flagged exactly when that exceeds its claim. So a line whose unrounded uncertainty exceeds its claim is always flagged.
+- A line is flagged exactly when that exceeds its claim, so rounding to two digits never lets a line pass. The coverage factor is the table's, to the nearest hundredth, and can be up to 0.25% below the exact one.
 - Printing an expanded uncertainty, a coverage factor or a claim keeps its exact value. In a line's reply and in a row of the download, the flag is true exactly when the printed expanded uncertainty is more than the printed claim.
 
 Those proofs start once a request's numbers have been read, and stop at the fields and cells that the libraries write as JSON and CSV.
@@ -84,7 +84,7 @@ Those proofs start once a request's numbers have been read, and stop at the fiel
 
 **Proved of a recheck's own code:** it recomputes only lines that cite its standard. It queues its first batch, and then another until it has finished. Then it queues mail for each of the lab's managers exactly if it flagged a line. These proofs stop at the call that queues a job.
 
-It's also proved that the check which opens a lab's rows to a request or a mail passes exactly its current managers. The compiler checks that only rechecks and the store's own rules read them in any other way.
+It's also proved that the check which opens a lab's rows to a request or a mail passes exactly its current managers. The compiler checks that only rechecks, and the store's own rules and indexes, read them in any other way.
 
 The proofs take the store's and the sign-in library's word for what they do, and say nothing of a call that panics. They cover what this build saves, and don't look again at older rows.
 
@@ -100,6 +100,7 @@ The proofs take the store's and the sign-in library's word for what they do, and
 - That a recheck does finish, through crashes, disk faults and racing edits, and that its download has a row for each citing line.
 - That a small lab doesn't wait for large ones, even if there are more of those than may run at once. Their turns aren't exactly equal.
 - The mail's text and its delivery, and that each other field of a reply or the CSV shows what its name says.
+- That a manager who's appointed can get in, even if an earlier invitation expired.
 - That no reply shows or depends on another lab's lines or rechecks.
 
 test/real_size.py runs the built server with 10,000 lines, and compares its download with exact fractions.

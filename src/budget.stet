@@ -58,7 +58,7 @@ pub fn evaluate(terms: [Term], accredited: Positive) -> Outcome {
   claim result.is_right_for(terms)
   claim result.is_judged_against(accredited)
 
-  // The harm: rounding never lets a line pass whose exact uncertainty is over its claim.
+  // The harm: rounding to two digits never lets a line pass. The factor is already in hundredths.
   claim result.is_flagged
       or rounding.reaches_root(
         in_expanded_steps(accredited),
