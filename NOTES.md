@@ -7,6 +7,13 @@
 - **Does "now exceed" mean "newly exceed"?** The mail has every recomputed line that exceeds its claim, and marks those that already did. If none does, there's no mail.
 - **Can a certificate have several points?** It has one standard uncertainty. An instrument that's certified at several points is registered as one standard for each.
 - **May the body learn how many labs cite a standard?** The reply to an upload tells it, as `labs_to_recheck`. With few labs, that can give away which ones do.
+- **May one budget cite a standard twice?** It may, and the two count as independent, though they're the same error. Citing a standard of 1 twice gives 2.9, which passes a claim of 3. Citing it once with a sensitivity of 2 gives 4.0, which doesn't. A repeat could be refused, or its sensitivities added.
+- **Should the coverage factor be rounded up?** It's rounded to the nearest hundredth, so a line can pass that the exact factor would flag. A combined uncertainty of 1 with 600 degrees of freedom gets 2.00 and passes a claim of 2.0, where 2.004 would give 2.1. Rounding up would be safer, but would differ from the labs' tables.
+- **Which recheck reports a line when two of its standards get certificates together?** Whichever reaches it first reports it as newly over, even if the other certificate is the cause. The second then says "already flagged", and shows no change. Each could compare with the result from before its own upload.
+- **What if a manager's mail can't be delivered?** If the relay refuses it for good, as for a full mailbox or a mail that's too large, that's only logged, and it can't be sent again. The mail lists every flagged line, which is 13 MB at the limits. A lab with no manager at the time gets none. The body could be told, and a long list cut short.
+- **How is a certificate with the wrong date withdrawn?** It can't be. If one is uploaded with too late a date, or to the wrong standard, the right one is refused as older, unless it's given a false date. A correction that clears every flag sends no mail, so the earlier warning stands.
+- **How does someone leave the body?** An account from `ADMIN_EMAIL` keeps its rights when that setting changes, and no route disables it.
+- **How long are rechecks kept?** For ever, and in memory, at about 3 MB for each recheck of 10,000 ordinary lines.
 
 ## Rules that must always hold
 1. My effective degrees of freedom are rounded down, never up, and are infinite only when every contribution's are.
