@@ -1,19 +1,10 @@
 # Notes
 
 ## Open questions about the spec
-- **Is "about 95%" 95% or 95.45%?** It's taken as 95.45%, with factors to two decimal places, as in the tables that labs work from (GUM G.2, EA-4/02). So the factor for infinite degrees of freedom is 2.00, and not 1.96.
-- **What about a contribution of zero?** If the only finite degrees of freedom belong to one, the formula gives infinity, which the spec forbids. So a standard uncertainty or a sensitivity of zero is refused, and the lab leaves that row out.
-- **Who uploads certificates?** Many labs cite one standard, so the accreditation body keeps one register of them, and only it uploads. A lab's quality managers enter its lines, including each accredited claim.
-- **Does "now exceed" mean "newly exceed"?** The mail has every recomputed line that exceeds its claim, and marks those that already did. If none does, there's no mail.
-- **Can a certificate have several points?** It has one standard uncertainty. An instrument that's certified at several points is registered as one standard for each.
-- **May the body learn how many labs cite a standard?** The reply to an upload tells it, as `labs_to_recheck`. With few labs, that can give away which ones do.
 - **May one budget cite a standard twice?** It may, and the two count as independent, though they're the same error. Citing a standard of 1 twice gives 2.9, which passes a claim of 3. Citing it once with a sensitivity of 2 gives 4.0, which doesn't. A repeat could be refused, or its sensitivities added.
-- **Should the coverage factor be rounded up?** It's rounded to the nearest hundredth, so a line can pass that the exact factor would flag. A combined uncertainty of 1 with 600 degrees of freedom gets 2.00 and passes a claim of 2.0, where 2.004 would give 2.1. Rounding up would be safer, but would differ from the labs' tables.
 - **Which recheck reports a line when two of its standards get certificates together?** Whichever reaches it first reports it as newly over, even if the other certificate is the cause. The second then says "already flagged", and shows no change. Each could compare with the result from before its own upload.
-- **What if a manager's mail can't be delivered?** If the relay refuses it for good, as for a full mailbox or a mail that's too large, that's only logged, and it can't be sent again. The mail lists every flagged line, which is 13 MB at the limits. A lab with no manager at the time gets none. The body could be told, and a long list cut short.
 - **How is a certificate with the wrong date withdrawn?** It can't be. If one is uploaded with too late a date, or to the wrong standard, the right one is refused as older, unless it's given a false date. A correction that clears every flag sends no mail, so the earlier warning stands.
 - **How does someone leave the body?** An account from `ADMIN_EMAIL` keeps its rights when that setting changes, and no route disables it.
-- **How long are rechecks kept?** For ever, and in memory, at about 3 MB for each recheck of 10,000 ordinary lines.
 
 ## Rules that must always hold
 1. My effective degrees of freedom are rounded down, never up, and are infinite only when every contribution's are.
@@ -24,10 +15,15 @@
 6. I'm mailed my lab's lines that exceed their claim, and nobody but its current quality managers sees or changes its lines.
 
 ## Other rules
+- "About 95%" is 95.45%, with factors to the nearest hundredth, as in the tables that labs work from (GUM G.2, EA-4/02). So the factor for infinite degrees of freedom is 2.00, and so is that for 600, where the exact one is 2.004.
+- A standard uncertainty or a sensitivity of zero is refused, and the lab leaves that row out.
 - A number has up to 40 digits on each side of its point. A longer one is refused, and never rounded.
 - A contribution's degrees of freedom needn't be whole, but are at least 1, since less could round down to 0.
 - A request's body has up to 64 KiB.
 - A lab has up to 10,000 lines, and a budget 1 to 100 contributions. Names are one line of up to 120 bytes. The ids of lines and standards are up to 64 letters, digits, dots, dashes or underscores, and their case matters.
+- The accreditation body keeps one register of standards, and only it uploads certificates. A lab's quality managers enter its lines, including each accredited claim.
+- The reply to an upload tells the body how many labs cite the standard, as `labs_to_recheck`. With few labs, that can give away which ones do.
+- A certificate has one standard uncertainty. An instrument that's certified at several points is registered as one standard for each.
 - A certificate's uncertainty is in its standard's unit, which never changes. Units aren't converted, so that's up to the sensitivity.
 - A certificate is refused if its standard already has one of that number, or one from a later calibration, or if its date is in the future. To correct one, upload another with a new number.
 - A line is computed as it's saved. If it's over its claim then, the reply says so, and no mail is sent.
@@ -35,7 +31,9 @@
 - A recheck has only the lines that cite the standard, as they were at the time. A lab with none gets no recheck. The download is refused until the recheck has finished.
 - A recheck's id is unique only within its lab. The rechecks that one upload starts all have the same one.
 - The combined uncertainty is shown cut to six digits, for information only.
-- Mail goes to those who are managers when the recheck finishes, and still are when it's sent. It's retried for 30 days, unless the relay refuses the address or the message for good. After a crash it may arrive twice, with the same Message-ID.
+- The mail has every recomputed line that exceeds its claim, and marks those that already did. If none does, there's no mail.
+- Mail goes to those who are managers when the recheck finishes, and still are when it's sent, so a lab with none gets no mail. It's retried for 30 days. After a crash it may arrive twice, with the same Message-ID.
+- Mail that the relay refuses for good, as for a full mailbox or a mail that's too large, is only logged, and can't be sent again. The largest is 13 MB.
 - A manager who has no password yet is mailed a code each time that they're appointed. Only the newest works, for seven days. After that `/forgot` sends nothing, and the body has to appoint them again.
 - The body's accounts don't see a lab's lines or rechecks, and appointing one as a manager is refused.
-- Labs, accounts, standards and rechecks can't be deleted.
+- Labs, accounts, standards and rechecks can't be deleted. Rechecks are kept for ever, in memory, at about 3 MB for each of 10,000 ordinary lines.
