@@ -193,6 +193,33 @@ test "a budget that can't be computed is refused" {
   })
 }
 
+test "a budget that cites a standard twice is refused, and the line stays as it was" {
+  with_server(() => {
+    staff = log_in("staff")
+    ann = new_lab(staff, "ann")
+    _ = add_standard(staff, "zener")
+    saved = ann.save("volts", "3", [cites("zener", "2")])
+    expect saved.text_at("result.expanded_uncertainty") == "4.0"
+    expect saved.json_at("result.flagged") == "true"
+
+    refused =
+      ann.save("volts", "3", [cites("zener"), states("1", "infinite"), cites("zener", "-1")])
+    expect refused.status() == 400 and refused.text_at("field") == "budget[2].standard"
+    expect refused.text_at("message").contains("zener")
+    expect refused.text_at("message").contains("combine")
+    expect ann.line("volts").body == saved.body
+  })
+}
+
+test "a standard that isn't in the register is named, with its row" {
+  with_server(() => {
+    ann = new_lab(log_in("staff"), "ann")
+    refused = ann.save("volts", "3", [cites("shunt")])
+    expect refused.status() == 400 and refused.text_at("field") == "budget[0].standard"
+    expect refused.text_at("message").contains("shunt")
+  })
+}
+
 test "a lab's lines are only for its current managers" {
   with_server(() => {
     staff = log_in("staff")

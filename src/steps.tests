@@ -93,8 +93,12 @@ pub fn upload(staff: TestClient, standard: Str, body: Str) -> Reply {
   staff.post("/standards/{standard}/certificates", body)
 }
 
-pub fn cites(standard: Str) -> Text {
-  json.object().put("name", "Reference").put("sensitivity", "1").put("standard", standard).finish()
+pub fn cites(standard: Str, sensitivity: Str = "1") -> Text {
+  json.object()
+    .put("name", "Reference")
+    .put("sensitivity", sensitivity)
+    .put("standard", standard)
+    .finish()
 }
 
 pub fn states(uncertainty: Str, freedom: Str) -> Text {
