@@ -220,6 +220,32 @@ test "a standard that isn't in the register is named, with its row" {
   })
 }
 
+type Row = stated | zener | shunt | unregistered
+type Rows = List<Row> where 1 <= it.size <= 6
+
+test "a budget is refused at its first row with a repeated or unknown standard, or else saved" (
+  rows: Rows,
+) {
+  set_time_limit(120s)
+  with_server(() => {
+    staff = log_in("staff")
+    ann = new_lab(staff, "ann")
+    for standard in ["zener", "shunt"] { _ = add_standard(staff, standard) }
+    budget = rows.map(row => if row is :stated { states("1", "3") } else { cites(row.name) })
+    reply = ann.save("volts", "3", budget)
+    for at, row in rows {
+      if row is :unregistered or row is not :stated and rows.find(row) != at {
+        expect reply.status() == 400 and reply.text_at("field") == "budget[{at}].standard"
+        expect reply.text_at("message").contains(row.name)
+        expect ann.line("volts").status() == 404
+        return
+      }
+    }
+
+    expect reply.status() == 201 and reply.json_at("line.budget") == "[{budget.join(",")}]"
+  })
+}
+
 test "a lab's lines are only for its current managers" {
   with_server(() => {
     staff = log_in("staff")

@@ -13,6 +13,16 @@ pub spec fn saves_current_results(before: State, after: State) -> Bool {
   }
 }
 
+// No standard's error counts twice in a line that's saved.
+pub spec fn saves_no_repeats(before: State, after: State) -> Bool {
+  every key: (Text, Text) {
+    if after.lines.row(key) != before.lines.row(key)
+        and opened(after.lines.row(key)) is some(line) {
+      scope.cites_each_once(line.contributions)
+    }
+  }
+}
+
 // A new finding has its line's text and claim, and its results from before and after the change.
 pub spec fn records_what_it_saves(before: State, after: State) -> Bool {
   every key: (Text, Text, Text) {

@@ -21,6 +21,16 @@ pub data Line {
   contributions: Contributions,
 }
 
+// The arithmetic takes rows to be uncorrelated, which two that cite one standard aren't. This isn't
+// a `where`, since an older line may break it and still has to open.
+pub spec fn cites_each_once(contributions: [Contribution]) -> Bool {
+  every at, later in contributions {
+    every earlier in contributions[..at] {
+      later.source is :stated(..) or later.source != earlier.source
+    }
+  }
+}
+
 pub spec fn Line.cites(self, standard: Text) -> Bool {
   any contribution in @contributions { contribution.source is :cited(id) and id == standard }
 }
