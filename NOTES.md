@@ -1,7 +1,6 @@
 # Notes
 
 ## Open questions about the spec
-- **May one budget cite a standard twice?** It may, and the two count as independent, though they're the same error. Citing a standard of 1 twice gives 2.9, which passes a claim of 3. Citing it once with a sensitivity of 2 gives 4.0, which doesn't. A repeat could be refused, or its sensitivities added.
 - **Which recheck reports a line when two of its standards get certificates together?** Whichever reaches it first reports it as newly over, even if the other certificate is the cause. The second then says "already flagged", and shows no change. Each could compare with the result from before its own upload.
 - **How is a certificate with the wrong date withdrawn?** It can't be. If one is uploaded with too late a date, or to the wrong standard, the right one is refused as older, unless it's given a false date. A correction that clears every flag sends no mail, so the earlier warning stands.
 - **How does someone leave the body?** An account from `ADMIN_EMAIL` keeps its rights when that setting changes, and no route disables it.
@@ -23,6 +22,7 @@
 - A lab has up to 10,000 lines, and a budget 1 to 100 contributions. Names are one line of up to 120 bytes. The ids of lines and standards are up to 64 letters, digits, dots, dashes or underscores, and their case matters.
 - The accreditation body keeps one register of standards, and only it uploads certificates. A lab's quality managers enter its lines, including each accredited claim.
 - The reply to an upload tells the body how many labs cite the standard, as `labs_to_recheck`. With few labs, that can give away which ones do.
+- A budget's rows are checked in order, and the first that cites a repeated or unregistered standard is named in `field`, as in `budget[2].standard`.
 - A certificate has one standard uncertainty. An instrument that's certified at several points is registered as one standard for each.
 - A certificate's uncertainty is in its standard's unit, which never changes. Units aren't converted, so that's up to the sensitivity.
 - A certificate is refused if its standard already has one of that number, or one from a later calibration, or if its date is in the future. To correct one, upload another with a new number.

@@ -4,6 +4,8 @@ An HTTP service for an accreditation body and its calibration labs. The body kee
 
 A budget's contributions are taken as uncorrelated. Their effective degrees of freedom come from the Welch-Satterthwaite formula, and the coverage factor is Student's t at 95.45%. The arithmetic is exact, with no floats. NOTES.md has the decisions that SPEC.md left open.
 
+Two rows that cite one standard have the same error, so such a budget is refused with 400. Combine them into one row, by adding their sensitivities. A line that was saved with a repeat before that rule still opens, and is rechecked with those rows as independent, which can hide a flag. It's put right only when its lab saves it again.
+
 ## Running it
 
     stet build
@@ -76,6 +78,7 @@ Those proofs start once a request's numbers have been read, and stop at the fiel
 
 **Proved for every route and job:**
 - A line that's saved or recomputed gets that result, from its own claim and each of its contributions once, with the numbers of each cited standard's newest certificate. That holds if the line or a certificate changed while a worker was computing it.
+- No line is saved with a standard in more than one row.
 - A new certificate starts a recheck in every lab that has a line which cites its standard.
 - What a recheck records for a line is the line's own text and claim, its previous result, and the result that was saved for it. A recheck's counts are those of its records.
 - Only the body changes labs, managers and the register, and only a lab's managers change its lines.
@@ -96,7 +99,7 @@ The proofs take the store's and the sign-in library's word for what they do, and
 **Only tested:**
 - Reading numbers, from a request or from the saved data, and printing the degrees of freedom and the combined uncertainty.
 - That each coverage factor is the t quantile, to the nearest hundredth.
-- That a valid request is accepted, and saves the line or the certificate that it was sent.
+- That a valid request is accepted, and saves the line or the certificate that it was sent, and that a refused budget's reply names the right row.
 - That a recheck does finish, through crashes, disk faults and racing edits, and that its download has a row for each citing line.
 - That a small lab doesn't wait for large ones, even if there are more of those than may run at once. Their turns aren't exactly equal.
 - The mail's text and its delivery, and that each other field of a reply or the CSV shows what its name says.

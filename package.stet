@@ -9,4 +9,5 @@ limits src/main.stet
   may connect to $SMTP
   only src/recheck_jobs may use src/access.viewer_for_recheck
   only src/access, src/notices may use src/access.viewer_for_member
+  only src/lines may use error.any_text
   nobody may use saved_state.Tx.skip_proof

@@ -13,7 +13,7 @@ import ./number { NonZero, Positive }
 import ./numerals
 import ./paging { Page, Wanted }
 import ./promises
-import ./scope { Contribution, Line, Source }
+import ./scope { Contribution, Contributions, Line, Source }
 import ./state { database, State }
 
 pub fn add_routes(edit router: http.Router<Text>) {
@@ -66,13 +66,7 @@ fn save(
       range: body.range,
       unit: body.unit,
       accredited: body.accredited_claim,
-      contributions: body.budget.map(sent => {
-        Contribution {
-          name: sent.name,
-          sensitivity: sent.sensitivity,
-          source: source_of(state, sent),
-        }
-      }),
+      contributions: contributions_of(state, body.budget),
     }
 
     status: u16 = if state.lines.has((lab, line)) { 200 } else { 201 }
@@ -83,13 +77,39 @@ fn save(
   })
 }
 
-fn source_of(state: State, sent: ContributionBody) -> Source {
+fn contributions_of(state: State, rows: BudgetBody) -> Contributions {
+  claim if succeeds { scope.cites_each_once(result) }
+
+  var contributions = List<Contribution>()
+  for at, sent in rows {
+    invariant contributions.size == at and scope.cites_each_once(contributions)
+
+    source = source_of(sent)
+    if source is :cited(standard) {
+      if not state.standards.has(standard) {
+        fail bad_standard(at, "standard {standard} isn't in the register")
+      }
+
+      if contributions.any(earlier => earlier.source == source) {
+        fail bad_standard(at, "standard {standard} is in an earlier row too, so combine the rows")
+      }
+    }
+
+    contributions.push(Contribution { name: sent.name, sensitivity: sent.sensitivity, source })
+  }
+
+  contributions
+}
+
+// The only outside text in `reason` is a standard's id, which is a `Code`.
+fn bad_standard(row: Int, reason: LogLine) -> error.Error {
+  error.with_field(error.bad_request(error.any_text(reason)), "budget[{row}].standard")
+}
+
+fn source_of(sent: ContributionBody) -> Source {
   match (sent.standard, sent.standard_uncertainty, sent.degrees_of_freedom) {
     (none, some(uncertainty), some(freedom)) => :stated(uncertainty, freedom)
-    (some(standard), none, none) => {
-      error.check(state.standards.has(standard), "a cited standard isn't in the register")
-      :cited(standard)
-    }
+    (some(standard), none, none) => :cited(standard)
     else => fail error.bad_request(
       "a contribution has either standard, or both standard_uncertainty and degrees_of_freedom"
     )

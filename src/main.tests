@@ -184,7 +184,7 @@ test "a budget that can't be computed is refused" {
       `{"name":"Nothing","sensitivity":0,"standard":"zener"}`,
       `{"name":"Both","sensitivity":1,"standard":"zener","degrees_of_freedom":3}`,
       `{"name":"Half","sensitivity":1,"standard_uncertainty":1}`,
-      List.filled(101, cites("zener")).join(","),
+      List.filled(101, states("1", "3")).join(","),
     ]
 
     for budget in bad { expect ann.save("volts", "1", [budget]).status() == 400 }
@@ -214,9 +214,11 @@ test "a budget that cites a standard twice is refused, and the line stays as it 
 test "a standard that isn't in the register is named, with its row" {
   with_server(() => {
     ann = new_lab(log_in("staff"), "ann")
+    since = checkpoint()
     refused = ann.save("volts", "3", [cites("shunt")])
     expect refused.status() == 400 and refused.text_at("field") == "budget[0].standard"
     expect refused.text_at("message").contains("shunt")
+    expect not since.was_logged("shunt")  // What a lab cites is private.
   })
 }
 
@@ -281,7 +283,7 @@ test "a new certificate recomputes the lines that cite it in every lab, and no o
     (ann, bo, cy) = (new_lab(staff, "ann"), new_lab(staff, "bo"), new_lab(staff, "cy"))
     for standard in ["zener", "shunt"] { _ = add_standard(staff, standard) }
     _ = ann.save("tight", "3", [cites("zener")])
-    _ = ann.save("loose", "30", [cites("zener"), cites("zener"), cites("shunt")])
+    _ = ann.save("loose", "30", [cites("zener"), cites("shunt")])
     _ = bo.save("volts", "4.6", [cites("zener")])
 
     // These two cited the zener once, but no longer do.

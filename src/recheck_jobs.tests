@@ -17,19 +17,17 @@ fn certify(edit state: State, standard: Str, uncertainty: Int) {
 }
 
 fn save_line(edit state: State, id: Str, standard: Str, sensitivity: Int) {
-  contribution = Contribution {
+  save_line_citing(edit state, id, [standard], sensitivity)
+}
+
+fn save_line_citing(edit state: State, id: Str, standards: [Text], sensitivity: Int = 1) {
+  contributions = standards.map(standard => Contribution {
     name: "Reference",
     sensitivity: amount(sensitivity),
     source: :cited(standard),
-  }
+  })
 
-  line = Line {
-    quantity: "DC",
-    range: "10 V",
-    unit: "V",
-    accredited: amount(10),
-    contributions: [contribution],
-  }
+  line = Line { quantity: "DC", range: "10 V", unit: "V", accredited: amount(10), contributions }
 
   state.assessments.put(("north", id), Private("north", inputs.of_line(state, line).assess()))
   state.lines.put(("north", id), Private("north", line))
@@ -81,6 +79,17 @@ test "a finding names the certificate that was used, which may be newer than its
   certify(edit state, "zener", 3)
   save_batch(edit state, edit tx, job, [])
   expect findings_in(state).map(finding => finding.certificate) == ["C-3"]
+}
+
+// No route saves such a line now.
+test "an older line that cites a standard twice is rechecked once, with independent rows" {
+  var state = State {}, tx = saved_state.fake_tx("", Moment.epoch())
+  certify(edit state, "zener", 1)
+  save_line_citing(edit state, "twice", ["zener", "zener"])
+  job = start_with(edit state, edit tx, [])
+  save_batch(edit state, edit tx, job, [])
+  expect findings_in(state) is [found]
+    and (found.previous.expanded_text(), found.outcome.expanded_text()) == ("2.9", "5.7")
 }
 
 fn findings_in(state: State) -> List<Finding> {
