@@ -143,6 +143,65 @@ test "a certificate that's repeated, out of date or impossible is refused" {
   })
 }
 
+fn refusal(reply: scenarios.Reply) -> Text { "{reply.status()} {reply.text_at("error")}" }
+
+test "a certificate with too late a date is put right by one that replaces it" {
+  with_server(() => {
+    staff = log_in("staff")
+    ann = new_lab(staff, "ann")
+    first = certificate("C-1", "1", date: "2025-11-03")
+    _ = steps.add_standard_with(staff, "cell", first)
+    expect ann.save("volts", "3", [cites("cell")]).text_at("result.expanded_uncertainty") == "2.0"
+
+    mistaken = certificate("C-2", "20", date: "2026-11-02")
+    _ = upload(staff, "cell", mistaken)
+    wait(1h)
+    expect ann.line("volts").json_at("result.flagged") == "true"
+    mistaken_sheet = "{ann.path}/rechecks/{ann.rechecks().text_at("items.0.id")}/lines.csv"
+    before = ann.client.get(mistaken_sheet)
+    expect rows_of(before)[1].contains("|C-2|20.0000|infinite|2.00|40|3|true|")
+
+    expect refusal(upload(staff, "cell", certificate("C-2a", "1.2", date: "2026-02-11")))
+      == "409 superseded"
+    for other in ["C-1", "c-2", "C-2a", ""] {
+      wrong = certificate("C-2a", "1.2", date: "2026-02-11", replaces: other)
+      expect refusal(upload(staff, "cell", wrong)) == "409 not_current"
+    }
+
+    expect ann.rechecks().int_at("items.size") == 1
+
+    correction = certificate("C-2a", "1.2", date: "2026-02-11", replaces: "C-2")
+    uploaded = upload(staff, "cell", correction)
+    expect uploaded.status() == 201 and uploaded.json_at("certificate") == correction
+    wait(1h)
+    expect ann.line("volts").text_at("result.expanded_uncertainty") == "2.4"
+    expect ann.client.get("/standards").json_at("items.0.certificate") == correction
+    expect ann.client.get("/standards/cell/certificates").json_at("items")
+      == "[{correction},{mistaken},{first}]"
+    expect ann.client.get(mistaken_sheet).body == before.body
+
+    // The mistaken date no longer shuts out the next certificate.
+    since = checkpoint()
+    expect upload(staff, "cell", certificate("C-3", "1.3", date: "2026-06-01")).status() == 201
+    wait(1h)
+    expect ann.line("volts").text_at("result.expanded_uncertainty") == "2.6"
+    expect since.outgoing_calls("MAIL").is_empty()
+
+    future = certificate("C-4", "1", date: "2099-01-01", replaces: "C-3")
+    expect upload(staff, "cell", future).status() == 400
+    expect refusal(upload(staff, "cell", certificate("C-2", "1", replaces: "C-3"))) == "409 taken"
+  })
+}
+
+test "a standard's first certificate replaces nothing" {
+  with_server(() => {
+    staff = log_in("staff")
+    refused = steps.add_standard_with(staff, "cell", certificate("C-1", "1", replaces: "C-0"))
+    expect refused.status() == 400 and refused.text_at("field") == "certificate.replaces"
+    expect staff.get("/standards").int_at("items.size") == 0
+  })
+}
+
 // u = √(1² + 1²), the degrees of freedom are 2² / (1 / 3) = 12, and 2.23 × 1.414 = 3.154.
 test "a line is computed as it's saved" {
   with_server(() => {

@@ -71,18 +71,26 @@ pub fn certificate(
   uncertainty: Str,
   freedom: Str = "infinite",
   date: Str = "2027-02-01",
+  replaces: Str? = none,
 ) -> Text {
-  json.object()
+  fields = json.object()
     .put("number", number)
     .put("calibrated_on", date)
     .put("standard_uncertainty", uncertainty)
     .put("degrees_of_freedom", freedom)
-    .finish()
+  if replaces is some(mistaken) {
+    fields.put("replaces", mistaken).finish()
+  } else {
+    fields.finish()
+  }
 }
 
 // Registers a standard whose first certificate, C-1, has an uncertainty of 1.
 pub fn add_standard(staff: TestClient, id: Str) -> Reply {
-  first = certificate("C-1", "1")
+  add_standard_with(staff, id, certificate("C-1", "1"))
+}
+
+pub fn add_standard_with(staff: TestClient, id: Str, first: Str) -> Reply {
   staff.post(
     "/standards",
     "\{\"id\":\"{id}\",\"name\":\"Reference\",\"unit\":\"µV\",\"certificate\":{first}}",
