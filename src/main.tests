@@ -157,8 +157,7 @@ test "a certificate with too late a date is put right by one that replaces it" {
     _ = upload(staff, "cell", mistaken)
     wait(1h)
     expect ann.line("volts").json_at("result.flagged") == "true"
-    mistaken_sheet = "{ann.path}/rechecks/{ann.rechecks().text_at("items.0.id")}/lines.csv"
-    before = ann.client.get(mistaken_sheet)
+    before = ann.download()
     expect rows_of(before)[1].contains("|C-2|20.0000|infinite|2.00|40|3|true|")
 
     expect refusal(upload(staff, "cell", certificate("C-2a", "1.2", date: "2026-02-11")))
@@ -178,7 +177,7 @@ test "a certificate with too late a date is put right by one that replaces it" {
     expect ann.client.get("/standards").json_at("items.0.certificate") == correction
     expect ann.client.get("/standards/cell/certificates").json_at("items")
       == "[{correction},{mistaken},{first}]"
-    expect ann.client.get(mistaken_sheet).body == before.body
+    expect ann.download(back: 1).body == before.body
 
     // The mistaken date no longer shuts out the next certificate.
     since = checkpoint()
@@ -190,6 +189,80 @@ test "a certificate with too late a date is put right by one that replaces it" {
     future = certificate("C-4", "1", date: "2099-01-01", replaces: "C-3")
     expect upload(staff, "cell", future).status() == 400
     expect refusal(upload(staff, "cell", certificate("C-2", "1", replaces: "C-3"))) == "409 taken"
+  })
+}
+
+type Month = Int where 1 <= it <= 4
+type Replacing = nothing | current | previous | unknown
+data Attempt { month: Month, replacing: Replacing, reuses_a_number: Bool }
+type Attempts = List<Attempt> where it.size <= 6
+
+// It's 1 March, so only April is in the future. Each history ends with a correction to January.
+test "whatever was uploaded, the current certificate can be replaced, and no other" (
+  history: Attempts,
+) {
+  set_time_limit(5m)
+  with_server(() => {
+    staff = log_in("staff")
+    ann = new_lab(staff, "ann")
+    _ = add_standard(staff, "cell")
+    _ = ann.save("volts", "3", [cites("cell")])
+
+    // The newest is first in each list.
+    var numbers: List<Text> = ["C-1"], listed: List<Text> = [certificate("C-1", "1")]
+    var sheets = List<Text>(), current_month = 2
+    last = Attempt { month: 1, replacing: :current, reuses_a_number: false }
+    for at, attempt in history + [last] {
+      replaces: Text? = match attempt.replacing {
+        :nothing => none
+        :current => numbers[0]
+        :previous => numbers.get(1) else "C-0"
+        :unknown => "C-99"
+      }
+
+      (number, uncertainty) = (if attempt.reuses_a_number { "C-1" } else { "D-{at}" }, 5 + at)
+      date = "2027-0{attempt.month}-01"
+      sent = certificate(number, "{uncertainty}", date: date, replaces: replaces)
+      reply = upload(staff, "cell", sent)
+      ann.wait_for_rechecks()
+      if attempt.replacing is :previous | :unknown {
+        expect refusal(reply) == "409 not_current"
+      } else if attempt.replacing is :nothing and attempt.month < current_month {
+        expect refusal(reply) == "409 superseded"
+      } else if attempt.month == 4 {
+        expect reply.status() == 400
+      } else if attempt.reuses_a_number {
+        expect refusal(reply) == "409 taken"
+      } else {
+        expect reply.status() == 201
+        expect ann.line("volts").text_at("result.expanded_uncertainty") == "{2 * uncertainty}"
+        numbers.insert(0, number)
+        listed.insert(0, sent)
+        sheets.insert(0, ann.download().body)
+        current_month = attempt.month
+      }
+    }
+
+    expect staff.get("/standards/cell/certificates").json_at("items") == "[{listed.join(",")}]"
+    expect ann.rechecks().int_at("items.size") == sheets.size
+    for at, sheet in sheets { expect ann.download(at).body == sheet }
+  })
+}
+
+test "of two corrections to one certificate at once, only one is taken" {
+  set_time_limit(5m)
+  with_server(() => {
+    staff = log_in("staff")
+    _ = add_standard(staff, "cell")
+    simulate(only: [], () => {
+      statuses = tasks.map_index(2, i => {
+        upload(staff, "cell", certificate("C-1{i}", "2", replaces: "C-1")).status()
+      })
+
+      expect statuses.sorted() == [201, 409]
+    })
+
+    expect staff.get("/standards/cell/certificates").int_at("items.size") == 2
   })
 }
 

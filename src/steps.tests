@@ -140,7 +140,7 @@ pub fn Manager.wait_for_rechecks(self) {
   expect scenarios.becomes_true(10m, () => not @rechecks().body.contains(`"finished_at":null`))
 }
 
-// The CSV of the newest recheck.
-pub fn Manager.download(self) -> Reply {
-  @client.get("{@path}/rechecks/{@rechecks().text_at("items.0.id")}/lines.csv")
+// The CSV of a recheck, counting back from the newest.
+pub fn Manager.download(self, back: Int = 0) -> Reply {
+  @client.get("{@path}/rechecks/{@rechecks().text_at("items.{back}.id")}/lines.csv")
 }
