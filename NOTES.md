@@ -2,7 +2,7 @@
 
 ## Open questions about the spec
 - **Which recheck reports a line when two of its standards get certificates together?** Whichever reaches it first reports it as newly over, even if the other certificate is the cause. The second then says "already flagged", and shows no change. Each could compare with the result from before its own upload.
-- **How is a certificate with the wrong date withdrawn?** It can't be. If one is uploaded with too late a date, or to the wrong standard, the right one is refused as older, unless it's given a false date. A correction that clears every flag sends no mail, so the earlier warning stands.
+- **Is a lab told when a flag is cleared?** A correction that clears every flag sends no mail, so the earlier warning stands.
 - **How does someone leave the body?** An account from `ADMIN_EMAIL` keeps its rights when that setting changes, and no route disables it.
 
 ## Rules that must always hold
@@ -12,6 +12,7 @@
 4. A new certificate recomputes every budget that cites it, even if the server crashes, and every other line keeps its result.
 5. My recheck doesn't wait for another lab's thousand lines.
 6. I'm mailed my lab's lines that exceed their claim, and nobody but its current quality managers sees or changes its lines.
+7. A correction is rechecked like any new certificate, and alters no earlier certificate or recheck.
 
 ## Other rules
 - "About 95%" is 95.45%, with factors to the nearest hundredth, as in the tables that labs work from (GUM G.2, EA-4/02). So the factor for infinite degrees of freedom is 2.00, and so is that for 600, where the exact one is 2.004.
@@ -25,7 +26,7 @@
 - A budget's rows are checked in order, and the first that cites a repeated or unregistered standard is named in `field`, as in `budget[2].standard`.
 - A certificate has one standard uncertainty. An instrument that's certified at several points is registered as one standard for each.
 - A certificate's uncertainty is in its standard's unit, which never changes. Units aren't converted, so that's up to the sensitivity.
-- A certificate is refused if its standard already has one of that number, or one from a later calibration, or if its date is in the future. To correct one, upload another with a new number.
+- A certificate is refused if its standard already has one of that number, or if its date is in the future. Without `replaces`, it's also refused if the current one is from a later calibration. A wrong `replaces` gets `not_current` ahead of those, and a null counts as none.
 - A line is computed as it's saved. If it's over its claim then, the reply says so, and no mail is sent.
 - A recheck uses the certificates that are current when it reaches each line, so a corrected one takes over at once. The CSV says which of the standard's certificates each line used.
 - A recheck has only the lines that cite the standard, as they were at the time. A lab with none gets no recheck. The download is refused until the recheck has finished.

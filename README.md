@@ -49,6 +49,8 @@ A new certificate takes it to 4.7 µV, so she's mailed, and downloads the rechec
     sleep 1
     api $ANN $LAB/rechecks/$(api $ANN $LAB/rechecks | field '["items"][0]["id"]')/lines.csv
 
+To correct a mistaken certificate, the body uploads one with a new number, and with `replaces`, the number of the standard's current certificate. It may then have any date that isn't in the future. Any other `replaces` gets 409 `not_current`. The correction becomes current and starts rechecks, and is shown with its `replaces`. The mistaken one stays in the list.
+
 ## Routes
 
 | Who | Route | What it does |
@@ -79,7 +81,7 @@ Those proofs start once a request's numbers have been read, and stop at the fiel
 **Proved for every route and job:**
 - A line that's saved or recomputed gets that result, from its own claim and each of its contributions once, with the numbers of each cited standard's newest certificate. That holds if the line or a certificate changed while a worker was computing it.
 - No line is saved with a standard in more than one row.
-- A new certificate starts a recheck in every lab that has a line which cites its standard.
+- A new certificate, including a correction, starts a recheck in every lab that has a line which cites its standard.
 - What a recheck records for a line is the line's own text and claim, its previous result, and the result that was saved for it. A recheck's counts are those of its records.
 - Only the body changes labs, managers and the register, and only a lab's managers change its lines.
 - None of the body's own accounts is appointed as a manager. The body can still appoint any other address, including one whose mail it reads.
@@ -100,6 +102,7 @@ The proofs take the store's and the sign-in library's word for what they do, and
 - Reading numbers, from a request or from the saved data, and printing the degrees of freedom and the combined uncertainty.
 - That each coverage factor is the t quantile, to the nearest hundredth.
 - That a valid request is accepted, and saves the line or the certificate that it was sent, and that a refused budget's reply names the right row.
+- Which dates, numbers and `replaces` an upload may have.
 - That a recheck does finish, through crashes, disk faults and racing edits, and that its download has a row for each citing line.
 - That a small lab doesn't wait for large ones, even if there are more of those than may run at once. Their turns aren't exactly equal.
 - The mail's text and its delivery, and that each other field of a reply or the CSV shows what its name says.

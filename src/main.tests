@@ -733,7 +733,7 @@ test "after any steps, every line comes to match the current certificates" (plan
   })
 }
 
-// A customer is a lab with a finished recheck. The next two tests find each route by themselves.
+// A customer is a lab with finished rechecks. The next two tests find each route by themselves.
 fn set_up_customer(name: Str) -> Customer {
   staff = log_in("staff")
   (manager, standard) = (new_lab(staff, name), "standard-{staff.get("/labs").int_at("items.size")}")
@@ -746,6 +746,7 @@ fn set_up_customer(name: Str) -> Customer {
     quantity: "{name}'s volts",
   )
   _ = upload(staff, standard, certificate("C-2", "2"))
+  _ = upload(staff, standard, certificate("C-2a", "3", replaces: "C-2"))
   manager.wait_for_rechecks()
   Customer {
     people: [manager.client],

@@ -25,6 +25,7 @@ data CertificateBody is Json {
   calibrated_on: time.Date,
   standard_uncertainty: Positive,
   degrees_of_freedom: StatedFreedom,
+  replaces: Text? = none,
 }
 
 fn body_of(certificate: Certificate) -> CertificateBody {
@@ -33,6 +34,7 @@ fn body_of(certificate: Certificate) -> CertificateBody {
     calibrated_on: certificate.calibrated_on,
     standard_uncertainty: certificate.uncertainty,
     degrees_of_freedom: certificate.freedom,
+    replaces: certificate.replaces,
   }
 }
 
@@ -40,6 +42,11 @@ fn body_of(certificate: Certificate) -> CertificateBody {
 data StandardBody is Json { id: Code, name: Label, unit: Label, certificate: CertificateBody }
 
 fn register(caller: Staff<Text>, request: Request, new: StandardBody) -> Response {
+  if new.certificate.replaces is not none {
+    refusal = error.bad_request("a new standard has no certificate to replace")
+    fail error.with_field(refusal, "certificate.replaces")
+  }
+
   database.write(request, caller, (state, tx) => {
     if state.standards.has(new.id) { fail error.conflict("that id is in use", code: "taken") }
     state.standards.insert(new.id, Standard { name: new.name, unit: new.unit })
@@ -63,7 +70,11 @@ data Uploaded is Json { certificate: CertificateBody, labs_to_recheck: Int }
 fn upload(caller: Staff<Text>, request: Request, standard: Str, new: CertificateBody) -> Response {
   database.write(request, caller, (state, tx) => {
     current = error.found(state.current_certificate(standard))
-    if new.calibrated_on < current.calibrated_on {
+    if new.replaces is some(mistaken) {
+      if mistaken != current.number {
+        fail error.conflict("only the current certificate can be replaced", code: "not_current")
+      }
+    } else if new.calibrated_on < current.calibrated_on {
       fail error.conflict("the current certificate is from a later calibration", code: "superseded")
     }
 
@@ -84,6 +95,7 @@ fn add_certificate(edit state: State, tx: Tx, standard: Str, new: CertificateBod
     calibrated_on: new.calibrated_on,
     uncertainty: new.standard_uncertainty,
     freedom: new.degrees_of_freedom,
+    replaces: new.replaces,
   }
 
   if state.certificates.has_conflict(key, certificate) {

@@ -23,11 +23,13 @@ pub ManagerIndexes is store.Indexes<(Text, Text), Manager> {
 // The unit never changes, so that a budget's sensitivity suits each of the standard's certificates.
 pub data Standard { name: Label, unit: Label }
 
+// A correction has the number of the certificate that it `replaces`, which is the one before it.
 pub data Certificate {
   number: Label,
   calibrated_on: time.Date,
   uncertainty: Positive,
   freedom: StatedFreedom,
+  replaces: Text? = none,
 }
 
 pub data CertificateIndexes { number: store.Index<(Text, Text)> }
