@@ -170,6 +170,7 @@ test "a certificate with too late a date is put right by one that replaces it" {
     expect ann.rechecks().int_at("items.size") == 1
 
     correction = certificate("C-2a", "1.2", date: "2026-02-11", replaces: "C-2")
+    corrected = checkpoint()
     uploaded = upload(staff, "cell", correction)
     expect uploaded.status() == 201 and uploaded.json_at("certificate") == correction
     wait(1h)
@@ -178,6 +179,9 @@ test "a certificate with too late a date is put right by one that replaces it" {
     expect ann.client.get("/standards/cell/certificates").json_at("items")
       == "[{correction},{mistaken},{first}]"
     expect ann.download(back: 1).body == before.body
+    expect corrected.outgoing_calls("MAIL") is [sent]
+      and sent.header("subject") == "ann's lab: 1 line back within the accredited claim"
+      and sent.body.lines().has("  2.4 µV is within 3")
 
     // The mistaken date no longer shuts out the next certificate.
     since = checkpoint()
@@ -562,6 +566,40 @@ test "each manager is mailed their own lab's lines that exceed their claim" {
         "The full recheck: GET {ann.path}/rechecks/{ann.rechecks().text_at("items.0.id")}/lines.csv",
       ]
     }
+  })
+}
+
+// More degrees of freedom outweigh the larger uncertainty in p, but not in q.
+test "the mail lists cleared lines after the flagged ones" {
+  with_server(() => {
+    staff = log_in("staff")
+    ann = new_lab(staff, "ann")
+    _ = steps.add_standard_with(staff, "bridge", certificate("C-1", "1", "2"))
+    p = ann.save("p", "4", [cites("bridge")])
+    q = ann.save("q", "6.5", [cites("bridge"), states("3", "infinite")])
+    expect p.text_at("result.expanded_uncertainty") == "4.6"
+    expect q.text_at("result.expanded_uncertainty") == "6.4"
+
+    since = checkpoint()
+    _ = upload(staff, "bridge", certificate("C-2", "1.6"))
+    wait(1h)
+    sent = since.outgoing_calls("MAIL")
+    expect sent.size == 1
+    expect sent[0].header("subject") == "ann's lab: 1 line over the accredited claim"
+    expect sent[0].body.lines() == [
+      "Standard bridge has a new certificate, C-2.",
+      "Lines recomputed: 2",
+      "Lines over their claim: 1",
+      "",
+      "- q: DC voltage, 1 V to 10 V",
+      "  6.8 µV exceeds 6.5",
+      "",
+      "Back within their claim:",
+      "- p: DC voltage, 1 V to 10 V",
+      "  3.2 µV is within 4",
+      "",
+      "The full recheck: GET {ann.path}/rechecks/{ann.rechecks().text_at("items.0.id")}/lines.csv",
+    ]
   })
 }
 
