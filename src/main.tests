@@ -638,6 +638,67 @@ test "the mail has the flagged lines of every batch, and there's none without on
   })
 }
 
+// The bridge's new certificate takes a line that cites only it from 4.6 to 3.2, and one that also
+// states 3 from 6.4 to 6.8. `verdict` is what the mail should say of it.
+table Fate     | accredited: Str | states_three: Bool | verdict: Str {
+  stays_within | "5"             | false              | ""
+  flagged      | "6.5"           | true               | "6.8 µV exceeds 6.5"
+  stays_over   | "3"             | false              | "3.2 µV exceeds 3 (already flagged)"
+  cleared      | "3.2"           | false              | "3.2 µV is within 3.2"
+}
+
+type Fates = List<Fate> where it.size <= 4
+
+fn entries(fates: [Fate], wanted: [Fate]) -> List<Text> {
+  var text = List<Text>()
+  for at, fate in fates {
+    if wanted.has(fate) {
+      text += ["- {at.zero_pad(2)}: DC voltage, 1 V to 10 V", "  {fate.verdict}"]
+    }
+  }
+
+  text
+}
+
+// The lines in between put `early` and `late` in different batches.
+test "the mail lists every line that was flagged or cleared, and no other" (
+  early: Fates,
+  late: Fates,
+) {
+  set_time_limit(5m)
+  fates = early + List.filled(25, Fate.stays_within) + late
+  with_server(() => {
+    staff = log_in("staff")
+    ann = new_lab(staff, "ann")
+    _ = steps.add_standard_with(staff, "bridge", certificate("C-1", "1", "2"))
+    for at, fate in fates {
+      var budget: List<Text> = [cites("bridge")]
+      if fate.states_three { budget.push(states("3", "infinite")) }
+      _ = ann.save(at.zero_pad(2), fate.accredited, budget)
+    }
+
+    since = checkpoint()
+    _ = upload(staff, "bridge", certificate("C-2", "1.6"))
+    wait(1m)
+    (over, cleared) = (entries(fates, [:flagged, :stays_over]), entries(fates, [:cleared]))
+    sent = since.outgoing_calls("MAIL")
+    expect sent.size == min(over.size + cleared.size, 1)
+    for letter in sent {
+      expect letter.header("subject")
+        == if over.is_empty() {
+          "ann's lab: {(cleared.size / 2).with_noun("line", "lines")} back within the accredited claim"
+        } else {
+          "ann's lab: {(over.size / 2).with_noun("line", "lines")} over the accredited claim"
+        }
+
+      var expected = copy over
+      if not cleared.is_empty() { expected += ["Back within their claim:"] + cleared }
+      text = letter.body.lines().filter(line => line != "")
+      expect text[3..text.size - 1].join("\n") == expected.join("\n")
+    }
+  })
+}
+
 test "mail outlasts an outage of the relay, but not its manager's dismissal" {
   with_server(() => {
     staff = log_in("staff")

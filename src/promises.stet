@@ -2,7 +2,7 @@
 import server/private_rows { Private }
 import ./inputs
 import ./scope { Assessment, Line }
-import ./state { Certificates, Findings, State }
+import ./state { Certificates, Finding, Findings, State }
 
 // A line that's saved or recomputed has the result that the current certificates give it.
 pub spec fn saves_current_results(before: State, after: State) -> Bool {
@@ -130,6 +130,17 @@ pub spec fn has_flagged_a_line(findings: Findings, lab: Text, recheck: Text) -> 
       and opened(findings.row(key)) is some(finding)
       and finding.outcome.is_flagged
   }
+}
+
+pub spec fn has_cleared_a_line(findings: Findings, lab: Text, recheck: Text) -> Bool {
+  any key: (Text, Text, Text) {
+    key.0 == lab and key.1 == recheck and clears(findings.row(key))
+  }
+}
+
+// Whether the line was flagged before, and isn't now.
+pub spec fn clears(stored: Private<Finding>?) -> Bool {
+  opened(stored) is some(finding) and finding.previous.is_flagged and not finding.outcome.is_flagged
 }
 
 pub spec fn is_current(

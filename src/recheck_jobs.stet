@@ -144,12 +144,14 @@ fn save_batch(edit state: State, edit tx: Tx, job: NextBatch, computed: List<Com
   claim promises.records_what_it_saves(old state, state)
   claim if promises.flags_follow_claims(old state) { promises.flags_follow_claims(state) }
 
-  // A recheck goes on until it's finished, and then there's mail exactly if it flagged a line.
+  // A recheck goes on until it's finished. Then there's mail exactly if it flagged or cleared a
+  // line.
   claim job.is_finished_in(state) or queue_batch(job: job) called
   claim if not job.is_finished_in(old state) {
     (notices.queue(lab: job.lab, recheck: job.recheck) called)
       == (job.is_finished_in(state)
-        and promises.has_flagged_a_line(state.findings, job.lab, job.recheck))
+        and (promises.has_flagged_a_line(state.findings, job.lab, job.recheck)
+          or promises.has_cleared_a_line(state.findings, job.lab, job.recheck)))
   }
 
   // Only lines that cite the standard are recomputed.
