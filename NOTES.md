@@ -2,7 +2,6 @@
 
 ## Open questions about the spec
 - **Which recheck reports a line when two of its standards get certificates together?** Whichever reaches it first reports it as newly over, even if the other certificate is the cause. The second then says "already flagged", and shows no change. Each could compare with the result from before its own upload.
-- **Is a lab told when a flag is cleared?** A correction that clears every flag sends no mail, so the earlier warning stands.
 - **How does someone leave the body?** An account from `ADMIN_EMAIL` keeps its rights when that setting changes, and no route disables it.
 
 ## Rules that must always hold
@@ -11,7 +10,7 @@
 3. My line is flagged exactly when its expanded uncertainty, rounded up to two significant digits, exceeds its accredited claim.
 4. A new certificate recomputes every budget that cites it, even if the server crashes, and every other line keeps its result.
 5. My recheck doesn't wait for another lab's thousand lines.
-6. I'm mailed my lab's lines that exceed their claim, and nobody but its current quality managers sees or changes its lines.
+6. My mail lists every line that the recheck flagged or cleared, and no other. Nobody but my lab's current quality managers sees or changes its lines.
 7. A correction is rechecked like any new certificate, and alters no earlier certificate or recheck.
 
 ## Other rules
@@ -32,7 +31,9 @@
 - A recheck has only the lines that cite the standard, as they were at the time. A lab with none gets no recheck. The download is refused until the recheck has finished.
 - A recheck's id is unique only within its lab. The rechecks that one upload starts all have the same one.
 - The combined uncertainty is shown cut to six digits, for information only.
-- The mail has every recomputed line that exceeds its claim, and marks those that already did. If none does, there's no mail.
+- The mail has every recomputed line that exceeds its claim, and marks those that already did. Lines that were flagged before the recheck and aren't now follow, under "Back within their claim:". If there are neither, there's no mail.
+- The subject counts the flagged lines, or if there are none, the cleared ones, as in "North Lab: 2 lines back within the accredited claim".
+- A recheck that finished before cleared lines were mailed gets no new mail. If its mail was still waiting to be sent, that lists them too.
 - Mail goes to those who are managers when the recheck finishes, and still are when it's sent, so a lab with none gets no mail. It's retried for 30 days. After a crash it may arrive twice, with the same Message-ID.
 - Mail that the relay refuses for good, as for a full mailbox or a mail that's too large, is only logged, and can't be sent again. The largest is 13 MB.
 - A manager who has no password yet is mailed a code each time that they're appointed. Only the newest works, for seven days. After that `/forgot` sends nothing, and the body has to appoint them again.

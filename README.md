@@ -1,6 +1,6 @@
 # Accreditation Scope Recheck
 
-An HTTP service for an accreditation body and its calibration labs. The body keeps a register of reference standards, and each lab's quality managers enter their scope, with an uncertainty budget behind every line. When the body uploads a standard's new certificate, each budget that cites it is recomputed in the background. The managers are mailed the lines that exceed their accredited claim, and can download the whole recheck as CSV.
+An HTTP service for an accreditation body and its calibration labs. The body keeps a register of reference standards, and each lab's quality managers enter their scope, with an uncertainty budget behind every line. When the body uploads a standard's new certificate, each budget that cites it is recomputed in the background. The managers are mailed the lines that exceed their accredited claim, and those that are back within it, and can download the whole recheck as CSV.
 
 A budget's contributions are taken as uncorrelated. Their effective degrees of freedom come from the Welch-Satterthwaite formula, and the coverage factor is Student's t at 95.45%. The arithmetic is exact, with no floats. NOTES.md has the decisions that SPEC.md left open.
 
@@ -87,7 +87,7 @@ Those proofs start once a request's numbers have been read, and stop at the fiel
 - None of the body's own accounts is appointed as a manager. The body can still appoint any other address, including one whose mail it reads.
 - Certificates, and what a recheck found, are never altered or removed.
 
-**Proved of a recheck's own code:** it recomputes only lines that cite its standard. It queues its first batch, and then another until it has finished. Then it queues mail for each of the lab's managers exactly if it flagged a line. These proofs stop at the call that queues a job.
+**Proved of a recheck's own code:** it recomputes only lines that cite its standard. It queues its first batch, and then another until it has finished. Then it queues mail for each of the lab's managers exactly if it flagged or cleared a line. These proofs stop at the call that queues a job.
 
 It's also proved that the check which opens a lab's rows to a request or a mail passes exactly its current managers. The compiler checks that only rechecks, and the store's own rules and indexes, read them in any other way.
 
@@ -105,7 +105,8 @@ The proofs take the store's and the sign-in library's word for what they do, and
 - Which dates, numbers and `replaces` an upload may have.
 - That a recheck does finish, through crashes, disk faults and racing edits, and that its download has a row for each citing line.
 - That a small lab doesn't wait for large ones, even if there are more of those than may run at once. Their turns aren't exactly equal.
-- The mail's text and its delivery, and that each other field of a reply or the CSV shows what its name says.
+- The mail's text, including which lines it lists, and its delivery.
+- That each other field of a reply or the CSV shows what its name says.
 - That a manager who's appointed can get in, even if an earlier invitation expired.
 - That no reply shows or depends on another lab's lines or rechecks.
 

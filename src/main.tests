@@ -604,7 +604,7 @@ test "the mail lists cleared lines after the flagged ones" {
 }
 
 // A batch has 25 lines, so these are at the ends of batches, and the last batch may flag none.
-test "the mail has the flagged lines of every batch, and there's none without one" {
+test "the mail has the flagged lines of every batch, and there's none if all stay within" {
   set_time_limit(120s)
   size = each(50, 51)
   over: List<Int> = each([], [0], [size - 1], [0, 24, 25, 49])

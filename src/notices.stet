@@ -1,4 +1,4 @@
-// Mailing a lab's quality managers the lines that a recheck found to exceed their claim.
+// Mailing a lab's quality managers the lines that a recheck flagged or cleared.
 import error
 import json { Json }
 import settings
@@ -70,20 +70,37 @@ fn letter_for(state: State, notice: Notice) -> Letter? {
 
   var text = "Standard {recheck.standard} has a new certificate, {recheck.certificate}.\n"
   text.add("Lines recomputed: {recheck.recomputed}\nLines over their claim: {recheck.flagged}\n\n")
-  for row in state.findings.all().under((notice.lab, notice.recheck)) {
-    finding = viewer.open(row.value())
-    if finding.outcome.is_flagged { text.add(entry(row.key().2, finding)) }
+  key = (notice.lab, notice.recheck)
+  for row in state.findings.all_with_key(it => it.flagged, key) {
+    text.add(entry(row.key().2, viewer.open(row.value())))
+  }
+
+  cleared = state.count_cleared(notice.lab, notice.recheck)
+  if cleared > 0 {
+    if recheck.flagged > 0 { text.add("\n") }
+    text.add("Back within their claim:\n")
+    for row in state.findings.all_with_key(it => it.cleared, key) {
+      text.add(entry(row.key().2, viewer.open(row.value())))
+    }
   }
 
   text.add("\nThe full recheck: GET /labs/{notice.lab}/rechecks/{notice.recheck}/lines.csv\n")
+  (count, verdict) = if recheck.flagged > 0 {
+    (recheck.flagged, "over")
+  } else {
+    (cleared, "back within")
+  }
+
   Letter {
-    subject: "{lab.name}: {recheck.flagged.with_noun("line", "lines")} over the accredited claim",
+    subject: "{lab.name}: {count.with_noun("line", "lines")} {verdict} the accredited claim",
     text,
   }
 }
 
 fn entry(line: Str, finding: Finding) -> Text {
-  remark = if finding.previous.is_flagged { " (already flagged)" } else { "" }
-  "- {line}: {finding.quantity}, {finding.range}\n"
-    + "  {finding.outcome.expanded_text()} {finding.unit} exceeds {finding.accredited}{remark}\n"
+  Finding { quantity, range, unit, accredited, previous, outcome, .. } = finding
+  verdict = if outcome.is_flagged { "exceeds" } else { "is within" }
+  remark = if outcome.is_flagged and previous.is_flagged { " (already flagged)" } else { "" }
+  "- {line}: {quantity}, {range}\n"
+    + "  {outcome.expanded_text()} {unit} {verdict} {accredited}{remark}\n"
 }

@@ -202,7 +202,9 @@ fn save_batch(edit state: State, edit tx: Tx, job: NextBatch, computed: List<Com
   recheck.flagged = flagged
   if next_lines(state, job.lab, recheck).is_empty() {
     recheck.finished_at = tx.now
-    if recheck.flagged > 0 { notices.queue(state, edit tx, job.lab, job.recheck) }
+    if flagged > 0 or state.count_cleared(job.lab, job.recheck) > 0 {
+      notices.queue(state, edit tx, job.lab, job.recheck)
+    }
   } else {
     queue_batch(edit tx, job)
   }

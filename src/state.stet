@@ -89,8 +89,8 @@ pub data Finding {
   outcome: Outcome,
 }
 
-// `flagged` is by lab and recheck.
-pub data FindingIndexes { flagged: store.Index<(Text, Text)> }
+// Both are by lab and recheck.
+pub data FindingIndexes { flagged: store.Index<(Text, Text)>, cleared: store.Index<(Text, Text)> }
 
 pub FindingIndexes is store.Indexes<(Text, Text, Text), Private<Finding>> {
   fn add_keys(edit self, key: (Text, Text, Text), stored: Private<Finding>) {
@@ -100,7 +100,17 @@ pub FindingIndexes is store.Indexes<(Text, Text, Text), Private<Finding>> {
           or other == (key.0, key.1) and promises.opened(some(stored))?.outcome.is_flagged == true)
     }
 
-    if stored.read_for_index(@flagged).outcome.is_flagged { @flagged.add((key.0, key.1)) }
+    claim every other: (Text, Text) {
+      @cleared.has(other)
+        == ((old @cleared).has(other) or other == (key.0, key.1) and promises.clears(some(stored)))
+    }
+
+    finding = stored.read_for_index(@flagged)
+    if finding.outcome.is_flagged {
+      @flagged.add((key.0, key.1))
+    } else if finding.previous.is_flagged {
+      @cleared.add((key.0, key.1))
+    }
   }
 }
 
@@ -157,6 +167,12 @@ pub fn State.count_findings(self, lab: Str, recheck: Str) -> (Int, Int) {
   claim (result.1 > 0) == promises.has_flagged_a_line(@findings, lab, recheck)
 
   (@findings.count_under((lab, recheck)), @findings.count_by(it => it.flagged, (lab, recheck)))
+}
+
+pub fn State.count_cleared(self, lab: Str, recheck: Str) -> Int {
+  claim (result > 0) == promises.has_cleared_a_line(@findings, lab, recheck)
+
+  @findings.count_by(it => it.cleared, (lab, recheck))
 }
 
 pub const database = saved_state.Database<State>.new()
