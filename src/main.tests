@@ -699,6 +699,47 @@ test "the mail lists every line that was flagged or cleared, and no other" (
   })
 }
 
+// The disk is slow, so each upload is saved before any recheck has come to the last of many lines.
+fn upload_together(staff: scenarios.TestClient, uploads: [(Text, Text)]) {
+  scenarios.set_disk_fault(:slow(100ms))
+  for at, (standard, uncertainty) in uploads {
+    expect upload(staff, standard, certificate("C-{at + 2}", uncertainty)).status() == 201
+  }
+
+  scenarios.set_disk_fault(:ok)
+  wait(1m)
+}
+
+// The lines of the mail about a recheck, from the entry of its last line, z.
+fn last_entry(since: scenarios.Checkpoint, standard: Str, number: Str) -> List<Text> {
+  opening = "Standard {standard} has a new certificate, {number}."
+  letters = since.outgoing_calls("MAIL").filter(sent => sent.body.starts_with(opening))
+  [letter] = letters else panic("the recheck has one mail")
+  text = letter.body.lines().map(line => "{line}")
+  first = text.find_where(line => line.starts_with("- z:")) else panic("the mail has the line")
+  copy text[first..text.size - 2]
+}
+
+test "a recheck names the other standard whose new certificate took a line over" {
+  with_server(() => {
+    staff = log_in("staff")
+    ann = new_lab(staff, "ann")
+    for standard in ["a", "b"] { _ = add_standard(staff, standard) }
+    for id in List.filled_by(75, i => "{i}") + ["z"] {
+      _ = ann.save(id, "3", [cites("b"), cites("a")])
+    }
+
+    since = checkpoint()
+    upload_together(staff, [("a", "0.9"), ("b", "2")])
+    heading = "- z: DC voltage, 1 V to 10 V"
+    expect last_entry(since, "a", "C-2")
+      == [heading, "  4.4 µV exceeds 3", "  New certificates: a b"]
+    expect last_entry(since, "b", "C-3") == [heading, "  4.4 µV exceeds 3 (already flagged)"]
+    expect rows_of(ann.download(back: 1))[76].ends_with("|4.4|3|true|2.9|false|a b")
+    expect rows_of(ann.download())[76].ends_with("|4.4|3|true|4.4|true|")
+  })
+}
+
 test "mail outlasts an outage of the relay, but not its manager's dismissal" {
   with_server(() => {
     staff = log_in("staff")
