@@ -740,6 +740,39 @@ test "a recheck names the other standard whose new certificate took a line over"
   })
 }
 
+// They're in byte order, which isn't that of the alphabet or of the budget.
+const cited_ids: List<Text> = ["Z", "a", "a-1"]
+
+type CitedAt = Int where 0 <= it <= 2
+type Together = List<CitedAt> where 1 <= it.size <= 3
+
+// The lines are always flagged, so every recheck has a mail.
+test "of certificates that come together, the first recheck names them all, and the rest none" (
+  together: Together,
+) {
+  set_time_limit(5m)
+  uploaded = together.map(at => cited_ids[at])
+  with_server(() => {
+    staff = log_in("staff")
+    ann = new_lab(staff, "ann")
+    for standard in cited_ids { _ = add_standard(staff, standard) }
+    for id in List.filled_by(75, i => "{i}") + ["z"] {
+      _ = ann.save(id, "1", cited_ids.reversed().map(standard => cites(standard)))
+    }
+
+    since = checkpoint()
+    upload_together(staff, uploaded.map(standard => (standard, "1")))
+    for at, standard in uploaded {
+      changed = cited_ids.filter(id => at == 0 and uploaded.has(id)).join(" ")
+      expect rows_of(ann.download(back: uploaded.size - 1 - at))[76].ends_with("|true|{changed}")
+
+      remarks = last_entry(since, standard, "C-{at + 2}")[2..].join("\n")
+      is_own = changed == "" or changed == standard
+      expect remarks == if is_own { "" } else { "  New certificates: {changed}" }
+    }
+  })
+}
+
 test "mail outlasts an outage of the relay, but not its manager's dismissal" {
   with_server(() => {
     staff = log_in("staff")

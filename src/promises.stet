@@ -23,7 +23,8 @@ pub spec fn saves_no_repeats(before: State, after: State) -> Bool {
   }
 }
 
-// A new finding has its line's text and claim, and its results from before and after the change.
+// A new finding has its line's text and claim, its results from before and after the change, and
+// the standards whose certificates they differ in.
 pub spec fn records_what_it_saves(before: State, after: State) -> Bool {
   every key: (Text, Text, Text) {
     (lab, _, id) = key
@@ -32,8 +33,11 @@ pub spec fn records_what_it_saves(before: State, after: State) -> Bool {
         and (finding.quantity, finding.range, finding.unit)
           == (line.quantity, line.range, line.unit)
         and finding.accredited == line.accredited
-        and opened(before.assessments.row((lab, id)))?.outcome == finding.previous
-        and opened(after.assessments.row((lab, id)))?.outcome == finding.outcome
+        and opened(before.assessments.row((lab, id))) is some(was)
+        and opened(after.assessments.row((lab, id))) is some(now)
+        and was.outcome == finding.previous
+        and now.outcome == finding.outcome
+        and scope.names_what_changed(finding.changed_standards, was.citations, now.citations)
     }
   }
 }

@@ -51,3 +51,11 @@ pub fn Line.cited(self) -> List<Text> {
 pub data Citation { standard: Text, edition: Int }
 
 pub data Assessment { outcome: Outcome, citations: List<Citation> }
+
+// Whether these are just the standards of which `now` uses a certificate that `was` didn't.
+pub spec fn names_what_changed(standards: [Text], was: [Citation], now: [Citation]) -> Bool {
+  opaque
+  every standard: Text {
+    standards.has(standard) == any used in now { used.standard == standard and not was.has(used) }
+  }
+}

@@ -78,7 +78,8 @@ pub data Recheck {
 
 // What a recheck found for a line. It has its own copy of the line's text, which may be edited
 // later. `certificate` is the number of the one that was used, which is newer than the recheck's
-// own if another came before the line's turn.
+// own if another came before the line's turn. `changed_standards` are those whose certificate isn't
+// the one behind `previous`, in byte order. It's empty in findings that are older than the field.
 pub data Finding {
   quantity: Text,
   range: Text,
@@ -87,6 +88,7 @@ pub data Finding {
   certificate: Text,
   previous: Outcome,
   outcome: Outcome,
+  changed_standards: List<Text> = [],
 }
 
 // Both are by lab and recheck.
