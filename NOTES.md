@@ -1,7 +1,6 @@
 # Notes
 
 ## Open questions about the spec
-- **Which recheck reports a line when two of its standards get certificates together?** Whichever reaches it first reports it as newly over, even if the other certificate is the cause. The second then says "already flagged", and shows no change. Each could compare with the result from before its own upload.
 - **How does someone leave the body?** An account from `ADMIN_EMAIL` keeps its rights when that setting changes, and no route disables it.
 
 ## Rules that must always hold
@@ -28,6 +27,7 @@
 - A certificate is refused if its standard already has one of that number, or if its date is in the future. Without `replaces`, it's also refused if the current one is from a later calibration. A wrong `replaces` gets `not_current` ahead of those, and a null counts as none.
 - A line is computed as it's saved. If it's over its claim then, the reply says so, and no mail is sent.
 - A recheck uses the certificates that are current when it reaches each line, so a corrected one takes over at once. The CSV says which of the standard's certificates each line used.
+- When several of a line's standards get certificates together, the first recheck to reach it shows the whole change, and names them all in `changed_standards`. The later ones show no change, and name none.
 - A recheck has only the lines that cite the standard, as they were at the time. A lab with none gets no recheck. The download is refused until the recheck has finished.
 - A recheck's id is unique only within its lab. The rechecks that one upload starts all have the same one.
 - The combined uncertainty is shown cut to six digits, for information only.

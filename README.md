@@ -67,6 +67,8 @@ To correct a mistaken certificate, the body uploads one with a new number, and w
 
 A list has `items` and `next`, and takes `?limit=` (up to 200) and `?from=` with the last page's `next`. Send a quantity as a JSON number or a string. It comes back as a string, so that no digit is lost. A line's `awaits_recheck` is true while its result is from an older certificate.
 
+The download's last column, `changed_standards`, has the line's standards whose certificate differs from the one behind its previous result, in byte order and separated by spaces. It's empty in rows that were recorded before the column was added. If it has a standard other than the recheck's, the line's entry in the mail ends with them all, as in "New certificates: a b".
+
 ## What's proved and what's tested
 
 **Proved,** for any budget's numbers:
@@ -82,7 +84,7 @@ Those proofs start once a request's numbers have been read, and stop at the fiel
 - A line that's saved or recomputed gets that result, from its own claim and each of its contributions once, with the numbers of each cited standard's newest certificate. That holds if the line or a certificate changed while a worker was computing it.
 - No line is saved with a standard in more than one row.
 - A new certificate, including a correction, starts a recheck in every lab that has a line which cites its standard.
-- What a recheck records for a line is the line's own text and claim, its previous result, and the result that was saved for it. A recheck's counts are those of its records.
+- What a recheck records for a line is the line's own text and claim, its previous result, the result that was saved for it, and just the standards for which those two name different certificates. A recheck's counts are those of its records.
 - Only the body changes labs, managers and the register, and only a lab's managers change its lines.
 - None of the body's own accounts is appointed as a manager. The body can still appoint any other address, including one whose mail it reads.
 - Certificates, and what a recheck found, are never altered or removed.

@@ -526,9 +526,9 @@ test "the download has each recomputed line as the recheck found it" {
     expect rows_of(sheet) == [
       "line|quantity|range|unit|certificate|combined_uncertainty|effective_degrees_of_freedom|"
         + "coverage_factor|expanded_uncertainty|accredited_claim|flagged|"
-        + "previous_expanded_uncertainty|previously_flagged",
-      "loose|'=SUM(1,2)|1 V to 10 V|µV|C-2|2.23606|75|2.03|4.6|30|false|3.2|false",
-      "tight|DC voltage|1 V to 10 V|µV|C-2|2.00000|infinite|2.00|4.0|3|true|2.0|false",
+        + "previous_expanded_uncertainty|previously_flagged|changed_standards",
+      "loose|'=SUM(1,2)|1 V to 10 V|µV|C-2|2.23606|75|2.03|4.6|30|false|3.2|false|zener",
+      "tight|DC voltage|1 V to 10 V|µV|C-2|2.00000|infinite|2.00|4.0|3|true|2.0|false|zener",
     ]
   })
 }
@@ -583,6 +583,7 @@ test "the mail lists cleared lines after the flagged ones" {
     since = checkpoint()
     _ = upload(staff, "bridge", certificate("C-2", "1.6"))
     wait(1h)
+    expect rows_of(ann.download()).count(row => row.ends_with("|bridge")) == 2
     sent = since.outgoing_calls("MAIL")
     expect sent.size == 1
     expect sent[0].header("subject") == "ann's lab: 1 line over the accredited claim"
@@ -820,7 +821,7 @@ test "whatever fails, a certificate leads to one whole recheck and its mail" {
     wait(1h)
     rechecks = ann.rechecks()
     expect rechecks.int_at("items.size") == 1 and rechecks.int_at("items.0.flagged") == 30
-    expect rows_of(ann.download()).count(row => row.ends_with("|4.0|3|true|2.0|false")) == 30
+    expect rows_of(ann.download()).count(row => row.ends_with("|4.0|3|true|2.0|false|zener")) == 30
 
     // A second copy has the first one's id.
     ids = since.outgoing_calls("MAIL ann@example.com").map(sent => sent.header("message-id"))

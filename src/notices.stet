@@ -72,7 +72,7 @@ fn letter_for(state: State, notice: Notice) -> Letter? {
   text.add("Lines recomputed: {recheck.recomputed}\nLines over their claim: {recheck.flagged}\n\n")
   key = (notice.lab, notice.recheck)
   for row in state.findings.all_with_key(it => it.flagged, key) {
-    text.add(entry(row.key().2, viewer.open(row.value())))
+    text.add(entry(row.key().2, viewer.open(row.value()), recheck.standard))
   }
 
   cleared = state.count_cleared(notice.lab, notice.recheck)
@@ -80,7 +80,7 @@ fn letter_for(state: State, notice: Notice) -> Letter? {
     if recheck.flagged > 0 { text.add("\n") }
     text.add("Back within their claim:\n")
     for row in state.findings.all_with_key(it => it.cleared, key) {
-      text.add(entry(row.key().2, viewer.open(row.value())))
+      text.add(entry(row.key().2, viewer.open(row.value()), recheck.standard))
     }
   }
 
@@ -97,10 +97,16 @@ fn letter_for(state: State, notice: Notice) -> Letter? {
   }
 }
 
-fn entry(line: Str, finding: Finding) -> Text {
-  Finding { quantity, range, unit, accredited, previous, outcome, .. } = finding
+// `standard` is the recheck's own.
+fn entry(line: Str, finding: Finding, standard: Str) -> Text {
+  Finding { quantity, range, unit, accredited, previous, outcome, changed_standards, .. } = finding
   verdict = if outcome.is_flagged { "exceeds" } else { "is within" }
   remark = if outcome.is_flagged and previous.is_flagged { " (already flagged)" } else { "" }
-  "- {line}: {quantity}, {range}\n"
-    + "  {outcome.expanded_text()} {unit} {verdict} {accredited}{remark}\n"
+  var text = "- {line}: {quantity}, {range}\n"
+  text.add("  {outcome.expanded_text()} {unit} {verdict} {accredited}{remark}\n")
+  if changed_standards.any(changed => changed != standard) {
+    text.add("  New certificates: {changed_standards.join(" ")}\n")
+  }
+
+  text
 }

@@ -190,6 +190,7 @@ fn save_batch(edit state: State, edit tx: Tx, job: NextBatch, computed: List<Com
       certificate: certificate.number,
       previous: previous.outcome,
       outcome: assessment.outcome,
+      changed_standards: assessment.standards_changed_since(previous),
     }
 
     recheck.last_line = id

@@ -90,6 +90,7 @@ test "an older line that cites a standard twice is rechecked once, with independ
   save_batch(edit state, edit tx, job, [])
   expect findings_in(state) is [found]
     and (found.previous.expanded_text(), found.outcome.expanded_text()) == ("2.9", "5.7")
+    and found.changed_standards == ["zener"]
 }
 
 fn findings_in(state: State) -> List<Finding> {

@@ -86,6 +86,7 @@ table Column                    | format: csv.ColumnFormat {
   flagged                       | :general
   previous_expanded_uncertainty | :general
   previously_flagged            | :general
+  changed_standards             | :words
 }
 
 fn cell(column: Column, line: Str, finding: Finding) -> Text {
@@ -103,6 +104,7 @@ fn cell(column: Column, line: Str, finding: Finding) -> Text {
     :flagged => "{finding.outcome.is_flagged}"
     :previous_expanded_uncertainty => finding.previous.expanded_text()
     :previously_flagged => "{finding.previous.is_flagged}"
+    :changed_standards => finding.changed_standards.join(" ")
   }
 }
 

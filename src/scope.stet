@@ -52,6 +52,14 @@ pub data Citation { standard: Text, edition: Int }
 
 pub data Assessment { outcome: Outcome, citations: List<Citation> }
 
+// The standards whose certificate isn't the one behind `previous`, in byte order.
+pub fn Assessment.standards_changed_since(self, previous: Assessment) -> List<Text> {
+  claim names_what_changed(result, previous.citations, @citations)
+  claim result.is_sorted()
+
+  @citations.filter(used => not previous.citations.has(used)).map(used => used.standard).sorted()
+}
+
 // Whether these are just the standards of which `now` uses a certificate that `was` didn't.
 pub spec fn names_what_changed(standards: [Text], was: [Citation], now: [Citation]) -> Bool {
   opaque

@@ -136,6 +136,7 @@ try:
     report("downloaded")
     rows = list(csv.DictReader(io.StringIO(sheet)))
     assert [row["line"] for row in rows] == list(lines)
+    assert all(row["changed_standards"] == "zener" for row in rows)
     assert recheck["flagged"] == sum(row["flagged"] == "true" for row in rows)
     for row in rows[:LARGEST_LINES][:100] + rows[LARGEST_LINES:]:
         check(row, lines[row["line"]], current)
