@@ -413,6 +413,52 @@ test "the body can't appoint its own account, and so open a lab's lines" {
   })
 }
 
+test "a former admin is shut out, and stays out when the setting is dropped" {
+  with_server(() => {
+    former = log_in("staff")
+    ann = new_lab(former, "ann")
+
+    // This code is still in time after the restart.
+    before = checkpoint()
+    _ = anonymous().post("/forgot", `{"name":"staff@example.com"}`)
+    wait(1m)
+
+    since = checkpoint()
+    for setting in ["staff@example.com", "staff@example.com", ""] {
+      steps.restart_with_admin("new", former: setting)
+      expect former.get("/labs").status() == 401
+      expect steps.try_log_in("staff").status() == 403
+      expect steps.use_newest_code(before, "staff").status() == 403
+
+      wait(15m)
+      expect anonymous().post("/forgot", `{"name":"staff@example.com"}`).status() == 202
+      wait(1m)
+      expect since.outgoing_calls("MAIL staff@").is_empty()
+
+      expect log_in("new").post("/labs", `{"name":"South"}`).status() == 201
+      expect ann.client.get("{ann.path}/lines").status() == 200
+    }
+
+    // Nor does the body let them back in by appointing them.
+    expect log_in("new").post("{ann.path}/managers", `{"email":"staff@example.com"}`).status()
+      == 409
+  })
+}
+
+test "a wrong address among the former admins stops the server, and shuts nobody out" {
+  wrong = each("ann@example.com", "nobody@example.com", "nonsense", "NEW@example.com")
+  with_server(() => {
+    former = log_in("staff")
+    _ = new_lab(former, "ann")
+    steps.restart_with_admin("new")
+    expect steps.refused_start("new@example.com", "staff@example.com,{wrong}").contains(wrong)
+
+    steps.restart_with_admin("new")
+    expect former.get("/labs").status() == 200
+    for name in ["staff", "new", "ann"] { expect log_in(name).get("/labs").status() == 200 }
+  })
+}
+
 test "a new certificate recomputes the lines that cite it in every lab, and no others" {
   with_server(() => {
     staff = log_in("staff")

@@ -15,9 +15,27 @@ pub fn run(main: concurrent fn() -> u8, scene: fn()) {
   scenarios.run(main, settings: settings, scene)
 }
 
-pub fn log_in(name: Str) -> TestClient {
-  form = "name={name}@example.com&password={name}+password"
-  as_user(name).with_login(anonymous().post("/login", form, :form))
+pub fn try_log_in(name: Str) -> Reply {
+  anonymous().post("/login", "name={name}@example.com&password={name}+password", :form)
+}
+
+pub fn log_in(name: Str) -> TestClient { as_user(name).with_login(try_log_in(name)) }
+
+// `former` is FORMER_ADMINS.
+pub fn restart_with_admin(name: Str, former: Str = "") {
+  scenarios.start([
+    "ADMIN_EMAIL={name}@example.com",
+    "ADMIN_PASSWORD={name} password",
+    "FORMER_ADMINS={former}",
+  ])
+}
+
+// Stops the server, and starts one that should refuse these settings. Returns what it logged.
+pub fn refused_start(admin: Str, former: Str) -> Text {
+  scenarios.send_sigterm()
+  server = scenarios.start_command("ADMIN_EMAIL={admin} FORMER_ADMINS={former}")
+  expect server.wait_for_exit(1m) == 2
+  server.stderr()
 }
 
 // Chooses someone's password with the last code that they were mailed.
