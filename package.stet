@@ -11,3 +11,5 @@ limits src/main.stet
   only src/access, src/notices may use src/access.viewer_for_member
   only src/lines may use error.any_text
   nobody may use saved_state.Tx.skip_proof
+  // A former admin is shut out for good.
+  nobody may use members.enable

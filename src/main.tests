@@ -459,6 +459,53 @@ test "a wrong address among the former admins stops the server, and shuts nobody
   })
 }
 
+type Admin = staff | kim | lee
+type Leavers = List<Admin> where it.size <= 2
+data Restart { admin: Admin, former: Leavers }
+type Restarts = List<Restart> where it.size <= 5
+
+const public_paths: List<Text> = ["/login", "/forgot", "/password", "/healthz"]
+
+// Each history ends with a start that names nobody. The routes come from the server, so one that's
+// added later is tried too.
+test "after any restarts, a former admin can do nothing, and every other keeps their rights" (
+  history: Restarts,
+) {
+  set_time_limit(5m)
+  with_server(() => {
+    var clients = Map.of_pairs([(Admin.staff, log_in("staff"))]), shut_out = Set<Admin>()
+    for restart in history + [Restart { admin: :staff, former: [] }] {
+      Restart { admin, former } = restart
+      setting = former.map(one => "{one.name.upper_ascii()}@example.com").join(",")
+      if former.first_where(one => one == admin or not clients.has(one)) is some(wrong) {
+        logged = steps.refused_start("{admin.name}@example.com", setting)
+        expect logged.contains("{wrong.name.upper_ascii()}@example.com")
+        steps.restart_with_admin("staff")
+      } else {
+        steps.restart_with_admin(admin.name, former: setting)
+        shut_out.extend(former)
+        if not clients.has(admin) { clients[admin] = log_in(admin.name) }
+      }
+
+      scenarios.power_loss()
+      steps.restart_with_admin("staff")
+    }
+
+    for admin, client in clients {
+      if shut_out.has(admin) {
+        expect steps.try_log_in(admin.name).status() == 403
+        for (method, pattern) in scenarios.served_routes() {
+          if public_paths.has(pattern) { continue }
+          expect client.call(method, scenarios.fill_in_path(pattern, ["x"])[0], "").status() == 401
+        }
+      } else {
+        expect client.post("/labs", `{"name":"North"}`).status() == 201
+        expect steps.try_log_in(admin.name).status() == 200
+      }
+    }
+  })
+}
+
 test "a new certificate recomputes the lines that cite it in every lab, and no others" {
   with_server(() => {
     staff = log_in("staff")
