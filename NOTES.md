@@ -1,7 +1,7 @@
 # Notes
 
 ## Open questions about the spec
-- **How does someone leave the body?** An account from `ADMIN_EMAIL` keeps its rights when that setting changes, and no route disables it.
+There are none.
 
 ## Rules that must always hold
 1. My effective degrees of freedom are rounded down, never up, and are infinite only when every contribution's are.
@@ -11,6 +11,7 @@
 5. My recheck doesn't wait for another lab's thousand lines.
 6. My mail lists every line that the recheck flagged or cleared, and no other. Nobody but my lab's current quality managers sees or changes its lines.
 7. A correction is rechecked like any new certificate, and alters no earlier certificate or recheck.
+8. A former admin can do nothing.
 
 ## Other rules
 - "About 95%" is 95.45%, with factors to the nearest hundredth, as in the tables that labs work from (GUM G.2, EA-4/02). So the factor for infinite degrees of freedom is 2.00, and so is that for 600, where the exact one is 2.004.
@@ -38,4 +39,7 @@
 - Mail that the relay refuses for good, as for a full mailbox or a mail that's too large, is only logged, and can't be sent again. The largest is 13 MB.
 - A manager who has no password yet is mailed a code each time that they're appointed. Only the newest works, for seven days. After that `/forgot` sends nothing, and the body has to appoint them again.
 - The body's accounts don't see a lab's lines or rechecks, and appointing one as a manager is refused.
+- A former admin's login gets 403 `shut_out`. Their address can't be used again, as `ADMIN_EMAIL` or for a manager. If an earlier build gave them a manager's seat, it stays listed until it's dismissed, but gets no mail.
+- Addresses in `FORMER_ADMINS` are matched in any case. The first wrong one is named, and the server exits with 2, without adding `ADMIN_EMAIL`'s account either.
+- Former admins are shut out even if that leaves the body no account, as when `ADMIN_PASSWORD` is refused as too weak, which is only logged. A start with a new `ADMIN_EMAIL`, or a better password, adds one.
 - Labs, accounts, standards and rechecks can't be deleted. Rechecks are kept for ever, in memory, at about 3 MB for each of 10,000 ordinary lines.

@@ -15,6 +15,7 @@ Two rows that cite one standard have the same error, so such a budget is refused
 | Setting | Meaning |
 |-|-|
 | `ADMIN_EMAIL`, `ADMIN_PASSWORD` | Adds an account for the accreditation body, the first time that this address is given |
+| `FORMER_ADMINS` | Addresses, separated by commas, of the body's accounts to shut out at the start. That's for good, even if the setting is later dropped. If one was never the body's, or is `ADMIN_EMAIL`, the server names it and stops, and shuts nobody out |
 | `MAIL_FROM` | The address that mail comes from |
 | `SMTP`, `SMTP_LOGIN` | The relay's `host:port`, or `log` to print mail, and if it needs one, `user:password@host`. The relay has to offer TLS |
 | `HOST`, `PORT`, `HOSTS` | Where it listens (127.0.0.1 and 8080), and the names that it answers to |
@@ -110,6 +111,7 @@ The proofs take the store's and the sign-in library's word for what they do, and
 - The mail's text, including which lines it lists, and its delivery.
 - That each other field of a reply or the CSV shows what its name says.
 - That a manager who's appointed can get in, even if an earlier invitation expired.
+- That a former admin's tokens, password and codes stop working, and that a wrong `FORMER_ADMINS` shuts nobody out. The compiler checks that no code of ours enables an account again.
 - That no reply shows or depends on another lab's lines or rechecks.
 
 test/real_size.py runs the built server with 10,000 lines, and compares its download with exact fractions.

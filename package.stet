@@ -9,6 +9,7 @@ limits src/main.stet
   may connect to $SMTP
   only src/recheck_jobs may use src/access.viewer_for_recheck
   only src/access, src/notices may use src/access.viewer_for_member
+  only src/admins may use members.allowed_by_app
   only src/lines may use error.any_text
   nobody may use saved_state.Tx.skip_proof
   // A former admin is shut out for good.

@@ -14,6 +14,7 @@ import server/private_rows
 import server/saved_state
 import ./access
 import ./accounts
+import ./admins
 import ./labs
 import ./lines
 import ./mailing
@@ -55,12 +56,13 @@ fn main() {
   http_config.validate(host)
   sender = mailing.sender_from_settings()
   _ = mailing.relay_from_settings()
+  staff = admins.from_settings()
 
   options = saved_state.Options { members: members.Options { names: :emails } }
   with saved_state.Store = database.open(options),
       settings.Given = settings.give(sender),
       recheck_jobs.Workers = recheck_jobs.new_work_queue() {
-    members.add_admin_from_env("ADMIN_EMAIL", "ADMIN_PASSWORD", database, role: staff_role)
+    staff.apply()
 
     // Each core has a worker for as long as it serves.
     cores.each(config.core_count(port), _ => {

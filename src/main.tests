@@ -4,6 +4,7 @@ import json
 import tasks
 import server/access_test { Customer }
 import server/request_search
+import server/rules
 import server/scenarios { anonymous, checkpoint, set_peer, wait }
 import server/two_worlds
 import ./steps { add_standard, certificate, cites, log_in, new_lab, states, upload }
@@ -425,7 +426,7 @@ test "a former admin is shut out, and stays out when the setting is dropped" {
 
     since = checkpoint()
     for setting in ["staff@example.com", "staff@example.com", ""] {
-      steps.restart_with_admin("new", former: setting)
+      steps.restart_with_admin("kim", former: setting)
       expect former.get("/labs").status() == 401
       expect steps.try_log_in("staff").status() == 403
       expect steps.use_newest_code(before, "staff").status() == 403
@@ -435,27 +436,64 @@ test "a former admin is shut out, and stays out when the setting is dropped" {
       wait(1m)
       expect since.outgoing_calls("MAIL staff@").is_empty()
 
-      expect log_in("new").post("/labs", `{"name":"South"}`).status() == 201
+      expect log_in("kim").post("/labs", `{"name":"South"}`).status() == 201
       expect ann.client.get("{ann.path}/lines").status() == 200
     }
 
     // Nor does the body let them back in by appointing them.
-    expect log_in("new").post("{ann.path}/managers", `{"email":"staff@example.com"}`).status()
+    expect log_in("kim").post("{ann.path}/managers", `{"email":"staff@example.com"}`).status()
       == 409
   })
 }
 
 test "a wrong address among the former admins stops the server, and shuts nobody out" {
-  wrong = each("ann@example.com", "nobody@example.com", "nonsense", "NEW@example.com")
+  wrong = each("ann@example.com", "nobody@example.com", "nonsense", "KIM@example.com")
   with_server(() => {
     former = log_in("staff")
     _ = new_lab(former, "ann")
-    steps.restart_with_admin("new")
-    expect steps.refused_start("new@example.com", "staff@example.com,{wrong}").contains(wrong)
+    steps.restart_with_admin("kim")
+    expect steps.refused_start("kim@example.com", "staff@example.com,{wrong}").contains(wrong)
 
-    steps.restart_with_admin("new")
+    steps.restart_with_admin("kim")
     expect former.get("/labs").status() == 200
-    for name in ["staff", "new", "ann"] { expect log_in(name).get("/labs").status() == 200 }
+    for name in ["staff", "kim", "ann"] { expect log_in(name).get("/labs").status() == 200 }
+  })
+}
+
+// An earlier build let the body appoint its own account. No route does now, so this program makes
+// a manager one of the body's.
+fn promote_cy() {
+  options = saved_state.Options { members: members.Options { names: :emails } }
+  with saved_state.Store = database.open(options) {
+    database.change(rules.no_caller(), (_, tx) => {
+      cy = tx.members.by_name("cy@example.com") else panic("Cy has been appointed")
+      members.set_role(edit tx, cy.id, staff_role, members.allowed_by_app(), database)
+    })
+  }
+}
+
+fn main_or_promote() -> u8 {
+  if Env.get("PROMOTE") is none { return main() }
+  promote_cy() catch _ { return 1 }
+  0
+}
+
+test "a former admin who has a manager's seat is mailed nothing" {
+  steps.run(main_or_promote, () => {
+    staff = log_in("staff")
+    ann = new_lab(staff, "ann")
+    _ = steps.appoint(staff, ann.path, "cy")
+    _ = add_standard(staff, "zener")
+    _ = ann.save("volts", "3", [cites("zener")])
+    scenarios.send_sigterm()
+    expect scenarios.run_command("DATA=data PROMOTE=yes").exit_code == 0
+
+    steps.restart_with_admin("staff", former: "cy@example.com")
+    since = checkpoint()
+    _ = upload(staff, "zener", certificate("C-2", "2"))
+    wait(1h)
+    expect since.outgoing_calls("MAIL ann@example.com").size == 1
+    expect since.outgoing_calls("MAIL").size == 1
   })
 }
 

@@ -47,6 +47,8 @@ fn queue_notice(edit tx: Tx, notice: Notice) { Notices {}.add(edit tx, notice.la
 fn send(job: jobs.Job<Notice>) {
   Letter { subject, text } = letter_for(database.state(), job.value) else return
   member = database.members().get(job.value.manager) else panic("accounts are never removed")
+  if member.disabled { return }  // A former admin may have a seat that an earlier build gave them.
+
   address = smtp.Address.parse_international(member.name)
     else fail jobs.give_up(error.other("a manager's address can't be mailed"))
   message = smtp.Mail {
