@@ -114,6 +114,6 @@ The proofs take the store's and the sign-in library's word for what they do, and
 - That a former admin's tokens, password and codes stop working, and that a wrong `FORMER_ADMINS` shuts nobody out. The compiler checks that no code of ours enables an account again.
 - That no reply shows or depends on another lab's lines or rechecks.
 
-test/real_size.py runs the built server with 10,000 lines, and compares its download with exact fractions.
+test/real_size.py runs the built server with 10,000 lines, and compares its download with exact fractions, and a correction's mail with its download.
 
 All data is held in memory, and saved to disk before each reply. On four cores, a lab of 10,000 ordinary lines is rechecked in about 2 s. With 100 contributions of the longest numbers in every line, it takes about 15 s and 460 MB.

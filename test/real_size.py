@@ -1,6 +1,7 @@
 #!/usr/bin/env python3
 """Runs the built server with a lab of 10,000 lines, kills it partway through a recheck, and checks
-the download against exact fractions. The argument is how many lines have the largest budget."""
+the download against exact fractions. Then it corrects the certificate, and checks the mail against
+the download. The argument is how many lines have the largest budget."""
 import csv, http.client, io, json, os, random, re, subprocess, sys, time
 from concurrent.futures import ThreadPoolExecutor
 from fractions import Fraction
@@ -140,6 +141,20 @@ try:
     assert recheck["flagged"] == sum(row["flagged"] == "true" for row in rows)
     for row in rows[:LARGEST_LINES][:100] + rows[LARGEST_LINES:]:
         check(row, lines[row["line"]], current)
+
+    seen = len(log())
+    correction = certificate("C-2a", "0.75") | {"calibrated_on": "2019-01-01", "replaces": "C-2"}
+    call(staff, "POST", "/standards/zener/certificates", correction)
+    link = f"{large}/rechecks/{newest_recheck(ann, large)['id']}/lines.csv"
+    wait_for(lambda: link in log()[seen:])
+    rows = list(csv.DictReader(io.StringIO(call(ann, "GET", link))))
+    flagged = [row["line"] for row in rows if row["flagged"] == "true"]
+    cleared = [row["line"] for row in rows
+               if (row["previously_flagged"], row["flagged"]) == ("true", "false")]
+    mailed = re.findall(r'"- (line-\d+):.*\n.* (exceeds|is within) ', log()[seen:])
+    assert cleared
+    assert mailed == [(id, "exceeds") for id in flagged] + [(id, "is within") for id in cleared]
+    report(f"a correction cleared {len(cleared)} lines, and they were mailed")
 
     server.terminate()
     assert server.wait(30) == 0
