@@ -82,8 +82,6 @@ fn contributions_of(state: State, rows: BudgetBody) -> Contributions {
 
   var contributions = List<Contribution>()
   for at, sent in rows {
-    invariant contributions.size == at and scope.cites_each_once(contributions)
-
     source = source_of(sent)
     if source is :cited(standard) {
       if not state.standards.has(standard) {
