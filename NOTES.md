@@ -1,7 +1,7 @@
 # Notes
 
 ## Open questions about the spec
-There are none.
+- **Should a manager's mails arrive in order?** Each is retried by itself. So after an outage of the relay, a correction's "back within" can arrive up to ten minutes before the warning that it ends. Each names its certificate, and the line's own reply is always current. Later mails could wait for earlier ones, but one that keeps failing would then hold up new warnings.
 
 ## Rules that must always hold
 1. My effective degrees of freedom are rounded down, never up, and are infinite only when every contribution's are.
