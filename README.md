@@ -116,4 +116,4 @@ The proofs take the store's and the sign-in library's word for what they do, and
 
 test/real_size.py runs the built server with 10,000 lines, and compares its download with exact fractions, and a correction's mail with its download.
 
-All data is held in memory, and saved to disk before each reply. On four cores, a lab of 10,000 ordinary lines is rechecked in about 2 s. With 100 contributions of the longest numbers in every line, it takes about 15 s and 460 MB.
+All data is held in memory, and saved to disk before each reply. On four cores, a lab of 10,000 ordinary lines is rechecked in about 2 s. With 100 contributions of the longest numbers in every line, it takes about 15 s and 460 MB. If every line cites 100 standards and they all get certificates together, the 100 rechecks take about 20 minutes and 1.4 GB, and the largest download is 70 MB.
