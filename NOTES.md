@@ -1,7 +1,7 @@
 # Notes
 
 ## Open questions about the spec
-- **Should a manager's mails arrive in order?** Each is retried by itself. So after an outage of the relay, a correction's "back within" can arrive up to ten minutes before the warning that it ends. Each names its certificate, and the line's own reply is always current. Later mails could wait for earlier ones, but one that keeps failing would then hold up new warnings.
+None.
 
 ## Rules that must always hold
 1. My effective degrees of freedom are rounded down, never up, and are infinite only when every contribution's are.
@@ -9,31 +9,39 @@
 3. My line is flagged exactly when its expanded uncertainty, rounded up to two significant digits, exceeds its accredited claim.
 4. A new certificate recomputes every budget that cites it, even if the server crashes, and every other line keeps its result.
 5. My recheck doesn't wait for another lab's thousand lines.
-6. My mail lists every line that the recheck flagged or cleared, and no other. Nobody but my lab's current quality managers sees or changes its lines.
+6. My mail lists every line that the recheck flagged, cleared or found unsupported, and no other. Nobody but my lab's current quality managers sees or changes its lines.
 7. A correction is rechecked like any new certificate, and alters no earlier certificate or recheck.
 8. A former admin can do nothing.
+9. Once rechecked, my line never passes on a point that the current certificate lacks.
+10. An uncertainty in a printed form gives exactly the result of its unrounded standard uncertainty.
 
 ## Other rules
 - "About 95%" is 95.45%, with factors to the nearest hundredth, as in the tables that labs work from (GUM G.2, EA-4/02). So the factor for infinite degrees of freedom is 2.00, and so is that for 600, where the exact one is 2.004.
-- A standard uncertainty or a sensitivity of zero is refused, and the lab leaves that row out.
+- An uncertainty, a half-width or a sensitivity of zero is refused, and the lab leaves that row out.
+- An uncertainty is sent in one whole form, with its `degrees_of_freedom`: `standard_uncertainty`, or `expanded_uncertainty` with a `coverage_factor` of at least 1. A stated row may instead have `half_width` with a `distribution`, and a certificate may not. Anything else gets 400. Replies show the form that was sent.
 - A number has up to 40 digits on each side of its point. A longer one is refused, and never rounded.
 - A contribution's degrees of freedom needn't be whole, but are at least 1, since less could round down to 0.
-- A request's body has up to 64 KiB.
-- A lab has up to 10,000 lines, and a budget 1 to 100 contributions. Names are one line of up to 120 bytes. The ids of lines and standards are up to 64 letters, digits, dots, dashes or underscores, and their case matters.
+- A request's body has up to 64 KiB, or 128 KiB if it has a certificate, so that 200 of the longest points fit.
+- A lab has up to 10,000 lines, and a budget 1 to 100 contributions. Names are one line of up to 120 bytes. The ids of lines, standards and points are up to 64 letters, digits, dots, dashes or underscores, and their case matters.
 - The accreditation body keeps one register of standards, and only it uploads certificates. A lab's quality managers enter its lines, including each accredited claim.
 - The reply to an upload tells the body how many labs cite the standard, as `labs_to_recheck`. With few labs, that can give away which ones do.
-- A budget's rows are checked in order, and the first that cites a repeated or unregistered standard is named in `field`, as in `budget[2].standard`.
-- A certificate has one standard uncertainty. An instrument that's certified at several points is registered as one standard for each.
+- A budget's rows are checked in order, and the first wrong one is refused. Its `field` is as in `budget[2].standard` for an unregistered standard, or a repeated standard or point. It's as in `budget[2].point` if the current certificate lacks the point, or has points and the row names none.
+- A certificate has one uncertainty, or 1 to 200 `points` with different ids, which are shown in the order sent. A later one may add or drop points.
+- A standard's certificates all have points, or none does. An upload of the other kind gets 409 `wrong_kind`, after every other refusal, even if it's a correction. So a standard that was registered without points has to be registered again, under a new id, to have them.
+- Rows that cite points of one standard count as one contribution: the sum of each uncertainty times its sensitivity without its sign, with the fewest of their degrees of freedom.
+- A recheck that finds a cited point missing leaves the line unsupported, until it's rechecked with a certificate that has the point, or is saved without it. Its result's numbers and `flagged` are null, their cells are empty, and `missing_points` names each, as in `cal/100V`, in byte order.
+- An unsupported line counts as recomputed and `unsupported`, and not as flagged or cleared, in every recheck of any standard that it cites. When a recheck gives it a result again, it's cleared if it's within its claim, and otherwise flagged, but not "already flagged".
 - A certificate's uncertainty is in its standard's unit, which never changes. Units aren't converted, so that's up to the sensitivity.
 - A certificate is refused if its standard already has one of that number, or if its date is in the future. Without `replaces`, it's also refused if the current one is from a later calibration. A wrong `replaces` gets `not_current` ahead of those, and a null counts as none.
 - A line is computed as it's saved. If it's over its claim then, the reply says so, and no mail is sent.
 - A recheck uses the certificates that are current when it reaches each line, so a corrected one takes over at once. The CSV says which of the standard's certificates each line used.
 - When several of a line's standards get certificates together, the first recheck to reach it shows the whole change, and names them all in `changed_standards`. The later ones show no change, and name none.
-- A recheck has only the lines that cite the standard, as they were at the time. A lab with none gets no recheck. The download is refused until the recheck has finished.
+- A recheck has only the lines that cite the standard, at any of its points, as they were at the time. A lab with none gets no recheck. The download is refused until the recheck has finished.
 - A recheck's id is unique only within its lab. The rechecks that one upload starts all have the same one.
 - The combined uncertainty is shown cut to six digits, for information only.
-- The mail has every recomputed line that exceeds its claim, and marks those that already did. Lines that were flagged before the recheck and aren't now follow, under "Back within their claim:". If there are neither, there's no mail.
-- The subject counts the flagged lines, or if there are none, the cleared ones, as in "North Lab: 2 lines back within the accredited claim".
+- The mail has every recomputed line that exceeds its claim, and marks those that already did. Unsupported lines follow, under "Without a certified point:", each with its missing points. Last are those that were flagged or unsupported and now pass, under "Back within their claim:". If there are none of the three, there's no mail.
+- The subject counts the flagged lines, or else the unsupported, as in "North Lab: 2 lines without a certified point", or else the cleared, as in "North Lab: 2 lines back within the accredited claim".
+- Mails needn't arrive in order. After an outage of the relay, a correction's "back within" can come up to ten minutes before the warning that it ends.
 - A recheck that finished before cleared lines were mailed gets no new mail. If its mail was still waiting to be sent, that lists them too.
 - Mail goes to those who are managers when the recheck finishes, and still are when it's sent, so a lab with none gets no mail. It's retried for 30 days. After a crash it may arrive twice, with the same Message-ID.
 - Mail that the relay refuses for good, as for a full mailbox or a mail that's too large, is only logged, and can't be sent again. The largest is 13 MB, or about 80 MB if 100 standards of every line get certificates together.
