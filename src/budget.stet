@@ -1,22 +1,25 @@
 // The arithmetic of an uncertainty budget whose contributions are uncorrelated (GUM 5.1.2 and G.4).
-// It's all in whole numbers, so nothing is rounded but what the rules round.
+// It's all in whole numbers and fractions, so nothing is rounded but what the rules round.
 //
 // A Number counts steps of 10^-40. So a sensitivity times an uncertainty counts steps of 10^-80,
-// and that times a coverage factor counts steps of 10^-82.
+// and a coverage factor can divide that by almost 10^40. A combined uncertainty counts steps of
+// 10^-125, so that the least has six digits, and an expanded one counts steps of 10^-127.
 import big { Integer }
 import server/store
 import ./coverage { Factor, Freedom }
-import ./number { NonZero, Number, Positive }
+import ./fraction { Fraction, Ratio, ratio }
+import ./number { AtLeastOne, NonZero, Number, Positive }
 import ./numerals
 import ./rounding { TwoDigits }
+import ./uncertainty { Uncertainty }
 
-const combined_places = 2 * number.places
+const term_places = 2 * number.places
+const combined_digits = 6
+const combined_places = term_places + number.places + combined_digits - 1
 const expanded_places = combined_places + coverage.factor_places
 
-// The t distribution has no factor for what rounds down to 0 degrees of freedom.
-pub type AtLeastOne = Number where it.units.compare(number.power_of_ten(number.places)) >= 0
-
-// One contribution's degrees of freedom, which needn't be whole.
+// One contribution's degrees of freedom, which needn't be whole. The t distribution has no factor
+// for what rounds down to 0.
 pub type StatedFreedom = finite(AtLeastOne) | infinite
 
 pub StatedFreedom is Shown {
@@ -39,9 +42,9 @@ pub StatedFreedom is FromText {
 }
 
 // A contribution's numbers, whether they're the lab's own or a certificate's.
-pub data Term { uncertainty: Positive, sensitivity: NonZero, freedom: StatedFreedom }
+pub data Term { uncertainty: Uncertainty, sensitivity: NonZero, freedom: StatedFreedom }
 
-// Only `evaluate` makes one.
+// Only `evaluate` and `upgrade` make one. `variance` is rounded down, and is only for showing.
 pub type Outcome {
   variance: Integer,
   pub readonly freedom: Freedom,
@@ -51,7 +54,32 @@ pub type Outcome {
 }
 
 pub Outcome is Equal
-pub Outcome is store.Row
+
+pub Outcome is store.Row {
+  version = 2
+
+  fn upgrade(take old: OutcomeV1) -> Outcome {
+    finer = combined_places - term_places
+    Outcome {
+      variance: old.variance.mul(number.power_of_ten(2 * finer)),
+      freedom: old.freedom,
+      factor: old.factor,
+      expanded: TwoDigits { digits: old.expanded.digits, exponent: old.expanded.exponent + finer },
+      is_flagged: old.is_flagged,
+    }
+  }
+}
+
+// Its combined uncertainty counted steps of 10^-80. No budget's exponent came near this limit.
+data OutcomeV1 {
+  variance: Integer,
+  freedom: Freedom,
+  factor: Factor,
+  expanded: TwoDigits,
+  is_flagged: Bool,
+} where expanded.exponent <= 1000
+
+pub OutcomeV1 is store.Row
 
 pub fn evaluate(terms: [Term], accredited: Positive) -> Outcome {
   require not terms.is_empty()
@@ -71,12 +99,15 @@ pub fn evaluate(terms: [Term], accredited: Positive) -> Outcome {
     )
   }
 
-  variance = combined_variance(terms)
-  freedom = effective_freedom(terms, variance)
+  total = combined_variance(terms)
+  freedom = effective_freedom(terms, total)
   factor = coverage.factor(freedom)
-  expanded = rounding.root_rounded_up(variance.mul_int(factor * factor))
+  variance = total.times(fraction.whole(number.power_of_ten(2 * (combined_places - term_places))))
+  square = variance.times(fraction.whole(Integer.from_int(factor * factor)))
+  expanded = rounding.root_rounded_up(square)
   limit = accredited.units.mul(number.power_of_ten(expanded_places - number.places))
-  Outcome { variance, freedom, factor, expanded, is_flagged: expanded.integer().compare(limit) > 0 }
+  is_flagged = expanded.integer().compare(limit) > 0
+  Outcome { variance: variance.rounded_down(), freedom, factor, expanded, is_flagged }
 }
 
 pub fn Outcome.expanded_text(self) -> Text {
@@ -111,50 +142,46 @@ pub proof fn flag_agrees_with_what_is_printed(outcome: Outcome, accredited: Posi
 // The combined standard uncertainty's first six digits, for people who check a budget by hand.
 // Nothing is computed from it.
 pub fn Outcome.combined_text(self) -> Text {
-  shown = 6
-  root = @variance.mul(number.power_of_ten(2 * shown)).magnitude.sqrt().decimal()
-  number.with_point(root[..shown], root.size - 2 * shown - combined_places)
+  root = @variance.magnitude.sqrt().decimal()
+  number.with_point(root[..combined_digits], root.size - combined_digits - combined_places)
 }
 
-fn Term.variance(self) -> Integer {
+fn Term.variance(self) -> Fraction {
   claim result.value() == variance_of(self)
-  claim result.value() > 0
 
-  scaled = @sensitivity.units.mul(@uncertainty.units)
-  scaled.mul(scaled)
+  fraction.whole(@sensitivity.units.abs()).squared().times(@uncertainty.variance())
 }
 
-fn combined_variance(terms: [Term]) -> Integer {
+fn combined_variance(terms: [Term]) -> Fraction {
   claim result.value() == total_variance(terms)
 
-  var total = Integer.from_int(0)
-  for term in terms { total = total.add(term.variance()) }
+  var total = fraction.zero()
+  for at, term in terms {
+    invariant total.value() == total_variance(terms[..at])
+
+    total = total.plus(term.variance())
+  }
 
   total
 }
 
 // The Welch-Satterthwaite formula, which is variance² / Σ (term's variance² / term's degrees).
-fn effective_freedom(terms: [Term], variance: Integer) -> Freedom {
+fn effective_freedom(terms: [Term], variance: Fraction) -> Freedom {
   proved require variance.value() == total_variance(terms)
   claim is_effective_freedom(result, terms)
 
   if terms.all(term => term.freedom is :infinite) { return :infinite }
 
-  var numerator = Integer.from_int(0), denominator = Integer.from_int(1)
+  var sum = fraction.zero()
   for at, term in terms {
-    invariant numerator.value() == spread(terms[..at]).numerator
-    invariant denominator.value() == spread(terms[..at]).denominator
+    invariant sum.value() == spread(terms[..at])
 
     :finite(degrees) = term.freedom else continue
-    own = term.variance()
-    numerator = numerator.mul(degrees.units).add(own.mul(own).mul(denominator))
-    denominator = denominator.mul(degrees.units)
+    sum = sum.plus(term.variance().squared().over(fraction.whole(degrees.units)))
   }
 
-  dividend = variance.mul(variance).mul(denominator)
-  divisor = numerator.mul(number.power_of_ten(number.places))
-  division = dividend.div_rem_floor(divisor) else panic("no term is zero, and one is finite")
-  :finite(division.quotient)
+  one_degree = fraction.whole(number.power_of_ten(number.places))
+  :finite(variance.squared().over(sum.times(one_degree)).rounded_down())
 }
 
 // What the claims mean.
@@ -171,43 +198,40 @@ pub spec fn Outcome.is_judged_against(self, accredited: Number) -> Bool {
   @is_flagged == (@expanded.value() > in_expanded_steps(accredited))
 }
 
-spec fn variance_of(term: Term) -> Int {
-  scaled = term.sensitivity.units.value() * term.uncertainty.units.value()
-  scaled * scaled
+spec fn variance_of(term: Term) -> Ratio {
+  sensitivity = term.sensitivity.units.value()
+  ratio(sensitivity * sensitivity, 1).times(term.uncertainty.exact_variance())
 }
 
-spec fn total_variance(terms: [Term]) -> Int { terms.sum(term => variance_of(term)) }
+spec fn total_variance(terms: [Term]) -> Ratio {
+  claim result.above >= 0 and result.below > 0
 
-spec fn expanded_square(terms: [Term], factor: Int) -> Int {
-  factor * factor * total_variance(terms)
+  last = terms.last() else return ratio(0, 1)
+  total_variance(terms[..terms.size - 1]).plus(variance_of(last))
+}
+
+spec fn expanded_square(terms: [Term], factor: Int) -> Ratio {
+  total_variance(terms).times(ratio(big.power(10, 90), 1)).times(ratio(factor * factor, 1))
 }
 
 spec fn in_expanded_steps(accredited: Number) -> Int {
-  accredited.units.value() * big.power(10, 42)
+  accredited.units.value() * big.power(10, 87)
 }
 
-spec data Fraction { numerator: Int, denominator: Int }
-
 // The sum of variance² / degrees, over the terms whose degrees of freedom are finite.
-spec fn spread(terms: [Term]) -> Fraction {
-  claim result.numerator >= 0 and result.denominator > 0
+spec fn spread(terms: [Term]) -> Ratio {
+  claim result.above >= 0 and result.below > 0
 
-  last = terms.last() else return Fraction { numerator: 0, denominator: 1 }
+  last = terms.last() else return ratio(0, 1)
   rest = spread(terms[..terms.size - 1])
   :finite(degrees) = last.freedom else return rest
-  Fraction {
-    numerator: rest.numerator * degrees.units.value()
-      + variance_of(last) * variance_of(last) * rest.denominator,
-    denominator: rest.denominator * degrees.units.value(),
-  }
+  rest.plus(variance_of(last).squared().over(ratio(degrees.units.value(), 1)))
 }
 
 spec fn is_effective_freedom(freedom: Freedom, terms: [Term]) -> Bool {
   all_infinite = every term in terms { term.freedom is :infinite }
   :finite(whole) = freedom else return all_infinite
 
-  // The formula's exact value is above / below.
-  above = total_variance(terms) * total_variance(terms) * spread(terms).denominator
-  below = spread(terms).numerator * big.power(10, 40)
-  not all_infinite and whole.value() * below <= above < (whole.value() + 1) * below
+  exact = total_variance(terms).squared().over(spread(terms).times(ratio(big.power(10, 40), 1)))
+  not all_infinite and exact.rounds_down_to(whole.value())
 }

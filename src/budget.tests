@@ -1,8 +1,10 @@
+import ./uncertainty { Distribution }
+
 fn parsed(text: Str) -> Number { Number.read(text) else panic("it's a number") }
 
 fn term(uncertainty: Str, sensitivity: Str, freedom: Str) -> Term {
   Term {
-    uncertainty: parsed(uncertainty),
+    uncertainty: :standard(parsed(uncertainty)),
     sensitivity: parsed(sensitivity),
     freedom: StatedFreedom.read(freedom) else panic("those are degrees of freedom"),
   }
@@ -57,6 +59,48 @@ test "the smallest budget has two digits too" {
   expect expanded == "0.{"0".repeat(79)}20"
 }
 
+fn expanded(amount: Str, factor: Str, sensitivity: Str = "1", freedom: Str = "infinite") -> Term {
+  Term { ..term("1", sensitivity, freedom), uncertainty: :expanded(parsed(amount), parsed(factor)) }
+}
+
+fn half_width(amount: Str, distribution: Distribution, freedom: Str = "infinite") -> Term {
+  Term { ..term("1", "1", freedom), uncertainty: :half_width(parsed(amount), distribution) }
+}
+
+test "an expanded uncertainty is divided by its coverage factor, and isn't rounded" {
+  expect summary([expanded("4.5", "2.13", freedom: "20")]) == "2.11267 20 2.13 4.5"
+  expect summary([term("2.113", "1", "20")]) == "2.11300 20 2.13 4.6"
+  expect summary(List.filled(9, expanded("1", "3"))) == "1.00000 infinite 2.00 2.0"
+}
+
+test "a half-width is divided by its distribution's root, and isn't rounded" {
+  (distribution, count) =
+    each<(Distribution, Int)>((:rectangular, 3), (:triangular, 6), (:u_shaped, 2))
+  terms = List.filled(count, half_width("1", distribution, "1"))
+  expect evaluate(terms, parsed("1")) == evaluate([term("1", "1", "{count}")], parsed("1"))
+}
+
+test "the smallest quotient has all its digits, and can still flag a line" {
+  least = expanded("1e-40", "{"9".repeat(40)}.{"9".repeat(40)}", sensitivity: "1e-40")
+  zeros = "0".repeat(119)
+  expect summary([least]) == "0.{zeros}100000 infinite 2.00 0.{zeros}21"
+  expect evaluate([term("1", "1", "infinite"), least], parsed("2")).is_flagged
+}
+
+// A recheck may compute a line again from the same certificates, and then mustn't change it.
+test "an outcome that an older build saved becomes the one that's computed now" {
+  saved = OutcomeV1 {
+    variance: number.power_of_ten(160).mul_int(2),
+    freedom: :finite(Integer.from_int(12)),
+    factor: 223,
+    expanded: TwoDigits { digits: 32, exponent: 81 },
+    is_flagged: true,
+  }
+
+  expect Outcome.upgrade(saved)
+    == evaluate([term("1", "1", "infinite"), term("1", "-1", "3")], parsed("3"))
+}
+
 expect StatedFreedom.read("0.99") is none
 
 type Small = Int where 1 <= it <= 999
@@ -88,4 +132,19 @@ test "it agrees with the textbook's formulas in floats" (first: Drawn, others: L
   shown = outcome.expanded_text().to_float() else panic("it's a number")
   expect exact * under <= shown < exact * 1.1 * over
   expect outcome.is_flagged == (shown > 1.0)
+}
+
+test "a printed form gives just the outcome of its standard uncertainty" (
+  rows: List<(Drawn, Small)>,
+  accredited: Small,
+) {
+  var plain = [term("1", "1", "3")] + List<Term>(), printed = copy plain
+  for (drawn, hundredths) in rows {
+    (sensitivity, factor) = ("{drawn.tenths}e-1", 99 + hundredths)
+    freedom = drawn.degrees.map(degrees => "{degrees}") else "infinite"
+    plain.push(term("{drawn.thousandths}e-3", sensitivity, freedom))
+    printed.push(expanded("{drawn.thousandths * factor}e-5", "{factor}e-2", sensitivity, freedom))
+  }
+
+  expect evaluate(printed, parsed("{accredited}")) == evaluate(plain, parsed("{accredited}"))
 }

@@ -12,6 +12,7 @@ pub type Number { pub readonly units: Integer }
 
 pub type Positive = Number where it.units.sign() > 0, "must be more than 0"
 pub type NonZero = Number where it.units.sign() != 0, "can't be 0"
+pub type AtLeastOne = Number where it.units.compare(power_of_ten(places)) >= 0, "must be at least 1"
 
 pub Number is Equal
 

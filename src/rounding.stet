@@ -1,6 +1,7 @@
 // Rounding a square root up to two significant digits. The root itself is never worked out, since
 // it's seldom exact. Candidates are squared instead.
 import big { Integer }
+import ./fraction { Fraction, Ratio }
 import ./number
 
 pub type Digits = Int where 10 <= it <= 99
@@ -16,23 +17,27 @@ pub fn TwoDigits.integer(self) -> Integer {
   number.power_of_ten(@exponent).mul_int(@digits)
 }
 
-pub spec fn reaches_root(candidate: Int, square: Int) -> Bool { candidate * candidate >= square }
+pub spec fn reaches_root(candidate: Int, square: Ratio) -> Bool {
+  candidate * candidate * square.below >= square.above
+}
 
 // Whether `rounded` is the least number of two significant digits that isn't below the root.
-pub spec fn is_root_rounded_up(rounded: TwoDigits, square: Int) -> Bool {
+pub spec fn is_root_rounded_up(rounded: TwoDigits, square: Ratio) -> Bool {
   reaches_root(rounded.value(), square) and every other: TwoDigits {
     if reaches_root(other.value(), square) { rounded.value() <= other.value() }
   }
 }
 
-pub fn root_rounded_up(square: Integer) -> TwoDigits {
-  // A root below 10 would need a negative exponent.
-  require square.compare(Integer.from_int(100)) >= 0
+pub fn root_rounded_up(square: Fraction) -> TwoDigits {
   claim is_root_rounded_up(result, square.value())
+
+  // A candidate's square is whole, so it reaches the fraction exactly if it reaches this.
+  whole = square.rounded_up()
+  if whole.compare(Integer.from_int(100)) < 0 { panic("a root below 10 has no whole exponent") }
 
   var exponent: Size = 0
   var step = Integer.from_int(1)
-  while is_below_root(step.mul_int(99), square) {
+  while is_below_root(step.mul_int(99), whole) {
     invariant step.value() == big.power(10, exponent)
 
     // This shows that no smaller exponent would do.
@@ -43,7 +48,7 @@ pub fn root_rounded_up(square: Integer) -> TwoDigits {
   }
 
   var digits: Digits = 10
-  while is_below_root(step.mul_int(digits), square) {
+  while is_below_root(step.mul_int(digits), whole) {
     // This shows that no smaller digits would do.
     invariant digits == 10 or not reaches_root((digits - 1) * step.value(), square.value())
 
@@ -61,13 +66,14 @@ pub fn root_rounded_up(square: Integer) -> TwoDigits {
 }
 
 fn is_below_root(candidate: Integer, square: Integer) -> Bool {
-  claim result == not reaches_root(candidate.value(), square.value())
+  claim result == (candidate.value() * candidate.value() < square.value())
 
   candidate.mul(candidate).compare(square) < 0
 }
 
 // If the number just before `rounded` is below the root, so is every other that's less than it.
-proof fn nothing_lies_between(rounded: TwoDigits, other: TwoDigits, square: Int) {
+proof fn nothing_lies_between(rounded: TwoDigits, other: TwoDigits, square: Ratio) {
+  require square.below > 0
   require rounded.exponent == 0
     or not reaches_root(99 * big.power(10, rounded.exponent - 1), square)
   require rounded.digits == 10
@@ -81,7 +87,8 @@ proof fn nothing_lies_between(rounded: TwoDigits, other: TwoDigits, square: Int)
   }
 }
 
-pub proof fn more_reaches_too(candidate: Int, other: Int, square: Int) {
+pub proof fn more_reaches_too(candidate: Int, other: Int, square: Ratio) {
+  require square.below > 0
   claim if 0 <= candidate <= other and reaches_root(candidate, square) {
     reaches_root(other, square)
   }

@@ -1,11 +1,17 @@
 fn rounded_root(square: Int) -> Int? {
-  root_rounded_up(Integer.from_int(square)).integer().to_int()
+  root_rounded_up(fraction.whole(Integer.from_int(square))).integer().to_int()
 }
 
 test "a root that has two digits stays as it is, and a hair more goes up" {
   (root, next) = each((10, 11), (99, 100), (100, 110), (300, 310), (99_000, 100_000))
   expect rounded_root(root * root) == root
   expect rounded_root(root * root + 1) == next
+}
+
+test "a square that isn't whole is compared exactly" {
+  (thirds, root) = each((3 * 144 - 1, 12), (3 * 144, 12), (3 * 144 + 1, 13))
+  square = Fraction(Integer.from_int(thirds), Integer.from_int(3))
+  expect root_rounded_up(square).integer().to_int() == root
 }
 
 test "it agrees with counting upward" (extra: u32) {
