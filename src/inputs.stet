@@ -25,18 +25,10 @@ fn term_of(state: State, contribution: Contribution) -> Term {
 
   sensitivity = contribution.sensitivity
   match contribution.source {
-    :stated(uncertainty, freedom) => Term {
-      uncertainty: :standard(uncertainty),
-      sensitivity,
-      freedom,
-    }
+    :stated(uncertainty, freedom) => Term { uncertainty, sensitivity, freedom }
     :cited(standard) => {
       certificate = state.current_certificate(standard) else panic("a cited standard is registered")
-      Term {
-        uncertainty: :standard(certificate.uncertainty),
-        sensitivity,
-        freedom: certificate.freedom,
-      }
+      Term { uncertainty: certificate.uncertainty, sensitivity, freedom: certificate.freedom }
     }
   }
 }
@@ -75,20 +67,12 @@ spec fn current_terms(certificates: Certificates, contributions: [Contribution])
 spec fn current_term(certificates: Certificates, contribution: Contribution) -> Term? {
   sensitivity = contribution.sensitivity
   match contribution.source {
-    :stated(uncertainty, freedom) => Term {
-      uncertainty: :standard(uncertainty),
-      sensitivity,
-      freedom,
-    }
+    :stated(uncertainty, freedom) => Term { uncertainty, sensitivity, freedom }
     :cited(standard) => {
       // One of the store's rules gives the newest certificate this edition.
       edition = min(certificates.count_in(:under(standard)), Int.max_value())
       certificate = try certificates.row((standard, edition))
-      Term {
-        uncertainty: :standard(certificate.uncertainty),
-        sensitivity,
-        freedom: certificate.freedom,
-      }
+      Term { uncertainty: certificate.uncertainty, sensitivity, freedom: certificate.freedom }
     }
   }
 }

@@ -1,12 +1,14 @@
 // The routes for the lines of a lab's scope.
 import error
+import format { Flat }
 import json { Json }
 import server/http { Request, Response, SignedIn }
 import server/private_rows { Private }
 import server/verbs { Verbs }
 import ./access { Viewer }
-import ./budget { StatedFreedom }
+import ./budget
 import ./coverage
+import ./forms { Form }
 import ./inputs
 import ./names { Code, Label }
 import ./number { NonZero, Positive }
@@ -27,8 +29,7 @@ data ContributionBody is Json {
   name: Label,
   sensitivity: NonZero,
   standard: Code? = none,
-  standard_uncertainty: Positive? = none,
-  degrees_of_freedom: StatedFreedom? = none,
+  form: Flat<Form> = Flat(Form {}),
 }
 
 type BudgetBody = List<ContributionBody> where 1 <= it.size <= scope.max_contributions
@@ -82,7 +83,7 @@ fn contributions_of(state: State, rows: BudgetBody) -> Contributions {
 
   var contributions = List<Contribution>()
   for at, sent in rows {
-    source = source_of(sent)
+    source = source_of(at, sent)
     if source is :cited(standard) {
       if not state.standards.has(standard) {
         fail bad_standard(at, "standard {standard} isn't in the register")
@@ -104,14 +105,17 @@ fn bad_standard(row: Int, reason: LogLine) -> error.Error {
   error.with_field(error.bad_request(error.any_text(reason)), "budget[{row}].standard")
 }
 
-fn source_of(sent: ContributionBody) -> Source {
-  match (sent.standard, sent.standard_uncertainty, sent.degrees_of_freedom) {
-    (none, some(uncertainty), some(freedom)) => :stated(uncertainty, freedom)
-    (some(standard), none, none) => :cited(standard)
-    else => fail error.bad_request(
-      "a contribution has either standard, or both standard_uncertainty and degrees_of_freedom"
+fn source_of(row: Int, sent: ContributionBody) -> Source {
+  if sent.standard is some(standard) {
+    error.check(
+      sent.form.value == Form {},
+      "a contribution that cites a standard has no numbers of its own",
     )
+    return :cited(standard)
   }
+
+  (uncertainty, freedom) = sent.form.value.read("budget[{row}].")
+  :stated(uncertainty, freedom)
 }
 
 fn show(caller: SignedIn<Text>, request: Request, lab: Str, line: Str) -> LineView {
@@ -174,8 +178,7 @@ fn body_of(contribution: Contribution) -> ContributionBody {
     :stated(uncertainty, freedom) => ContributionBody {
       name,
       sensitivity,
-      standard_uncertainty: uncertainty,
-      degrees_of_freedom: freedom,
+      form: Flat(forms.of(uncertainty, freedom)),
     }
   }
 }

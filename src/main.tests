@@ -7,7 +7,10 @@ import server/request_search
 import server/rules
 import server/scenarios { anonymous, checkpoint, set_peer, wait }
 import server/two_worlds
-import ./steps { add_standard, certificate, cites, log_in, new_lab, states, upload }
+import ./steps {
+  add_standard, certificate, certificate_with, cites, expanded, log_in, new_lab, plain, row_with,
+  states, upload,
+}
 
 with scenarios
 
@@ -327,6 +330,106 @@ test "a budget that can't be computed is refused" {
     for budget in bad { expect ann.save("volts", "1", [budget]).status() == 400 }
     expect ann.save("volts", "0", [cites("zener")]).status() == 400
     expect ann.line("volts").status() == 404
+  })
+}
+
+// A result's two uncertainties, degrees of freedom, coverage factor and flag, in the reply's order.
+fn result_of(line: scenarios.Reply) -> Text {
+  names = [
+    "combined_uncertainty",
+    "effective_degrees_of_freedom",
+    "coverage_factor",
+    "expanded_uncertainty",
+    "flagged",
+  ]
+
+  names.map(name => line.json_at("result.{name}").replace("\"", "")).join(" ")
+}
+
+fn half_width(amount: Str, distribution: Str) -> Text {
+  "\"half_width\":\"{amount}\",\"distribution\":\"{distribution}\",\"degrees_of_freedom\":\"infinite\""
+}
+
+test "a printed form is divided without rounding, and is shown as it was sent" {
+  with_server(() => {
+    staff = log_in("staff")
+    ann = new_lab(staff, "ann")
+    printed = certificate_with("C-1", expanded("4.5", "2.13", "20"))
+    expect steps.add_standard_with(staff, "cell", printed).json_at("certificate") == printed
+    expect result_of(ann.save("a", "4.5", [cites("cell")])) == "2.11267 20 2.13 4.5 false"
+
+    boxes = List.filled(3, row_with(half_width("1", "rectangular")))
+    expect result_of(ann.save("b", "2", boxes)) == "1.00000 infinite 2.00 2.0 false"
+    mixed: List<Text> = [
+      row_with(half_width("6", "triangular")),
+      row_with(half_width("2", "u_shaped")),
+      row_with(expanded("3", "3")),
+    ]
+    expect result_of(ann.save("c", "6", mixed)) == "3.00000 infinite 2.00 6.0 false"
+
+    next = certificate_with("C-2", expanded("3", "1"))
+    expect upload(staff, "cell", next).json_at("certificate") == next
+    ann.wait_for_rechecks()
+    scenarios.power_loss()
+    scenarios.start([])
+    expect result_of(ann.line("a")) == "3.00000 infinite 2.00 6.0 true"
+    expect ann.line("c").json_at("line.budget") == "[{mixed.join(",")}]"
+    expect staff.get("/standards/cell/certificates").json_at("items") == "[{next},{printed}]"
+  })
+}
+
+const form_members: List<Text> = [
+  `"standard_uncertainty":1`,
+  `"expanded_uncertainty":2`,
+  `"coverage_factor":2`,
+  `"half_width":1`,
+  `"distribution":"rectangular"`,
+  `"degrees_of_freedom":3`,
+]
+
+// Each bit of `chosen` stands for one of the members, from the lowest.
+test "of all mixtures of members, only one whole form with its degrees of freedom is taken" {
+  with_server(() => {
+    staff = log_in("staff")
+    ann = new_lab(staff, "ann")
+    _ = add_standard(staff, "cell")
+    for chosen in 1..64 {
+      members = List
+        .filled_by(6, bit => bit)
+        .filter(bit => ((chosen >> bit) & 1) == 1)
+        .map(bit => form_members[bit])
+        .join(",")
+      for_certificate = if chosen is 0b100001 | 0b100110 { 201 } else { 400 }
+      for_row = if chosen == 0b111000 { 201 } else { for_certificate }
+      sent = certificate_with("D-{chosen}", members)
+      expect upload(staff, "cell", sent).status() == for_certificate
+      expect steps.add_standard_with(staff, "{chosen}", sent).status() == for_certificate
+      expect ann.save("{chosen}", "1", [row_with(members)]).status() == for_row
+      expect ann.save("cited", "1", [row_with(`"standard":"cell",` + members)]).status() == 400
+    }
+  })
+}
+
+test "a form that's impossible or lacks a member is refused, and the member is named" {
+  with_server(() => {
+    staff = log_in("staff")
+    ann = new_lab(staff, "ann")
+    wrong: List<(Text, Text)> = [
+      (expanded("1", "0.5"), "coverage_factor"),
+      (expanded("0", "2"), "expanded_uncertainty"),
+      (half_width("1", "normal"), "distribution"),
+      (half_width("-1", "u_shaped"), "half_width"),
+      (`"standard_uncertainty":1`, "degrees_of_freedom"),
+      (`"degrees_of_freedom":1`, "standard_uncertainty"),
+      (plain("1") + `,"coverage":2`, "coverage"),
+    ]
+
+    for (members, name) in wrong {
+      row = ann.save("volts", "1", [states("1", "3"), row_with(members)])
+      expect row.status() == 400 and row.text_at("field") == "budget[1].{name}"
+      first = steps.add_standard_with(staff, "cell", certificate_with("C-1", members))
+      expect first.status() == 400 and first.text_at("field") == "certificate.{name}"
+    }
   })
 }
 
@@ -1030,10 +1133,10 @@ test "after any steps, every line comes to match the current certificates" (plan
     ann.wait_for_rechecks()
     expect ann.client.get("{ann.path}/lines").int_at("items.size") == cited.size
     for slot, reference in cited {
-      expanded = 2 * (certified.get(reference.name) else panic("both are certified"))
+      doubled = 2 * (certified.get(reference.name) else panic("both are certified"))
       line = ann.line("{slot}")
-      expect line.text_at("result.expanded_uncertainty") == "{expanded}"
-      expect line.json_at("result.flagged") == "{expanded > 50}"
+      expect line.text_at("result.expanded_uncertainty") == "{doubled}"
+      expect line.json_at("result.flagged") == "{doubled > 50}"
     }
   })
 }
@@ -1047,10 +1150,15 @@ fn set_up_customer(name: Str) -> Customer {
   _ = manager.save(
     "{name}-volts",
     "3",
-    [cites(standard), states("1", "3")],
+    [
+      cites(standard),
+      states("1", "3"),
+      row_with(expanded("1", "2")),
+      row_with(half_width("1", "u_shaped")),
+    ],
     quantity: "{name}'s volts",
   )
-  _ = upload(staff, standard, certificate("C-2", "2"))
+  _ = upload(staff, standard, certificate_with("C-2", expanded("4", "2")))
   _ = upload(staff, standard, certificate("C-2a", "3", replaces: "C-2"))
   manager.wait_for_rechecks()
   Customer {

@@ -11,7 +11,7 @@ fn certify(edit state: State, standard: Str, uncertainty: Int) {
   state.certificates.insert((standard, edition), Certificate {
     number: "C-{edition}",
     calibrated_on: time.date(Moment.epoch()),
-    uncertainty: amount(uncertainty),
+    uncertainty: :standard(amount(uncertainty)),
     freedom: :infinite,
   })
 }

@@ -1,12 +1,31 @@
 // A line of a lab's scope, the budget behind it, and what was last computed for it.
+import server/store
 import ./budget { Outcome, StatedFreedom }
 import ./names { Code, Label }
 import ./number { NonZero, Positive }
+import ./uncertainty { Uncertainty }
 
 // A contribution that cites a standard takes both numbers from its current certificate.
-pub type Source = stated(uncertainty: Positive, freedom: StatedFreedom) | cited(Code)
+pub type Source = stated(uncertainty: Uncertainty, freedom: StatedFreedom) | cited(Code)
 
 pub data Contribution { name: Label, sensitivity: NonZero, source: Source }
+
+pub Contribution is store.Row {
+  version = 2
+
+  fn upgrade(take old: ContributionV1) -> Contribution {
+    source: Source = match old.source {
+      :stated(uncertainty, freedom) => :stated(:standard(uncertainty), freedom)
+      :cited(standard) => :cited(standard)
+    }
+
+    Contribution { name: old.name, sensitivity: old.sensitivity, source }
+  }
+}
+
+type SourceV1 = stated(uncertainty: Positive, freedom: StatedFreedom) | cited(Code)
+data ContributionV1 { name: Label, sensitivity: NonZero, source: SourceV1 }
+pub ContributionV1 is store.Row
 
 pub const max_contributions = 100
 

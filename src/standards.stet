@@ -1,14 +1,14 @@
 // The routes for the register of reference standards and their certificates.
 import error
+import format { Flat }
 import json { Json }
 import time
 import server/http { Created, MaybeStaff, Request, Response, Staff }
 import server/saved_state { Tx }
 import server/verbs { Verbs }
 import ./access
-import ./budget { StatedFreedom }
+import ./forms { Form }
 import ./names { Code, Label }
-import ./number { Positive }
 import ./paging { Page, Wanted }
 import ./recheck_jobs
 import ./state { database, Certificate, Standard, State }
@@ -23,8 +23,7 @@ pub fn add_routes(edit router: http.Router<Text>) {
 data CertificateBody is Json {
   number: Label,
   calibrated_on: time.Date,
-  standard_uncertainty: Positive,
-  degrees_of_freedom: StatedFreedom,
+  form: Flat<Form>,
   replaces: Text? = none,
 }
 
@@ -32,9 +31,20 @@ fn body_of(certificate: Certificate) -> CertificateBody {
   CertificateBody {
     number: certificate.number,
     calibrated_on: certificate.calibrated_on,
-    standard_uncertainty: certificate.uncertainty,
-    degrees_of_freedom: certificate.freedom,
+    form: Flat(forms.of(certificate.uncertainty, certificate.freedom)),
     replaces: certificate.replaces,
+  }
+}
+
+// `path` goes before a field's name in a refusal.
+fn certificate_of(sent: CertificateBody, path: Str) -> Certificate {
+  (uncertainty, freedom) = sent.form.value.read_certified(path)
+  Certificate {
+    number: sent.number,
+    calibrated_on: sent.calibrated_on,
+    uncertainty,
+    freedom,
+    replaces: sent.replaces,
   }
 }
 
@@ -42,7 +52,8 @@ fn body_of(certificate: Certificate) -> CertificateBody {
 data StandardBody is Json { id: Code, name: Label, unit: Label, certificate: CertificateBody }
 
 fn register(caller: Staff<Text>, request: Request, new: StandardBody) -> Response {
-  if new.certificate.replaces is not none {
+  first = certificate_of(new.certificate, "certificate.")
+  if first.replaces is not none {
     refusal = error.bad_request("a new standard has no certificate to replace")
     fail error.with_field(refusal, "certificate.replaces")
   }
@@ -50,7 +61,7 @@ fn register(caller: Staff<Text>, request: Request, new: StandardBody) -> Respons
   database.write(request, caller, (state, tx) => {
     if state.standards.has(new.id) { fail error.conflict("that id is in use", code: "taken") }
     state.standards.insert(new.id, Standard { name: new.name, unit: new.unit })
-    add_certificate(edit state, tx, new.id, new.certificate)
+    add_certificate(edit state, tx, new.id, first)
     Created(new).respond()
   })
 }
@@ -67,7 +78,8 @@ fn list(viewer: MaybeStaff<Text>, request: Request, wanted: Wanted) -> Page<Stan
 
 data Uploaded is Json { certificate: CertificateBody, labs_to_recheck: Int }
 
-fn upload(caller: Staff<Text>, request: Request, standard: Str, new: CertificateBody) -> Response {
+fn upload(caller: Staff<Text>, request: Request, standard: Str, body: CertificateBody) -> Response {
+  new = certificate_of(body, "")
   database.write(request, caller, (state, tx) => {
     current = error.found(state.current_certificate(standard))
     if new.replaces is some(mistaken) {
@@ -80,29 +92,21 @@ fn upload(caller: Staff<Text>, request: Request, standard: Str, new: Certificate
 
     add_certificate(edit state, tx, standard, new)
     labs_to_recheck = recheck_jobs.start(edit state, edit tx, standard)
-    Created(Uploaded { certificate: new, labs_to_recheck }).respond()
+    Created(Uploaded { certificate: body, labs_to_recheck }).respond()
   })
 }
 
-fn add_certificate(edit state: State, tx: Tx, standard: Str, new: CertificateBody) {
+fn add_certificate(edit state: State, tx: Tx, standard: Str, new: Certificate) {
   // A mistyped year would otherwise shut out every later certificate. The furthest time zone is 14
   // hours ahead.
   error.check(new.calibrated_on <= time.date(tx.now + 14h), "the calibration is in the future")
 
   key = (standard, state.edition(standard) + 1)
-  certificate = Certificate {
-    number: new.number,
-    calibrated_on: new.calibrated_on,
-    uncertainty: new.standard_uncertainty,
-    freedom: new.degrees_of_freedom,
-    replaces: new.replaces,
-  }
-
-  if state.certificates.has_conflict(key, certificate) {
+  if state.certificates.has_conflict(key, new) {
     fail error.conflict("the standard already has a certificate of that number", code: "taken")
   }
 
-  state.certificates.insert(key, certificate)
+  state.certificates.insert(key, new)
 }
 
 // The newest is first.

@@ -9,6 +9,7 @@ import ./names { Label }
 import ./number { Positive }
 import ./promises
 import ./scope { Assessment, Citation, Line }
+import ./uncertainty { Certified }
 
 pub data Lab { name: Label }
 
@@ -27,10 +28,34 @@ pub data Standard { name: Label, unit: Label }
 pub data Certificate {
   number: Label,
   calibrated_on: time.Date,
+  uncertainty: Certified,
+  freedom: StatedFreedom,
+  replaces: Text? = none,
+}
+
+pub Certificate is store.Row {
+  version = 2
+
+  fn upgrade(take old: CertificateV1) -> Certificate {
+    Certificate {
+      number: old.number,
+      calibrated_on: old.calibrated_on,
+      uncertainty: :standard(old.uncertainty),
+      freedom: old.freedom,
+      replaces: old.replaces,
+    }
+  }
+}
+
+data CertificateV1 {
+  number: Label,
+  calibrated_on: time.Date,
   uncertainty: Positive,
   freedom: StatedFreedom,
   replaces: Text? = none,
 }
+
+pub CertificateV1 is store.Row
 
 pub data CertificateIndexes { number: store.Index<(Text, Text)> }
 

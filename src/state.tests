@@ -13,7 +13,7 @@ fn certify(edit state: State, standard: Str, edition: Int, uncertainty: Str) {
   state.certificates.put((standard, edition), Certificate {
     number: "C-{edition}",
     calibrated_on: time.date(Moment.epoch()),
-    uncertainty: amount(uncertainty),
+    uncertainty: :standard(amount(uncertainty)),
     freedom: :infinite,
   })
 }

@@ -103,6 +103,22 @@ pub fn certificate(
   }
 }
 
+// These two return the members that give an uncertainty and its degrees of freedom.
+pub fn plain(uncertainty: Str, freedom: Str = "infinite") -> Text {
+  "\"standard_uncertainty\":\"{uncertainty}\",\"degrees_of_freedom\":\"{freedom}\""
+}
+
+pub fn expanded(uncertainty: Str, factor: Str, freedom: Str = "infinite") -> Text {
+  "\"expanded_uncertainty\":\"{uncertainty}\",\"coverage_factor\":\"{factor}\","
+    + "\"degrees_of_freedom\":\"{freedom}\""
+}
+
+pub fn certificate_with(number: Str, members: Str, date: Str = "2027-02-01") -> Text {
+  "\{\"number\":\"{number}\",\"calibrated_on\":\"{date}\",{members}}"
+}
+
+pub fn row_with(members: Str) -> Text { "\{\"name\":\"Row\",\"sensitivity\":\"1\",{members}}" }
+
 // Registers a standard whose first certificate, C-1, has an uncertainty of 1.
 pub fn add_standard(staff: TestClient, id: Str) -> Reply {
   add_standard_with(staff, id, certificate("C-1", "1"))

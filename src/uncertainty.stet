@@ -16,6 +16,8 @@ pub type Uncertainty =
   | expanded(Positive, coverage_factor: AtLeastOne)
   | half_width(Positive, Distribution)
 
+pub type Certified = Uncertainty where it is not :half_width(..)
+
 // The square of the standard uncertainty, which is a fraction even where that isn't.
 pub fn Uncertainty.variance(self) -> Fraction {
   claim result.value() == @exact_variance()
