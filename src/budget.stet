@@ -1,4 +1,4 @@
-// The arithmetic of an uncertainty budget whose contributions are uncorrelated (GUM 5.1.2 and G.4).
+// The arithmetic of an uncertainty budget whose shares are uncorrelated (GUM 5.1.2 and G.4).
 // It's all in whole numbers and fractions, so nothing is rounded but what the rules round.
 //
 // A Number counts steps of 10^-40. So a sensitivity times an uncertainty counts steps of 10^-80,
@@ -8,10 +8,10 @@ import big { Integer }
 import server/store
 import ./coverage { Factor, Freedom }
 import ./fraction { Fraction, Ratio, ratio }
-import ./number { AtLeastOne, NonZero, Number, Positive }
+import ./number { AtLeastOne, Number, Positive }
 import ./numerals
 import ./rounding { TwoDigits }
-import ./uncertainty { Uncertainty }
+import ./shares { ExactShare, Share, Term, exact_shares }
 
 const term_places = 2 * number.places
 const combined_digits = 6
@@ -40,9 +40,6 @@ pub StatedFreedom is FromText {
     :finite(try AtLeastOne.of(try Number.read(text)))
   }
 }
-
-// A contribution's numbers, whether they're the lab's own or a certificate's.
-pub data Term { uncertainty: Uncertainty, sensitivity: NonZero, freedom: StatedFreedom }
 
 // Only `evaluate` and `upgrade` make one. `variance` is rounded down, and is only for showing.
 pub type Outcome {
@@ -99,8 +96,9 @@ pub fn evaluate(terms: [Term], accredited: Positive) -> Outcome {
     )
   }
 
-  total = combined_variance(terms)
-  freedom = effective_freedom(terms, total)
+  parts = shares.of_terms(terms)
+  total = combined_variance(parts)
+  freedom = effective_freedom(parts, total)
   factor = coverage.factor(freedom)
   variance = total.times(fraction.whole(number.power_of_ten(2 * (combined_places - term_places))))
   square = variance.times(fraction.whole(Integer.from_int(factor * factor)))
@@ -146,38 +144,32 @@ pub fn Outcome.combined_text(self) -> Text {
   number.with_point(root[..combined_digits], root.size - combined_digits - combined_places)
 }
 
-fn Term.variance(self) -> Fraction {
-  claim result.value() == variance_of(self)
-
-  fraction.whole(@sensitivity.units.abs()).squared().times(@uncertainty.variance())
-}
-
-fn combined_variance(terms: [Term]) -> Fraction {
-  claim result.value() == total_variance(terms)
+fn combined_variance(parts: [Share]) -> Fraction {
+  claim result.value() == total_variance(shares.values(parts))
 
   var total = fraction.zero()
-  for at, term in terms {
-    invariant total.value() == total_variance(terms[..at])
+  for at, part in parts {
+    invariant total.value() == total_variance(shares.values(parts)[..at])
 
-    total = total.plus(term.variance())
+    total = total.plus(part.variance)
   }
 
   total
 }
 
-// The Welch-Satterthwaite formula, which is variance² / Σ (term's variance² / term's degrees).
-fn effective_freedom(terms: [Term], variance: Fraction) -> Freedom {
-  proved require variance.value() == total_variance(terms)
-  claim is_effective_freedom(result, terms)
+// The Welch-Satterthwaite formula, which is variance² / Σ (share's variance² / share's degrees).
+fn effective_freedom(parts: [Share], variance: Fraction) -> Freedom {
+  proved require variance.value() == total_variance(shares.values(parts))
+  claim is_effective_freedom(result, shares.values(parts))
 
-  if terms.all(term => term.freedom is :infinite) { return :infinite }
+  if parts.all(part => part.freedom is :infinite) { return :infinite }
 
   var sum = fraction.zero()
-  for at, term in terms {
-    invariant sum.value() == spread(terms[..at])
+  for at, part in parts {
+    invariant sum.value() == spread(shares.values(parts)[..at])
 
-    :finite(degrees) = term.freedom else continue
-    sum = sum.plus(term.variance().squared().over(fraction.whole(degrees.units)))
+    :finite(degrees) = part.freedom else continue
+    sum = sum.plus(part.variance.squared().over(fraction.whole(degrees.units)))
   }
 
   one_degree = fraction.whole(number.power_of_ten(number.places))
@@ -188,7 +180,8 @@ fn effective_freedom(terms: [Term], variance: Fraction) -> Freedom {
 
 pub spec fn Outcome.is_right_for(self, terms: [Term]) -> Bool {
   opaque
-  is_effective_freedom(@freedom, terms)
+  is_effective_freedom(@freedom, exact_shares(terms))
+    and (@freedom is :infinite) == (every term in terms { term.freedom is :infinite })
     and @factor == coverage.factor(@freedom)
     and rounding.is_root_rounded_up(@expanded, expanded_square(terms, @factor))
 }
@@ -198,40 +191,33 @@ pub spec fn Outcome.is_judged_against(self, accredited: Number) -> Bool {
   @is_flagged == (@expanded.value() > in_expanded_steps(accredited))
 }
 
-spec fn variance_of(term: Term) -> Ratio {
-  sensitivity = term.sensitivity.units.value()
-  ratio(sensitivity * sensitivity, 1).times(term.uncertainty.exact_variance())
-}
-
-spec fn total_variance(terms: [Term]) -> Ratio {
-  claim result.above >= 0 and result.below > 0
-
-  last = terms.last() else return ratio(0, 1)
-  total_variance(terms[..terms.size - 1]).plus(variance_of(last))
+spec fn total_variance(parts: [ExactShare]) -> Ratio {
+  last = parts.last() else return ratio(0, 1)
+  total_variance(parts[..parts.size - 1]).plus(last.variance)
 }
 
 spec fn expanded_square(terms: [Term], factor: Int) -> Ratio {
-  total_variance(terms).times(ratio(big.power(10, 90), 1)).times(ratio(factor * factor, 1))
+  total_variance(exact_shares(terms))
+    .times(ratio(big.power(10, 90), 1))
+    .times(ratio(factor * factor, 1))
 }
 
 spec fn in_expanded_steps(accredited: Number) -> Int {
   accredited.units.value() * big.power(10, 87)
 }
 
-// The sum of variance² / degrees, over the terms whose degrees of freedom are finite.
-spec fn spread(terms: [Term]) -> Ratio {
-  claim result.above >= 0 and result.below > 0
-
-  last = terms.last() else return ratio(0, 1)
-  rest = spread(terms[..terms.size - 1])
+// The sum of variance² / degrees, over the shares whose degrees of freedom are finite.
+spec fn spread(parts: [ExactShare]) -> Ratio {
+  last = parts.last() else return ratio(0, 1)
+  rest = spread(parts[..parts.size - 1])
   :finite(degrees) = last.freedom else return rest
-  rest.plus(variance_of(last).squared().over(ratio(degrees.units.value(), 1)))
+  rest.plus(last.variance.squared().over(ratio(degrees.units.value(), 1)))
 }
 
-spec fn is_effective_freedom(freedom: Freedom, terms: [Term]) -> Bool {
-  all_infinite = every term in terms { term.freedom is :infinite }
+spec fn is_effective_freedom(freedom: Freedom, parts: [ExactShare]) -> Bool {
+  all_infinite = every part in parts { part.freedom is :infinite }
   :finite(whole) = freedom else return all_infinite
 
-  exact = total_variance(terms).squared().over(spread(terms).times(ratio(big.power(10, 40), 1)))
+  exact = total_variance(parts).squared().over(spread(parts).times(ratio(big.power(10, 40), 1)))
   not all_infinite and exact.rounds_down_to(whole.value())
 }

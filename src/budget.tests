@@ -87,6 +87,22 @@ test "the smallest quotient has all its digits, and can still flag a line" {
   expect evaluate([term("1", "1", "infinite"), least], parsed("2")).is_flagged
 }
 
+fn in_set(set: Str, take point: Term) -> Term { Term { ..point, set } }
+
+// The set contributes 1 + 2, and 25² / (3⁴ / 10) is 77.2.
+test "points of one standard add up without their signs, with the fewest degrees of freedom" {
+  first = in_set("weights", term("1", "1", "10"))
+  second = in_set("weights", expanded("6", "3", "-1", each("infinite", "10.5")))
+  own = term("4", "1", "infinite")
+  expect summary(each([first, own, second], [second, first, own])) == "5.00000 77 2.03 11"
+}
+
+test "points of different standards are independent" {
+  (one, two) = (term("1", "1", "infinite"), term("2", "1", "infinite"))
+  terms = [in_set("a", one), in_set("b", two), in_set("a", two), in_set("b", two)]
+  expect summary(terms) == "5.00000 infinite 2.00 10"
+}
+
 // A recheck may compute a line again from the same certificates, and then mustn't change it.
 test "an outcome that an older build saved becomes the one that's computed now" {
   saved = OutcomeV1 {
@@ -147,4 +163,33 @@ test "a printed form gives just the outcome of its standard uncertainty" (
   }
 
   expect evaluate(printed, parsed("{accredited}")) == evaluate(plain, parsed("{accredited}"))
+}
+
+type SetName = a | b
+
+test "a set's points give just the outcome of one row with their sum" (
+  rows: List<(Drawn, SetName?)>,
+) {
+  var apart = [term("1", "1", "infinite")] + List<Term>(), merged = copy apart
+  for (drawn, set) in rows {
+    sign = if drawn.is_negative { "-" } else { "" }
+    freedom = drawn.degrees.map(degrees => "{degrees}") else "infinite"
+    row = term("{drawn.thousandths}e-3", "{sign}{drawn.tenths}e-1", freedom)
+    if set is some(named) {
+      apart.push(in_set(named.name, row))
+    } else {
+      apart.push(row)
+      merged.push(row)
+    }
+  }
+
+  for set in SetName.all {
+    points = rows.filter(row => row.1 == set).map(row => row.0)
+    if points.is_empty() { continue }
+    sum = points.sum(point => point.thousandths * point.tenths)
+    fewest = points.filter_map(point => point.degrees).min()
+    merged.push(term("{sum}e-4", "1", fewest.map(degrees => "{degrees}") else "infinite"))
+  }
+
+  expect evaluate(apart, parsed("1")) == evaluate(merged, parsed("1"))
 }

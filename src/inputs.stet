@@ -1,7 +1,8 @@
 // Everything that a line's assessment depends on, taken from the line and the current certificates.
-import ./budget { Outcome, Term }
+import ./budget { Outcome }
 import ./number { Positive }
 import ./scope { Assessment, Citation, Contribution, Line }
+import ./shares { Term }
 import ./state { Certificates, State }
 
 pub data Inputs { terms: List<Term>, accredited: Positive, citations: List<Citation> }
