@@ -2,6 +2,7 @@
 import error
 import json { Json }
 import ./budget { StatedFreedom }
+import ./certified { Value }
 import ./number { AtLeastOne, Positive }
 import ./uncertainty { Certified, Distribution, Uncertainty }
 
@@ -59,13 +60,13 @@ pub fn Form.read(self, path: Str) -> (Uncertainty, StatedFreedom) {
   (uncertainty, needed(path, "degrees_of_freedom", @degrees_of_freedom))
 }
 
-pub fn Form.read_certified(self, path: Str) -> (Certified, StatedFreedom) {
-  claim if succeeds { of(result.0, result.1) == self }
+pub fn Form.read_certified(self, path: Str) -> Value {
+  claim if succeeds { of(result.uncertainty, result.freedom) == self }
 
   (uncertainty, freedom) = @read(path)
-  certified =
+  allowed =
     error.check_field("{path}half_width", Certified.of(uncertainty), "isn't for a certificate")
-  (certified, freedom)
+  Value { uncertainty: allowed, freedom }
 }
 
 fn needed<T>(path: Str, name: Str, take value: T?) -> T {

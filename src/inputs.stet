@@ -29,7 +29,8 @@ fn term_of(state: State, contribution: Contribution) -> Term {
     :stated(uncertainty, freedom) => Term { uncertainty, sensitivity, freedom }
     :cited(standard) => {
       certificate = state.current_certificate(standard) else panic("a cited standard is registered")
-      Term { uncertainty: certificate.uncertainty, sensitivity, freedom: certificate.freedom }
+      :single(value) = certificate.values else panic("a standard keeps its kind")
+      Term { uncertainty: value.uncertainty, sensitivity, freedom: value.freedom }
     }
   }
 }
@@ -73,7 +74,8 @@ spec fn current_term(certificates: Certificates, contribution: Contribution) -> 
       // One of the store's rules gives the newest certificate this edition.
       edition = min(certificates.count_in(:under(standard)), Int.max_value())
       certificate = try certificates.row((standard, edition))
-      Term { uncertainty: certificate.uncertainty, sensitivity, freedom: certificate.freedom }
+      :single(value) = certificate.values else return none
+      Term { uncertainty: value.uncertainty, sensitivity, freedom: value.freedom }
     }
   }
 }

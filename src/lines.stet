@@ -85,12 +85,18 @@ fn contributions_of(state: State, rows: BudgetBody) -> Contributions {
   for at, sent in rows {
     source = source_of(at, sent)
     if source is :cited(standard) {
-      if not state.standards.has(standard) {
-        fail bad_standard(at, "standard {standard} isn't in the register")
+      current = state.current_certificate(standard)
+        else fail bad_row(at, "standard", "standard {standard} isn't in the register")
+      if current.values.has_points() {
+        fail bad_row(at, "point", "standard {standard} has points, so name one")
       }
 
       if contributions.any(earlier => earlier.source == source) {
-        fail bad_standard(at, "standard {standard} is in an earlier row too, so combine the rows")
+        fail bad_row(
+          at,
+          "standard",
+          "standard {standard} is in an earlier row too, so combine the rows",
+        )
       }
     }
 
@@ -101,8 +107,8 @@ fn contributions_of(state: State, rows: BudgetBody) -> Contributions {
 }
 
 // The only outside text in `reason` is a standard's id, which is a `Code`.
-fn bad_standard(row: Int, reason: LogLine) -> error.Error {
-  error.with_field(error.bad_request(error.any_text(reason)), "budget[{row}].standard")
+fn bad_row(row: Int, field: Str, reason: LogLine) -> error.Error {
+  error.with_field(error.bad_request(error.any_text(reason)), "budget[{row}].{field}")
 }
 
 fn source_of(row: Int, sent: ContributionBody) -> Source {

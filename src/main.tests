@@ -8,8 +8,8 @@ import server/rules
 import server/scenarios { anonymous, checkpoint, set_peer, wait }
 import server/two_worlds
 import ./steps {
-  add_standard, certificate, certificate_with, cites, expanded, log_in, new_lab, plain, row_with,
-  states, upload,
+  add_standard, certificate, certificate_with, cites, expanded, log_in, new_lab, plain, point,
+  row_with, states, upload, with_points,
 }
 
 with scenarios
@@ -430,6 +430,81 @@ test "a form that's impossible or lacks a member is refused, and the member is n
       first = steps.add_standard_with(staff, "cell", certificate_with("C-1", members))
       expect first.status() == 400 and first.text_at("field") == "certificate.{name}"
     }
+  })
+}
+
+// Registers the standards "set", which has two points, and "cell", which has none.
+fn add_set_and_cell(staff: scenarios.TestClient) {
+  weights = with_points("C-1", [point("100g", plain("1", "10")), point("200g", plain("2"))])
+  expect steps.add_standard_with(staff, "set", weights).status() == 201
+  expect steps.add_standard_with(
+    staff,
+    "cell",
+    certificate_with("C-1", expanded("4.5", "2.13", "20")),
+  ).status() == 201
+}
+
+test "an upload with wrong points, or of the other kind, is refused and starts nothing" {
+  with_server(() => {
+    staff = log_in("staff")
+    ann = new_lab(staff, "ann")
+    add_set_and_cell(staff)
+    _ = ann.save("volts", "5", [cites("cell")])
+    register = staff.get("/standards").body
+
+    one = point("100g", plain("1"))
+    wrong: List<(Text, Text)> = [
+      (with_points("C-2", []), "points"),
+      (with_points("C-2", List.filled_by(201, i => point("{i}", plain("1")))), "points"),
+      (with_points("C-2", [one, point("100G", plain("1")), one]), "points[2].point"),
+      (with_points("C-2", [point("1/2", plain("1"))]), "points[0].point"),
+      (with_points("C-2", [point("100g", half_width("1", "u_shaped"))]), "points[0].half_width"),
+      (
+        with_points("C-2", [point("100g", `"standard_uncertainty":1`)]),
+        "points[0].degrees_of_freedom",
+      ),
+      (certificate_with("C-2", "\"points\":[{one}],{plain("1")}"), "points"),
+      (certificate_with("C-2", "\"points\":[{one}],\"degrees_of_freedom\":3"), "points"),
+    ]
+
+    for (sent, field) in wrong {
+      reply = upload(staff, "set", sent)
+      expect reply.status() == 400 and reply.text_at("field") == field
+      expect steps.add_standard_with(staff, "new", sent).text_at("field") == "certificate.{field}"
+    }
+
+    for replaces in [none, some("C-1")] {
+      expect refusal(upload(staff, "set", certificate("C-2", "1", replaces: replaces)))
+        == "409 wrong_kind"
+      expect refusal(upload(staff, "cell", with_points("C-2", [one], replaces))) == "409 wrong_kind"
+    }
+
+    // Every other refusal comes first.
+    expect refusal(upload(staff, "set", certificate("C-2", "1", replaces: "C-0")))
+      == "409 not_current"
+    expect refusal(upload(staff, "set", certificate("C-2", "1", date: "2020-01-01")))
+      == "409 superseded"
+    expect upload(staff, "set", certificate("C-2", "1", date: "2099-01-01")).status() == 400
+    expect refusal(upload(staff, "set", certificate("C-1", "1"))) == "409 taken"
+
+    expect staff.get("/standards").body == register
+    expect ann.rechecks().int_at("items.size") == 0
+  })
+}
+
+test "a certificate may have 200 of the longest points, and shows them as they were sent" {
+  longest = "{"9".repeat(40)}.{"9".repeat(40)}"
+  points =
+    List.filled_by(200, i => point((199 - i).zero_pad(64), expanded(longest, longest, longest)))
+  (first, second) = (with_points("C-1", points), with_points("C-2", points.reversed()))
+  with_server(() => {
+    staff = log_in("staff")
+    expect steps.add_standard_with(staff, "cal", first).json_at("certificate") == first
+    expect upload(staff, "cal", second).json_at("certificate") == second
+    scenarios.power_loss()
+    scenarios.start([])
+    expect staff.get("/standards").json_at("items.0.certificate") == second
+    expect staff.get("/standards/cal/certificates").json_at("items") == "[{second},{first}]"
   })
 }
 

@@ -1,5 +1,6 @@
 // These tests run the batches by hand, to put other changes between a worker's start and its save.
 import time
+import ./certified { Value }
 import ./number { Number }
 import ./scope { Contribution, Line }
 import ./state { Certificate, Lab }
@@ -11,8 +12,7 @@ fn certify(edit state: State, standard: Str, uncertainty: Int) {
   state.certificates.insert((standard, edition), Certificate {
     number: "C-{edition}",
     calibrated_on: time.date(Moment.epoch()),
-    uncertainty: :standard(amount(uncertainty)),
-    freedom: :infinite,
+    values: :single(Value { uncertainty: :standard(amount(uncertainty)), freedom: :infinite }),
   })
 }
 

@@ -7,6 +7,7 @@ import server/http { Created, MaybeStaff, Request, Response, Staff }
 import server/saved_state { Tx }
 import server/verbs { Verbs }
 import ./access
+import ./certified { Point, Points, Values }
 import ./forms { Form }
 import ./names { Code, Label }
 import ./paging { Page, Wanted }
@@ -14,38 +15,88 @@ import ./recheck_jobs
 import ./state { database, Certificate, Standard, State }
 
 pub fn add_routes(edit router: http.Router<Text>) {
-  router.write("POST /standards", register)
+  // The longest points take about 80 KB.
+  router.with(http.Options { max_body: 128 << 10 }, group => {
+    group.write("POST /standards", register)
+    group.write("POST /standards/:standard/certificates", upload)
+  })
+
   router.read("GET /standards", list)
-  router.write("POST /standards/:standard/certificates", upload)
   router.read("GET /standards/:standard/certificates", list_certificates)
 }
 
+data PointBody is Json { point: Code, form: Flat<Form> }
+
+type PointBodies = List<PointBody> where 1 <= it.size <= certified.max_points
+
+// It has either `form` or `points`.
 data CertificateBody is Json {
   number: Label,
   calibrated_on: time.Date,
   form: Flat<Form>,
+  points: PointBodies? = none,
   replaces: Text? = none,
 }
 
 fn body_of(certificate: Certificate) -> CertificateBody {
+  (form, points): (Form, PointBodies?) = match certificate.values {
+    :single(value) => (forms.of(value.uncertainty, value.freedom), none)
+    :points(listed) => (Form {}, listed.map(point_body_of))
+  }
+
   CertificateBody {
     number: certificate.number,
     calibrated_on: certificate.calibrated_on,
-    form: Flat(forms.of(certificate.uncertainty, certificate.freedom)),
+    form: Flat(form),
+    points,
     replaces: certificate.replaces,
   }
 }
 
+fn point_body_of(point: Point) -> PointBody {
+  PointBody { point: point.id, form: Flat(forms.of(point.value.uncertainty, point.value.freedom)) }
+}
+
 // `path` goes before a field's name in a refusal.
 fn certificate_of(sent: CertificateBody, path: Str) -> Certificate {
-  (uncertainty, freedom) = sent.form.value.read_certified(path)
   Certificate {
     number: sent.number,
     calibrated_on: sent.calibrated_on,
-    uncertainty,
-    freedom,
+    values: values_of(sent, path),
     replaces: sent.replaces,
   }
+}
+
+fn values_of(sent: CertificateBody, path: Str) -> Values {
+  points = sent.points else return :single(sent.form.value.read_certified(path))
+  if sent.form.value != Form {} {
+    refusal =
+      error.bad_request("can't go with the certificate's own uncertainty or degrees of freedom")
+    fail error.with_field(refusal, "{path}points")
+  }
+
+  :points(Frozen.of(points_of(points, path)))
+}
+
+fn points_of(sent: PointBodies, path: Str) -> Points {
+  claim if succeeds {
+    every at, later in result {
+      every earlier in result[..at] { earlier.id != later.id }
+    }
+  }
+
+  var points = List<Point>()
+  for at, entry in sent {
+    if points.any(earlier => earlier.id == entry.point) {
+      refusal = error.bad_request("is in an earlier entry too")
+      fail error.with_field(refusal, "{path}points[{at}].point")
+    }
+
+    value = entry.form.value.read_certified("{path}points[{at}].")
+    points.push(Point { id: entry.point, value })
+  }
+
+  points
 }
 
 // `certificate` is the current one.
@@ -104,6 +155,14 @@ fn add_certificate(edit state: State, tx: Tx, standard: Str, new: Certificate) {
   key = (standard, state.edition(standard) + 1)
   if state.certificates.has_conflict(key, new) {
     fail error.conflict("the standard already has a certificate of that number", code: "taken")
+  }
+
+  if state.current_certificate(standard) is some(current)
+      and current.values.has_points() != new.values.has_points() {
+    fail error.conflict(
+      "a standard's certificates all have points, or none does",
+      code: "wrong_kind",
+    )
   }
 
   state.certificates.insert(key, new)

@@ -5,11 +5,11 @@ import server/private_rows { Private, Reader }
 import server/saved_state { Tx }
 import server/store
 import ./budget { Outcome, StatedFreedom }
+import ./certified { Value, Values }
 import ./names { Label }
 import ./number { Positive }
 import ./promises
 import ./scope { Assessment, Citation, Line }
-import ./uncertainty { Certified }
 
 pub data Lab { name: Label }
 
@@ -28,8 +28,7 @@ pub data Standard { name: Label, unit: Label }
 pub data Certificate {
   number: Label,
   calibrated_on: time.Date,
-  uncertainty: Certified,
-  freedom: StatedFreedom,
+  values: Values,
   replaces: Text? = none,
 }
 
@@ -40,8 +39,7 @@ pub Certificate is store.Row {
     Certificate {
       number: old.number,
       calibrated_on: old.calibrated_on,
-      uncertainty: :standard(old.uncertainty),
-      freedom: old.freedom,
+      values: :single(Value { uncertainty: :standard(old.uncertainty), freedom: old.freedom }),
       replaces: old.replaces,
     }
   }
@@ -245,6 +243,16 @@ pub State is saved_state.Stored {
     kept_newest_is_current =
       tx.keeps_rule("a new certificate becomes its standard's current one", newest_is_current)
     proved require kept_newest_is_current
+
+    // A line that names no point can then never meet a certificate that has them.
+    kind_is_kept = certificates.all_changes(before.certificates, ((standard, _), _, now) => {
+      current = before.current_certificate(standard) else return true
+      now?.values.has_points() == current.values.has_points()
+    })
+
+    kept_kind_is_kept =
+      tx.keeps_rule("a standard's certificates all have points, or none does", kind_is_kept)
+    proved require kept_kind_is_kept
 
     managers_keep_lines =
       lines.all_changes(before.lines, ((lab, _), _, _) => after.is_manager(lab, tx.user_id))

@@ -117,6 +117,13 @@ pub fn certificate_with(number: Str, members: Str, date: Str = "2027-02-01") -> 
   "\{\"number\":\"{number}\",\"calibrated_on\":\"{date}\",{members}}"
 }
 
+pub fn point(id: Str, members: Str) -> Text { "\{\"point\":\"{id}\",{members}}" }
+
+pub fn with_points(number: Str, points: [Text], replaces: Str? = none) -> Text {
+  correction = replaces.map(mistaken => ",\"replaces\":\"{mistaken}\"") else ""
+  certificate_with(number, "\"points\":[{points.join(",")}]{correction}")
+}
+
 pub fn row_with(members: Str) -> Text { "\{\"name\":\"Row\",\"sensitivity\":\"1\",{members}}" }
 
 // Registers a standard whose first certificate, C-1, has an uncertainty of 1.
