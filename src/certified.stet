@@ -15,3 +15,12 @@ pub type Points = List<Point> where 1 <= it.size <= max_points
 pub type Values = single(Value) | points(Frozen<Points>)
 
 pub fn Values.has_points(self) -> Bool { self is :points(_) }
+
+// The value at that point, or with no point, the certificate's only one.
+pub fn Values.at(self, point: Code?) -> Value? {
+  match (self, point) {
+    (:single(value), none) => value
+    (:points(points), some(id)) => points.first_where(listed => listed.id == id)?.value
+    else => none
+  }
+}

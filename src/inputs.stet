@@ -1,24 +1,47 @@
 // Everything that a line's assessment depends on, taken from the line and the current certificates.
-import ./budget { Outcome }
+import ./budget
+import ./certified { Value, Values }
+import ./names { Code }
 import ./number { Positive }
 import ./scope { Assessment, Citation, Contribution, Line }
 import ./shares { Term }
 import ./state { Certificates, State }
 
-pub data Inputs { terms: List<Term>, accredited: Positive, citations: List<Citation> }
+// There are no `terms` if any points are missing.
+pub data Inputs {
+  terms: List<Term>?,
+  missing_points: List<Text>,
+  accredited: Positive,
+  citations: List<Citation>,
+}
 
 pub fn of_line(state: State, line: Line) -> Inputs {
-  claim current_terms(state.certificates, line.contributions) == some(result.terms) by {
-    terms_match(state.certificates, line.contributions, result.terms)
+  claim if result.terms is some(terms) {
+    current_terms(state.certificates, line.contributions) == some(terms)
+  } by {
+    if result.terms is some(terms) { terms_match(state.certificates, line.contributions, terms) }
   }
 
+  claim names_missing_points(result.missing_points, state.certificates, line)
+  claim (result.terms is none) == (result.missing_points.size > 0)
   claim result.accredited == line.accredited
 
+  rows = line.contributions
+  missing_points = rows.filter_map(row => missing_point(state, row)).sorted()
   Inputs {
-    terms: line.contributions.map(contribution => term_of(state, contribution)),
+    terms: if missing_points.is_empty() { rows.map(row => term_of(state, row)) } else { none },
+    missing_points,
     accredited: line.accredited,
     citations: state.current_citations(line),
   }
+}
+
+fn missing_point(state: State, contribution: Contribution) -> Text? {
+  claim (result is not none) == cites_a_missing_point(state.certificates, contribution)
+  claim if result is some(name) { is_named(contribution, name) }
+
+  :cited(standard, some(point)) = contribution.source else return none
+  if certified_value(state, standard, point) is none { "{standard}/{point}" } else { none }
 }
 
 fn term_of(state: State, contribution: Contribution) -> Term {
@@ -27,39 +50,74 @@ fn term_of(state: State, contribution: Contribution) -> Term {
   sensitivity = contribution.sensitivity
   match contribution.source {
     :stated(uncertainty, freedom) => Term { uncertainty, sensitivity, freedom }
-    :cited(standard) => {
-      certificate = state.current_certificate(standard) else panic("a cited standard is registered")
-      :single(value) = certificate.values else panic("a standard keeps its kind")
-      Term { uncertainty: value.uncertainty, sensitivity, freedom: value.freedom }
+    :cited(standard, point) => {
+      value = certified_value(state, standard, point)
+        else panic("no point is missing, and a standard keeps its kind")
+      set: Text? = if point is none { none } else { standard }
+      Term { uncertainty: value.uncertainty, sensitivity, freedom: value.freedom, set }
     }
   }
 }
 
+fn certified_value(state: State, standard: Str, point: Code?) -> Value? {
+  certificate = state.current_certificate(standard) else panic("a cited standard is registered")
+  certificate.values.at(point)
+}
+
 pub fn Inputs.assess(self) -> Assessment {
-  claim @lead_to(result.outcome)
+  claim @lead_to(result)
   claim result.citations == @citations
 
-  Assessment { outcome: budget.evaluate(@terms, @accredited), citations: @citations }
+  outcome = @terms.map(terms => budget.evaluate(terms, @accredited))
+  Assessment { outcome, citations: @citations, missing_points: @missing_points }
 }
 
 // What the claims mean.
 
-// Whether this is the outcome that the line has with these certificates.
-pub spec fn is_current(outcome: Outcome, certificates: Certificates, line: Line) -> Bool {
+// Whether this is the assessment that the line has with these certificates.
+pub spec fn is_current(assessment: Assessment, certificates: Certificates, line: Line) -> Bool {
   opaque
 
-  claim if result { outcome.is_judged_against(line.accredited) }
+  claim if result and assessment.outcome is some(outcome) {
+    outcome.is_judged_against(line.accredited)
+  }
 
-  current_terms(certificates, line.contributions) is some(terms)
+  if not names_missing_points(assessment.missing_points, certificates, line) { return false }
+  outcome = assessment.outcome else return assessment.missing_points.size > 0
+  assessment.missing_points.size == 0
+    and current_terms(certificates, line.contributions) is some(terms)
     and outcome.is_right_for(terms)
     and outcome.is_judged_against(line.accredited)
 }
 
-pub spec fn Inputs.lead_to(self, outcome: Outcome) -> Bool {
-  outcome.is_right_for(@terms) and outcome.is_judged_against(@accredited)
+pub spec fn Inputs.lead_to(self, assessment: Assessment) -> Bool {
+  if assessment.missing_points != @missing_points { return false }
+  terms = @terms else return assessment.outcome is none
+  assessment.outcome is some(outcome)
+    and outcome.is_right_for(terms)
+    and outcome.is_judged_against(@accredited)
 }
 
-// One term for each contribution, or none if a cited standard has no certificate.
+// Whether these are just the points that the line cites and the current certificates lack.
+spec fn names_missing_points(names: [Text], certificates: Certificates, line: Line) -> Bool {
+  names.is_sorted() and every name: Text {
+    names.has(name) == any row in line.contributions {
+      cites_a_missing_point(certificates, row) and is_named(row, name)
+    }
+  }
+}
+
+spec fn is_named(contribution: Contribution, name: Text) -> Bool {
+  contribution.source is :cited(standard, some(point)) and name == "{standard}/{point}"
+}
+
+pub spec fn cites_a_missing_point(certificates: Certificates, contribution: Contribution) -> Bool {
+  :cited(standard, some(id)) = contribution.source else return false
+  not (current_values(certificates, standard) is some(:points(points))
+    and any point in points { point.id == id })
+}
+
+// One term for each contribution, or none if a certificate lacks what one of them cites.
 spec fn current_terms(certificates: Certificates, contributions: [Contribution]) -> [Term]? {
   last = contributions.last() else return []
   others = try current_terms(certificates, contributions[..contributions.size - 1])
@@ -70,14 +128,22 @@ spec fn current_term(certificates: Certificates, contribution: Contribution) -> 
   sensitivity = contribution.sensitivity
   match contribution.source {
     :stated(uncertainty, freedom) => Term { uncertainty, sensitivity, freedom }
-    :cited(standard) => {
-      // One of the store's rules gives the newest certificate this edition.
-      edition = min(certificates.count_in(:under(standard)), Int.max_value())
-      certificate = try certificates.row((standard, edition))
-      :single(value) = certificate.values else return none
+    :cited(standard, none) => {
+      :single(value) = try current_values(certificates, standard) else return none
       Term { uncertainty: value.uncertainty, sensitivity, freedom: value.freedom }
     }
+    :cited(standard, some(id)) => {
+      :points(points) = try current_values(certificates, standard) else return none
+      value = points[try points.find_where(point => point.id == id)].value
+      Term { uncertainty: value.uncertainty, sensitivity, freedom: value.freedom, set: standard }
+    }
   }
+}
+
+spec fn current_values(certificates: Certificates, standard: Text) -> Values? {
+  // One of the store's rules gives the newest certificate this edition.
+  edition = min(certificates.count_in(:under(standard)), Int.max_value())
+  certificates.row((standard, edition))?.values
 }
 
 proof fn terms_match(certificates: Certificates, contributions: [Contribution], terms: [Term]) {

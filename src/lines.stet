@@ -29,6 +29,7 @@ data ContributionBody is Json {
   name: Label,
   sensitivity: NonZero,
   standard: Code? = none,
+  point: Code? = none,
   form: Flat<Form> = Flat(Form {}),
 }
 
@@ -42,14 +43,18 @@ data LineBody is Json {
   budget: BudgetBody,
 }
 
-data ResultView is Json {
-  combined_uncertainty: Text,
-  effective_degrees_of_freedom: Text,
-  coverage_factor: Text,
-  expanded_uncertainty: Text,
-  flagged: Bool,
+// An unsupported line has `missing_points`, and nulls in place of its numbers and its flag.
+data ResultView {
+  combined_uncertainty: Text?,
+  effective_degrees_of_freedom: Text?,
+  coverage_factor: Text?,
+  expanded_uncertainty: Text?,
+  flagged: Bool?,
   awaits_recheck: Bool,
+  missing_points: List<Text>,
 }
+
+ResultView is Json { writes_null = true }
 
 data LineView is Json { id: Text, line: LineBody, result: ResultView }
 
@@ -84,18 +89,20 @@ fn contributions_of(state: State, rows: BudgetBody) -> Contributions {
   var contributions = List<Contribution>()
   for at, sent in rows {
     source = source_of(at, sent)
-    if source is :cited(standard) {
+    if source is :cited(standard, point) {
       current = state.current_certificate(standard)
         else fail bad_row(at, "standard", "standard {standard} isn't in the register")
-      if current.values.has_points() {
-        fail bad_row(at, "point", "standard {standard} has points, so name one")
+      if current.values.at(point) is none {
+        named = point else fail bad_row(at, "point", "standard {standard} has points, so name one")
+        fail bad_row(at, "point", "the certificate of standard {standard} has no point {named}")
       }
 
       if contributions.any(earlier => earlier.source == source) {
+        cited = point.map(named => "{standard}/{named}") else standard
         fail bad_row(
           at,
           "standard",
-          "standard {standard} is in an earlier row too, so combine the rows",
+          "standard {cited} is in an earlier row too, so combine the rows",
         )
       }
     }
@@ -106,7 +113,7 @@ fn contributions_of(state: State, rows: BudgetBody) -> Contributions {
   contributions
 }
 
-// The only outside text in `reason` is a standard's id, which is a `Code`.
+// The only outside text in `reason` is the ids of a standard and a point, which are `Code`s.
 fn bad_row(row: Int, field: Str, reason: LogLine) -> error.Error {
   error.with_field(error.bad_request(error.any_text(reason)), "budget[{row}].{field}")
 }
@@ -117,9 +124,10 @@ fn source_of(row: Int, sent: ContributionBody) -> Source {
       sent.form.value == Form {},
       "a contribution that cites a standard has no numbers of its own",
     )
-    return :cited(standard)
+    return :cited(standard, sent.point)
   }
 
+  if sent.point is not none { fail bad_row(row, "point", "needs a standard") }
   (uncertainty, freedom) = sent.form.value.read("budget[{row}].")
   :stated(uncertainty, freedom)
 }
@@ -147,14 +155,17 @@ fn remove(caller: SignedIn<Text>, request: Request, lab: Str, line: Str) -> Resp
 
 fn view(state: State, viewer: Viewer, id: Str) -> LineView {
   claim if succeeds and promises.flags_follow_claims(state) {
-    numerals.exceeds(result.result.expanded_uncertainty, result.line.accredited_claim.text())
-      == some(result.result.flagged)
+    match result.result.expanded_uncertainty {
+      some(expanded) => result.result.flagged is not none
+        and numerals.exceeds(expanded, result.line.accredited_claim.text()) == result.result.flagged
+      none => result.result.flagged is none
+    }
   }
 
   (line, assessment) = error.found(viewer.line(state, id))
   outcome = assessment.outcome
-  proof if outcome.is_judged_against(line.accredited) {
-    budget.flag_agrees_with_what_is_printed(outcome, line.accredited)
+  proof if outcome is some(found) and found.is_judged_against(line.accredited) {
+    budget.flag_agrees_with_what_is_printed(found, line.accredited)
   }
 
   LineView {
@@ -167,12 +178,13 @@ fn view(state: State, viewer: Viewer, id: Str) -> LineView {
       budget: line.contributions.map(body_of),
     },
     result: ResultView {
-      combined_uncertainty: outcome.combined_text(),
-      effective_degrees_of_freedom: "{outcome.freedom}",
-      coverage_factor: coverage.factor_text(outcome.factor),
-      expanded_uncertainty: outcome.expanded_text(),
-      flagged: outcome.is_flagged,
+      combined_uncertainty: outcome.map(found => found.combined_text()),
+      effective_degrees_of_freedom: outcome.map(found => "{found.freedom}"),
+      coverage_factor: outcome.map(found => coverage.factor_text(found.factor)),
+      expanded_uncertainty: outcome.map(found => found.expanded_text()),
+      flagged: outcome?.is_flagged,
       awaits_recheck: assessment.citations != state.current_citations(line),
+      missing_points: assessment.missing_points,
     },
   }
 }
@@ -180,7 +192,7 @@ fn view(state: State, viewer: Viewer, id: Str) -> LineView {
 fn body_of(contribution: Contribution) -> ContributionBody {
   Contribution { name, sensitivity, source } = contribution
   match source {
-    :cited(standard) => ContributionBody { name, sensitivity, standard }
+    :cited(standard, point) => ContributionBody { name, sensitivity, standard, point }
     :stated(uncertainty, freedom) => ContributionBody {
       name,
       sensitivity,

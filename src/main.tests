@@ -8,8 +8,8 @@ import server/rules
 import server/scenarios { anonymous, checkpoint, set_peer, wait }
 import server/two_worlds
 import ./steps {
-  add_standard, certificate, certificate_with, cites, expanded, log_in, new_lab, plain, point,
-  row_with, states, upload, with_points,
+  add_standard, certificate, certificate_with, cites, cites_point, expanded, log_in, new_lab, plain,
+  point, row_with, states, upload, with_points,
 }
 
 with scenarios
@@ -301,6 +301,7 @@ test "a line is computed as it's saved" {
         .put("expanded_uncertainty", "3.2")
         .put("flagged", false)
         .put("awaits_recheck", false)
+        .put("missing_points", List<Text>())
         .finish()
 
     expect ann.save("volts", "3.19", budget).status() == 200
@@ -489,6 +490,46 @@ test "an upload with wrong points, or of the other kind, is refused and starts n
 
     expect staff.get("/standards").body == register
     expect ann.rechecks().int_at("items.size") == 0
+  })
+}
+
+test "rows that cite points of one standard count as one contribution" {
+  with_server(() => {
+    staff = log_in("staff")
+    ann = new_lab(staff, "ann")
+    add_set_and_cell(staff)
+    budget = [cites_point("set", "100g"), row_with(plain("4")), cites_point("set", "200g", "-1")]
+    saved = ann.save("mass", "11", budget)
+    expect result_of(saved) == "5.00000 77 2.03 11 false"
+    expect saved.json_at("line.budget") == "[{budget.join(",")}]"
+  })
+}
+
+test "a row that repeats a point, or doesn't name one that's certified, is refused" {
+  with_server(() => {
+    staff = log_in("staff")
+    ann = new_lab(staff, "ann")
+    add_set_and_cell(staff)
+    wrong: List<(List<Text>, Text)> = [
+      ([cites_point("set", "100g"), cites_point("set", "100g", "2")], "budget[1].standard"),
+      ([cites_point("shunt", "100g")], "budget[0].standard"),
+      ([cites("set")], "budget[0].point"),
+      ([cites_point("set", "100G")], "budget[0].point"),
+      ([cites_point("cell", "100g")], "budget[0].point"),
+      ([cites_point("set", "100g"), cites("cell"), cites("set")], "budget[2].point"),
+      ([row_with(`"point":"100g",` + plain("1"))], "budget[0].point"),
+    ]
+
+    since = checkpoint()
+    for (budget, field) in wrong {
+      reply = ann.save("mass", "11", budget)
+      expect reply.status() == 400 and reply.text_at("field") == field
+    }
+
+    expect ann.line("mass").status() == 404
+
+    // What a lab cites is private.
+    expect not since.was_logged("100g") and not since.was_logged("100G")
   })
 }
 
@@ -835,9 +876,9 @@ test "the download has each recomputed line as the recheck found it" {
     expect rows_of(sheet) == [
       "line|quantity|range|unit|certificate|combined_uncertainty|effective_degrees_of_freedom|"
         + "coverage_factor|expanded_uncertainty|accredited_claim|flagged|"
-        + "previous_expanded_uncertainty|previously_flagged|changed_standards",
-      "loose|'=SUM(1,2)|1 V to 10 V|µV|C-2|2.23606|75|2.03|4.6|30|false|3.2|false|zener",
-      "tight|DC voltage|1 V to 10 V|µV|C-2|2.00000|infinite|2.00|4.0|3|true|2.0|false|zener",
+        + "previous_expanded_uncertainty|previously_flagged|changed_standards|missing_points",
+      "loose|'=SUM(1,2)|1 V to 10 V|µV|C-2|2.23606|75|2.03|4.6|30|false|3.2|false|zener|",
+      "tight|DC voltage|1 V to 10 V|µV|C-2|2.00000|infinite|2.00|4.0|3|true|2.0|false|zener|",
     ]
   })
 }
@@ -892,7 +933,7 @@ test "the mail lists cleared lines after the flagged ones" {
     since = checkpoint()
     _ = upload(staff, "bridge", certificate("C-2", "1.6"))
     wait(1h)
-    expect rows_of(ann.download()).count(row => row.ends_with("|bridge")) == 2
+    expect rows_of(ann.download()).count(row => row.ends_with("|bridge|")) == 2
     sent = since.outgoing_calls("MAIL")
     expect sent.size == 1
     expect sent[0].header("subject") == "ann's lab: 1 line over the accredited claim"
@@ -1045,8 +1086,8 @@ test "a recheck names the other standard whose new certificate took a line over"
     expect last_entry(since, "a", "C-2")
       == [heading, "  4.4 µV exceeds 3", "  New certificates: a b"]
     expect last_entry(since, "b", "C-3") == [heading, "  4.4 µV exceeds 3 (already flagged)"]
-    expect rows_of(ann.download(back: 1))[76].ends_with("|4.4|3|true|2.9|false|a b")
-    expect rows_of(ann.download())[76].ends_with("|4.4|3|true|4.4|true|")
+    expect rows_of(ann.download(back: 1))[76].ends_with("|4.4|3|true|2.9|false|a b|")
+    expect rows_of(ann.download())[76].ends_with("|4.4|3|true|4.4|true||")
   })
 }
 
@@ -1074,12 +1115,97 @@ test "of certificates that come together, the first recheck names them all, and 
     upload_together(staff, uploaded.map(standard => (standard, "1")))
     for at, standard in uploaded {
       changed = cited_ids.filter(id => at == 0 and uploaded.has(id)).join(" ")
-      expect rows_of(ann.download(back: uploaded.size - 1 - at))[76].ends_with("|true|{changed}")
+      expect rows_of(ann.download(back: uploaded.size - 1 - at))[76].ends_with("|true|{changed}|")
 
       remarks = last_entry(since, standard, "C-{at + 2}")[2..].join("\n")
       is_own = changed == "" or changed == standard
       expect remarks == if is_own { "" } else { "  New certificates: {changed}" }
     }
+  })
+}
+
+// The calibrator's certificate, with expanded uncertainties at 1V and 10V, and maybe a standard one
+// at 100V.
+fn calibrator(number: Str, at_1v: Str, at_100v: Str?, replaces: Str? = none) -> Text {
+  var points: List<Text> = [point("1V", expanded(at_1v, "2")), point("10V", expanded("4", "2"))]
+  if at_100v is some(uncertainty) { points.push(point("100V", plain(uncertainty))) }
+  with_points(number, points, replaces)
+}
+
+// Returns a download's rows, from the column after the certificate's.
+fn results_in(sheet: scenarios.Reply) -> List<Text> {
+  rows_of(sheet)[1..].map(row => row.split('|').list()[5..].join("|"))
+}
+
+test "a certificate's points are rechecked together, and a line whose point goes is unsupported" {
+  (restored, result) =
+    each(("20", "20.0000|infinite|2.00|40|50|false"), ("30", "30.0000|infinite|2.00|60|50|true"))
+  with_server(() => {
+    staff = log_in("staff")
+    ann = new_lab(staff, "ann")
+    first = calibrator("C-1", "1", "20")
+    _ = steps.add_standard_with(staff, "cal", first)
+    expect ann.client.get("/standards").json_at("items.0.certificate") == first
+    for (id, cited, accredited, expected) in [
+      ("a", "1V", "1.2", "1.0"),
+      ("b", "10V", "5", "4.0"),
+      ("c", "100V", "50", "40"),
+    ] {
+      saved = ann.save(id, accredited, [cites_point("cal", cited)])
+      expect saved.text_at("result.expanded_uncertainty") == expected
+      expect saved.json_at("result.missing_points") == "[]"
+    }
+
+    _ = upload(staff, "cal", calibrator("C-2", "1.5", "30"))
+    wait(1m)
+    expect ann.rechecks().int_at("items.size") == 1
+    before = ann.download()
+    expect results_in(before) == [
+      "0.750000|infinite|2.00|1.5|1.2|true|1.0|false|cal|",
+      "2.00000|infinite|2.00|4.0|5|false|4.0|false|cal|",
+      "30.0000|infinite|2.00|60|50|true|40|false|cal|",
+    ]
+
+    _ = upload(staff, "cal", calibrator("C-3", "1", none))
+    wait(1m)
+    expect results_in(ann.download())[2] == "||||50||60|true|cal|cal/100V"
+    again = ann.save("c", "50", [cites_point("cal", "100V")])
+    expect again.status() == 400 and again.text_at("field") == "budget[0].point"
+    scenarios.power_loss()
+    scenarios.start([])
+    expect result_of(ann.line("c")) == "null null null null null"
+    expect ann.line("c").json_at("result.missing_points") == `["cal/100V"]`
+    expect ann.download(back: 1).body == before.body
+
+    _ = upload(staff, "cal", calibrator("C-3a", "1", restored, replaces: "C-3"))
+    wait(1m)
+    expect results_in(ann.download())[2] == "{result}|||cal|"
+    expect ann.line("c").json_at("result.missing_points") == "[]"
+  })
+}
+
+test "a line stays unsupported through other rechecks, until it's saved without the points" {
+  with_server(() => {
+    staff = log_in("staff")
+    ann = new_lab(staff, "ann")
+    both = with_points("C-1", [point("10V", plain("1")), point("100V", plain("1"))])
+    _ = steps.add_standard_with(staff, "cal", both)
+    _ = add_standard(staff, "zener")
+    saved =
+      ann.save("z", "5", [cites_point("cal", "10V"), cites("zener"), cites_point("cal", "100V")])
+    expect saved.text_at("result.expanded_uncertainty") == "4.5"
+
+    _ = upload(staff, "cal", with_points("C-2", [point("1V", plain("1"))]))
+    wait(1m)
+    expect ann.line("z").json_at("result.missing_points") == `["cal/100V","cal/10V"]`
+
+    _ = upload(staff, "zener", certificate("C-2", "1"))
+    wait(1m)
+    expect results_in(ann.download()) == ["||||5||||zener|cal/100V cal/10V"]
+
+    mended = ann.save("z", "5", [cites("zener")])
+    expect result_of(mended) == "1.00000 infinite 2.00 2.0 false"
+    expect mended.json_at("result.missing_points") == "[]"
   })
 }
 
@@ -1130,7 +1256,7 @@ test "whatever fails, a certificate leads to one whole recheck and its mail" {
     wait(1h)
     rechecks = ann.rechecks()
     expect rechecks.int_at("items.size") == 1 and rechecks.int_at("items.0.flagged") == 30
-    expect rows_of(ann.download()).count(row => row.ends_with("|4.0|3|true|2.0|false|zener")) == 30
+    expect rows_of(ann.download()).count(row => row.ends_with("|4.0|3|true|2.0|false|zener|")) == 30
 
     // A second copy has the first one's id.
     ids = since.outgoing_calls("MAIL ann@example.com").map(sent => sent.header("message-id"))
@@ -1235,6 +1361,11 @@ fn set_up_customer(name: Str) -> Customer {
   )
   _ = upload(staff, standard, certificate_with("C-2", expanded("4", "2")))
   _ = upload(staff, standard, certificate("C-2a", "3", replaces: "C-2"))
+
+  set = "{standard}-set"
+  _ = steps.add_standard_with(staff, set, with_points("C-1", [point("1V", plain("1"))]))
+  _ = manager.save("{name}-point", "3", [cites_point(set, "1V")])
+  _ = upload(staff, set, with_points("C-2", [point("10V", expanded("1", "2"))]))
   manager.wait_for_rechecks()
   Customer {
     people: [manager.client],

@@ -101,9 +101,15 @@ fn letter_for(state: State, notice: Notice) -> Letter? {
 
 // `standard` is the recheck's own.
 fn entry(line: Str, finding: Finding, standard: Str) -> Text {
-  Finding { quantity, range, unit, accredited, previous, outcome, changed_standards, .. } = finding
+  Finding { quantity, range, unit, accredited, previous, changed_standards, .. } = finding
+  outcome = finding.outcome else panic("it was flagged or cleared")
   verdict = if outcome.is_flagged { "exceeds" } else { "is within" }
-  remark = if outcome.is_flagged and previous.is_flagged { " (already flagged)" } else { "" }
+  remark = if outcome.is_flagged and previous?.is_flagged == true {
+    " (already flagged)"
+  } else {
+    ""
+  }
+
   var text = "- {line}: {quantity}, {range}\n"
   text.add("  {outcome.expanded_text()} {unit} {verdict} {accredited}{remark}\n")
   if changed_standards.any(changed => changed != standard) {

@@ -1,5 +1,6 @@
 // What's proved of every change that a route or a job can make. None of this runs.
 import server/private_rows { Private }
+import ./budget { Outcome }
 import ./inputs
 import ./scope { Assessment, Line }
 import ./state { Certificates, Finding, Findings, State }
@@ -37,6 +38,7 @@ pub spec fn records_what_it_saves(before: State, after: State) -> Bool {
         and opened(after.assessments.row((lab, id))) is some(now)
         and was.outcome == finding.previous
         and now.outcome == finding.outcome
+        and now.missing_points == finding.missing_points
         and scope.names_what_changed(finding.changed_standards, was.citations, now.citations)
     }
   }
@@ -65,14 +67,15 @@ pub spec fn labs_are_registered(state: State) -> Bool {
 pub spec fn flags_follow_claims(state: State) -> Bool {
   in_lines = every key: (Text, Text) {
     if opened(state.lines.row(key)) is some(line)
-        and opened(state.assessments.row(key)) is some(assessment) {
-      assessment.outcome.is_judged_against(line.accredited)
+        and opened(state.assessments.row(key)) is some(assessment)
+        and assessment.outcome is some(outcome) {
+      outcome.is_judged_against(line.accredited)
     }
   }
 
   in_lines and every key: (Text, Text, Text) {
-    if opened(state.findings.row(key)) is some(finding) {
-      finding.outcome.is_judged_against(finding.accredited)
+    if opened(state.findings.row(key)) is some(finding) and finding.outcome is some(outcome) {
+      outcome.is_judged_against(finding.accredited)
     }
   }
 }
@@ -129,10 +132,7 @@ pub spec fn only_starts_rechecks(before: State, after: State) -> Bool {
 
 pub spec fn has_flagged_a_line(findings: Findings, lab: Text, recheck: Text) -> Bool {
   any key: (Text, Text, Text) {
-    key.0 == lab
-      and key.1 == recheck
-      and opened(findings.row(key)) is some(finding)
-      and finding.outcome.is_flagged
+    key.0 == lab and key.1 == recheck and flags(findings.row(key))
   }
 }
 
@@ -142,10 +142,16 @@ pub spec fn has_cleared_a_line(findings: Findings, lab: Text, recheck: Text) -> 
   }
 }
 
-// Whether the line was flagged before, and isn't now.
-pub spec fn clears(stored: Private<Finding>?) -> Bool {
-  opened(stored) is some(finding) and finding.previous.is_flagged and not finding.outcome.is_flagged
+pub spec fn flags(stored: Private<Finding>?) -> Bool {
+  opened(stored) is some(finding) and finding.outcome is some(outcome) and outcome.is_flagged
 }
+
+// Whether the line was flagged or unsupported before, and is now within its claim.
+pub spec fn clears(stored: Private<Finding>?) -> Bool {
+  opened(stored) is some(finding) and not passes(finding.previous) and passes(finding.outcome)
+}
+
+spec fn passes(outcome: Outcome?) -> Bool { outcome is some(found) and not found.is_flagged }
 
 pub spec fn is_current(
   line: Private<Line>?,
@@ -153,7 +159,7 @@ pub spec fn is_current(
   certificates: Certificates,
 ) -> Bool {
   saved = opened(line) else return true
-  opened(assessment) is some(found) and inputs.is_current(found.outcome, certificates, saved)
+  opened(assessment) is some(found) and inputs.is_current(found, certificates, saved)
 }
 
 // A row as its owner would read it.

@@ -32,7 +32,7 @@ Batches is jobs.Queue {
 
 // A worker's answer.
 pub type Computed { inputs: Inputs, assessment: Assessment }
-  claim @inputs.lead_to(@assessment.outcome)
+  claim @inputs.lead_to(@assessment)
 
 // The arithmetic is handed to workers, so that it's spread over the cores and holds up no change.
 pub locked port Workers = work_queue.Queue<List<Inputs>, List<Computed>>
@@ -132,7 +132,7 @@ fn compute(batch: List<Inputs>) -> List<Computed> {
 // exactly the inputs that it came from. It computes any other line itself, so that a stream of
 // edits can't keep a recheck from ending.
 fn reassess(state: State, line: Line, computed: [Computed]) -> Assessment {
-  claim inputs.is_current(result.outcome, state.certificates, line)
+  claim inputs.is_current(result, state.certificates, line)
 
   current = inputs.of_line(state, line)
   computed.first_where(answer => answer.inputs == current)?.assessment else current.assess()
@@ -191,6 +191,7 @@ fn save_batch(edit state: State, edit tx: Tx, job: NextBatch, computed: List<Com
       previous: previous.outcome,
       outcome: assessment.outcome,
       changed_standards: assessment.standards_changed_since(previous),
+      missing_points: assessment.missing_points,
     }
 
     recheck.last_line = id

@@ -1,11 +1,14 @@
 // These tests run the batches by hand, to put other changes between a worker's start and its save.
 import time
+import ./budget { Outcome }
 import ./certified { Value }
 import ./number { Number }
 import ./scope { Contribution, Line }
 import ./state { Certificate, Lab }
 
 fn amount(whole: Int) -> Number { Number.read("{whole}") else panic("it's a number") }
+
+fn expanded(outcome: Outcome?) -> Text { (outcome else panic("no point is cited")).expanded_text() }
 
 fn certify(edit state: State, standard: Str, uncertainty: Int) {
   edition = state.edition(standard) + 1
@@ -24,7 +27,7 @@ fn save_line_citing(edit state: State, id: Str, standards: [Text], sensitivity: 
   contributions = standards.map(standard => Contribution {
     name: "Reference",
     sensitivity: amount(sensitivity),
-    source: :cited(standard),
+    source: :cited(standard, none),
   })
 
   line = Line { quantity: "DC", range: "10 V", unit: "V", accredited: amount(10), contributions }
@@ -54,7 +57,7 @@ fn overtaken_by(meanwhile: fn(edit State)) -> List<Text> {
 
   viewer = access.viewer_for_recheck("north")
   expect recheck_of(state, viewer, job).finished_at is not none
-  state.assessments.all().values().map(stored => viewer.open(stored).outcome.expanded_text())
+  state.assessments.all().values().map(stored => expanded(viewer.open(stored).outcome))
 }
 
 test "a worker's answer never replaces a newer one" {
@@ -89,7 +92,7 @@ test "an older line that cites a standard twice is rechecked once, with independ
   job = start_with(edit state, edit tx, [])
   save_batch(edit state, edit tx, job, [])
   expect findings_in(state) is [found]
-    and (found.previous.expanded_text(), found.outcome.expanded_text()) == ("2.9", "5.7")
+    and (expanded(found.previous), expanded(found.outcome)) == ("2.9", "5.7")
     and found.changed_standards == ["zener"]
 }
 
@@ -137,8 +140,8 @@ test "a recheck finds each citing line once, whatever is edited between its batc
   for id in untouched {
     finding = state.findings.get(("north", job.recheck, id)).map(stored => viewer.open(stored))
     expect finding is some(found)
-      and (found.previous.expanded_text(), found.outcome.expanded_text()) == ("2.0", "4.0")
+      and (expanded(found.previous), expanded(found.outcome)) == ("2.0", "4.0")
   }
 
-  expect findings_in(state).all(finding => finding.outcome.expanded_text() != "2.0")
+  expect findings_in(state).all(finding => expanded(finding.outcome) != "2.0")
 }

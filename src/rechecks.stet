@@ -87,35 +87,45 @@ table Column                    | format: csv.ColumnFormat {
   previous_expanded_uncertainty | :general
   previously_flagged            | :general
   changed_standards             | :words
+  missing_points                | :words
 }
 
+// An unsupported line's result has empty cells.
 fn cell(column: Column, line: Str, finding: Finding) -> Text {
+  Finding { previous, outcome, .. } = finding
   match column {
     :line => line
     :quantity => finding.quantity
     :range => finding.range
     :unit => finding.unit
     :certificate => finding.certificate
-    :combined_uncertainty => finding.outcome.combined_text()
-    :effective_degrees_of_freedom => "{finding.outcome.freedom}"
-    :coverage_factor => coverage.factor_text(finding.outcome.factor)
-    :expanded_uncertainty => finding.outcome.expanded_text()
+    :combined_uncertainty => outcome.map(now => now.combined_text()) else ""
+    :effective_degrees_of_freedom => outcome.map(now => "{now.freedom}") else ""
+    :coverage_factor => outcome.map(now => coverage.factor_text(now.factor)) else ""
+    :expanded_uncertainty => outcome.map(now => now.expanded_text()) else ""
     :accredited_claim => "{finding.accredited}"
-    :flagged => "{finding.outcome.is_flagged}"
-    :previous_expanded_uncertainty => finding.previous.expanded_text()
-    :previously_flagged => "{finding.previous.is_flagged}"
+    :flagged => outcome.map(now => "{now.is_flagged}") else ""
+    :previous_expanded_uncertainty => previous.map(was => was.expanded_text()) else ""
+    :previously_flagged => previous.map(was => "{was.is_flagged}") else ""
     :changed_standards => finding.changed_standards.join(" ")
+    :missing_points => finding.missing_points.join(" ")
   }
 }
 
 // `promises.flags_follow_claims` says that every saved finding meets the `require`.
 pub proof fn a_row_is_flagged_as_its_numbers_say(line: Str, finding: Finding) {
-  require finding.outcome.is_judged_against(finding.accredited)
+  require if finding.outcome is some(outcome) { outcome.is_judged_against(finding.accredited) }
   claim if cell(:expanded_uncertainty, line, finding) returns expanded
       and cell(:accredited_claim, line, finding) returns accredited
       and cell(:flagged, line, finding) returns flagged {
-    numerals.exceeds(expanded, accredited) == some(flagged == "true")
+    if finding.outcome is none {
+      expanded == "" and flagged == ""
+    } else {
+      numerals.exceeds(expanded, accredited) == some(flagged == "true")
+    }
   }
 
-  budget.flag_agrees_with_what_is_printed(finding.outcome, finding.accredited)
+  if finding.outcome is some(outcome) {
+    budget.flag_agrees_with_what_is_printed(outcome, finding.accredited)
+  }
 }

@@ -5,8 +5,11 @@ import ./names { Code, Label }
 import ./number { NonZero, Positive }
 import ./uncertainty { Uncertainty }
 
-// A contribution that cites a standard takes both numbers from its current certificate.
-pub type Source = stated(uncertainty: Uncertainty, freedom: StatedFreedom) | cited(Code)
+// A contribution that cites a standard takes both numbers from its current certificate. It names a
+// point exactly if the standard's certificates have them.
+pub type Source =
+  | stated(uncertainty: Uncertainty, freedom: StatedFreedom)
+  | cited(standard: Code, point: Code?)
 
 pub data Contribution { name: Label, sensitivity: NonZero, source: Source }
 
@@ -16,7 +19,7 @@ pub Contribution is store.Row {
   fn upgrade(take old: ContributionV1) -> Contribution {
     source: Source = match old.source {
       :stated(uncertainty, freedom) => :stated(:standard(uncertainty), freedom)
-      :cited(standard) => :cited(standard)
+      :cited(standard) => :cited(standard, none)
     }
 
     Contribution { name: old.name, sensitivity: old.sensitivity, source }
@@ -40,7 +43,7 @@ pub data Line {
   contributions: Contributions,
 }
 
-// The arithmetic takes rows to be uncorrelated, which two that cite one standard aren't. This isn't
+// Two rows that cite one standard, at the same point if it has any, have the same error. This isn't
 // a `where`, since an older line may break it and still has to open.
 pub spec fn cites_each_once(contributions: [Contribution]) -> Bool {
   every at, later in contributions {
@@ -51,7 +54,7 @@ pub spec fn cites_each_once(contributions: [Contribution]) -> Bool {
 }
 
 pub spec fn Line.cites(self, standard: Text) -> Bool {
-  any contribution in @contributions { contribution.source is :cited(id) and id == standard }
+  any contribution in @contributions { contribution.source is :cited(id, _) and id == standard }
 }
 
 // The standards that the budget cites, each once.
@@ -60,7 +63,7 @@ pub fn Line.cited(self) -> List<Text> {
 
   var standards = List<Text>()
   for contribution in @contributions {
-    if contribution.source is :cited(standard) { standards.push_unique(standard) }
+    if contribution.source is :cited(standard, _) { standards.push_unique(standard) }
   }
 
   standards
@@ -69,7 +72,13 @@ pub fn Line.cited(self) -> List<Text> {
 // Which of a standard's certificates was used.
 pub data Citation { standard: Text, edition: Int }
 
-pub data Assessment { outcome: Outcome, citations: List<Citation> }
+// A line that cites a point which its certificate lacks is unsupported, and has no outcome.
+// `missing_points` are as in "cal/100V", in byte order.
+pub data Assessment {
+  outcome: Outcome?,
+  citations: List<Citation>,
+  missing_points: List<Text> = [],
+}
 
 // The standards whose certificate isn't the one behind `previous`, in byte order.
 pub fn Assessment.standards_changed_since(self, previous: Assessment) -> List<Text> {

@@ -103,15 +103,17 @@ pub data Recheck {
 // later. `certificate` is the number of the one that was used, which is newer than the recheck's
 // own if another came before the line's turn. `changed_standards` are those whose certificate isn't
 // the one behind `previous`, in byte order. It's empty in findings that are older than the field.
+// An unsupported line has no outcome, and `missing_points` says why.
 pub data Finding {
   quantity: Text,
   range: Text,
   unit: Text,
   accredited: Positive,
   certificate: Text,
-  previous: Outcome,
-  outcome: Outcome,
+  previous: Outcome?,
+  outcome: Outcome?,
   changed_standards: List<Text> = [],
+  missing_points: List<Text> = [],
 }
 
 // Both are by lab and recheck.
@@ -121,8 +123,7 @@ pub FindingIndexes is store.Indexes<(Text, Text, Text), Private<Finding>> {
   fn add_keys(edit self, key: (Text, Text, Text), stored: Private<Finding>) {
     claim every other: (Text, Text) {
       @flagged.has(other)
-        == ((old @flagged).has(other)
-          or other == (key.0, key.1) and promises.opened(some(stored))?.outcome.is_flagged == true)
+        == ((old @flagged).has(other) or other == (key.0, key.1) and promises.flags(some(stored)))
     }
 
     claim every other: (Text, Text) {
@@ -131,9 +132,10 @@ pub FindingIndexes is store.Indexes<(Text, Text, Text), Private<Finding>> {
     }
 
     finding = stored.read_for_index(@flagged)
-    if finding.outcome.is_flagged {
+    outcome = finding.outcome else return
+    if outcome.is_flagged {
       @flagged.add((key.0, key.1))
-    } else if finding.previous.is_flagged {
+    } else if finding.previous?.is_flagged != false {
       @cleared.add((key.0, key.1))
     }
   }

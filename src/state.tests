@@ -22,7 +22,7 @@ fn line_citing(standard: Str) -> Line {
   contribution = Contribution {
     name: "Reference",
     sensitivity: amount("1"),
-    source: :cited(standard),
+    source: :cited(standard, none),
   }
 
   Line {

@@ -150,6 +150,15 @@ pub fn cites(standard: Str, sensitivity: Str = "1") -> Text {
     .finish()
 }
 
+pub fn cites_point(standard: Str, id: Str, sensitivity: Str = "1") -> Text {
+  json.object()
+    .put("name", "Reference")
+    .put("sensitivity", sensitivity)
+    .put("standard", standard)
+    .put("point", id)
+    .finish()
+}
+
 pub fn states(uncertainty: Str, freedom: Str) -> Text {
   json.object()
     .put("name", "Repeatability")
