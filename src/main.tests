@@ -1137,9 +1137,27 @@ fn results_in(sheet: scenarios.Reply) -> List<Text> {
   rows_of(sheet)[1..].map(row => row.split('|').list()[5..].join("|"))
 }
 
+// Uploads a certificate, and returns the subject of its one mail, and then that mail's entries.
+fn mail_for(staff: scenarios.TestClient, standard: Str, sent: Str) -> List<Text> {
+  since = checkpoint()
+  expect upload(staff, standard, sent).status() == 201
+  wait(1m)
+  [letter] = since.outgoing_calls("MAIL") else panic("the recheck has one mail")
+  text = letter.body.lines().map(line => "{line}")
+  ["{letter.header("subject")}"] + copy text[4..text.size - 2]
+}
+
+fn newest_counts(lab: steps.Manager) -> List<Int> {
+  rechecks = lab.rechecks()
+  ["recomputed", "flagged", "unsupported"].map(name => rechecks.int_at("items.0.{name}"))
+}
+
 test "a certificate's points are rechecked together, and a line whose point goes is unsupported" {
-  (restored, result) =
-    each(("20", "20.0000|infinite|2.00|40|50|false"), ("30", "30.0000|infinite|2.00|60|50|true"))
+  (restored, result, subject, verdict) = each(
+    ("20", "20.0000|infinite|2.00|40|50|false", "back within", "  40 µV is within 50"),
+    ("30", "30.0000|infinite|2.00|60|50|true", "over", "  60 µV exceeds 50"),
+  )
+
   with_server(() => {
     staff = log_in("staff")
     ann = new_lab(staff, "ann")
@@ -1156,8 +1174,8 @@ test "a certificate's points are rechecked together, and a line whose point goes
       expect saved.json_at("result.missing_points") == "[]"
     }
 
-    _ = upload(staff, "cal", calibrator("C-2", "1.5", "30"))
-    wait(1m)
+    expect mail_for(staff, "cal", calibrator("C-2", "1.5", "30"))[0]
+      == "ann's lab: 2 lines over the accredited claim"
     expect ann.rechecks().int_at("items.size") == 1
     before = ann.download()
     expect results_in(before) == [
@@ -1166,8 +1184,18 @@ test "a certificate's points are rechecked together, and a line whose point goes
       "30.0000|infinite|2.00|60|50|true|40|false|cal|",
     ]
 
-    _ = upload(staff, "cal", calibrator("C-3", "1", none))
-    wait(1m)
+    expect mail_for(staff, "cal", calibrator("C-3", "1", none)) == [
+      "ann's lab: 1 line without a certified point",
+      "Without a certified point:",
+      "- c: DC voltage, 1 V to 10 V",
+      "  Missing: cal/100V",
+      "",
+      "Back within their claim:",
+      "- a: DC voltage, 1 V to 10 V",
+      "  1.0 µV is within 1.2",
+    ]
+
+    expect newest_counts(ann) == [3, 0, 1]
     expect results_in(ann.download())[2] == "||||50||60|true|cal|cal/100V"
     again = ann.save("c", "50", [cites_point("cal", "100V")])
     expect again.status() == 400 and again.text_at("field") == "budget[0].point"
@@ -1177,8 +1205,8 @@ test "a certificate's points are rechecked together, and a line whose point goes
     expect ann.line("c").json_at("result.missing_points") == `["cal/100V"]`
     expect ann.download(back: 1).body == before.body
 
-    _ = upload(staff, "cal", calibrator("C-3a", "1", restored, replaces: "C-3"))
-    wait(1m)
+    mail = mail_for(staff, "cal", calibrator("C-3a", "1", restored, replaces: "C-3"))
+    expect mail[0] == "ann's lab: 1 line {subject} the accredited claim" and mail.last() == verdict
     expect results_in(ann.download())[2] == "{result}|||cal|"
     expect ann.line("c").json_at("result.missing_points") == "[]"
   })
@@ -1195,17 +1223,139 @@ test "a line stays unsupported through other rechecks, until it's saved without 
       ann.save("z", "5", [cites_point("cal", "10V"), cites("zener"), cites_point("cal", "100V")])
     expect saved.text_at("result.expanded_uncertainty") == "4.5"
 
-    _ = upload(staff, "cal", with_points("C-2", [point("1V", plain("1"))]))
-    wait(1m)
+    mail = mail_for(staff, "cal", with_points("C-2", [point("1V", plain("1"))]))
+    expect mail.last() == "  Missing: cal/100V cal/10V"
     expect ann.line("z").json_at("result.missing_points") == `["cal/100V","cal/10V"]`
 
-    _ = upload(staff, "zener", certificate("C-2", "1"))
-    wait(1m)
+    expect mail_for(staff, "zener", certificate("C-2", "1")) == mail
+    expect newest_counts(ann) == [1, 0, 1]
     expect results_in(ann.download()) == ["||||5||||zener|cal/100V cal/10V"]
 
+    since = checkpoint()
     mended = ann.save("z", "5", [cites("zener")])
     expect result_of(mended) == "1.00000 infinite 2.00 2.0 false"
     expect mended.json_at("result.missing_points") == "[]"
+    wait(1h)
+    expect since.outgoing_calls("MAIL").is_empty()
+  })
+}
+
+test "an unsupported line's entry names the certificates that came together" {
+  with_server(() => {
+    staff = log_in("staff")
+    ann = new_lab(staff, "ann")
+    _ = add_standard(staff, "a")
+    _ = steps.add_standard_with(staff, "cal", calibrator("C-1", "1", "20"))
+    for id in List.filled_by(75, i => "{i}") + ["z"] {
+      _ = ann.save(id, "50", [cites("a"), cites_point("cal", "100V")])
+    }
+
+    since = checkpoint()
+    scenarios.set_disk_fault(:slow(100ms))
+    _ = upload(staff, "a", certificate("C-2", "1"))
+    _ = upload(staff, "cal", calibrator("C-3", "1", none))
+    scenarios.set_disk_fault(:ok)
+    wait(1m)
+    expect last_entry(since, "a", "C-2")[1..]
+      == ["  Missing: cal/100V", "  New certificates: a cal"]
+    expect last_entry(since, "cal", "C-3")[1..] == ["  Missing: cal/100V"]
+  })
+}
+
+// What a certificate says at a point, and so what becomes of a line that claims 3 and cites only
+// it.
+type Standing = within | over | missing
+
+fn certifying(number: Str, standings: [Standing]) -> Text {
+  var points: List<Text> = [point("spare", plain("1"))]
+  for at, standing in standings {
+    if standing is :missing { continue }
+    points.push(point("p{at}", plain(if standing is :over { "2" } else { "1" })))
+  }
+
+  with_points(number, points)
+}
+
+type Certifications = List<[Standing; 4]> where it.size <= 4
+
+test "whatever points come and go, the mail lists just the flagged, unsupported and cleared lines" (
+  history: Certifications,
+) {
+  set_time_limit(5m)
+  with_server(() => {
+    staff = log_in("staff")
+    ann = new_lab(staff, "ann")
+    var was = [Standing.within; 4]
+    _ = steps.add_standard_with(staff, "cal", certifying("C-1", was))
+    for at in 0..4 { _ = ann.save("{at}", "3", [cites_point("cal", "p{at}")]) }
+
+    for edition, now in history {
+      var over = List<Text>(), missing = List<Text>(), cleared = List<Text>()
+      for at, standing in now {
+        heading = "- {at}: DC voltage, 1 V to 10 V\n"
+        remark = if was[at] is :over { " (already flagged)" } else { "" }
+        match standing {
+          :over => over.push("{heading}  4.0 µV exceeds 3{remark}")
+          :missing => missing.push("{heading}  Missing: cal/p{at}")
+          :within => if was[at] is not :within { cleared.push("{heading}  2.0 µV is within 3") }
+        }
+      }
+
+      sections: List<(Text, List<Text>, Text)> = [
+        ("", over, "over the accredited claim"),
+        ("Without a certified point:\n", missing, "without a certified point"),
+        ("Back within their claim:\n", cleared, "back within the accredited claim"),
+      ]
+
+      listed = sections.filter(section => not section.1.is_empty())
+      sent = certifying("D-{edition}", now)
+      if listed.first() is some((_, first, verdict)) {
+        mail = mail_for(staff, "cal", sent)
+        expect mail[0] == "ann's lab: {first.size.with_noun("line", "lines")} {verdict}"
+        expect mail[1..].join("\n")
+          == listed.map(section => section.0 + section.1.join("\n")).join("\n\n")
+      } else {
+        since = checkpoint()
+        _ = upload(staff, "cal", sent)
+        wait(1m)
+        expect since.outgoing_calls("MAIL").is_empty()
+      }
+
+      expect newest_counts(ann) == [4, over.size, missing.size]
+      for at, standing in now {
+        flag = match standing {
+          :within => "false"
+          :over => "true"
+          :missing => "null"
+        }
+
+        expect ann.line("{at}").json_at("result.flagged") == flag
+      }
+
+      was = now
+    }
+  })
+}
+
+test "a line that's saved as its point is dropped is refused, or else comes to be unsupported" {
+  set_time_limit(5m)
+  with_server(() => {
+    staff = log_in("staff")
+    ann = new_lab(staff, "ann")
+    _ = steps.add_standard_with(staff, "cal", calibrator("C-1", "1", "20"))
+    since = checkpoint()
+    statuses = simulate(only: [], () => tasks.map_index(2, i => match i {
+      0 => upload(staff, "cal", calibrator("C-2", "1", none)).status()
+      else => ann.save("c", "50", [cites_point("cal", "100V")]).status()
+    }))
+
+    wait(1m)
+    if statuses == [201, 201] {
+      expect result_of(ann.line("c")) == "null null null null null"
+      expect since.outgoing_calls("MAIL").size == 1
+    } else {
+      expect statuses == [201, 400] and ann.line("c").status() == 404
+    }
   })
 }
 
@@ -1365,7 +1515,10 @@ fn set_up_customer(name: Str) -> Customer {
   set = "{standard}-set"
   _ = steps.add_standard_with(staff, set, with_points("C-1", [point("1V", plain("1"))]))
   _ = manager.save("{name}-point", "3", [cites_point(set, "1V")])
-  _ = upload(staff, set, with_points("C-2", [point("10V", expanded("1", "2"))]))
+  _ = upload(staff, set, with_points("C-2", [
+    point("2V", plain("1")),
+    point("10V", expanded("1", "2")),
+  ]))
   manager.wait_for_rechecks()
   Customer {
     people: [manager.client],

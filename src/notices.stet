@@ -1,4 +1,4 @@
-// Mailing a lab's quality managers the lines that a recheck flagged or cleared.
+// Mailing a lab's quality managers the lines that a recheck flagged, cleared or found unsupported.
 import error
 import json { Json }
 import settings
@@ -77,9 +77,17 @@ fn letter_for(state: State, notice: Notice) -> Letter? {
     text.add(entry(row.key().2, viewer.open(row.value()), recheck.standard))
   }
 
+  if recheck.unsupported > 0 {
+    if recheck.flagged > 0 { text.add("\n") }
+    text.add("Without a certified point:\n")
+    for row in state.findings.all_with_key(it => it.unsupported, key) {
+      text.add(entry(row.key().2, viewer.open(row.value()), recheck.standard))
+    }
+  }
+
   cleared = state.count_cleared(notice.lab, notice.recheck)
   if cleared > 0 {
-    if recheck.flagged > 0 { text.add("\n") }
+    if recheck.flagged > 0 or recheck.unsupported > 0 { text.add("\n") }
     text.add("Back within their claim:\n")
     for row in state.findings.all_with_key(it => it.cleared, key) {
       text.add(entry(row.key().2, viewer.open(row.value()), recheck.standard))
@@ -88,30 +96,29 @@ fn letter_for(state: State, notice: Notice) -> Letter? {
 
   text.add("\nThe full recheck: GET /labs/{notice.lab}/rechecks/{notice.recheck}/lines.csv\n")
   (count, verdict) = if recheck.flagged > 0 {
-    (recheck.flagged, "over")
+    (recheck.flagged, "over the accredited claim")
+  } else if recheck.unsupported > 0 {
+    (recheck.unsupported, "without a certified point")
   } else {
-    (cleared, "back within")
+    (cleared, "back within the accredited claim")
   }
 
-  Letter {
-    subject: "{lab.name}: {count.with_noun("line", "lines")} {verdict} the accredited claim",
-    text,
-  }
+  Letter { subject: "{lab.name}: {count.with_noun("line", "lines")} {verdict}", text }
 }
 
 // `standard` is the recheck's own.
 fn entry(line: Str, finding: Finding, standard: Str) -> Text {
   Finding { quantity, range, unit, accredited, previous, changed_standards, .. } = finding
-  outcome = finding.outcome else panic("it was flagged or cleared")
-  verdict = if outcome.is_flagged { "exceeds" } else { "is within" }
-  remark = if outcome.is_flagged and previous?.is_flagged == true {
-    " (already flagged)"
+  var text = "- {line}: {quantity}, {range}\n"
+  if finding.outcome is some(outcome) {
+    verdict = if outcome.is_flagged { "exceeds" } else { "is within" }
+    was_flagged = previous?.is_flagged == true
+    remark = if outcome.is_flagged and was_flagged { " (already flagged)" } else { "" }
+    text.add("  {outcome.expanded_text()} {unit} {verdict} {accredited}{remark}\n")
   } else {
-    ""
+    text.add("  Missing: {finding.missing_points.join(" ")}\n")
   }
 
-  var text = "- {line}: {quantity}, {range}\n"
-  text.add("  {outcome.expanded_text()} {unit} {verdict} {accredited}{remark}\n")
   if changed_standards.any(changed => changed != standard) {
     text.add("  New certificates: {changed_standards.join(" ")}\n")
   }

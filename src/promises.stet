@@ -127,12 +127,19 @@ pub spec fn only_starts_rechecks(before: State, after: State) -> Bool {
         and opened(after.rechecks.row(key)) is some(recheck)
         and recheck.recomputed == 0
         and recheck.flagged == 0
+        and recheck.unsupported == 0
   }
 }
 
 pub spec fn has_flagged_a_line(findings: Findings, lab: Text, recheck: Text) -> Bool {
   any key: (Text, Text, Text) {
     key.0 == lab and key.1 == recheck and flags(findings.row(key))
+  }
+}
+
+pub spec fn has_an_unsupported_line(findings: Findings, lab: Text, recheck: Text) -> Bool {
+  any key: (Text, Text, Text) {
+    key.0 == lab and key.1 == recheck and is_unsupported(findings.row(key))
   }
 }
 
@@ -144,6 +151,10 @@ pub spec fn has_cleared_a_line(findings: Findings, lab: Text, recheck: Text) -> 
 
 pub spec fn flags(stored: Private<Finding>?) -> Bool {
   opened(stored) is some(finding) and finding.outcome is some(outcome) and outcome.is_flagged
+}
+
+pub spec fn is_unsupported(stored: Private<Finding>?) -> Bool {
+  opened(stored) is some(finding) and finding.outcome is none
 }
 
 // Whether the line was flagged or unsupported before, and is now within its claim.

@@ -145,12 +145,13 @@ fn save_batch(edit state: State, edit tx: Tx, job: NextBatch, computed: List<Com
   claim if promises.flags_follow_claims(old state) { promises.flags_follow_claims(state) }
 
   // A recheck goes on until it's finished. Then there's mail exactly if it flagged or cleared a
-  // line.
+  // line, or found one unsupported.
   claim job.is_finished_in(state) or queue_batch(job: job) called
   claim if not job.is_finished_in(old state) {
     (notices.queue(lab: job.lab, recheck: job.recheck) called)
       == (job.is_finished_in(state)
         and (promises.has_flagged_a_line(state.findings, job.lab, job.recheck)
+          or promises.has_an_unsupported_line(state.findings, job.lab, job.recheck)
           or promises.has_cleared_a_line(state.findings, job.lab, job.recheck)))
   }
 
@@ -199,12 +200,13 @@ fn save_batch(edit state: State, edit tx: Tx, job: NextBatch, computed: List<Com
     state.assessments.put((job.lab, id), Private(job.lab, assessment))
   }
 
-  (recomputed, flagged) = state.count_findings(job.lab, job.recheck)
+  (recomputed, flagged, unsupported) = state.count_findings(job.lab, job.recheck)
   recheck.recomputed = recomputed
   recheck.flagged = flagged
+  recheck.unsupported = unsupported
   if next_lines(state, job.lab, recheck).is_empty() {
     recheck.finished_at = tx.now
-    if flagged > 0 or state.count_cleared(job.lab, job.recheck) > 0 {
+    if flagged > 0 or unsupported > 0 or state.count_cleared(job.lab, job.recheck) > 0 {
       notices.queue(state, edit tx, job.lab, job.recheck)
     }
   } else {

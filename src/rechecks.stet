@@ -26,13 +26,24 @@ data RecheckView {
   finished_at: Moment?,
   recomputed: Int,
   flagged: Int,
+  unsupported: Int,
 }
 
 RecheckView is Json { writes_null = true }
 
 fn view(id: Str, recheck: Recheck) -> RecheckView {
-  Recheck { standard, certificate, started_at, finished_at, recomputed, flagged, .. } = recheck
-  RecheckView { id, standard, certificate, started_at, finished_at, recomputed, flagged }
+  Recheck { standard, certificate, started_at, finished_at, recomputed, flagged, unsupported, .. } =
+    recheck
+  RecheckView {
+    id,
+    standard,
+    certificate,
+    started_at,
+    finished_at,
+    recomputed,
+    flagged,
+    unsupported,
+  }
 }
 
 // The newest is first.

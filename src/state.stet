@@ -97,6 +97,7 @@ pub data Recheck {
   last_line: Text = "",
   recomputed: Int = 0,
   flagged: Int = 0,
+  unsupported: Int = 0,
 }
 
 // What a recheck found for a line. It has its own copy of the line's text, which may be edited
@@ -116,8 +117,12 @@ pub data Finding {
   missing_points: List<Text> = [],
 }
 
-// Both are by lab and recheck.
-pub data FindingIndexes { flagged: store.Index<(Text, Text)>, cleared: store.Index<(Text, Text)> }
+// All are by lab and recheck.
+pub data FindingIndexes {
+  flagged: store.Index<(Text, Text)>,
+  unsupported: store.Index<(Text, Text)>,
+  cleared: store.Index<(Text, Text)>,
+}
 
 pub FindingIndexes is store.Indexes<(Text, Text, Text), Private<Finding>> {
   fn add_keys(edit self, key: (Text, Text, Text), stored: Private<Finding>) {
@@ -127,12 +132,18 @@ pub FindingIndexes is store.Indexes<(Text, Text, Text), Private<Finding>> {
     }
 
     claim every other: (Text, Text) {
+      @unsupported.has(other)
+        == ((old @unsupported).has(other)
+          or other == (key.0, key.1) and promises.is_unsupported(some(stored)))
+    }
+
+    claim every other: (Text, Text) {
       @cleared.has(other)
         == ((old @cleared).has(other) or other == (key.0, key.1) and promises.clears(some(stored)))
     }
 
     finding = stored.read_for_index(@flagged)
-    outcome = finding.outcome else return
+    outcome = finding.outcome else return @unsupported.add((key.0, key.1))
     if outcome.is_flagged {
       @flagged.add((key.0, key.1))
     } else if finding.previous?.is_flagged != false {
@@ -189,11 +200,16 @@ pub fn State.current_citations(self, line: Line) -> List<Citation> {
   line.cited().map(standard => Citation { standard, edition: @edition(standard) })
 }
 
-// How many findings a recheck has, and how many of those are flagged.
-pub fn State.count_findings(self, lab: Str, recheck: Str) -> (Int, Int) {
+// How many findings a recheck has, how many of those are flagged, and how many are unsupported.
+pub fn State.count_findings(self, lab: Str, recheck: Str) -> (Int, Int, Int) {
   claim (result.1 > 0) == promises.has_flagged_a_line(@findings, lab, recheck)
+  claim (result.2 > 0) == promises.has_an_unsupported_line(@findings, lab, recheck)
 
-  (@findings.count_under((lab, recheck)), @findings.count_by(it => it.flagged, (lab, recheck)))
+  (
+    @findings.count_under((lab, recheck)),
+    @findings.count_by(it => it.flagged, (lab, recheck)),
+    @findings.count_by(it => it.unsupported, (lab, recheck)),
+  )
 }
 
 pub fn State.count_cleared(self, lab: Str, recheck: Str) -> Int {
@@ -363,8 +379,8 @@ fn citations_in(stored: Private<Assessment>?, reader: Reader) -> List<Citation>?
   (try (try stored).read(reader)).citations
 }
 
-fn counts_in(stored: Private<Recheck>?) -> (Int, Int) {
-  row = stored else return (0, 0)
+fn counts_in(stored: Private<Recheck>?) -> (Int, Int, Int) {
+  row = stored else return (0, 0, 0)
   recheck = row.read(private_rows.read_as(row.owner)) else panic("it's read as its owner")
-  (recheck.recomputed, recheck.flagged)
+  (recheck.recomputed, recheck.flagged, recheck.unsupported)
 }

@@ -61,13 +61,14 @@ fn add_finding(edit state: State, id: Str, accredited: Str) {
   state.findings.put(("north", "first", id), Private("north", finding))
 }
 
-fn set_counts(edit state: State, recomputed: Int, flagged: Int) {
+fn set_counts(edit state: State, recomputed: Int, flagged: Int, unsupported: Int = 0) {
   recheck = Recheck {
     standard: "zener",
     certificate: "C-1",
     started_at: Moment.epoch(),
     recomputed,
     flagged,
+    unsupported,
   }
 
   state.rechecks.put(("north", "first"), Private("north", recheck))
@@ -189,6 +190,7 @@ test "a recheck's counts are those of its findings" {
   rule = "a recheck's counts are those of its findings"
   expect broken_rule("", state => set_counts(edit state, 2, 0)) == rule
   expect broken_rule("", state => set_counts(edit state, 1, 1)) == rule
+  expect broken_rule("", state => set_counts(edit state, 1, 0, unsupported: 1)) == rule
   expect broken_rule("", state => add_finding(edit state, "amps", "1")) == rule
   for flagged in 0..=2 {
     broken = broken_rule("", state => {
