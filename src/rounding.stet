@@ -37,6 +37,18 @@ pub fn root_rounded_up(square: Fraction) -> TwoDigits {
 
   var exponent: Size = 0
   var step = Integer.from_int(1)
+
+  // An ordinary root has over 120 digits, so most of the way is taken ten digits at a time.
+  while is_below_root(step.mul_int(99_000_000_000), whole) {
+    invariant step.value() == big.power(10, exponent)
+    invariant exponent == 0 or not reaches_root(99 * big.power(10, exponent - 1), square.value())
+
+    proof big.exponents_add(10, exponent, 9)
+    proof big.exponents_add(10, exponent, 10)
+    exponent += 10
+    step = step.mul_int(10_000_000_000)
+  }
+
   while is_below_root(step.mul_int(99), whole) {
     invariant step.value() == big.power(10, exponent)
 

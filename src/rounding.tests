@@ -8,6 +8,14 @@ test "a root that has two digits stays as it is, and a hair more goes up" {
   expect rounded_root(root * root + 1) == next
 }
 
+test "a long root is rounded alike, whatever its length" {
+  exponent = each(0..35)
+  root = number.power_of_ten(exponent).mul_int(99)
+  expect root_rounded_up(fraction.whole(root.mul(root))) == TwoDigits { digits: 99, exponent }
+  expect root_rounded_up(fraction.whole(root.mul(root).add_int(1)))
+    == TwoDigits { digits: 10, exponent: exponent + 1 }
+}
+
 test "a square that isn't whole is compared exactly" {
   (thirds, root) = each((3 * 144 - 1, 12), (3 * 144, 12), (3 * 144 + 1, 13))
   square = Fraction(Integer.from_int(thirds), Integer.from_int(3))
