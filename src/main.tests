@@ -1262,6 +1262,24 @@ test "an unsupported line's entry names the certificates that came together" {
   })
 }
 
+// That's far longer than a line of a mail may be on its way.
+test "a mail has all of a line's 100 missing points" {
+  ids = List.filled_by(100, i => i.zero_pad(64))
+  with_server(() => {
+    staff = log_in("staff")
+    ann = new_lab(staff, "ann")
+    _ = steps.add_standard_with(
+      staff,
+      "cal",
+      with_points("C-1", ids.map(id => point(id, plain("1")))),
+    )
+    saved = ann.save("a", "200", ids.reversed().map(id => cites_point("cal", id)))
+    expect result_of(saved) == "100.000 infinite 2.00 200 false"
+    expect mail_for(staff, "cal", calibrator("C-2", "1", none)).last()
+      == "  Missing: {ids.map(id => "cal/{id}").join(" ")}"
+  })
+}
+
 // What a certificate says at a point, and so what becomes of a line that claims 3 and cites only
 // it.
 type Standing = within | over | missing

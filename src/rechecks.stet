@@ -15,7 +15,11 @@ import ./state { database, Finding, Recheck }
 pub fn add_routes(edit router: http.Router<Text>) {
   router.read("GET /labs/:lab/rechecks", list)
   router.read("GET /labs/:lab/rechecks/:recheck", show)
-  router.read("GET /labs/:lab/rechecks/:recheck/lines.csv", download)
+
+  // If every line lacks 100 points with the longest ids, the file can be 200 MB, and is copied.
+  router.with(http.Options { memory: 1 << 30 }, group => {
+    group.read("GET /labs/:lab/rechecks/:recheck/lines.csv", download)
+  })
 }
 
 data RecheckView {

@@ -1,13 +1,19 @@
 #!/usr/bin/env python3
 """Runs the built server with a lab of 10,000 lines, kills it partway through a recheck, and checks
 the download against exact fractions. Then it corrects the certificate, and checks the mail against
-the download. The argument is how many lines have the largest budget."""
+the download. Another lab's lines have printed forms and cite points, some of which are then dropped.
+The argument is how many lines of each lab have the largest budget."""
 import csv, http.client, io, json, os, random, re, subprocess, sys, time
 from concurrent.futures import ThreadPoolExecutor
 from fractions import Fraction
 
 LINES = 10_000
 LARGEST_LINES = int(sys.argv[1]) if len(sys.argv) > 1 else 100
+POINT_LINES = max(2_000, LARGEST_LINES)
+CAL = "cal".ljust(64, "_")
+POINTS = [f"{i:064}" for i in range(200)]
+AMOUNTS = ["standard_uncertainty", "expanded_uncertainty", "half_width"]
+SQUARED_DIVISORS = {"rectangular": 3, "triangular": 6, "u_shaped": 2}
 PASSWORD = "a long password"
 rng = random.Random(1)
 
@@ -65,11 +71,15 @@ def certificate(number, uncertainty):
             "degrees_of_freedom": "30"}
 
 
+def any_number(is_largest):
+    if is_largest:
+        return f"{rng.randrange(10**79, 10**80)}e-40"
+    return f"{rng.randrange(100, 1000)}e-2"
+
+
 def new_line(is_largest):
     def number():
-        if is_largest:
-            return f"{rng.randrange(10**79, 10**80)}e-40"
-        return f"{rng.randrange(100, 1000)}e-2"
+        return any_number(is_largest)
 
     label = "x" * (120 if is_largest else 20)
     own = [{"name": label, "sensitivity": number(), "standard_uncertainty": number(),
@@ -78,10 +88,51 @@ def new_line(is_largest):
             "budget": own + [{"name": label, "sensitivity": number(), "standard": "zener"}]}
 
 
+def printed_form(names, is_largest):
+    form = {name: any_number(is_largest) for name in names + ["degrees_of_freedom"]}
+    return form | ({"distribution": rng.choice(list(SQUARED_DIVISORS))} if "half_width" in form else {})
+
+
+def certificate_with_points(number, ids):
+    return {"number": number, "calibrated_on": "2020-01-01", "points": [
+        {"point": id} | printed_form(["expanded_uncertainty", "coverage_factor"], True) for id in ids]}
+
+
+def line_with_points(is_largest):
+    """The largest cite 100 points, or in one line of ten, have 99 coverage factors of their own."""
+    cited = rng.choice([100] * 9 + [1]) if is_largest else 2
+    ids = rng.sample(POINTS[:150] if is_largest else POINTS, cited)
+    rows = [{"standard": CAL, "point": id} for id in ids]
+    rows += [printed_form(["expanded_uncertainty", "coverage_factor"], is_largest)
+             for _ in range(100 - cited if is_largest else 2)]
+    rows += [] if is_largest else [printed_form(["half_width"], False)]
+    return new_line(False) | {"budget": [
+        row | {"name": "x" * 120, "sensitivity": rng.choice(["", "-"]) + any_number(is_largest)}
+        for row in rng.sample(rows, len(rows))]}
+
+
+def terms_of(line, current):
+    """Returns the variance and the degrees of freedom of each contribution."""
+    points = {point["point"]: point for point in current.get("points", [])}
+    terms, together = [], []
+    for part in line["budget"]:
+        if "standard" in part:
+            part = part | points.get(part.get("point"), current)
+        [amount] = [part[name] for name in AMOUNTS if name in part]
+        scale = abs(Fraction(part["sensitivity"])) / Fraction(part.get("coverage_factor", 1))
+        size = scale * Fraction(amount)
+        freedom = Fraction(part["degrees_of_freedom"])
+        if "point" in part:
+            together.append((size, freedom))
+        else:
+            terms.append((size**2 / SQUARED_DIVISORS.get(part.get("distribution"), 1), freedom))
+    if together:
+        terms.append((sum(size for size, _ in together) ** 2, min(freedom for _, freedom in together)))
+    return terms
+
+
 def check(row, line, current):
-    terms = [(Fraction(part["sensitivity"]), current | part) for part in line["budget"]]
-    terms = [((scale * Fraction(part["standard_uncertainty"])) ** 2,
-              Fraction(part["degrees_of_freedom"])) for scale, part in terms]
+    terms = terms_of(line, current)
     variance = sum(own for own, _ in terms)
     degrees = variance**2 // sum(own**2 / freedom for own, freedom in terms)
     assert int(row["effective_degrees_of_freedom"]) == degrees, row
@@ -97,6 +148,16 @@ def check(row, line, current):
 
 def newest_recheck(token, path):
     return call(token, "GET", f"{path}/rechecks")["items"][0]
+
+
+def recheck_points(token, path, sent):
+    """Uploads a certificate, and returns the rows of its download and what was logged meanwhile."""
+    seen = len(log())
+    call(staff, "POST", f"/standards/{CAL}/certificates", sent)
+    wait_for(lambda: newest_recheck(token, path)["finished_at"])
+    link = f"{path}/rechecks/{newest_recheck(token, path)['id']}/lines.csv"
+    wait_for(lambda: link in log()[seen:])
+    return list(csv.DictReader(io.StringIO(call(token, "GET", link)))), log()[seen:]
 
 
 def report(step):
@@ -155,6 +216,30 @@ try:
     assert cleared
     assert mailed == [(id, "exceeds") for id in flagged] + [(id, "is within") for id in cleared]
     report(f"a correction cleared {len(cleared)} lines, and they were mailed")
+
+    first = certificate_with_points("C-1", POINTS)
+    call(staff, "POST", "/standards",
+         {"id": CAL, "name": "Calibrator", "unit": "V", "certificate": first})
+    cy, path = new_lab("cy")
+    lines = {f"line-{i:05}": line_with_points(i < LARGEST_LINES) for i in range(POINT_LINES)}
+    with ThreadPoolExecutor(8) as pool:
+        list(pool.map(lambda id: call(cy, "PUT", f"{path}/lines/{id}", lines[id]) and None, lines))
+    current = certificate_with_points("C-2", POINTS)
+    rows, _ = recheck_points(cy, path, current)
+    assert [row["line"] for row in rows] == list(lines)
+    for row in rows[:LARGEST_LINES][:30] + rows[LARGEST_LINES:]:
+        check(row, lines[row["line"]], current)
+    report("rechecked printed forms and points")
+
+    rows, logged = recheck_points(cy, path, certificate_with_points("C-3", POINTS[150:]))
+    for row in rows:
+        cited = [part["point"] for part in lines[row["line"]]["budget"] if "point" in part]
+        assert row["missing_points"].split() == sorted(f"{CAL}/{id}" for id in cited if id < POINTS[150])
+        assert (row["flagged"] == "") == (row["missing_points"] != "")
+    unsupported = [row["line"] for row in rows if row["missing_points"]]
+    assert re.findall(r'"- (line-\d+):.*\n.*  Missing: ', logged) == unsupported
+    assert newest_recheck(cy, path)["unsupported"] == len(unsupported)
+    report(f"dropped points left {len(unsupported)} lines unsupported, and they were mailed")
 
     server.terminate()
     assert server.wait(30) == 0
