@@ -23,7 +23,7 @@ pub fn of_line(state: State, line: Line) -> Inputs {
   }
 
   claim names_missing_points(result.missing_points, state.certificates, line)
-  claim (result.terms is none) == (result.missing_points.size > 0)
+  claim (result.terms is none) == lacks_a_point(state.certificates, line)
   claim result.accredited == line.accredited
 
   rows = line.contributions
@@ -82,9 +82,13 @@ pub spec fn is_current(assessment: Assessment, certificates: Certificates, line:
     outcome.is_judged_against(line.accredited)
   }
 
+  claim if result {
+    (assessment.outcome is none) == lacks_a_point(certificates, line)
+  }
+
   if not names_missing_points(assessment.missing_points, certificates, line) { return false }
-  outcome = assessment.outcome else return assessment.missing_points.size > 0
-  assessment.missing_points.size == 0
+  if lacks_a_point(certificates, line) { return assessment.outcome is none }
+  assessment.outcome is some(outcome)
     and current_terms(certificates, line.contributions) is some(terms)
     and outcome.is_right_for(terms)
     and outcome.is_judged_against(line.accredited)
@@ -111,7 +115,11 @@ spec fn is_named(contribution: Contribution, name: Text) -> Bool {
   contribution.source is :cited(standard, some(point)) and name == "{standard}/{point}"
 }
 
-pub spec fn cites_a_missing_point(certificates: Certificates, contribution: Contribution) -> Bool {
+pub spec fn lacks_a_point(certificates: Certificates, line: Line) -> Bool {
+  any row in line.contributions { cites_a_missing_point(certificates, row) }
+}
+
+spec fn cites_a_missing_point(certificates: Certificates, contribution: Contribution) -> Bool {
   :cited(standard, some(id)) = contribution.source else return false
   not (current_values(certificates, standard) is some(:points(points))
     and any point in points { point.id == id })

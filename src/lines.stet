@@ -76,11 +76,18 @@ fn save(
     }
 
     status: u16 = if state.lines.has((lab, line)) { 200 } else { 201 }
-    assessment = inputs.of_line(state, new).assess()
-    state.assessments.put((lab, line), Private(lab, assessment))
-    state.lines.put((lab, line), Private(lab, new))
+    assess_and_put(edit state, lab, line, new)
     http.json_of(status, view(state, viewer, line))
   })
+}
+
+fn assess_and_put(edit state: State, lab: Str, id: Str, take line: Line) {
+  claim promises.saves_current_results(old state, state)
+
+  assessment = inputs.of_line(state, line).assess()
+  prove inputs.is_current(assessment, state.certificates, line)
+  state.assessments.put((lab, id), Private(lab, assessment))
+  state.lines.put((lab, id), Private(lab, line))
 }
 
 fn contributions_of(state: State, rows: BudgetBody) -> Contributions {

@@ -14,6 +14,18 @@ pub spec fn saves_current_results(before: State, after: State) -> Bool {
   }
 }
 
+// The harm: a line that's saved or recomputed never has a result, and so never passes, while it
+// cites a point that the current certificate lacks.
+pub proof fn no_result_rests_on_a_missing_point(before: State, after: State, key: (Text, Text)) {
+  require saves_current_results(before, after)
+  require after.lines.row(key) != before.lines.row(key)
+    or after.assessments.row(key) != before.assessments.row(key)
+  claim if opened(after.lines.row(key)) is some(line) {
+    opened(after.assessments.row(key)) is some(assessment)
+      and (assessment.outcome is none) == inputs.lacks_a_point(after.certificates, line)
+  }
+}
+
 // No standard's error counts twice in a line that's saved.
 pub spec fn saves_no_repeats(before: State, after: State) -> Bool {
   every key: (Text, Text) {

@@ -94,8 +94,11 @@ proof fn nothing_lies_between(rounded: TwoDigits, other: TwoDigits, square: Rati
 
   if other.exponent < rounded.exponent {
     powers_grow(other.exponent, rounded.exponent - 1)
+    more_reaches_too(other.value(), 99 * big.power(10, rounded.exponent - 1), square)
   } else if other.exponent > rounded.exponent {
     powers_grow(rounded.exponent + 1, other.exponent)
+  } else {
+    more_reaches_too(other.value(), (rounded.digits - 1) * big.power(10, rounded.exponent), square)
   }
 }
 

@@ -20,6 +20,10 @@ pub data Share { variance: Fraction, freedom: StatedFreedom }
 
 pub fn of_terms(terms: [Term]) -> List<Share> {
   claim values(result) == exact_shares(terms)
+  claim (every share in values(result) { share.freedom is :infinite })
+      == (every term in terms { term.freedom is :infinite }) by {
+    infinite_together(terms, terms.size)
+  }
 
   var shares = List<Share>()
   for at, term in terms {
@@ -110,4 +114,21 @@ spec fn is_fewer(freedom: StatedFreedom, other: StatedFreedom) -> Bool {
   :finite(degrees) = freedom else return false
   :finite(others) = other else return true
   degrees.units.value() < others.units.value()
+}
+
+proof fn infinite_together(terms: [Term], count: Int) {
+  require 0 <= count <= terms.size
+  claim if every term in terms { term.freedom is :infinite } {
+    every share in first_shares(terms, count) { share.freedom is :infinite }
+  }
+
+  claim if every share in first_shares(terms, count) { share.freedom is :infinite } {
+    every first in terms[..count] {
+      first.freedom is :infinite and every term in terms {
+        first.set is none or term.set != first.set or term.freedom is :infinite
+      }
+    }
+  }
+
+  if count > 0 { infinite_together(terms, count - 1) }
 }
