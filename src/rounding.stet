@@ -43,8 +43,6 @@ pub fn root_rounded_up(square: Fraction) -> TwoDigits {
     invariant step.value() == big.power(10, exponent)
     invariant exponent == 0 or not reaches_root(99 * big.power(10, exponent - 1), square.value())
 
-    proof big.exponents_add(10, exponent, 9)
-    proof big.exponents_add(10, exponent, 10)
     exponent += 10
     step = step.mul_int(10_000_000_000)
   }
@@ -98,6 +96,7 @@ proof fn nothing_lies_between(rounded: TwoDigits, other: TwoDigits, square: Rati
   } else if other.exponent > rounded.exponent {
     powers_grow(rounded.exponent + 1, other.exponent)
   } else {
+    // With the same exponent, a lesser number has smaller digits.
     more_reaches_too(other.value(), (rounded.digits - 1) * big.power(10, rounded.exponent), square)
   }
 }

@@ -27,6 +27,7 @@ pub fn of_terms(terms: [Term]) -> List<Share> {
 
   var shares = List<Share>()
   for at, term in terms {
+    // A set's share is whole as soon as its first term is reached.
     invariant values(shares) == first_shares(terms, at)
 
     if term.set is none {
@@ -46,6 +47,7 @@ fn of_set(terms: [Term], set: Text) -> Share {
 
   var sum = fraction.zero(), freedom = StatedFreedom.infinite
   for at, term in terms {
+    // Both are those of the set's terms so far.
     invariant sum.value() == sum_in_set(terms[..at], set)
     invariant freedom == fewest_in_set(terms[..at], set)
 
