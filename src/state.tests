@@ -234,3 +234,21 @@ test "a lab has at most 10,000 lines" {
   expect broken_rule("ann", state => for i in 1..10_001 { save_line(edit state, "{i}", line) })
     == "A lab may have up to 10,000 lines."
 }
+
+test "a certificate that an older build saved has one standard uncertainty" {
+  (calibrated_on, freedom) = (time.date(Moment.epoch()), StatedFreedom.finite(amount("7")))
+  saved = CertificateV1 {
+    number: "C-1a",
+    calibrated_on,
+    uncertainty: amount("2"),
+    freedom,
+    replaces: "C-1",
+  }
+
+  expect Certificate.upgrade(saved) == Certificate {
+    number: "C-1a",
+    calibrated_on,
+    values: :single(Value { uncertainty: :standard(amount("2")), freedom }),
+    replaces: "C-1",
+  }
+}

@@ -1,0 +1,12 @@
+import ./number { Number }
+
+test "a row that an older build saved has a standard uncertainty, or cites no point" {
+  two = Number.read("2") else panic("it's a number")
+  (saved, source) = each<(SourceV1, Source)>(
+    (:stated(two, :finite(two)), :stated(:standard(two), :finite(two))),
+    (:cited("zener"), :cited("zener", none)),
+  )
+
+  expect Contribution.upgrade(ContributionV1 { name: "Row", sensitivity: two, source: saved })
+    == Contribution { name: "Row", sensitivity: two, source }
+}
