@@ -136,7 +136,7 @@ pub proof fn a_row_is_flagged_as_its_numbers_say(line: Str, finding: Finding) {
     if finding.outcome is none {
       expanded == "" and flagged == ""
     } else {
-      numerals.exceeds(expanded, accredited) == some(flagged == "true")
+      flagged != "" and numerals.exceeds(expanded, accredited) == some(flagged == "true")
     }
   }
 
