@@ -44,7 +44,7 @@ None.
 - Mails needn't arrive in order. After an outage of the relay, a correction's "back within" can come up to ten minutes before the warning that it ends.
 - A recheck that finished before cleared lines were mailed gets no new mail. If its mail was still waiting to be sent, that lists them too.
 - Mail goes to those who are managers when the recheck finishes, and still are when it's sent, so a lab with none gets no mail. It's retried for 30 days. After a crash it may arrive twice, with the same Message-ID.
-- Mail that the relay refuses for good, as for a full mailbox or a mail that's too large, is only logged, and can't be sent again. The largest is 13 MB, or about 80 MB if 100 standards of every line get certificates together.
+- Mail that the relay refuses for good, as for a full mailbox or a mail that's too large, is only logged, and can't be sent again. The largest is 13 MB, or about 80 MB if 100 standards of every line get certificates together. Missing points can add 130 MB.
 - A manager who has no password yet is mailed a code each time that they're appointed. Only the newest works, for seven days. After that `/forgot` sends nothing, and the body has to appoint them again.
 - The body's accounts don't see a lab's lines or rechecks, and appointing one as a manager is refused.
 - A former admin's login gets 403 `shut_out`. Their address can't be used again, as `ADMIN_EMAIL` or for a manager. If an earlier build gave them a manager's seat, it stays listed until it's dismissed, but gets no mail.

@@ -1,10 +1,10 @@
 # Accreditation Scope Recheck
 
-An HTTP service for an accreditation body and its calibration labs. The body keeps a register of reference standards, and each lab's quality managers enter their scope, with an uncertainty budget behind every line. When the body uploads a standard's new certificate, each budget that cites it is recomputed in the background. The managers are mailed the lines that exceed their accredited claim, and those that are back within it, and can download the whole recheck as CSV.
+An HTTP service for an accreditation body and its calibration labs. The body keeps a register of reference standards, and each lab's quality managers enter their scope, with an uncertainty budget behind every line. When the body uploads a standard's new certificate, each budget that cites it is recomputed in the background. The managers are mailed the lines that exceed their accredited claim, those that have lost a certified point, and those that are back within their claim, and can download the whole recheck as CSV.
 
-A budget's contributions are taken as uncorrelated. Their effective degrees of freedom come from the Welch-Satterthwaite formula, and the coverage factor is Student's t at 95.45%. The arithmetic is exact, with no floats. NOTES.md has the decisions that SPEC.md left open.
+A budget's contributions are taken as uncorrelated, except for points of one standard. Their effective degrees of freedom come from the Welch-Satterthwaite formula, and the coverage factor is Student's t at 95.45%. The arithmetic is exact, with no floats. NOTES.md has the decisions that SPEC.md left open.
 
-Two rows that cite one standard have the same error, so such a budget is refused with 400. Combine them into one row, by adding their sensitivities. A line that was saved with a repeat before that rule still opens, and is rechecked with those rows as independent, which can hide a flag. It's put right only when its lab saves it again.
+Two rows that cite one standard, at the same point if it has any, have the same error, so such a budget is refused with 400. Combine them into one row, by adding their sensitivities. A line that was saved with a repeat before that rule still opens, and is rechecked with those rows as independent, which can hide a flag. It's put right only when its lab saves it again.
 
 ## Running it
 
@@ -52,6 +52,32 @@ A new certificate takes it to 4.7 µV, so she's mailed, and downloads the rechec
 
 To correct a mistaken certificate, the body uploads one with a new number, and with `replaces`, the number of the standard's current certificate. It may then have any date that isn't in the future. Any other `replaces` gets 409 `not_current`. The correction becomes current and starts rechecks, and is shown with its `replaces`. The mistaken one stays in the list.
 
+## Printed forms and points
+
+A certificate, a point or a stated row has `degrees_of_freedom`, and its uncertainty in one of these forms. Dividing rounds nothing, and replies show the form that was sent.
+
+| Form | The standard uncertainty |
+|-|-|
+| `standard_uncertainty` | As it is |
+| `expanded_uncertainty` and `coverage_factor`, which is at least 1 | The first over the second |
+| `half_width` and `distribution`, only in a stated row | The half-width over √3 for `rectangular`, √6 for `triangular` or √2 for `u_shaped` |
+
+In place of its one uncertainty, a certificate may have up to 200 `points`. A row then gives `point` beside `standard`. This line's expanded uncertainty is 5.0 µV:
+
+    api $BODY /standards --json '{"id": "cal", "name": "Multifunction calibrator", "unit": "µV",
+      "certificate": {"number": "K-1", "calibrated_on": "2026-03-02", "points": [
+        {"point": "1V", "expanded_uncertainty": 1, "coverage_factor": 2, "degrees_of_freedom": "infinite"},
+        {"point": "10V", "expanded_uncertainty": 4, "coverage_factor": 2, "degrees_of_freedom": "infinite"},
+        {"point": "100V", "expanded_uncertainty": 45, "coverage_factor": 2.13, "degrees_of_freedom": 20}]}}'
+    api $ANN $LAB/lines/dcv-step -X PUT --json '{"quantity": "DC voltage step", "range": "1 V to 10 V",
+      "unit": "µV", "accredited_claim": 6, "budget": [
+        {"name": "Top", "sensitivity": 1, "standard": "cal", "point": "10V"},
+        {"name": "Bottom", "sensitivity": -1, "standard": "cal", "point": "1V"}]}'
+
+The errors at a standard's points may go together. So those rows count as one contribution: the sum of each uncertainty times its sensitivity without its sign, with the fewest of their degrees of freedom.
+
+A standard's certificates all have points, or none does, and an upload of the other kind gets 409 `wrong_kind`. A new one may add or drop points. Once it's rechecked, a line that cites a dropped point is *unsupported*. Its result's numbers and `flagged` are null, and its `missing_points` are as in `["cal/10V"]`. Each of its rechecks counts it as `unsupported`, and mails it under "Without a certified point:", until a certificate has the point again or the lab saves the line without it.
+
 ## Routes
 
 | Who | Route | What it does |
@@ -68,29 +94,32 @@ To correct a mistaken certificate, the body uploads one with a new number, and w
 
 A list has `items` and `next`, and takes `?limit=` (up to 200) and `?from=` with the last page's `next`. Send a quantity as a JSON number or a string. It comes back as a string, so that no digit is lost. A line's `awaits_recheck` is true while its result is from an older certificate.
 
-The download's last column, `changed_standards`, has the line's standards whose certificate differs from the one behind its previous result, in byte order and separated by spaces. It's empty in rows that were recorded before the column was added. If it has a standard other than the recheck's, the line's entry in the mail ends with them all, as in "New certificates: a b".
+The download's last column is `missing_points`, separated by spaces, and an unsupported result's cells are empty. The one before it, `changed_standards`, has the line's standards whose certificate differs from the one behind its previous result, in byte order and separated by spaces. It's empty in rows that were recorded before the column was added. If it has a standard other than the recheck's, the line's entry in the mail ends with them all, as in "New certificates: a b".
 
 ## What's proved and what's tested
 
 **Proved,** for any budget's numbers:
+- A printed form counts as its exact standard uncertainty, and the rows that cite one standard's points count as one contribution, as above. A form that's accepted is a whole one, with nothing ignored.
 - The effective degrees of freedom are the formula's exact value rounded down, and are infinite exactly when every contribution's are.
 - Fewer degrees of freedom never get a smaller coverage factor.
 - The expanded uncertainty is the least number of two significant digits that isn't below the coverage factor times the combined uncertainty.
 - A line is flagged exactly when that exceeds its claim, so rounding to two digits never lets a line pass. The coverage factor is the table's, to the nearest hundredth, and can be up to 0.25% below the exact one.
-- Printing an expanded uncertainty, a coverage factor or a claim keeps its exact value. In a line's reply and in a row of the download, the flag is true exactly when the printed expanded uncertainty is more than the printed claim.
+- Printing an expanded uncertainty, a coverage factor or a claim keeps its exact value. In a line's reply and in a row of the download, the flag is true exactly when the printed expanded uncertainty is more than the printed claim, and one is null or empty only if the other is.
 
 Those proofs start once a request's numbers have been read, and stop at the fields and cells that the libraries write as JSON and CSV.
 
 **Proved for every route and job:**
-- A line that's saved or recomputed gets that result, from its own claim and each of its contributions once, with the numbers of each cited standard's newest certificate. That holds if the line or a certificate changed while a worker was computing it.
-- No line is saved with a standard in more than one row.
+- A line that's saved or recomputed gets that result, from its own claim and each of its contributions once, with the numbers of each cited standard's newest certificate, at the cited point. That holds if the line or a certificate changed while a worker was computing it.
+- Such a line has no result, and so can't pass, exactly if it cites a point that the newest certificate lacks. Its `missing_points` are just those, in byte order.
+- No line is saved with two rows that cite the same standard and point, or the same standard and no point.
+- A standard's certificates all have points, or none does.
 - A new certificate, including a correction, starts a recheck in every lab that has a line which cites its standard.
-- What a recheck records for a line is the line's own text and claim, its previous result, the result that was saved for it, and just the standards for which those two name different certificates. A recheck's counts are those of its records.
+- What a recheck records for a line is the line's own text and claim, its previous result, the result and missing points that were saved for it, and just the standards for which those two name different certificates. A recheck's counts are those of its records.
 - Only the body changes labs, managers and the register, and only a lab's managers change its lines.
 - None of the body's own accounts is appointed as a manager. The body can still appoint any other address, including one whose mail it reads.
 - Certificates, and what a recheck found, are never altered or removed.
 
-**Proved of a recheck's own code:** it recomputes only lines that cite its standard. It queues its first batch, and then another until it has finished. Then it queues mail for each of the lab's managers exactly if it flagged or cleared a line. These proofs stop at the call that queues a job.
+**Proved of a recheck's own code:** it recomputes only lines that cite its standard. It queues its first batch, and then another until it has finished. Then it queues mail for each of the lab's managers exactly if it flagged or cleared a line, or found one unsupported. These proofs stop at the call that queues a job.
 
 It's also proved that the check which opens a lab's rows to a request or a mail passes exactly its current managers. The compiler checks that only rechecks, and the store's own rules and indexes, read them in any other way.
 
@@ -102,10 +131,10 @@ The proofs take the store's and the sign-in library's word for what they do, and
 - A lab has at most 10,000 lines.
 
 **Only tested:**
-- Reading numbers, from a request or from the saved data, and printing the degrees of freedom and the combined uncertainty.
+- Reading numbers, from a request or from the saved data, upgrading an older build's data, and printing the degrees of freedom and the combined uncertainty.
 - That each coverage factor is the t quantile, to the nearest hundredth.
-- That a valid request is accepted, and saves the line or the certificate that it was sent, and that a refused budget's reply names the right row.
-- Which dates, numbers and `replaces` an upload may have.
+- That a valid request is accepted, and saves the line or the certificate that it was sent, and that a budget which names no certified point is refused, and its reply names the right row.
+- Which dates, numbers, points and `replaces` an upload may have.
 - That a recheck does finish, through crashes, disk faults and racing edits, and that its download has a row for each citing line.
 - That a small lab doesn't wait for large ones, even if there are more of those than may run at once. Their turns aren't exactly equal.
 - The mail's text, including which lines it lists, and its delivery.
@@ -114,6 +143,8 @@ The proofs take the store's and the sign-in library's word for what they do, and
 - That a former admin's tokens, password and codes stop working, and that a wrong `FORMER_ADMINS` shuts nobody out. The compiler checks that no code of ours enables an account again.
 - That no reply shows or depends on another lab's lines or rechecks.
 
-test/real_size.py runs the built server with 10,000 lines, and compares its download with exact fractions, and a correction's mail with its download.
+test/real_size.py runs the built server with 10,000 lines, and compares its download with exact fractions, and a correction's mail with its download. It does the same for 2,000 lines with printed forms and points, some of which are then dropped. slow/largest.sh runs it with the largest budgets.
 
-All data is held in memory, and saved to disk before each reply. On four cores, a lab of 10,000 ordinary lines is rechecked in about 2 s. With 100 contributions of the longest numbers in every line, it takes about 15 s and 460 MB. If every line cites 100 standards and they all get certificates together, the 100 rechecks take about 20 minutes and 1.4 GB, and the largest download is 70 MB.
+All data is held in memory, and saved to disk before each reply. On four cores, a lab of 10,000 ordinary lines is rechecked in about 2 s. With 100 contributions of the longest numbers in every line, it takes about 15 s and 500 MB, or about 2 minutes if each has a coverage factor too. If every line cites 100 standards and they all get certificates together, the 100 rechecks take about 20 minutes and 1.4 GB, and the largest download is 70 MB. If every line loses 100 points with the longest ids, its download and its mail are 130 MB each.
+
+Data from before points were added is upgraded as it opens, with the same results. An older build can't open it after that, so take a backup first.
