@@ -1,7 +1,7 @@
 # Notes
 
 ## Open questions about the spec
-None.
+- Is a recheck that's under way when a line is renamed an earlier one, or a later one? It's taken as earlier, so its download and its mail have the old id, even if it reaches the line afterwards. With the new id, two of its rows could have the same one.
 
 ## Rules that must always hold
 1. My effective degrees of freedom are rounded down, never up, and are infinite only when every contribution's are.
@@ -14,6 +14,7 @@ None.
 8. A former admin can do nothing.
 9. Once rechecked, my line never passes on a point that the current certificate lacks.
 10. An uncertainty in a printed form gives exactly the result of its unrounded standard uncertainty.
+11. A rename changes nothing but one line's id, and a refused one changes nothing.
 
 ## Other rules
 - "About 95%" is 95.45%, with factors to the nearest hundredth, as in the tables that labs work from (GUM G.2, EA-4/02). So the factor for infinite degrees of freedom is 2.00, and so is that for 600, where the exact one is 2.004.
@@ -34,6 +35,10 @@ None.
 - A certificate's uncertainty is in its standard's unit, which never changes. Units aren't converted, so that's up to the sensitivity.
 - A certificate is refused if its standard already has one of that number, or if its date is in the future. Without `replaces`, it's also refused if the current one is from a later calibration. A wrong `replaces` gets `not_current` ahead of those, and a null counts as none.
 - A line is computed as it's saved. If it's over its claim then, the reply says so, and no mail is sent.
+- A renamed line keeps its result, even if it's flagged, unsupported or awaiting a recheck. Renaming starts no recheck and sends no mail, and works at the limit of 10,000 lines. The old id is free at once.
+- A rename is refused with 404 for anyone but the lab's managers, then 400 for a wrong `id`, 404 for no such line, and 409 `taken` if another of the lab's lines has the id. Renaming a line to its own id gets 200.
+- A recheck that began before a rename has the line once, under its old id. Later ones use the new id, and the previous result carries over.
+- A line that's first saved while a recheck is under way already has the new certificate, and may be left out of that recheck.
 - A recheck uses the certificates that are current when it reaches each line, so a corrected one takes over at once. The CSV says which of the standard's certificates each line used.
 - When several of a line's standards get certificates together, the first recheck to reach it shows the whole change, and names them all in `changed_standards`. The later ones show no change, and name none.
 - A recheck has only the lines that cite the standard, at any of its points, as they were at the time. A lab with none gets no recheck. The download is refused until the recheck has finished.
