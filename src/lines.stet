@@ -15,6 +15,7 @@ import ./number { NonZero, Positive }
 import ./numerals
 import ./paging { Page, Wanted }
 import ./promises
+import ./renames
 import ./scope { Contribution, Contributions, Line, Source }
 import ./state { database, State }
 
@@ -156,6 +157,7 @@ fn remove(caller: SignedIn<Text>, request: Request, lab: Str, line: Str) -> Resp
     _ = error.found(access.writer_for(state, tx, lab).line(state, line))
     state.lines.remove((lab, line))
     state.assessments.remove((lab, line))
+    renames.forget_line(edit state, lab, line)
     http.empty(204)
   })
 }

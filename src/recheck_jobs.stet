@@ -14,6 +14,7 @@ import ./access { Viewer }
 import ./inputs { Inputs }
 import ./notices
 import ./promises
+import ./renames
 import ./scope { Assessment, Line }
 import ./state { database, Finding, Recheck, State }
 
@@ -101,12 +102,34 @@ fn recheck_of(state: State, viewer: Viewer, job: NextBatch) -> Recheck {
   viewer.recheck(state, job.recheck) else panic("rechecks are never removed")
 }
 
-// The ids of the next batch of lines that cite the recheck's standard.
-fn next_lines(state: State, lab: Str, recheck: Recheck) -> List<Text> {
-  claim every id in result { promises.cites(state.lines.row((lab, id)), recheck.standard) }
+// The next batch of places in the walk that may have a line which cites the recheck's standard.
+fn next_places(state: State, job: NextBatch, recheck: Recheck) -> List<Text> {
+  citing = state.lines.all_with_key(it => it.cites, (recheck.standard, job.lab))
+  renamed = state.renames.all().under((job.lab, job.recheck))
+  ids = citing.after((job.lab, recheck.last_line)).limit(batch_size).keys().map(key => key.1)
+  old_ids = renamed.after((job.lab, job.recheck, recheck.last_line))
+    .limit(batch_size)
+    .keys()
+    .map(key => key.2)
 
-  citing = state.lines.all_with_key(it => it.cites, (recheck.standard, lab))
-  citing.after((lab, recheck.last_line)).limit(batch_size).keys().map(((_, id)) => id)
+  var places = (ids + old_ids).sorted()
+  places.dedup()
+  places.truncate(batch_size)
+  places
+}
+
+// The line at a place, with its id and its result, if there's one and it cites the standard.
+fn citing_line(
+  state: State,
+  viewer: Viewer,
+  job: NextBatch,
+  standard: Str,
+  place: Str,
+) -> (Text, Line, Assessment)? {
+  id = try renames.line_at(state, job.lab, job.recheck, place)
+  (line, assessment) = viewer.line(state, id) else panic("it's in the index, or was renamed")
+  is_citing = line.contributions.any(row => row.source is :cited(cited, _) and cited == standard)
+  if is_citing { (id, line, assessment) } else { none }
 }
 
 fn compute_next_batch(job: jobs.Job<NextBatch>) -> List<Computed> {
@@ -115,8 +138,9 @@ fn compute_next_batch(job: jobs.Job<NextBatch>) -> List<Computed> {
 
 fn inputs_of_next_batch(state: State, job: NextBatch) -> List<Inputs> {
   viewer = access.viewer_for_recheck(job.lab)
-  next_lines(state, job.lab, recheck_of(state, viewer, job)).map(id => {
-    (line, _) = viewer.line(state, id) else panic("it's in the index")
+  recheck = recheck_of(state, viewer, job)
+  next_places(state, job, recheck).filter_map(place => {
+    (_, line, _) = try citing_line(state, viewer, job, recheck.standard, place)
     inputs.of_line(state, line)
   })
 }
@@ -165,7 +189,7 @@ fn save_batch(edit state: State, edit tx: Tx, job: NextBatch, computed: List<Com
   var recheck = recheck_of(state, viewer, job)
   certificate =
     state.current_certificate(recheck.standard) else panic("standards are never removed")
-  for id in next_lines(state, job.lab, recheck) {
+  for place in next_places(state, job, recheck) {
     invariant promises.saves_current_results(old state, state)
     invariant promises.records_what_it_saves(old state, state)
     invariant if promises.flags_follow_claims(old state) { promises.flags_follow_claims(state) }
@@ -181,7 +205,8 @@ fn save_batch(edit state: State, edit tx: Tx, job: NextBatch, computed: List<Com
         or (key.0, key.1) == (job.lab, job.recheck)
     }
 
-    (line, previous) = viewer.line(state, id) else panic("it's in the index")
+    recheck.last_line = place
+    (id, line, previous) = citing_line(state, viewer, job, recheck.standard, place) else continue
     assessment = reassess(state, line, computed)
     finding = Finding {
       quantity: line.quantity,
@@ -195,8 +220,7 @@ fn save_batch(edit state: State, edit tx: Tx, job: NextBatch, computed: List<Com
       missing_points: assessment.missing_points,
     }
 
-    recheck.last_line = id
-    state.findings.insert((job.lab, job.recheck, id), Private(job.lab, finding))
+    state.findings.insert((job.lab, job.recheck, place), Private(job.lab, finding))
     state.assessments.put((job.lab, id), Private(job.lab, assessment))
   }
 
@@ -204,8 +228,9 @@ fn save_batch(edit state: State, edit tx: Tx, job: NextBatch, computed: List<Com
   recheck.recomputed = recomputed
   recheck.flagged = flagged
   recheck.unsupported = unsupported
-  if next_lines(state, job.lab, recheck).is_empty() {
+  if next_places(state, job, recheck).is_empty() {
     recheck.finished_at = tx.now
+    _ = state.renames.remove_range(:under((job.lab, job.recheck)))
     if flagged > 0 or unsupported > 0 or state.count_cleared(job.lab, job.recheck) > 0 {
       notices.queue(state, edit tx, job.lab, job.recheck)
     }

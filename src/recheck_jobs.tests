@@ -23,14 +23,27 @@ fn save_line(edit state: State, id: Str, standard: Str, sensitivity: Int) {
   save_line_citing(edit state, id, [standard], sensitivity)
 }
 
-fn save_line_citing(edit state: State, id: Str, standards: [Text], sensitivity: Int = 1) {
+// A line's quantity is its first id, unless it's given.
+fn save_line_citing(
+  edit state: State,
+  id: Str,
+  standards: [Text],
+  sensitivity: Int = 1,
+  quantity: Str? = none,
+) {
   contributions = standards.map(standard => Contribution {
     name: "Reference",
     sensitivity: amount(sensitivity),
     source: :cited(standard, none),
   })
 
-  line = Line { quantity: "DC", range: "10 V", unit: "V", accredited: amount(10), contributions }
+  line = Line {
+    quantity: quantity else id,
+    range: "10 V",
+    unit: "V",
+    accredited: amount(10),
+    contributions,
+  }
 
   state.assessments.put(("north", id), Private("north", inputs.of_line(state, line).assess()))
   state.lines.put(("north", id), Private("north", line))
@@ -144,4 +157,118 @@ test "a recheck finds each citing line once, whatever is edited between its batc
   }
 
   expect findings_in(state).all(finding => expanded(finding.outcome) != "2.0")
+}
+
+fn finish(edit state: State, edit tx: Tx, job: NextBatch) {
+  while recheck_of(state, access.viewer_for_recheck("north"), job).finished_at is none {
+    save_batch(edit state, edit tx, job, compute(inputs_of_next_batch(state, job)))
+  }
+}
+
+fn remove_line(edit state: State, id: Str) {
+  state.lines.remove(("north", id))
+  state.assessments.remove(("north", id))
+  renames.forget_line(edit state, "north", id)
+}
+
+// Lines 00 to 24 have been done when these are renamed.
+test "a recheck has each line once, by its old id, wherever renames move it" {
+  moves: List<(Text, Text)> = each(
+    [("29", "0")],
+    [("00", "z")],
+    [("29", "z")],
+    [("00", "z"), ("29", "00"), ("z", "29")],
+    [("29", "0"), ("0", "29")],
+    List.filled_by(30, i => (i.zero_pad(2), "{i}a")),
+  )
+
+  var state = State {}, tx = saved_state.fake_tx("", Moment.epoch())
+  ids = List.filled_by(30, i => i.zero_pad(2))
+  job = start_with(edit state, edit tx, ids)
+  save_batch(edit state, edit tx, job, [])
+  for (from, to) in moves { renames.move_line(edit state, "north", from, to) }
+  finish(edit state, edit tx, job)
+
+  expect state.findings.all().keys().map(key => key.2) == ids
+  expect findings_in(state)
+    .all(found => (expanded(found.previous), expanded(found.outcome)) == ("2.0", "4.0"))
+  viewer = access.viewer_for_recheck("north")
+  expect state.assessments.all().values().map(stored => expanded(viewer.open(stored).outcome))
+    == List.filled(30, "4.0")
+  expect state.renames.size() == 0
+}
+
+// These slots are on both sides of the end of a batch, and the first and the last start out empty.
+const slots: List<Text> = ["0", "00", "24", "25", "49", "50", "z"]
+
+type SlotAt = Int where 0 <= it <= 6
+type Move = rename(SlotAt, SlotAt) | add(SlotAt) | remove(SlotAt) | cite_shunt(SlotAt)
+type Moves = List<Move> where it.size <= 10
+
+// Each line has a quantity of its own, by which its finding is known. The first lines' is their id.
+test "however lines are renamed, added and removed, a recheck misses none and repeats none" (
+  gaps: [Moves; 3],
+) {
+  var state = State {}, tx = saved_state.fake_tx("", Moment.epoch())
+  var due = List.filled_by(51, i => i.zero_pad(2))
+  job = start_with(edit state, edit tx, due)
+  viewer = access.viewer_for_recheck("north")
+
+  var added = 0
+  for moves in gaps {
+    if recheck_of(state, viewer, job).finished_at is not none { break }
+    computed = compute(inputs_of_next_batch(state, job))
+    for change in moves {
+      match change {
+        :rename(from, to) => {
+          if state.lines.has(("north", slots[from])) and not state.lines.has(("north", slots[to])) {
+            renames.move_line(edit state, "north", slots[from], slots[to])
+          }
+        }
+        :add(at) => if not state.lines.has(("north", slots[at])) {
+          added += 1
+          save_line_citing(edit state, slots[at], ["zener"], quantity: "new {added}")
+        }
+        :remove(at) | :cite_shunt(at) => {
+          (line, _) = viewer.line(state, slots[at]) else continue
+          due.retain(id => id != line.quantity)
+          if change is :remove(_) {
+            remove_line(edit state, slots[at])
+          } else {
+            save_line_citing(edit state, slots[at], ["shunt"], quantity: line.quantity)
+          }
+        }
+      }
+    }
+
+    save_batch(edit state, edit tx, job, computed)
+  }
+
+  finish(edit state, edit tx, job)
+  var seen = Set<Text>()
+  for row in state.findings.all() {
+    found = viewer.open(row.value())
+    expect not seen.has(found.quantity) and expanded(found.outcome) == "4.0"
+    seen.add(found.quantity)
+    if found.quantity.starts_with("new") {
+      expect expanded(found.previous) == "4.0"
+    } else {
+      expect row.key().2 == found.quantity and expanded(found.previous) == "2.0"
+    }
+  }
+
+  expect due.all(id => seen.has(id))
+  for (_, id) in state.lines.all_with_key(it => it.cites, ("zener", "north")).keys() {
+    expect viewer.line(state, id) is some((_, now)) and expanded(now.outcome) == "4.0"
+  }
+}
+
+test "a line that's saved under the new id of a removed one doesn't take that one's place" {
+  var state = State {}, tx = saved_state.fake_tx("", Moment.epoch())
+  job = start_with(edit state, edit tx, ["a"])
+  renames.move_line(edit state, "north", "a", "b")
+  remove_line(edit state, "b")
+  save_line(edit state, "b", "zener", 1)
+  finish(edit state, edit tx, job)
+  expect state.findings.all().keys().map(key => key.2) == ["b"]
 }

@@ -88,7 +88,7 @@ pub LineIndexes is store.Indexes<(Text, Text), Private<Line>> {
 }
 
 // One lab's recheck for one new certificate. It takes lines in order of id, and has done those up
-// to `last_line`.
+// to `last_line`. A line that's renamed meanwhile counts as having its old id.
 pub data Recheck {
   standard: Text,
   certificate: Text,
@@ -98,6 +98,27 @@ pub data Recheck {
   recomputed: Int = 0,
   flagged: Int = 0,
   unsupported: Int = 0,
+}
+
+// `unfinished` is by lab.
+pub data RecheckIndexes { unfinished: store.Index<Text> }
+
+pub RecheckIndexes is store.Indexes<(Text, Text), Private<Recheck>> {
+  fn add_keys(edit self, key: (Text, Text), stored: Private<Recheck>) {
+    if stored.read_for_index(@unfinished).finished_at is none { @unfinished.add(key.0) }
+  }
+}
+
+// The id that a line has now, if it was renamed while a recheck was under way.
+pub data Rename { id: Text }
+
+// `line` is by lab, the id that the line has now, and recheck.
+pub data RenameIndexes { line: store.Index<(Text, Text, Text)> }
+
+pub RenameIndexes is store.Indexes<(Text, Text, Text), Rename> {
+  fn add_keys(edit self, key: (Text, Text, Text), rename: Rename) {
+    @line.add_unique((key.0, rename.id, key.1))
+  }
 }
 
 // What a recheck found for a line. It has its own copy of the line's text, which may be edited
@@ -175,8 +196,13 @@ pub type State {
   pub assessments: store.Table<(Text, Text), Private<Assessment>> = store.Table(),
 
   // By lab and recheck, and then by line.
-  pub rechecks: store.Table<(Text, Text), Private<Recheck>> = store.Table(),
+  pub rechecks: store.Table<(Text, Text), Private<Recheck>, store.InMemory, RecheckIndexes> =
+    store.Table(),
   pub findings: store.Table<(Text, Text, Text), Private<Finding>, store.InMemory, FindingIndexes> =
+    store.Table(),
+
+  // By lab, unfinished recheck and the line's old id.
+  pub renames: store.Table<(Text, Text, Text), Rename, store.InMemory, RenameIndexes> =
     store.Table(),
 }
 
@@ -228,8 +254,17 @@ pub State is saved_state.Stored {
   // saved.
   fn rules(before: State, after: State, edit tx: Tx) {
     // A new table won't compile until it's listed here.
-    State { labs, managers, standards, certificates, lines, assessments, rechecks, findings } =
-      after
+    State {
+      labs,
+      managers,
+      standards,
+      certificates,
+      lines,
+      assessments,
+      rechecks,
+      findings,
+      renames: _,
+    } = after
 
     is_staff = tx.role >= staff_role
     staff_keep_labs = labs.all_changes(before.labs, (_, _, _) => is_staff)

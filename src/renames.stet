@@ -1,0 +1,48 @@
+// Moving a line to a new id, while rechecks may be under way.
+//
+// A recheck walks a lab's lines in order of id, so it would miss a line that moved behind it, and
+// meet again one that moved ahead. Instead it goes on knowing a renamed line by its old id, which
+// is the line's *place* in the walk, and is what its finding is saved under.
+import ./state { Rename, State }
+
+// The line takes its result along as it is, even one that awaits a recheck.
+pub fn move_line(edit state: State, lab: Str, from: Str, to: Str) {
+  line = state.lines.get((lab, from)) else panic("the caller found the line")
+  assessment = state.assessments.get((lab, from)) else panic("every line has an assessment")
+  state.lines.insert((lab, to), line)
+  state.assessments.insert((lab, to), assessment)
+  state.lines.remove((lab, from))
+  state.assessments.remove((lab, from))
+
+  for (_, recheck) in state.rechecks.all_with_key(it => it.unfinished, lab).keys() {
+    place = place_of(state, lab, recheck, from)
+
+    // If the place is kept for another line, this one is newer than the recheck, and needs none.
+    if id_at(state, lab, recheck, place) == from {
+      state.renames.put((lab, recheck, place), Rename { id: to })
+    }
+  }
+}
+
+// Call this as a line is removed, so that the next line with its id doesn't take its place.
+pub fn forget_line(edit state: State, lab: Str, id: Str) {
+  for key in state.renames.all_by(it => it.line).under((lab, id)).keys() {
+    state.renames.remove(key)
+  }
+}
+
+// The id that the line at this place of a recheck has now. It's none if the id of that name belongs
+// to a line that has another place.
+pub fn line_at(state: State, lab: Str, recheck: Str, place: Str) -> Text? {
+  id = id_at(state, lab, recheck, place)
+  if place_of(state, lab, recheck, id) == place { id } else { none }
+}
+
+fn id_at(state: State, lab: Str, recheck: Str, place: Str) -> Text {
+  state.renames.get((lab, recheck, place))?.id else place
+}
+
+fn place_of(state: State, lab: Str, recheck: Str, id: Str) -> Text {
+  ((_, _, place), _) = state.renames.find(it => it.line, (lab, id, recheck)) else return id
+  place
+}
