@@ -90,6 +90,7 @@ A standard's certificates all have points, or none does, and an upload of the ot
 | The body | `POST /standards`, `POST /standards/:standard/certificates` | Registers a standard, or uploads a certificate and starts the rechecks |
 | The body, any manager | `GET /standards`, `GET /standards/:standard/certificates` | Lists the register, or a standard's certificates |
 | The lab's managers | `GET /labs/:lab/lines`, and `PUT`, `GET`, `DELETE …/:line` | Lists, saves, shows or removes lines, with their results |
+| The lab's managers | `POST /labs/:lab/lines/:line/rename` | Gives a line the new `id` in the body, and changes nothing else |
 | The lab's managers | `GET /labs/:lab/rechecks`, `GET …/:recheck`, `GET …/:recheck/lines.csv` | Lists rechecks, shows one's progress, or downloads it |
 
 A list has `items` and `next`, and takes `?limit=` (up to 200) and `?from=` with the last page's `next`. Send a quantity as a JSON number or a string. It comes back as a string, so that no digit is lost. A line's `awaits_recheck` is true while its result is from an older certificate.

@@ -24,6 +24,7 @@ pub fn add_routes(edit router: http.Router<Text>) {
   router.read("GET /labs/:lab/lines/:line", show)
   router.read("GET /labs/:lab/lines", list)
   router.write("DELETE /labs/:lab/lines/:line", remove)
+  router.write("POST /labs/:lab/lines/:line/rename", rename)
 }
 
 data ContributionBody is Json {
@@ -159,6 +160,29 @@ fn remove(caller: SignedIn<Text>, request: Request, lab: Str, line: Str) -> Resp
     state.assessments.remove((lab, line))
     renames.forget_line(edit state, lab, line)
     http.empty(204)
+  })
+}
+
+data NewId is Json { id: Code }
+
+// The body is read late, so that an outsider gets 404 whatever they send.
+fn rename(
+  caller: SignedIn<Text>,
+  request: Request,
+  lab: Str,
+  line: Str,
+  body: http.Later<NewId>,
+) -> Response {
+  database.write(request, caller, (state, tx) => {
+    viewer = access.writer_for(state, tx, lab)
+    id = body.read().id
+    _ = error.found(viewer.line(state, line))
+    if id != line {
+      if state.lines.has((lab, id)) { fail error.conflict("that id is in use", code: "taken") }
+      renames.move_line(edit state, lab, line, id)
+    }
+
+    http.json_of(200, view(state, viewer, id))
   })
 }
 

@@ -1137,6 +1137,11 @@ fn results_in(sheet: scenarios.Reply) -> List<Text> {
   rows_of(sheet)[1..].map(row => row.split('|').list()[5..].join("|"))
 }
 
+// Returns the ids of a download's lines.
+fn listed_in(sheet: scenarios.Reply) -> List<Text> {
+  rows_of(sheet)[1..].map(row => "{row.cut('|').0}")
+}
+
 // Uploads a certificate, and returns the subject of its one mail, and then that mail's entries.
 fn mail_for(staff: scenarios.TestClient, standard: Str, sent: Str) -> List<Text> {
   since = checkpoint()
@@ -1374,6 +1379,132 @@ test "a line that's saved as its point is dropped is refused, or else comes to b
     } else {
       expect statuses == [201, 400] and ann.line("c").status() == 404
     }
+  })
+}
+
+fn ids_in(lab: steps.Manager) -> List<Text> {
+  listed = lab.lines()
+  List.filled_by(listed.int_at("items.size"), at => listed.text_at("items.{at}.id"))
+}
+
+test "a renamed line has only a new id, and its old one is free" {
+  with_server(() => {
+    staff = log_in("staff")
+    ann = new_lab(staff, "ann")
+    _ = add_standard(staff, "z")
+    saved = ann.save("a", "3", [cites("z")])
+    expect saved.text_at("result.expanded_uncertainty") == "2.0"
+
+    since = checkpoint()
+    renamed = ann.rename("a", "dcv-10")
+    expect renamed.status() == 200 and renamed.text_at("id") == "dcv-10"
+    for part in ["line", "result"] { expect renamed.json_at(part) == saved.json_at(part) }
+    for _ in 0..2 {
+      wait(1h)
+      expect ann.line("dcv-10").body == renamed.body
+      expect ann.line("a").status() == 404 and ids_in(ann) == ["dcv-10"]
+      expect ann.rechecks().int_at("items.size") == 0 and since.outgoing_calls("MAIL").is_empty()
+      scenarios.power_loss()
+      scenarios.start([])
+    }
+
+    expect ann.save("a", "3", [cites("z")]).status() == 201
+  })
+}
+
+test "earlier rechecks keep a line's old id, and later ones have the new" {
+  with_server(() => {
+    staff = log_in("staff")
+    ann = new_lab(staff, "ann")
+    _ = add_standard(staff, "z")
+    for (id, accredited) in [("a", "3"), ("m", "5")] { _ = ann.save(id, accredited, [cites("z")]) }
+    expect mail_for(staff, "z", certificate("C-2", "2", date: "2027-02-02"))[1..]
+      == ["- a: DC voltage, 1 V to 10 V", "  4.0 µV exceeds 3"]
+    before = ann.download()
+    expect listed_in(before) == ["a", "m"]
+
+    expect ann.rename("a", "x").json_at("result.flagged") == "true"
+    expect ids_in(ann) == ["m", "x"] and ann.download().body == before.body
+
+    expect mail_for(staff, "z", certificate("C-3", "2.5", date: "2027-02-03"))[1..]
+      == ["- x: DC voltage, 1 V to 10 V", "  5.0 µV exceeds 3 (already flagged)"]
+    expect listed_in(ann.download()) == ["m", "x"]
+    expect results_in(ann.download()) == [
+      "2.50000|infinite|2.00|5.0|5|false|4.0|false|z|",
+      "2.50000|infinite|2.00|5.0|3|true|4.0|true|z|",
+    ]
+
+    expect ann.download(back: 1).body == before.body
+  })
+}
+
+test "an unsupported line can be renamed, and is cleared under its new id" {
+  with_server(() => {
+    staff = log_in("staff")
+    ann = new_lab(staff, "ann")
+    both: List<Text> = [point("10V", plain("20")), point("100V", plain("20"))]
+    _ = steps.add_standard_with(staff, "cal", with_points("C-1", both))
+    _ = ann.save("c", "50", [cites_point("cal", "100V")])
+    expect mail_for(staff, "cal", with_points("C-2", both[..1])).last() == "  Missing: cal/100V"
+
+    renamed = ann.rename("c", "d")
+    expect renamed.status() == 200 and result_of(renamed) == "null null null null null"
+    expect renamed.json_at("result.missing_points") == `["cal/100V"]`
+    expect mail_for(staff, "cal", with_points("C-3", both)) == [
+      "ann's lab: 1 line back within the accredited claim",
+      "Back within their claim:",
+      "- d: DC voltage, 1 V to 10 V",
+      "  40 µV is within 50",
+    ]
+  })
+}
+
+test "a rename that's refused, or is to the same id, changes nothing" {
+  with_server(() => {
+    ann = new_lab(log_in("staff"), "ann")
+    for (id, accredited) in [("a", "3"), ("b", "5")] {
+      _ = ann.save(id, accredited, [states("1", "3")])
+    }
+
+    before = ann.lines().body
+
+    expect refusal(ann.rename("a", "b")) == "409 taken"
+    for id in ["b", "q", "r"] { expect ann.rename("q", id).status() == 404 }
+    same = ann.rename("a", "a")
+    expect same.status() == 200 and same.body == ann.line("a").body
+    for id in ["", "a b", ".a", "x".repeat(65)] {
+      reply = ann.rename("a", id)
+      expect reply.status() == 400 and reply.text_at("field") == "id"
+    }
+
+    for body in [`{}`, `{"id":null}`, `{"id":1}`] {
+      reply = ann.client.post("{ann.path}/lines/a/rename", body)
+      expect reply.status() == 400 and reply.text_at("field") == "id"
+    }
+
+    expect ann.lines().body == before
+    expect ann.rename("a", "B").status() == 200 and ids_in(ann) == ["B", "b"]
+  })
+}
+
+test "only a lab's managers rename its lines, and another lab's ids don't matter" {
+  with_server(() => {
+    staff = log_in("staff")
+    (ann, bo) = (new_lab(staff, "ann"), new_lab(staff, "bo"))
+    cy = steps.appoint(staff, ann.path, "cy")
+    expect staff.delete(cy.seat).status() == 204
+    _ = ann.save("a", "3", [states("1", "3")])
+    south = bo.save("x", "5", [states("1", "3")])
+    for id in ["x", "a", "a b"] {
+      for client in [bo.client, cy.client, staff] {
+        expect steps.Manager { ..ann, client }.rename("a", id).status() == 404
+      }
+
+      expect steps.Manager { ..ann, client: anonymous() }.rename("a", id).status() == 401
+    }
+
+    expect ann.rename("a", "x").status() == 200
+    expect bo.line("x").body == south.body
   })
 }
 

@@ -313,7 +313,8 @@ pub State is saved_state.Stored {
       tx.keeps_rule("only a lab's managers change its lines", managers_keep_lines)
     proved require kept_managers_keep_lines
 
-    // This has to hold for a line that's touched in either table.
+    // This has to hold for a line that's touched in either table. A rename computes nothing, so
+    // its line may still await a recheck.
     is_assessed = lines.all_changes(
       before.lines,
       (key, _, _) => after.is_up_to_date(key, private_rows.read_as(key.0)),
@@ -322,7 +323,10 @@ pub State is saved_state.Stored {
         before.assessments,
         (key, _, _) => after.is_up_to_date(key, private_rows.read_as(key.0)),
       )
-    tx.guard_rule("a line is saved with a result from the current certificates", is_assessed)
+    tx.guard_rule(
+      "a line is saved with a result from the current certificates",
+      is_assessed or is_one_rename(before, after),
+    )
 
     others_keep_results = assessments.all_changes(before.assessments, (key, was, now) => {
       reader = private_rows.read_as(key.0)
@@ -396,6 +400,25 @@ fn State.is_up_to_date(self, key: (Text, Text), reader: Reader) -> Bool {
     }
     else => false
   }
+}
+
+// Whether the only change to the lines and their assessments is that one pair has moved, as it was,
+// to an id that was free in its lab.
+fn is_one_rename(before: State, after: State) -> Bool {
+  var gone = List<(Text, Text)>(), added = List<(Text, Text)>()
+  _ = after.lines.all_changes(before.lines, (key, was, now) => {
+    if was is not none { gone.push(key) }
+    if now is not none { added.push(key) }
+    true
+  })
+
+  [from] = gone else return false
+  [to] = added else return false
+  from.0 == to.0
+    and after.lines.get(to) == before.lines.get(from)
+    and after.assessments.get(to) == before.assessments.get(from)
+    and not after.assessments.has(from)
+    and after.assessments.all_changes(before.assessments, (key, _, _) => key == from or key == to)
 }
 
 // Whether each of the reader's lines that cites the standard has a result from the recheck's

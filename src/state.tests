@@ -5,6 +5,7 @@ import server/members
 import ./certified { Point }
 import ./inputs
 import ./number { Number }
+import ./renames
 import ./scope { Contribution }
 
 fn amount(text: Str) -> Number { Number.read(text) else panic("it's a number") }
@@ -165,6 +166,47 @@ test "a line is saved with a result from the current certificates" {
     == rule
   expect broken_rule("ann", state => state.assessments.remove(key)) == rule
   expect broken_rule("", state => assess(edit state, "volts", line)) == rule
+}
+
+test "a line keeps an older result only in a rename that changes nothing else" {
+  key: (Text, Text) = ("north", "dcv")
+  line = line_citing("zener")
+  stricter = Line { ..line, accredited: amount("1") }
+  var before = example(), tx = saved_state.fake_tx("ann", Moment.epoch())
+  before.managers.put(("south", "ann"), Manager {})
+  save_line(edit before, "amps", line)
+  older = before.assessments.get(("north", "volts")) else panic("it's in the example")
+  var other = example()
+  assess(edit other, "volts", stricter)
+  altered = other.assessments.get(("north", "volts")) else panic("it was just put")
+  certify(edit before, "zener", 2, "2")
+
+  var after = copy before
+  renames.move_line(edit after, "north", "volts", "dcv")
+  slip = each(0..=7)
+  match slip {
+    0 => {}
+    1 => after.lines.put(key, Private("north", stricter))
+    2 => after.assessments.put(key, altered)
+    3 => after.assessments.put(("north", "volts"), older)
+    4 => after.assessments.put(("north", "amps"), altered)
+    5 => after.lines.put(("north", "volts"), Private("north", line))
+    6 => renames.move_line(edit after, "north", "amps", "dci")
+    else => {
+      after.lines.remove(key)
+      after.assessments.remove(key)
+      after.lines.put(("south", "dcv"), Private("north", line))
+      after.assessments.put(("south", "dcv"), older)
+    }
+  }
+
+  saved_state.run_rules(before, after, edit tx)
+  expect tx.broken_rule.map(broken => "{broken.text()}")
+    == if slip == 0 {
+      none
+    } else {
+      some("a line is saved with a result from the current certificates")
+    }
 }
 
 test "a result changes only with its line or a certificate that it cites" {

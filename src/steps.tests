@@ -184,6 +184,12 @@ pub fn Manager.save(
 
 pub fn Manager.line(self, id: Str) -> Reply { @client.get("{@path}/lines/{id}") }
 
+pub fn Manager.lines(self) -> Reply { @client.get("{@path}/lines") }
+
+pub fn Manager.rename(self, from: Str, to: Str) -> Reply {
+  @client.post("{@path}/lines/{from}/rename", json.object().put("id", to).finish())
+}
+
 pub fn Manager.rechecks(self) -> Reply { @client.get("{@path}/rechecks") }
 
 pub fn Manager.wait_for_rechecks(self) {
