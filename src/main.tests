@@ -1508,6 +1508,87 @@ test "only a lab's managers rename its lines, and another lab's ids don't matter
   })
 }
 
+test "of two renames to one id at once, only one is taken, and no line is lost" {
+  set_time_limit(5m)
+  with_server(() => {
+    ann = new_lab(log_in("staff"), "ann")
+    for id in ["1", "2"] { _ = ann.save(id, id, [states("1", "3")]) }
+    statuses =
+      simulate(only: [], () => tasks.map_index(2, i => ann.rename("{i + 1}", "x").status()))
+    expect statuses.sorted() == [200, 409]
+    (won, lost) = if statuses[0] == 200 { ("1", "2") } else { ("2", "1") }
+    expect ids_in(ann) == [lost, "x"] and ann.line("x").text_at("line.accredited_claim") == won
+  })
+}
+
+// The disk is slow, so both rechecks are between line n000 and line n299 throughout the renames.
+test "rechecks that are under way list renamed lines once, by their old ids, even after a crash" {
+  set_time_limit(120s)
+  with_server(() => {
+    staff = log_in("staff")
+    ann = new_lab(staff, "ann")
+    for standard in ["a", "b"] { _ = add_standard(staff, standard) }
+    ids = List.filled_by(300, i => "n{i.zero_pad(3)}")
+    for id in ids {
+      _ = ann.save(id, if id is "n000" | "n299" { "3" } else { "30" }, [cites("a"), cites("b")])
+    }
+
+    since = checkpoint()
+    scenarios.set_disk_fault(:slow(100ms))
+    _ = upload(staff, "a", certificate("C-2", "2"))
+    expect scenarios.becomes_true(1m, () => newest_counts(ann)[0] > 0)
+    _ = upload(staff, "b", certificate("C-2", "1"))
+    waiting = ann.line("n299").json_at("result")
+    expect ann.rename("n000", "z").status() == 200
+    expect ann.rename("n299", "n000").json_at("result") == waiting
+    expect ann.line("n000").json_at("result.awaits_recheck") == "true"
+
+    scenarios.power_loss()
+    scenarios.set_disk_fault(:ok)
+    scenarios.start([])
+    wait(1m)
+    for back in 0..2 { expect listed_in(ann.download(back)) == ids }
+    for id in ["n000", "z"] {
+      expect result_of(ann.line(id)) == "2.23606 infinite 2.00 4.5 true"
+    }
+
+    sent = since.outgoing_calls("MAIL")
+    expect sent.size == 2
+    for letter in sent {
+      expect letter.body.lines().filter(line => line.starts_with("- "))
+        == ["- n000: DC voltage, 1 V to 10 V", "- n299: DC voltage, 1 V to 10 V"]
+    }
+  })
+}
+
+// The recheck takes two batches, and the last line moves in front of the first.
+test "whatever fails, a line that's renamed as a certificate comes is rechecked once" {
+  set_time_limit(5m)
+  with_server(() => {
+    staff = log_in("staff")
+    ann = new_lab(staff, "ann")
+    _ = add_standard(staff, "zener")
+    for id in List.filled_by(29, i => "line-{i}") + ["z"] {
+      _ = ann.save(id, "3", [cites("zener")])
+    }
+
+    uploader = staff.with_header("idempotency-key", "upload")
+    renamer = steps.Manager { ..ann, client: ann.client.with_header("idempotency-key", "rename") }
+    _ = simulate(() => tasks.map_index(2, i => match i {
+      0 => upload(uploader, "zener", certificate("C-2", "2"))
+      else => renamer.rename("z", "a")
+    }))
+
+    expect upload(uploader, "zener", certificate("C-2", "2")).status() == 201
+    expect renamer.rename("z", "a").status() == 200
+    wait(1h)
+    expect newest_counts(ann) == [30, 30, 0]
+    expect listed_in(ann.download()).count(id => id is "a" | "z") == 1
+    expect result_of(ann.line("a")) == "2.00000 infinite 2.00 4.0 true"
+    expect ann.line("z").status() == 404
+  })
+}
+
 test "mail outlasts an outage of the relay, but not its manager's dismissal" {
   with_server(() => {
     staff = log_in("staff")
@@ -1592,7 +1673,15 @@ test "when uploads and an edit race, the line ends with the latest of all three"
 type Reference = zener | shunt
 type Slot = Int where 0 <= it <= 2
 type Uncertainty = Int where 5 <= it <= 49
-type Step = save(Slot, Reference) | remove(Slot) | upload(Reference, Uncertainty) | crash | pause
+
+type Step =
+  | save(Slot, Reference)
+  | remove(Slot)
+  | rename(Slot, Slot)
+  | upload(Reference, Uncertainty)
+  | crash
+  | pause
+
 type Steps = List<Step> where it.size <= 12
 
 // Each line cites one standard, so its expanded uncertainty is twice the certificate's.
@@ -1617,6 +1706,17 @@ test "after any steps, every line comes to match the current certificates" (plan
         :remove(slot) => {
           _ = ann.client.delete("{ann.path}/lines/{slot}")
           _ = cited.swap_remove(slot)
+        }
+        :rename(from, to) => {
+          status = ann.rename("{from}", "{to}").status()
+          if cited.has(from) and from != to and cited.has(to) {
+            expect status == 409
+          } else if cited.swap_remove(from) is some(reference) {
+            expect status == 200
+            cited[to] = reference
+          } else {
+            expect status == 404
+          }
         }
         :upload(reference, uncertainty) => {
           _ = upload(staff, reference.name, certificate("step {at}", "{uncertainty}"))

@@ -1,10 +1,11 @@
 // These tests run the batches by hand, to put other changes between a worker's start and its save.
 import time
+import server/saved_state
 import ./budget { Outcome }
 import ./certified { Value }
 import ./number { Number }
 import ./scope { Contribution, Line }
-import ./state { Certificate, Lab }
+import ./state { Certificate, Lab, Manager }
 
 fn amount(whole: Int) -> Number { Number.read("{whole}") else panic("it's a number") }
 
@@ -107,6 +108,17 @@ test "an older line that cites a standard twice is rechecked once, with independ
   expect findings_in(state) is [found]
     and (expanded(found.previous), expanded(found.outcome)) == ("2.9", "5.7")
     and found.changed_standards == ["zener"]
+}
+
+test "an older line that cites a standard twice can still be renamed" {
+  var before = State {}, tx = saved_state.fake_tx("ann", Moment.epoch())
+  before.managers.put(("north", "ann"), Manager {})
+  certify(edit before, "zener", 1)
+  save_line_citing(edit before, "twice", ["zener", "zener"])
+  var after = copy before
+  renames.move_line(edit after, "north", "twice", "again")
+  saved_state.run_rules(before, after, edit tx)
+  expect tx.broken_rule is none
 }
 
 fn findings_in(state: State) -> List<Finding> {

@@ -1,7 +1,8 @@
 #!/usr/bin/env python3
 """Runs the built server with a lab of 10,000 lines, kills it partway through a recheck, and checks
 the download against exact fractions. Then it corrects the certificate, and checks the mail against
-the download. Another lab's lines have printed forms and cite points, some of which are then dropped.
+the download, and renames every line as another recheck runs. Another lab's lines have printed forms
+and cite points, some of which are then dropped.
 The argument is how many lines of each lab have the largest budget."""
 import csv, http.client, io, json, os, random, re, subprocess, sys, time
 from concurrent.futures import ThreadPoolExecutor
@@ -150,6 +151,13 @@ def newest_recheck(token, path):
     return call(token, "GET", f"{path}/rechecks")["items"][0]
 
 
+def all_lines(token, path):
+    page = {"next": ""}
+    while page.get("next") is not None:
+        page = call(token, "GET", f"{path}/lines?limit=200&from={page['next']}")
+        yield from page["items"]
+
+
 def recheck_points(token, path, sent):
     """Uploads a certificate, and returns the rows of its download and what was logged meanwhile."""
     seen = len(log())
@@ -216,6 +224,24 @@ try:
     assert cleared
     assert mailed == [(id, "exceeds") for id in flagged] + [(id, "is within") for id in cleared]
     report(f"a correction cleared {len(cleared)} lines, and they were mailed")
+
+    # From the last line back, so that most go from ahead of the recheck to behind it.
+    def rename(id):
+        return call(ann, "POST", f"{large}/lines/{id}/rename", {"id": id.rjust(64, "0")})["result"]
+
+    call(staff, "POST", "/standards/zener/certificates", certificate("C-3", "7.5"))
+    with ThreadPoolExecutor(8) as pool:
+        waiting = sum(result["awaits_recheck"] for result in pool.map(rename, reversed(lines)))
+    assert waiting
+    wait_for(lambda: newest_recheck(ann, large)["finished_at"])
+    link = f"{large}/rechecks/{newest_recheck(ann, large)['id']}/lines.csv"
+    rows = list(csv.DictReader(io.StringIO(call(ann, "GET", link))))
+    assert [row["line"] for row in rows] == list(lines)
+    assert [(line["id"], line["result"]["expanded_uncertainty"]) for line in all_lines(ann, large)] == [
+        (row["line"].rjust(64, "0"), row["expanded_uncertainty"])
+        for row in csv.DictReader(io.StringIO(sheet))]
+    wait_for(lambda: link in log())
+    report(f"renamed every line, {waiting} of them before a recheck had reached them")
 
     first = certificate_with_points("C-1", POINTS)
     call(staff, "POST", "/standards",
