@@ -36,11 +36,64 @@ pub spec fn saves_no_repeats(before: State, after: State) -> Bool {
   }
 }
 
+// A rename saves no line and recomputes none, so the two promises above make way for this one.
+pub spec fn only_renames_a_line(before: State, after: State) -> Bool {
+  any from: (Text, Text) {
+    any to: (Text, Text) { from.0 == to.0 and moves_a_line(before, after, from, to) }
+  }
+}
+
+// Whether a line and its result have moved to a free key, and nothing else that's shown has
+// changed.
+pub spec fn moves_a_line(
+  before: State,
+  after: State,
+  from: (Text, Text),
+  to: (Text, Text),
+) -> Bool {
+  before.lines.row(from) is not none
+    and before.lines.row(to) is none
+    and identical(after.lines.row(to), before.lines.row(from))
+    and identical(after.assessments.row(to), before.assessments.row(from))
+    and after.lines.row(from) is none
+    and after.assessments.row(from) is none
+    and identical(after, State {
+      ..before,
+      lines: after.lines,
+      assessments: after.assessments,
+      renames: after.renames,
+    })
+    and every key: (Text, Text) {
+      key == from
+        or key == to
+        or identical(after.lines.row(key), before.lines.row(key))
+          and identical(after.assessments.row(key), before.assessments.row(key))
+    }
+}
+
+// The id that the line has, whose finding has this key. It may have been renamed since the recheck
+// began.
+pub spec fn id_of_line(state: State, finding: (Text, Text, Text)) -> Text {
+  state.renames.row(finding)?.id else finding.2
+}
+
+// Whether a recheck knows a line by this id, and by no other.
+pub spec fn is_only_place(state: State, place: (Text, Text, Text), id: Text) -> Bool {
+  id_of_line(state, place) == id and every other: (Text, Text, Text) {
+    if other.0 == place.0
+        and other.1 == place.1
+        and state.renames.row(other) is some(rename)
+        and rename.id == id {
+      other == place
+    }
+  }
+}
+
 // A new finding has its line's text and claim, its results from before and after the change, and
 // the standards whose certificates they differ in.
 pub spec fn records_what_it_saves(before: State, after: State) -> Bool {
   every key: (Text, Text, Text) {
-    (lab, _, id) = key
+    (lab, id) = (key.0, id_of_line(before, key))
     if before.findings.row(key) is none and opened(after.findings.row(key)) is some(finding) {
       opened(after.lines.row((lab, id))) is some(line)
         and (finding.quantity, finding.range, finding.unit)

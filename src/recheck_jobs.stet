@@ -126,6 +126,13 @@ fn citing_line(
   standard: Str,
   place: Str,
 ) -> (Text, Line, Assessment)? {
+  claim if result is some((id, line, assessment)) {
+    promises.is_only_place(state, (job.lab, job.recheck, place), id)
+      and promises.opened(state.lines.row((viewer.lab(), id))) == some(line)
+      and promises.opened(state.assessments.row((viewer.lab(), id))) == some(assessment)
+      and line.cites(standard)
+  }
+
   id = try renames.line_at(state, job.lab, job.recheck, place)
   (line, assessment) = viewer.line(state, id) else panic("it's in the index, or was renamed")
   is_citing = line.contributions.any(row => row.source is :cited(cited, _) and cited == standard)
@@ -187,42 +194,9 @@ fn save_batch(edit state: State, edit tx: Tx, job: NextBatch, computed: List<Com
 
   viewer = access.viewer_for_recheck(job.lab)
   var recheck = recheck_of(state, viewer, job)
-  certificate =
-    state.current_certificate(recheck.standard) else panic("standards are never removed")
-  for place in next_places(state, job, recheck) {
-    invariant promises.saves_current_results(old state, state)
-    invariant promises.records_what_it_saves(old state, state)
-    invariant if promises.flags_follow_claims(old state) { promises.flags_follow_claims(state) }
-    invariant every key: (Text, Text) {
-      identical(state.assessments.row(key), (old state).assessments.row(key))
-        or key.0 == job.lab
-          and state.findings.row((key.0, job.recheck, key.1)) is not none
-          and promises.cites(state.lines.row(key), recheck.standard)
-    }
-
-    invariant every key: (Text, Text, Text) {
-      identical(state.findings.row(key), (old state).findings.row(key))
-        or (key.0, key.1) == (job.lab, job.recheck)
-    }
-
-    recheck.last_line = place
-    (id, line, previous) = citing_line(state, viewer, job, recheck.standard, place) else continue
-    assessment = reassess(state, line, computed)
-    finding = Finding {
-      quantity: line.quantity,
-      range: line.range,
-      unit: line.unit,
-      accredited: line.accredited,
-      certificate: certificate.number,
-      previous: previous.outcome,
-      outcome: assessment.outcome,
-      changed_standards: assessment.standards_changed_since(previous),
-      missing_points: assessment.missing_points,
-    }
-
-    state.findings.insert((job.lab, job.recheck, place), Private(job.lab, finding))
-    state.assessments.put((job.lab, id), Private(job.lab, assessment))
-  }
+  places = next_places(state, job, recheck)
+  recompute(edit state, job, recheck.standard, places, computed)
+  if places.last() is some(last) { recheck.last_line = last }
 
   (recomputed, flagged, unsupported) = state.count_findings(job.lab, job.recheck)
   recheck.recomputed = recomputed
@@ -239,6 +213,84 @@ fn save_batch(edit state: State, edit tx: Tx, job: NextBatch, computed: List<Com
   }
 
   state.rechecks.put((job.lab, job.recheck), Private(job.lab, recheck))
+}
+
+// Saves a new result and a finding for each citing line at these places.
+fn recompute(
+  edit state: State,
+  job: NextBatch,
+  standard: Str,
+  places: [Text],
+  computed: [Computed],
+) {
+  claim promises.saves_current_results(old state, state)
+  claim promises.records_what_it_saves(old state, state)
+  claim if promises.flags_follow_claims(old state) { promises.flags_follow_claims(state) }
+  claim every key: (Text, Text) {
+    identical(state.assessments.row(key), (old state).assessments.row(key))
+      or key.0 == job.lab and promises.cites(state.lines.row(key), standard)
+  }
+
+  claim every key: (Text, Text, Text) {
+    identical(state.findings.row(key), (old state).findings.row(key))
+      or (key.0, key.1) == (job.lab, job.recheck) and (old state).findings.row(key) is none
+  }
+
+  viewer = access.viewer_for_recheck(job.lab)
+  certificate = state.current_certificate(standard) else panic("standards are never removed")
+  for place in places {
+    invariant promises.saves_current_results(old state, state)
+    invariant promises.records_what_it_saves(old state, state)
+    invariant if promises.flags_follow_claims(old state) { promises.flags_follow_claims(state) }
+    invariant every key: (Text, Text) {
+      identical(state.assessments.row(key), (old state).assessments.row(key))
+        or key.0 == job.lab
+          and promises.cites(state.lines.row(key), standard)
+          and every other: Text {
+            if promises.is_only_place(old state, (job.lab, job.recheck, other), key.1) {
+              state.findings.row((job.lab, job.recheck, other)) is not none
+            }
+          }
+    }
+
+    invariant every key: (Text, Text, Text) {
+      identical(state.findings.row(key), (old state).findings.row(key))
+        or (key.0, key.1) == (job.lab, job.recheck)
+          and (old state).findings.row(key) is none
+          and promises.is_only_place(old state, key, promises.id_of_line(old state, key))
+    }
+
+    (id, line, previous) = citing_line(state, viewer, job, standard, place) else continue
+    assessment = reassess(state, line, computed)
+    finding = Finding {
+      quantity: line.quantity,
+      range: line.range,
+      unit: line.unit,
+      accredited: line.accredited,
+      certificate: certificate.number,
+      previous: previous.outcome,
+      outcome: assessment.outcome,
+      changed_standards: assessment.standards_changed_since(previous),
+      missing_points: assessment.missing_points,
+    }
+
+    state.findings.insert((job.lab, job.recheck, place), Private(job.lab, finding))
+
+    // A line has only one place, and that had no finding, so this batch hasn't met the line yet.
+    prove identical(
+      state.assessments.row((job.lab, id)),
+      (old state).assessments.row((job.lab, id)),
+    )
+    prove every key: (Text, Text, Text) {
+      if (old state).findings.row(key) is none
+          and state.findings.row(key) is not none
+          and key.2 != place {
+        promises.id_of_line(old state, key) != id
+      }
+    }
+
+    state.assessments.put((job.lab, id), Private(job.lab, assessment))
+  }
 }
 
 // What the claims mean.

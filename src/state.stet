@@ -379,7 +379,9 @@ pub State is saved_state.Stored {
     // These would take too long to test at every change, so they're only proved.
     if not tx.skips_proof {
       proved require promises.saves_current_results(before, after)
+        or promises.only_renames_a_line(before, after)
       proved require promises.saves_no_repeats(before, after)
+        or promises.only_renames_a_line(before, after)
       proved require promises.records_what_it_saves(before, after)
       proved require promises.rechecks_every_citing_lab(before, after)
       proved require if promises.flags_follow_claims(before) { promises.flags_follow_claims(after) }
