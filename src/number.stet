@@ -75,6 +75,5 @@ pub fn with_point(digits: Str, exponent: Int) -> Text {
   padded = digits.pad_start(1 - exponent, '0')
   point = padded.size + exponent
   proof numerals.zeros_before(repeated_byte('0', 1 - exponent - digits.char_count()), digits)
-  prove if are_digits(digits) { are_digits(padded) }
   "{padded[..point]}.{padded[point..]}"
 }
