@@ -52,6 +52,12 @@ A new certificate takes it to 4.7 µV, so she's mailed, and downloads the rechec
 
 To correct a mistaken certificate, the body uploads one with a new number, and with `replaces`, the number of the standard's current certificate. It may then have any date that isn't in the future. Any other `replaces` gets 409 `not_current`. The correction becomes current and starts rechecks, and is shown with its `replaces`. The mistaken one stays in the list.
 
+When her scope is renumbered, Ann renames the line. It keeps its budget and its result, and an id that another of her lines has gets 409 `taken`:
+
+    api $ANN $LAB/lines/dcv-10/rename --json '{"id": "dc-1"}'
+
+Rechecks that began before the rename have the old id, in their downloads and their mail, even if they're still under way. Later ones have the new id.
+
 ## Printed forms and points
 
 A certificate, a point or a stated row has `degrees_of_freedom`, and its uncertainty in one of these forms. Dividing rounds nothing, and replies show the form that was sent.
@@ -113,6 +119,7 @@ Those proofs start once a request's numbers have been read, and stop at the fiel
 - A line that's saved or recomputed gets that result, from its own claim and each of its contributions once, with the numbers of each cited standard's newest certificate, at the cited point. That holds if the line or a certificate changed while a worker was computing it.
 - Such a line has no result, and so can't pass, exactly if it cites a point that the newest certificate lacks. Its `missing_points` are just those, in byte order.
 - No line is saved with two rows that cite the same standard and point, or the same standard and no point.
+- The only other way that a line is added or altered is a rename. That moves one line and its result, as they are, to an id that was free in the same lab, and changes no other line, result, certificate or recheck.
 - A standard's certificates all have points, or none does.
 - A new certificate, including a correction, starts a recheck in every lab that has a line which cites its standard.
 - What a recheck records for a line is the line's own text and claim, its previous result, the result and missing points that were saved for it, and just the standards for which those two name different certificates. A recheck's counts are those of its records.
@@ -122,13 +129,15 @@ Those proofs start once a request's numbers have been read, and stop at the fiel
 
 **Proved of a recheck's own code:** it recomputes only lines that cite its standard. It queues its first batch, and then another until it has finished. Then it queues mail for each of the lab's managers exactly if it flagged or cleared a line, or found one unsupported. These proofs stop at the call that queues a job.
 
+**Proved of a rename's own code:** each recheck that's under way follows the line to its new id, and goes on following every other line as before.
+
 It's also proved that the check which opens a lab's rows to a request or a mail passes exactly its current managers. The compiler checks that only rechecks, and the store's own rules and indexes, read them in any other way.
 
 The proofs take the store's and the sign-in library's word for what they do, and say nothing of a call that panics. They cover what this build saves, and don't look again at older rows.
 
 **Checked at every change, but not proved.** A change that breaks one of these saves nothing:
 - A recheck can't finish while a line that cites its standard has a result from an older certificate than the recheck's.
-- A result changes only with its line, or with a certificate that the line cites, and it names the certificates that are current when it's saved.
+- A result changes only with its line, or with a certificate that the line cites, and it names the certificates that are current when it's saved. A renamed line's names those that it did before.
 - A lab has at most 10,000 lines.
 
 **Only tested:**
@@ -136,7 +145,8 @@ The proofs take the store's and the sign-in library's word for what they do, and
 - That each coverage factor is the t quantile, to the nearest hundredth.
 - That a valid request is accepted, and saves the line or the certificate that it was sent, and that a budget which names no certified point is refused, and its reply names the right row.
 - Which dates, numbers, points and `replaces` an upload may have.
-- That a recheck does finish, through crashes, disk faults and racing edits, and that its download has a row for each citing line.
+- Which renames are refused, that those change nothing, and that the others move the line that was named to the id that was sent, with no mail.
+- That a recheck does finish, through crashes, disk faults, and racing edits and renames, and that its download has one row for each citing line.
 - That a small lab doesn't wait for large ones, even if there are more of those than may run at once. Their turns aren't exactly equal.
 - The mail's text, including which lines it lists, and its delivery.
 - That each other field of a reply or the CSV shows what its name says.
@@ -144,8 +154,8 @@ The proofs take the store's and the sign-in library's word for what they do, and
 - That a former admin's tokens, password and codes stop working, and that a wrong `FORMER_ADMINS` shuts nobody out. The compiler checks that no code of ours enables an account again.
 - That no reply shows or depends on another lab's lines or rechecks.
 
-test/real_size.py runs the built server with 10,000 lines, and compares its download with exact fractions, and a correction's mail with its download. It does the same for 2,000 lines with printed forms and points, some of which are then dropped. slow/largest.sh runs it with the largest budgets.
+test/real_size.py runs the built server with 10,000 lines, and compares its download with exact fractions, and a correction's mail with its download. It renames them all while a recheck runs. It also checks the download and the mail for 2,000 lines with printed forms and points, some of which are then dropped. slow/largest.sh runs it with the largest budgets.
 
 All data is held in memory, and saved to disk before each reply. On four cores, a lab of 10,000 ordinary lines is rechecked in about 2 s. With 100 contributions of the longest numbers in every line, it takes about 15 s and 500 MB, or about 2 minutes if each has a coverage factor too. If every line cites 100 standards and they all get certificates together, the 100 rechecks take about 20 minutes and 1.4 GB, and the largest download is 70 MB. If every line loses 100 points with the longest ids, its download and its mail are 130 MB each.
 
-Data from before points were added is upgraded as it opens, with the same results. An older build can't open it after that, so take a backup first.
+Data from before points were added is upgraded as it opens, with the same results. An older build can't open it after that, so take a backup first. Before going back to a build without renames, let every recheck finish.
