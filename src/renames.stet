@@ -8,6 +8,7 @@ import ./state { Rename, State }
 
 // The line takes its result along as it is, even one that awaits a recheck.
 pub fn move_line(edit state: State, lab: Str, from: Str, to: Str) {
+  require state.lines.has((lab, from)), not state.lines.has((lab, to))
   claim promises.moves_a_line(old state, state, (lab, from), (lab, to))
   claim promises.only_renames_a_line(old state, state)
 
@@ -25,7 +26,7 @@ pub fn move_line(edit state: State, lab: Str, from: Str, to: Str) {
       or place.0 == lab and promises.id_of_line(old state, place) == from
   }
 
-  line = state.lines.get((lab, from)) else panic("the caller found the line")
+  line = state.lines.get((lab, from)) else panic("it's required")
   assessment = state.assessments.get((lab, from)) else panic("every line has an assessment")
   state.lines.insert((lab, to), line)
   state.assessments.insert((lab, to), assessment)
