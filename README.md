@@ -106,30 +106,31 @@ The download's last column is `missing_points`, separated by spaces, and an unsu
 ## What's proved and what's tested
 
 **Proved,** for any budget's numbers:
-- A printed form counts as its exact standard uncertainty, and the rows that cite one standard's points count as one contribution, as above. A form that's accepted is a whole one, with nothing ignored.
+- A printed form counts as its exact standard uncertainty, and the rows that cite one standard's points count as one contribution, as above. A form is accepted only if it's complete, and isn't mixed with another.
 - The effective degrees of freedom are the formula's exact value rounded down, and are infinite exactly when every contribution's are.
 - Fewer degrees of freedom never get a smaller coverage factor.
 - The expanded uncertainty is the least number of two significant digits that isn't below the coverage factor times the combined uncertainty.
-- A line is flagged exactly when that exceeds its claim, so rounding to two digits never lets a line pass. The coverage factor is the table's, to the nearest hundredth, and can be up to 0.25% below the exact one.
-- Printing an expanded uncertainty, a coverage factor or a claim keeps its exact value. In a line's reply and in a row of the download, the flag is true exactly when the printed expanded uncertainty is more than the printed claim, and one is null or empty only if the other is.
+- A line is flagged exactly when that exceeds its claim. So a line that's over its claim before that rounding is always flagged.
+- Printing an expanded uncertainty, a coverage factor or a claim keeps its exact value. In a line's reply and in a row of the download, the flag is true exactly when the printed expanded uncertainty is more than the printed claim. A line shows both a flag and an expanded uncertainty, or neither.
 
-Those proofs start once a request's numbers have been read, and stop at the fields and cells that the libraries write as JSON and CSV.
+Those proofs start once a request's numbers have been read, and stop at the fields and cells that the libraries write as JSON and CSV. They take the coverage factor from a table, to the nearest hundredth, so it can be up to 0.25% below the exact one.
 
 **Proved for every route and job:**
-- A line that's saved or recomputed gets that result, from its own claim and each of its contributions once, with the numbers of each cited standard's newest certificate, at the cited point. That holds if the line or a certificate changed while a worker was computing it.
+- When a line is saved, or a recheck changes its result, the result follows those rules. It comes from the line's own claim and budget, and the newest certificate of each standard that it cites. That holds even if the line or a certificate changed while a worker was computing it.
 - Such a line has no result, and so can't pass, exactly if it cites a point that the newest certificate lacks. Its `missing_points` are just those, in byte order.
 - No line is saved with two rows that cite the same standard and point, or the same standard and no point.
 - The only other way that a line is added or altered is a rename. That moves one line and its result, as they are, to an id that was free in the same lab, and changes no other line, result, certificate or recheck.
 - A standard's certificates all have points, or none does.
 - A new certificate, including a correction, starts a recheck in every lab that has a line which cites its standard.
-- What a recheck records for a line is the line's own text and claim, its previous result, the result and missing points that were saved for it, and just the standards for which those two name different certificates. A recheck's counts are those of its records.
+- For each line that it reaches, a recheck records the line's own text and claim, its previous result, and its new result or missing points. It also records just the standards whose certificates differ between the two results.
+- A recheck's count of flagged lines is 0 exactly if it flagged none, and likewise for unsupported lines. The counts themselves are only tested.
 - Only the body changes labs, managers and the register, and only a lab's managers change its lines.
 - None of the body's own accounts is appointed as a manager. The body can still appoint any other address, including one whose mail it reads.
 - Certificates, and what a recheck found, are never altered or removed.
 
 **Proved of a recheck's own code:** it recomputes only lines that cite its standard. It queues its first batch, and then another until it has finished. Then it queues mail for each of the lab's managers exactly if it flagged or cleared a line, or found one unsupported. These proofs stop at the call that queues a job.
 
-**Proved of a rename's own code:** each recheck that's under way follows the line to its new id, and goes on following every other line as before.
+**Proved of a rename's own code:** it notes the line's new id for each recheck that's under way, and leaves their notes on other lines alone. That the recheck then lists the line once, under its old id, is only tested.
 
 It's also proved that the check which opens a lab's rows to a request or a mail passes exactly its current managers. The compiler checks that only rechecks, and the store's own rules and indexes, read them in any other way.
 
@@ -137,7 +138,8 @@ The proofs take the store's and the sign-in library's word for what they do, and
 
 **Checked at every change, but not proved.** A change that breaks one of these saves nothing:
 - A recheck can't finish while a line that cites its standard has a result from an older certificate than the recheck's.
-- A result changes only with its line, or with a certificate that the line cites, and it names the certificates that are current when it's saved. A renamed line's names those that it did before.
+- A result changes only with its line, or with a certificate that the line cites.
+- A new result is saved with a note of which certificates are current. A rename keeps that note as it is.
 - A lab has at most 10,000 lines.
 
 **Only tested:**
