@@ -1245,6 +1245,73 @@ test "a line stays unsupported through other rechecks, until it's saved without 
   })
 }
 
+// Registers the standard z, and North Lab, whose only manager is Ann. Its line x cites just z, and
+// gives 2.0 against a claim of 3.
+fn north_lab(staff: scenarios.TestClient) -> steps.Manager {
+  _ = add_standard(staff, "z")
+  ann = steps.appoint(staff, steps.register_lab(staff, "North Lab"), "ann")
+  expect ann.save("x", "3", [cites("z")]).text_at("result.expanded_uncertainty") == "2.0"
+  ann
+}
+
+test "a line that names no point is unsupported once its standard has points" {
+  with_server(() => {
+    staff = log_in("staff")
+    ann = north_lab(staff)
+    since = checkpoint()
+    uploaded = upload(staff, "z", with_points("C-2", [point("10V", plain("5"))]))
+    expect uploaded.status() == 201 and uploaded.int_at("labs_to_recheck") == 1
+    wait(1m)
+    expect newest_counts(ann) == [1, 0, 1]
+    expect results_in(ann.download()) == ["||||3||2.0|false|z|z"]
+    expect since.outgoing_calls("MAIL") is [sent]
+      and sent.header("subject") == "North Lab: 1 line without a certified point"
+      and sent.body.lines().has("  Missing: z")
+
+    for _ in 0..2 {
+      expect result_of(ann.line("x")) == "null null null null null"
+      expect ann.line("x").json_at("result.missing_points") == `["z"]`
+      scenarios.power_loss()
+      scenarios.start([])
+    }
+
+    again = ann.save("x", "3", [cites("z")])
+    expect again.status() == 400 and again.text_at("field") == "budget[0].point"
+    expect result_of(ann.save("x", "3", [cites_point("z", "10V")]))
+      == "5.00000 infinite 2.00 10 true"
+  })
+}
+
+test "a line that names points is unsupported while its standard has none" {
+  with_server(() => {
+    staff = log_in("staff")
+    ann = north_lab(staff)
+    x = ann.line("x").body
+    both: List<Text> = [point("1V", plain("1")), point("10V", plain("1"))]
+    _ = steps.add_standard_with(staff, "cal", with_points("K-1", both))
+    c = ann.save("c", "5", [cites_point("cal", "1V"), cites_point("cal", "10V")])
+    expect c.text_at("result.expanded_uncertainty") == "4.0"
+
+    expect mail_for(staff, "cal", certificate("K-2", "1")).last() == "  Missing: cal/10V cal/1V"
+    expect ann.line("c").json_at("result.missing_points") == `["cal/10V","cal/1V"]`
+    expect ann.save("p", "3", [cites("cal")]).text_at("result.expanded_uncertainty") == "2.0"
+    expect ann.line("x").body == x
+
+    expect mail_for(staff, "cal", with_points("K-2a", both, replaces: "K-2")) == [
+      "North Lab: 1 line without a certified point",
+      "Without a certified point:",
+      "- p: DC voltage, 1 V to 10 V",
+      "  Missing: cal",
+      "",
+      "Back within their claim:",
+      "- c: DC voltage, 1 V to 10 V",
+      "  4.0 µV is within 5",
+    ]
+
+    expect ann.line("x").body == x
+  })
+}
+
 test "an unsupported line's entry names the certificates that came together" {
   with_server(() => {
     staff = log_in("staff")

@@ -2,7 +2,7 @@
 import time
 import server/saved_state
 import ./budget { Outcome }
-import ./certified { Value }
+import ./certified { Point, Value }
 import ./number { Number }
 import ./scope { Contribution, Line }
 import ./state { Certificate, Lab, Manager }
@@ -108,6 +108,24 @@ test "an older line that cites a standard twice is rechecked once, with independ
   expect findings_in(state) is [found]
     and (expanded(found.previous), expanded(found.outcome)) == ("2.9", "5.7")
     and found.changed_standards == ["zener"]
+}
+
+test "an older line that cites a standard twice names it once, when it gains points" {
+  var state = State {}, tx = saved_state.fake_tx("", Moment.epoch())
+  certify(edit state, "zener", 1)
+  save_line_citing(edit state, "twice", ["zener", "zener"])
+  job = start_with(edit state, edit tx, [])
+  value = Value { uncertainty: :standard(amount(1)), freedom: :infinite }
+  state.certificates.insert(("zener", state.edition("zener") + 1), Certificate {
+    number: "With points",
+    calibrated_on: time.date(Moment.epoch()),
+    values: :points(Frozen.of([Point { id: "10V", value }])),
+  })
+
+  save_batch(edit state, edit tx, job, [])
+  expect findings_in(state) is [found]
+    and found.outcome is none
+    and found.missing_points == ["zener"]
 }
 
 test "an older line that cites a standard twice can still be renamed" {
