@@ -102,9 +102,11 @@ pub spec fn Inputs.lead_to(self, assessment: Assessment) -> Bool {
     and outcome.is_judged_against(@accredited)
 }
 
-// Whether these are just the points that the line cites and the current certificates lack.
+// Whether these name just what the line cites and the current certificates lack, each once and in
+// byte order.
 spec fn names_missing_points(names: [Text], certificates: Certificates, line: Line) -> Bool {
-  names.is_sorted() and every name: Text {
+  is_ordered = every at in 1..names.size { names[at - 1] < names[at] }
+  is_ordered and every name: Text {
     names.has(name) == any row in line.contributions {
       cites_a_missing_point(certificates, row) and is_named(row, name)
     }
@@ -112,17 +114,20 @@ spec fn names_missing_points(names: [Text], certificates: Certificates, line: Li
 }
 
 spec fn is_named(contribution: Contribution, name: Text) -> Bool {
-  contribution.source is :cited(standard, some(point)) and name == "{standard}/{point}"
+  match contribution.source {
+    :stated(..) => false
+    :cited(standard, none) => name == standard
+    :cited(standard, some(point)) => name == "{standard}/{point}"
+  }
 }
 
 pub spec fn lacks_a_point(certificates: Certificates, line: Line) -> Bool {
   any row in line.contributions { cites_a_missing_point(certificates, row) }
 }
 
+// Whether the current certificate gives the row no uncertainty, whatever the reason.
 spec fn cites_a_missing_point(certificates: Certificates, contribution: Contribution) -> Bool {
-  :cited(standard, some(id)) = contribution.source else return false
-  not (current_values(certificates, standard) is some(:points(points))
-    and any point in points { point.id == id })
+  current_term(certificates, contribution) is none
 }
 
 // One term for each contribution, or none if a certificate lacks what one of them cites.

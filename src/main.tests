@@ -1312,6 +1312,62 @@ test "a line that names points is unsupported while its standard has none" {
   })
 }
 
+table Layout | points: List<Text> {
+  single     | []
+  low        | ["1V"]
+  high       | ["10V"]
+  both       | ["1V", "10V"]
+}
+
+data Recalibration { layout: Layout, is_correction: Bool }
+type Recalibrations = List<Recalibration> where it.size <= 5
+
+// Each certificate has an uncertainty of its own, and a line is saved for whatever it gives.
+test "whatever kinds of certificate follow each other, a line has only the current uncertainty" (
+  history: Recalibrations,
+) {
+  set_time_limit(5m)
+  with_server(() => {
+    staff = log_in("staff")
+    ann = north_lab(staff)
+    _ = ann.save("x", "30", [cites("z")])
+    var saved: List<Text> = ["x"]
+    for at, next in history {
+      (number, uncertainty) = ("C-{at + 2}", "{at + 5}")
+      replaces: Text? = if next.is_correction { "C-{at + 1}" } else { none }
+      points = next.layout.points.map(id => point(id, plain(uncertainty)))
+      sent = if points.is_empty() {
+        certificate(number, uncertainty, replaces: replaces)
+      } else {
+        with_points(number, points, replaces)
+      }
+
+      expect upload(staff, "z", sent).status() == 201
+      ann.wait_for_rechecks()
+      for (id, row, is_given, missing) in [
+        ("x", cites("z"), points.is_empty(), `["z"]`),
+        ("1V", cites_point("z", "1V"), next.layout.points.has("1V"), `["z/1V"]`),
+        ("10V", cites_point("z", "10V"), next.layout.points.has("10V"), `["z/10V"]`),
+      ] {
+        if saved.has(id) {
+          line = ann.line(id)
+          expect line.json_at("result.missing_points") == if is_given { "[]" } else { missing }
+          expect result_of(line)
+            == if is_given {
+              "{uncertainty}.00000 infinite 2.00 {2 * (at + 5)} false"
+            } else {
+              "null null null null null"
+            }
+        }
+
+        status = if not is_given { 400 } else if saved.has(id) { 200 } else { 201 }
+        expect ann.save(id, "30", [row]).status() == status
+        if is_given { saved.push_unique(id) }
+      }
+    }
+  })
+}
+
 test "an unsupported line's entry names the certificates that came together" {
   with_server(() => {
     staff = log_in("staff")

@@ -15,7 +15,7 @@ pub spec fn saves_current_results(before: State, after: State) -> Bool {
 }
 
 // The harm: a line that's saved or recomputed never has a result, and so never passes, while it
-// cites a point that the current certificate lacks.
+// cites an uncertainty that the current certificate doesn't give.
 pub proof fn no_result_rests_on_a_missing_point(before: State, after: State, key: (Text, Text)) {
   require saves_current_results(before, after)
   require after.lines.row(key) != before.lines.row(key)
