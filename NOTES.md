@@ -12,7 +12,7 @@
 6. My mail lists every line that the recheck flagged, cleared or found unsupported, and no other. Nobody but my lab's current quality managers sees or changes its lines.
 7. A correction is rechecked like any new certificate, and alters no earlier certificate or recheck.
 8. A former admin can do nothing.
-9. Once rechecked, my line never passes on a point that the current certificate lacks.
+9. Once rechecked, my line never passes on an uncertainty that the current certificate doesn't give.
 10. An uncertainty in a printed form gives exactly the result of its unrounded standard uncertainty.
 11. A rename changes nothing but one line's id, and a refused one changes nothing.
 
@@ -27,10 +27,9 @@
 - The accreditation body keeps one register of standards, and only it uploads certificates. A lab's quality managers enter its lines, including each accredited claim.
 - The reply to an upload tells the body how many labs cite the standard, as `labs_to_recheck`. With few labs, that can give away which ones do.
 - A budget's rows are checked in order, and the first wrong one is refused. Its `field` is as in `budget[2].standard` for an unregistered standard, or a repeated standard or point. It's as in `budget[2].point` if the current certificate lacks the point, or has points and the row names none.
-- A certificate has one uncertainty, or 1 to 200 `points` with different ids, which are shown in the order sent. A later one may add or drop points.
-- A standard's certificates all have points, or none does. An upload of the other kind gets 409 `wrong_kind`, after every other refusal, even if it's a correction. So a standard that was registered without points has to be registered again, under a new id, to have them.
+- A certificate has one uncertainty, or 1 to 200 `points` with different ids, which are shown in the order sent. A later one may add or drop points, or be of the other kind, and is rechecked like any other.
 - Rows that cite points of one standard count as one contribution: the sum of each uncertainty times its sensitivity without its sign, with the fewest of their degrees of freedom.
-- A recheck that finds a cited point missing leaves the line unsupported, until it's rechecked with a certificate that has the point, or is saved without it. Its result's numbers and `flagged` are null, their cells are empty, and `missing_points` names each, as in `cal/100V`, in byte order.
+- A recheck leaves a line unsupported if the current certificate lacks a row's point, or has points and the row names none. That lasts until it's rechecked with a certificate that gives what it cites, or is saved with what's certified. Its result's numbers and `flagged` are null, their cells are empty, and `missing_points` names each once, as in `cal/100V` or just `cal`, in byte order.
 - An unsupported line counts as recomputed and `unsupported`, and not as flagged or cleared, in every recheck of any standard that it cites. When a recheck gives it a result again, it's cleared if it's within its claim, and otherwise flagged, but not "already flagged".
 - A certificate's uncertainty is in its standard's unit, which never changes. Units aren't converted, so that's up to the sensitivity.
 - A certificate is refused if its standard already has one of that number, or if its date is in the future. Without `replaces`, it's also refused if the current one is from a later calibration. A wrong `replaces` gets `not_current` ahead of those, and a null counts as none.

@@ -82,7 +82,7 @@ In place of its one uncertainty, a certificate may have up to 200 `points`. A ro
 
 The errors at a standard's points may go together. So those rows count as one contribution: the sum of each uncertainty times its sensitivity without its sign, with the fewest of their degrees of freedom.
 
-A standard's certificates all have points, or none does, and an upload of the other kind gets 409 `wrong_kind`. A new one may add or drop points. Once it's rechecked, a line that cites a dropped point is *unsupported*. Its result's numbers and `flagged` are null, and its `missing_points` are as in `["cal/10V"]`. Each of its rechecks counts it as `unsupported`, and mails it under "Without a certified point:", until a certificate has the point again or the lab saves the line without it.
+A new certificate may add or drop points, and may have points where the last had none, or none where it had some. Once it's rechecked, a line is *unsupported* if it names a point that the current certificate lacks, or names none and the certificate has points, even just one. Its result's numbers and `flagged` are null, and its `missing_points` are as in `["cal/10V"]`, or `["cal"]` if it names no point. Each of its rechecks counts it as `unsupported`, and mails it under "Without a certified point:", until a certificate gives what it cites again or the lab saves the line with what's certified.
 
 ## Routes
 
@@ -117,10 +117,9 @@ Those proofs start once a request's numbers have been read, and stop at the fiel
 
 **Proved for every route and job:**
 - When a line is saved, or a recheck changes its result, the result follows those rules. It comes from the line's own claim and budget, and the newest certificate of each standard that it cites. That holds even if the line or a certificate changed while a worker was computing it.
-- Such a line has no result, and so can't pass, exactly if it cites a point that the newest certificate lacks. Its `missing_points` are just those, in byte order.
+- Such a line has no result, and so can't pass, exactly if the newest certificate gives one of its rows no uncertainty: it lacks the row's point, or has points and the row names none. Its `missing_points` name just those, once each and in byte order.
 - No line is saved with two rows that cite the same standard and point, or the same standard and no point.
 - The only other way that a line is added or altered is a rename. That moves one line and its result, as they are, to an id that was free in the same lab, and changes no other line, result, certificate or recheck.
-- A standard's certificates all have points, or none does.
 - A new certificate, including a correction, starts a recheck in every lab that has a line which cites its standard.
 - For each line that it reaches, a recheck records the line's own text and claim, its previous result, and its new result or missing points. It also records just the standards whose certificates differ between the two results.
 - A recheck's count of flagged lines is 0 exactly if it flagged none, and likewise for unsupported lines. The counts themselves are only tested.
@@ -160,4 +159,4 @@ test/real_size.py runs the built server with 10,000 lines, and compares its down
 
 All data is held in memory, and saved to disk before each reply. On four cores, a lab of 10,000 ordinary lines is rechecked in about 2 s. With 100 contributions of the longest numbers in every line, it takes about 15 s and 500 MB, or about 2 minutes if each has a coverage factor too. If every line cites 100 standards and they all get certificates together, the 100 rechecks take about 20 minutes and 1.4 GB, and the largest download is 70 MB. If every line loses 100 points with the longest ids, its download and its mail are 130 MB each.
 
-Data from before points were added is upgraded as it opens, with the same results. An older build can't open it after that, so take a backup first. Before going back to a build without renames, let every recheck finish.
+Data from before points were added is upgraded as it opens, with the same results. An older build can't open it after that, so take a backup first. Before going back to a build without renames, let every recheck finish. Once a standard has had certificates both with and without points, don't go back to a build that refuses that, since its rechecks can't finish.

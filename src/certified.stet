@@ -14,8 +14,6 @@ pub type Points = List<Point> where 1 <= it.size <= max_points
 // The points are frozen, since a certificate is copied for each row that cites it.
 pub type Values = single(Value) | points(Frozen<Points>)
 
-pub fn Values.has_points(self) -> Bool { self is :points(_) }
-
 // The value at that point, or with no point, the certificate's only one.
 pub fn Values.at(self, point: Code?) -> Value? {
   match (self, point) {

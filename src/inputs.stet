@@ -27,7 +27,8 @@ pub fn of_line(state: State, line: Line) -> Inputs {
   claim result.accredited == line.accredited
 
   rows = line.contributions
-  missing_points = rows.filter_map(row => missing_point(state, row)).sorted()
+  var missing_points = rows.filter_map(row => missing_point(state, row)).sorted()
+  missing_points.dedup()  // An older line may cite a standard twice.
   Inputs {
     terms: if missing_points.is_empty() { rows.map(row => term_of(state, row)) } else { none },
     missing_points,
@@ -40,8 +41,9 @@ fn missing_point(state: State, contribution: Contribution) -> Text? {
   claim (result is not none) == cites_a_missing_point(state.certificates, contribution)
   claim if result is some(name) { is_named(contribution, name) }
 
-  :cited(standard, some(point)) = contribution.source else return none
-  if certified_value(state, standard, point) is none { "{standard}/{point}" } else { none }
+  :cited(standard, point) = contribution.source else return none
+  if certified_value(state, standard, point) is not none { return none }
+  if point is some(id) { "{standard}/{id}" } else { standard }
 }
 
 fn term_of(state: State, contribution: Contribution) -> Term {
@@ -51,8 +53,7 @@ fn term_of(state: State, contribution: Contribution) -> Term {
   match contribution.source {
     :stated(uncertainty, freedom) => Term { uncertainty, sensitivity, freedom }
     :cited(standard, point) => {
-      value = certified_value(state, standard, point)
-        else panic("no point is missing, and a standard keeps its kind")
+      value = certified_value(state, standard, point) else panic("no point is missing")
       set: Text? = if point is none { none } else { standard }
       Term { uncertainty: value.uncertainty, sensitivity, freedom: value.freedom, set }
     }

@@ -445,7 +445,7 @@ fn add_set_and_cell(staff: scenarios.TestClient) {
   ).status() == 201
 }
 
-test "an upload with wrong points, or of the other kind, is refused and starts nothing" {
+test "an upload with wrong points is refused and starts nothing" {
   with_server(() => {
     staff = log_in("staff")
     ann = new_lab(staff, "ann")
@@ -474,13 +474,7 @@ test "an upload with wrong points, or of the other kind, is refused and starts n
       expect steps.add_standard_with(staff, "new", sent).text_at("field") == "certificate.{field}"
     }
 
-    for replaces in [none, some("C-1")] {
-      expect refusal(upload(staff, "set", certificate("C-2", "1", replaces: replaces)))
-        == "409 wrong_kind"
-      expect refusal(upload(staff, "cell", with_points("C-2", [one], replaces))) == "409 wrong_kind"
-    }
-
-    // Every other refusal comes first.
+    // One of the other kind is refused for the same reasons as any other.
     expect refusal(upload(staff, "set", certificate("C-2", "1", replaces: "C-0")))
       == "409 not_current"
     expect refusal(upload(staff, "set", certificate("C-2", "1", date: "2020-01-01")))

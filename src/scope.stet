@@ -6,7 +6,7 @@ import ./number { NonZero, Positive }
 import ./uncertainty { Uncertainty }
 
 // A contribution that cites a standard takes both numbers from its current certificate. It names a
-// point exactly if the standard's certificates have them.
+// point exactly if the certificate had points when the line was saved.
 pub type Source =
   | stated(uncertainty: Uncertainty, freedom: StatedFreedom)
   | cited(standard: Code, point: Code?)
@@ -72,8 +72,8 @@ pub fn Line.cited(self) -> List<Text> {
 // Which of a standard's certificates was used.
 pub data Citation { standard: Text, edition: Int }
 
-// A line that cites a point which its certificate lacks is unsupported, and has no outcome.
-// `missing_points` are as in "cal/100V", in byte order.
+// A line is unsupported, and has no outcome, if a certificate gives one of its rows no uncertainty.
+// `missing_points` are in byte order, and as in "cal/100V", or "cal" for a row that names no point.
 pub data Assessment {
   outcome: Outcome?,
   citations: List<Citation>,

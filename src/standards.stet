@@ -157,14 +157,6 @@ fn add_certificate(edit state: State, tx: Tx, standard: Str, new: Certificate) {
     fail error.conflict("the standard already has a certificate of that number", code: "taken")
   }
 
-  if state.current_certificate(standard) is some(current)
-      and current.values.has_points() != new.values.has_points() {
-    fail error.conflict(
-      "a standard's certificates all have points, or none does",
-      code: "wrong_kind",
-    )
-  }
-
   state.certificates.insert(key, new)
 }
 

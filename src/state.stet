@@ -297,16 +297,6 @@ pub State is saved_state.Stored {
       tx.keeps_rule("a new certificate becomes its standard's current one", newest_is_current)
     proved require kept_newest_is_current
 
-    // A line that names no point can then never meet a certificate that has them.
-    kind_is_kept = certificates.all_changes(before.certificates, ((standard, _), _, now) => {
-      current = before.current_certificate(standard) else return true
-      now?.values.has_points() == current.values.has_points()
-    })
-
-    kept_kind_is_kept =
-      tx.keeps_rule("a standard's certificates all have points, or none does", kind_is_kept)
-    proved require kept_kind_is_kept
-
     managers_keep_lines =
       lines.all_changes(before.lines, ((lab, _), _, _) => after.is_manager(lab, tx.user_id))
     kept_managers_keep_lines =

@@ -2,7 +2,6 @@
 // would notice if a rule were weakened or removed.
 
 import server/members
-import ./certified { Point }
 import ./inputs
 import ./number { Number }
 import ./renames
@@ -132,22 +131,6 @@ test "only staff add to the register, and nobody alters it" {
 test "a new certificate becomes its standard's current one" {
   expect broken_rule("staff", state => certify(edit state, "shunt", each(0, 3), "2"))
     == "a new certificate becomes its standard's current one"
-}
-
-fn certify_a_point(edit state: State, standard: Str, edition: Int) {
-  value = Value { uncertainty: :standard(amount("1")), freedom: :infinite }
-  state.standards.put(standard, Standard { name: standard, unit: "V" })
-  state.certificates.put((standard, edition), Certificate {
-    number: "C-{edition}",
-    calibrated_on: time.date(Moment.epoch()),
-    values: :points(Frozen.of([Point { id: "1V", value }])),
-  })
-}
-
-test "a standard's certificates all have points, or none does" {
-  expect broken_rule("staff", state => certify_a_point(edit state, "cal", 1)) is none
-  expect broken_rule("staff", state => certify_a_point(edit state, "shunt", 2))
-    == "a standard's certificates all have points, or none does"
 }
 
 test "only a lab's managers change its lines" {
