@@ -1729,6 +1729,46 @@ test "mail outlasts an outage of the relay, but not its manager's dismissal" {
   })
 }
 
+// The relay gives this reply to someone's address from now on.
+fn answer_for(name: Str, response: scenarios.PeerResponse) {
+  behavior = scenarios.Behavior { response, path: "{name}@example.com" }
+  scenarios.set_peer_behavior("smtp", behavior, optional: true)
+}
+
+// The mails about rechecks that the relay has taken for someone.
+fn warnings_to(name: Str, since: scenarios.Checkpoint) -> List<scenarios.OutgoingCall> {
+  since.outgoing_calls("MAIL {name}@example.com").filter(sent => not sent.contains("Code: "))
+}
+
+test "a warning that the relay refuses for two days comes afterwards, and says when it's from" {
+  set_time_limit(120s)
+  code = each(552, 550)
+  with_server(() => {
+    staff = log_in("staff")
+    ann = north_lab(staff)
+    _ = new_lab(staff, "sue").save("x", "3", [cites("z")])
+
+    since = checkpoint()
+    answer_for("ann", :status(code))
+    _ = upload(staff, "z", certificate("C-2", "2"))
+    wait(1s)
+    expect warnings_to("sue", since).size == 1
+    wait(36h)
+    scenarios.start([])
+    wait(12h)
+    expect warnings_to("ann", since).is_empty()
+
+    answer_for("ann", :ok)
+    finished = "Finished at: {ann.rechecks().text_at("items.0.finished_at")}"
+    for time in [2h, 24h] {
+      wait(time)
+      expect warnings_to("ann", since) is [sent]
+        and sent.header("subject") == "North Lab: 1 line over the accredited claim"
+        and sent.body.lines()[2..4] == ["Lines over their claim: 1", finished]
+    }
+  })
+}
+
 // The recheck takes two batches, so some faults fall between them.
 test "whatever fails, a certificate leads to one whole recheck and its mail" {
   set_time_limit(5m)
