@@ -1769,6 +1769,69 @@ test "a warning that the relay refuses for two days comes afterwards, and says w
   })
 }
 
+// Each manager is named after the reply that the relay gives them.
+test "no reply from the relay ends a warning's tries" {
+  set_time_limit(5m)
+  first = each(400, 450, 500, 550)
+  codes = List.filled_by(50, i => first + i)
+  with_server(() => {
+    staff = log_in("staff")
+    ann = north_lab(staff)
+    for code in codes { _ = steps.seat_for(staff, ann.path, "{code}") }
+    wait(1m)
+
+    since = checkpoint()
+    for code in codes { answer_for("{code}", :status(code)) }
+    _ = upload(staff, "z", certificate("C-2", "2"))
+    wait(2h)
+    for code in codes {
+      expect not since.outgoing_calls("RCPT {code}@example.com").is_empty()
+      answer_for("{code}", :ok)
+    }
+
+    wait(2h)
+    expect codes.filter(code => warnings_to("{code}", since).size != 1) == []
+  })
+}
+
+test "a refused warning is tried about once an hour, for 30 days" {
+  set_time_limit(5m)
+  with_server(() => {
+    staff = log_in("staff")
+    _ = north_lab(staff)
+    answer_for("ann", :status(550))
+    _ = upload(staff, "z", certificate("C-2", "2"))
+    for (skipped, least, most) in [(0h, 10, 14), (29 * 24h - 12h, 10, 14), (14h, 0, 0)] {
+      wait(skipped)
+      since = checkpoint()
+      wait(12h)
+      expect least <= since.outgoing_calls("RCPT ann@example.com").size <= most
+    }
+  })
+}
+
+// The later uploads come as the refused mails are being tried again.
+test "refused warnings hold up no other mail, even of their own lab" {
+  set_time_limit(5m)
+  with_server(() => {
+    staff = log_in("staff")
+    ann = north_lab(staff)
+    answer_for("ann", :status(552))
+    for i in 0..100 { _ = upload(staff, "z", certificate("D-{i}", "2")) }
+    wait(1m)
+    _ = steps.seat_for(staff, ann.path, "cy")
+    _ = new_lab(staff, "sue").save("x", "3", [cites("z")])
+
+    for i, time in [1m, 58m, 1m, 1h] {
+      wait(time)
+      since = checkpoint()
+      _ = upload(staff, "z", certificate("E-{i}", "2"))
+      wait(2s)
+      for name in ["cy", "sue"] { expect warnings_to(name, since).size == 1 }
+    }
+  })
+}
+
 // The recheck takes two batches, so some faults fall between them.
 test "whatever fails, a certificate leads to one whole recheck and its mail" {
   set_time_limit(5m)
