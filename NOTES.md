@@ -45,10 +45,10 @@
 - The combined uncertainty is shown cut to six digits, for information only.
 - The mail has every recomputed line that exceeds its claim, and marks those that already did. Unsupported lines follow, under "Without a certified point:", each with its missing points. Last are those that were flagged or unsupported and now pass, under "Back within their claim:". If there are none of the three, there's no mail.
 - The subject counts the flagged lines, or else the unsupported, as in "North Lab: 2 lines without a certified point", or else the cleared, as in "North Lab: 2 lines back within the accredited claim".
-- Mails needn't arrive in order. After an outage of the relay, a correction's "back within" can come up to ten minutes before the warning that it ends.
+- Mails needn't arrive in order. A correction's "back within" can come days before the warning that it ends, so each mail has "Finished at:" after "Lines over their claim".
 - A recheck that finished before cleared lines were mailed gets no new mail. If its mail was still waiting to be sent, that lists them too.
 - Mail goes to those who are managers when the recheck finishes, and still are when it's sent, so a lab with none gets no mail. It's retried for 30 days. After a crash it may arrive twice, with the same Message-ID.
-- Mail that the relay refuses for good, as for a full mailbox or a mail that's too large, is only logged, and can't be sent again. The largest is 13 MB, or about 80 MB if 100 standards of every line get certificates together. Missing points can add 130 MB.
+- Once the relay has refused a recheck's mail outright, it's tried once an hour, for 30 days from then, whatever the later replies are. Until then, tries are up to ten minutes apart. A password code that's refused outright isn't tried again.
 - A manager who has no password yet is mailed a code each time that they're appointed. Only the newest works, for seven days. After that `/forgot` sends nothing, and the body has to appoint them again.
 - The body's accounts don't see a lab's lines or rechecks, and appointing one as a manager is refused.
 - A former admin's login gets 403 `shut_out`. Their address can't be used again, as `ADMIN_EMAIL` or for a manager. If an earlier build gave them a manager's seat, it stays listed until it's dismissed, but gets no mail.

@@ -901,6 +901,7 @@ test "each manager is mailed their own lab's lines that exceed their claim" {
         "Standard zener has a new certificate, C-2.",
         "Lines recomputed: 3",
         "Lines over their claim: 2",
+        "Finished at: {ann.rechecks().text_at("items.0.finished_at")}",
         "",
         "- never: DC voltage, 1 V to 10 V",
         "  4.0 µV exceeds 1 (already flagged)",
@@ -935,6 +936,7 @@ test "the mail lists cleared lines after the flagged ones" {
       "Standard bridge has a new certificate, C-2.",
       "Lines recomputed: 2",
       "Lines over their claim: 1",
+      "Finished at: {ann.rechecks().text_at("items.0.finished_at")}",
       "",
       "- q: DC voltage, 1 V to 10 V",
       "  6.8 µV exceeds 6.5",
@@ -973,7 +975,7 @@ test "the mail has the flagged lines of every batch, and there's none if all sta
     for letter in sent {
       text = letter.body.lines()
       expect text[1..3] == ["Lines recomputed: {size}", "Lines over their claim: {over.size}"]
-      expect text[4..text.size - 2].join("\n")
+      expect text[5..text.size - 2].join("\n")
         == over
           .map(i => {
             "- {i.zero_pad(2)}: DC voltage, 1 V to 10 V\n  4.0 µV exceeds 3.{i.zero_pad(2)}5"
@@ -1039,7 +1041,7 @@ test "the mail lists every line that was flagged or cleared, and no other" (
       var expected = copy over
       if not cleared.is_empty() { expected += ["Back within their claim:"] + cleared }
       text = letter.body.lines().filter(line => line != "")
-      expect text[3..text.size - 1].join("\n") == expected.join("\n")
+      expect text[4..text.size - 1].join("\n") == expected.join("\n")
     }
   })
 }
@@ -1143,7 +1145,7 @@ fn mail_for(staff: scenarios.TestClient, standard: Str, sent: Str) -> List<Text>
   wait(1m)
   [letter] = since.outgoing_calls("MAIL") else panic("the recheck has one mail")
   text = letter.body.lines().map(line => "{line}")
-  ["{letter.header("subject")}"] + copy text[4..text.size - 2]
+  ["{letter.header("subject")}"] + copy text[5..text.size - 2]
 }
 
 fn newest_counts(lab: steps.Manager) -> List<Int> {
@@ -1807,6 +1809,20 @@ test "a refused warning is tried about once an hour, for 30 days" {
       wait(12h)
       expect least <= since.outgoing_calls("RCPT ann@example.com").size <= most
     }
+  })
+}
+
+test "a deferred warning isn't made to wait for an hour" {
+  with_server(() => {
+    staff = log_in("staff")
+    _ = north_lab(staff)
+    since = checkpoint()
+    answer_for("ann", :status(451))
+    _ = upload(staff, "z", certificate("C-2", "2"))
+    wait(each(190m, 220m))
+    answer_for("ann", :ok)
+    wait(11m)
+    expect warnings_to("ann", since).size == 1
   })
 }
 

@@ -22,9 +22,26 @@ Notices is jobs.Queue {
   Value = Notice
 }
 
+// A mail that the relay has refused outright. `key` is the one from its first try.
+data Refused { notice: Notice, key: Text }
+Refused is Json { is_saved = true }
+
+// These have a queue of their own, so that they're tried less often and hold up no other mail.
+data Refusals {}
+
+Refusals is jobs.Queue {
+  name = "refused notices"
+  Value = Refused
+}
+
+const wait_after_refusal = 1h
+
 pub fn add_jobs(edit router: http.Router<Text>) {
   options = jobs.Options { give_up: :after(720h), try_timeout: mail.try_timeout }
-  router.background(() => Notices {}.run_calls(database, :one_peer, send, options))
+  router.background(() => Notices {}.run(database, :one_peer, send, keep_if_refused, options))
+
+  hourly = jobs.Options { ..options, waits: [wait_after_refusal], max_concurrent: 8 }
+  router.background(() => Refusals {}.run_calls(database, :exact, send_again, hourly))
 }
 
 // Call this in the change that finishes the recheck.
@@ -44,10 +61,33 @@ pub fn queue(state: State, edit tx: Tx, lab: Str, recheck: Str) {
 
 fn queue_notice(edit tx: Tx, notice: Notice) { Notices {}.add(edit tx, notice.lab, notice) }
 
-fn send(job: jobs.Job<Notice>) {
-  Letter { subject, text } = letter_for(database.state(), job.value) else return
-  member = database.members().get(job.value.manager) else panic("accounts are never removed")
-  if member.disabled { return }  // A former admin may have a seat that an earlier build gave them.
+// What came of a try that didn't fail. `refused` has the mail's key.
+type Delivery = accepted | withheld | refused(key: Text, reason: error.Error)
+
+fn send(job: jobs.Job<Notice>) -> Delivery { deliver(job.value, job.idempotency_key) }
+
+fn keep_if_refused(edit _state: State, edit tx: Tx, notice: Notice, delivery: Delivery) {
+  tx.allow_when_full()
+  if delivery is :refused(key, reason) {
+    tx.log_after_commit("a recheck's mail will be tried every hour: {reason}")
+    Refusals {}.add(edit tx, notice.lab, Refused { notice, key })
+  }
+}
+
+fn send_again(job: jobs.Job<Refused>) {
+  // A job is due as soon as it's added.
+  left = job.added_at + wait_after_refusal - Clock.now()
+  if left > 0s { fail jobs.again_in(left) }
+
+  if deliver(job.value.notice, job.value.key) is :refused(_, reason) { fail reason }
+}
+
+fn deliver(notice: Notice, key: Str) -> Delivery {
+  Letter { subject, text } = letter_for(database.state(), notice) else return :withheld
+  member = database.members().get(notice.manager) else panic("accounts are never removed")
+
+  // A former admin may have a seat that an earlier build gave them.
+  if member.disabled { return :withheld }
 
   address = smtp.Address.parse_international(member.name)
     else fail jobs.give_up(error.other("a manager's address can't be mailed"))
@@ -59,7 +99,10 @@ fn send(job: jobs.Job<Notice>) {
   }
 
   // Findings never change, so every try sends the same mail, and mailboxes can hide a second copy.
-  jobs.require_sent(mail.try_send(job.idempotency_key, message))
+  verdict = mail.try_send(key, message)
+  if verdict is :give_up(reason, _) { return :refused(key, reason) }
+  jobs.require_sent(verdict)
+  :accepted
 }
 
 data Letter { subject: Text, text: Text }
@@ -71,7 +114,9 @@ fn letter_for(state: State, notice: Notice) -> Letter? {
   recheck = viewer.recheck(state, notice.recheck) else panic("rechecks are never removed")
 
   var text = "Standard {recheck.standard} has a new certificate, {recheck.certificate}.\n"
-  text.add("Lines recomputed: {recheck.recomputed}\nLines over their claim: {recheck.flagged}\n\n")
+  text.add("Lines recomputed: {recheck.recomputed}\nLines over their claim: {recheck.flagged}\n")
+  finished_at = recheck.finished_at else panic("only a finished recheck is mailed")
+  text.add("Finished at: {finished_at}\n\n")
   key = (notice.lab, notice.recheck)
   for row in state.findings.all_with_key(it => it.flagged, key) {
     text.add(entry(row.key().2, viewer.open(row.value()), recheck.standard))
