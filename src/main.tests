@@ -1848,6 +1848,51 @@ test "refused warnings hold up no other mail, even of their own lab" {
   })
 }
 
+test "a lab's next manager gets the warnings from when it had none" {
+  set_time_limit(120s)
+  with_server(() => {
+    ann = north_lab(log_in("staff"))
+    south = steps.register_lab(log_in("staff"), "South Lab")
+    expect log_in("staff").delete(ann.seat).status() == 204
+    since = checkpoint()
+    for (number, uncertainty) in [("C-2", "2"), ("C-3", "2.5")] {
+      _ = upload(log_in("staff"), "z", certificate(number, uncertainty))
+      wait(1m)
+    }
+
+    _ = steps.seat_for(log_in("staff"), south, "sue")
+    wait(40 * 24h)
+    scenarios.start([])
+    staff = log_in("staff")
+    for name in ["bob", "bob", "cy"] {
+      _ = steps.seat_for(staff, ann.path, name)
+      wait(1h)
+      expect warnings_to("bob", since).map(sent => "{sent.body.lines()[6]}").sorted()
+        == ["  4.0 µV exceeds 3", "  5.0 µV exceeds 3 (already flagged)"]
+    }
+
+    for name in ["ann", "sue", "cy"] { expect warnings_to(name, since).is_empty() }
+    expect steps.use_newest_code(since, "cy").status() == 204
+  })
+}
+
+test "a new manager gets a warning only if the relay has taken it for no other" {
+  (is_refused, is_dismissed) = (each(true, false), each(true, false))
+  with_server(() => {
+    staff = log_in("staff")
+    ann = north_lab(staff)
+    since = checkpoint()
+    if is_refused { answer_for("ann", :status(550)) }
+    _ = upload(staff, "z", certificate("C-2", "2"))
+    wait(24h)
+    if is_dismissed { expect staff.delete(ann.seat).status() == 204 }
+    _ = steps.seat_for(staff, ann.path, "bob")
+    wait(1m)
+    expect warnings_to("bob", since).size == if is_refused { 1 } else { 0 }
+    expect since.outgoing_calls("MAIL bob@example.com").count(sent => sent.contains("Code: ")) == 1
+  })
+}
+
 // The recheck takes two batches, so some faults fall between them.
 test "whatever fails, a certificate leads to one whole recheck and its mail" {
   set_time_limit(5m)
