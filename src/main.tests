@@ -1893,6 +1893,91 @@ test "a new manager gets a warning only if the relay has taken it for no other" 
   })
 }
 
+type Person = ann | bob | cy
+
+// `reseated` is a dismissal and an appointment, with no try of a mail between them.
+type LabEvent =
+  | appointed(Person)
+  | dismissed(Person)
+  | reseated(Person)
+  | refused(Person)
+  | accepted(Person)
+  | flagged
+  | sixteen_days_pass
+  | crash
+
+type LabHistory = List<LabEvent> where it.size <= 8
+
+// A warning that someone is due, and for how many days they have been.
+data Owed { person: Person, certificate: Text, days: Int = 0 }
+
+// Each history starts with a warning that Ann can't get, and ends with a manager who can.
+test "whoever comes and goes, a warning reaches a manager, and goes just to those who are due it" (
+  history: LabHistory,
+) {
+  set_time_limit(5m)
+  opening: List<LabEvent> = [:refused(:ann), :flagged]
+  closing: List<LabEvent> = [:accepted(:cy), :reseated(:cy), :accepted(:ann), :accepted(:bob)]
+  with_server(() => {
+    lab = north_lab(log_in("staff"))
+    var seats = Map.of_pairs([(Person.ann, lab.seat)]), refused = Set<Person>()
+    var untold = List<Text>(), owed = List<Owed>()
+    for at, event in opening + history + closing {
+      (staff, since) = (log_in("staff"), checkpoint())
+      if event is :dismissed(person) | :reseated(person)
+          and seats.swap_remove(person) is some(seat) {
+        expect staff.delete(seat).status() == 204
+      }
+
+      match event {
+        :appointed(person) | :reseated(person) => {
+          if not seats.has(person) {
+            owed.retain(due => due.person != person or not untold.has(due.certificate))
+            owed += untold.map(number => Owed { person, certificate: number })
+          }
+
+          seats[person] = steps.seat_for(staff, lab.path, person.name)
+        }
+        :dismissed(person) => owed.retain(due => due.person != person)
+        :refused(person) => {
+          answer_for(person.name, :status(550))
+          refused.add(person)
+        }
+        :accepted(person) => {
+          answer_for(person.name, :ok)
+          _ = refused.swap_remove(person)
+        }
+        :flagged => {
+          expect upload(staff, "z", certificate("D-{at}", "2")).status() == 201
+          untold.push("D-{at}")
+          owed += seats.keys().map(person => Owed { person, certificate: "D-{at}" })
+        }
+        :sixteen_days_pass => {
+          wait(16 * 24h)
+          for edit due in owed { due.days += 16 }
+          owed.retain(due => due.days < 30)
+        }
+        :crash => {
+          scenarios.power_loss()
+          scenarios.start([])
+        }
+      }
+
+      wait(2h)
+      for person in Person.all {
+        arriving = owed.filter(due => due.person == person and not refused.has(person))
+        expect warnings_to(person.name, since).map(sent => "{sent.body.lines()[0]}").sorted()
+          == arriving.map(due => "Standard z has a new certificate, {due.certificate}.").sorted()
+        untold.retain(number => not arriving.any(due => due.certificate == number))
+      }
+
+      owed.retain(due => refused.has(due.person))
+    }
+
+    expect untold.is_empty()
+  })
+}
+
 // The recheck takes two batches, so some faults fall between them.
 test "whatever fails, a certificate leads to one whole recheck and its mail" {
   set_time_limit(5m)
