@@ -15,6 +15,7 @@
 9. Once rechecked, my line never passes on an uncertainty that the current certificate doesn't give.
 10. An uncertainty in a printed form gives exactly the result of its unrounded standard uncertainty.
 11. A rename changes nothing but one line's id, and a refused one changes nothing.
+12. A warning that has reached none of my lab's managers is sent to the next one, and never to anyone who isn't a current manager.
 
 ## Other rules
 - "About 95%" is 95.45%, with factors to the nearest hundredth, as in the tables that labs work from (GUM G.2, EA-4/02). So the factor for infinite degrees of freedom is 2.00, and so is that for 600, where the exact one is 2.004.
@@ -47,7 +48,9 @@
 - The subject counts the flagged lines, or else the unsupported, as in "North Lab: 2 lines without a certified point", or else the cleared, as in "North Lab: 2 lines back within the accredited claim".
 - Mails needn't arrive in order. A correction's "back within" can come days before the warning that it ends, so each mail has "Finished at:" after "Lines over their claim".
 - A recheck that finished before cleared lines were mailed gets no new mail. If its mail was still waiting to be sent, that lists them too.
-- Mail goes to those who are managers when the recheck finishes, and still are when it's sent, so a lab with none gets no mail. It's retried for 30 days. After a crash it may arrive twice, with the same Message-ID.
+- A recheck's mail goes to those who are managers when it finishes, and to each who becomes one before the relay has accepted it for any. That's so even if it only clears lines, or a later recheck has overtaken it. Each has to be a manager as a try begins, and gets it even if another has had it by then.
+- A mail is retried for 30 days, for each manager. After a crash it may arrive twice, with the same Message-ID. Someone who's dismissed and appointed again is a new manager, so a mail that had reached nobody is sent to them once, and its 30 days begin again.
+- A mail has reached a manager once the relay accepts it, even if it bounces afterwards, or they haven't chosen a password yet.
 - Once the relay has refused a recheck's mail outright, it's tried once an hour, for 30 days from then, whatever the later replies are. Until then, tries are up to ten minutes apart. A password code that's refused outright isn't tried again.
 - A manager who has no password yet is mailed a code each time that they're appointed. Only the newest works, for seven days. After that `/forgot` sends nothing, and the body has to appoint them again.
 - The body's accounts don't see a lab's lines or rechecks, and appointing one as a manager is refused.

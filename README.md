@@ -62,6 +62,8 @@ Rechecks that began before the rename have the old id, in their downloads and th
 
 A recheck's mail is tried for 30 days, and no reply from the relay ends that. After an outright refusal, as for a full mailbox or an unknown address, it's tried about once an hour, and holds up no other mail. So a mail can be days late, and come after a newer one. Its "Finished at:" is its recheck's `finished_at`.
 
+Until the relay has accepted a recheck's mail for one of the lab's managers, it's also sent to each who becomes one, however much later, with 30 days of their own. Appointing someone who's already that lab's manager sends none. Rechecks that finished under a build without this rule get no new mail.
+
 **A mail that's larger than the relay allows never arrives,** since it isn't split or shortened. Only the log says so. With 10,000 lines, a mail can be 13 MB, or about 80 MB if 100 standards of every line get certificates together, and missing points can add 130 MB. The download still has every line.
 
 ## Printed forms and points
@@ -155,7 +157,7 @@ The proofs take the store's and the sign-in library's word for what they do, and
 - Which renames are refused, that those change nothing, and that the others move the line that was named to the id that was sent, with no mail.
 - That a recheck does finish, through crashes, disk faults, and racing edits and renames, and that its download has one row for each citing line.
 - That a small lab doesn't wait for large ones, even if there are more of those than may run at once. Their turns aren't exactly equal.
-- The mail's text, including which lines it lists, and its delivery, through outages and refusals.
+- The mail's text, including which lines it lists, and its delivery, through outages, refusals and changes of manager.
 - That each other field of a reply or the CSV shows what its name says.
 - That a manager who's appointed can get in, even if an earlier invitation expired.
 - That a former admin's tokens, password and codes stop working, and that a wrong `FORMER_ADMINS` shuts nobody out. The compiler checks that no code of ours enables an account again.

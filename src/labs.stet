@@ -6,6 +6,7 @@ import server/members
 import server/password_reset
 import server/verbs { Verbs }
 import ./names { Label }
+import ./notices
 import ./paging { Page, Wanted }
 import ./state { database, staff_role, Lab, Manager }
 
@@ -66,7 +67,11 @@ fn appoint(caller: Staff<Text>, request: Request, lab: Str, new: NewManager) -> 
       fail error.conflict("the accreditation body's own account can't manage a lab", code: "staff")
     }
 
-    state.managers.put((lab, member.id), Manager {})
+    if not state.is_manager(lab, member.id) {
+      state.managers.insert((lab, member.id), Manager {})
+      notices.queue_untold(edit state, edit tx, lab, member.id)
+    }
+
     Created(ManagerView { id: member.id, email: member.name }).respond()
   })
 }

@@ -707,6 +707,14 @@ test "a former admin who has a manager's seat is mailed nothing" {
     wait(1h)
     expect since.outgoing_calls("MAIL ann@example.com").size == 1
     expect since.outgoing_calls("MAIL").size == 1
+
+    // With only that seat left, a warning is kept for the next manager.
+    expect staff.delete(ann.seat).status() == 204
+    _ = upload(staff, "zener", certificate("C-3", "2"))
+    wait(1h)
+    _ = steps.seat_for(staff, ann.path, "bob")
+    wait(1m)
+    expect warnings_to("bob", since).size == 1 and warnings_to("cy", since).is_empty()
   })
 }
 
@@ -1890,6 +1898,50 @@ test "a new manager gets a warning only if the relay has taken it for no other" 
     wait(1m)
     expect warnings_to("bob", since).size == if is_refused { 1 } else { 0 }
     expect since.outgoing_calls("MAIL bob@example.com").count(sent => sent.contains("Code: ")) == 1
+  })
+}
+
+test "a manager's 30 days begin again only if they had been dismissed" {
+  set_time_limit(120s)
+  (is_dismissed, more_days) = (each(true, false), each(1, 20))
+  with_server(() => {
+    ann = north_lab(log_in("staff"))
+    since = checkpoint()
+    answer_for("ann", :status(550))
+    _ = upload(log_in("staff"), "z", certificate("C-2", "2"))
+    wait(20 * 24h)
+    if is_dismissed { expect log_in("staff").delete(ann.seat).status() == 204 }
+    _ = steps.seat_for(log_in("staff"), ann.path, "ann")
+    wait(more_days * 24h)
+    answer_for("ann", :ok)
+    wait(2h)
+    expect warnings_to("ann", since).size == if is_dismissed or more_days == 1 { 1 } else { 0 }
+  })
+}
+
+test "whatever fails, a manager who's appointed as a recheck finishes gets its warning" {
+  set_time_limit(5m)
+  with_server(() => {
+    staff = log_in("staff")
+    ann = north_lab(staff)
+    expect staff.delete(ann.seat).status() == 204
+
+    since = checkpoint()
+    uploader = staff.with_header("idempotency-key", "upload")
+    _ = simulate(() => {
+      replies = tasks.map_index(2, i => match i {
+        0 => upload(uploader, "z", certificate("C-2", "2"))
+        else => staff.post("{ann.path}/managers", `{"email":"ann@example.com"}`)
+      })
+
+      wait(1s)
+      replies
+    })
+
+    expect upload(uploader, "z", certificate("C-2", "2")).status() == 201
+    _ = steps.seat_for(staff, ann.path, "ann")
+    wait(1h)
+    expect Set.of(warnings_to("ann", since).map(sent => sent.header("message-id"))).size == 1
   })
 }
 

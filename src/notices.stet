@@ -1,4 +1,7 @@
 // Mailing a lab's quality managers the lines that a recheck flagged, cleared or found unsupported.
+//
+// A recheck is *untold* until the relay has accepted its mail for a manager. Meanwhile, that mail
+// is also queued for each new manager.
 import error
 import json { Json }
 import settings
@@ -9,10 +12,12 @@ import server/mail
 import server/saved_state { Tx }
 import ./access
 import ./mailing
-import ./state { database, Finding, State }
+import ./state { database, Finding, State, Untold }
 
 // A job holds only ids, so that each try asks whether the manager may still see the lines.
-data Notice { lab: Text, recheck: Text, manager: Text }
+// Someone who's dismissed and appointed again may have a job left from before, so only the job of
+// their latest `round` sends anything.
+data Notice { lab: Text, recheck: Text, manager: Text, round: Int = 0 }
 Notice is Json { is_saved = true }
 
 data Notices {}
@@ -38,14 +43,14 @@ const wait_after_refusal = 1h
 
 pub fn add_jobs(edit router: http.Router<Text>) {
   options = jobs.Options { give_up: :after(720h), try_timeout: mail.try_timeout }
-  router.background(() => Notices {}.run(database, :one_peer, send, keep_if_refused, options))
+  router.background(() => Notices {}.run(database, :one_peer, send, record, options))
 
   hourly = jobs.Options { ..options, waits: [wait_after_refusal], max_concurrent: 8 }
-  router.background(() => Refusals {}.run_calls(database, :exact, send_again, hourly))
+  router.background(() => Refusals {}.run(database, :exact, send_again, record_again, hourly))
 }
 
 // Call this in the change that finishes the recheck.
-pub fn queue(state: State, edit tx: Tx, lab: Str, recheck: Str) {
+pub fn queue(edit state: State, edit tx: Tx, lab: Str, recheck: Str) {
   claim every key: (Text, Text) {
     if key.0 == lab and state.managers.row(key) is not none {
       any queue_notice(_, notice) returned _ {
@@ -54,9 +59,24 @@ pub fn queue(state: State, edit tx: Tx, lab: Str, recheck: Str) {
     }
   }
 
+  state.untold.put((lab, recheck), Untold {})
   for (_, manager) in state.managers.all().under(lab).keys() {
     queue_notice(edit tx, Notice { lab, recheck, manager })
   }
+}
+
+// Call this in the change that makes someone the lab's manager, unless they already were.
+pub fn queue_untold(edit state: State, edit tx: Tx, lab: Str, manager: Str) {
+  for (_, recheck) in state.untold.all().under(lab).keys() {
+    round = latest_round(state, lab, recheck, manager) + 1
+    state.rounds.put((lab, recheck, manager), round)
+    queue_notice(edit tx, Notice { lab, recheck, manager, round })
+  }
+}
+
+// Round 0 is the mail that's queued as the recheck finishes.
+fn latest_round(state: State, lab: Str, recheck: Str, manager: Str) -> Int {
+  state.rounds.get((lab, recheck, manager)) else 0
 }
 
 fn queue_notice(edit tx: Tx, notice: Notice) { Notices {}.add(edit tx, notice.lab, notice) }
@@ -66,20 +86,30 @@ type Delivery = accepted | withheld | refused(key: Text, reason: error.Error)
 
 fn send(job: jobs.Job<Notice>) -> Delivery { deliver(job.value, job.idempotency_key) }
 
-fn keep_if_refused(edit _state: State, edit tx: Tx, notice: Notice, delivery: Delivery) {
+fn record(edit state: State, edit tx: Tx, notice: Notice, delivery: Delivery) {
   tx.allow_when_full()
-  if delivery is :refused(key, reason) {
-    tx.log_after_commit("a recheck's mail will be tried every hour: {reason}")
-    Refusals {}.add(edit tx, notice.lab, Refused { notice, key })
+  match delivery {
+    :accepted => state.untold.remove((notice.lab, notice.recheck))
+    :withheld => {}
+    :refused(key, reason) => {
+      tx.log_after_commit("a recheck's mail will be tried every hour: {reason}")
+      Refusals {}.add(edit tx, notice.lab, Refused { notice, key })
+    }
   }
 }
 
-fn send_again(job: jobs.Job<Refused>) {
+fn send_again(job: jobs.Job<Refused>) -> Delivery {
   // A job is due as soon as it's added.
   left = job.added_at + wait_after_refusal - Clock.now()
   if left > 0s { fail jobs.again_in(left) }
 
-  if deliver(job.value.notice, job.value.key) is :refused(_, reason) { fail reason }
+  delivery = deliver(job.value.notice, job.value.key)
+  if delivery is :refused(_, reason) { fail reason }
+  delivery
+}
+
+fn record_again(edit state: State, edit tx: Tx, refused: Refused, delivery: Delivery) {
+  record(edit state, edit tx, refused.notice, delivery)
 }
 
 fn deliver(notice: Notice, key: Str) -> Delivery {
@@ -107,8 +137,9 @@ fn deliver(notice: Notice, key: Str) -> Delivery {
 
 data Letter { subject: Text, text: Text }
 
-// Returns none if the manager has been dismissed.
+// Returns none if the manager has been dismissed, or a later job has taken this one's place.
 fn letter_for(state: State, notice: Notice) -> Letter? {
+  if notice.round != latest_round(state, notice.lab, notice.recheck, notice.manager) { return none }
   viewer = try access.viewer_for_member(state, notice.manager, notice.lab)
   lab = state.labs.get(notice.lab) else panic("labs are never removed")
   recheck = viewer.recheck(state, notice.recheck) else panic("rechecks are never removed")

@@ -206,7 +206,7 @@ fn save_batch(edit state: State, edit tx: Tx, job: NextBatch, computed: List<Com
     recheck.finished_at = tx.now
     _ = state.renames.remove_range(:under((job.lab, job.recheck)))
     if flagged > 0 or unsupported > 0 or state.count_cleared(job.lab, job.recheck) > 0 {
-      notices.queue(state, edit tx, job.lab, job.recheck)
+      notices.queue(edit state, edit tx, job.lab, job.recheck)
     }
   } else {
     queue_batch(edit tx, job)

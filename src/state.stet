@@ -176,6 +176,9 @@ pub FindingIndexes is store.Indexes<(Text, Text, Text), Private<Finding>> {
 pub type Findings =
   store.Table<(Text, Text, Text), Private<Finding>, store.InMemory, FindingIndexes>
 
+// A recheck whose mail the relay has yet to accept for any manager. The key says all there is.
+pub data Untold {}
+
 // The role of the accreditation body's accounts.
 pub const staff_role = 1
 
@@ -204,6 +207,12 @@ pub type State {
   // By lab, unfinished recheck and the line's old id.
   pub renames: store.Table<(Text, Text, Text), Rename, store.InMemory, RenameIndexes> =
     store.Table(),
+
+  // By lab and recheck. Rechecks that finished before there was this table aren't in it.
+  pub untold: store.Table<(Text, Text), Untold> = store.Table(),
+
+  // How many appointments have queued a mail, by lab, recheck and manager.
+  pub rounds: store.Table<(Text, Text, Text), Int> = store.Table(),
 }
 
 pub State is store.Tables
@@ -264,6 +273,8 @@ pub State is saved_state.Stored {
       rechecks,
       findings,
       renames: _,
+      untold: _,
+      rounds: _,
     } = after
 
     is_staff = tx.role >= staff_role
