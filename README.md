@@ -137,6 +137,8 @@ Those proofs start once a request's numbers have been read, and stop at the fiel
 
 **Proved of a recheck's own code:** it recomputes only lines that cite its standard. It queues its first batch, and then another until it has finished. Then it queues mail for each of the lab's managers exactly if it flagged or cleared a line, or found one unsupported. These proofs stop at the call that queues a job.
 
+**Proved of the mail's own code:** a recheck whose mail is queued is noted as having reached nobody, and a try ends that only if the relay accepted the mail. Whichever route makes someone a manager queues that lab's noted mails for them, and does so for nobody who already was its manager. These proofs also stop at the call that queues a job, so that the mail then arrives is only tested.
+
 **Proved of a rename's own code:** it notes the line's new id for each recheck that's under way, and leaves their notes on other lines alone. That the recheck then lists the line once, under its old id, is only tested.
 
 It's also proved that the check which opens a lab's rows to a request or a mail passes exactly its current managers. The compiler checks that only rechecks, and the store's own rules and indexes, read them in any other way.

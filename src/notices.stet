@@ -51,6 +51,9 @@ pub fn add_jobs(edit router: http.Router<Text>) {
 
 // Call this in the change that finishes the recheck.
 pub fn queue(edit state: State, edit tx: Tx, lab: Str, recheck: Str) {
+  claim state.untold.row((lab, recheck)) is not none
+  claim state.untold.differs_only_at((old state).untold, (lab, recheck))
+  claim identical(state, State { ..old state, untold: state.untold })
   claim every key: (Text, Text) {
     if key.0 == lab and state.managers.row(key) is not none {
       any queue_notice(_, notice) returned _ {
@@ -67,7 +70,31 @@ pub fn queue(edit state: State, edit tx: Tx, lab: Str, recheck: Str) {
 
 // Call this in the change that makes someone the lab's manager, unless they already were.
 pub fn queue_untold(edit state: State, edit tx: Tx, lab: Str, manager: Str) {
-  for (_, recheck) in state.untold.all().under(lab).keys() {
+  claim identical(state, State { ..old state, rounds: state.rounds })
+  claim every key: (Text, Text, Text) {
+    (state.rounds.row(key) != (old state).rounds.row(key))
+      == (key.0 == lab and key.2 == manager and state.untold.row((lab, key.1)) is not none)
+  }
+
+  claim every key: (Text, Text) {
+    if key.0 == lab and state.untold.row(key) is not none {
+      any queue_notice(_, notice) returned _ {
+        (notice.lab, notice.recheck, notice.manager) == (lab, key.1, manager)
+          and state.rounds.row((lab, key.1, manager)) == some(notice.round)
+      }
+    }
+  }
+
+  untold = state.untold.all().under(lab).keys()
+  for done, (_, recheck) in untold {
+    invariant every key: (Text, Text, Text) {
+      if key.0 == lab and key.2 == manager and untold[..done].has((lab, key.1)) {
+        state.rounds.row(key) != (old state).rounds.row(key)
+      } else {
+        state.rounds.row(key) == (old state).rounds.row(key)
+      }
+    }
+
     round = latest_round(state, lab, recheck, manager) + 1
     state.rounds.put((lab, recheck, manager), round)
     queue_notice(edit tx, Notice { lab, recheck, manager, round })
@@ -87,6 +114,9 @@ type Delivery = accepted | withheld | refused(key: Text, reason: error.Error)
 fn send(job: jobs.Job<Notice>) -> Delivery { deliver(job.value, job.idempotency_key) }
 
 fn record(edit state: State, edit tx: Tx, notice: Notice, delivery: Delivery) {
+  claim state.untold.differs_only_at((old state).untold, (notice.lab, notice.recheck))
+  claim if delivery is not :accepted { identical(state, old state) }
+
   tx.allow_when_full()
   match delivery {
     :accepted => state.untold.remove((notice.lab, notice.recheck))
@@ -113,6 +143,8 @@ fn record_again(edit state: State, edit tx: Tx, refused: Refused, delivery: Deli
 }
 
 fn deliver(notice: Notice, key: Str) -> Delivery {
+  claim if succeeds and result is :accepted { mail.try_send returned :done(_) }
+
   Letter { subject, text } = letter_for(database.state(), notice) else return :withheld
   member = database.members().get(notice.manager) else panic("accounts are never removed")
 

@@ -119,6 +119,17 @@ pub spec fn rechecks_every_citing_lab(before: State, after: State) -> Bool {
   }
 }
 
+// A new round of a recheck's mail begins exactly for a new manager, if it has reached nobody yet.
+pub spec fn tells_new_managers(before: State, after: State) -> Bool {
+  every key: (Text, Text, Text) {
+    (lab, recheck, manager) = key
+    is_new =
+      before.managers.row((lab, manager)) is none and after.managers.row((lab, manager)) is not none
+    (after.rounds.row(key) != before.rounds.row(key))
+      == (is_new and before.untold.row((lab, recheck)) is not none)
+  }
+}
+
 // `rechecks_every_citing_lab` speaks of registered labs, and this says that there are no others.
 pub spec fn labs_are_registered(state: State) -> Bool {
   every key: (Text, Text) {
