@@ -200,6 +200,30 @@ test "a certificate with too late a date is put right by one that replaces it" {
   })
 }
 
+test "a misdated correction doesn't let an old calibration become current" {
+  with_server(() => {
+    staff = log_in("staff")
+    ann = new_lab(staff, "ann")
+    _ = steps.add_standard_with(staff, "cell", certificate("C-21", "2", date: "2021-03-01"))
+    expect result_of(ann.save("y", "3", [cites("cell")])) == "2.00000 infinite 2.00 4.0 true"
+    _ = upload(staff, "cell", certificate("C-22", "2.5", date: "2022-03-01"))
+    correction = certificate("C-22a", "2.2", date: "2012-03-01", replaces: "C-22")
+    expect upload(staff, "cell", correction).status() == 201
+    wait(1m)
+
+    refused = upload(staff, "cell", certificate("C-15", "1", date: "2015-03-01"))
+    expect refused.status() == 409 and refused.text_at("error") == "superseded"
+    wait(1m)
+    expect ann.rechecks().int_at("items.size") == 2
+    expect result_of(ann.line("y")) == "2.20000 infinite 2.00 4.4 true"
+
+    // C-22 is later still, but was replaced.
+    expect upload(staff, "cell", certificate("C-15", "1", date: "2021-03-01")).status() == 201
+    wait(1m)
+    expect result_of(ann.line("y")) == "1.00000 infinite 2.00 2.0 false"
+  })
+}
+
 type Month = Int where 1 <= it <= 4
 type Replacing = nothing | current | previous | unknown
 data Attempt { month: Month, replacing: Replacing, reuses_a_number: Bool }
