@@ -242,7 +242,7 @@ test "whatever was uploaded, the current certificate can be replaced, and no oth
 
     // The newest is first in each list.
     var numbers: List<Text> = ["C-1"], listed: List<Text> = [certificate("C-1", "1")]
-    var sheets = List<Text>(), current_month = 2
+    var sheets = List<Text>(), standing_months: List<Int> = [2]
     last = Attempt { month: 1, replacing: :current, reuses_a_number: false }
     for at, attempt in history + [last] {
       replaces: Text? = match attempt.replacing {
@@ -259,7 +259,8 @@ test "whatever was uploaded, the current certificate can be replaced, and no oth
       ann.wait_for_rechecks()
       if attempt.replacing is :previous | :unknown {
         expect refusal(reply) == "409 not_current"
-      } else if attempt.replacing is :nothing and attempt.month < current_month {
+      } else if attempt.replacing is :nothing
+          and standing_months.any(month => month > attempt.month) {
         expect refusal(reply) == "409 superseded"
       } else if attempt.month == 4 {
         expect reply.status() == 400
@@ -271,7 +272,8 @@ test "whatever was uploaded, the current certificate can be replaced, and no oth
         numbers.insert(0, number)
         listed.insert(0, sent)
         sheets.insert(0, ann.download().body)
-        current_month = attempt.month
+        if attempt.replacing is :current { _ = standing_months.remove(0) }
+        standing_months.insert(0, attempt.month)
       }
     }
 

@@ -1,4 +1,5 @@
 // What's proved of every change that a route or a job can make. None of this runs.
+import time
 import server/private_rows { Private }
 import ./budget { Outcome }
 import ./inputs
@@ -116,6 +117,34 @@ pub spec fn rechecks_every_citing_lab(before: State, after: State) -> Bool {
     if is_new and after.certificates.row(key) is some(certificate) {
       starts_rechecks(before, after, key.0, certificate.number)
     }
+  }
+}
+
+// Only a correction makes a calibration current while a later one stands unreplaced.
+pub spec fn only_corrections_go_back(before: State, after: State) -> Bool {
+  every key: (Text, Int) {
+    if before.certificates.row(key) is none and after.certificates.row(key) is some(new) {
+      new.replaces is not none
+        or not has_later_standing(before.certificates, key.0, new.calibrated_on)
+    }
+  }
+}
+
+// Whether the standard has a certificate from after this date, which none of its others replaces.
+pub spec fn has_later_standing(
+  certificates: Certificates,
+  standard: Text,
+  date: time.Date,
+) -> Bool {
+  any key: (Text, Int) {
+    key.0 == standard
+      and certificates.row(key) is some(later)
+      and later.calibrated_on > date
+      and every other: (Text, Int) {
+        if other.0 == standard and certificates.row(other) is some(correction) {
+          correction.replaces != some(later.number)
+        }
+      }
   }
 }
 

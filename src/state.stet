@@ -385,6 +385,7 @@ pub State is saved_state.Stored {
         or promises.only_renames_a_line(before, after)
       proved require promises.records_what_it_saves(before, after)
       proved require promises.rechecks_every_citing_lab(before, after)
+      proved require promises.only_corrections_go_back(before, after)
       proved require promises.tells_new_managers(before, after)
       proved require if promises.flags_follow_claims(before) { promises.flags_follow_claims(after) }
       proved require if promises.labs_are_registered(before) { promises.labs_are_registered(after) }
