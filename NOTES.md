@@ -16,6 +16,7 @@
 10. An uncertainty in a printed form gives exactly the result of its unrounded standard uncertainty.
 11. A rename changes nothing but one line's id, and a refused one changes nothing.
 12. A warning that has reached none of my lab's managers is sent to the next one, and never to anyone who isn't a current manager.
+13. Only a correction can make a calibration current while a later one stands unreplaced.
 
 ## Other rules
 - "About 95%" is 95.45%, with factors to the nearest hundredth, as in the tables that labs work from (GUM G.2, EA-4/02). So the factor for infinite degrees of freedom is 2.00, and so is that for 600, where the exact one is 2.004.
@@ -33,7 +34,7 @@
 - A recheck leaves a line unsupported if the current certificate lacks a row's point, or has points and the row names none. That lasts until it's rechecked with a certificate that gives what it cites, or is saved with what's certified. Its result's numbers and `flagged` are null, their cells are empty, and `missing_points` names each once, as in `cal/100V` or just `cal`, in byte order.
 - An unsupported line counts as recomputed and `unsupported`, and not as flagged or cleared, in every recheck of any standard that it cites. When a recheck gives it a result again, it's cleared if it's within its claim, and otherwise flagged, but not "already flagged".
 - A certificate's uncertainty is in its standard's unit, which never changes. Units aren't converted, so that's up to the sensitivity.
-- A certificate is refused if its standard already has one of that number, or if its date is in the future. Without `replaces`, it's also refused if the current one is from a later calibration. A wrong `replaces` gets `not_current` ahead of those, and a null counts as none.
+- A certificate is refused if its standard already has one of that number, or if its date is in the future. Without `replaces`, it's also refused if any that hasn't been replaced is from a later calibration. A wrong `replaces` gets `not_current` ahead of those, and a null counts as none.
 - A line is computed as it's saved. If it's over its claim then, the reply says so, and no mail is sent.
 - A renamed line keeps its result, even if it's flagged, unsupported or awaiting a recheck. Renaming starts no recheck and sends no mail, and works at the limit of 10,000 lines. The old id is free at once.
 - A rename is refused with 404 for anyone but the lab's managers, then 400 for a wrong `id`, 404 for no such line, and 409 `taken` if another of the lab's lines has the id. Renaming a line to its own id gets 200.

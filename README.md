@@ -50,7 +50,7 @@ A new certificate takes it to 4.7 µV, so she's mailed, and downloads the rechec
     sleep 1
     api $ANN $LAB/rechecks/$(api $ANN $LAB/rechecks | field '["items"][0]["id"]')/lines.csv
 
-To correct a mistaken certificate, the body uploads one with a new number, and with `replaces`, the number of the standard's current certificate. It may then have any date that isn't in the future. Any other `replaces` gets 409 `not_current`. The correction becomes current and starts rechecks, and is shown with its `replaces`. The mistaken one stays in the list.
+An upload gets 409 `superseded` if one of the standard's certificates that hasn't been replaced is from a later calibration. The same date is allowed. To correct a mistaken certificate, the body uploads one with a new number, and with `replaces`, the number of the standard's current certificate. It may then have any date that isn't in the future. Any other `replaces` gets 409 `not_current`. The correction becomes current and starts rechecks, and is shown with its `replaces`. The mistaken one stays in the list.
 
 When her scope is renumbered, Ann renames the line. It keeps its budget and its result, and an id that another of her lines has gets 409 `taken`:
 
@@ -128,6 +128,7 @@ Those proofs start once a request's numbers have been read, and stop at the fiel
 - Such a line has no result, and so can't pass, exactly if the newest certificate gives one of its rows no uncertainty: it lacks the row's point, or has points and the row names none. Its `missing_points` name just those, once each and in byte order.
 - No line is saved with two rows that cite the same standard and point, or the same standard and no point.
 - The only other way that a line is added or altered is a rename. That moves one line and its result, as they are, to an id that was free in the same lab, and changes no other line, result, certificate or recheck.
+- Only a correction can make a calibration current while a later one stands unreplaced.
 - A new certificate, including a correction, starts a recheck in every lab that has a line which cites its standard.
 - For each line that it reaches, a recheck records the line's own text and claim, its previous result, and its new result or missing points. It also records just the standards whose certificates differ between the two results.
 - A recheck's count of flagged lines is 0 exactly if it flagged none, and likewise for unsupported lines. The counts themselves are only tested.
@@ -155,7 +156,7 @@ The proofs take the store's and the sign-in library's word for what they do, and
 - Reading numbers, from a request or from the saved data, upgrading an older build's data, and printing the degrees of freedom and the combined uncertainty.
 - That each coverage factor is the t quantile, to the nearest hundredth.
 - That a valid request is accepted, and saves the line or the certificate that it was sent, and that a budget which names no certified point is refused, and its reply names the right row.
-- Which dates, numbers, points and `replaces` an upload may have.
+- The other rules on which dates, numbers, points and `replaces` an upload may have.
 - Which renames are refused, that those change nothing, and that the others move the line that was named to the id that was sent, with no mail.
 - That a recheck does finish, through crashes, disk faults, and racing edits and renames, and that its download has one row for each citing line.
 - That a small lab doesn't wait for large ones, even if there are more of those than may run at once. Their turns aren't exactly equal.

@@ -11,6 +11,7 @@ import ./certified { Point, Points, Values }
 import ./forms { Form }
 import ./names { Code, Label }
 import ./paging { Page, Wanted }
+import ./promises
 import ./recheck_jobs
 import ./state { database, Certificate, Standard, State }
 
@@ -133,12 +134,8 @@ fn upload(caller: Staff<Text>, request: Request, standard: Str, body: Certificat
   new = certificate_of(body, "")
   database.write(request, caller, (state, tx) => {
     current = error.found(state.current_certificate(standard))
-    if new.replaces is some(mistaken) {
-      if mistaken != current.number {
-        fail error.conflict("only the current certificate can be replaced", code: "not_current")
-      }
-    } else if new.calibrated_on < current.calibrated_on {
-      fail error.conflict("the current certificate is from a later calibration", code: "superseded")
+    if new.replaces is some(mistaken) and mistaken != current.number {
+      fail error.conflict("only the current certificate can be replaced", code: "not_current")
     }
 
     add_certificate(edit state, tx, standard, new)
@@ -148,6 +145,10 @@ fn upload(caller: Staff<Text>, request: Request, standard: Str, body: Certificat
 }
 
 fn add_certificate(edit state: State, tx: Tx, standard: Str, new: Certificate) {
+  if new.replaces is none and is_superseded(state, standard, new.calibrated_on) {
+    fail error.conflict("an unreplaced certificate is from a later calibration", code: "superseded")
+  }
+
   // A mistyped year would otherwise shut out every later certificate. The furthest time zone is 14
   // hours ahead.
   error.check(new.calibrated_on <= time.date(tx.now + 14h), "the calibration is in the future")
@@ -158,6 +159,27 @@ fn add_certificate(edit state: State, tx: Tx, standard: Str, new: Certificate) {
   }
 
   state.certificates.insert(key, new)
+}
+
+// A correction may have any date, so the current certificate needn't be the latest that stands.
+fn is_superseded(state: State, standard: Str, date: time.Date) -> Bool {
+  claim result == promises.has_later_standing(state.certificates, standard, date)
+
+  history = state.certificates.all().under(standard).values()
+  replaced = Set.of(history.filter_map(certificate => certificate.replaces))
+  prove every key: (Text, Int) {
+    if key.0 == standard and state.certificates.row(key) is some(stored) { history.has(stored) }
+  }
+
+  prove every listed in history {
+    any key: (Text, Int) { key.0 == standard and state.certificates.row(key) == some(listed) }
+  }
+
+  prove every number: Text {
+    replaced.has(number) == any listed in history { listed.replaces == some(number) }
+  }
+
+  history.any(other => other.calibrated_on > date and not replaced.has(other.number))
 }
 
 // The newest is first.
