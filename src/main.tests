@@ -1342,6 +1342,44 @@ test "a line that names points is unsupported while its standard has none" {
   })
 }
 
+// Saves lines that pass, and that a recheck has to go through before it comes to any other.
+fn pad(lab: steps.Manager, budget: [Text]) {
+  for i in 0..75 { _ = lab.save("{i}", "30", budget) }
+}
+
+// The entries of the mail about a recheck, each with its own lines. There are none if it had no
+// mail.
+fn entries_for(since: scenarios.Checkpoint, number: Str) -> List<Text> {
+  letters =
+    since.outgoing_calls("MAIL").filter(sent => sent.body.lines()[0].ends_with(" {number}."))
+  var found = List<Text>()
+  for letter in letters {
+    for line in letter.body.lines() {
+      if line.starts_with("- ") { found.push(line) }
+      if line.starts_with("  ") { found[found.size - 1] += "\n{line}" }
+    }
+  }
+
+  found
+}
+
+test "a mail names the later certificate that its result came from" {
+  with_server(() => {
+    staff = log_in("staff")
+    ann = north_lab(staff)
+    pad(ann, [cites("z")])
+    since = checkpoint()
+    upload_together(staff, [("z", "1.1"), ("z", "2")])
+    for back in 0..2 {
+      expect rows_of(ann.download(back))[76].contains("|C-3|2.00000|infinite|2.00|4.0|3|true|")
+    }
+
+    heading = "- x: DC voltage, 1 V to 10 V"
+    expect entries_for(since, "C-2") == ["{heading}\n  4.0 µV exceeds 3\n  Certificate used: C-3"]
+    expect entries_for(since, "C-3") == ["{heading}\n  4.0 µV exceeds 3 (already flagged)"]
+  })
+}
+
 table Layout | points: List<Text> {
   single     | []
   low        | ["1V"]

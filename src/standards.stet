@@ -172,7 +172,9 @@ fn is_superseded(state: State, standard: Str, date: time.Date) -> Bool {
   }
 
   prove every listed in history {
-    any key: (Text, Int) { key.0 == standard and state.certificates.row(key) == some(listed) }
+    any key: (Text, Int) {
+      key.0 == standard and state.certificates.row(key) == some(listed)
+    }
   }
 
   prove every number: Text {
