@@ -1380,6 +1380,57 @@ test "a mail names the later certificate that its result came from" {
   })
 }
 
+// An upload is of the standard cal, or else of z.
+type Burst = List<[Standing; 2]?> where 1 <= it.size <= 3
+
+// The lines start out flagged, so that each kind of entry can come.
+test "whatever comes together, each entry in a mail owns up to the certificates in its row" (
+  burst: Burst,
+) {
+  set_time_limit(5m)
+  with_server(() => {
+    staff = log_in("staff")
+    ann = north_lab(staff)
+    _ = steps.add_standard_with(staff, "cal", certifying("C-1", [Standing.over; 2]))
+    pad(ann, [cites("z"), cites_point("cal", "spare")])
+    for id in ["p0", "p1"] { _ = ann.save(id, "3", [cites("z"), cites_point("cal", id)]) }
+
+    since = checkpoint()
+    scenarios.set_disk_fault(:slow(100ms))
+    for at, standings in burst {
+      _ = match standings {
+        some(now) => upload(staff, "cal", certifying("D-{at}", now))
+        none => upload(staff, "z", certificate("D-{at}", "1"))
+      }
+    }
+
+    scenarios.set_disk_fault(:ok)
+    wait(1m)
+    for at, standings in burst {
+      standard = if standings is none { "z" } else { "cal" }
+      var expected = List<Text>()
+      for row in rows_of(ann.download(back: burst.size - 1 - at))[1..] {
+        cells = row.split('|').list()
+        (id, used, changed) = (cells[0], cells[4], cells[13])
+        if cells[10] == "false" and cells[12] == "false" { continue }
+        var remarks: List<Text> = ["- {id}: DC voltage, 1 V to 10 V"]
+        if changed != "" and changed != standard { remarks.push("  New certificates: {changed}") }
+        if used != "D-{at}" { remarks.push("  Certificate used: {used}") }
+        expected.push(remarks.join("\n"))
+      }
+
+      // An entry's second line is its result.
+      mailed = entries_for(since, "D-{at}").map(entry => {
+        var text = entry.lines()
+        _ = text.remove(1)
+        text.join("\n")
+      })
+
+      expect mailed.sorted() == expected.sorted()
+    }
+  })
+}
+
 table Layout | points: List<Text> {
   single     | []
   low        | ["1V"]
