@@ -40,7 +40,7 @@
 - A rename is refused with 404 for anyone but the lab's managers, then 400 for a wrong `id`, 404 for no such line, and 409 `taken` if another of the lab's lines has the id. Renaming a line to its own id gets 200.
 - A recheck that began before a rename has the line once, under its old id. Later ones use the new id, and the previous result carries over.
 - A line that's first saved while a recheck is under way already has the new certificate, and may be left out of that recheck.
-- A recheck uses the certificates that are current when it reaches each line, so a corrected one takes over at once. The CSV says which of the standard's certificates each line used.
+- A recheck uses the certificates that are current when it reaches each line, so a corrected one takes over at once. The CSV says which of the standard's certificates each line used, and so does its entry in the mail, if that isn't the recheck's own.
 - When several of a line's standards get certificates together, the first recheck to reach it shows the whole change, and names them all in `changed_standards`. The later ones show no change, and name none.
 - A recheck has only the lines that cite the standard, at any of its points, as they were at the time. A lab with none gets no recheck. The download is refused until the recheck has finished.
 - A recheck's id is unique only within its lab. The rechecks that one upload starts all have the same one.

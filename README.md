@@ -109,7 +109,7 @@ A new certificate may add or drop points, and may have points where the last had
 
 A list has `items` and `next`, and takes `?limit=` (up to 200) and `?from=` with the last page's `next`. Send a quantity as a JSON number or a string. It comes back as a string, so that no digit is lost. A line's `awaits_recheck` is true while its result is from an older certificate.
 
-The download's last column is `missing_points`, separated by spaces, and an unsupported result's cells are empty. The one before it, `changed_standards`, has the line's standards whose certificate differs from the one behind its previous result, in byte order and separated by spaces. It's empty in rows that were recorded before the column was added. If it has a standard other than the recheck's, the line's entry in the mail ends with them all, as in "New certificates: a b".
+The download's last column is `missing_points`, separated by spaces, and an unsupported result's cells are empty. The one before it, `changed_standards`, has the line's standards whose certificate differs from the one behind its previous result, in byte order and separated by spaces. It's empty in rows that were recorded before the column was added. If it has a standard other than the recheck's, the line's entry in the mail lists them all, as in "New certificates: a b". If the row's `certificate` isn't the recheck's own, because a later one came before the line's turn, the entry ends with that, as in "Certificate used: C-3".
 
 ## What's proved and what's tested
 

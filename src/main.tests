@@ -1147,9 +1147,13 @@ test "of certificates that come together, the first recheck names them all, and 
       changed = cited_ids.filter(id => at == 0 and uploaded.has(id)).join(" ")
       expect rows_of(ann.download(back: uploaded.size - 1 - at))[76].ends_with("|true|{changed}|")
 
-      remarks = last_entry(since, standard, "C-{at + 2}")[2..].join("\n")
-      is_own = changed == "" or changed == standard
-      expect remarks == if is_own { "" } else { "  New certificates: {changed}" }
+      var remarks = List<Text>()
+      if changed != "" and changed != standard { remarks.push("  New certificates: {changed}") }
+      if uploaded.find_last_where(id => id == standard) is some(newest) and newest != at {
+        remarks.push("  Certificate used: C-{newest + 2}")
+      }
+
+      expect last_entry(since, standard, "C-{at + 2}")[2..].join("\n") == remarks.join("\n")
     }
   })
 }

@@ -12,7 +12,7 @@ import server/mail
 import server/saved_state { Tx }
 import ./access
 import ./mailing
-import ./state { database, Finding, State, Untold }
+import ./state { database, Finding, Recheck, State, Untold }
 
 // A job holds only ids, so that each try asks whether the manager may still see the lines.
 // Someone who's dismissed and appointed again may have a job left from before, so only the job of
@@ -182,14 +182,14 @@ fn letter_for(state: State, notice: Notice) -> Letter? {
   text.add("Finished at: {finished_at}\n\n")
   key = (notice.lab, notice.recheck)
   for row in state.findings.all_with_key(it => it.flagged, key) {
-    text.add(entry(row.key().2, viewer.open(row.value()), recheck.standard))
+    text.add(entry(row.key().2, viewer.open(row.value()), recheck))
   }
 
   if recheck.unsupported > 0 {
     if recheck.flagged > 0 { text.add("\n") }
     text.add("Without a certified point:\n")
     for row in state.findings.all_with_key(it => it.unsupported, key) {
-      text.add(entry(row.key().2, viewer.open(row.value()), recheck.standard))
+      text.add(entry(row.key().2, viewer.open(row.value()), recheck))
     }
   }
 
@@ -198,7 +198,7 @@ fn letter_for(state: State, notice: Notice) -> Letter? {
     if recheck.flagged > 0 or recheck.unsupported > 0 { text.add("\n") }
     text.add("Back within their claim:\n")
     for row in state.findings.all_with_key(it => it.cleared, key) {
-      text.add(entry(row.key().2, viewer.open(row.value()), recheck.standard))
+      text.add(entry(row.key().2, viewer.open(row.value()), recheck))
     }
   }
 
@@ -214,8 +214,7 @@ fn letter_for(state: State, notice: Notice) -> Letter? {
   Letter { subject: "{lab.name}: {count.with_noun("line", "lines")} {verdict}", text }
 }
 
-// `standard` is the recheck's own.
-fn entry(line: Str, finding: Finding, standard: Str) -> Text {
+fn entry(line: Str, finding: Finding, recheck: Recheck) -> Text {
   Finding { quantity, range, unit, accredited, previous, changed_standards, .. } = finding
   var text = "- {line}: {quantity}, {range}\n"
   if finding.outcome is some(outcome) {
@@ -227,8 +226,12 @@ fn entry(line: Str, finding: Finding, standard: Str) -> Text {
     text.add("  Missing: {finding.missing_points.join(" ")}\n")
   }
 
-  if changed_standards.any(changed => changed != standard) {
+  if changed_standards.any(changed => changed != recheck.standard) {
     text.add("  New certificates: {changed_standards.join(" ")}\n")
+  }
+
+  if finding.certificate != recheck.certificate {
+    text.add("  Certificate used: {finding.certificate}\n")
   }
 
   text
