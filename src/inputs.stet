@@ -27,10 +27,15 @@ pub fn of_line(state: State, line: Line) -> Inputs {
   claim result.accredited == line.accredited
 
   rows = line.contributions
-  var missing_points = rows.filter_map(row => missing_point(state, row)).sorted()
-  missing_points.dedup()  // An older line may cite a standard twice.
+  terms = terms_of(state, rows)
+  var missing_points = List<Text>()
+  if terms is none {
+    missing_points = rows.filter_map(row => missing_point(state, row)).sorted()
+    missing_points.dedup()  // An older line may cite a standard twice.
+  }
+
   Inputs {
-    terms: if missing_points.is_empty() { rows.map(row => term_of(state, row)) } else { none },
+    terms,
     missing_points,
     accredited: line.accredited,
     citations: state.current_citations(line),
@@ -46,14 +51,26 @@ fn missing_point(state: State, contribution: Contribution) -> Text? {
   if point is some(id) { "{standard}/{id}" } else { standard }
 }
 
-fn term_of(state: State, contribution: Contribution) -> Term {
-  claim current_term(state.certificates, contribution) == some(result)
+fn terms_of(state: State, rows: [Contribution]) -> List<Term>? {
+  claim (result is none) == any row in rows { cites_a_missing_point(state.certificates, row) }
+  claim if result is some(terms) {
+    terms.size == rows.size
+      and every at, term in terms { current_term(state.certificates, rows[at]) == some(term) }
+  }
+
+  var terms = List<Term>()
+  for row in rows { terms.push(try term_of(state, row)) }
+  terms
+}
+
+fn term_of(state: State, contribution: Contribution) -> Term? {
+  claim result == current_term(state.certificates, contribution)
 
   sensitivity = contribution.sensitivity
   match contribution.source {
     :stated(uncertainty, freedom) => Term { uncertainty, sensitivity, freedom }
     :cited(standard, point) => {
-      value = certified_value(state, standard, point) else panic("no point is missing")
+      value = try certified_value(state, standard, point)
       set: Text? = if point is none { none } else { standard }
       Term { uncertainty: value.uncertainty, sensitivity, freedom: value.freedom, set }
     }
