@@ -166,7 +166,7 @@ The proofs take the store's and the sign-in library's word for what they do, and
 - That a former admin's tokens, password and codes stop working, and that a wrong `FORMER_ADMINS` shuts nobody out. The compiler checks that no code of ours enables an account again.
 - That no reply shows or depends on another lab's lines or rechecks.
 
-test/real_size.py runs the built server with 10,000 lines, and compares its download with exact fractions, and a correction's mail with its download. It renames them all while a recheck runs. It also checks the download and the mail for 2,000 lines with printed forms and points, some of which are then dropped. slow/largest.sh runs it with the largest budgets.
+test/real_size.py runs the built server with 10,000 lines, and compares its download with exact fractions, and a correction's mail with its download. It renames them all while a recheck runs, and then gives their standard points. A new manager gets 1,000 mails that had reached nobody. It also checks the download and the mail for 2,000 lines with printed forms and points, some of which are then dropped. slow/largest.sh runs it with the largest budgets.
 
 All data is held in memory, and saved to disk before each reply. On four cores, a lab of 10,000 ordinary lines is rechecked in about 2 s. With 100 contributions of the longest numbers in every line, it takes about 15 s and 500 MB, or about 2 minutes if each has a coverage factor too. If every line cites 100 standards and they all get certificates together, the 100 rechecks take about 20 minutes and 1.4 GB, and the largest download is 70 MB. If every line loses 100 points with the longest ids, its download and its mail are 130 MB each.
 

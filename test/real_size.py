@@ -1,8 +1,9 @@
 #!/usr/bin/env python3
 """Runs the built server with a lab of 10,000 lines, kills it partway through a recheck, and checks
 the download against exact fractions. Then it corrects the certificate, and checks the mail against
-the download, and renames every line as another recheck runs. Another lab's lines have printed forms
-and cite points, some of which are then dropped.
+the download, and renames every line as another recheck runs. Then their standard gains points.
+A new manager gets 1,000 mails that had reached nobody. Another lab's lines have printed forms and
+cite points, some of which are then dropped.
 The argument is how many lines of each lab have the largest budget."""
 import csv, http.client, io, json, os, random, re, subprocess, sys, time
 from concurrent.futures import ThreadPoolExecutor
@@ -11,6 +12,7 @@ from fractions import Fraction
 LINES = 10_000
 LARGEST_LINES = int(sys.argv[1]) if len(sys.argv) > 1 else 100
 POINT_LINES = max(2_000, LARGEST_LINES)
+UNTOLD = 1_000
 CAL = "cal".ljust(64, "_")
 POINTS = [f"{i:064}" for i in range(200)]
 AMOUNTS = ["standard_uncertainty", "expanded_uncertainty", "half_width"]
@@ -242,6 +244,31 @@ try:
         for row in csv.DictReader(io.StringIO(sheet))]
     wait_for(lambda: link in log())
     report(f"renamed every line, {waiting} of them before a recheck had reached them")
+
+    seen = len(log())
+    call(staff, "POST", "/standards/zener/certificates", certificate_with_points("C-4", POINTS))
+    link = f"{large}/rechecks/{newest_recheck(ann, large)['id']}/lines.csv"
+    wait_for(lambda: link in log()[seen:])
+    rows = list(csv.DictReader(io.StringIO(call(ann, "GET", link))))
+    assert [(row["flagged"], row["missing_points"]) for row in rows] == [("", "zener")] * LINES
+    assert len(re.findall(r'"- 0+line-\d+:.*\n.*  Missing: zener', log()[seen:])) == LINES
+    report("the standard gained points, and every line was mailed as unsupported")
+
+    call(staff, "POST", "/standards",
+         {"id": "cell", "name": "Cell", "unit": "V", "certificate": certificate("C-1", "1")})
+    di, path = new_lab("di")
+    budget = [{"name": "Cell", "sensitivity": 1, "standard": "cell"}]
+    call(di, "PUT", f"{path}/lines/only", new_line(False) | {"budget": budget})
+    [manager] = call(staff, "GET", f"{path}/managers")["items"]
+    call(staff, "DELETE", f"{path}/managers/{manager['id']}")
+    seen = len(log())
+    for i in range(UNTOLD):
+        call(staff, "POST", "/standards/cell/certificates", certificate(f"D-{i}", "500"))
+    call(staff, "POST", f"{path}/managers", {"email": manager["email"]})
+    wait_for(lambda: log()[seen:].count(f"{path}/rechecks/") >= UNTOLD)
+    mailed = re.findall(r"Standard cell has a new certificate, D-(\d+)", log()[seen:])
+    assert sorted(map(int, mailed)) == list(range(UNTOLD))
+    report(f"a new manager was mailed {UNTOLD} rechecks")
 
     first = certificate_with_points("C-1", POINTS)
     call(staff, "POST", "/standards",
