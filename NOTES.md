@@ -1,7 +1,7 @@
 # Notes
 
 ## Open questions about the spec
-- Is a recheck that's under way when a line is renamed an earlier one, or a later one? It's taken as earlier, so its download and its mail have the old id, even if it reaches the line afterwards. With the new id, two of its rows could have the same one.
+None.
 
 ## Rules that must always hold
 1. My effective degrees of freedom are rounded down, never up, and are infinite only when every contribution's are.
@@ -38,7 +38,7 @@
 - A line is computed as it's saved. If it's over its claim then, the reply says so, and no mail is sent.
 - A renamed line keeps its result, even if it's flagged, unsupported or awaiting a recheck. Renaming starts no recheck and sends no mail, and works at the limit of 10,000 lines. The old id is free at once.
 - A rename is refused with 404 for anyone but the lab's managers, then 400 for a wrong `id`, 404 for no such line, and 409 `taken` if another of the lab's lines has the id. Renaming a line to its own id gets 200.
-- A recheck that began before a rename has the line once, under its old id. Later ones use the new id, and the previous result carries over.
+- A recheck that began before a rename has the line once, under its old id, even if it's still under way. Later ones use the new id, and the previous result carries over.
 - A line that's first saved while a recheck is under way already has the new certificate, and may be left out of that recheck.
 - A recheck uses the certificates that are current when it reaches each line, so a corrected one takes over at once. The CSV says which of the standard's certificates each line used, and so does its entry in the mail, if that isn't the recheck's own.
 - When several of a line's standards get certificates together, the first recheck to reach it shows the whole change, and names them all in `changed_standards`. The later ones show no change, and name none.

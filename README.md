@@ -170,4 +170,4 @@ test/real_size.py runs the built server with 10,000 lines, and compares its down
 
 All data is held in memory, and saved to disk before each reply. On four cores, a lab of 10,000 ordinary lines is rechecked in about 2 s. With 100 contributions of the longest numbers in every line, it takes about 15 s and 500 MB, or about 2 minutes if each has a coverage factor too. If every line cites 100 standards and they all get certificates together, the 100 rechecks take about 20 minutes and 1.4 GB, and the largest download is 70 MB. If every line loses 100 points with the longest ids, its download and its mail are 130 MB each.
 
-Data from before points were added is upgraded as it opens, with the same results. An older build can't open it after that, so take a backup first. Before going back to a build without renames, let every recheck finish. Once a standard has had certificates both with and without points, don't go back to a build that refuses that, since its rechecks can't finish.
+Data from before points were added is upgraded as it opens, with the same results. An older build can't open it after that, so take a backup first. Before going back to a build without renames, let every recheck finish. A build from before new managers were sent earlier mail refuses the data while a mail has reached nobody, or once one has been sent that way. Once a standard has had certificates both with and without points, don't go back to a build that refuses that, since its rechecks can't finish.
