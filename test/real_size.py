@@ -47,6 +47,11 @@ def log():
         return file.read()
 
 
+def mail_since(seen):
+    """Another core may log a request between two lines of a mail, so this leaves those out."""
+    return "".join(line for line in log()[seen:].splitlines(True) if " mail: " in line)
+
+
 def start():
     settings = dict(ADMIN_EMAIL="staff@example.com", ADMIN_PASSWORD=PASSWORD, SMTP="log",
                     MAIL_FROM="rechecks@example.com")
@@ -161,13 +166,13 @@ def all_lines(token, path):
 
 
 def recheck_points(token, path, sent):
-    """Uploads a certificate, and returns the rows of its download and what was logged meanwhile."""
+    """Uploads a certificate, and returns the rows of its download and what was mailed meanwhile."""
     seen = len(log())
     call(staff, "POST", f"/standards/{CAL}/certificates", sent)
     wait_for(lambda: newest_recheck(token, path)["finished_at"])
     link = f"{path}/rechecks/{newest_recheck(token, path)['id']}/lines.csv"
     wait_for(lambda: link in log()[seen:])
-    return list(csv.DictReader(io.StringIO(call(token, "GET", link)))), log()[seen:]
+    return list(csv.DictReader(io.StringIO(call(token, "GET", link)))), mail_since(seen)
 
 
 def report(step):
@@ -222,7 +227,7 @@ try:
     flagged = [row["line"] for row in rows if row["flagged"] == "true"]
     cleared = [row["line"] for row in rows
                if (row["previously_flagged"], row["flagged"]) == ("true", "false")]
-    mailed = re.findall(r'"- (line-\d+):.*\n.* (exceeds|is within) ', log()[seen:])
+    mailed = re.findall(r'"- (line-\d+):.*\n.* (exceeds|is within) ', mail_since(seen))
     assert cleared
     assert mailed == [(id, "exceeds") for id in flagged] + [(id, "is within") for id in cleared]
     report(f"a correction cleared {len(cleared)} lines, and they were mailed")
@@ -251,7 +256,7 @@ try:
     wait_for(lambda: link in log()[seen:])
     rows = list(csv.DictReader(io.StringIO(call(ann, "GET", link))))
     assert [(row["flagged"], row["missing_points"]) for row in rows] == [("", "zener")] * LINES
-    assert len(re.findall(r'"- 0+line-\d+:.*\n.*  Missing: zener', log()[seen:])) == LINES
+    assert len(re.findall(r'"- 0+line-\d+:.*\n.*  Missing: zener', mail_since(seen))) == LINES
     report("the standard gained points, and every line was mailed as unsupported")
 
     call(staff, "POST", "/standards",
