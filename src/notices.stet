@@ -95,6 +95,8 @@ pub fn queue_untold(edit state: State, edit tx: Tx, lab: Str, manager: Str) {
       }
     }
 
+    // No recheck comes twice, so a job's round stays the latest.
+    prove not untold[..done].has((lab, recheck))
     round = latest_round(state, lab, recheck, manager) + 1
     state.rounds.put((lab, recheck, manager), round)
     queue_notice(edit tx, Notice { lab, recheck, manager, round })
@@ -111,7 +113,11 @@ fn queue_notice(edit tx: Tx, notice: Notice) { Notices {}.add(edit tx, notice.la
 // What came of a try that didn't fail. `refused` has the mail's key.
 type Delivery = accepted | withheld | refused(key: Text, reason: error.Error)
 
-fn send(job: jobs.Job<Notice>) -> Delivery { deliver(job.value, job.idempotency_key) }
+fn send(job: jobs.Job<Notice>) -> Delivery {
+  claim if succeeds and result is :accepted { deliver(job.value, _) returned :accepted }
+
+  deliver(job.value, job.idempotency_key)
+}
 
 fn record(edit state: State, edit tx: Tx, notice: Notice, delivery: Delivery) {
   claim state.untold.differs_only_at((old state).untold, (notice.lab, notice.recheck))
@@ -129,6 +135,8 @@ fn record(edit state: State, edit tx: Tx, notice: Notice, delivery: Delivery) {
 }
 
 fn send_again(job: jobs.Job<Refused>) -> Delivery {
+  claim if succeeds and result is :accepted { deliver(job.value.notice, _) returned :accepted }
+
   // A job is due as soon as it's added.
   left = job.added_at + wait_after_refusal - Clock.now()
   if left > 0s { fail jobs.again_in(left) }
@@ -139,6 +147,8 @@ fn send_again(job: jobs.Job<Refused>) -> Delivery {
 }
 
 fn record_again(edit state: State, edit tx: Tx, refused: Refused, delivery: Delivery) {
+  claim if delivery is not :accepted { identical(state, old state) }
+
   record(edit state, edit tx, refused.notice, delivery)
 }
 
