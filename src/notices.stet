@@ -95,8 +95,13 @@ pub fn queue_untold(edit state: State, edit tx: Tx, lab: Str, manager: Str) {
       }
     }
 
-    // No recheck comes twice, so a job's round stays the latest.
-    prove not untold[..done].has((lab, recheck))
+    invariant every key in untold[..done] {
+      any queue_notice(_, notice) returned _ {
+        (notice.lab, notice.recheck, notice.manager) == (lab, key.1, manager)
+          and state.rounds.row((lab, key.1, manager)) == some(notice.round)
+      }
+    }
+
     round = latest_round(state, lab, recheck, manager) + 1
     state.rounds.put((lab, recheck, manager), round)
     queue_notice(edit tx, Notice { lab, recheck, manager, round })
