@@ -64,7 +64,7 @@ A recheck's mail is tried for 30 days, and no reply from the relay ends that. Af
 
 Until the relay has accepted a recheck's mail for one of the lab's managers, it's also sent to each who becomes one, however much later, with 30 days of their own. Appointing someone who's already that lab's manager sends none. Rechecks that finished under a build without this rule get no new mail.
 
-**A mail that's larger than the relay allows never arrives,** since it isn't split or shortened. Only the log says so. With 10,000 lines, a mail can be 13 MB, or about 80 MB if 100 standards of every line get certificates together, and missing points can add 130 MB. The download still has every line.
+**A mail that's larger than the relay allows never arrives,** since it isn't split or shortened. Only the log says so. With 10,000 lines, a mail can be about 15 MB, or about 80 MB if 100 standards of every line get certificates together, and missing points can add 130 MB. The download still has every line.
 
 ## Printed forms and points
 
