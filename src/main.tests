@@ -1,5 +1,4 @@
 // These tests run the real server on a simulated network, disk and clock.
-import csv
 import json
 import tasks
 import server/access_test { Customer }
@@ -7,10 +6,12 @@ import server/request_search
 import server/rules
 import server/scenarios { anonymous, checkpoint, set_peer, wait }
 import server/two_worlds
-import ./steps {
-  add_standard, certificate, certificate_with, cites, cites_point, expanded, log_in, new_lab, plain,
-  point, row_with, states, upload, with_points,
+import ./scenes/helpers/bodies {
+  certificate, certificate_with, cites, cites_point, expanded, half_width, plain, point, row_with,
+  states, with_points,
 }
+import ./scenes/helpers/replies { listed_in, refusal, result_of, results_in, rows_of }
+import ./scenes/helpers/steps { add_standard, log_in, new_lab, upload }
 
 with scenarios
 
@@ -146,8 +147,6 @@ test "a certificate that's repeated, out of date or impossible is refused" {
     expect upload(staff, "zener", certificate("C-2", "2", date: "2027-03-01")).status() == 201
   })
 }
-
-fn refusal(reply: scenarios.Reply) -> Text { "{reply.status()} {reply.text_at("error")}" }
 
 test "a certificate with too late a date is put right by one that replaces it" {
   with_server(() => {
@@ -358,23 +357,6 @@ test "a budget that can't be computed is refused" {
     expect ann.save("volts", "0", [cites("zener")]).status() == 400
     expect ann.line("volts").status() == 404
   })
-}
-
-// A result's two uncertainties, degrees of freedom, coverage factor and flag, in the reply's order.
-fn result_of(line: scenarios.Reply) -> Text {
-  names = [
-    "combined_uncertainty",
-    "effective_degrees_of_freedom",
-    "coverage_factor",
-    "expanded_uncertainty",
-    "flagged",
-  ]
-
-  names.map(name => line.json_at("result.{name}").replace("\"", "")).join(" ")
-}
-
-fn half_width(amount: Str, distribution: Str) -> Text {
-  "\"half_width\":\"{amount}\",\"distribution\":\"{distribution}\",\"degrees_of_freedom\":\"infinite\""
 }
 
 test "a printed form is divided without rounding, and is shown as it was sent" {
@@ -883,10 +865,6 @@ test "labs take turns when more are large than may run at once" {
   })
 }
 
-fn rows_of(sheet: scenarios.Reply) -> List<Text> {
-  csv.rows(sheet.body.trim_prefix("\u{feff}"), ',').map(row => row.join("|"))
-}
-
 test "the download has each recomputed line as the recheck found it" {
   with_server(() => {
     staff = log_in("staff")
@@ -1164,16 +1142,6 @@ fn calibrator(number: Str, at_1v: Str, at_100v: Str?, replaces: Str? = none) -> 
   var points: List<Text> = [point("1V", expanded(at_1v, "2")), point("10V", expanded("4", "2"))]
   if at_100v is some(uncertainty) { points.push(point("100V", plain(uncertainty))) }
   with_points(number, points, replaces)
-}
-
-// Returns a download's rows, from the column after the certificate's.
-fn results_in(sheet: scenarios.Reply) -> List<Text> {
-  rows_of(sheet)[1..].map(row => row.split('|').list()[5..].join("|"))
-}
-
-// Returns the ids of a download's lines.
-fn listed_in(sheet: scenarios.Reply) -> List<Text> {
-  rows_of(sheet)[1..].map(row => "{row.cut('|').0}")
 }
 
 // Uploads a certificate, and returns the subject of its one mail, and then that mail's entries.

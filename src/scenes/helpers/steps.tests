@@ -3,6 +3,7 @@ import json
 import server/scenarios {
   Reply, TestClient, anonymous, as_user, checkpoint, last_as_reply, wait_for,
 }
+import ./bodies { certificate }
 
 pub fn run(main: concurrent fn() -> u8, scene: fn()) {
   settings: List<Str> = [
@@ -84,48 +85,6 @@ pub fn Manager.join_new_lab(self, staff: TestClient, name: Str) -> Manager {
   Manager { client: @client, path, seat: seat_for(staff, path, name) }
 }
 
-pub fn certificate(
-  number: Str,
-  uncertainty: Str,
-  freedom: Str = "infinite",
-  date: Str = "2027-02-01",
-  replaces: Str? = none,
-) -> Text {
-  fields = json.object()
-    .put("number", number)
-    .put("calibrated_on", date)
-    .put("standard_uncertainty", uncertainty)
-    .put("degrees_of_freedom", freedom)
-  if replaces is some(mistaken) {
-    fields.put("replaces", mistaken).finish()
-  } else {
-    fields.finish()
-  }
-}
-
-// These two return the members that give an uncertainty and its degrees of freedom.
-pub fn plain(uncertainty: Str, freedom: Str = "infinite") -> Text {
-  "\"standard_uncertainty\":\"{uncertainty}\",\"degrees_of_freedom\":\"{freedom}\""
-}
-
-pub fn expanded(uncertainty: Str, factor: Str, freedom: Str = "infinite") -> Text {
-  "\"expanded_uncertainty\":\"{uncertainty}\",\"coverage_factor\":\"{factor}\","
-    + "\"degrees_of_freedom\":\"{freedom}\""
-}
-
-pub fn certificate_with(number: Str, members: Str, date: Str = "2027-02-01") -> Text {
-  "\{\"number\":\"{number}\",\"calibrated_on\":\"{date}\",{members}}"
-}
-
-pub fn point(id: Str, members: Str) -> Text { "\{\"point\":\"{id}\",{members}}" }
-
-pub fn with_points(number: Str, points: [Text], replaces: Str? = none) -> Text {
-  correction = replaces.map(mistaken => ",\"replaces\":\"{mistaken}\"") else ""
-  certificate_with(number, "\"points\":[{points.join(",")}]{correction}")
-}
-
-pub fn row_with(members: Str) -> Text { "\{\"name\":\"Row\",\"sensitivity\":\"1\",{members}}" }
-
 // Registers a standard whose first certificate, C-1, has an uncertainty of 1.
 pub fn add_standard(staff: TestClient, id: Str) -> Reply {
   add_standard_with(staff, id, certificate("C-1", "1"))
@@ -140,32 +99,6 @@ pub fn add_standard_with(staff: TestClient, id: Str, first: Str) -> Reply {
 
 pub fn upload(staff: TestClient, standard: Str, body: Str) -> Reply {
   staff.post("/standards/{standard}/certificates", body)
-}
-
-pub fn cites(standard: Str, sensitivity: Str = "1") -> Text {
-  json.object()
-    .put("name", "Reference")
-    .put("sensitivity", sensitivity)
-    .put("standard", standard)
-    .finish()
-}
-
-pub fn cites_point(standard: Str, id: Str, sensitivity: Str = "1") -> Text {
-  json.object()
-    .put("name", "Reference")
-    .put("sensitivity", sensitivity)
-    .put("standard", standard)
-    .put("point", id)
-    .finish()
-}
-
-pub fn states(uncertainty: Str, freedom: Str) -> Text {
-  json.object()
-    .put("name", "Repeatability")
-    .put("sensitivity", "-1")
-    .put("standard_uncertainty", uncertainty)
-    .put("degrees_of_freedom", freedom)
-    .finish()
 }
 
 pub fn Manager.save(
