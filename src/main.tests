@@ -7,11 +7,14 @@ import server/rules
 import server/scenarios { anonymous, checkpoint, set_peer, wait }
 import server/two_worlds
 import ./scenes/helpers/bodies {
-  certificate, certificate_with, cites, cites_point, expanded, half_width, plain, point, row_with,
-  states, with_points,
+  at_points, certificate, cites, cites_point, expanded, half_width, plain, point, repeatability,
+  states,
 }
 import ./scenes/helpers/replies { listed_in, refusal, result_of, results_in, rows_of }
-import ./scenes/helpers/steps { add_standard, log_in, new_lab, upload }
+import ./scenes/helpers/steps {
+  Manager, add_standard, add_standard_with, appoint, choose_password, log_in, new_lab,
+  refused_start, register_lab, restart_with_admin, seat_for, try_log_in, upload, use_newest_code,
+}
 
 with scenarios
 
@@ -51,11 +54,11 @@ test "a manager is invited by mail, and lists their labs until they're dismissed
 test "a manager whose invitation has expired gets in once they're appointed again" {
   with_server(() => {
     staff = log_in("staff")
-    path = steps.register_lab(staff, "North")
-    _ = steps.seat_for(staff, path, "ann")
+    path = register_lab(staff, "North")
+    _ = seat_for(staff, path, "ann")
     wait(8 * 24h)
 
-    ann = steps.appoint(staff, path, "ann")
+    ann = appoint(staff, path, "ann")
     expect ann.client.get("{path}/lines").status() == 200
     expect staff.get("{path}/managers").int_at("items.size") == 1
   })
@@ -70,20 +73,20 @@ test "whatever came before, a manager who's appointed can get in" (history: Acco
   set_time_limit(5m)
   with_server(() => {
     since = checkpoint()
-    var path = steps.register_lab(log_in("staff"), "North")
-    var seat = steps.seat_for(log_in("staff"), path, "ann")
+    var path = register_lab(log_in("staff"), "North")
+    var seat = seat_for(log_in("staff"), path, "ann")
     var has_password = false
     for event in history + [:appointed(true)] {
       wait(1m)  // Any code has been mailed by then.
       staff = log_in("staff")
       match event {
         :appointed(is_same_lab) => {
-          if not is_same_lab { path = steps.register_lab(staff, "Another") }
-          seat = steps.seat_for(staff, path, "ann")
+          if not is_same_lab { path = register_lab(staff, "Another") }
+          seat = seat_for(staff, path, "ann")
         }
         :dismissed => _ = staff.delete(seat)
         :forgot => _ = anonymous().post("/forgot", `{"name":"ann@example.com"}`)
-        :used_code => if steps.use_newest_code(since, "ann").status() == 204 { has_password = true }
+        :used_code => if use_newest_code(since, "ann").status() == 204 { has_password = true }
         :days_pass(days) => wait(days * 24h)
         :crash => {
           scenarios.power_loss()
@@ -93,7 +96,7 @@ test "whatever came before, a manager who's appointed can get in" (history: Acco
     }
 
     wait(1m)
-    if not has_password { expect steps.use_newest_code(since, "ann").status() == 204 }
+    if not has_password { expect use_newest_code(since, "ann").status() == 204 }
     expect log_in("ann").get("{path}/lines").status() == 200
   })
 }
@@ -101,7 +104,7 @@ test "whatever came before, a manager who's appointed can get in" (history: Acco
 test "a manager who forgets their password is mailed a code" {
   with_server(() => {
     ann = new_lab(log_in("staff"), "ann")
-    steps.choose_password("ann", () => {
+    choose_password("ann", () => {
       expect anonymous().post("/forgot", `{"name":"ann@example.com"}`).status() == 202
     })
 
@@ -115,11 +118,11 @@ test "staff upload certificates, and every current manager reads them" {
     staff = log_in("staff")
     ann = new_lab(staff, "ann")
     expect add_standard(staff, "zener").status() == 201
-    expect upload(staff, "zener", certificate("C-2", "1.5e-1", "12.5")).status() == 201
-    expect upload(ann.client, "zener", certificate("C-3", "1")).status() == 403
+    expect upload(staff, "zener", certificate("C-2", plain("1.5e-1", "12.5"))).status() == 201
+    expect upload(ann.client, "zener", certificate("C-3", plain("1"))).status() == 403
 
     current = ann.client.get("/standards").json_at("items.0.certificate")
-    expect current == certificate("C-2", "0.15", "12.5")
+    expect current == certificate("C-2", plain("0.15", "12.5"))
     history = ann.client.get("/standards/zener/certificates?limit=1")
     expect history.json_at("items.0") == current
     older = ann.client.get("/standards/zener/certificates?from={history.text_at("next")}")
@@ -137,14 +140,17 @@ test "a certificate that's repeated, out of date or impossible is refused" {
     expect add_standard(staff, "zener").status() == 201
     expect add_standard(staff, "zener").status() == 409
     expect add_standard(staff, "..").status() == 400
-    expect upload(staff, "shunt", certificate("C-2", "1")).status() == 404
-    expect upload(staff, "zener", certificate("C-1", "2")).status() == 409
-    expect upload(staff, "zener", certificate("C-2", "2", date: "2027-01-31")).status() == 409
-    expect upload(staff, "zener", certificate("C-2", "2", date: "2027-03-02")).status() == 400
-    expect upload(staff, "zener", certificate("C-2", "0")).status() == 400
-    expect upload(staff, "zener", certificate("C-2", "2", "0.5")).status() == 400
+    expect upload(staff, "shunt", certificate("C-2", plain("1"))).status() == 404
+    expect upload(staff, "zener", certificate("C-1", plain("2"))).status() == 409
+    expect upload(staff, "zener", certificate("C-2", plain("2"), date: "2027-01-31")).status()
+      == 409
+    expect upload(staff, "zener", certificate("C-2", plain("2"), date: "2027-03-02")).status()
+      == 400
+    expect upload(staff, "zener", certificate("C-2", plain("0"))).status() == 400
+    expect upload(staff, "zener", certificate("C-2", plain("2", "0.5"))).status() == 400
     expect staff.get("/standards/zener/certificates").int_at("items.size") == 1
-    expect upload(staff, "zener", certificate("C-2", "2", date: "2027-03-01")).status() == 201
+    expect upload(staff, "zener", certificate("C-2", plain("2"), date: "2027-03-01")).status()
+      == 201
   })
 }
 
@@ -152,27 +158,27 @@ test "a certificate with too late a date is put right by one that replaces it" {
   with_server(() => {
     staff = log_in("staff")
     ann = new_lab(staff, "ann")
-    first = certificate("C-1", "1", date: "2025-11-03")
-    _ = steps.add_standard_with(staff, "cell", first)
+    first = certificate("C-1", plain("1"), date: "2025-11-03")
+    _ = add_standard_with(staff, "cell", first)
     expect ann.save("volts", "3", [cites("cell")]).text_at("result.expanded_uncertainty") == "2.0"
 
-    mistaken = certificate("C-2", "20", date: "2026-11-02")
+    mistaken = certificate("C-2", plain("20"), date: "2026-11-02")
     _ = upload(staff, "cell", mistaken)
     wait(1h)
     expect ann.line("volts").json_at("result.flagged") == "true"
     before = ann.download()
     expect rows_of(before)[1].contains("|C-2|20.0000|infinite|2.00|40|3|true|")
 
-    expect refusal(upload(staff, "cell", certificate("C-2a", "1.2", date: "2026-02-11")))
+    expect refusal(upload(staff, "cell", certificate("C-2a", plain("1.2"), date: "2026-02-11")))
       == "409 superseded"
     for other in ["C-1", "c-2", "C-2a", ""] {
-      wrong = certificate("C-2a", "1.2", date: "2026-02-11", replaces: other)
+      wrong = certificate("C-2a", plain("1.2"), date: "2026-02-11", replaces: other)
       expect refusal(upload(staff, "cell", wrong)) == "409 not_current"
     }
 
     expect ann.rechecks().int_at("items.size") == 1
 
-    correction = certificate("C-2a", "1.2", date: "2026-02-11", replaces: "C-2")
+    correction = certificate("C-2a", plain("1.2"), date: "2026-02-11", replaces: "C-2")
     corrected = checkpoint()
     uploaded = upload(staff, "cell", correction)
     expect uploaded.status() == 201 and uploaded.json_at("certificate") == correction
@@ -188,14 +194,16 @@ test "a certificate with too late a date is put right by one that replaces it" {
 
     // The mistaken date no longer shuts out the next certificate.
     since = checkpoint()
-    expect upload(staff, "cell", certificate("C-3", "1.3", date: "2026-06-01")).status() == 201
+    expect upload(staff, "cell", certificate("C-3", plain("1.3"), date: "2026-06-01")).status()
+      == 201
     wait(1h)
     expect ann.line("volts").text_at("result.expanded_uncertainty") == "2.6"
     expect since.outgoing_calls("MAIL").is_empty()
 
-    future = certificate("C-4", "1", date: "2099-01-01", replaces: "C-3")
+    future = certificate("C-4", plain("1"), date: "2099-01-01", replaces: "C-3")
     expect upload(staff, "cell", future).status() == 400
-    expect refusal(upload(staff, "cell", certificate("C-2", "1", replaces: "C-3"))) == "409 taken"
+    expect refusal(upload(staff, "cell", certificate("C-2", plain("1"), replaces: "C-3")))
+      == "409 taken"
   })
 }
 
@@ -203,21 +211,22 @@ test "a misdated correction doesn't let an old calibration become current" {
   with_server(() => {
     staff = log_in("staff")
     ann = new_lab(staff, "ann")
-    _ = steps.add_standard_with(staff, "cell", certificate("C-21", "2", date: "2021-03-01"))
+    _ = add_standard_with(staff, "cell", certificate("C-21", plain("2"), date: "2021-03-01"))
     expect result_of(ann.save("y", "3", [cites("cell")])) == "2.00000 infinite 2.00 4.0 true"
-    _ = upload(staff, "cell", certificate("C-22", "2.5", date: "2022-03-01"))
-    correction = certificate("C-22a", "2.2", date: "2012-03-01", replaces: "C-22")
+    _ = upload(staff, "cell", certificate("C-22", plain("2.5"), date: "2022-03-01"))
+    correction = certificate("C-22a", plain("2.2"), date: "2012-03-01", replaces: "C-22")
     expect upload(staff, "cell", correction).status() == 201
     wait(1m)
 
-    refused = upload(staff, "cell", certificate("C-15", "1", date: "2015-03-01"))
+    refused = upload(staff, "cell", certificate("C-15", plain("1"), date: "2015-03-01"))
     expect refused.status() == 409 and refused.text_at("error") == "superseded"
     wait(1m)
     expect ann.rechecks().int_at("items.size") == 2
     expect result_of(ann.line("y")) == "2.20000 infinite 2.00 4.4 true"
 
     // C-22 is later still, but was replaced.
-    expect upload(staff, "cell", certificate("C-15", "1", date: "2021-03-01")).status() == 201
+    expect upload(staff, "cell", certificate("C-15", plain("1"), date: "2021-03-01")).status()
+      == 201
     wait(1m)
     expect result_of(ann.line("y")) == "1.00000 infinite 2.00 2.0 false"
   })
@@ -240,7 +249,7 @@ test "whatever was uploaded, the current certificate can be replaced, and no oth
     _ = ann.save("volts", "3", [cites("cell")])
 
     // The newest is first in each list.
-    var numbers: List<Text> = ["C-1"], listed: List<Text> = [certificate("C-1", "1")]
+    var numbers: List<Text> = ["C-1"], listed: List<Text> = [certificate("C-1", plain("1"))]
     var sheets = List<Text>(), standing_months: List<Int> = [2]
     last = Attempt { month: 1, replacing: :current, reuses_a_number: false }
     for at, attempt in history + [last] {
@@ -253,7 +262,7 @@ test "whatever was uploaded, the current certificate can be replaced, and no oth
 
       (number, uncertainty) = (if attempt.reuses_a_number { "C-1" } else { "D-{at}" }, 5 + at)
       date = "2027-0{attempt.month}-01"
-      sent = certificate(number, "{uncertainty}", date: date, replaces: replaces)
+      sent = certificate(number, plain("{uncertainty}"), date: date, replaces: replaces)
       reply = upload(staff, "cell", sent)
       ann.wait_for_rechecks()
       if attempt.replacing is :previous | :unknown {
@@ -289,7 +298,7 @@ test "of two corrections to one certificate at once, only one is taken" {
     _ = add_standard(staff, "cell")
     simulate(only: [], () => {
       statuses = tasks.map_index(2, i => {
-        upload(staff, "cell", certificate("C-1{i}", "2", replaces: "C-1")).status()
+        upload(staff, "cell", certificate("C-1{i}", plain("2"), replaces: "C-1")).status()
       })
 
       expect statuses.sorted() == [201, 409]
@@ -302,7 +311,7 @@ test "of two corrections to one certificate at once, only one is taken" {
 test "a standard's first certificate replaces nothing" {
   with_server(() => {
     staff = log_in("staff")
-    refused = steps.add_standard_with(staff, "cell", certificate("C-1", "1", replaces: "C-0"))
+    refused = add_standard_with(staff, "cell", certificate("C-1", plain("1"), replaces: "C-0"))
     expect refused.status() == 400 and refused.text_at("field") == "certificate.replaces"
     expect staff.get("/standards").int_at("items.size") == 0
   })
@@ -314,7 +323,7 @@ test "a line is computed as it's saved" {
     staff = log_in("staff")
     ann = new_lab(staff, "ann")
     _ = add_standard(staff, "zener")
-    budget = [cites("zener"), states("1", "3")]
+    budget = [cites("zener"), repeatability]
     saved = ann.save("volts", "3.2", budget)
     expect saved.status() == 201
     expect saved.json_at("line.budget") == "[{budget.join(",")}]"
@@ -344,13 +353,13 @@ test "a budget that can't be computed is refused" {
     bad = [
       "",
       cites("shunt"),
-      states("0", "3"),
-      states("-1", "3"),
-      states("1", "0"),
+      states(plain("0", "3"), "-1"),
+      states(plain("-1", "3"), "-1"),
+      states(plain("1", "0"), "-1"),
       `{"name":"Nothing","sensitivity":0,"standard":"zener"}`,
       `{"name":"Both","sensitivity":1,"standard":"zener","degrees_of_freedom":3}`,
       `{"name":"Half","sensitivity":1,"standard_uncertainty":1}`,
-      List.filled(101, states("1", "3")).join(","),
+      List.filled(101, repeatability).join(","),
     ]
 
     for budget in bad { expect ann.save("volts", "1", [budget]).status() == 400 }
@@ -363,20 +372,20 @@ test "a printed form is divided without rounding, and is shown as it was sent" {
   with_server(() => {
     staff = log_in("staff")
     ann = new_lab(staff, "ann")
-    printed = certificate_with("C-1", expanded("4.5", "2.13", "20"))
-    expect steps.add_standard_with(staff, "cell", printed).json_at("certificate") == printed
+    printed = certificate("C-1", expanded("4.5", "2.13", "20"))
+    expect add_standard_with(staff, "cell", printed).json_at("certificate") == printed
     expect result_of(ann.save("a", "4.5", [cites("cell")])) == "2.11267 20 2.13 4.5 false"
 
-    boxes = List.filled(3, row_with(half_width("1", "rectangular")))
+    boxes = List.filled(3, states(half_width("1", "rectangular")))
     expect result_of(ann.save("b", "2", boxes)) == "1.00000 infinite 2.00 2.0 false"
     mixed: List<Text> = [
-      row_with(half_width("6", "triangular")),
-      row_with(half_width("2", "u_shaped")),
-      row_with(expanded("3", "3")),
+      states(half_width("6", "triangular")),
+      states(half_width("2", "u_shaped")),
+      states(expanded("3", "3")),
     ]
     expect result_of(ann.save("c", "6", mixed)) == "3.00000 infinite 2.00 6.0 false"
 
-    next = certificate_with("C-2", expanded("3", "1"))
+    next = certificate("C-2", expanded("3", "1"))
     expect upload(staff, "cell", next).json_at("certificate") == next
     ann.wait_for_rechecks()
     scenarios.power_loss()
@@ -410,11 +419,11 @@ test "of all mixtures of members, only one whole form with its degrees of freedo
         .join(",")
       for_certificate = if chosen is 0b100001 | 0b100110 { 201 } else { 400 }
       for_row = if chosen == 0b111000 { 201 } else { for_certificate }
-      sent = certificate_with("D-{chosen}", members)
+      sent = certificate("D-{chosen}", members)
       expect upload(staff, "cell", sent).status() == for_certificate
-      expect steps.add_standard_with(staff, "{chosen}", sent).status() == for_certificate
-      expect ann.save("{chosen}", "1", [row_with(members)]).status() == for_row
-      expect ann.save("cited", "1", [row_with(`"standard":"cell",` + members)]).status() == 400
+      expect add_standard_with(staff, "{chosen}", sent).status() == for_certificate
+      expect ann.save("{chosen}", "1", [states(members)]).status() == for_row
+      expect ann.save("cited", "1", [states(`"standard":"cell",` + members)]).status() == 400
     }
   })
 }
@@ -434,9 +443,9 @@ test "a form that's impossible or lacks a member is refused, and the member is n
     ]
 
     for (members, name) in wrong {
-      row = ann.save("volts", "1", [states("1", "3"), row_with(members)])
+      row = ann.save("volts", "1", [repeatability, states(members)])
       expect row.status() == 400 and row.text_at("field") == "budget[1].{name}"
-      first = steps.add_standard_with(staff, "cell", certificate_with("C-1", members))
+      first = add_standard_with(staff, "cell", certificate("C-1", members))
       expect first.status() == 400 and first.text_at("field") == "certificate.{name}"
     }
   })
@@ -444,13 +453,12 @@ test "a form that's impossible or lacks a member is refused, and the member is n
 
 // Registers the standards "set", which has two points, and "cell", which has none.
 fn add_set_and_cell(staff: scenarios.TestClient) {
-  weights = with_points("C-1", [point("100g", plain("1", "10")), point("200g", plain("2"))])
-  expect steps.add_standard_with(staff, "set", weights).status() == 201
-  expect steps.add_standard_with(
-    staff,
-    "cell",
-    certificate_with("C-1", expanded("4.5", "2.13", "20")),
-  ).status() == 201
+  weights =
+    certificate("C-1", at_points([point("100g", plain("1", "10")), point("200g", plain("2"))]))
+  expect add_standard_with(staff, "set", weights).status() == 201
+  expect add_standard_with(staff, "cell", certificate("C-1", expanded("4.5", "2.13", "20")))
+      .status()
+    == 201
 }
 
 test "an upload with wrong points is refused and starts nothing" {
@@ -463,32 +471,35 @@ test "an upload with wrong points is refused and starts nothing" {
 
     one = point("100g", plain("1"))
     wrong: List<(Text, Text)> = [
-      (with_points("C-2", []), "points"),
-      (with_points("C-2", List.filled_by(201, i => point("{i}", plain("1")))), "points"),
-      (with_points("C-2", [one, point("100G", plain("1")), one]), "points[2].point"),
-      (with_points("C-2", [point("1/2", plain("1"))]), "points[0].point"),
-      (with_points("C-2", [point("100g", half_width("1", "u_shaped"))]), "points[0].half_width"),
+      (certificate("C-2", at_points([])), "points"),
+      (certificate("C-2", at_points(List.filled_by(201, i => point("{i}", plain("1"))))), "points"),
+      (certificate("C-2", at_points([one, point("100G", plain("1")), one])), "points[2].point"),
+      (certificate("C-2", at_points([point("1/2", plain("1"))])), "points[0].point"),
       (
-        with_points("C-2", [point("100g", `"standard_uncertainty":1`)]),
+        certificate("C-2", at_points([point("100g", half_width("1", "u_shaped"))])),
+        "points[0].half_width",
+      ),
+      (
+        certificate("C-2", at_points([point("100g", `"standard_uncertainty":1`)])),
         "points[0].degrees_of_freedom",
       ),
-      (certificate_with("C-2", "\"points\":[{one}],{plain("1")}"), "points"),
-      (certificate_with("C-2", "\"points\":[{one}],\"degrees_of_freedom\":3"), "points"),
+      (certificate("C-2", "\"points\":[{one}],{plain("1")}"), "points"),
+      (certificate("C-2", "\"points\":[{one}],\"degrees_of_freedom\":3"), "points"),
     ]
 
     for (sent, field) in wrong {
       reply = upload(staff, "set", sent)
       expect reply.status() == 400 and reply.text_at("field") == field
-      expect steps.add_standard_with(staff, "new", sent).text_at("field") == "certificate.{field}"
+      expect add_standard_with(staff, "new", sent).text_at("field") == "certificate.{field}"
     }
 
     // One of the other kind is refused for the same reasons as any other.
-    expect refusal(upload(staff, "set", certificate("C-2", "1", replaces: "C-0")))
+    expect refusal(upload(staff, "set", certificate("C-2", plain("1"), replaces: "C-0")))
       == "409 not_current"
-    expect refusal(upload(staff, "set", certificate("C-2", "1", date: "2020-01-01")))
+    expect refusal(upload(staff, "set", certificate("C-2", plain("1"), date: "2020-01-01")))
       == "409 superseded"
-    expect upload(staff, "set", certificate("C-2", "1", date: "2099-01-01")).status() == 400
-    expect refusal(upload(staff, "set", certificate("C-1", "1"))) == "409 taken"
+    expect upload(staff, "set", certificate("C-2", plain("1"), date: "2099-01-01")).status() == 400
+    expect refusal(upload(staff, "set", certificate("C-1", plain("1")))) == "409 taken"
 
     expect staff.get("/standards").body == register
     expect ann.rechecks().int_at("items.size") == 0
@@ -500,7 +511,7 @@ test "rows that cite points of one standard count as one contribution" {
     staff = log_in("staff")
     ann = new_lab(staff, "ann")
     add_set_and_cell(staff)
-    budget = [cites_point("set", "100g"), row_with(plain("4")), cites_point("set", "200g", "-1")]
+    budget = [cites_point("set", "100g"), states(plain("4")), cites_point("set", "200g", "-1")]
     saved = ann.save("mass", "11", budget)
     expect result_of(saved) == "5.00000 77 2.03 11 false"
     expect saved.json_at("line.budget") == "[{budget.join(",")}]"
@@ -519,7 +530,7 @@ test "a row that repeats a point, or doesn't name one that's certified, is refus
       ([cites_point("set", "100G")], "budget[0].point"),
       ([cites_point("cell", "100g")], "budget[0].point"),
       ([cites_point("set", "100g"), cites("cell"), cites("set")], "budget[2].point"),
-      ([row_with(`"point":"100g",` + plain("1"))], "budget[0].point"),
+      ([states(`"point":"100g",` + plain("1"))], "budget[0].point"),
     ]
 
     since = checkpoint()
@@ -539,10 +550,11 @@ test "a certificate may have 200 of the longest points, and shows them as they w
   longest = "{"9".repeat(40)}.{"9".repeat(40)}"
   points =
     List.filled_by(200, i => point((199 - i).zero_pad(64), expanded(longest, longest, longest)))
-  (first, second) = (with_points("C-1", points), with_points("C-2", points.reversed()))
+  (first, second) =
+    (certificate("C-1", at_points(points)), certificate("C-2", at_points(points.reversed())))
   with_server(() => {
     staff = log_in("staff")
-    expect steps.add_standard_with(staff, "cal", first).json_at("certificate") == first
+    expect add_standard_with(staff, "cal", first).json_at("certificate") == first
     expect upload(staff, "cal", second).json_at("certificate") == second
     scenarios.power_loss()
     scenarios.start([])
@@ -561,7 +573,7 @@ test "a budget that cites a standard twice is refused, and the line stays as it 
     expect saved.json_at("result.flagged") == "true"
 
     refused =
-      ann.save("volts", "3", [cites("zener"), states("1", "infinite"), cites("zener", "-1")])
+      ann.save("volts", "3", [cites("zener"), states(plain("1"), "-1"), cites("zener", "-1")])
     expect refused.status() == 400 and refused.text_at("field") == "budget[2].standard"
     expect refused.text_at("message").contains("zener")
     expect refused.text_at("message").contains("combine")
@@ -591,7 +603,7 @@ test "a budget is refused at its first row with a repeated or unknown standard, 
     staff = log_in("staff")
     ann = new_lab(staff, "ann")
     for standard in ["zener", "shunt"] { _ = add_standard(staff, standard) }
-    budget = rows.map(row => if row is :stated { states("1", "3") } else { cites(row.name) })
+    budget = rows.map(row => if row is :stated { repeatability } else { cites(row.name) })
     reply = ann.save("volts", "3", budget)
     for at, row in rows {
       if row is :unregistered or row is not :stated and rows.find(row) != at {
@@ -610,12 +622,12 @@ test "a lab's lines are only for its current managers" {
   with_server(() => {
     staff = log_in("staff")
     (ann, bo) = (new_lab(staff, "ann"), new_lab(staff, "bo"))
-    expect ann.save("volts", "3", [states("1", "3")]).status() == 201
+    expect ann.save("volts", "3", [repeatability]).status() == 201
     expect staff.delete(ann.seat).status() == 204
     for client in [ann.client, bo.client, staff] {
-      outsider = steps.Manager { ..ann, client }
+      outsider = Manager { ..ann, client }
       expect outsider.line("volts").status() == 404
-      expect outsider.save("volts", "3", [states("1", "3")]).status() == 404
+      expect outsider.save("volts", "3", [repeatability]).status() == 404
       expect client.get("{ann.path}/lines").status() == 404
       expect client.delete("{ann.path}/lines/volts").status() == 404
     }
@@ -626,7 +638,7 @@ test "the body can't appoint its own account, and so open a lab's lines" {
   with_server(() => {
     staff = log_in("staff")
     ann = new_lab(staff, "ann")
-    _ = ann.save("volts", "3", [states("1", "3")])
+    _ = ann.save("volts", "3", [repeatability])
     for address in ["staff@example.com", "Staff@Example.com"] {
       reply = staff.post("{ann.path}/managers", json.object().put("email", address).finish())
       expect staff.get("{ann.path}/lines/volts").status() == 404
@@ -647,10 +659,10 @@ test "a former admin is shut out, and stays out when the setting is dropped" {
 
     since = checkpoint()
     for setting in ["staff@example.com", "staff@example.com", ""] {
-      steps.restart_with_admin("kim", former: setting)
+      restart_with_admin("kim", former: setting)
       expect former.get("/labs").status() == 401
-      expect steps.try_log_in("staff").status() == 403
-      expect steps.use_newest_code(before, "staff").status() == 403
+      expect try_log_in("staff").status() == 403
+      expect use_newest_code(before, "staff").status() == 403
 
       wait(15m)
       expect anonymous().post("/forgot", `{"name":"staff@example.com"}`).status() == 202
@@ -672,10 +684,10 @@ test "a wrong address among the former admins stops the server, and shuts nobody
   with_server(() => {
     former = log_in("staff")
     _ = new_lab(former, "ann")
-    steps.restart_with_admin("kim")
-    expect steps.refused_start("kim@example.com", "staff@example.com,{wrong}").contains(wrong)
+    restart_with_admin("kim")
+    expect refused_start("kim@example.com", "staff@example.com,{wrong}").contains(wrong)
 
-    steps.restart_with_admin("kim")
+    restart_with_admin("kim")
     expect former.get("/labs").status() == 200
     for name in ["staff", "kim", "ann"] { expect log_in(name).get("/labs").status() == 200 }
   })
@@ -703,24 +715,24 @@ test "a former admin who has a manager's seat is mailed nothing" {
   steps.run(main_or_promote, () => {
     staff = log_in("staff")
     ann = new_lab(staff, "ann")
-    _ = steps.appoint(staff, ann.path, "cy")
+    _ = appoint(staff, ann.path, "cy")
     _ = add_standard(staff, "zener")
     _ = ann.save("volts", "3", [cites("zener")])
     scenarios.send_sigterm()
     expect scenarios.run_command("DATA=data PROMOTE=yes").exit_code == 0
 
-    steps.restart_with_admin("staff", former: "cy@example.com")
+    restart_with_admin("staff", former: "cy@example.com")
     since = checkpoint()
-    _ = upload(staff, "zener", certificate("C-2", "2"))
+    _ = upload(staff, "zener", certificate("C-2", plain("2")))
     wait(1h)
     expect since.outgoing_calls("MAIL ann@example.com").size == 1
     expect since.outgoing_calls("MAIL").size == 1
 
     // With only that seat left, a warning is kept for the next manager.
     expect staff.delete(ann.seat).status() == 204
-    _ = upload(staff, "zener", certificate("C-3", "2"))
+    _ = upload(staff, "zener", certificate("C-3", plain("2")))
     wait(1h)
-    _ = steps.seat_for(staff, ann.path, "bob")
+    _ = seat_for(staff, ann.path, "bob")
     wait(1m)
     expect warnings_to("bob", since).size == 1 and warnings_to("cy", since).is_empty()
   })
@@ -745,29 +757,29 @@ test "after any restarts, a former admin can do nothing, and every other keeps t
       Restart { admin, former } = restart
       setting = former.map(one => "{one.name.upper_ascii()}@example.com").join(",")
       if former.first_where(one => one == admin or not clients.has(one)) is some(wrong) {
-        logged = steps.refused_start("{admin.name}@example.com", setting)
+        logged = refused_start("{admin.name}@example.com", setting)
         expect logged.contains("{wrong.name.upper_ascii()}@example.com")
-        steps.restart_with_admin("staff")
+        restart_with_admin("staff")
       } else {
-        steps.restart_with_admin(admin.name, former: setting)
+        restart_with_admin(admin.name, former: setting)
         shut_out.extend(former)
         if not clients.has(admin) { clients[admin] = log_in(admin.name) }
       }
 
       scenarios.power_loss()
-      steps.restart_with_admin("staff")
+      restart_with_admin("staff")
     }
 
     for admin, client in clients {
       if shut_out.has(admin) {
-        expect steps.try_log_in(admin.name).status() == 403
+        expect try_log_in(admin.name).status() == 403
         for (method, pattern) in scenarios.served_routes() {
           if public_paths.has(pattern) { continue }
           expect client.call(method, scenarios.fill_in_path(pattern, ["x"])[0], "").status() == 401
         }
       } else {
         expect client.post("/labs", `{"name":"North"}`).status() == 201
-        expect steps.try_log_in(admin.name).status() == 200
+        expect try_log_in(admin.name).status() == 200
       }
     }
   })
@@ -789,7 +801,8 @@ test "a new certificate recomputes the lines that cite it in every lab, and no o
     }
 
     before = ann.line("amps").body
-    expect upload(staff, "zener", certificate("C-2", "2", "10")).int_at("labs_to_recheck") == 2
+    expect upload(staff, "zener", certificate("C-2", plain("2", "10"))).int_at("labs_to_recheck")
+      == 2
     for lab in [ann, bo] { lab.wait_for_rechecks() }
 
     // 2.28 × 2 = 4.56.
@@ -818,8 +831,8 @@ test "a small lab's recheck doesn't wait for a large lab's" {
     _ = bo.save("amps", "3", [cites("shunt")])
 
     scenarios.set_disk_fault(:slow(100ms))
-    for number in ["C-2", "C-3"] { _ = upload(staff, "zener", certificate(number, "2")) }
-    _ = upload(staff, "shunt", certificate("C-2", "2"))
+    for number in ["C-2", "C-3"] { _ = upload(staff, "zener", certificate(number, plain("2"))) }
+    _ = upload(staff, "shunt", certificate("C-2", plain("2")))
     bo.wait_for_rechecks()
     so_far = ann.rechecks()
     expect so_far.int_at("items.0.recomputed") + so_far.int_at("items.1.recomputed") <= 250
@@ -832,7 +845,7 @@ test "a small lab's recheck doesn't wait for a large lab's" {
   })
 }
 
-fn progress_of(labs: [steps.Manager]) -> List<Int> {
+fn progress_of(labs: [Manager]) -> List<Int> {
   labs.map(lab => lab.rechecks().int_at("items.0.recomputed"))
 }
 
@@ -852,7 +865,10 @@ test "labs take turns when more are large than may run at once" {
     _ = bo.save("amps", "4", [cites("shunt")])
 
     scenarios.set_disk_fault(:slow(1s))
-    for standard in ["zener", "shunt"] { _ = upload(staff, standard, certificate("C-2", "2")) }
+    for standard in ["zener", "shunt"] {
+      _ = upload(staff, standard, certificate("C-2", plain("2")))
+    }
+
     bo.wait_for_rechecks()
     expect progress_of(large).all(done => done <= 100)
 
@@ -870,10 +886,10 @@ test "the download has each recomputed line as the recheck found it" {
     staff = log_in("staff")
     ann = new_lab(staff, "ann")
     _ = add_standard(staff, "zener")
-    _ = ann.save("loose", "30", [cites("zener"), states("1", "3")], quantity: "=SUM(1,2)")
-    _ = ann.save("other", "1", [states("1", "3")])
+    _ = ann.save("loose", "30", [cites("zener"), repeatability], quantity: "=SUM(1,2)")
+    _ = ann.save("other", "1", [repeatability])
     _ = ann.save("tight", "3", [cites("zener")])
-    _ = upload(staff, "zener", certificate("C-2", "2"))
+    _ = upload(staff, "zener", certificate("C-2", plain("2")))
     ann.wait_for_rechecks()
     expect ann.client.delete("{ann.path}/lines/tight").status() == 204
 
@@ -893,16 +909,16 @@ test "each manager is mailed their own lab's lines that exceed their claim" {
   with_server(() => {
     staff = log_in("staff")
     (ann, bo) = (new_lab(staff, "ann"), new_lab(staff, "bo"))
-    _ = steps.appoint(staff, ann.path, "cy")
+    _ = appoint(staff, ann.path, "cy")
     _ = add_standard(staff, "zener")
     for (id, accredited) in [("loose", "4"), ("never", "1"), ("tight", "3.9")] {
       _ = ann.save(id, accredited, [cites("zener")])
     }
 
-    _ = ann.save("unrelated", "1", [states("1", "3")])
+    _ = ann.save("unrelated", "1", [repeatability])
     _ = bo.save("volts", "4", [cites("zener")])
     since = checkpoint()
-    _ = upload(staff, "zener", certificate("C-2", "2"))
+    _ = upload(staff, "zener", certificate("C-2", plain("2")))
     wait(1h)
 
     expect since.outgoing_calls("MAIL").size == 2
@@ -931,14 +947,14 @@ test "the mail lists cleared lines after the flagged ones" {
   with_server(() => {
     staff = log_in("staff")
     ann = new_lab(staff, "ann")
-    _ = steps.add_standard_with(staff, "bridge", certificate("C-1", "1", "2"))
+    _ = add_standard_with(staff, "bridge", certificate("C-1", plain("1", "2")))
     p = ann.save("p", "4", [cites("bridge")])
-    q = ann.save("q", "6.5", [cites("bridge"), states("3", "infinite")])
+    q = ann.save("q", "6.5", [cites("bridge"), states(plain("3"), "-1")])
     expect p.text_at("result.expanded_uncertainty") == "4.6"
     expect q.text_at("result.expanded_uncertainty") == "6.4"
 
     since = checkpoint()
-    _ = upload(staff, "bridge", certificate("C-2", "1.6"))
+    _ = upload(staff, "bridge", certificate("C-2", plain("1.6")))
     wait(1h)
     expect rows_of(ann.download()).count(row => row.ends_with("|bridge|")) == 2
     sent = since.outgoing_calls("MAIL")
@@ -978,7 +994,7 @@ test "the mail has the flagged lines of every batch, and there's none if all sta
     }
 
     since = checkpoint()
-    _ = upload(staff, "zener", certificate("C-2", "2"))
+    _ = upload(staff, "zener", certificate("C-2", plain("2")))
     wait(1h)
     expect rows_of(ann.download()).size == 1 + size
 
@@ -1029,15 +1045,15 @@ test "the mail lists every line that was flagged or cleared, and no other" (
   with_server(() => {
     staff = log_in("staff")
     ann = new_lab(staff, "ann")
-    _ = steps.add_standard_with(staff, "bridge", certificate("C-1", "1", "2"))
+    _ = add_standard_with(staff, "bridge", certificate("C-1", plain("1", "2")))
     for at, fate in fates {
       var budget: List<Text> = [cites("bridge")]
-      if fate.states_three { budget.push(states("3", "infinite")) }
+      if fate.states_three { budget.push(states(plain("3"), "-1")) }
       _ = ann.save(at.zero_pad(2), fate.accredited, budget)
     }
 
     since = checkpoint()
-    _ = upload(staff, "bridge", certificate("C-2", "1.6"))
+    _ = upload(staff, "bridge", certificate("C-2", plain("1.6")))
     wait(1m)
     (over, cleared) = (entries(fates, [:flagged, :stays_over]), entries(fates, [:cleared]))
     sent = since.outgoing_calls("MAIL")
@@ -1062,7 +1078,7 @@ test "the mail lists every line that was flagged or cleared, and no other" (
 fn upload_together(staff: scenarios.TestClient, uploads: [(Text, Text)]) {
   scenarios.set_disk_fault(:slow(100ms))
   for at, (standard, uncertainty) in uploads {
-    expect upload(staff, standard, certificate("C-{at + 2}", uncertainty)).status() == 201
+    expect upload(staff, standard, certificate("C-{at + 2}", plain(uncertainty))).status() == 201
   }
 
   scenarios.set_disk_fault(:ok)
@@ -1141,7 +1157,7 @@ test "of certificates that come together, the first recheck names them all, and 
 fn calibrator(number: Str, at_1v: Str, at_100v: Str?, replaces: Str? = none) -> Text {
   var points: List<Text> = [point("1V", expanded(at_1v, "2")), point("10V", expanded("4", "2"))]
   if at_100v is some(uncertainty) { points.push(point("100V", plain(uncertainty))) }
-  with_points(number, points, replaces)
+  certificate(number, at_points(points), replaces: replaces)
 }
 
 // Uploads a certificate, and returns the subject of its one mail, and then that mail's entries.
@@ -1154,7 +1170,7 @@ fn mail_for(staff: scenarios.TestClient, standard: Str, sent: Str) -> List<Text>
   ["{letter.header("subject")}"] + copy text[5..text.size - 2]
 }
 
-fn newest_counts(lab: steps.Manager) -> List<Int> {
+fn newest_counts(lab: Manager) -> List<Int> {
   rechecks = lab.rechecks()
   ["recomputed", "flagged", "unsupported"].map(name => rechecks.int_at("items.0.{name}"))
 }
@@ -1169,7 +1185,7 @@ test "a certificate's points are rechecked together, and a line whose point goes
     staff = log_in("staff")
     ann = new_lab(staff, "ann")
     first = calibrator("C-1", "1", "20")
-    _ = steps.add_standard_with(staff, "cal", first)
+    _ = add_standard_with(staff, "cal", first)
     expect ann.client.get("/standards").json_at("items.0.certificate") == first
     for (id, cited, accredited, expected) in [
       ("a", "1V", "1.2", "1.0"),
@@ -1223,18 +1239,18 @@ test "a line stays unsupported through other rechecks, until it's saved without 
   with_server(() => {
     staff = log_in("staff")
     ann = new_lab(staff, "ann")
-    both = with_points("C-1", [point("10V", plain("1")), point("100V", plain("1"))])
-    _ = steps.add_standard_with(staff, "cal", both)
+    both = certificate("C-1", at_points([point("10V", plain("1")), point("100V", plain("1"))]))
+    _ = add_standard_with(staff, "cal", both)
     _ = add_standard(staff, "zener")
     saved =
       ann.save("z", "5", [cites_point("cal", "10V"), cites("zener"), cites_point("cal", "100V")])
     expect saved.text_at("result.expanded_uncertainty") == "4.5"
 
-    mail = mail_for(staff, "cal", with_points("C-2", [point("1V", plain("1"))]))
+    mail = mail_for(staff, "cal", certificate("C-2", at_points([point("1V", plain("1"))])))
     expect mail.last() == "  Missing: cal/100V cal/10V"
     expect ann.line("z").json_at("result.missing_points") == `["cal/100V","cal/10V"]`
 
-    expect mail_for(staff, "zener", certificate("C-2", "1")) == mail
+    expect mail_for(staff, "zener", certificate("C-2", plain("1"))) == mail
     expect newest_counts(ann) == [1, 0, 1]
     expect results_in(ann.download()) == ["||||5||||zener|cal/100V cal/10V"]
 
@@ -1249,9 +1265,9 @@ test "a line stays unsupported through other rechecks, until it's saved without 
 
 // Registers the standard z, and North Lab, whose only manager is Ann. Its line x cites just z, and
 // gives 2.0 against a claim of 3.
-fn north_lab(staff: scenarios.TestClient) -> steps.Manager {
+fn north_lab(staff: scenarios.TestClient) -> Manager {
   _ = add_standard(staff, "z")
-  ann = steps.appoint(staff, steps.register_lab(staff, "North Lab"), "ann")
+  ann = appoint(staff, register_lab(staff, "North Lab"), "ann")
   expect ann.save("x", "3", [cites("z")]).text_at("result.expanded_uncertainty") == "2.0"
   ann
 }
@@ -1261,7 +1277,7 @@ test "a line that names no point is unsupported once its standard has points" {
     staff = log_in("staff")
     ann = north_lab(staff)
     since = checkpoint()
-    uploaded = upload(staff, "z", with_points("C-2", [point("10V", plain("5"))]))
+    uploaded = upload(staff, "z", certificate("C-2", at_points([point("10V", plain("5"))])))
     expect uploaded.status() == 201 and uploaded.int_at("labs_to_recheck") == 1
     wait(1m)
     expect newest_counts(ann) == [1, 0, 1]
@@ -1290,16 +1306,17 @@ test "a line that names points is unsupported while its standard has none" {
     ann = north_lab(staff)
     x = ann.line("x").body
     both: List<Text> = [point("1V", plain("1")), point("10V", plain("1"))]
-    _ = steps.add_standard_with(staff, "cal", with_points("K-1", both))
+    _ = add_standard_with(staff, "cal", certificate("K-1", at_points(both)))
     c = ann.save("c", "5", [cites_point("cal", "1V"), cites_point("cal", "10V")])
     expect c.text_at("result.expanded_uncertainty") == "4.0"
 
-    expect mail_for(staff, "cal", certificate("K-2", "1")).last() == "  Missing: cal/10V cal/1V"
+    expect mail_for(staff, "cal", certificate("K-2", plain("1"))).last()
+      == "  Missing: cal/10V cal/1V"
     expect ann.line("c").json_at("result.missing_points") == `["cal/10V","cal/1V"]`
     expect ann.save("p", "3", [cites("cal")]).text_at("result.expanded_uncertainty") == "2.0"
     expect ann.line("x").body == x
 
-    expect mail_for(staff, "cal", with_points("K-2a", both, replaces: "K-2")) == [
+    expect mail_for(staff, "cal", certificate("K-2a", at_points(both), replaces: "K-2")) == [
       "North Lab: 1 line without a certified point",
       "Without a certified point:",
       "- p: DC voltage, 1 V to 10 V",
@@ -1315,7 +1332,7 @@ test "a line that names points is unsupported while its standard has none" {
 }
 
 // Saves lines that pass, and that a recheck has to go through before it comes to any other.
-fn pad(lab: steps.Manager, budget: [Text]) {
+fn pad(lab: Manager, budget: [Text]) {
   for i in 0..75 { _ = lab.save("{i}", "30", budget) }
 }
 
@@ -1363,7 +1380,7 @@ test "whatever comes together, each entry in a mail owns up to the certificates 
   with_server(() => {
     staff = log_in("staff")
     ann = north_lab(staff)
-    _ = steps.add_standard_with(staff, "cal", certifying("C-1", [Standing.over; 2]))
+    _ = add_standard_with(staff, "cal", certifying("C-1", [Standing.over; 2]))
     pad(ann, [cites("z"), cites_point("cal", "spare")])
     for id in ["p0", "p1"] { _ = ann.save(id, "3", [cites("z"), cites_point("cal", id)]) }
 
@@ -1372,7 +1389,7 @@ test "whatever comes together, each entry in a mail owns up to the certificates 
     for at, standings in burst {
       _ = match standings {
         some(now) => upload(staff, "cal", certifying("D-{at}", now))
-        none => upload(staff, "z", certificate("D-{at}", "1"))
+        none => upload(staff, "z", certificate("D-{at}", plain("1")))
       }
     }
 
@@ -1427,13 +1444,8 @@ test "whatever kinds of certificate follow each other, a line has only the curre
       (number, uncertainty) = ("C-{at + 2}", "{at + 5}")
       replaces: Text? = if next.is_correction { "C-{at + 1}" } else { none }
       points = next.layout.points.map(id => point(id, plain(uncertainty)))
-      sent = if points.is_empty() {
-        certificate(number, uncertainty, replaces: replaces)
-      } else {
-        with_points(number, points, replaces)
-      }
-
-      expect upload(staff, "z", sent).status() == 201
+      values = if points.is_empty() { plain(uncertainty) } else { at_points(points) }
+      expect upload(staff, "z", certificate(number, values, replaces: replaces)).status() == 201
       ann.wait_for_rechecks()
       for (id, row, is_given, missing) in [
         ("x", cites("z"), points.is_empty(), `["z"]`),
@@ -1464,14 +1476,14 @@ test "an unsupported line's entry names the certificates that came together" {
     staff = log_in("staff")
     ann = new_lab(staff, "ann")
     _ = add_standard(staff, "a")
-    _ = steps.add_standard_with(staff, "cal", calibrator("C-1", "1", "20"))
+    _ = add_standard_with(staff, "cal", calibrator("C-1", "1", "20"))
     for id in List.filled_by(75, i => "{i}") + ["z"] {
       _ = ann.save(id, "50", [cites("a"), cites_point("cal", "100V")])
     }
 
     since = checkpoint()
     scenarios.set_disk_fault(:slow(100ms))
-    _ = upload(staff, "a", certificate("C-2", "1"))
+    _ = upload(staff, "a", certificate("C-2", plain("1")))
     _ = upload(staff, "cal", calibrator("C-3", "1", none))
     scenarios.set_disk_fault(:ok)
     wait(1m)
@@ -1487,10 +1499,10 @@ test "a mail has all of a line's 100 missing points" {
   with_server(() => {
     staff = log_in("staff")
     ann = new_lab(staff, "ann")
-    _ = steps.add_standard_with(
+    _ = add_standard_with(
       staff,
       "cal",
-      with_points("C-1", ids.map(id => point(id, plain("1")))),
+      certificate("C-1", at_points(ids.map(id => point(id, plain("1"))))),
     )
     saved = ann.save("a", "200", ids.reversed().map(id => cites_point("cal", id)))
     expect result_of(saved) == "100.000 infinite 2.00 200 false"
@@ -1510,7 +1522,7 @@ fn certifying(number: Str, standings: [Standing]) -> Text {
     points.push(point("p{at}", plain(if standing is :over { "2" } else { "1" })))
   }
 
-  with_points(number, points)
+  certificate(number, at_points(points))
 }
 
 type Certifications = List<[Standing; 4]> where it.size <= 4
@@ -1523,7 +1535,7 @@ test "whatever points come and go, the mail lists just the flagged, unsupported 
     staff = log_in("staff")
     ann = new_lab(staff, "ann")
     var was = [Standing.within; 4]
-    _ = steps.add_standard_with(staff, "cal", certifying("C-1", was))
+    _ = add_standard_with(staff, "cal", certifying("C-1", was))
     for at in 0..4 { _ = ann.save("{at}", "3", [cites_point("cal", "p{at}")]) }
 
     for edition, now in history {
@@ -1579,7 +1591,7 @@ test "a line that's saved as its point is dropped is refused, or else comes to b
   with_server(() => {
     staff = log_in("staff")
     ann = new_lab(staff, "ann")
-    _ = steps.add_standard_with(staff, "cal", calibrator("C-1", "1", "20"))
+    _ = add_standard_with(staff, "cal", calibrator("C-1", "1", "20"))
     since = checkpoint()
     statuses = simulate(only: [], () => tasks.map_index(2, i => match i {
       0 => upload(staff, "cal", calibrator("C-2", "1", none)).status()
@@ -1596,7 +1608,7 @@ test "a line that's saved as its point is dropped is refused, or else comes to b
   })
 }
 
-fn ids_in(lab: steps.Manager) -> List<Text> {
+fn ids_in(lab: Manager) -> List<Text> {
   listed = lab.lines()
   List.filled_by(listed.int_at("items.size"), at => listed.text_at("items.{at}.id"))
 }
@@ -1632,7 +1644,7 @@ test "earlier rechecks keep a line's old id, and later ones have the new" {
     ann = new_lab(staff, "ann")
     _ = add_standard(staff, "z")
     for (id, accredited) in [("a", "3"), ("m", "5")] { _ = ann.save(id, accredited, [cites("z")]) }
-    expect mail_for(staff, "z", certificate("C-2", "2", date: "2027-02-02"))[1..]
+    expect mail_for(staff, "z", certificate("C-2", plain("2"), date: "2027-02-02"))[1..]
       == ["- a: DC voltage, 1 V to 10 V", "  4.0 µV exceeds 3"]
     before = ann.download()
     expect listed_in(before) == ["a", "m"]
@@ -1640,7 +1652,7 @@ test "earlier rechecks keep a line's old id, and later ones have the new" {
     expect ann.rename("a", "x").json_at("result.flagged") == "true"
     expect ids_in(ann) == ["m", "x"] and ann.download().body == before.body
 
-    expect mail_for(staff, "z", certificate("C-3", "2.5", date: "2027-02-03"))[1..]
+    expect mail_for(staff, "z", certificate("C-3", plain("2.5"), date: "2027-02-03"))[1..]
       == ["- x: DC voltage, 1 V to 10 V", "  5.0 µV exceeds 3 (already flagged)"]
     expect listed_in(ann.download()) == ["m", "x"]
     expect results_in(ann.download()) == [
@@ -1657,14 +1669,15 @@ test "an unsupported line can be renamed, and is cleared under its new id" {
     staff = log_in("staff")
     ann = new_lab(staff, "ann")
     both: List<Text> = [point("10V", plain("20")), point("100V", plain("20"))]
-    _ = steps.add_standard_with(staff, "cal", with_points("C-1", both))
+    _ = add_standard_with(staff, "cal", certificate("C-1", at_points(both)))
     _ = ann.save("c", "50", [cites_point("cal", "100V")])
-    expect mail_for(staff, "cal", with_points("C-2", both[..1])).last() == "  Missing: cal/100V"
+    expect mail_for(staff, "cal", certificate("C-2", at_points(both[..1]))).last()
+      == "  Missing: cal/100V"
 
     renamed = ann.rename("c", "d")
     expect renamed.status() == 200 and result_of(renamed) == "null null null null null"
     expect renamed.json_at("result.missing_points") == `["cal/100V"]`
-    expect mail_for(staff, "cal", with_points("C-3", both)) == [
+    expect mail_for(staff, "cal", certificate("C-3", at_points(both))) == [
       "ann's lab: 1 line back within the accredited claim",
       "Back within their claim:",
       "- d: DC voltage, 1 V to 10 V",
@@ -1677,7 +1690,7 @@ test "a rename that's refused, or is to the same id, changes nothing" {
   with_server(() => {
     ann = new_lab(log_in("staff"), "ann")
     for (id, accredited) in [("a", "3"), ("b", "5")] {
-      _ = ann.save(id, accredited, [states("1", "3")])
+      _ = ann.save(id, accredited, [repeatability])
     }
 
     before = ann.lines().body
@@ -1705,16 +1718,16 @@ test "only a lab's managers rename its lines, and another lab's ids don't matter
   with_server(() => {
     staff = log_in("staff")
     (ann, bo) = (new_lab(staff, "ann"), new_lab(staff, "bo"))
-    cy = steps.appoint(staff, ann.path, "cy")
+    cy = appoint(staff, ann.path, "cy")
     expect staff.delete(cy.seat).status() == 204
-    _ = ann.save("a", "3", [states("1", "3")])
-    south = bo.save("x", "5", [states("1", "3")])
+    _ = ann.save("a", "3", [repeatability])
+    south = bo.save("x", "5", [repeatability])
     for id in ["x", "a", "a b"] {
       for client in [bo.client, cy.client, staff] {
-        expect steps.Manager { ..ann, client }.rename("a", id).status() == 404
+        expect Manager { ..ann, client }.rename("a", id).status() == 404
       }
 
-      expect steps.Manager { ..ann, client: anonymous() }.rename("a", id).status() == 401
+      expect Manager { ..ann, client: anonymous() }.rename("a", id).status() == 401
     }
 
     expect ann.rename("a", "x").status() == 200
@@ -1726,7 +1739,7 @@ test "of two renames to one id at once, only one is taken, and no line is lost" 
   set_time_limit(5m)
   with_server(() => {
     ann = new_lab(log_in("staff"), "ann")
-    for id in ["1", "2"] { _ = ann.save(id, id, [states("1", "3")]) }
+    for id in ["1", "2"] { _ = ann.save(id, id, [repeatability]) }
     statuses =
       simulate(only: [], () => tasks.map_index(2, i => ann.rename("{i + 1}", "x").status()))
     expect statuses.sorted() == [200, 409]
@@ -1749,9 +1762,9 @@ test "rechecks that are under way list renamed lines once, by their old ids, eve
 
     since = checkpoint()
     scenarios.set_disk_fault(:slow(100ms))
-    _ = upload(staff, "a", certificate("C-2", "2"))
+    _ = upload(staff, "a", certificate("C-2", plain("2")))
     expect scenarios.becomes_true(1m, () => newest_counts(ann)[0] > 0)
-    _ = upload(staff, "b", certificate("C-2", "1"))
+    _ = upload(staff, "b", certificate("C-2", plain("1")))
     waiting = ann.line("n299").json_at("result")
     expect ann.rename("n000", "z").status() == 200
     expect ann.rename("n299", "n000").json_at("result") == waiting
@@ -1787,13 +1800,13 @@ test "whatever fails, a line that's renamed as a certificate comes is rechecked 
     }
 
     uploader = staff.with_header("idempotency-key", "upload")
-    renamer = steps.Manager { ..ann, client: ann.client.with_header("idempotency-key", "rename") }
+    renamer = Manager { ..ann, client: ann.client.with_header("idempotency-key", "rename") }
     _ = simulate(() => tasks.map_index(2, i => match i {
-      0 => upload(uploader, "zener", certificate("C-2", "2"))
+      0 => upload(uploader, "zener", certificate("C-2", plain("2")))
       else => renamer.rename("z", "a")
     }))
 
-    expect upload(uploader, "zener", certificate("C-2", "2")).status() == 201
+    expect upload(uploader, "zener", certificate("C-2", plain("2"))).status() == 201
     expect renamer.rename("z", "a").status() == 200
     wait(1h)
     expect newest_counts(ann) == [30, 30, 0]
@@ -1807,12 +1820,12 @@ test "mail outlasts an outage of the relay, but not its manager's dismissal" {
   with_server(() => {
     staff = log_in("staff")
     ann = new_lab(staff, "ann")
-    cy = steps.appoint(staff, ann.path, "cy")
+    cy = appoint(staff, ann.path, "cy")
     _ = add_standard(staff, "zener")
     _ = ann.save("volts", "3", [cites("zener")])
 
     set_peer("smtp", :down)
-    _ = upload(staff, "zener", certificate("C-2", "2"))
+    _ = upload(staff, "zener", certificate("C-2", plain("2")))
     wait(3h)
     expect staff.delete(cy.seat).status() == 204
     scenarios.power_loss()
@@ -1847,7 +1860,7 @@ test "a warning that the relay refuses for two days comes afterwards, and says w
 
     since = checkpoint()
     answer_for("ann", :status(code))
-    _ = upload(staff, "z", certificate("C-2", "2"))
+    _ = upload(staff, "z", certificate("C-2", plain("2")))
     wait(1s)
     expect warnings_to("sue", since).size == 1
     wait(36h)
@@ -1874,12 +1887,12 @@ test "no reply from the relay ends a warning's tries" {
   with_server(() => {
     staff = log_in("staff")
     ann = north_lab(staff)
-    for code in codes { _ = steps.seat_for(staff, ann.path, "{code}") }
+    for code in codes { _ = seat_for(staff, ann.path, "{code}") }
     wait(1m)
 
     since = checkpoint()
     for code in codes { answer_for("{code}", :status(code)) }
-    _ = upload(staff, "z", certificate("C-2", "2"))
+    _ = upload(staff, "z", certificate("C-2", plain("2")))
     wait(2h)
     for code in codes {
       expect not since.outgoing_calls("RCPT {code}@example.com").is_empty()
@@ -1897,7 +1910,7 @@ test "a refused warning is tried about once an hour, for 30 days" {
     staff = log_in("staff")
     _ = north_lab(staff)
     answer_for("ann", :status(550))
-    _ = upload(staff, "z", certificate("C-2", "2"))
+    _ = upload(staff, "z", certificate("C-2", plain("2")))
     for (skipped, least, most) in [(0h, 10, 14), (29 * 24h - 12h, 10, 14), (14h, 0, 0)] {
       wait(skipped)
       since = checkpoint()
@@ -1913,7 +1926,7 @@ test "a deferred warning isn't made to wait for an hour" {
     _ = north_lab(staff)
     since = checkpoint()
     answer_for("ann", :status(451))
-    _ = upload(staff, "z", certificate("C-2", "2"))
+    _ = upload(staff, "z", certificate("C-2", plain("2")))
     wait(each(190m, 220m))
     answer_for("ann", :ok)
     wait(11m)
@@ -1928,15 +1941,15 @@ test "refused warnings hold up no other mail, even of their own lab" {
     staff = log_in("staff")
     ann = north_lab(staff)
     answer_for("ann", :status(552))
-    for i in 0..100 { _ = upload(staff, "z", certificate("D-{i}", "2")) }
+    for i in 0..100 { _ = upload(staff, "z", certificate("D-{i}", plain("2"))) }
     wait(1m)
-    _ = steps.seat_for(staff, ann.path, "cy")
+    _ = seat_for(staff, ann.path, "cy")
     _ = new_lab(staff, "sue").save("x", "3", [cites("z")])
 
     for i, time in [1m, 58m, 1m, 1h] {
       wait(time)
       since = checkpoint()
-      _ = upload(staff, "z", certificate("E-{i}", "2"))
+      _ = upload(staff, "z", certificate("E-{i}", plain("2")))
       wait(2s)
       for name in ["cy", "sue"] { expect warnings_to(name, since).size == 1 }
     }
@@ -1947,27 +1960,27 @@ test "a lab's next manager gets the warnings from when it had none" {
   set_time_limit(120s)
   with_server(() => {
     ann = north_lab(log_in("staff"))
-    south = steps.register_lab(log_in("staff"), "South Lab")
+    south = register_lab(log_in("staff"), "South Lab")
     expect log_in("staff").delete(ann.seat).status() == 204
     since = checkpoint()
     for (number, uncertainty) in [("C-2", "2"), ("C-3", "2.5")] {
-      _ = upload(log_in("staff"), "z", certificate(number, uncertainty))
+      _ = upload(log_in("staff"), "z", certificate(number, plain(uncertainty)))
       wait(1m)
     }
 
-    _ = steps.seat_for(log_in("staff"), south, "sue")
+    _ = seat_for(log_in("staff"), south, "sue")
     wait(40 * 24h)
     scenarios.start([])
     staff = log_in("staff")
     for name in ["bob", "bob", "cy"] {
-      _ = steps.seat_for(staff, ann.path, name)
+      _ = seat_for(staff, ann.path, name)
       wait(1h)
       expect warnings_to("bob", since).map(sent => "{sent.body.lines()[6]}").sorted()
         == ["  4.0 µV exceeds 3", "  5.0 µV exceeds 3 (already flagged)"]
     }
 
     for name in ["ann", "sue", "cy"] { expect warnings_to(name, since).is_empty() }
-    expect steps.use_newest_code(since, "cy").status() == 204
+    expect use_newest_code(since, "cy").status() == 204
   })
 }
 
@@ -1978,10 +1991,10 @@ test "a new manager gets a warning only if the relay has taken it for no other" 
     ann = north_lab(staff)
     since = checkpoint()
     if is_refused { answer_for("ann", :status(550)) }
-    _ = upload(staff, "z", certificate("C-2", "2"))
+    _ = upload(staff, "z", certificate("C-2", plain("2")))
     wait(24h)
     if is_dismissed { expect staff.delete(ann.seat).status() == 204 }
-    _ = steps.seat_for(staff, ann.path, "bob")
+    _ = seat_for(staff, ann.path, "bob")
     wait(1m)
     expect warnings_to("bob", since).size == if is_refused { 1 } else { 0 }
     expect since.outgoing_calls("MAIL bob@example.com").count(sent => sent.contains("Code: ")) == 1
@@ -1995,10 +2008,10 @@ test "a manager's 30 days begin again only if they had been dismissed" {
     ann = north_lab(log_in("staff"))
     since = checkpoint()
     answer_for("ann", :status(550))
-    _ = upload(log_in("staff"), "z", certificate("C-2", "2"))
+    _ = upload(log_in("staff"), "z", certificate("C-2", plain("2")))
     wait(20 * 24h)
     if is_dismissed { expect log_in("staff").delete(ann.seat).status() == 204 }
-    _ = steps.seat_for(log_in("staff"), ann.path, "ann")
+    _ = seat_for(log_in("staff"), ann.path, "ann")
     wait(more_days * 24h)
     answer_for("ann", :ok)
     wait(2h)
@@ -2017,7 +2030,7 @@ test "whatever fails, a manager who's appointed as a recheck finishes gets its w
     uploader = staff.with_header("idempotency-key", "upload")
     _ = simulate(() => {
       replies = tasks.map_index(2, i => match i {
-        0 => upload(uploader, "z", certificate("C-2", "2"))
+        0 => upload(uploader, "z", certificate("C-2", plain("2")))
         else => staff.post("{ann.path}/managers", `{"email":"ann@example.com"}`)
       })
 
@@ -2025,8 +2038,8 @@ test "whatever fails, a manager who's appointed as a recheck finishes gets its w
       replies
     })
 
-    expect upload(uploader, "z", certificate("C-2", "2")).status() == 201
-    _ = steps.seat_for(staff, ann.path, "ann")
+    expect upload(uploader, "z", certificate("C-2", plain("2"))).status() == 201
+    _ = seat_for(staff, ann.path, "ann")
     wait(1h)
     expect Set.of(warnings_to("ann", since).map(sent => sent.header("message-id"))).size == 1
   })
@@ -2075,7 +2088,7 @@ test "whoever comes and goes, a warning reaches a manager, and goes just to thos
             owed += untold.map(number => Owed { person, certificate: number })
           }
 
-          seats[person] = steps.seat_for(staff, lab.path, person.name)
+          seats[person] = seat_for(staff, lab.path, person.name)
         }
         :dismissed(person) => owed.retain(due => due.person != person)
         :refused(person) => {
@@ -2087,7 +2100,7 @@ test "whoever comes and goes, a warning reaches a manager, and goes just to thos
           _ = refused.swap_remove(person)
         }
         :flagged => {
-          expect upload(staff, "z", certificate("D-{at}", "2")).status() == 201
+          expect upload(staff, "z", certificate("D-{at}", plain("2"))).status() == 201
           untold.push("D-{at}")
           owed += seats.keys().map(person => Owed { person, certificate: "D-{at}" })
         }
@@ -2129,13 +2142,13 @@ test "whatever fails, a certificate leads to one whole recheck and its mail" {
     since = checkpoint()
     uploader = staff.with_header("idempotency-key", "upload")
     first = simulate(() => {
-      reply = upload(uploader, "zener", certificate("C-2", "2"))
+      reply = upload(uploader, "zener", certificate("C-2", plain("2")))
       wait(1s)
       reply
     })
 
     if first.end is not :status(201) {
-      expect upload(uploader, "zener", certificate("C-2", "2")).status() == 201
+      expect upload(uploader, "zener", certificate("C-2", plain("2"))).status() == 201
     }
 
     wait(1h)
@@ -2159,8 +2172,8 @@ test "when uploads and an edit race, the line ends with the latest of all three"
 
     simulate(only: [], () => {
       statuses = tasks.map_index(3, i => match i {
-        0 => upload(staff, "zener", certificate("C-2", "3")).status()
-        1 => upload(staff, "shunt", certificate("C-2", "4")).status()
+        0 => upload(staff, "zener", certificate("C-2", plain("3"))).status()
+        1 => upload(staff, "shunt", certificate("C-2", plain("4"))).status()
         else => ann.save("volts", "9", [cites("zener"), cites("shunt")]).status()
       })
 
@@ -2198,7 +2211,7 @@ test "after any steps, every line comes to match the current certificates" (plan
     var cited = Map<Slot, Reference>(), certified = Map<Text, Int>()
     for reference in Reference.all {
       _ = add_standard(staff, reference.name)
-      _ = upload(staff, reference.name, certificate("first", "5"))
+      _ = upload(staff, reference.name, certificate("first", plain("5")))
       certified[reference.name] = 5
     }
 
@@ -2224,7 +2237,7 @@ test "after any steps, every line comes to match the current certificates" (plan
           }
         }
         :upload(reference, uncertainty) => {
-          _ = upload(staff, reference.name, certificate("step {at}", "{uncertainty}"))
+          _ = upload(staff, reference.name, certificate("step {at}", plain("{uncertainty}")))
           certified[reference.name] = uncertainty
         }
         :crash => {
@@ -2250,29 +2263,29 @@ test "after any steps, every line comes to match the current certificates" (plan
 fn set_up_customer(name: Str) -> Customer {
   staff = log_in("staff")
   (manager, standard) = (new_lab(staff, name), "standard-{staff.get("/labs").int_at("items.size")}")
-  spare = steps.appoint(staff, manager.path, "{name}-spare")
+  spare = appoint(staff, manager.path, "{name}-spare")
   _ = add_standard(staff, standard)
   _ = manager.save(
     "{name}-volts",
     "3",
     [
       cites(standard),
-      states("1", "3"),
-      row_with(expanded("1", "2")),
-      row_with(half_width("1", "u_shaped")),
+      repeatability,
+      states(expanded("1", "2")),
+      states(half_width("1", "u_shaped")),
     ],
     quantity: "{name}'s volts",
   )
-  _ = upload(staff, standard, certificate_with("C-2", expanded("4", "2")))
-  _ = upload(staff, standard, certificate("C-2a", "3", replaces: "C-2"))
+  _ = upload(staff, standard, certificate("C-2", expanded("4", "2")))
+  _ = upload(staff, standard, certificate("C-2a", plain("3"), replaces: "C-2"))
 
   set = "{standard}-set"
-  _ = steps.add_standard_with(staff, set, with_points("C-1", [point("1V", plain("1"))]))
+  _ = add_standard_with(staff, set, certificate("C-1", at_points([point("1V", plain("1"))])))
   _ = manager.save("{name}-point", "3", [cites_point(set, "1V")])
-  _ = upload(staff, set, with_points("C-2", [
+  _ = upload(staff, set, certificate("C-2", at_points([
     point("2V", plain("1")),
     point("10V", expanded("1", "2")),
-  ]))
+  ])))
   manager.wait_for_rechecks()
   Customer {
     people: [manager.client],
@@ -2323,7 +2336,7 @@ test "no other lab can tell that Ann was rechecked too" {
       () => ann.save("volts", "1", [cites("zener")]),
     )
 
-    _ = upload(staff, "zener", certificate("C-2", "2"))
+    _ = upload(staff, "zener", certificate("C-2", plain("2")))
     wait(1h)
   })
 }
@@ -2340,10 +2353,10 @@ test "neither the body nor another lab can tell what Ann's recheck found" {
       owner: ann.client,
       outsiders: [staff, bo.client, anonymous()],
       () => ann.save("volts", "3", [cites("zener")]),
-      () => ann.save("amps", "30", [cites("zener"), states("1", "3")]),
+      () => ann.save("amps", "30", [cites("zener"), repeatability]),
     )
 
-    _ = upload(staff, "zener", certificate("C-2", "2"))
+    _ = upload(staff, "zener", certificate("C-2", plain("2")))
     wait(1h)
   })
 }

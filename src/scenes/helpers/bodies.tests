@@ -1,26 +1,22 @@
-// The JSON of certificates and of budgets' rows, for scenes to send.
-import json
+// The JSON of certificates and of budgets' rows, for scenes to send. Members are in the order that
+// the server writes them, so a reply can be compared with what was sent.
 
+// `values` comes from `plain`, `expanded` or `at_points`.
 pub fn certificate(
   number: Str,
-  uncertainty: Str,
-  freedom: Str = "infinite",
+  values: Str,
   date: Str = "2027-02-01",
   replaces: Str? = none,
 ) -> Text {
-  fields = json.object()
-    .put("number", number)
-    .put("calibrated_on", date)
-    .put("standard_uncertainty", uncertainty)
-    .put("degrees_of_freedom", freedom)
-  if replaces is some(mistaken) {
-    fields.put("replaces", mistaken).finish()
-  } else {
-    fields.finish()
-  }
+  correction = replaces.map(mistaken => ",\"replaces\":\"{mistaken}\"") else ""
+  "\{\"number\":\"{number}\",\"calibrated_on\":\"{date}\",{values}{correction}}"
 }
 
-// These three return the members that give an uncertainty and its degrees of freedom.
+pub fn at_points(points: [Text]) -> Text { "\"points\":[{points.join(",")}]" }
+
+pub fn point(id: Str, form: Str) -> Text { "\{\"point\":\"{id}\",{form}}" }
+
+// Each of these three returns a form: the members for an uncertainty and its degrees of freedom.
 pub fn plain(uncertainty: Str, freedom: Str = "infinite") -> Text {
   "\"standard_uncertainty\":\"{uncertainty}\",\"degrees_of_freedom\":\"{freedom}\""
 }
@@ -31,44 +27,23 @@ pub fn expanded(uncertainty: Str, factor: Str, freedom: Str = "infinite") -> Tex
 }
 
 pub fn half_width(amount: Str, distribution: Str) -> Text {
-  "\"half_width\":\"{amount}\",\"distribution\":\"{distribution}\",\"degrees_of_freedom\":\"infinite\""
+  "\"half_width\":\"{amount}\",\"distribution\":\"{distribution}\","
+    + "\"degrees_of_freedom\":\"infinite\""
 }
-
-pub fn certificate_with(number: Str, members: Str, date: Str = "2027-02-01") -> Text {
-  "\{\"number\":\"{number}\",\"calibrated_on\":\"{date}\",{members}}"
-}
-
-pub fn point(id: Str, members: Str) -> Text { "\{\"point\":\"{id}\",{members}}" }
-
-pub fn with_points(number: Str, points: [Text], replaces: Str? = none) -> Text {
-  correction = replaces.map(mistaken => ",\"replaces\":\"{mistaken}\"") else ""
-  certificate_with(number, "\"points\":[{points.join(",")}]{correction}")
-}
-
-pub fn row_with(members: Str) -> Text { "\{\"name\":\"Row\",\"sensitivity\":\"1\",{members}}" }
 
 pub fn cites(standard: Str, sensitivity: Str = "1") -> Text {
-  json.object()
-    .put("name", "Reference")
-    .put("sensitivity", sensitivity)
-    .put("standard", standard)
-    .finish()
+  row("Reference", sensitivity, "\"standard\":\"{standard}\"")
 }
 
 pub fn cites_point(standard: Str, id: Str, sensitivity: Str = "1") -> Text {
-  json.object()
-    .put("name", "Reference")
-    .put("sensitivity", sensitivity)
-    .put("standard", standard)
-    .put("point", id)
-    .finish()
+  row("Reference", sensitivity, "\"standard\":\"{standard}\",\"point\":\"{id}\"")
 }
 
-pub fn states(uncertainty: Str, freedom: Str) -> Text {
-  json.object()
-    .put("name", "Repeatability")
-    .put("sensitivity", "-1")
-    .put("standard_uncertainty", uncertainty)
-    .put("degrees_of_freedom", freedom)
-    .finish()
+pub fn states(form: Str, sensitivity: Str = "1") -> Text { row("Stated", sensitivity, form) }
+
+// A row for scenes that just need one which cites no standard.
+pub const repeatability = states(plain("1", "3"), "-1")
+
+fn row(name: Str, sensitivity: Str, source: Str) -> Text {
+  "\{\"name\":\"{name}\",\"sensitivity\":\"{sensitivity}\",{source}}"
 }

@@ -3,7 +3,7 @@ import json
 import server/scenarios {
   Reply, TestClient, anonymous, as_user, checkpoint, last_as_reply, wait_for,
 }
-import ./bodies { certificate }
+import ./bodies { certificate, plain }
 
 pub fn run(main: concurrent fn() -> u8, scene: fn()) {
   settings: List<Str> = [
@@ -87,7 +87,7 @@ pub fn Manager.join_new_lab(self, staff: TestClient, name: Str) -> Manager {
 
 // Registers a standard whose first certificate, C-1, has an uncertainty of 1.
 pub fn add_standard(staff: TestClient, id: Str) -> Reply {
-  add_standard_with(staff, id, certificate("C-1", "1"))
+  add_standard_with(staff, id, certificate("C-1", plain("1")))
 }
 
 pub fn add_standard_with(staff: TestClient, id: Str, first: Str) -> Reply {
