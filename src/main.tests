@@ -10,6 +10,7 @@ import ./scenes/helpers/bodies {
   at_points, certificate, cites, cites_point, expanded, half_width, plain, point, repeatability,
   states,
 }
+import ./scenes/helpers/inbox { all_mail, entry, mail_about, mail_after_upload, mail_to }
 import ./scenes/helpers/replies { listed_in, refusal, result_of, results_in, rows_of }
 import ./scenes/helpers/steps {
   Manager, add_standard, add_standard_with, appoint, choose_password, log_in, new_lab,
@@ -188,9 +189,9 @@ test "a certificate with too late a date is put right by one that replaces it" {
     expect ann.client.get("/standards/cell/certificates").json_at("items")
       == "[{correction},{mistaken},{first}]"
     expect ann.download(back: 1).body == before.body
-    expect corrected.outgoing_calls("MAIL") is [sent]
-      and sent.header("subject") == "ann's lab: 1 line back within the accredited claim"
-      and sent.body.lines().has("  2.4 µV is within 3")
+    expect all_mail(corrected) is [mail]
+      and mail.subject == "ann's lab: 1 line back within the accredited claim"
+      and mail.entries == [entry("volts", "2.4 µV is within 3")]
 
     // The mistaken date no longer shuts out the next certificate.
     since = checkpoint()
@@ -734,7 +735,7 @@ test "a former admin who has a manager's seat is mailed nothing" {
     wait(1h)
     _ = seat_for(staff, ann.path, "bob")
     wait(1m)
-    expect warnings_to("bob", since).size == 1 and warnings_to("cy", since).is_empty()
+    expect mail_to("bob", since).size == 1 and mail_to("cy", since).is_empty()
   })
 }
 
@@ -923,9 +924,9 @@ test "each manager is mailed their own lab's lines that exceed their claim" {
 
     expect since.outgoing_calls("MAIL").size == 2
     for name in ["ann", "cy"] {
-      sent = since.outgoing_calls("MAIL {name}@example.com")[0]
-      expect sent.header("subject") == "ann's lab: 2 lines over the accredited claim"
-      expect sent.body.lines() == [
+      mail = mail_to(name, since)[0]
+      expect mail.subject == "ann's lab: 2 lines over the accredited claim"
+      expect mail.lines == [
         "Standard zener has a new certificate, C-2.",
         "Lines recomputed: 3",
         "Lines over their claim: 2",
@@ -957,10 +958,9 @@ test "the mail lists cleared lines after the flagged ones" {
     _ = upload(staff, "bridge", certificate("C-2", plain("1.6")))
     wait(1h)
     expect rows_of(ann.download()).count(row => row.ends_with("|bridge|")) == 2
-    sent = since.outgoing_calls("MAIL")
-    expect sent.size == 1
-    expect sent[0].header("subject") == "ann's lab: 1 line over the accredited claim"
-    expect sent[0].body.lines() == [
+    [mail] = all_mail(since) else panic("the recheck has one mail")
+    expect mail.subject == "ann's lab: 1 line over the accredited claim"
+    expect mail.lines == [
       "Standard bridge has a new certificate, C-2.",
       "Lines recomputed: 2",
       "Lines over their claim: 1",
@@ -998,12 +998,11 @@ test "the mail has the flagged lines of every batch, and there's none if all sta
     wait(1h)
     expect rows_of(ann.download()).size == 1 + size
 
-    sent = since.outgoing_calls("MAIL")
+    sent = all_mail(since)
     expect sent.size == min(over.size, 1)
-    for letter in sent {
-      text = letter.body.lines()
-      expect text[1..3] == ["Lines recomputed: {size}", "Lines over their claim: {over.size}"]
-      expect text[5..text.size - 2].join("\n")
+    for mail in sent {
+      expect mail.counts == ["Lines recomputed: {size}", "Lines over their claim: {over.size}"]
+      expect mail.listing.join("\n")
         == over
           .map(i => {
             "- {i.zero_pad(2)}: DC voltage, 1 V to 10 V\n  4.0 µV exceeds 3.{i.zero_pad(2)}5"
@@ -1024,7 +1023,8 @@ table Fate     | accredited: Str | states_three: Bool | verdict: Str {
 
 type Fates = List<Fate> where it.size <= 4
 
-fn entries(fates: [Fate], wanted: [Fate]) -> List<Text> {
+// The two lines of text that the mail should have for each line with a wanted fate.
+fn listing_of(fates: [Fate], wanted: [Fate]) -> List<Text> {
   var text = List<Text>()
   for at, fate in fates {
     if wanted.has(fate) {
@@ -1055,11 +1055,11 @@ test "the mail lists every line that was flagged or cleared, and no other" (
     since = checkpoint()
     _ = upload(staff, "bridge", certificate("C-2", plain("1.6")))
     wait(1m)
-    (over, cleared) = (entries(fates, [:flagged, :stays_over]), entries(fates, [:cleared]))
-    sent = since.outgoing_calls("MAIL")
+    (over, cleared) = (listing_of(fates, [:flagged, :stays_over]), listing_of(fates, [:cleared]))
+    sent = all_mail(since)
     expect sent.size == min(over.size + cleared.size, 1)
-    for letter in sent {
-      expect letter.header("subject")
+    for mail in sent {
+      expect mail.subject
         == if over.is_empty() {
           "ann's lab: {(cleared.size / 2).with_noun("line", "lines")} back within the accredited claim"
         } else {
@@ -1068,8 +1068,7 @@ test "the mail lists every line that was flagged or cleared, and no other" (
 
       var expected = copy over
       if not cleared.is_empty() { expected += ["Back within their claim:"] + cleared }
-      text = letter.body.lines().filter(line => line != "")
-      expect text[4..text.size - 1].join("\n") == expected.join("\n")
+      expect mail.listing.filter(line => line != "") == expected
     }
   })
 }
@@ -1085,16 +1084,6 @@ fn upload_together(staff: scenarios.TestClient, uploads: [(Text, Text)]) {
   wait(1m)
 }
 
-// The lines of the mail about a recheck, from the entry of its last line, z.
-fn last_entry(since: scenarios.Checkpoint, standard: Str, number: Str) -> List<Text> {
-  opening = "Standard {standard} has a new certificate, {number}."
-  letters = since.outgoing_calls("MAIL").filter(sent => sent.body.starts_with(opening))
-  [letter] = letters else panic("the recheck has one mail")
-  text = letter.body.lines().map(line => "{line}")
-  first = text.find_where(line => line.starts_with("- z:")) else panic("the mail has the line")
-  copy text[first..text.size - 2]
-}
-
 test "a recheck names the other standard whose new certificate took a line over" {
   with_server(() => {
     staff = log_in("staff")
@@ -1106,10 +1095,10 @@ test "a recheck names the other standard whose new certificate took a line over"
 
     since = checkpoint()
     upload_together(staff, [("a", "0.9"), ("b", "2")])
-    heading = "- z: DC voltage, 1 V to 10 V"
-    expect last_entry(since, "a", "C-2")
-      == [heading, "  4.4 µV exceeds 3", "  New certificates: a b"]
-    expect last_entry(since, "b", "C-3") == [heading, "  4.4 µV exceeds 3 (already flagged)"]
+    expect mail_about("a", "C-2", since) is [first]
+      and first.entries.last() == entry("z", "4.4 µV exceeds 3", ["New certificates: a b"])
+    expect mail_about("b", "C-3", since) is [second]
+      and second.entries.last() == entry("z", "4.4 µV exceeds 3 (already flagged)")
     expect rows_of(ann.download(back: 1))[76].ends_with("|4.4|3|true|2.9|false|a b|")
     expect rows_of(ann.download())[76].ends_with("|4.4|3|true|4.4|true||")
   })
@@ -1142,12 +1131,13 @@ test "of certificates that come together, the first recheck names them all, and 
       expect rows_of(ann.download(back: uploaded.size - 1 - at))[76].ends_with("|true|{changed}|")
 
       var remarks = List<Text>()
-      if changed != "" and changed != standard { remarks.push("  New certificates: {changed}") }
+      if changed != "" and changed != standard { remarks.push("New certificates: {changed}") }
       if uploaded.find_last_where(id => id == standard) is some(newest) and newest != at {
-        remarks.push("  Certificate used: C-{newest + 2}")
+        remarks.push("Certificate used: C-{newest + 2}")
       }
 
-      expect last_entry(since, standard, "C-{at + 2}")[2..].join("\n") == remarks.join("\n")
+      expect mail_about(standard, "C-{at + 2}", since) is [mail]
+        and mail.entries.last() == entry("z", "3.5 µV exceeds 1 (already flagged)", remarks)
     }
   })
 }
@@ -1158,16 +1148,6 @@ fn calibrator(number: Str, at_1v: Str, at_100v: Str?, replaces: Str? = none) -> 
   var points: List<Text> = [point("1V", expanded(at_1v, "2")), point("10V", expanded("4", "2"))]
   if at_100v is some(uncertainty) { points.push(point("100V", plain(uncertainty))) }
   certificate(number, at_points(points), replaces: replaces)
-}
-
-// Uploads a certificate, and returns the subject of its one mail, and then that mail's entries.
-fn mail_for(staff: scenarios.TestClient, standard: Str, sent: Str) -> List<Text> {
-  since = checkpoint()
-  expect upload(staff, standard, sent).status() == 201
-  wait(1m)
-  [letter] = since.outgoing_calls("MAIL") else panic("the recheck has one mail")
-  text = letter.body.lines().map(line => "{line}")
-  ["{letter.header("subject")}"] + copy text[5..text.size - 2]
 }
 
 fn newest_counts(lab: Manager) -> List<Int> {
@@ -1197,7 +1177,7 @@ test "a certificate's points are rechecked together, and a line whose point goes
       expect saved.json_at("result.missing_points") == "[]"
     }
 
-    expect mail_for(staff, "cal", calibrator("C-2", "1.5", "30"))[0]
+    expect mail_after_upload(staff, "cal", calibrator("C-2", "1.5", "30")).subject
       == "ann's lab: 2 lines over the accredited claim"
     expect ann.rechecks().int_at("items.size") == 1
     before = ann.download()
@@ -1207,8 +1187,9 @@ test "a certificate's points are rechecked together, and a line whose point goes
       "30.0000|infinite|2.00|60|50|true|40|false|cal|",
     ]
 
-    expect mail_for(staff, "cal", calibrator("C-3", "1", none)) == [
-      "ann's lab: 1 line without a certified point",
+    dropped = mail_after_upload(staff, "cal", calibrator("C-3", "1", none))
+    expect dropped.subject == "ann's lab: 1 line without a certified point"
+    expect dropped.listing == [
       "Without a certified point:",
       "- c: DC voltage, 1 V to 10 V",
       "  Missing: cal/100V",
@@ -1228,8 +1209,9 @@ test "a certificate's points are rechecked together, and a line whose point goes
     expect ann.line("c").json_at("result.missing_points") == `["cal/100V"]`
     expect ann.download(back: 1).body == before.body
 
-    mail = mail_for(staff, "cal", calibrator("C-3a", "1", restored, replaces: "C-3"))
-    expect mail[0] == "ann's lab: 1 line {subject} the accredited claim" and mail.last() == verdict
+    mail = mail_after_upload(staff, "cal", calibrator("C-3a", "1", restored, replaces: "C-3"))
+    expect mail.subject == "ann's lab: 1 line {subject} the accredited claim"
+    expect mail.listing.last() == verdict
     expect results_in(ann.download())[2] == "{result}|||cal|"
     expect ann.line("c").json_at("result.missing_points") == "[]"
   })
@@ -1246,11 +1228,12 @@ test "a line stays unsupported through other rechecks, until it's saved without 
       ann.save("z", "5", [cites_point("cal", "10V"), cites("zener"), cites_point("cal", "100V")])
     expect saved.text_at("result.expanded_uncertainty") == "4.5"
 
-    mail = mail_for(staff, "cal", certificate("C-2", at_points([point("1V", plain("1"))])))
-    expect mail.last() == "  Missing: cal/100V cal/10V"
+    mail = mail_after_upload(staff, "cal", certificate("C-2", at_points([point("1V", plain("1"))])))
+    expect mail.listing.last() == "  Missing: cal/100V cal/10V"
     expect ann.line("z").json_at("result.missing_points") == `["cal/100V","cal/10V"]`
 
-    expect mail_for(staff, "zener", certificate("C-2", plain("1"))) == mail
+    again = mail_after_upload(staff, "zener", certificate("C-2", plain("1")))
+    expect again.subject == mail.subject and again.listing == mail.listing
     expect newest_counts(ann) == [1, 0, 1]
     expect results_in(ann.download()) == ["||||5||||zener|cal/100V cal/10V"]
 
@@ -1282,9 +1265,9 @@ test "a line that names no point is unsupported once its standard has points" {
     wait(1m)
     expect newest_counts(ann) == [1, 0, 1]
     expect results_in(ann.download()) == ["||||3||2.0|false|z|z"]
-    expect since.outgoing_calls("MAIL") is [sent]
-      and sent.header("subject") == "North Lab: 1 line without a certified point"
-      and sent.body.lines().has("  Missing: z")
+    expect all_mail(since) is [mail]
+      and mail.subject == "North Lab: 1 line without a certified point"
+      and mail.entries == [entry("x", "Missing: z")]
 
     for _ in 0..2 {
       expect result_of(ann.line("x")) == "null null null null null"
@@ -1310,14 +1293,16 @@ test "a line that names points is unsupported while its standard has none" {
     c = ann.save("c", "5", [cites_point("cal", "1V"), cites_point("cal", "10V")])
     expect c.text_at("result.expanded_uncertainty") == "4.0"
 
-    expect mail_for(staff, "cal", certificate("K-2", plain("1"))).last()
+    expect mail_after_upload(staff, "cal", certificate("K-2", plain("1"))).listing.last()
       == "  Missing: cal/10V cal/1V"
     expect ann.line("c").json_at("result.missing_points") == `["cal/10V","cal/1V"]`
     expect ann.save("p", "3", [cites("cal")]).text_at("result.expanded_uncertainty") == "2.0"
     expect ann.line("x").body == x
 
-    expect mail_for(staff, "cal", certificate("K-2a", at_points(both), replaces: "K-2")) == [
-      "North Lab: 1 line without a certified point",
+    corrected =
+      mail_after_upload(staff, "cal", certificate("K-2a", at_points(both), replaces: "K-2"))
+    expect corrected.subject == "North Lab: 1 line without a certified point"
+    expect corrected.listing == [
       "Without a certified point:",
       "- p: DC voltage, 1 V to 10 V",
       "  Missing: cal",
@@ -1336,22 +1321,6 @@ fn pad(lab: Manager, budget: [Text]) {
   for i in 0..75 { _ = lab.save("{i}", "30", budget) }
 }
 
-// The entries of the mail about a recheck, each with its own lines. There are none if it had no
-// mail.
-fn entries_for(since: scenarios.Checkpoint, number: Str) -> List<Text> {
-  letters =
-    since.outgoing_calls("MAIL").filter(sent => sent.body.lines()[0].ends_with(" {number}."))
-  var found = List<Text>()
-  for letter in letters {
-    for line in letter.body.lines() {
-      if line.starts_with("- ") { found.push(line) }
-      if line.starts_with("  ") { found[found.size - 1] += "\n{line}" }
-    }
-  }
-
-  found
-}
-
 test "a mail names the later certificate that its result came from" {
   with_server(() => {
     staff = log_in("staff")
@@ -1363,9 +1332,10 @@ test "a mail names the later certificate that its result came from" {
       expect rows_of(ann.download(back))[76].contains("|C-3|2.00000|infinite|2.00|4.0|3|true|")
     }
 
-    heading = "- x: DC voltage, 1 V to 10 V"
-    expect entries_for(since, "C-2") == ["{heading}\n  4.0 µV exceeds 3\n  Certificate used: C-3"]
-    expect entries_for(since, "C-3") == ["{heading}\n  4.0 µV exceeds 3 (already flagged)"]
+    expect mail_about("z", "C-2", since) is [first]
+      and first.entries == [entry("x", "4.0 µV exceeds 3", ["Certificate used: C-3"])]
+    expect mail_about("z", "C-3", since) is [second]
+      and second.entries == [entry("x", "4.0 µV exceeds 3 (already flagged)")]
   })
 }
 
@@ -1397,25 +1367,19 @@ test "whatever comes together, each entry in a mail owns up to the certificates 
     wait(1m)
     for at, standings in burst {
       standard = if standings is none { "z" } else { "cal" }
-      var expected = List<Text>()
+      var expected = List<(Text, List<Text>)>()
       for row in rows_of(ann.download(back: burst.size - 1 - at))[1..] {
         cells = row.split('|').list()
         (id, used, changed) = (cells[0], cells[4], cells[13])
         if cells[10] == "false" and cells[12] == "false" { continue }
-        var remarks: List<Text> = ["- {id}: DC voltage, 1 V to 10 V"]
-        if changed != "" and changed != standard { remarks.push("  New certificates: {changed}") }
-        if used != "D-{at}" { remarks.push("  Certificate used: {used}") }
-        expected.push(remarks.join("\n"))
+        var remarks = List<Text>()
+        if changed != "" and changed != standard { remarks.push("New certificates: {changed}") }
+        if used != "D-{at}" { remarks.push("Certificate used: {used}") }
+        expected.push(("- {id}: DC voltage, 1 V to 10 V", remarks))
       }
 
-      // An entry's second line is its result.
-      mailed = entries_for(since, "D-{at}").map(entry => {
-        var text = entry.lines()
-        _ = text.remove(1)
-        text.join("\n")
-      })
-
-      expect mailed.sorted() == expected.sorted()
+      mailed = mail_about(standard, "D-{at}", since).flat_map(mail => mail.entries)
+      expect mailed.map(listed => (listed.heading, listed.remarks)).sorted() == expected.sorted()
     }
   })
 }
@@ -1487,9 +1451,10 @@ test "an unsupported line's entry names the certificates that came together" {
     _ = upload(staff, "cal", calibrator("C-3", "1", none))
     scenarios.set_disk_fault(:ok)
     wait(1m)
-    expect last_entry(since, "a", "C-2")[1..]
-      == ["  Missing: cal/100V", "  New certificates: a cal"]
-    expect last_entry(since, "cal", "C-3")[1..] == ["  Missing: cal/100V"]
+    expect mail_about("a", "C-2", since) is [first]
+      and first.entries.last() == entry("z", "Missing: cal/100V", ["New certificates: a cal"])
+    expect mail_about("cal", "C-3", since) is [second]
+      and second.entries.last() == entry("z", "Missing: cal/100V")
   })
 }
 
@@ -1506,7 +1471,7 @@ test "a mail has all of a line's 100 missing points" {
     )
     saved = ann.save("a", "200", ids.reversed().map(id => cites_point("cal", id)))
     expect result_of(saved) == "100.000 infinite 2.00 200 false"
-    expect mail_for(staff, "cal", calibrator("C-2", "1", none)).last()
+    expect mail_after_upload(staff, "cal", calibrator("C-2", "1", none)).listing.last()
       == "  Missing: {ids.map(id => "cal/{id}").join(" ")}"
   })
 }
@@ -1559,9 +1524,9 @@ test "whatever points come and go, the mail lists just the flagged, unsupported 
       listed = sections.filter(section => not section.1.is_empty())
       sent = certifying("D-{edition}", now)
       if listed.first() is some((_, first, verdict)) {
-        mail = mail_for(staff, "cal", sent)
-        expect mail[0] == "ann's lab: {first.size.with_noun("line", "lines")} {verdict}"
-        expect mail[1..].join("\n")
+        mail = mail_after_upload(staff, "cal", sent)
+        expect mail.subject == "ann's lab: {first.size.with_noun("line", "lines")} {verdict}"
+        expect mail.listing.join("\n")
           == listed.map(section => section.0 + section.1.join("\n")).join("\n\n")
       } else {
         since = checkpoint()
@@ -1644,16 +1609,16 @@ test "earlier rechecks keep a line's old id, and later ones have the new" {
     ann = new_lab(staff, "ann")
     _ = add_standard(staff, "z")
     for (id, accredited) in [("a", "3"), ("m", "5")] { _ = ann.save(id, accredited, [cites("z")]) }
-    expect mail_for(staff, "z", certificate("C-2", plain("2"), date: "2027-02-02"))[1..]
-      == ["- a: DC voltage, 1 V to 10 V", "  4.0 µV exceeds 3"]
+    earlier = mail_after_upload(staff, "z", certificate("C-2", plain("2"), date: "2027-02-02"))
+    expect earlier.listing == ["- a: DC voltage, 1 V to 10 V", "  4.0 µV exceeds 3"]
     before = ann.download()
     expect listed_in(before) == ["a", "m"]
 
     expect ann.rename("a", "x").json_at("result.flagged") == "true"
     expect ids_in(ann) == ["m", "x"] and ann.download().body == before.body
 
-    expect mail_for(staff, "z", certificate("C-3", plain("2.5"), date: "2027-02-03"))[1..]
-      == ["- x: DC voltage, 1 V to 10 V", "  5.0 µV exceeds 3 (already flagged)"]
+    later = mail_after_upload(staff, "z", certificate("C-3", plain("2.5"), date: "2027-02-03"))
+    expect later.listing == ["- x: DC voltage, 1 V to 10 V", "  5.0 µV exceeds 3 (already flagged)"]
     expect listed_in(ann.download()) == ["m", "x"]
     expect results_in(ann.download()) == [
       "2.50000|infinite|2.00|5.0|5|false|4.0|false|z|",
@@ -1671,18 +1636,16 @@ test "an unsupported line can be renamed, and is cleared under its new id" {
     both: List<Text> = [point("10V", plain("20")), point("100V", plain("20"))]
     _ = add_standard_with(staff, "cal", certificate("C-1", at_points(both)))
     _ = ann.save("c", "50", [cites_point("cal", "100V")])
-    expect mail_for(staff, "cal", certificate("C-2", at_points(both[..1]))).last()
+    expect mail_after_upload(staff, "cal", certificate("C-2", at_points(both[..1]))).listing.last()
       == "  Missing: cal/100V"
 
     renamed = ann.rename("c", "d")
     expect renamed.status() == 200 and result_of(renamed) == "null null null null null"
     expect renamed.json_at("result.missing_points") == `["cal/100V"]`
-    expect mail_for(staff, "cal", certificate("C-3", at_points(both))) == [
-      "ann's lab: 1 line back within the accredited claim",
-      "Back within their claim:",
-      "- d: DC voltage, 1 V to 10 V",
-      "  40 µV is within 50",
-    ]
+    restored = mail_after_upload(staff, "cal", certificate("C-3", at_points(both)))
+    expect restored.subject == "ann's lab: 1 line back within the accredited claim"
+    expect restored.listing
+      == ["Back within their claim:", "- d: DC voltage, 1 V to 10 V", "  40 µV is within 50"]
   })
 }
 
@@ -1779,10 +1742,10 @@ test "rechecks that are under way list renamed lines once, by their old ids, eve
       expect result_of(ann.line(id)) == "2.23606 infinite 2.00 4.5 true"
     }
 
-    sent = since.outgoing_calls("MAIL")
+    sent = all_mail(since)
     expect sent.size == 2
-    for letter in sent {
-      expect letter.body.lines().filter(line => line.starts_with("- "))
+    for mail in sent {
+      expect mail.entries.map(listed => listed.heading)
         == ["- n000: DC voltage, 1 V to 10 V", "- n299: DC voltage, 1 V to 10 V"]
     }
   })
@@ -1845,11 +1808,6 @@ fn answer_for(name: Str, response: scenarios.PeerResponse) {
   scenarios.set_peer_behavior("smtp", behavior, optional: true)
 }
 
-// The mails about rechecks that the relay has taken for someone.
-fn warnings_to(name: Str, since: scenarios.Checkpoint) -> List<scenarios.OutgoingCall> {
-  since.outgoing_calls("MAIL {name}@example.com").filter(sent => not sent.contains("Code: "))
-}
-
 test "a warning that the relay refuses for two days comes afterwards, and says when it's from" {
   set_time_limit(120s)
   code = each(552, 550)
@@ -1862,19 +1820,20 @@ test "a warning that the relay refuses for two days comes afterwards, and says w
     answer_for("ann", :status(code))
     _ = upload(staff, "z", certificate("C-2", plain("2")))
     wait(1s)
-    expect warnings_to("sue", since).size == 1
+    expect mail_to("sue", since).size == 1
     wait(36h)
     scenarios.start([])
     wait(12h)
-    expect warnings_to("ann", since).is_empty()
+    expect mail_to("ann", since).is_empty()
 
     answer_for("ann", :ok)
     finished = "Finished at: {ann.rechecks().text_at("items.0.finished_at")}"
     for time in [2h, 24h] {
       wait(time)
-      expect warnings_to("ann", since) is [sent]
-        and sent.header("subject") == "North Lab: 1 line over the accredited claim"
-        and sent.body.lines()[2..4] == ["Lines over their claim: 1", finished]
+      expect mail_to("ann", since) is [mail]
+        and mail.subject == "North Lab: 1 line over the accredited claim"
+        and mail.counts == ["Lines recomputed: 1", "Lines over their claim: 1"]
+        and mail.finished == finished
     }
   })
 }
@@ -1900,7 +1859,7 @@ test "no reply from the relay ends a warning's tries" {
     }
 
     wait(2h)
-    expect codes.filter(code => warnings_to("{code}", since).size != 1) == []
+    expect codes.filter(code => mail_to("{code}", since).size != 1) == []
   })
 }
 
@@ -1930,7 +1889,7 @@ test "a deferred warning isn't made to wait for an hour" {
     wait(each(190m, 220m))
     answer_for("ann", :ok)
     wait(11m)
-    expect warnings_to("ann", since).size == 1
+    expect mail_to("ann", since).size == 1
   })
 }
 
@@ -1951,7 +1910,7 @@ test "refused warnings hold up no other mail, even of their own lab" {
       since = checkpoint()
       _ = upload(staff, "z", certificate("E-{i}", plain("2")))
       wait(2s)
-      for name in ["cy", "sue"] { expect warnings_to(name, since).size == 1 }
+      for name in ["cy", "sue"] { expect mail_to(name, since).size == 1 }
     }
   })
 }
@@ -1975,11 +1934,11 @@ test "a lab's next manager gets the warnings from when it had none" {
     for name in ["bob", "bob", "cy"] {
       _ = seat_for(staff, ann.path, name)
       wait(1h)
-      expect warnings_to("bob", since).map(sent => "{sent.body.lines()[6]}").sorted()
-        == ["  4.0 µV exceeds 3", "  5.0 µV exceeds 3 (already flagged)"]
+      expect mail_to("bob", since).map(mail => mail.entries[0].result).sorted()
+        == ["4.0 µV exceeds 3", "5.0 µV exceeds 3 (already flagged)"]
     }
 
-    for name in ["ann", "sue", "cy"] { expect warnings_to(name, since).is_empty() }
+    for name in ["ann", "sue", "cy"] { expect mail_to(name, since).is_empty() }
     expect use_newest_code(since, "cy").status() == 204
   })
 }
@@ -1996,7 +1955,7 @@ test "a new manager gets a warning only if the relay has taken it for no other" 
     if is_dismissed { expect staff.delete(ann.seat).status() == 204 }
     _ = seat_for(staff, ann.path, "bob")
     wait(1m)
-    expect warnings_to("bob", since).size == if is_refused { 1 } else { 0 }
+    expect mail_to("bob", since).size == if is_refused { 1 } else { 0 }
     expect since.outgoing_calls("MAIL bob@example.com").count(sent => sent.contains("Code: ")) == 1
   })
 }
@@ -2015,7 +1974,7 @@ test "a manager's 30 days begin again only if they had been dismissed" {
     wait(more_days * 24h)
     answer_for("ann", :ok)
     wait(2h)
-    expect warnings_to("ann", since).size == if is_dismissed or more_days == 1 { 1 } else { 0 }
+    expect mail_to("ann", since).size == if is_dismissed or more_days == 1 { 1 } else { 0 }
   })
 }
 
@@ -2041,7 +2000,7 @@ test "whatever fails, a manager who's appointed as a recheck finishes gets its w
     expect upload(uploader, "z", certificate("C-2", plain("2"))).status() == 201
     _ = seat_for(staff, ann.path, "ann")
     wait(1h)
-    expect Set.of(warnings_to("ann", since).map(sent => sent.header("message-id"))).size == 1
+    expect Set.of(mail_to("ann", since).map(mail => mail.message_id)).size == 1
   })
 }
 
@@ -2118,7 +2077,7 @@ test "whoever comes and goes, a warning reaches a manager, and goes just to thos
       wait(2h)
       for person in Person.all {
         arriving = owed.filter(due => due.person == person and not refused.has(person))
-        expect warnings_to(person.name, since).map(sent => "{sent.body.lines()[0]}").sorted()
+        expect mail_to(person.name, since).map(mail => mail.opening).sorted()
           == arriving.map(due => "Standard z has a new certificate, {due.certificate}.").sorted()
         untold.retain(number => not arriving.any(due => due.certificate == number))
       }
@@ -2157,8 +2116,7 @@ test "whatever fails, a certificate leads to one whole recheck and its mail" {
     expect rows_of(ann.download()).count(row => row.ends_with("|4.0|3|true|2.0|false|zener|")) == 30
 
     // A second copy has the first one's id.
-    ids = since.outgoing_calls("MAIL ann@example.com").map(sent => sent.header("message-id"))
-    expect Set.of(ids).size == 1
+    expect Set.of(mail_to("ann", since).map(mail => mail.message_id)).size == 1
   })
 }
 
