@@ -4,14 +4,16 @@ import tasks
 import server/access_test { Customer }
 import server/request_search
 import server/rules
-import server/scenarios { anonymous, checkpoint, set_peer, wait }
+import server/scenarios { Reply, TestClient, anonymous, checkpoint, set_peer, wait }
 import server/two_worlds
 import ./scenes/helpers/bodies {
   at_points, certificate, cites, cites_point, expanded, half_width, plain, point, repeatability,
   states,
 }
 import ./scenes/helpers/inbox { all_mail, entry, mail_about, mail_after_upload, mail_to }
-import ./scenes/helpers/replies { listed_in, refusal, result_of, results_in, rows_of }
+import ./scenes/helpers/replies {
+  cells_by_column, listed_in, refusal, result_of, results_in, rows_of,
+}
 import ./scenes/helpers/steps {
   Manager, add_standard, add_standard_with, appoint, choose_password, log_in, new_lab,
   refused_start, register_lab, restart_with_admin, seat_for, try_log_in, upload, use_newest_code,
@@ -453,7 +455,7 @@ test "a form that's impossible or lacks a member is refused, and the member is n
 }
 
 // Registers the standards "set", which has two points, and "cell", which has none.
-fn add_set_and_cell(staff: scenarios.TestClient) {
+fn add_set_and_cell(staff: TestClient) {
   weights =
     certificate("C-1", at_points([point("100g", plain("1", "10")), point("200g", plain("2"))]))
   expect add_standard_with(staff, "set", weights).status() == 201
@@ -1073,13 +1075,20 @@ test "the mail lists every line that was flagged or cleared, and no other" (
   })
 }
 
-// The disk is slow, so each upload is saved before any recheck has come to the last of many lines.
-fn upload_together(staff: scenarios.TestClient, uploads: [(Text, Text)]) {
-  scenarios.set_disk_fault(:slow(100ms))
-  for at, (standard, uncertainty) in uploads {
-    expect upload(staff, standard, certificate("C-{at + 2}", plain(uncertainty))).status() == 201
-  }
+const padding = 75
 
+// Saves three batches of lines, which a recheck has to go through before any whose id is a word.
+fn pad(lab: Manager, accredited: Str, budget: [Text]) {
+  for i in 0..padding { _ = lab.save("{i}", accredited, budget) }
+}
+
+fn row_after_padding(sheet: Reply) -> Text { rows_of(sheet)[1 + padding] }
+
+// Each upload is a standard and its certificate. The disk is slow, so all are saved before any
+// recheck has got through the padding.
+fn upload_together(staff: TestClient, uploads: [(Text, Text)]) {
+  scenarios.set_disk_fault(:slow(100ms))
+  for (standard, sent) in uploads { expect upload(staff, standard, sent).status() == 201 }
   scenarios.set_disk_fault(:ok)
   wait(1m)
 }
@@ -1089,18 +1098,21 @@ test "a recheck names the other standard whose new certificate took a line over"
     staff = log_in("staff")
     ann = new_lab(staff, "ann")
     for standard in ["a", "b"] { _ = add_standard(staff, standard) }
-    for id in List.filled_by(75, i => "{i}") + ["z"] {
-      _ = ann.save(id, "3", [cites("b"), cites("a")])
-    }
+    budget = [cites("b"), cites("a")]
+    pad(ann, "3", budget)
+    _ = ann.save("z", "3", budget)
 
     since = checkpoint()
-    upload_together(staff, [("a", "0.9"), ("b", "2")])
+    upload_together(staff, [
+      ("a", certificate("C-2", plain("0.9"))),
+      ("b", certificate("C-3", plain("2"))),
+    ])
     expect mail_about("a", "C-2", since) is [first]
       and first.entries.last() == entry("z", "4.4 µV exceeds 3", ["New certificates: a b"])
     expect mail_about("b", "C-3", since) is [second]
       and second.entries.last() == entry("z", "4.4 µV exceeds 3 (already flagged)")
-    expect rows_of(ann.download(back: 1))[76].ends_with("|4.4|3|true|2.9|false|a b|")
-    expect rows_of(ann.download())[76].ends_with("|4.4|3|true|4.4|true||")
+    expect row_after_padding(ann.download(back: 1)).ends_with("|4.4|3|true|2.9|false|a b|")
+    expect row_after_padding(ann.download()).ends_with("|4.4|3|true|4.4|true||")
   })
 }
 
@@ -1120,15 +1132,19 @@ test "of certificates that come together, the first recheck names them all, and 
     staff = log_in("staff")
     ann = new_lab(staff, "ann")
     for standard in cited_ids { _ = add_standard(staff, standard) }
-    for id in List.filled_by(75, i => "{i}") + ["z"] {
-      _ = ann.save(id, "1", cited_ids.reversed().map(standard => cites(standard)))
-    }
+    budget = cited_ids.reversed().map(standard => cites(standard))
+    pad(ann, "1", budget)
+    _ = ann.save("z", "1", budget)
 
     since = checkpoint()
-    upload_together(staff, uploaded.map(standard => (standard, "1")))
+    upload_together(
+      staff,
+      List.filled_by(uploaded.size, at => (uploaded[at], certificate("C-{at + 2}", plain("1")))),
+    )
     for at, standard in uploaded {
       changed = cited_ids.filter(id => at == 0 and uploaded.has(id)).join(" ")
-      expect rows_of(ann.download(back: uploaded.size - 1 - at))[76].ends_with("|true|{changed}|")
+      expect row_after_padding(ann.download(back: uploaded.size - 1 - at))
+        .ends_with("|true|{changed}|")
 
       var remarks = List<Text>()
       if changed != "" and changed != standard { remarks.push("New certificates: {changed}") }
@@ -1248,7 +1264,7 @@ test "a line stays unsupported through other rechecks, until it's saved without 
 
 // Registers the standard z, and North Lab, whose only manager is Ann. Its line x cites just z, and
 // gives 2.0 against a claim of 3.
-fn north_lab(staff: scenarios.TestClient) -> Manager {
+fn north_lab(staff: TestClient) -> Manager {
   _ = add_standard(staff, "z")
   ann = appoint(staff, register_lab(staff, "North Lab"), "ann")
   expect ann.save("x", "3", [cites("z")]).text_at("result.expanded_uncertainty") == "2.0"
@@ -1316,20 +1332,19 @@ test "a line that names points is unsupported while its standard has none" {
   })
 }
 
-// Saves lines that pass, and that a recheck has to go through before it comes to any other.
-fn pad(lab: Manager, budget: [Text]) {
-  for i in 0..75 { _ = lab.save("{i}", "30", budget) }
-}
-
 test "a mail names the later certificate that its result came from" {
   with_server(() => {
     staff = log_in("staff")
     ann = north_lab(staff)
-    pad(ann, [cites("z")])
+    pad(ann, "30", [cites("z")])
     since = checkpoint()
-    upload_together(staff, [("z", "1.1"), ("z", "2")])
+    upload_together(staff, [
+      ("z", certificate("C-2", plain("1.1"))),
+      ("z", certificate("C-3", plain("2"))),
+    ])
     for back in 0..2 {
-      expect rows_of(ann.download(back))[76].contains("|C-3|2.00000|infinite|2.00|4.0|3|true|")
+      expect row_after_padding(ann.download(back))
+        .contains("|C-3|2.00000|infinite|2.00|4.0|3|true|")
     }
 
     expect mail_about("z", "C-2", since) is [first]
@@ -1351,27 +1366,21 @@ test "whatever comes together, each entry in a mail owns up to the certificates 
     staff = log_in("staff")
     ann = north_lab(staff)
     _ = add_standard_with(staff, "cal", certifying("C-1", [Standing.over; 2]))
-    pad(ann, [cites("z"), cites_point("cal", "spare")])
+    pad(ann, "30", [cites("z"), cites_point("cal", "spare")])
     for id in ["p0", "p1"] { _ = ann.save(id, "3", [cites("z"), cites_point("cal", id)]) }
 
-    since = checkpoint()
-    scenarios.set_disk_fault(:slow(100ms))
-    for at, standings in burst {
-      _ = match standings {
-        some(now) => upload(staff, "cal", certifying("D-{at}", now))
-        none => upload(staff, "z", certificate("D-{at}", plain("1")))
-      }
-    }
+    uploads: List<(Text, Text)> = List.filled_by(burst.size, at => match burst[at] {
+      some(standings) => ("cal", certifying("D-{at}", standings))
+      none => ("z", certificate("D-{at}", plain("1")))
+    })
 
-    scenarios.set_disk_fault(:ok)
-    wait(1m)
-    for at, standings in burst {
-      standard = if standings is none { "z" } else { "cal" }
+    since = checkpoint()
+    upload_together(staff, uploads)
+    for at, (standard, _) in uploads {
       var expected = List<(Text, List<Text>)>()
-      for row in rows_of(ann.download(back: burst.size - 1 - at))[1..] {
-        cells = row.split('|').list()
-        (id, used, changed) = (cells[0], cells[4], cells[13])
-        if cells[10] == "false" and cells[12] == "false" { continue }
+      for cells in cells_by_column(ann.download(back: burst.size - 1 - at)) {
+        (id, used, changed) = (cells["line"], cells["certificate"], cells["changed_standards"])
+        if cells["flagged"] == "false" and cells["previously_flagged"] == "false" { continue }
         var remarks = List<Text>()
         if changed != "" and changed != standard { remarks.push("New certificates: {changed}") }
         if used != "D-{at}" { remarks.push("Certificate used: {used}") }
@@ -1441,16 +1450,15 @@ test "an unsupported line's entry names the certificates that came together" {
     ann = new_lab(staff, "ann")
     _ = add_standard(staff, "a")
     _ = add_standard_with(staff, "cal", calibrator("C-1", "1", "20"))
-    for id in List.filled_by(75, i => "{i}") + ["z"] {
-      _ = ann.save(id, "50", [cites("a"), cites_point("cal", "100V")])
-    }
+    budget = [cites("a"), cites_point("cal", "100V")]
+    pad(ann, "50", budget)
+    _ = ann.save("z", "50", budget)
 
     since = checkpoint()
-    scenarios.set_disk_fault(:slow(100ms))
-    _ = upload(staff, "a", certificate("C-2", plain("1")))
-    _ = upload(staff, "cal", calibrator("C-3", "1", none))
-    scenarios.set_disk_fault(:ok)
-    wait(1m)
+    upload_together(staff, [
+      ("a", certificate("C-2", plain("1"))),
+      ("cal", calibrator("C-3", "1", none)),
+    ])
     expect mail_about("a", "C-2", since) is [first]
       and first.entries.last() == entry("z", "Missing: cal/100V", ["New certificates: a cal"])
     expect mail_about("cal", "C-3", since) is [second]
