@@ -14,14 +14,14 @@ import ./scenes/helpers/inbox { all_mail, entry, mail_about, mail_after_upload, 
 import ./scenes/helpers/replies {
   cells_by_column, listed_in, refusal, result_of, results_in, rows_of,
 }
+import ./scenes/helpers/samples { Standing, add_set_and_cell, calibrator, certifying, north_lab }
 import ./scenes/helpers/steps {
-  Manager, add_standard, add_standard_with, appoint, choose_password, log_in, new_lab,
-  refused_start, register_lab, restart_with_admin, seat_for, try_log_in, upload, use_newest_code,
+  Manager, add_standard, add_standard_with, appoint, choose_password, crash_and_restart, log_in,
+  new_lab, refused_start, register_lab, restart_with_admin, seat_for, try_log_in, upload,
+  use_newest_code, with_program, with_server,
 }
 
 with scenarios
-
-fn with_server(scene: fn()) { steps.run(main, scene) }
 
 test "the accreditation body registers a lab" {
   with_server(() => {
@@ -91,10 +91,7 @@ test "whatever came before, a manager who's appointed can get in" (history: Acco
         :forgot => _ = anonymous().post("/forgot", `{"name":"ann@example.com"}`)
         :used_code => if use_newest_code(since, "ann").status() == 204 { has_password = true }
         :days_pass(days) => wait(days * 24h)
-        :crash => {
-          scenarios.power_loss()
-          scenarios.start([])
-        }
+        :crash => crash_and_restart()
       }
     }
 
@@ -391,8 +388,7 @@ test "a printed form is divided without rounding, and is shown as it was sent" {
     next = certificate("C-2", expanded("3", "1"))
     expect upload(staff, "cell", next).json_at("certificate") == next
     ann.wait_for_rechecks()
-    scenarios.power_loss()
-    scenarios.start([])
+    crash_and_restart()
     expect result_of(ann.line("a")) == "3.00000 infinite 2.00 6.0 true"
     expect ann.line("c").json_at("line.budget") == "[{mixed.join(",")}]"
     expect staff.get("/standards/cell/certificates").json_at("items") == "[{next},{printed}]"
@@ -452,16 +448,6 @@ test "a form that's impossible or lacks a member is refused, and the member is n
       expect first.status() == 400 and first.text_at("field") == "certificate.{name}"
     }
   })
-}
-
-// Registers the standards "set", which has two points, and "cell", which has none.
-fn add_set_and_cell(staff: TestClient) {
-  weights =
-    certificate("C-1", at_points([point("100g", plain("1", "10")), point("200g", plain("2"))]))
-  expect add_standard_with(staff, "set", weights).status() == 201
-  expect add_standard_with(staff, "cell", certificate("C-1", expanded("4.5", "2.13", "20")))
-      .status()
-    == 201
 }
 
 test "an upload with wrong points is refused and starts nothing" {
@@ -559,8 +545,7 @@ test "a certificate may have 200 of the longest points, and shows them as they w
     staff = log_in("staff")
     expect add_standard_with(staff, "cal", first).json_at("certificate") == first
     expect upload(staff, "cal", second).json_at("certificate") == second
-    scenarios.power_loss()
-    scenarios.start([])
+    crash_and_restart()
     expect staff.get("/standards").json_at("items.0.certificate") == second
     expect staff.get("/standards/cal/certificates").json_at("items") == "[{second},{first}]"
   })
@@ -715,7 +700,7 @@ fn main_or_promote() -> u8 {
 }
 
 test "a former admin who has a manager's seat is mailed nothing" {
-  steps.run(main_or_promote, () => {
+  with_program(main_or_promote, () => {
     staff = log_in("staff")
     ann = new_lab(staff, "ann")
     _ = appoint(staff, ann.path, "cy")
@@ -1158,19 +1143,6 @@ test "of certificates that come together, the first recheck names them all, and 
   })
 }
 
-// The calibrator's certificate, with expanded uncertainties at 1V and 10V, and maybe a standard one
-// at 100V.
-fn calibrator(number: Str, at_1v: Str, at_100v: Str?, replaces: Str? = none) -> Text {
-  var points: List<Text> = [point("1V", expanded(at_1v, "2")), point("10V", expanded("4", "2"))]
-  if at_100v is some(uncertainty) { points.push(point("100V", plain(uncertainty))) }
-  certificate(number, at_points(points), replaces: replaces)
-}
-
-fn newest_counts(lab: Manager) -> List<Int> {
-  rechecks = lab.rechecks()
-  ["recomputed", "flagged", "unsupported"].map(name => rechecks.int_at("items.0.{name}"))
-}
-
 test "a certificate's points are rechecked together, and a line whose point goes is unsupported" {
   (restored, result, subject, verdict) = each(
     ("20", "20.0000|infinite|2.00|40|50|false", "back within", "  40 µV is within 50"),
@@ -1215,12 +1187,11 @@ test "a certificate's points are rechecked together, and a line whose point goes
       "  1.0 µV is within 1.2",
     ]
 
-    expect newest_counts(ann) == [3, 0, 1]
+    expect ann.newest_counts() == [3, 0, 1]
     expect results_in(ann.download())[2] == "||||50||60|true|cal|cal/100V"
     again = ann.save("c", "50", [cites_point("cal", "100V")])
     expect again.status() == 400 and again.text_at("field") == "budget[0].point"
-    scenarios.power_loss()
-    scenarios.start([])
+    crash_and_restart()
     expect result_of(ann.line("c")) == "null null null null null"
     expect ann.line("c").json_at("result.missing_points") == `["cal/100V"]`
     expect ann.download(back: 1).body == before.body
@@ -1250,7 +1221,7 @@ test "a line stays unsupported through other rechecks, until it's saved without 
 
     again = mail_after_upload(staff, "zener", certificate("C-2", plain("1")))
     expect again.subject == mail.subject and again.listing == mail.listing
-    expect newest_counts(ann) == [1, 0, 1]
+    expect ann.newest_counts() == [1, 0, 1]
     expect results_in(ann.download()) == ["||||5||||zener|cal/100V cal/10V"]
 
     since = checkpoint()
@@ -1262,15 +1233,6 @@ test "a line stays unsupported through other rechecks, until it's saved without 
   })
 }
 
-// Registers the standard z, and North Lab, whose only manager is Ann. Its line x cites just z, and
-// gives 2.0 against a claim of 3.
-fn north_lab(staff: TestClient) -> Manager {
-  _ = add_standard(staff, "z")
-  ann = appoint(staff, register_lab(staff, "North Lab"), "ann")
-  expect ann.save("x", "3", [cites("z")]).text_at("result.expanded_uncertainty") == "2.0"
-  ann
-}
-
 test "a line that names no point is unsupported once its standard has points" {
   with_server(() => {
     staff = log_in("staff")
@@ -1279,7 +1241,7 @@ test "a line that names no point is unsupported once its standard has points" {
     uploaded = upload(staff, "z", certificate("C-2", at_points([point("10V", plain("5"))])))
     expect uploaded.status() == 201 and uploaded.int_at("labs_to_recheck") == 1
     wait(1m)
-    expect newest_counts(ann) == [1, 0, 1]
+    expect ann.newest_counts() == [1, 0, 1]
     expect results_in(ann.download()) == ["||||3||2.0|false|z|z"]
     expect all_mail(since) is [mail]
       and mail.subject == "North Lab: 1 line without a certified point"
@@ -1288,8 +1250,7 @@ test "a line that names no point is unsupported once its standard has points" {
     for _ in 0..2 {
       expect result_of(ann.line("x")) == "null null null null null"
       expect ann.line("x").json_at("result.missing_points") == `["z"]`
-      scenarios.power_loss()
-      scenarios.start([])
+      crash_and_restart()
     }
 
     again = ann.save("x", "3", [cites("z")])
@@ -1484,20 +1445,6 @@ test "a mail has all of a line's 100 missing points" {
   })
 }
 
-// What a certificate says at a point, and so what becomes of a line that claims 3 and cites only
-// it.
-type Standing = within | over | missing
-
-fn certifying(number: Str, standings: [Standing]) -> Text {
-  var points: List<Text> = [point("spare", plain("1"))]
-  for at, standing in standings {
-    if standing is :missing { continue }
-    points.push(point("p{at}", plain(if standing is :over { "2" } else { "1" })))
-  }
-
-  certificate(number, at_points(points))
-}
-
 type Certifications = List<[Standing; 4]> where it.size <= 4
 
 test "whatever points come and go, the mail lists just the flagged, unsupported and cleared lines" (
@@ -1543,7 +1490,7 @@ test "whatever points come and go, the mail lists just the flagged, unsupported 
         expect since.outgoing_calls("MAIL").is_empty()
       }
 
-      expect newest_counts(ann) == [4, over.size, missing.size]
+      expect ann.newest_counts() == [4, over.size, missing.size]
       for at, standing in now {
         flag = match standing {
           :within => "false"
@@ -1603,8 +1550,7 @@ test "a renamed line has only a new id, and its old one is free" {
       expect ann.line("dcv-10").body == renamed.body
       expect ann.line("a").status() == 404 and ids_in(ann) == ["dcv-10"]
       expect ann.rechecks().int_at("items.size") == 0 and since.outgoing_calls("MAIL").is_empty()
-      scenarios.power_loss()
-      scenarios.start([])
+      crash_and_restart()
     }
 
     expect ann.save("a", "3", [cites("z")]).status() == 201
@@ -1734,7 +1680,7 @@ test "rechecks that are under way list renamed lines once, by their old ids, eve
     since = checkpoint()
     scenarios.set_disk_fault(:slow(100ms))
     _ = upload(staff, "a", certificate("C-2", plain("2")))
-    expect scenarios.becomes_true(1m, () => newest_counts(ann)[0] > 0)
+    expect scenarios.becomes_true(1m, () => ann.newest_counts()[0] > 0)
     _ = upload(staff, "b", certificate("C-2", plain("1")))
     waiting = ann.line("n299").json_at("result")
     expect ann.rename("n000", "z").status() == 200
@@ -1780,7 +1726,7 @@ test "whatever fails, a line that's renamed as a certificate comes is rechecked 
     expect upload(uploader, "zener", certificate("C-2", plain("2"))).status() == 201
     expect renamer.rename("z", "a").status() == 200
     wait(1h)
-    expect newest_counts(ann) == [30, 30, 0]
+    expect ann.newest_counts() == [30, 30, 0]
     expect listed_in(ann.download()).count(id => id is "a" | "z") == 1
     expect result_of(ann.line("a")) == "2.00000 infinite 2.00 4.0 true"
     expect ann.line("z").status() == 404
@@ -1799,8 +1745,7 @@ test "mail outlasts an outage of the relay, but not its manager's dismissal" {
     _ = upload(staff, "zener", certificate("C-2", plain("2")))
     wait(3h)
     expect staff.delete(cy.seat).status() == 204
-    scenarios.power_loss()
-    scenarios.start([])
+    crash_and_restart()
 
     since = checkpoint()
     set_peer("smtp", :ok)
@@ -2076,10 +2021,7 @@ test "whoever comes and goes, a warning reaches a manager, and goes just to thos
           for edit due in owed { due.days += 16 }
           owed.retain(due => due.days < 30)
         }
-        :crash => {
-          scenarios.power_loss()
-          scenarios.start([])
-        }
+        :crash => crash_and_restart()
       }
 
       wait(2h)
@@ -2206,10 +2148,7 @@ test "after any steps, every line comes to match the current certificates" (plan
           _ = upload(staff, reference.name, certificate("step {at}", plain("{uncertainty}")))
           certified[reference.name] = uncertainty
         }
-        :crash => {
-          scenarios.power_loss()
-          scenarios.start([])
-        }
+        :crash => crash_and_restart()
         :pause => wait(1s)
       }
     }

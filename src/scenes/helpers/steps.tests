@@ -3,9 +3,13 @@ import json
 import server/scenarios {
   Reply, TestClient, anonymous, as_user, checkpoint, last_as_reply, wait_for,
 }
+import ../../main
 import ./bodies { certificate, plain }
 
-pub fn run(main: concurrent fn() -> u8, scene: fn()) {
+// Runs the real server on a simulated network, disk and clock.
+pub fn with_server(scene: fn()) { with_program(main.main, scene) }
+
+pub fn with_program(program: concurrent fn() -> u8, scene: fn()) {
   settings: List<Str> = [
     "ADMIN_EMAIL=staff@example.com",
     "ADMIN_PASSWORD=staff password",
@@ -13,7 +17,12 @@ pub fn run(main: concurrent fn() -> u8, scene: fn()) {
     "SMTP={scenarios.mail_relay_address("smtp")}",
   ]
 
-  scenarios.run(main, settings: settings, scene)
+  scenarios.run(program, settings: settings, scene)
+}
+
+pub fn crash_and_restart() {
+  scenarios.power_loss()
+  scenarios.start([])
 }
 
 pub fn try_log_in(name: Str) -> Reply {
@@ -124,6 +133,11 @@ pub fn Manager.rename(self, from: Str, to: Str) -> Reply {
 }
 
 pub fn Manager.rechecks(self) -> Reply { @client.get("{@path}/rechecks") }
+
+pub fn Manager.newest_counts(self) -> List<Int> {
+  rechecks = @rechecks()
+  ["recomputed", "flagged", "unsupported"].map(name => rechecks.int_at("items.0.{name}"))
+}
 
 pub fn Manager.wait_for_rechecks(self) {
   expect scenarios.becomes_true(10m, () => not @rechecks().body.contains(`"finished_at":null`))
