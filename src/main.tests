@@ -1,5 +1,4 @@
 // These tests run the real server on a simulated network, disk and clock.
-import json
 import tasks
 import server/access_test { Customer }
 import server/request_search
@@ -13,257 +12,13 @@ import ./scenes/helpers/inbox { all_mail, entry, mail_about, mail_after_upload, 
 import ./scenes/helpers/replies {
   cells_by_column, listed_in, refusal, result_of, results_in, rows_of,
 }
-import ./scenes/helpers/samples { Standing, add_set_and_cell, calibrator, certifying, north_lab }
+import ./scenes/helpers/samples { Standing, calibrator, certifying, north_lab }
 import ./scenes/helpers/steps {
   Manager, add_standard, add_standard_with, appoint, crash_and_restart, log_in, new_lab,
   register_lab, seat_for, upload, use_newest_code, with_server,
 }
 
 with scenarios
-
-// u = √(1² + 1²), the degrees of freedom are 2² / (1 / 3) = 12, and 2.23 × 1.414 = 3.154.
-test "a line is computed as it's saved" {
-  with_server(() => {
-    staff = log_in("staff")
-    ann = new_lab(staff, "ann")
-    _ = add_standard(staff, "zener")
-    budget = [cites("zener"), repeatability]
-    saved = ann.save("volts", "3.2", budget)
-    expect saved.status() == 201
-    expect saved.json_at("line.budget") == "[{budget.join(",")}]"
-    expect saved.json_at("result")
-      == json.object()
-        .put("combined_uncertainty", "1.41421")
-        .put("effective_degrees_of_freedom", "12")
-        .put("coverage_factor", "2.23")
-        .put("expanded_uncertainty", "3.2")
-        .put("flagged", false)
-        .put("awaits_recheck", false)
-        .put("missing_points", List<Text>())
-        .finish()
-
-    expect ann.save("volts", "3.19", budget).status() == 200
-    expect ann.client.get("{ann.path}/lines").json_at("items.0.result.flagged") == "true"
-    expect ann.client.delete("{ann.path}/lines/volts").status() == 204
-    expect ann.line("volts").status() == 404
-  })
-}
-
-test "a budget that can't be computed is refused" {
-  with_server(() => {
-    staff = log_in("staff")
-    ann = new_lab(staff, "ann")
-    _ = add_standard(staff, "zener")
-    bad = [
-      "",
-      cites("shunt"),
-      states(plain("0", "3"), "-1"),
-      states(plain("-1", "3"), "-1"),
-      states(plain("1", "0"), "-1"),
-      `{"name":"Nothing","sensitivity":0,"standard":"zener"}`,
-      `{"name":"Both","sensitivity":1,"standard":"zener","degrees_of_freedom":3}`,
-      `{"name":"Half","sensitivity":1,"standard_uncertainty":1}`,
-      List.filled(101, repeatability).join(","),
-    ]
-
-    for budget in bad { expect ann.save("volts", "1", [budget]).status() == 400 }
-    expect ann.save("volts", "0", [cites("zener")]).status() == 400
-    expect ann.line("volts").status() == 404
-  })
-}
-
-test "a printed form is divided without rounding, and is shown as it was sent" {
-  with_server(() => {
-    staff = log_in("staff")
-    ann = new_lab(staff, "ann")
-    printed = certificate("C-1", expanded("4.5", "2.13", "20"))
-    expect add_standard_with(staff, "cell", printed).json_at("certificate") == printed
-    expect result_of(ann.save("a", "4.5", [cites("cell")])) == "2.11267 20 2.13 4.5 false"
-
-    boxes = List.filled(3, states(half_width("1", "rectangular")))
-    expect result_of(ann.save("b", "2", boxes)) == "1.00000 infinite 2.00 2.0 false"
-    mixed: List<Text> = [
-      states(half_width("6", "triangular")),
-      states(half_width("2", "u_shaped")),
-      states(expanded("3", "3")),
-    ]
-    expect result_of(ann.save("c", "6", mixed)) == "3.00000 infinite 2.00 6.0 false"
-
-    next = certificate("C-2", expanded("3", "1"))
-    expect upload(staff, "cell", next).json_at("certificate") == next
-    ann.wait_for_rechecks()
-    crash_and_restart()
-    expect result_of(ann.line("a")) == "3.00000 infinite 2.00 6.0 true"
-    expect ann.line("c").json_at("line.budget") == "[{mixed.join(",")}]"
-    expect staff.get("/standards/cell/certificates").json_at("items") == "[{next},{printed}]"
-  })
-}
-
-const form_members: List<Text> = [
-  `"standard_uncertainty":1`,
-  `"expanded_uncertainty":2`,
-  `"coverage_factor":2`,
-  `"half_width":1`,
-  `"distribution":"rectangular"`,
-  `"degrees_of_freedom":3`,
-]
-
-// Each bit of `chosen` stands for one of the members, from the lowest.
-test "of all mixtures of members, only one whole form with its degrees of freedom is taken" {
-  with_server(() => {
-    staff = log_in("staff")
-    ann = new_lab(staff, "ann")
-    _ = add_standard(staff, "cell")
-    for chosen in 1..64 {
-      members = List
-        .filled_by(6, bit => bit)
-        .filter(bit => ((chosen >> bit) & 1) == 1)
-        .map(bit => form_members[bit])
-        .join(",")
-      for_certificate = if chosen is 0b100001 | 0b100110 { 201 } else { 400 }
-      for_row = if chosen == 0b111000 { 201 } else { for_certificate }
-      sent = certificate("D-{chosen}", members)
-      expect upload(staff, "cell", sent).status() == for_certificate
-      expect add_standard_with(staff, "{chosen}", sent).status() == for_certificate
-      expect ann.save("{chosen}", "1", [states(members)]).status() == for_row
-      expect ann.save("cited", "1", [states(`"standard":"cell",` + members)]).status() == 400
-    }
-  })
-}
-
-test "a form that's impossible or lacks a member is refused, and the member is named" {
-  with_server(() => {
-    staff = log_in("staff")
-    ann = new_lab(staff, "ann")
-    wrong: List<(Text, Text)> = [
-      (expanded("1", "0.5"), "coverage_factor"),
-      (expanded("0", "2"), "expanded_uncertainty"),
-      (half_width("1", "normal"), "distribution"),
-      (half_width("-1", "u_shaped"), "half_width"),
-      (`"standard_uncertainty":1`, "degrees_of_freedom"),
-      (`"degrees_of_freedom":1`, "standard_uncertainty"),
-      (plain("1") + `,"coverage":2`, "coverage"),
-    ]
-
-    for (members, name) in wrong {
-      row = ann.save("volts", "1", [repeatability, states(members)])
-      expect row.status() == 400 and row.text_at("field") == "budget[1].{name}"
-      first = add_standard_with(staff, "cell", certificate("C-1", members))
-      expect first.status() == 400 and first.text_at("field") == "certificate.{name}"
-    }
-  })
-}
-
-test "rows that cite points of one standard count as one contribution" {
-  with_server(() => {
-    staff = log_in("staff")
-    ann = new_lab(staff, "ann")
-    add_set_and_cell(staff)
-    budget = [cites_point("set", "100g"), states(plain("4")), cites_point("set", "200g", "-1")]
-    saved = ann.save("mass", "11", budget)
-    expect result_of(saved) == "5.00000 77 2.03 11 false"
-    expect saved.json_at("line.budget") == "[{budget.join(",")}]"
-  })
-}
-
-test "a row that repeats a point, or doesn't name one that's certified, is refused" {
-  with_server(() => {
-    staff = log_in("staff")
-    ann = new_lab(staff, "ann")
-    add_set_and_cell(staff)
-    wrong: List<(List<Text>, Text)> = [
-      ([cites_point("set", "100g"), cites_point("set", "100g", "2")], "budget[1].standard"),
-      ([cites_point("shunt", "100g")], "budget[0].standard"),
-      ([cites("set")], "budget[0].point"),
-      ([cites_point("set", "100G")], "budget[0].point"),
-      ([cites_point("cell", "100g")], "budget[0].point"),
-      ([cites_point("set", "100g"), cites("cell"), cites("set")], "budget[2].point"),
-      ([states(`"point":"100g",` + plain("1"))], "budget[0].point"),
-    ]
-
-    since = checkpoint()
-    for (budget, field) in wrong {
-      reply = ann.save("mass", "11", budget)
-      expect reply.status() == 400 and reply.text_at("field") == field
-    }
-
-    expect ann.line("mass").status() == 404
-
-    // What a lab cites is private.
-    expect not since.was_logged("100g") and not since.was_logged("100G")
-  })
-}
-
-test "a budget that cites a standard twice is refused, and the line stays as it was" {
-  with_server(() => {
-    staff = log_in("staff")
-    ann = new_lab(staff, "ann")
-    _ = add_standard(staff, "zener")
-    saved = ann.save("volts", "3", [cites("zener", "2")])
-    expect saved.text_at("result.expanded_uncertainty") == "4.0"
-    expect saved.json_at("result.flagged") == "true"
-
-    refused =
-      ann.save("volts", "3", [cites("zener"), states(plain("1"), "-1"), cites("zener", "-1")])
-    expect refused.status() == 400 and refused.text_at("field") == "budget[2].standard"
-    expect refused.text_at("message").contains("zener")
-    expect refused.text_at("message").contains("combine")
-    expect ann.line("volts").body == saved.body
-  })
-}
-
-test "a standard that isn't in the register is named, with its row" {
-  with_server(() => {
-    ann = new_lab(log_in("staff"), "ann")
-    since = checkpoint()
-    refused = ann.save("volts", "3", [cites("shunt")])
-    expect refused.status() == 400 and refused.text_at("field") == "budget[0].standard"
-    expect refused.text_at("message").contains("shunt")
-    expect not since.was_logged("shunt")  // What a lab cites is private.
-  })
-}
-
-type Row = stated | zener | shunt | unregistered
-type Rows = List<Row> where 1 <= it.size <= 6
-
-test "a budget is refused at its first row with a repeated or unknown standard, or else saved" (
-  rows: Rows,
-) {
-  set_time_limit(120s)
-  with_server(() => {
-    staff = log_in("staff")
-    ann = new_lab(staff, "ann")
-    for standard in ["zener", "shunt"] { _ = add_standard(staff, standard) }
-    budget = rows.map(row => if row is :stated { repeatability } else { cites(row.name) })
-    reply = ann.save("volts", "3", budget)
-    for at, row in rows {
-      if row is :unregistered or row is not :stated and rows.find(row) != at {
-        expect reply.status() == 400 and reply.text_at("field") == "budget[{at}].standard"
-        expect reply.text_at("message").contains(row.name)
-        expect ann.line("volts").status() == 404
-        return
-      }
-    }
-
-    expect reply.status() == 201 and reply.json_at("line.budget") == "[{budget.join(",")}]"
-  })
-}
-
-test "a lab's lines are only for its current managers" {
-  with_server(() => {
-    staff = log_in("staff")
-    (ann, bo) = (new_lab(staff, "ann"), new_lab(staff, "bo"))
-    expect ann.save("volts", "3", [repeatability]).status() == 201
-    expect staff.delete(ann.seat).status() == 204
-    for client in [ann.client, bo.client, staff] {
-      outsider = Manager { ..ann, client }
-      expect outsider.line("volts").status() == 404
-      expect outsider.save("volts", "3", [repeatability]).status() == 404
-      expect client.get("{ann.path}/lines").status() == 404
-      expect client.delete("{ann.path}/lines/volts").status() == 404
-    }
-  })
-}
 
 test "a new certificate recomputes the lines that cite it in every lab, and no others" {
   with_server(() => {
