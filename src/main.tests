@@ -5,8 +5,8 @@ import server/request_search
 import server/scenarios { anonymous, wait }
 import server/two_worlds
 import ./scenes/helpers/bodies {
-  at_points, certificate, cites, cites_point, expanded, half_width, plain, point, repeatability,
-  states,
+  at_points, certificate, cites, cites_point, expanded, half_width, line_body, plain, point,
+  repeatability, states,
 }
 import ./scenes/helpers/steps {
   add_standard, add_standard_with, appoint, log_in, new_lab, upload, with_server,
@@ -20,17 +20,13 @@ fn set_up_customer(name: Str) -> Customer {
   (manager, standard) = (new_lab(staff, name), "standard-{staff.get("/labs").int_at("items.size")}")
   spare = appoint(staff, manager.path, "{name}-spare")
   _ = add_standard(staff, standard)
-  _ = manager.save(
-    "{name}-volts",
-    "3",
-    [
-      cites(standard),
-      repeatability,
-      states(expanded("1", "2")),
-      states(half_width("1", "u_shaped")),
-    ],
-    quantity: "{name}'s volts",
-  )
+  budget: List<Text> = [
+    cites(standard),
+    repeatability,
+    states(expanded("1", "2")),
+    states(half_width("1", "u_shaped")),
+  ]
+  _ = manager.save_body("{name}-volts", line_body("3", budget, quantity: "{name}'s volts"))
   _ = upload(staff, standard, certificate("C-2", expanded("4", "2")))
   _ = upload(staff, standard, certificate("C-2a", plain("3"), replaces: "C-2"))
 

@@ -1,7 +1,9 @@
 // The register: which certificates and corrections are taken, and who reads them.
 import tasks
 import server/scenarios { checkpoint, wait }
-import ./helpers/bodies { at_points, certificate, cites, expanded, half_width, plain, point }
+import ./helpers/bodies {
+  at_points, certificate, cites, expanded, half_width, plain, point, spaced_to,
+}
 import ./helpers/inbox { all_mail, entry }
 import ./helpers/replies { refusal, result_of, rows_of }
 import ./helpers/samples { add_set_and_cell }
@@ -49,6 +51,17 @@ test "a certificate that's repeated, out of date or impossible is refused" {
     expect staff.get("/standards/zener/certificates").int_at("items.size") == 1
     expect upload(staff, "zener", certificate("C-2", plain("2"), date: "2027-03-01")).status()
       == 201
+  })
+}
+
+test "a certificate whose `replaces` is null isn't a correction" {
+  with_server(() => {
+    staff = log_in("staff")
+    _ = add_standard_with(staff, "z", certificate("C-1", plain("1"), date: "2026-01-01"))
+    members = plain("2") + `,"replaces":null`
+    expect refusal(upload(staff, "z", certificate("C-2", members, date: "2025-12-31")))
+      == "409 superseded"
+    expect upload(staff, "z", certificate("C-2", members, date: "2026-01-01")).status() == 201
   })
 }
 
@@ -273,5 +286,15 @@ test "a certificate may have 200 of the longest points, and shows them as they w
     crash_and_restart()
     expect staff.get("/standards").json_at("items.0.certificate") == second
     expect staff.get("/standards/cal/certificates").json_at("items") == "[{second},{first}]"
+  })
+}
+
+test "an upload's request has up to 128 KiB" {
+  with_server(() => {
+    staff = log_in("staff")
+    _ = add_standard(staff, "z")
+    valid = certificate("C-2", plain("2"))
+    expect refusal(upload(staff, "z", spaced_to(131_073, valid))) == "413 too_large"
+    expect upload(staff, "z", spaced_to(131_072, valid)).status() == 201
   })
 }

@@ -1,8 +1,8 @@
 // Saving lines, and which budgets are refused.
 import json
 import server/scenarios { checkpoint }
-import ./helpers/bodies { cites, cites_point, plain, repeatability, states }
-import ./helpers/replies { result_of }
+import ./helpers/bodies { cites, cites_point, line_body, plain, repeatability, spaced_to, states }
+import ./helpers/replies { refusal, result_of }
 import ./helpers/samples { add_set_and_cell }
 import ./helpers/steps { Manager, add_standard, log_in, new_lab, with_server }
 
@@ -33,6 +33,61 @@ test "a line is computed as it's saved" {
     expect ann.client.get("{ann.path}/lines").json_at("items.0.result.flagged") == "true"
     expect ann.client.delete("{ann.path}/lines/volts").status() == 204
     expect ann.line("volts").status() == 404
+  })
+}
+
+test "the coverage factor is that of the degrees of freedom once they're rounded down" {
+  (freedom, result) =
+    each(("501.9", "1.00000 501 2.01 2.1 true"), ("502", "1.00000 502 2.00 2.0 false"))
+  with_server(() => {
+    ann = new_lab(log_in("staff"), "ann")
+    expect result_of(ann.save("volts", "2", [states(plain("1", freedom))])) == result
+  })
+}
+
+test "a line's id has up to 64 letters and no dot first, and its quantity up to 120 bytes" {
+  with_server(() => {
+    ann = new_lab(log_in("staff"), "ann")
+    for id in [".a", "a".repeat(65)] {
+      reply = ann.save(id, "3", [repeatability])
+      expect reply.status() == 404 and reply.text_at("field") == "line"
+    }
+
+    expect ann.save("a".repeat(64), "3", [repeatability]).status() == 201
+
+    longest = "µ".repeat(60)
+    expect ann.save_body("b", line_body("3", [repeatability], quantity: longest)).status() == 201
+    for quantity in ["{longest}a", " "] {
+      reply = ann.save_body("c", line_body("3", [repeatability], quantity: quantity))
+      expect reply.status() == 400 and reply.text_at("field") == "quantity"
+    }
+  })
+}
+
+test "a line's request has up to 64 KiB" {
+  with_server(() => {
+    ann = new_lab(log_in("staff"), "ann")
+    valid = line_body("3", [repeatability])
+    expect refusal(ann.save_body("volts", spaced_to(65_537, valid))) == "413 too_large"
+    expect ann.save_body("volts", spaced_to(65_536, valid)).status() == 201
+  })
+}
+
+test "a page has 50 lines, unless 1 to 200 are asked for" {
+  with_server(() => {
+    ann = new_lab(log_in("staff"), "ann")
+    for i in 0..=50 { _ = ann.save("n{i.zero_pad(2)}", "3", [repeatability]) }
+    first = ann.lines()
+    expect first.int_at("items.size") == 50
+    last = ann.client.get("{ann.path}/lines?from={first.text_at("next")}")
+    expect last.int_at("items.size") == 1 and last.text_at("items.0.id") == "n50"
+    expect last.json_at("next") == "null"
+
+    expect ann.client.get("{ann.path}/lines?limit=200").int_at("items.size") == 51
+    for limit in [0, 201] {
+      reply = ann.client.get("{ann.path}/lines?limit={limit}")
+      expect reply.status() == 400 and reply.text_at("field") == "limit"
+    }
   })
 }
 

@@ -2,7 +2,7 @@
 import tasks
 import server/scenarios { checkpoint, set_peer, wait }
 import ./helpers/bodies { certificate, cites, plain }
-import ./helpers/inbox { mail_to }
+import ./helpers/inbox { entry, mail_to }
 import ./helpers/samples { north_lab }
 import ./helpers/steps {
   add_standard, appoint, crash_and_restart, log_in, new_lab, register_lab, seat_for, upload,
@@ -171,6 +171,26 @@ test "a lab's next manager gets the warnings from when it had none" {
 
     for name in ["ann", "sue", "cy"] { expect mail_to(name, since).is_empty() }
     expect use_newest_code(since, "cy").status() == 204
+  })
+}
+
+test "a lab's next manager also gets a mail that only clears a line" {
+  with_server(() => {
+    staff = log_in("staff")
+    ann = north_lab(staff)
+    expect ann.save("x", "1.5", [cites("z")]).json_at("result.flagged") == "true"
+    expect staff.delete(ann.seat).status() == 204
+    since = checkpoint()
+    _ = upload(staff, "z", certificate("C-2", plain("0.5")))
+    wait(1m)
+
+    _ = seat_for(staff, ann.path, "bob")
+    wait(1h)
+    expect mail_to("bob", since) is [mail]
+      and mail.subject == "North Lab: 1 line back within the accredited claim"
+      and mail.entries == [entry("x", "1.0 µV is within 1.5")]
+    expect since.outgoing_calls("MAIL bob@example.com").size == 2  // The other is his code.
+    expect mail_to("ann", since).is_empty()
   })
 }
 

@@ -96,3 +96,15 @@ test "a manager who forgets their password is mailed a code" {
     expect log_in("ann").get("/labs").status() == 200
   })
 }
+
+test "logging out ends that session and no other, even after a restart" {
+  with_server(() => {
+    (first, second) = (new_lab(log_in("staff"), "ann").client, log_in("ann"))
+    expect first.post("/logout", "").status() == 204
+    for _ in 0..2 {
+      expect first.get("/labs").status() == 401
+      expect second.get("/labs").status() == 200
+      scenarios.start([])
+    }
+  })
+}

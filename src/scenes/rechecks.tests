@@ -2,9 +2,9 @@
 import tasks
 import server/scenarios { checkpoint, wait }
 import ../recheck_jobs
-import ./helpers/bodies { certificate, cites, plain, repeatability }
-import ./helpers/inbox { mail_to }
-import ./helpers/replies { rows_of }
+import ./helpers/bodies { certificate, cites, line_body, plain, repeatability }
+import ./helpers/inbox { mail_after_upload, mail_to }
+import ./helpers/replies { cells_by_column, rows_of }
 import ./helpers/steps {
   Manager, add_standard, crash_and_restart, log_in, new_lab, upload, with_server,
 }
@@ -112,7 +112,10 @@ test "the download has each recomputed line as the recheck found it" {
     staff = log_in("staff")
     ann = new_lab(staff, "ann")
     _ = add_standard(staff, "zener")
-    _ = ann.save("loose", "30", [cites("zener"), repeatability], quantity: "=SUM(1,2)")
+    _ = ann.save_body(
+      "loose",
+      line_body("30", [cites("zener"), repeatability], quantity: "=SUM(1,2)"),
+    )
     _ = ann.save("other", "1", [repeatability])
     _ = ann.save("tight", "3", [cites("zener")])
     _ = upload(staff, "zener", certificate("C-2", plain("2")))
@@ -128,6 +131,23 @@ test "the download has each recomputed line as the recheck found it" {
       "loose|'=SUM(1,2)|1 V to 10 V|µV|C-2|2.23606|75|2.03|4.6|30|false|3.2|false|zener|",
       "tight|DC voltage|1 V to 10 V|µV|C-2|2.00000|infinite|2.00|4.0|3|true|2.0|false|zener|",
     ]
+  })
+}
+
+test "the download marks text that a spreadsheet would change, and the mail doesn't" {
+  with_server(() => {
+    staff = log_in("staff")
+    ann = new_lab(staff, "ann")
+    _ = add_standard(staff, "z")
+    _ = ann.save_body("1.1", line_body("3", [cites("z")], range: "-10 V to 10 V"))
+    expect mail_after_upload(staff, "z", certificate("0042", plain("2"))).entries is [listed]
+      and listed.heading == "- 1.1: DC voltage, -10 V to 10 V"
+
+    [cells] = cells_by_column(ann.download()) else panic("the lab has one line")
+    expect cells["line"] == "'1.1"
+    expect cells["range"] == "'-10 V to 10 V"
+    expect cells["certificate"] == "'0042"
+    expect cells["expanded_uncertainty"] == "4.0"
   })
 }
 

@@ -1,5 +1,7 @@
-// The JSON of certificates and of budgets' rows, for scenes to send. Members are in the order that
-// the server writes them, so a reply can be compared with what was sent.
+// The JSON of certificates, lines and budgets' rows, for scenes to send. Members are in the order
+// that the server writes them, so a reply can be compared with what was sent.
+
+import json
 
 // `values` comes from `plain`, `expanded` or `at_points`.
 pub fn certificate(
@@ -31,6 +33,16 @@ pub fn half_width(amount: Str, distribution: Str) -> Text {
     + "\"degrees_of_freedom\":\"infinite\""
 }
 
+pub fn line_body(
+  accredited: Str,
+  budget: [Text],
+  quantity: Str = "DC voltage",
+  range: Str = "1 V to 10 V",
+) -> Text {
+  "\{\"quantity\":{json.quote(quantity)},\"range\":{json.quote(range)},\"unit\":\"µV\","
+    + "\"accredited_claim\":{accredited},\"budget\":[{budget.join(",")}]}"
+}
+
 pub fn cites(standard: Str, sensitivity: Str = "1") -> Text {
   row("Reference", sensitivity, "\"standard\":\"{standard}\"")
 }
@@ -47,3 +59,6 @@ pub const repeatability = states(plain("1", "3"), "-1")
 fn row(name: Str, sensitivity: Str, source: Str) -> Text {
   "\{\"name\":\"{name}\",\"sensitivity\":\"{sensitivity}\",{source}}"
 }
+
+// Adds spaces after the JSON, to make it this many bytes.
+pub fn spaced_to(size: Int, body: Str) -> Text { body + " ".repeat(size - body.size) }

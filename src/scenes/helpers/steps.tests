@@ -4,7 +4,7 @@ import server/scenarios {
   Reply, TestClient, anonymous, as_user, checkpoint, last_as_reply, wait_for,
 }
 import ../../main
-import ./bodies { certificate, plain }
+import ./bodies { certificate, line_body, plain }
 
 // Runs the real server on a simulated network, disk and clock.
 pub fn with_server(scene: fn()) { with_program(main.main, scene) }
@@ -110,18 +110,12 @@ pub fn upload(staff: TestClient, standard: Str, body: Str) -> Reply {
   staff.post("/standards/{standard}/certificates", body)
 }
 
-pub fn Manager.save(
-  self,
-  id: Str,
-  accredited: Str,
-  budget: [Text],
-  quantity: Str = "DC voltage",
-) -> Reply {
-  @client.put(
-    "{@path}/lines/{id}",
-    "\{\"quantity\":{json.quote(quantity)},\"range\":\"1 V to 10 V\",\"unit\":\"µV\","
-      + "\"accredited_claim\":{accredited},\"budget\":[{budget.join(",")}]}",
-  )
+pub fn Manager.save(self, id: Str, accredited: Str, budget: [Text]) -> Reply {
+  @save_body(id, line_body(accredited, budget))
+}
+
+pub fn Manager.save_body(self, id: Str, body: Str) -> Reply {
+  @client.put("{@path}/lines/{id}", body)
 }
 
 pub fn Manager.line(self, id: Str) -> Reply { @client.get("{@path}/lines/{id}") }
