@@ -1,17 +1,16 @@
+import ./fixtures { amount }
 import ./uncertainty { Distribution }
-
-fn parsed(text: Str) -> Number { Number.read(text) else panic("it's a number") }
 
 fn term(uncertainty: Str, sensitivity: Str, freedom: Str) -> Term {
   Term {
-    uncertainty: :standard(parsed(uncertainty)),
-    sensitivity: parsed(sensitivity),
+    uncertainty: :standard(amount(uncertainty)),
+    sensitivity: amount(sensitivity),
     freedom: StatedFreedom.read(freedom) else panic("those are degrees of freedom"),
   }
 }
 
 fn summary(terms: [Term]) -> Text {
-  outcome = evaluate(terms, parsed("1"))
+  outcome = evaluate(terms, amount("1"))
   factor = coverage.factor_text(outcome.factor)
   "{outcome.combined_text()} {outcome.freedom} {factor} {outcome.expanded_text()}"
 }
@@ -30,7 +29,7 @@ test "the end gauge of the GUM's example H.1" {
 
 test "degrees of freedom that are exactly whole aren't rounded to the one below" {
   same = term(each("0.1", "0.7", "3e-9"), "1", "3")
-  expect "{evaluate([same, same, same], parsed("1")).freedom}" == "9"
+  expect "{evaluate([same, same, same], amount("1")).freedom}" == "9"
 }
 
 test "degrees of freedom just short of a whole number are rounded down" {
@@ -39,32 +38,35 @@ test "degrees of freedom just short of a whole number are rounded down" {
 
 test "one finite contribution, however small, makes the degrees of freedom finite" {
   large = term("1e39", "1e39", "infinite")
-  expect evaluate([large, large], parsed("1")).freedom is :infinite
-  expect evaluate([large, term("1e-40", "1e-40", "1")], parsed("1")).freedom is :finite(_)
+  expect evaluate([large, large], amount("1")).freedom is :infinite
+  expect evaluate([large, term("1e-40", "1e-40", "1")], amount("1")).freedom is :finite(_)
 }
 
 test "a line that equals its claim isn't flagged, and a hair more is" {
   exact = [term("0.05", "3", "infinite")]
   expect summary(exact) == "0.150000 infinite 2.00 0.30"
-  expect not evaluate(exact, parsed("0.3")).is_flagged
-  expect evaluate([exact[0], term("1e-40", "1", "infinite")], parsed("0.3")).is_flagged
+  expect not evaluate(exact, amount("0.3")).is_flagged
+  expect evaluate([exact[0], term("1e-40", "1", "infinite")], amount("0.3")).is_flagged
 }
 
 test "it's the rounded uncertainty that's compared with the claim" {
-  expect evaluate([term("0.0605", "1", "infinite")], parsed("0.125")).is_flagged
+  expect evaluate([term("0.0605", "1", "infinite")], amount("0.125")).is_flagged
 }
 
 test "the smallest budget has two digits too" {
-  expanded = evaluate([term("1e-40", "1e-40", "infinite")], parsed("1")).expanded_text()
+  expanded = evaluate([term("1e-40", "1e-40", "infinite")], amount("1")).expanded_text()
   expect expanded == "0.{"0".repeat(79)}20"
 }
 
-fn expanded(amount: Str, factor: Str, sensitivity: Str = "1", freedom: Str = "infinite") -> Term {
-  Term { ..term("1", sensitivity, freedom), uncertainty: :expanded(parsed(amount), parsed(factor)) }
+fn expanded(printed: Str, factor: Str, sensitivity: Str = "1", freedom: Str = "infinite") -> Term {
+  Term {
+    ..term("1", sensitivity, freedom),
+    uncertainty: :expanded(amount(printed), amount(factor)),
+  }
 }
 
-fn half_width(amount: Str, distribution: Distribution, freedom: Str = "infinite") -> Term {
-  Term { ..term("1", "1", freedom), uncertainty: :half_width(parsed(amount), distribution) }
+fn half_width(printed: Str, distribution: Distribution, freedom: Str = "infinite") -> Term {
+  Term { ..term("1", "1", freedom), uncertainty: :half_width(amount(printed), distribution) }
 }
 
 test "an expanded uncertainty is divided by its coverage factor, and isn't rounded" {
@@ -77,14 +79,14 @@ test "a half-width is divided by its distribution's root, and isn't rounded" {
   (distribution, count) =
     each<(Distribution, Int)>((:rectangular, 3), (:triangular, 6), (:u_shaped, 2))
   terms = List.filled(count, half_width("1", distribution, "1"))
-  expect evaluate(terms, parsed("1")) == evaluate([term("1", "1", "{count}")], parsed("1"))
+  expect evaluate(terms, amount("1")) == evaluate([term("1", "1", "{count}")], amount("1"))
 }
 
 test "the smallest quotient has all its digits, and can still flag a line" {
   least = expanded("1e-40", "{"9".repeat(40)}.{"9".repeat(40)}", sensitivity: "1e-40")
   zeros = "0".repeat(119)
   expect summary([least]) == "0.{zeros}100000 infinite 2.00 0.{zeros}21"
-  expect evaluate([term("1", "1", "infinite"), least], parsed("2")).is_flagged
+  expect evaluate([term("1", "1", "infinite"), least], amount("2")).is_flagged
 }
 
 fn in_set(set: Str, take point: Term) -> Term { Term { ..point, set } }
@@ -114,7 +116,7 @@ test "an outcome that an older build saved becomes the one that's computed now" 
   }
 
   expect Outcome.upgrade(saved)
-    == evaluate([term("1", "1", "infinite"), term("1", "-1", "3")], parsed("3"))
+    == evaluate([term("1", "1", "infinite"), term("1", "-1", "3")], amount("3"))
 }
 
 expect StatedFreedom.read("0.99") is none
@@ -135,7 +137,7 @@ test "it agrees with the textbook's formulas in floats" (first: Drawn, others: L
 
   // The floats are the inexact side.
   (under, over) = (1.0 - 1e-12, 1.0 + 1e-12)
-  outcome = evaluate(terms, parsed("1"))
+  outcome = evaluate(terms, amount("1"))
   match outcome.freedom {
     :infinite => expect shares == 0.0
     :finite(degrees) => {
@@ -162,7 +164,7 @@ test "a printed form gives just the outcome of its standard uncertainty" (
     printed.push(expanded("{drawn.thousandths * factor}e-5", "{factor}e-2", sensitivity, freedom))
   }
 
-  expect evaluate(printed, parsed("{accredited}")) == evaluate(plain, parsed("{accredited}"))
+  expect evaluate(printed, amount("{accredited}")) == evaluate(plain, amount("{accredited}"))
 }
 
 type SetName = a | b
@@ -191,5 +193,5 @@ test "a set's points give just the outcome of one row with their sum" (
     merged.push(term("{sum}e-4", "1", fewest.map(degrees => "{degrees}") else "infinite"))
   }
 
-  expect evaluate(apart, parsed("1")) == evaluate(merged, parsed("1"))
+  expect evaluate(apart, amount("1")) == evaluate(merged, amount("1"))
 }

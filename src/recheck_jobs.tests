@@ -3,59 +3,21 @@ import time
 import server/saved_state
 import ./budget { Outcome }
 import ./certified { Point, Value }
-import ./number { Number }
-import ./scope { Contribution, Line }
+import ./fixtures { amount, certify, line_citing, save_line }
 import ./state { Certificate, Lab, Manager }
-
-fn amount(whole: Int) -> Number { Number.read("{whole}") else panic("it's a number") }
 
 fn expanded(outcome: Outcome?) -> Text { (outcome else panic("no point is cited")).expanded_text() }
 
-fn certify(edit state: State, standard: Str, uncertainty: Int) {
-  edition = state.edition(standard) + 1
-  state.certificates.insert((standard, edition), Certificate {
-    number: "C-{edition}",
-    calibrated_on: time.date(Moment.epoch()),
-    values: :single(Value { uncertainty: :standard(amount(uncertainty)), freedom: :infinite }),
-  })
-}
-
-fn save_line(edit state: State, id: Str, standard: Str, sensitivity: Int) {
-  save_line_citing(edit state, id, [standard], sensitivity)
-}
-
-// A line's quantity is its first id, unless it's given.
-fn save_line_citing(
-  edit state: State,
-  id: Str,
-  standards: [Text],
-  sensitivity: Int = 1,
-  quantity: Str? = none,
-) {
-  contributions = standards.map(standard => Contribution {
-    name: "Reference",
-    sensitivity: amount(sensitivity),
-    source: :cited(standard, none),
-  })
-
-  line = Line {
-    quantity: quantity else id,
-    range: "10 V",
-    unit: "V",
-    accredited: amount(10),
-    contributions,
-  }
-
-  state.assessments.put(("north", id), Private("north", inputs.of_line(state, line).assess()))
-  state.lines.put(("north", id), Private("north", line))
-}
-
-// Starts a recheck of lines that cite the zener, whose uncertainty has gone from 1 to 2.
+// Starts a recheck of lines that cite the zener, whose uncertainty has gone from 1 to 2. Each
+// line's quantity is its id.
 fn start_with(edit state: State, edit tx: Tx, ids: [Text]) -> NextBatch {
   state.labs.insert("north", Lab { name: "North" })
-  for standard in ["zener", "shunt"] { certify(edit state, standard, 1) }
-  for id in ids { save_line(edit state, id, "zener", 1) }
-  certify(edit state, "zener", 2)
+  for standard in ["zener", "shunt"] { certify(edit state, standard, "1") }
+  for id in ids {
+    save_line(edit state, id, line_citing(["zener"], quantity: id))
+  }
+
+  certify(edit state, "zener", "2")
   expect start(edit state, edit tx, "zener") == 1
   NextBatch { lab: "north", recheck: state.rechecks.all().keys()[0].1 }
 }
@@ -74,11 +36,28 @@ fn overtaken_by(meanwhile: fn(edit State)) -> List<Text> {
   state.assessments.all().values().map(stored => expanded(viewer.open(stored).outcome))
 }
 
+fn finish(edit state: State, edit tx: Tx, job: NextBatch) {
+  while recheck_of(state, access.viewer_for_recheck("north"), job).finished_at is none {
+    save_batch(edit state, edit tx, job, compute(inputs_of_next_batch(state, job)))
+  }
+}
+
+fn remove_line(edit state: State, id: Str) {
+  state.lines.remove(("north", id))
+  state.assessments.remove(("north", id))
+  renames.forget_line(edit state, "north", id)
+}
+
+fn findings_in(state: State) -> List<Finding> {
+  state.findings.all().values().map(stored => access.viewer_for_recheck("north").open(stored))
+}
+
 test "a worker's answer never replaces a newer one" {
   expect overtaken_by(_ => {}) == ["4.0", "4.0"]
-  expect overtaken_by(state => certify(edit state, "zener", 3)) == ["6.0", "6.0"]
-  expect overtaken_by(state => save_line(edit state, "a", "zener", 2)) == ["8.0", "4.0"]
-  expect overtaken_by(state => save_line(edit state, "a", "shunt", 1)) == ["2.0", "4.0"]
+  expect overtaken_by(state => certify(edit state, "zener", "3")) == ["6.0", "6.0"]
+  expect overtaken_by(state => save_line(edit state, "a", line_citing(["zener"], sensitivity: "2")))
+    == ["8.0", "4.0"]
+  expect overtaken_by(state => save_line(edit state, "a", line_citing(["shunt"]))) == ["2.0", "4.0"]
 }
 
 test "a line that's removed meanwhile doesn't come back" {
@@ -93,7 +72,7 @@ test "a line that's removed meanwhile doesn't come back" {
 test "a finding names the certificate that was used, which may be newer than its recheck's" {
   var state = State {}, tx = saved_state.fake_tx("", Moment.epoch())
   job = start_with(edit state, edit tx, ["a"])
-  certify(edit state, "zener", 3)
+  certify(edit state, "zener", "3")
   save_batch(edit state, edit tx, job, [])
   expect findings_in(state).map(finding => finding.certificate) == ["C-3"]
 }
@@ -101,8 +80,8 @@ test "a finding names the certificate that was used, which may be newer than its
 // No route saves such a line now.
 test "an older line that cites a standard twice is rechecked once, with independent rows" {
   var state = State {}, tx = saved_state.fake_tx("", Moment.epoch())
-  certify(edit state, "zener", 1)
-  save_line_citing(edit state, "twice", ["zener", "zener"])
+  certify(edit state, "zener", "1")
+  save_line(edit state, "twice", line_citing(["zener", "zener"]))
   job = start_with(edit state, edit tx, [])
   save_batch(edit state, edit tx, job, [])
   expect findings_in(state) is [found]
@@ -112,10 +91,10 @@ test "an older line that cites a standard twice is rechecked once, with independ
 
 test "an older line that cites a standard twice names it once, when it gains points" {
   var state = State {}, tx = saved_state.fake_tx("", Moment.epoch())
-  certify(edit state, "zener", 1)
-  save_line_citing(edit state, "twice", ["zener", "zener"])
+  certify(edit state, "zener", "1")
+  save_line(edit state, "twice", line_citing(["zener", "zener"]))
   job = start_with(edit state, edit tx, [])
-  value = Value { uncertainty: :standard(amount(1)), freedom: :infinite }
+  value = Value { uncertainty: :standard(amount("1")), freedom: :infinite }
   state.certificates.insert(("zener", state.edition("zener") + 1), Certificate {
     number: "With points",
     calibrated_on: time.date(Moment.epoch()),
@@ -131,16 +110,12 @@ test "an older line that cites a standard twice names it once, when it gains poi
 test "an older line that cites a standard twice can still be renamed" {
   var before = State {}, tx = saved_state.fake_tx("ann", Moment.epoch())
   before.managers.put(("north", "ann"), Manager {})
-  certify(edit before, "zener", 1)
-  save_line_citing(edit before, "twice", ["zener", "zener"])
+  certify(edit before, "zener", "1")
+  save_line(edit before, "twice", line_citing(["zener", "zener"]))
   var after = copy before
   renames.move_line(edit after, "north", "twice", "again")
   saved_state.run_rules(before, after, edit tx)
   expect tx.broken_rule is none
-}
-
-fn findings_in(state: State) -> List<Finding> {
-  state.findings.all().values().map(stored => access.viewer_for_recheck("north").open(stored))
 }
 
 type Slot = Int where 0 <= it <= 79
@@ -161,13 +136,14 @@ test "a recheck finds each citing line once, whatever is edited between its batc
     computed = compute(inputs_of_next_batch(state, job))
     for change in gaps.get(batches) else [] {
       match change {
-        :cite_zener(slot) => save_line(edit state, "{slot}", "zener", 2)
-        :cite_shunt(slot) => save_line(edit state, "{slot}", "shunt", 1)
+        :cite_zener(slot) =>
+          save_line(edit state, "{slot}", line_citing(["zener"], sensitivity: "2"))
+        :cite_shunt(slot) => save_line(edit state, "{slot}", line_citing(["shunt"]))
         :remove(slot) => {
           state.lines.remove(("north", "{slot}"))
           state.assessments.remove(("north", "{slot}"))
         }
-        :upload => certify(edit state, "zener", 2)
+        :upload => certify(edit state, "zener", "2")
       }
 
       if change is :cite_zener(slot) | :cite_shunt(slot) | :remove(slot) {
@@ -187,18 +163,6 @@ test "a recheck finds each citing line once, whatever is edited between its batc
   }
 
   expect findings_in(state).all(finding => expanded(finding.outcome) != "2.0")
-}
-
-fn finish(edit state: State, edit tx: Tx, job: NextBatch) {
-  while recheck_of(state, access.viewer_for_recheck("north"), job).finished_at is none {
-    save_batch(edit state, edit tx, job, compute(inputs_of_next_batch(state, job)))
-  }
-}
-
-fn remove_line(edit state: State, id: Str) {
-  state.lines.remove(("north", id))
-  state.assessments.remove(("north", id))
-  renames.forget_line(edit state, "north", id)
 }
 
 // Lines 00 to 24 have been done when these are renamed.
@@ -257,7 +221,7 @@ test "however lines are renamed, added and removed, a recheck misses none and re
         }
         :add(at) => if not state.lines.has(("north", slots[at])) {
           added += 1
-          save_line_citing(edit state, slots[at], ["zener"], quantity: "new {added}")
+          save_line(edit state, slots[at], line_citing(["zener"], quantity: "new {added}"))
         }
         :remove(at) | :cite_shunt(at) => {
           (line, _) = viewer.line(state, slots[at]) else continue
@@ -265,7 +229,7 @@ test "however lines are renamed, added and removed, a recheck misses none and re
           if change is :remove(_) {
             remove_line(edit state, slots[at])
           } else {
-            save_line_citing(edit state, slots[at], ["shunt"], quantity: line.quantity)
+            save_line(edit state, slots[at], line_citing(["shunt"], quantity: line.quantity))
           }
         }
       }
@@ -298,7 +262,7 @@ test "a line that's saved under the new id of a removed one doesn't take that on
   job = start_with(edit state, edit tx, ["a"])
   renames.move_line(edit state, "north", "a", "b")
   remove_line(edit state, "b")
-  save_line(edit state, "b", "zener", 1)
+  save_line(edit state, "b", line_citing(["zener"]))
   finish(edit state, edit tx, job)
   expect state.findings.all().keys().map(key => key.2) == ["b"]
 }

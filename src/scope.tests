@@ -1,7 +1,7 @@
-import ./number { Number }
+import ./fixtures { amount }
 
 test "a row that an older build saved has a standard uncertainty, or cites no point" {
-  two = Number.read("2") else panic("it's a number")
+  two = amount("2")
   (saved, source) = each<(SourceV1, Source)>(
     (:stated(two, :finite(two)), :stated(:standard(two), :finite(two))),
     (:cited("zener"), :cited("zener", none)),

@@ -2,51 +2,13 @@
 // would notice if a rule were weakened or removed.
 
 import server/members
+import ./fixtures { amount, assess, certify, line_citing, save_line }
 import ./inputs
-import ./number { Number }
 import ./renames
-import ./scope { Contribution }
-
-fn amount(text: Str) -> Number { Number.read(text) else panic("it's a number") }
-
-fn certify(edit state: State, standard: Str, edition: Int, uncertainty: Str) {
-  state.standards.put(standard, Standard { name: standard, unit: "V" })
-  state.certificates.put((standard, edition), Certificate {
-    number: "C-{edition}",
-    calibrated_on: time.date(Moment.epoch()),
-    values: :single(Value { uncertainty: :standard(amount(uncertainty)), freedom: :infinite }),
-  })
-}
-
-fn line_citing(standard: Str) -> Line {
-  contribution = Contribution {
-    name: "Reference",
-    sensitivity: amount("1"),
-    source: :cited(standard, none),
-  }
-
-  Line {
-    quantity: "DC",
-    range: "10 V",
-    unit: "V",
-    accredited: amount("3"),
-    contributions: [contribution],
-  }
-}
-
-fn assess(edit state: State, id: Str, line: Line) {
-  assessment = inputs.of_line(state, line).assess()
-  state.assessments.put(("north", id), Private("north", assessment))
-}
-
-fn save_line(edit state: State, id: Str, line: Line) {
-  state.lines.put(("north", id), Private("north", line))
-  assess(edit state, id, line)
-}
 
 // Its expanded uncertainty is 2.0.
 fn add_finding(edit state: State, id: Str, accredited: Str) {
-  line = Line { ..line_citing("zener"), accredited: amount(accredited) }
+  line = line_citing(["zener"], accredited: accredited)
   outcome = inputs.of_line(state, line).assess().outcome
   finding = Finding {
     quantity: "DC",
@@ -74,13 +36,19 @@ fn set_counts(edit state: State, recomputed: Int, flagged: Int, unsupported: Int
   state.rechecks.put(("north", "first"), Private("north", recheck))
 }
 
+fn finish(edit state: State, standard: Str, edition: Int) {
+  (certificate, now) = ("C-{edition}", Moment.epoch())
+  recheck = Recheck { standard, certificate, started_at: now, finished_at: now }
+  state.rechecks.put(("north", "second"), Private("north", recheck))
+}
+
 // Ann manages the lab "north", whose line "volts" cites the zener.
 fn example() -> State {
   var state = State {}
   state.labs.put("north", Lab { name: "North" })
   state.managers.put(("north", "ann"), Manager {})
-  for standard in ["zener", "shunt"] { certify(edit state, standard, 1, "1") }
-  save_line(edit state, "volts", line_citing("zener"))
+  for standard in ["zener", "shunt"] { certify(edit state, standard, "1") }
+  save_line(edit state, "volts", line_citing(["zener"]))
 
   add_finding(edit state, "volts", "3")
   set_counts(edit state, 1, 0)
@@ -122,19 +90,19 @@ test "staff aren't appointed as managers" {
 
 test "only staff add to the register, and nobody alters it" {
   rule = "only staff add to the register, and nobody alters it"
-  expect broken_rule("staff", state => certify(edit state, "shunt", 2, "2")) is none
-  expect broken_rule("ann", state => certify(edit state, "shunt", 2, "2")) == rule
-  expect broken_rule("staff", state => certify(edit state, "shunt", 1, "2")) == rule
+  expect broken_rule("staff", state => certify(edit state, "shunt", "2")) is none
+  expect broken_rule("ann", state => certify(edit state, "shunt", "2")) == rule
+  expect broken_rule("staff", state => certify(edit state, "shunt", "2", edition: 1)) == rule
   expect broken_rule("staff", state => state.standards.remove("shunt")) == rule
 }
 
 test "a new certificate becomes its standard's current one" {
-  expect broken_rule("staff", state => certify(edit state, "shunt", each(0, 3), "2"))
+  expect broken_rule("staff", state => certify(edit state, "shunt", "2", edition: each(0, 3)))
     == "a new certificate becomes its standard's current one"
 }
 
 test "only a lab's managers change its lines" {
-  line = line_citing("shunt")
+  line = line_citing(["shunt"])
   expect broken_rule("ann", state => save_line(edit state, "volts", line)) is none
   expect broken_rule(each("bo", "staff", ""), state => save_line(edit state, "volts", line))
     == "only a lab's managers change its lines"
@@ -143,9 +111,9 @@ test "only a lab's managers change its lines" {
 test "a line is saved with a result from the current certificates" {
   rule = "a line is saved with a result from the current certificates"
   key: (Text, Text) = ("north", "volts")
-  line = line_citing("shunt")
+  line = line_citing(["shunt"])
   expect broken_rule("ann", state => state.lines.put(key, Private("north", line))) == rule
-  expect broken_rule("ann", state => state.lines.put(key, Private("south", line_citing("zener"))))
+  expect broken_rule("ann", state => state.lines.put(key, Private("south", line_citing(["zener"]))))
     == rule
   expect broken_rule("ann", state => state.assessments.remove(key)) == rule
   expect broken_rule("", state => assess(edit state, "volts", line)) == rule
@@ -153,7 +121,7 @@ test "a line is saved with a result from the current certificates" {
 
 test "a line keeps an older result only in a rename that changes nothing else" {
   key: (Text, Text) = ("north", "dcv")
-  line = line_citing("zener")
+  line = line_citing(["zener"])
   stricter = Line { ..line, accredited: amount("1") }
   var before = example(), tx = saved_state.fake_tx("ann", Moment.epoch())
   before.managers.put(("south", "ann"), Manager {})
@@ -162,7 +130,7 @@ test "a line keeps an older result only in a rename that changes nothing else" {
   var other = example()
   assess(edit other, "volts", stricter)
   altered = other.assessments.get(("north", "volts")) else panic("it was just put")
-  certify(edit before, "zener", 2, "2")
+  certify(edit before, "zener", "2")
 
   var after = copy before
   renames.move_line(edit after, "north", "volts", "dcv")
@@ -193,13 +161,13 @@ test "a line keeps an older result only in a rename that changes nothing else" {
 }
 
 test "a result changes only with its line or a certificate that it cites" {
-  stricter = Line { ..line_citing("zener"), accredited: amount("1") }
+  stricter = line_citing(["zener"], accredited: "1")
   expect broken_rule("", state => assess(edit state, "volts", stricter))
     == "a result changes only with its line or a certificate that it cites"
   expect broken_rule("ann", state => save_line(edit state, "volts", stricter)) is none
   after_upload = broken_rule("staff", state => {
-    certify(edit state, "zener", 2, "2")
-    assess(edit state, "volts", line_citing("zener"))
+    certify(edit state, "zener", "2")
+    assess(edit state, "volts", line_citing(["zener"]))
   })
 
   expect after_upload is none
@@ -227,12 +195,6 @@ test "a recheck's counts are those of its findings" {
   }
 }
 
-fn finish(edit state: State, standard: Str, edition: Int) {
-  (certificate, now) = ("C-{edition}", Moment.epoch())
-  recheck = Recheck { standard, certificate, started_at: now, finished_at: now }
-  state.rechecks.put(("north", "second"), Private("north", recheck))
-}
-
 test "a finished recheck leaves no line on an older certificate" {
   rule = "a finished recheck leaves no line on an older certificate"
   (standard, edition, is_recomputed, broken) = each<(Str, Int, Bool, Str?)>(
@@ -245,15 +207,15 @@ test "a finished recheck leaves no line on an older certificate" {
   )
 
   expect broken == broken_rule("staff", state => {
-    certify(edit state, "zener", 2, "2")
-    if is_recomputed { assess(edit state, "volts", line_citing("zener")) }
+    certify(edit state, "zener", "2")
+    if is_recomputed { assess(edit state, "volts", line_citing(["zener"])) }
     finish(edit state, standard, edition)
   })
 }
 
 test "a lab has at most 10,000 lines" {
   set_time_limit(120s)
-  line = line_citing("zener")
+  line = line_citing(["zener"])
   expect broken_rule("ann", state => for i in 1..10_000 { save_line(edit state, "{i}", line) })
     is none
   expect broken_rule("ann", state => for i in 1..10_001 { save_line(edit state, "{i}", line) })
