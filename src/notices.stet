@@ -208,7 +208,7 @@ fn letter_for(state: State, notice: Notice) -> Letter? {
     }
   }
 
-  cleared = state.count_cleared(notice.lab, notice.recheck)
+  cleared = state.count_news(notice.lab, notice.recheck, :cleared)
   if cleared > 0 {
     if recheck.flagged > 0 or recheck.unsupported > 0 { text.add("\n") }
     text.add("Back within their claim:\n")

@@ -198,14 +198,11 @@ fn save_batch(edit state: State, edit tx: Tx, job: NextBatch, computed: List<Com
   recompute(edit state, job, recheck.standard, places, computed)
   if places.last() is some(last) { recheck.last_line = last }
 
-  (recomputed, flagged, unsupported) = state.count_findings(job.lab, job.recheck)
-  recheck.recomputed = recomputed
-  recheck.flagged = flagged
-  recheck.unsupported = unsupported
+  recheck.set_counts(state.count_findings(job.lab, job.recheck))
   if next_places(state, job, recheck).is_empty() {
     recheck.finished_at = tx.now
     _ = state.renames.remove_range(:under((job.lab, job.recheck)))
-    if flagged > 0 or unsupported > 0 or state.count_cleared(job.lab, job.recheck) > 0 {
+    if state.has_news(job.lab, job.recheck) {
       notices.queue(edit state, edit tx, job.lab, job.recheck)
     }
   } else {

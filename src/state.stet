@@ -100,6 +100,19 @@ pub data Recheck {
   unsupported: Int = 0,
 }
 
+// How many findings a recheck has, and how many of those are flagged or unsupported.
+pub data Counts { recomputed: Int = 0, flagged: Int = 0, unsupported: Int = 0 }
+
+fn Recheck.counts(self) -> Counts {
+  Counts { recomputed: @recomputed, flagged: @flagged, unsupported: @unsupported }
+}
+
+pub fn Recheck.set_counts(edit self, counts: Counts) {
+  @recomputed = counts.recomputed
+  @flagged = counts.flagged
+  @unsupported = counts.unsupported
+}
+
 // `unfinished` is by lab.
 pub data RecheckIndexes { unfinished: store.Index<Text> }
 
@@ -138,7 +151,11 @@ pub data Finding {
   missing_points: List<Text> = [],
 }
 
-// All are by lab and recheck.
+// The kinds of finding that a lab is mailed. A line is cleared if it's within its claim, and was
+// flagged or unsupported before.
+pub type News = flagged | unsupported | cleared
+
+// Each kind of news has an index, by lab and recheck.
 pub data FindingIndexes {
   flagged: store.Index<(Text, Text)>,
   unsupported: store.Index<(Text, Text)>,
@@ -235,22 +252,33 @@ pub fn State.current_citations(self, line: Line) -> List<Citation> {
   line.cited().map(standard => Citation { standard, edition: @edition(standard) })
 }
 
-// How many findings a recheck has, how many of those are flagged, and how many are unsupported.
-pub fn State.count_findings(self, lab: Str, recheck: Str) -> (Int, Int, Int) {
-  claim (result.1 > 0) == promises.has_flagged_a_line(@findings, lab, recheck)
-  claim (result.2 > 0) == promises.has_an_unsupported_line(@findings, lab, recheck)
+pub fn State.count_findings(self, lab: Str, recheck: Str) -> Counts {
+  claim (result.flagged > 0) == promises.has_flagged_a_line(@findings, lab, recheck)
+  claim (result.unsupported > 0) == promises.has_an_unsupported_line(@findings, lab, recheck)
 
-  (
-    @findings.count_under((lab, recheck)),
-    @findings.count_by(it => it.flagged, (lab, recheck)),
-    @findings.count_by(it => it.unsupported, (lab, recheck)),
-  )
+  Counts {
+    recomputed: @findings.count_under((lab, recheck)),
+    flagged: @count_news(lab, recheck, :flagged),
+    unsupported: @count_news(lab, recheck, :unsupported),
+  }
 }
 
-pub fn State.count_cleared(self, lab: Str, recheck: Str) -> Int {
-  claim (result > 0) == promises.has_cleared_a_line(@findings, lab, recheck)
+pub fn State.count_news(self, lab: Str, recheck: Str, news: News) -> Int {
+  claim (result > 0) == match news {
+    :flagged => promises.has_flagged_a_line(@findings, lab, recheck)
+    :unsupported => promises.has_an_unsupported_line(@findings, lab, recheck)
+    :cleared => promises.has_cleared_a_line(@findings, lab, recheck)
+  }
 
-  @findings.count_by(it => it.cleared, (lab, recheck))
+  match news {
+    :flagged => @findings.count_by(it => it.flagged, (lab, recheck))
+    :unsupported => @findings.count_by(it => it.unsupported, (lab, recheck))
+    :cleared => @findings.count_by(it => it.cleared, (lab, recheck))
+  }
+}
+
+pub fn State.has_news(self, lab: Str, recheck: Str) -> Bool {
+  News.all.any(news => @count_news(lab, recheck, news) > 0)
 }
 
 pub const database = saved_state.Database<State>.new()
@@ -442,8 +470,8 @@ fn citations_in(stored: Private<Assessment>?, reader: Reader) -> List<Citation>?
   (try (try stored).read(reader)).citations
 }
 
-fn counts_in(stored: Private<Recheck>?) -> (Int, Int, Int) {
-  row = stored else return (0, 0, 0)
+fn counts_in(stored: Private<Recheck>?) -> Counts {
+  row = stored else return Counts {}
   recheck = row.read(private_rows.read_as(row.owner)) else panic("it's read as its owner")
-  (recheck.recomputed, recheck.flagged, recheck.unsupported)
+  recheck.counts()
 }
