@@ -11,8 +11,9 @@ import server/jobs
 import server/mail
 import server/saved_state { Tx }
 import ./access
+import ./letters { Letter }
 import ./mailing
-import ./state { database, Finding, Recheck, State, Untold }
+import ./state { database, State, Untold }
 
 // A job holds only ids, so that each try asks whether the manager may still see the lines.
 // Someone who's dismissed and appointed again may have a job left from before, so only the job of
@@ -182,72 +183,9 @@ fn deliver(notice: Notice, key: Str) -> Delivery {
   :accepted
 }
 
-data Letter { subject: Text, text: Text }
-
 // Returns none if the manager has been dismissed, or a later job has taken this one's place.
 fn letter_for(state: State, notice: Notice) -> Letter? {
   if notice.round != latest_round(state, notice.lab, notice.recheck, notice.manager) { return none }
   viewer = try access.viewer_for_member(state, notice.manager, notice.lab)
-  lab = state.labs.get(notice.lab) else panic("labs are never removed")
-  recheck = viewer.recheck(state, notice.recheck) else panic("rechecks are never removed")
-
-  var text = "Standard {recheck.standard} has a new certificate, {recheck.certificate}.\n"
-  text.add("Lines recomputed: {recheck.recomputed}\nLines over their claim: {recheck.flagged}\n")
-  finished_at = recheck.finished_at else panic("only a finished recheck is mailed")
-  text.add("Finished at: {finished_at}\n\n")
-  key = (notice.lab, notice.recheck)
-  for row in state.findings.all_with_key(it => it.flagged, key) {
-    text.add(entry(row.key().2, viewer.open(row.value()), recheck))
-  }
-
-  if recheck.unsupported > 0 {
-    if recheck.flagged > 0 { text.add("\n") }
-    text.add("Without a certified point:\n")
-    for row in state.findings.all_with_key(it => it.unsupported, key) {
-      text.add(entry(row.key().2, viewer.open(row.value()), recheck))
-    }
-  }
-
-  cleared = state.count_news(notice.lab, notice.recheck, :cleared)
-  if cleared > 0 {
-    if recheck.flagged > 0 or recheck.unsupported > 0 { text.add("\n") }
-    text.add("Back within their claim:\n")
-    for row in state.findings.all_with_key(it => it.cleared, key) {
-      text.add(entry(row.key().2, viewer.open(row.value()), recheck))
-    }
-  }
-
-  text.add("\nThe full recheck: GET /labs/{notice.lab}/rechecks/{notice.recheck}/lines.csv\n")
-  (count, verdict) = if recheck.flagged > 0 {
-    (recheck.flagged, "over the accredited claim")
-  } else if recheck.unsupported > 0 {
-    (recheck.unsupported, "without a certified point")
-  } else {
-    (cleared, "back within the accredited claim")
-  }
-
-  Letter { subject: "{lab.name}: {count.with_noun("line", "lines")} {verdict}", text }
-}
-
-fn entry(line: Str, finding: Finding, recheck: Recheck) -> Text {
-  Finding { quantity, range, unit, accredited, previous, changed_standards, .. } = finding
-  var text = "- {line}: {quantity}, {range}\n"
-  if finding.outcome is some(outcome) {
-    verdict = if outcome.is_flagged { "exceeds" } else { "is within" }
-    was_flagged = previous?.is_flagged == true
-    remark = if outcome.is_flagged and was_flagged { " (already flagged)" } else { "" }
-    text.add("  {outcome.expanded_text()} {unit} {verdict} {accredited}{remark}\n")
-  } else {
-    text.add("  Missing: {finding.missing_points.join(" ")}\n")
-  }
-
-  if changed_standards.any(changed => changed != recheck.standard) {
-    text.add("  New certificates: {changed_standards.join(" ")}\n")
-  }
-
-  if finding.certificate != recheck.certificate {
-    text.add("  Certificate used: {finding.certificate}\n")
-  }
-
-  text
+  letters.write(state, viewer, notice.recheck)
 }

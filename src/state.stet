@@ -281,6 +281,20 @@ pub fn State.has_news(self, lab: Str, recheck: Str) -> Bool {
   News.all.any(news => @count_news(lab, recheck, news) > 0)
 }
 
+type FindingsByIndex = store.Iter<(
+  Text,
+  Text,
+  Text,
+), Private<Finding>, store.InMemory, store.ByIndex<(Text, Text, Text)>>
+
+pub fn State.findings_with(self, lab: Str, recheck: Str, news: News) -> FindingsByIndex {
+  match news {
+    :flagged => @findings.all_with_key(it => it.flagged, (lab, recheck))
+    :unsupported => @findings.all_with_key(it => it.unsupported, (lab, recheck))
+    :cleared => @findings.all_with_key(it => it.cleared, (lab, recheck))
+  }
+}
+
 pub const database = saved_state.Database<State>.new()
 
 pub State is saved_state.Stored {
