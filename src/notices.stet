@@ -10,7 +10,7 @@ import server/http
 import server/jobs
 import server/mail
 import server/saved_state { Tx }
-import ./access
+import ./access { Viewer }
 import ./letters { Letter }
 import ./mailing
 import ./state { database, State, Untold }
@@ -28,9 +28,14 @@ Notices is jobs.Queue {
   Value = Notice
 }
 
-// A mail that the relay has refused outright. `key` is the one from its first try.
-data Refused { notice: Notice, key: Text }
-Refused is Json { is_saved = true }
+// A mail that the relay has refused outright. `mail_id` is the one from its first try, so that its
+// Message-ID stays the same.
+data Refused { notice: Notice, mail_id: Text }
+
+Refused is Json {
+  is_saved = true
+  mail_id as "key"
+}
 
 // These have a queue of their own, so that they're tried less often and hold up no other mail.
 data Refusals {}
@@ -116,8 +121,20 @@ fn latest_round(state: State, lab: Str, recheck: Str, manager: Str) -> Int {
 
 fn queue_notice(edit tx: Tx, notice: Notice) { Notices {}.add(edit tx, notice.lab, notice) }
 
-// What came of a try that didn't fail. `refused` has the mail's key.
-type Delivery = accepted | withheld | refused(key: Text, reason: error.Error)
+data Recipient { email: Text, viewer: Viewer }
+
+// A mail is withheld if a later round has taken its place, or if its manager has been dismissed or
+// is a former admin, who may have a seat that an earlier build gave them.
+fn recipient_if_due(state: State, notice: Notice) -> Recipient? {
+  if notice.round != latest_round(state, notice.lab, notice.recheck, notice.manager) { return none }
+  viewer = try access.viewer_for_member(state, notice.manager, notice.lab)
+  member = database.members().get(notice.manager) else panic("accounts are never removed")
+  if member.disabled { return none }
+  Recipient { email: member.name, viewer }
+}
+
+// What came of a try that didn't fail.
+type Delivery = accepted | withheld | refused(mail_id: Text, reason: error.Error)
 
 fn send(job: jobs.Job<Notice>) -> Delivery {
   claim if succeeds and result is :accepted { deliver(job.value, _) returned :accepted }
@@ -133,9 +150,9 @@ fn record(edit state: State, edit tx: Tx, notice: Notice, delivery: Delivery) {
   match delivery {
     :accepted => state.untold.remove((notice.lab, notice.recheck))
     :withheld => {}
-    :refused(key, reason) => {
+    :refused(mail_id, reason) => {
       tx.log_after_commit("a recheck's mail will be tried every hour: {reason}")
-      Refusals {}.add(edit tx, notice.lab, Refused { notice, key })
+      Refusals {}.add(edit tx, notice.lab, Refused { notice, mail_id })
     }
   }
 }
@@ -147,7 +164,7 @@ fn send_again(job: jobs.Job<Refused>) -> Delivery {
   left = job.added_at + wait_after_refusal - Clock.now()
   if left > 0s { fail jobs.again_in(left) }
 
-  delivery = deliver(job.value.notice, job.value.key)
+  delivery = deliver(job.value.notice, job.value.mail_id)
   if delivery is :refused(_, reason) { fail reason }
   delivery
 }
@@ -158,34 +175,26 @@ fn record_again(edit state: State, edit tx: Tx, refused: Refused, delivery: Deli
   record(edit state, edit tx, refused.notice, delivery)
 }
 
-fn deliver(notice: Notice, key: Str) -> Delivery {
+fn deliver(notice: Notice, mail_id: Str) -> Delivery {
   claim if succeeds and result is :accepted { mail.try_send returned :done(_) }
 
-  Letter { subject, text } = letter_for(database.state(), notice) else return :withheld
-  member = database.members().get(notice.manager) else panic("accounts are never removed")
+  recipient = recipient_if_due(database.state(), notice) else return :withheld
 
-  // A former admin may have a seat that an earlier build gave them.
-  if member.disabled { return :withheld }
+  // Findings never change, so every try sends the same mail, and mailboxes can hide a second copy.
+  verdict = mail.try_send(mail_id, message_for(recipient, notice.recheck))
+  if verdict is :give_up(reason, _) { return :refused(mail_id, reason) }
+  jobs.require_sent(verdict)
+  :accepted
+}
 
-  address = smtp.Address.parse_international(member.name)
+fn message_for(recipient: Recipient, recheck: Str) -> smtp.Mail {
+  address = smtp.Address.parse_international(recipient.email)
     else fail jobs.give_up(error.other("a manager's address can't be mailed"))
-  message = smtp.Mail {
+  Letter { subject, text } = letters.write(database.state(), recipient.viewer, recheck)
+  smtp.Mail {
     sender: smtp.Mailbox { name: "", address: settings.Given<mailing.Sender>.get().address },
     to: [smtp.Mailbox { name: "", address }],
     subject,
     text,
   }
-
-  // Findings never change, so every try sends the same mail, and mailboxes can hide a second copy.
-  verdict = mail.try_send(key, message)
-  if verdict is :give_up(reason, _) { return :refused(key, reason) }
-  jobs.require_sent(verdict)
-  :accepted
-}
-
-// Returns none if the manager has been dismissed, or a later job has taken this one's place.
-fn letter_for(state: State, notice: Notice) -> Letter? {
-  if notice.round != latest_round(state, notice.lab, notice.recheck, notice.manager) { return none }
-  viewer = try access.viewer_for_member(state, notice.manager, notice.lab)
-  letters.write(state, viewer, notice.recheck)
 }
