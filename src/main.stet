@@ -23,6 +23,7 @@ import ./recheck_jobs
 import ./rechecks
 import ./standards
 import ./state { database, staff_role }
+import ./deliveries
 
 // A lab's rows are read only for one of its managers, by a recheck, or by the store's rules.
 claim never uses private_rows.read_as except [
@@ -38,7 +39,7 @@ fn add_routes(edit router: http.Router<Text>) {
   lines.add_routes(edit router)
   rechecks.add_routes(edit router)
   recheck_jobs.add_jobs(edit router)
-  notices.add_jobs(edit router)
+  deliveries.add_jobs(edit router)
   router.health("/healthz", () => true)
 }
 
