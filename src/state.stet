@@ -1,5 +1,7 @@
-// The stored data, and the rules that it follows. Rows are kept in memory, and each change is
-// synced to a log on disk before its response is sent.
+// The stored data. Rows are kept in memory, and each change is synced to a log on disk before its
+// response is sent.
+part state_rules
+
 import time
 import server/private_rows { Private, Reader }
 import server/saved_state { Tx }
@@ -296,196 +298,3 @@ pub fn State.findings_with(self, lab: Str, recheck: Str, news: News) -> Findings
 }
 
 pub const database = saved_state.Database<State>.new()
-
-pub State is saved_state.Stored {
-  keeps_members = true
-  keeps_jobs = true
-
-  // This runs after every change, whichever route or job made it. If a rule is broken, nothing is
-  // saved.
-  fn rules(before: State, after: State, edit tx: Tx) {
-    // A new table won't compile until it's listed here.
-    State {
-      labs,
-      managers,
-      standards,
-      certificates,
-      lines,
-      assessments,
-      rechecks,
-      findings,
-      renames: _,
-      untold: _,
-      rounds: _,
-    } = after
-
-    is_staff = tx.role >= staff_role
-    staff_keep_labs = labs.all_changes(before.labs, (_, _, _) => is_staff)
-      and managers.all_changes(before.managers, (_, _, _) => is_staff)
-    kept_staff_keep_labs =
-      tx.keeps_rule("only staff register labs and choose their managers", staff_keep_labs)
-    proved require kept_staff_keep_labs
-
-    // A seat opens the lab's rows to whoever holds it.
-    staff_stay_out = managers.all_changes(before.managers, ((_, id), _, now) => {
-      now is none or (tx.members.get(id)?.role else 0) < staff_role
-    })
-
-    kept_staff_stay_out = tx.keeps_rule("staff aren't appointed as managers", staff_stay_out)
-    proved require kept_staff_stay_out
-
-    register_grows = standards.all_changes(
-      before.standards,
-      (_, was, _) => is_staff and was is none,
-    ) and certificates.all_changes(before.certificates, (_, was, _) => is_staff and was is none)
-    kept_register_grows =
-      tx.keeps_rule("only staff add to the register, and nobody alters it", register_grows)
-    proved require kept_register_grows
-
-    newest_is_current = certificates.all_changes(
-      before.certificates,
-      ((standard, edition), was, _) => was is not none or edition == after.edition(standard),
-    )
-    kept_newest_is_current =
-      tx.keeps_rule("a new certificate becomes its standard's current one", newest_is_current)
-    proved require kept_newest_is_current
-
-    managers_keep_lines =
-      lines.all_changes(before.lines, ((lab, _), _, _) => after.is_manager(lab, tx.user_id))
-    kept_managers_keep_lines =
-      tx.keeps_rule("only a lab's managers change its lines", managers_keep_lines)
-    proved require kept_managers_keep_lines
-
-    // This has to hold for a line that's touched in either table. A rename computes nothing, so
-    // its line may still await a recheck.
-    is_assessed = lines.all_changes(
-      before.lines,
-      (key, _, _) => after.is_up_to_date(key, private_rows.read_as(key.0)),
-    )
-      and assessments.all_changes(
-        before.assessments,
-        (key, _, _) => after.is_up_to_date(key, private_rows.read_as(key.0)),
-      )
-    tx.guard_rule(
-      "a line is saved with a result from the current certificates",
-      is_assessed or is_one_rename(before, after),
-    )
-
-    others_keep_results = assessments.all_changes(before.assessments, (key, was, now) => {
-      reader = private_rows.read_as(key.0)
-      was == now
-        or lines.get(key) != before.lines.get(key)
-        or citations_in(was, reader) != citations_in(now, reader)
-    })
-
-    tx.guard_rule(
-      "a result changes only with its line or a certificate that it cites",
-      others_keep_results,
-    )
-
-    history_is_kept = findings.all_old_rows(before.findings, _ => false)
-      and rechecks.all_changes(before.rechecks, (_, _, now) => now is not none)
-    kept_history_is_kept = tx.keeps_rule("rechecks and their findings are kept", history_is_kept)
-    proved require kept_history_is_kept
-
-    // Counting is slow, so a batch's findings leave it to their recheck, whose counts have changed.
-    counts_add_up = rechecks.all_changes(before.rechecks, ((lab, id), was, now) => {
-      counts_in(now) == counts_in(was) or counts_in(now) == after.count_findings(lab, id)
-    })
-      and findings.all_changes(before.findings, ((lab, id, _), _, _) => {
-        counts = counts_in(rechecks.get((lab, id)))
-        counts != counts_in(before.rechecks.get((lab, id)))
-          or counts == after.count_findings(lab, id)
-      })
-
-    kept_counts_add_up =
-      tx.keeps_rule("a recheck's counts are those of its findings", counts_add_up)
-    proved require kept_counts_add_up
-
-    // The prover can't follow a batch's walk of the index, so this isn't proved.
-    none_left_behind = rechecks.all_changes(before.rechecks, ((lab, _), _, now) => {
-      reader = private_rows.read_as(lab)
-      recheck = now?.read(reader) else return false
-      recheck.finished_at is none or after.has_caught_up(recheck, reader)
-    })
-
-    tx.guard_rule("a finished recheck leaves no line on an older certificate", none_left_behind)
-
-    within_limit =
-      lines.all_changes(before.lines, ((lab, _), _, _) => lines.count_under(lab) <= 10_000)
-    tx.guard_rule(
-      "a lab has at most 10,000 lines",
-      within_limit,
-      message: "A lab may have up to 10,000 lines.",
-    )
-
-    // These would take too long to test at every change, so they're only proved.
-    if not tx.skips_proof {
-      proved require promises.saves_current_results(before, after)
-        or promises.only_renames_a_line(before, after)
-      proved require promises.saves_no_repeats(before, after)
-        or promises.only_renames_a_line(before, after)
-      proved require promises.records_what_it_saves(before, after)
-      proved require promises.rechecks_every_citing_lab(before, after)
-      proved require promises.only_corrections_go_back(before, after)
-      proved require promises.tells_new_managers(before, after)
-      proved require if promises.flags_follow_claims(before) { promises.flags_follow_claims(after) }
-      proved require if promises.labs_are_registered(before) { promises.labs_are_registered(after) }
-    }
-  }
-}
-
-// Whether a line and its assessment are both gone, or are both the reader's and cite the current
-// certificates.
-fn State.is_up_to_date(self, key: (Text, Text), reader: Reader) -> Bool {
-  match (@lines.get(key), @assessments.get(key)) {
-    (none, none) => true
-    (some(stored_line), some(stored_assessment)) => {
-      stored_line.read(reader) is some(line)
-        and stored_assessment.read(reader) is some(assessment)
-        and assessment.citations == @current_citations(line)
-    }
-    else => false
-  }
-}
-
-// Whether the only change to the lines and their assessments is that one pair has moved, as it was,
-// to an id that was free in its lab.
-fn is_one_rename(before: State, after: State) -> Bool {
-  var gone = List<(Text, Text)>(), added = List<(Text, Text)>()
-  _ = after.lines.all_changes(before.lines, (key, was, now) => {
-    if was is not none { gone.push(key) }
-    if now is not none { added.push(key) }
-    true
-  })
-
-  [from] = gone else return false
-  [to] = added else return false
-  from.0 == to.0
-    and after.lines.get(to) == before.lines.get(from)
-    and after.assessments.get(to) == before.assessments.get(from)
-    and not after.assessments.has(from)
-    and after.assessments.all_changes(before.assessments, (key, _, _) => key == from or key == to)
-}
-
-// Whether each of the reader's lines that cites the standard has a result from the recheck's
-// certificate, or from a later one.
-fn State.has_caught_up(self, recheck: Recheck, reader: Reader) -> Bool {
-  standard = recheck.standard
-  ((_, edition), _) =
-    @certificates.find(it => it.number, (standard, recheck.certificate)) else return false
-  @lines.all_with_key(it => it.cites, (standard, reader.owner)).keys().all(key => {
-    citations = citations_in(@assessments.get(key), reader) else return false
-    citations.any(used => used.standard == standard and used.edition >= edition)
-  })
-}
-
-fn citations_in(stored: Private<Assessment>?, reader: Reader) -> List<Citation>? {
-  (try (try stored).read(reader)).citations
-}
-
-fn counts_in(stored: Private<Recheck>?) -> Counts {
-  row = stored else return Counts {}
-  recheck = row.read(private_rows.read_as(row.owner)) else panic("it's read as its owner")
-  recheck.counts()
-}
