@@ -7,6 +7,10 @@ pub State is saved_state.Stored {
 
   // This runs after every change, whichever route or job made it. If a rule is broken, nothing is
   // saved.
+  //
+  // `guard_rule` and `keeps_rule` both test their rule here. The `proved require` after a
+  // `keeps_rule` never runs, and has `stet prove` show that no route or job can break that rule.
+  // Each has a line of its own, so that a proof which fails points to its rule.
   fn rules(before: State, after: State, edit tx: Tx) {
     // A new table won't compile until it's listed here, so that its rules aren't forgotten.
     State {
@@ -26,49 +30,50 @@ pub State is saved_state.Stored {
     } = after
 
     is_staff = tx.role >= staff_role
-    guard_and_prove(
-      edit tx,
+    var is_kept = tx.keeps_rule(
       "only staff register labs and choose their managers",
       staff_keep_labs(before, after, is_staff),
     )
-    guard_and_prove(
-      edit tx,
-      "staff aren't appointed as managers",
-      staff_stay_out(before, after, tx),
-    )
-    guard_and_prove(
-      edit tx,
+    proved require is_kept
+
+    is_kept = tx.keeps_rule("staff aren't appointed as managers", staff_stay_out(before, after, tx))
+    proved require is_kept
+
+    is_kept = tx.keeps_rule(
       "only staff add to the register, and nobody alters it",
       register_only_grows(before, after, is_staff),
     )
-    guard_and_prove(
-      edit tx,
+    proved require is_kept
+
+    is_kept = tx.keeps_rule(
       "a new certificate becomes its standard's current one",
       newest_is_current(before, after),
     )
+    proved require is_kept
 
-    guard_and_prove(
-      edit tx,
+    is_kept = tx.keeps_rule(
       "only a lab's managers change its lines",
       managers_keep_lines(before, after, tx.user_id),
     )
+    proved require is_kept
 
     // A rename computes nothing, so its line may still await a recheck.
     tx.guard_rule(
       "a line is saved with a result from the current certificates",
       touched_lines_are_up_to_date(before, after) or is_one_rename(before, after),
     )
+
     tx.guard_rule(
       "a result changes only with its line or a certificate that it cites",
       others_keep_results(before, after),
     )
 
-    guard_and_prove(edit tx, "rechecks and their findings are kept", history_is_kept(before, after))
-    guard_and_prove(
-      edit tx,
-      "a recheck's counts are those of its findings",
-      counts_add_up(before, after),
-    )
+    is_kept = tx.keeps_rule("rechecks and their findings are kept", history_is_kept(before, after))
+    proved require is_kept
+
+    is_kept =
+      tx.keeps_rule("a recheck's counts are those of its findings", counts_add_up(before, after))
+    proved require is_kept
 
     // The prover can't follow a batch's walk of the index, so this isn't proved.
     tx.guard_rule(
@@ -96,13 +101,6 @@ pub State is saved_state.Stored {
       proved require if promises.labs_are_registered(before) { promises.labs_are_registered(after) }
     }
   }
-}
-
-// Refuses a change that breaks the rule, as `guard_rule` does, and also has `stet prove` show that
-// no route or job makes one. `is_kept` is true in the tests that break a rule on purpose, too.
-inline fn guard_and_prove(edit tx: Tx, name: Literal, holds: Bool) {
-  is_kept = tx.keeps_rule(name, holds)
-  proved require is_kept
 }
 
 // Labs and the register.
