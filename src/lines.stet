@@ -18,6 +18,7 @@ import ./promises
 import ./renames
 import ./scope { Contribution, Contributions, Line, Source }
 import ./state { database, State }
+import ./walk
 
 pub fn add_routes(edit router: http.Router<Text>) {
   router.write("PUT /labs/:lab/lines/:line", save)
@@ -158,7 +159,7 @@ fn remove(caller: SignedIn<Text>, request: Request, lab: Str, line: Str) -> Resp
     _ = error.found(access.writer_for(state, tx, lab).line(state, line))
     state.lines.remove((lab, line))
     state.assessments.remove((lab, line))
-    renames.forget_line(edit state, lab, line)
+    walk.forget_line(edit state, lab, line)
     http.empty(204)
   })
 }

@@ -72,13 +72,14 @@ pub spec fn moves_a_line(
     }
 }
 
-// The id that the line has, whose finding has this key. It may have been renamed since the recheck
-// began.
-pub spec fn id_of_line(state: State, finding: (Text, Text, Text)) -> Text {
-  state.renames.row(finding)?.id else finding.2
+// The present id of the line at this place of a recheck. That's the place itself, unless the line
+// has been renamed since the recheck began.
+pub spec fn id_of_line(state: State, key: (Text, Text, Text)) -> Text {
+  (_, _, place) = key
+  state.renames.row(key)?.id else place
 }
 
-// Whether a recheck knows a line by this id, and by no other.
+// Whether the line with this id is at this place of a recheck, and is noted at no other.
 pub spec fn is_only_place(state: State, place: (Text, Text, Text), id: Text) -> Bool {
   id_of_line(state, place) == id and every other: (Text, Text, Text) {
     if other.0 == place.0
@@ -215,7 +216,7 @@ pub spec fn starts_a_recheck(
       and opened(after.rechecks.row(key)) is some(recheck)
       and recheck.standard == standard
       and recheck.certificate == certificate
-      and recheck.last_line == ""
+      and recheck.last_place == ""
       and recheck.finished_at is none
   }
 }

@@ -14,11 +14,10 @@ import ./access { Viewer }
 import ./inputs { Inputs }
 import ./notices
 import ./promises
-import ./renames
 import ./scope { Assessment, Line }
 import ./state { database, Finding, Recheck, State }
+import ./walk
 
-const batch_size = 25
 pub const max_labs_at_once = 16
 
 data NextBatch { lab: Text, recheck: Text }
@@ -102,22 +101,6 @@ fn recheck_of(state: State, viewer: Viewer, job: NextBatch) -> Recheck {
   viewer.recheck(state, job.recheck) else panic("rechecks are never removed")
 }
 
-// The next batch of places in the walk that may have a line which cites the recheck's standard.
-fn next_places(state: State, job: NextBatch, recheck: Recheck) -> List<Text> {
-  citing = state.lines.all_with_key(it => it.cites, (recheck.standard, job.lab))
-  renamed = state.renames.all().under((job.lab, job.recheck))
-  ids = citing.after((job.lab, recheck.last_line)).limit(batch_size).keys().map(key => key.1)
-  old_ids = renamed.after((job.lab, job.recheck, recheck.last_line))
-    .limit(batch_size)
-    .keys()
-    .map(key => key.2)
-
-  var places = (ids + old_ids).sorted()
-  places.dedup()
-  places.truncate(batch_size)
-  places
-}
-
 // The line at a place, with its id and its result, if there's one and it cites the standard.
 fn citing_line(
   state: State,
@@ -133,7 +116,7 @@ fn citing_line(
       and line.cites(standard)
   }
 
-  id = try renames.line_at(state, job.lab, job.recheck, place)
+  id = try walk.id_at(state, job.lab, job.recheck, place)
   (line, assessment) = viewer.line(state, id) else panic("it's in the index, or was renamed")
   is_citing = line.contributions.any(row => row.source is :cited(cited, _) and cited == standard)
   if is_citing { (id, line, assessment) } else { none }
@@ -146,7 +129,7 @@ fn compute_next_batch(job: jobs.Job<NextBatch>) -> List<Computed> {
 fn inputs_of_next_batch(state: State, job: NextBatch) -> List<Inputs> {
   viewer = access.viewer_for_recheck(job.lab)
   recheck = recheck_of(state, viewer, job)
-  next_places(state, job, recheck).filter_map(place => {
+  walk.next_places(state, job.lab, job.recheck, recheck).filter_map(place => {
     (_, line, _) = try citing_line(state, viewer, job, recheck.standard, place)
     inputs.of_line(state, line)
   })
@@ -194,14 +177,14 @@ fn save_batch(edit state: State, edit tx: Tx, job: NextBatch, computed: List<Com
 
   viewer = access.viewer_for_recheck(job.lab)
   var recheck = recheck_of(state, viewer, job)
-  places = next_places(state, job, recheck)
+  places = walk.next_places(state, job.lab, job.recheck, recheck)
   recompute(edit state, job, recheck.standard, places, computed)
-  if places.last() is some(last) { recheck.last_line = last }
+  if places.last() is some(last) { recheck.last_place = last }
 
   recheck.set_counts(state.count_findings(job.lab, job.recheck))
-  if next_places(state, job, recheck).is_empty() {
+  if walk.next_places(state, job.lab, job.recheck, recheck).is_empty() {
     recheck.finished_at = tx.now
-    _ = state.renames.remove_range(:under((job.lab, job.recheck)))
+    walk.end(edit state, job.lab, job.recheck)
     if state.has_news(job.lab, job.recheck) {
       notices.queue(edit state, edit tx, job.lab, job.recheck)
     }

@@ -4,6 +4,7 @@ import server/saved_state
 import ./budget { Outcome }
 import ./certified { Point, Value }
 import ./fixtures { amount, certify, line_citing, save_line }
+import ./renames
 import ./state { Certificate, Lab, Manager }
 
 fn expanded(outcome: Outcome?) -> Text { (outcome else panic("no point is cited")).expanded_text() }
@@ -45,7 +46,7 @@ fn finish(edit state: State, edit tx: Tx, job: NextBatch) {
 fn remove_line(edit state: State, id: Str) {
   state.lines.remove(("north", id))
   state.assessments.remove(("north", id))
-  renames.forget_line(edit state, "north", id)
+  walk.forget_line(edit state, "north", id)
 }
 
 fn findings_in(state: State) -> List<Finding> {

@@ -89,18 +89,20 @@ pub LineIndexes is store.Indexes<(Text, Text), Private<Line>> {
   }
 }
 
-// One lab's recheck for one new certificate. It takes lines in order of id, and has done those up
-// to `last_line`. A line that's renamed meanwhile counts as having its old id.
+// One lab's recheck for one new certificate. It has done the lines up to `last_place` in its walk,
+// which walk.stet explains.
 pub data Recheck {
   standard: Text,
   certificate: Text,
   started_at: Moment,
   finished_at: Moment? = none,
-  last_line: Text = "",
+  last_place: Text = "",
   recomputed: Int = 0,
   flagged: Int = 0,
   unsupported: Int = 0,
 }
+
+pub Recheck is store.Row { last_place as "last_line" }
 
 // How many findings a recheck has, and how many of those are flagged or unsupported.
 pub data Counts { recomputed: Int = 0, flagged: Int = 0, unsupported: Int = 0 }

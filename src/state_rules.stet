@@ -23,7 +23,7 @@ pub State is saved_state.Stored {
       rechecks: _,
       findings: _,
       // No rule that runs looks at these three, which only track work that's under way. The claims
-      // in renames.stet, notices.stet and deliveries.stet say how they change.
+      // in walk.stet, notices.stet and deliveries.stet say how they change.
       renames: _,
       untold: _,
       rounds: _,
