@@ -6,7 +6,7 @@ import json { Json }
 import server/jobs
 import server/saved_state { Tx }
 import ./access { Viewer }
-import ./state { database, State, Untold }
+import ./state { database, RecheckKey, RoundKey, SeatKey, State, Untold }
 
 // A job holds only ids, so that each try asks whether the manager may still see the lines.
 // Someone who's dismissed and appointed again may have a job left from before, so only the job of
@@ -26,10 +26,11 @@ pub fn queue(edit state: State, edit tx: Tx, lab: Str, recheck: Str) {
   claim state.untold.row((lab, recheck)) is not none
   claim state.untold.differs_only_at((old state).untold, (lab, recheck))
   claim identical(state, State { ..old state, untold: state.untold })
-  claim every key: (Text, Text) {
-    if key.0 == lab and state.managers.row(key) is not none {
+  claim every key: SeatKey {
+    (its_lab, manager) = key
+    if its_lab == lab and state.managers.row(key) is not none {
       any queue_notice(_, notice) returned _ {
-        notice.lab == lab and notice.recheck == recheck and notice.manager == key.1
+        notice.lab == lab and notice.recheck == recheck and notice.manager == manager
       }
     }
   }
@@ -43,24 +44,29 @@ pub fn queue(edit state: State, edit tx: Tx, lab: Str, recheck: Str) {
 // Call this in the change that makes someone the lab's manager, unless they already were.
 pub fn queue_untold(edit state: State, edit tx: Tx, lab: Str, manager: Str) {
   claim identical(state, State { ..old state, rounds: state.rounds })
-  claim every key: (Text, Text, Text) {
+  claim every key: RoundKey {
+    (its_lab, its_recheck, its_manager) = key
     (state.rounds.row(key) != (old state).rounds.row(key))
-      == (key.0 == lab and key.2 == manager and state.untold.row((lab, key.1)) is not none)
+      == (its_lab == lab
+        and its_manager == manager
+        and state.untold.row((lab, its_recheck)) is not none)
   }
 
-  claim every key: (Text, Text) {
-    if key.0 == lab and state.untold.row(key) is not none {
+  claim every key: RecheckKey {
+    (its_lab, its_recheck) = key
+    if its_lab == lab and state.untold.row(key) is not none {
       any queue_notice(_, notice) returned _ {
-        (notice.lab, notice.recheck, notice.manager) == (lab, key.1, manager)
-          and state.rounds.row((lab, key.1, manager)) == some(notice.round)
+        (notice.lab, notice.recheck, notice.manager) == (lab, its_recheck, manager)
+          and state.rounds.row((lab, its_recheck, manager)) == some(notice.round)
       }
     }
   }
 
   untold = state.untold.all().under(lab).keys()
   for done, (_, recheck) in untold {
-    invariant every key: (Text, Text, Text) {
-      if key.0 == lab and key.2 == manager and untold[..done].has((lab, key.1)) {
+    invariant every key: RoundKey {
+      (its_lab, its_recheck, its_manager) = key
+      if its_lab == lab and its_manager == manager and untold[..done].has((lab, its_recheck)) {
         state.rounds.row(key) != (old state).rounds.row(key)
       } else {
         state.rounds.row(key) == (old state).rounds.row(key)
@@ -68,9 +74,10 @@ pub fn queue_untold(edit state: State, edit tx: Tx, lab: Str, manager: Str) {
     }
 
     invariant every key in untold[..done] {
+      (_, its_recheck) = key
       any queue_notice(_, notice) returned _ {
-        (notice.lab, notice.recheck, notice.manager) == (lab, key.1, manager)
-          and state.rounds.row((lab, key.1, manager)) == some(notice.round)
+        (notice.lab, notice.recheck, notice.manager) == (lab, its_recheck, manager)
+          and state.rounds.row((lab, its_recheck, manager)) == some(notice.round)
       }
     }
 

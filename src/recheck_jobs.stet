@@ -15,7 +15,7 @@ import ./inputs { Inputs }
 import ./notices
 import ./promises
 import ./scope { Assessment, Line }
-import ./state { database, Finding, Recheck, State }
+import ./state { database, Finding, LineKey, PlaceKey, Recheck, RecheckKey, State }
 import ./walk
 
 pub const max_labs_at_once = 16
@@ -63,18 +63,19 @@ pub fn start(edit state: State, edit tx: Tx, standard: Str) -> Int {
 
   claim promises.only_starts_rechecks(old state, state)
   claim identical(state, State { ..old state, rechecks: state.rechecks })
-  claim every key: (Text, Text) {
+  claim every key: RecheckKey {
     if (old state).rechecks.row(key) is none and state.rechecks.row(key) is not none {
-      any queue_batch(_, job) returned _ { job.lab == key.0 and job.recheck == key.1 }
+      any queue_batch(_, job) returned _ { (job.lab, job.recheck) == key }
     }
   }
 
   certificate = state.current_certificate(standard) else panic("it was just added")
   citing =
     state.labs.all().keys().filter(lab => state.lines.count_by(it => it.cites, (standard, lab)) > 0)
-  prove every key: (Text, Text) {
-    if state.labs.row(key.0) is not none and promises.cites(state.lines.row(key), standard) {
-      citing.has(key.0)
+  prove every key: LineKey {
+    (lab, _) = key
+    if state.labs.row(lab) is not none and promises.cites(state.lines.row(key), standard) {
+      citing.has(lab)
     }
   }
 
@@ -170,9 +171,10 @@ fn save_batch(edit state: State, edit tx: Tx, job: NextBatch, computed: List<Com
   }
 
   // Only lines that cite the standard are recomputed.
-  claim every key: (Text, Text) {
+  claim every key: LineKey {
+    (lab, _) = key
     identical(state.assessments.row(key), (old state).assessments.row(key))
-      or key.0 == job.lab and job.is_for(state.lines.row(key), state)
+      or lab == job.lab and job.is_for(state.lines.row(key), state)
   }
 
   viewer = access.viewer_for_recheck(job.lab)
@@ -206,14 +208,16 @@ fn recompute(
   claim promises.saves_current_results(old state, state)
   claim promises.records_what_it_saves(old state, state)
   claim if promises.flags_follow_claims(old state) { promises.flags_follow_claims(state) }
-  claim every key: (Text, Text) {
+  claim every key: LineKey {
+    (lab, _) = key
     identical(state.assessments.row(key), (old state).assessments.row(key))
-      or key.0 == job.lab and promises.cites(state.lines.row(key), standard)
+      or lab == job.lab and promises.cites(state.lines.row(key), standard)
   }
 
-  claim every key: (Text, Text, Text) {
+  claim every key: PlaceKey {
+    (lab, recheck, _) = key
     identical(state.findings.row(key), (old state).findings.row(key))
-      or (key.0, key.1) == (job.lab, job.recheck) and (old state).findings.row(key) is none
+      or (lab, recheck) == (job.lab, job.recheck) and (old state).findings.row(key) is none
   }
 
   viewer = access.viewer_for_recheck(job.lab)
@@ -222,20 +226,20 @@ fn recompute(
     invariant promises.saves_current_results(old state, state)
     invariant promises.records_what_it_saves(old state, state)
     invariant if promises.flags_follow_claims(old state) { promises.flags_follow_claims(state) }
-    invariant every key: (Text, Text) {
+    invariant every key: LineKey {
+      (lab, id) = key
       identical(state.assessments.row(key), (old state).assessments.row(key))
-        or key.0 == job.lab
-          and promises.cites(state.lines.row(key), standard)
-          and every other: Text {
-            if promises.is_only_place(old state, (job.lab, job.recheck, other), key.1) {
-              state.findings.row((job.lab, job.recheck, other)) is not none
-            }
+        or lab == job.lab and promises.cites(state.lines.row(key), standard) and every other: Text {
+          if promises.is_only_place(old state, (job.lab, job.recheck, other), id) {
+            state.findings.row((job.lab, job.recheck, other)) is not none
           }
+        }
     }
 
-    invariant every key: (Text, Text, Text) {
+    invariant every key: PlaceKey {
+      (lab, recheck, _) = key
       identical(state.findings.row(key), (old state).findings.row(key))
-        or (key.0, key.1) == (job.lab, job.recheck)
+        or (lab, recheck) == (job.lab, job.recheck)
           and (old state).findings.row(key) is none
           and promises.is_only_place(old state, key, promises.id_of_line(old state, key))
     }
@@ -261,10 +265,11 @@ fn recompute(
       state.assessments.row((job.lab, id)),
       (old state).assessments.row((job.lab, id)),
     )
-    prove every key: (Text, Text, Text) {
+    prove every key: PlaceKey {
+      (_, _, other) = key
       if (old state).findings.row(key) is none
           and state.findings.row(key) is not none
-          and key.2 != place {
+          and other != place {
         promises.id_of_line(old state, key) != id
       }
     }

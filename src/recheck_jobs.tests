@@ -53,6 +53,10 @@ fn findings_in(state: State) -> List<Finding> {
   state.findings.all().values().map(stored => access.viewer_for_recheck("north").open(stored))
 }
 
+fn places_found(state: State) -> List<Text> {
+  state.findings.all().keys().map(((_, _, place)) => place)
+}
+
 test "a worker's answer never replaces a newer one" {
   expect overtaken_by(_ => {}) == ["4.0", "4.0"]
   expect overtaken_by(state => certify(edit state, "zener", "3")) == ["6.0", "6.0"]
@@ -184,7 +188,7 @@ test "a recheck has each line once, by its old id, wherever renames move it" {
   for (from, to) in moves { renames.move_line(edit state, "north", from, to) }
   finish(edit state, edit tx, job)
 
-  expect state.findings.all().keys().map(key => key.2) == ids
+  expect places_found(state) == ids
   expect findings_in(state)
     .all(found => (expanded(found.previous), expanded(found.outcome)) == ("2.0", "4.0"))
   viewer = access.viewer_for_recheck("north")
@@ -248,7 +252,8 @@ test "however lines are renamed, added and removed, a recheck misses none and re
     if found.quantity.starts_with("new") {
       expect expanded(found.previous) == "4.0"
     } else {
-      expect row.key().2 == found.quantity and expanded(found.previous) == "2.0"
+      (_, _, place) = row.key()
+      expect place == found.quantity and expanded(found.previous) == "2.0"
     }
   }
 
@@ -265,5 +270,5 @@ test "a line that's saved under the new id of a removed one doesn't take that on
   remove_line(edit state, "b")
   save_line(edit state, "b", line_citing(["zener"]))
   finish(edit state, edit tx, job)
-  expect state.findings.all().keys().map(key => key.2) == ["b"]
+  expect places_found(state) == ["b"]
 }

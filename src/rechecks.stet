@@ -79,8 +79,9 @@ fn download(caller: SignedIn<Text>, request: Request, lab: Str, recheck: Str) ->
     var sheet = csv.Writer.for_people(',', Column.all.map(column => column.format))
     sheet.write_row(Column.all.map(column => "{column.name}"))
     for row in state.findings.all().under((lab, recheck)) {
+      (_, _, line) = row.key()
       finding = viewer.open(row.value())
-      sheet.write_row(Column.all.map(column => cell(column, row.key().2, finding)))
+      sheet.write_row(Column.all.map(column => cell(column, line, finding)))
     }
 
     sheets.download("recheck-{recheck}.csv", sheet)

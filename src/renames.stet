@@ -1,6 +1,6 @@
 // Moving a line to a new id.
 import ./promises
-import ./state { State }
+import ./state { PlaceKey, State }
 import ./walk
 
 // The line takes its result along as it is, even one that awaits a recheck.
@@ -10,17 +10,19 @@ pub fn move_line(edit state: State, lab: Str, from: Str, to: Str) {
   claim promises.only_renames_a_line(old state, state)
 
   // The harm: a recheck that's under way never loses the line, or finds it in another's place.
-  claim every place: (Text, Text, Text) {
-    if place.0 == lab
-        and walk.is_under_way(state, (lab, place.1))
+  claim every place: PlaceKey {
+    (its_lab, recheck, _) = place
+    if its_lab == lab
+        and walk.is_under_way(state, (lab, recheck))
         and promises.is_only_place(old state, place, from) {
       promises.id_of_line(state, place) == to
     }
   }
 
-  claim every place: (Text, Text, Text) {
+  claim every place: PlaceKey {
+    (its_lab, _, _) = place
     identical(state.renames.row(place), (old state).renames.row(place))
-      or place.0 == lab and promises.id_of_line(old state, place) == from
+      or its_lab == lab and promises.id_of_line(old state, place) == from
   }
 
   line = state.lines.get((lab, from)) else panic("it's required")

@@ -13,7 +13,7 @@ import ./names { Code, Label }
 import ./paging { Page, Wanted }
 import ./promises
 import ./recheck_jobs
-import ./state { database, Certificate, Standard, State }
+import ./state { database, Certificate, CertificateKey, Standard, State }
 
 pub fn add_routes(edit router: http.Router<Text>) {
   // The longest points take about 80 KB.
@@ -167,13 +167,15 @@ fn is_superseded(state: State, standard: Str, date: time.Date) -> Bool {
 
   history = state.certificates.all().under(standard).values()
   replaced = Set.of(history.filter_map(certificate => certificate.replaces))
-  prove every key: (Text, Int) {
-    if key.0 == standard and state.certificates.row(key) is some(stored) { history.has(stored) }
+  prove every key: CertificateKey {
+    if promises.is_edition_of(key, standard) and state.certificates.row(key) is some(stored) {
+      history.has(stored)
+    }
   }
 
   prove every listed in history {
-    any key: (Text, Int) {
-      key.0 == standard and state.certificates.row(key) == some(listed)
+    any key: CertificateKey {
+      promises.is_edition_of(key, standard) and state.certificates.row(key) == some(listed)
     }
   }
 

@@ -13,14 +13,25 @@ import ./number { Positive }
 import ./promises
 import ./scope { Assessment, Citation, Line }
 
+// The tables' keys. A place is where a line is in a recheck's walk, which walk.stet explains.
+pub type SeatKey = (Text, Text)         // lab and member
+pub type CertificateKey = (Text, Int)   // standard and edition
+pub type LineKey = (Text, Text)         // lab and line
+pub type RecheckKey = (Text, Text)      // lab and recheck
+pub type PlaceKey = (Text, Text, Text)  // lab, recheck and place
+pub type RoundKey = (Text, Text, Text)  // lab, recheck and manager
+
 pub data Lab { name: Label }
 
 // A member's seat as a lab's quality manager. The key says all that there is to say.
 pub data Manager {}
 pub data ManagerIndexes { member: store.Index<Text> }
 
-pub ManagerIndexes is store.Indexes<(Text, Text), Manager> {
-  fn add_keys(edit self, key: (Text, Text), _manager: Manager) { @member.add(key.1) }
+pub ManagerIndexes is store.Indexes<SeatKey, Manager> {
+  fn add_keys(edit self, key: SeatKey, _manager: Manager) {
+    (_, member) = key
+    @member.add(member)
+  }
 }
 
 // The unit never changes, so that a budget's sensitivity suits each of the standard's certificates.
@@ -57,34 +68,39 @@ data CertificateV1 {
 
 pub CertificateV1 is store.Row
 
+// `number` is by standard and number.
 pub data CertificateIndexes { number: store.Index<(Text, Text)> }
 
-pub CertificateIndexes is store.Indexes<(Text, Int), Certificate> {
-  fn add_keys(edit self, key: (Text, Int), certificate: Certificate) {
-    @number.add_unique((key.0, certificate.number))
+pub CertificateIndexes is store.Indexes<CertificateKey, Certificate> {
+  fn add_keys(edit self, key: CertificateKey, certificate: Certificate) {
+    (standard, _) = key
+    @number.add_unique((standard, certificate.number))
   }
 }
 
-pub type Certificates = store.Table<(Text, Int), Certificate, store.InMemory, CertificateIndexes>
+pub type Certificates = store.Table<CertificateKey, Certificate, store.InMemory, CertificateIndexes>
 
 // `cites` is by standard and lab.
 pub data LineIndexes { cites: store.Index<(Text, Text)> }
 
-pub LineIndexes is store.Indexes<(Text, Text), Private<Line>> {
-  fn add_keys(edit self, key: (Text, Text), stored: Private<Line>) {
+pub LineIndexes is store.Indexes<LineKey, Private<Line>> {
+  fn add_keys(edit self, key: LineKey, stored: Private<Line>) {
     claim every other: (Text, Text) {
+      ((lab, _), (standard, other_lab)) = (key, other)
       @cites.has(other)
-        == ((old @cites).has(other) or other.1 == key.0 and promises.cites(some(stored), other.0))
+        == ((old @cites).has(other) or other_lab == lab and promises.cites(some(stored), standard))
     }
 
+    (lab, _) = key
     cited = stored.read_for_index(@cites).cited()
     for done, standard in cited {
       invariant every other: (Text, Text) {
+        (other_standard, other_lab) = other
         @cites.has(other)
-          == ((old @cites).has(other) or other.1 == key.0 and cited[..done].has(other.0))
+          == ((old @cites).has(other) or other_lab == lab and cited[..done].has(other_standard))
       }
 
-      @cites.add((standard, key.0))
+      @cites.add((standard, lab))
     }
   }
 }
@@ -120,9 +136,10 @@ pub fn Recheck.set_counts(edit self, counts: Counts) {
 // `unfinished` is by lab.
 pub data RecheckIndexes { unfinished: store.Index<Text> }
 
-pub RecheckIndexes is store.Indexes<(Text, Text), Private<Recheck>> {
-  fn add_keys(edit self, key: (Text, Text), stored: Private<Recheck>) {
-    if stored.read_for_index(@unfinished).finished_at is none { @unfinished.add(key.0) }
+pub RecheckIndexes is store.Indexes<RecheckKey, Private<Recheck>> {
+  fn add_keys(edit self, key: RecheckKey, stored: Private<Recheck>) {
+    (lab, _) = key
+    if stored.read_for_index(@unfinished).finished_at is none { @unfinished.add(lab) }
   }
 }
 
@@ -132,9 +149,10 @@ pub data Rename { id: Text }
 // `line` is by lab, the id that the line has now, and recheck.
 pub data RenameIndexes { line: store.Index<(Text, Text, Text)> }
 
-pub RenameIndexes is store.Indexes<(Text, Text, Text), Rename> {
-  fn add_keys(edit self, key: (Text, Text, Text), rename: Rename) {
-    @line.add_unique((key.0, rename.id, key.1))
+pub RenameIndexes is store.Indexes<PlaceKey, Rename> {
+  fn add_keys(edit self, key: PlaceKey, rename: Rename) {
+    (lab, recheck, _) = key
+    @line.add_unique((lab, rename.id, recheck))
   }
 }
 
@@ -159,43 +177,48 @@ pub data Finding {
 // flagged or unsupported before.
 pub type News = flagged | unsupported | cleared
 
-// Each kind of news has an index, by lab and recheck.
+// Each kind of news has an index.
 pub data FindingIndexes {
-  flagged: store.Index<(Text, Text)>,
-  unsupported: store.Index<(Text, Text)>,
-  cleared: store.Index<(Text, Text)>,
+  flagged: store.Index<RecheckKey>,
+  unsupported: store.Index<RecheckKey>,
+  cleared: store.Index<RecheckKey>,
 }
 
-pub FindingIndexes is store.Indexes<(Text, Text, Text), Private<Finding>> {
-  fn add_keys(edit self, key: (Text, Text, Text), stored: Private<Finding>) {
-    claim every other: (Text, Text) {
+pub FindingIndexes is store.Indexes<PlaceKey, Private<Finding>> {
+  fn add_keys(edit self, key: PlaceKey, stored: Private<Finding>) {
+    claim every other: RecheckKey {
       @flagged.has(other)
-        == ((old @flagged).has(other) or other == (key.0, key.1) and promises.flags(some(stored)))
+        == ((old @flagged).has(other) or other == recheck_key(key) and promises.flags(some(stored)))
     }
 
-    claim every other: (Text, Text) {
+    claim every other: RecheckKey {
       @unsupported.has(other)
         == ((old @unsupported).has(other)
-          or other == (key.0, key.1) and promises.is_unsupported(some(stored)))
+          or other == recheck_key(key) and promises.is_unsupported(some(stored)))
     }
 
-    claim every other: (Text, Text) {
+    claim every other: RecheckKey {
       @cleared.has(other)
-        == ((old @cleared).has(other) or other == (key.0, key.1) and promises.clears(some(stored)))
+        == ((old @cleared).has(other)
+          or other == recheck_key(key) and promises.clears(some(stored)))
     }
 
     finding = stored.read_for_index(@flagged)
-    outcome = finding.outcome else return @unsupported.add((key.0, key.1))
+    outcome = finding.outcome else return @unsupported.add(recheck_key(key))
     if outcome.is_flagged {
-      @flagged.add((key.0, key.1))
+      @flagged.add(recheck_key(key))
     } else if finding.previous?.is_flagged != false {
-      @cleared.add((key.0, key.1))
+      @cleared.add(recheck_key(key))
     }
   }
 }
 
-pub type Findings =
-  store.Table<(Text, Text, Text), Private<Finding>, store.InMemory, FindingIndexes>
+fn recheck_key(place: PlaceKey) -> RecheckKey {
+  (lab, recheck, _) = place
+  (lab, recheck)
+}
+
+pub type Findings = store.Table<PlaceKey, Private<Finding>, store.InMemory, FindingIndexes>
 
 // A recheck whose mail the relay has yet to accept for any manager. The key says all there is.
 pub data Untold {}
@@ -205,35 +228,28 @@ pub const staff_role = 1
 
 pub type State {
   pub labs: store.Table<Text, Lab> = store.Table(),
-
-  // By lab and member.
-  pub managers: store.Table<(Text, Text), Manager, store.InMemory, ManagerIndexes> = store.Table(),
-
+  pub managers: store.Table<SeatKey, Manager, store.InMemory, ManagerIndexes> = store.Table(),
   pub standards: store.Table<Text, Standard> = store.Table(),
 
-  // By standard and edition. A standard's first certificate is edition 1.
-  pub certificates: store.Table<(Text, Int), Certificate, store.InMemory, CertificateIndexes> =
+  // A standard's first certificate is edition 1.
+  pub certificates: Certificates = store.Table(),
+
+  // These two are apart so that a recheck doesn't rewrite whole budgets.
+  pub lines: store.Table<LineKey, Private<Line>, store.InMemory, LineIndexes> = store.Table(),
+  pub assessments: store.Table<LineKey, Private<Assessment>> = store.Table(),
+
+  pub rechecks: store.Table<RecheckKey, Private<Recheck>, store.InMemory, RecheckIndexes> =
     store.Table(),
+  pub findings: Findings = store.Table(),
 
-  // Both are by lab and line. They're apart so that a recheck doesn't rewrite whole budgets.
-  pub lines: store.Table<(Text, Text), Private<Line>, store.InMemory, LineIndexes> = store.Table(),
-  pub assessments: store.Table<(Text, Text), Private<Assessment>> = store.Table(),
+  // Only unfinished rechecks have rows here.
+  pub renames: store.Table<PlaceKey, Rename, store.InMemory, RenameIndexes> = store.Table(),
 
-  // By lab and recheck, and then by line.
-  pub rechecks: store.Table<(Text, Text), Private<Recheck>, store.InMemory, RecheckIndexes> =
-    store.Table(),
-  pub findings: store.Table<(Text, Text, Text), Private<Finding>, store.InMemory, FindingIndexes> =
-    store.Table(),
+  // Rechecks that finished before there was this table aren't in it.
+  pub untold: store.Table<RecheckKey, Untold> = store.Table(),
 
-  // By lab, unfinished recheck and the line's old id.
-  pub renames: store.Table<(Text, Text, Text), Rename, store.InMemory, RenameIndexes> =
-    store.Table(),
-
-  // By lab and recheck. Rechecks that finished before there was this table aren't in it.
-  pub untold: store.Table<(Text, Text), Untold> = store.Table(),
-
-  // How many appointments have queued a mail, by lab, recheck and manager.
-  pub rounds: store.Table<(Text, Text, Text), Int> = store.Table(),
+  // How many appointments have queued a recheck's mail for a manager.
+  pub rounds: store.Table<RoundKey, Int> = store.Table(),
 }
 
 pub State is store.Tables
@@ -285,11 +301,8 @@ pub fn State.has_news(self, lab: Str, recheck: Str) -> Bool {
   News.all.any(news => @count_news(lab, recheck, news) > 0)
 }
 
-type FindingsByIndex = store.Iter<(
-  Text,
-  Text,
-  Text,
-), Private<Finding>, store.InMemory, store.ByIndex<(Text, Text, Text)>>
+type FindingsByIndex =
+  store.Iter<PlaceKey, Private<Finding>, store.InMemory, store.ByIndex<PlaceKey>>
 
 pub fn State.findings_with(self, lab: Str, recheck: Str, news: News) -> FindingsByIndex {
   match news {

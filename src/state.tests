@@ -110,7 +110,7 @@ test "only a lab's managers change its lines" {
 
 test "a line is saved with a result from the current certificates" {
   rule = "a line is saved with a result from the current certificates"
-  key: (Text, Text) = ("north", "volts")
+  key: LineKey = ("north", "volts")
   line = line_citing(["shunt"])
   expect broken_rule("ann", state => state.lines.put(key, Private("north", line))) == rule
   expect broken_rule("ann", state => state.lines.put(key, Private("south", line_citing(["zener"]))))
@@ -120,7 +120,7 @@ test "a line is saved with a result from the current certificates" {
 }
 
 test "a line keeps an older result only in a rename that changes nothing else" {
-  key: (Text, Text) = ("north", "dcv")
+  key: LineKey = ("north", "dcv")
   line = line_citing(["zener"])
   stricter = Line { ..line, accredited: amount("1") }
   var before = example(), tx = saved_state.fake_tx("ann", Moment.epoch())

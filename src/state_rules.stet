@@ -142,7 +142,7 @@ fn touched_lines_are_up_to_date(before: State, after: State) -> Bool {
 
 // Whether a line and its assessment are both gone, or are both their lab's and cite the current
 // certificates.
-fn State.is_up_to_date(self, key: (Text, Text)) -> Bool {
+fn State.is_up_to_date(self, key: LineKey) -> Bool {
   (lab, _) = key
   reader = private_rows.read_as(lab)
   match (@lines.get(key), @assessments.get(key)) {
@@ -172,8 +172,8 @@ fn is_one_rename(before: State, after: State) -> Bool {
 
 // Returns the keys of the lines that were removed, and of those that were added. An edited line is
 // in both lists.
-fn changed_lines(before: State, after: State) -> (List<(Text, Text)>, List<(Text, Text)>) {
-  var gone = List<(Text, Text)>(), added = List<(Text, Text)>()
+fn changed_lines(before: State, after: State) -> (List<LineKey>, List<LineKey>) {
+  var gone = List<LineKey>(), added = List<LineKey>()
 
   // This is only called to visit the changed rows. Each one passes, so its answer is always true.
   _ = after.lines.all_changes(before.lines, (key, was, now) => {

@@ -5,7 +5,7 @@
 // *place* in the walk, and is what its finding is saved under. Any other line's place is its id.
 // The `renames` table notes the places that differ, and no other module's code uses it.
 import ./promises
-import ./state { Recheck, Rename, State }
+import ./state { PlaceKey, Recheck, RecheckKey, Rename, State }
 
 const batch_size = 25
 
@@ -48,33 +48,37 @@ fn place_of(state: State, lab: Str, recheck: Str, id: Str) -> Text {
 // Call this as a line is renamed, so that it keeps its place in each recheck that's under way.
 pub fn follow_rename(edit state: State, lab: Str, from: Str, to: Str) {
   claim identical(state, State { ..old state, renames: state.renames })
-  claim every place: (Text, Text, Text) {
-    if place.0 == lab
-        and is_under_way(state, (lab, place.1))
+  claim every place: PlaceKey {
+    (its_lab, recheck, _) = place
+    if its_lab == lab
+        and is_under_way(state, (lab, recheck))
         and promises.is_only_place(old state, place, from) {
       promises.id_of_line(state, place) == to
     }
   }
 
-  claim every place: (Text, Text, Text) {
+  claim every place: PlaceKey {
+    (its_lab, _, _) = place
     identical(state.renames.row(place), (old state).renames.row(place))
-      or place.0 == lab and promises.id_of_line(old state, place) == from
+      or its_lab == lab and promises.id_of_line(old state, place) == from
   }
 
   under_way = state.rechecks.all_with_key(it => it.unfinished, lab).keys()
   for done, (_, recheck) in under_way {
-    invariant every key: (Text, Text, Text) {
-      if key.0 == lab
-          and under_way[..done].has((lab, key.1))
+    invariant every key: PlaceKey {
+      (its_lab, its_recheck, _) = key
+      if its_lab == lab
+          and under_way[..done].has((lab, its_recheck))
           and promises.is_only_place(old state, key, from) {
         promises.id_of_line(state, key) == to
       }
     }
 
-    invariant every key: (Text, Text, Text) {
+    invariant every key: PlaceKey {
+      (its_lab, its_recheck, _) = key
       identical(state.renames.row(key), (old state).renames.row(key))
-        or key.0 == lab
-          and under_way[..done].has((lab, key.1))
+        or its_lab == lab
+          and under_way[..done].has((lab, its_recheck))
           and promises.id_of_line(old state, key) == from
     }
 
@@ -100,6 +104,6 @@ pub fn end(edit state: State, lab: Str, recheck: Str) {
   _ = state.renames.remove_range(:under((lab, recheck)))
 }
 
-pub spec fn is_under_way(state: State, key: (Text, Text)) -> Bool {
+pub spec fn is_under_way(state: State, key: RecheckKey) -> Bool {
   promises.opened(state.rechecks.row(key)) is some(recheck) and recheck.finished_at is none
 }
