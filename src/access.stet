@@ -8,9 +8,9 @@ import ./scope { Assessment, Line }
 import ./state { Recheck, State }
 
 // The register of standards is open to every lab, and closed to a manager who has left them all.
-pub fn permit_register(state: State, viewer: MaybeStaff<Text>) {
-  is_manager = state.managers.count_by(it => it.member, viewer.caller.id) > 0
-  if viewer.staff is none and not is_manager { fail error.forbidden() }
+pub fn permit_register(state: State, caller: MaybeStaff<Text>) {
+  is_manager = state.managers.count_by(it => it.member, caller.caller.id) > 0
+  if caller.staff is none and not is_manager { fail error.forbidden() }
 }
 
 // The right to read one lab's rows.

@@ -176,7 +176,8 @@ fn effective_freedom(parts: [Share], variance: Fraction) -> Freedom {
   :finite(variance.squared().over(sum.times(one_degree)).rounded_down())
 }
 
-// What the claims mean.
+// What the claims mean. They don't use the code's constants for their powers of ten, so that a slip
+// in one of those can't change both.
 
 pub spec fn Outcome.is_right_for(self, terms: [Term]) -> Bool {
   opaque
@@ -196,12 +197,15 @@ spec fn total_variance(parts: [ExactShare]) -> Ratio {
   total_variance(parts[..parts.size - 1]).plus(last.variance)
 }
 
+// The expanded uncertainty's square, before rounding. Going from a term's steps of 10^-80 to steps
+// of 10^-125 multiplies an uncertainty by 10^45, and so its square by 10^90.
 spec fn expanded_square(terms: [Term], factor: Int) -> Ratio {
   total_variance(exact_shares(terms))
     .times(ratio(big.power(10, 90), 1))
     .times(ratio(factor * factor, 1))
 }
 
+// Going from a Number's steps of 10^-40 to steps of 10^-127 multiplies it by 10^87.
 spec fn in_expanded_steps(accredited: Number) -> Int {
   accredited.units.value() * big.power(10, 87)
 }
@@ -218,6 +222,7 @@ spec fn is_effective_freedom(freedom: Freedom, parts: [ExactShare]) -> Bool {
   all_infinite = every part in parts { part.freedom is :infinite }
   :finite(whole) = freedom else return all_infinite
 
+  // `spread` divides by degrees in steps of 10^-40, and 10^40 turns those into whole ones.
   exact = total_variance(parts).squared().over(spread(parts).times(ratio(big.power(10, 40), 1)))
   not all_infinite and exact.rounds_down_to(whole.value())
 }

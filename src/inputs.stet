@@ -23,7 +23,7 @@ pub fn of_line(state: State, line: Line) -> Inputs {
   }
 
   claim names_missing_points(result.missing_points, state.certificates, line)
-  claim (result.terms is none) == lacks_a_point(state.certificates, line)
+  claim (result.terms is none) == has_an_uncertified_row(state.certificates, line)
   claim result.accredited == line.accredited
 
   rows = line.contributions
@@ -43,7 +43,7 @@ pub fn of_line(state: State, line: Line) -> Inputs {
 }
 
 fn missing_point(state: State, contribution: Contribution) -> Text? {
-  claim (result is not none) == cites_a_missing_point(state.certificates, contribution)
+  claim (result is not none) == is_uncertified(state.certificates, contribution)
   claim if result is some(name) { is_named(contribution, name) }
 
   :cited(standard, point) = contribution.source else return none
@@ -52,7 +52,7 @@ fn missing_point(state: State, contribution: Contribution) -> Text? {
 }
 
 fn terms_of(state: State, rows: [Contribution]) -> List<Term>? {
-  claim (result is none) == any row in rows { cites_a_missing_point(state.certificates, row) }
+  claim (result is none) == any row in rows { is_uncertified(state.certificates, row) }
   claim if result is some(terms) {
     terms.size == rows.size
       and every at, term in terms { current_term(state.certificates, rows[at]) == some(term) }
@@ -101,11 +101,11 @@ pub spec fn is_current(assessment: Assessment, certificates: Certificates, line:
   }
 
   claim if result {
-    (assessment.outcome is none) == lacks_a_point(certificates, line)
+    (assessment.outcome is none) == has_an_uncertified_row(certificates, line)
   }
 
   if not names_missing_points(assessment.missing_points, certificates, line) { return false }
-  if lacks_a_point(certificates, line) { return assessment.outcome is none }
+  if has_an_uncertified_row(certificates, line) { return assessment.outcome is none }
   assessment.outcome is some(outcome)
     and current_terms(certificates, line.contributions) is some(terms)
     and outcome.is_right_for(terms)
@@ -125,9 +125,8 @@ pub spec fn Inputs.lead_to(self, assessment: Assessment) -> Bool {
 spec fn names_missing_points(names: [Text], certificates: Certificates, line: Line) -> Bool {
   is_ordered = every at in 1..names.size { names[at - 1] < names[at] }
   is_ordered and every name: Text {
-    names.has(name) == any row in line.contributions {
-      cites_a_missing_point(certificates, row) and is_named(row, name)
-    }
+    names.has(name)
+      == any row in line.contributions { is_uncertified(certificates, row) and is_named(row, name) }
   }
 }
 
@@ -139,12 +138,13 @@ spec fn is_named(contribution: Contribution, name: Text) -> Bool {
   }
 }
 
-pub spec fn lacks_a_point(certificates: Certificates, line: Line) -> Bool {
-  any row in line.contributions { cites_a_missing_point(certificates, row) }
+pub spec fn has_an_uncertified_row(certificates: Certificates, line: Line) -> Bool {
+  any row in line.contributions { is_uncertified(certificates, row) }
 }
 
-// Whether the current certificate gives the row no uncertainty, whatever the reason.
-spec fn cites_a_missing_point(certificates: Certificates, contribution: Contribution) -> Bool {
+// Whether the current certificate gives the row no uncertainty: it lacks the row's point, or has
+// points and the row names none.
+spec fn is_uncertified(certificates: Certificates, contribution: Contribution) -> Bool {
   current_term(certificates, contribution) is none
 }
 

@@ -30,9 +30,9 @@ fn register(caller: Staff<Text>, request: Request, new: NewLab) -> Response {
 }
 
 // Staff see every lab, and a manager sees their own.
-fn list(viewer: MaybeStaff<Text>, request: Request, wanted: Wanted) -> Page<LabView> {
+fn list(caller: MaybeStaff<Text>, request: Request, wanted: Wanted) -> Page<LabView> {
   database.read(request, state => {
-    if viewer.staff is not none {
+    if caller.staff is not none {
       labs = state.labs.all()
       return paging.reply(labs.page(wanted.from, wanted.limit, (id, lab) => LabView {
         id,
@@ -40,7 +40,7 @@ fn list(viewer: MaybeStaff<Text>, request: Request, wanted: Wanted) -> Page<LabV
       }))
     }
 
-    seats = state.managers.all_with_key(it => it.member, viewer.caller.id)
+    seats = state.managers.all_with_key(it => it.member, caller.caller.id)
     paging.reply(seats.page(wanted.from, wanted.limit, ((id, _), _) => {
       lab = state.labs.get(id) else panic("labs are never removed")
       LabView { id, name: lab.name }

@@ -20,13 +20,13 @@ pub spec fn saves_current_results(before: State, after: State) -> Bool {
 
 // The harm: a line that's saved or recomputed never has a result, and so never passes, while it
 // cites an uncertainty that the current certificate doesn't give.
-pub proof fn no_result_rests_on_a_missing_point(before: State, after: State, key: LineKey) {
+pub proof fn no_result_rests_on_an_uncertified_row(before: State, after: State, key: LineKey) {
   require saves_current_results(before, after)
   require after.lines.row(key) != before.lines.row(key)
     or after.assessments.row(key) != before.assessments.row(key)
   claim if opened(after.lines.row(key)) is some(line) {
     opened(after.assessments.row(key)) is some(assessment)
-      and (assessment.outcome is none) == inputs.lacks_a_point(after.certificates, line)
+      and (assessment.outcome is none) == inputs.has_an_uncertified_row(after.certificates, line)
   }
 }
 
@@ -187,6 +187,8 @@ pub spec fn labs_are_registered(state: State) -> Bool {
   }
 }
 
+pub proof fn labs_are_registered_on_a_new_server() { claim labs_are_registered(State {}) }
+
 // Each flag was decided against the claim that's stored with it, which is the one that's shown.
 pub spec fn flags_follow_claims(state: State) -> Bool {
   in_lines = every key: LineKey {
@@ -204,9 +206,7 @@ pub spec fn flags_follow_claims(state: State) -> Bool {
   }
 }
 
-pub proof fn both_hold_on_a_new_server() {
-  claim labs_are_registered(State {}), flags_follow_claims(State {})
-}
+pub proof fn flags_follow_claims_on_a_new_server() { claim flags_follow_claims(State {}) }
 
 pub spec fn starts_rechecks(
   before: State,

@@ -118,9 +118,9 @@ fn register(caller: Staff<Text>, request: Request, new: StandardBody) -> Respons
   })
 }
 
-fn list(viewer: MaybeStaff<Text>, request: Request, wanted: Wanted) -> Page<StandardBody> {
+fn list(caller: MaybeStaff<Text>, request: Request, wanted: Wanted) -> Page<StandardBody> {
   database.read(request, state => {
-    access.permit_register(state, viewer)
+    access.permit_register(state, caller)
     paging.reply(state.standards.all().page(wanted.from, wanted.limit, (id, standard) => {
       current = state.current_certificate(id) else panic("a standard starts with a certificate")
       StandardBody { id, name: standard.name, unit: standard.unit, certificate: body_of(current) }
@@ -188,13 +188,13 @@ fn is_superseded(state: State, standard: Str, date: time.Date) -> Bool {
 
 // The newest is first.
 fn list_certificates(
-  viewer: MaybeStaff<Text>,
+  caller: MaybeStaff<Text>,
   request: Request,
   standard: Str,
   wanted: Wanted,
 ) -> Page<CertificateBody> {
   database.read(request, state => {
-    access.permit_register(state, viewer)
+    access.permit_register(state, caller)
     if not state.standards.has(standard) { fail error.not_found() }
     history = state.certificates.all().under(standard).reversed()
     paging.reply(history.page(wanted.from, wanted.limit, (_, certificate) => body_of(certificate)))
