@@ -1,11 +1,8 @@
 #!/usr/bin/env python3
-"""Runs the built server with a lab of 10,000 lines, kills it partway through a recheck, and checks
-the download against exact fractions. Then it corrects the certificate, and checks the mail against
-the download, and renames every line as another recheck runs. Then their standard gains points.
-A new manager gets 1,000 mails that had reached nobody. Another lab's lines have printed forms and
-cite points, some of which are then dropped.
-The argument is how many lines of each lab have the largest budget."""
+"""Runs the built server at full size. `main`, at the end, lists the stories in their order.
+The argument is how many lines of each large lab have the largest budget."""
 import csv, http.client, io, json, os, random, re, subprocess, sys, time
+from collections import namedtuple
 from concurrent.futures import ThreadPoolExecutor
 from fractions import Fraction
 
@@ -19,7 +16,45 @@ AMOUNTS = ["standard_uncertainty", "expanded_uncertainty", "half_width"]
 SQUARED_DIVISORS = {"rectangular": 3, "triangular": 6, "u_shaped": 2}
 PASSWORD = "a long password"
 rng = random.Random(1)
+began = time.monotonic()
+server = None  # the process that's running now
+staff = None  # the body's token
 
+
+# The server and its log.
+
+def start():
+    global server
+    settings = dict(ADMIN_EMAIL="staff@example.com", ADMIN_PASSWORD=PASSWORD, SMTP="log",
+                    MAIL_FROM="rechecks@example.com")
+    server = subprocess.Popen([os.environ["PROGRAM"]], env=os.environ | settings,
+                              stdout=subprocess.PIPE, stderr=open("server.log", "a"))
+    assert server.stdout.readline(), log()
+
+
+def log():
+    with open("server.log") as file:
+        return file.read()
+
+
+def mail_since(seen):
+    """Another core may log a request between two lines of a mail, so this leaves those out."""
+    return "".join(line for line in log()[seen:].splitlines(True) if " mail: " in line)
+
+
+def wait_for(find):
+    deadline = time.monotonic() + 300
+    while not (found := find()):
+        assert server.poll() is None and time.monotonic() < deadline, log()[-2000:]
+        time.sleep(0.02)
+    return found
+
+
+def report(step):
+    print(f"{time.monotonic() - began:5.1f} s  {step}", flush=True)
+
+
+# Requests.
 
 def call(token, method, path, body=None, status=(200, 201, 204)):
     connection = http.client.HTTPConnection("127.0.0.1", int(os.environ["PORT"]), timeout=60)
@@ -34,45 +69,71 @@ def call(token, method, path, body=None, status=(200, 201, 204)):
     return json.loads(text) if text.startswith("{") else text
 
 
-def wait_for(find):
-    deadline = time.monotonic() + 300
-    while not (found := find()):
-        assert server.poll() is None and time.monotonic() < deadline, log()[-2000:]
-        time.sleep(0.02)
-    return found
-
-
-def log():
-    with open("server.log") as file:
-        return file.read()
-
-
-def mail_since(seen):
-    """Another core may log a request between two lines of a mail, so this leaves those out."""
-    return "".join(line for line in log()[seen:].splitlines(True) if " mail: " in line)
-
-
-def start():
-    settings = dict(ADMIN_EMAIL="staff@example.com", ADMIN_PASSWORD=PASSWORD, SMTP="log",
-                    MAIL_FROM="rechecks@example.com")
-    process = subprocess.Popen([os.environ["PROGRAM"]], env=os.environ | settings,
-                               stdout=subprocess.PIPE, stderr=open("server.log", "a"))
-    assert process.stdout.readline(), log()
-    return process
-
-
 def log_in(name):
     return call("", "POST", "/login", {"name": f"{name}@example.com", "password": PASSWORD})["token"]
 
 
-def new_lab(name):
-    path = "/labs/" + call(staff, "POST", "/labs", {"name": name})["id"]
-    seen = len(log())
-    call(staff, "POST", f"{path}/managers", {"email": f"{name}@example.com"})
-    code = wait_for(lambda: re.search(r"Code: ([\w.-]+)", log()[seen:]))[1]
-    call("", "POST", "/password", {"code": code, "password": PASSWORD})
-    return log_in(name), path
+def in_parallel(request, items):
+    with ThreadPoolExecutor(8) as pool:
+        return list(pool.map(request, items))
 
+
+def register(standard, first):
+    call(staff, "POST", "/standards",
+         {"id": standard, "name": "Reference", "unit": "V", "certificate": first})
+
+
+def upload(standard, sent):
+    call(staff, "POST", f"/standards/{standard}/certificates", sent)
+
+
+# A finished recheck: its reply, the rows of its download, and all that was mailed since its upload.
+Recheck = namedtuple("Recheck", "counts rows mail")
+
+
+class Lab:
+    """A new lab, whose manager has its name and has logged in."""
+
+    def __init__(self, name):
+        self.path = "/labs/" + call(staff, "POST", "/labs", {"name": name})["id"]
+        seen = len(log())
+        call(staff, "POST", f"{self.path}/managers", {"email": f"{name}@example.com"})
+        code = wait_for(lambda: re.search(r"Code: ([\w.-]+)", log()[seen:]))[1]
+        call("", "POST", "/password", {"code": code, "password": PASSWORD})
+        self.token = log_in(name)
+
+    def call(self, method, path, body=None, **options):
+        return call(self.token, method, self.path + path, body, **options)
+
+    def save(self, lines):
+        def save_one(id):
+            self.call("PUT", f"/lines/{id}", lines[id])
+
+        in_parallel(save_one, lines)
+
+    def all_lines(self):
+        page = {"next": ""}
+        while page.get("next") is not None:
+            page = self.call("GET", f"/lines?limit=200&from={page['next']}")
+            yield from page["items"]
+
+    def newest_recheck(self):
+        return self.call("GET", "/rechecks")["items"][0]
+
+    def recheck(self, standard, sent, meanwhile=lambda: None):
+        """Uploads a certificate, calls `meanwhile`, and waits for the recheck and its mail."""
+        seen = len(log())
+        upload(standard, sent)
+        meanwhile()
+        wait_for(lambda: self.newest_recheck()["finished_at"])
+        counts = self.newest_recheck()
+        link = f"/rechecks/{counts['id']}/lines.csv"
+        wait_for(lambda: self.path + link in log()[seen:])
+        rows = list(csv.DictReader(io.StringIO(self.call("GET", link))))
+        return Recheck(counts, rows, mail_since(seen))
+
+
+# Certificates and lines to send.
 
 def certificate(number, uncertainty):
     return {"number": number, "calibrated_on": "2020-01-01", "standard_uncertainty": uncertainty,
@@ -119,6 +180,8 @@ def line_with_points(is_largest):
         for row in rng.sample(rows, len(rows))]}
 
 
+# A model of the arithmetic, in exact fractions.
+
 def terms_of(line, current):
     """Returns the variance and the degrees of freedom of each contribution."""
     points = {point["point"]: point for point in current.get("points", [])}
@@ -154,152 +217,152 @@ def check(row, line, current):
     assert row["flagged"] == str(expanded > 200).lower(), row
 
 
-def newest_recheck(token, path):
-    return call(token, "GET", f"{path}/rechecks")["items"][0]
-
-
-def all_lines(token, path):
-    page = {"next": ""}
-    while page.get("next") is not None:
-        page = call(token, "GET", f"{path}/lines?limit=200&from={page['next']}")
-        yield from page["items"]
-
-
-def recheck_points(token, path, sent):
-    """Uploads a certificate, and returns the rows of its download and what was mailed meanwhile."""
-    seen = len(log())
-    call(staff, "POST", f"/standards/{CAL}/certificates", sent)
-    wait_for(lambda: newest_recheck(token, path)["finished_at"])
-    link = f"{path}/rechecks/{newest_recheck(token, path)['id']}/lines.csv"
-    wait_for(lambda: link in log()[seen:])
-    return list(csv.DictReader(io.StringIO(call(token, "GET", link)))), mail_since(seen)
-
-
-def report(step):
-    print(f"{time.monotonic() - began:5.1f} s  {step}", flush=True)
-
-
-began = time.monotonic()
-server = start()
-try:
-    staff = log_in("staff")
-    call(staff, "POST", "/standards",
-         {"id": "zener", "name": "Zener", "unit": "V", "certificate": certificate("C-1", "1")})
-    (ann, large), (bo, small) = new_lab("ann"), new_lab("bo")
-    lines = {f"line-{i:05}": new_line(i < LARGEST_LINES) for i in range(LINES)}
-    with ThreadPoolExecutor(8) as pool:
-        list(pool.map(lambda id: call(ann, "PUT", f"{large}/lines/{id}", lines[id]) and None, lines))
-    call(ann, "PUT", f"{large}/lines/one-more", new_line(False), status=[409])
-    call(bo, "PUT", f"{small}/lines/only", new_line(False))
-    assert call(ann, "GET", f"{large}/lines?limit=200")["next"]
-    report("saved the lines")
-
-    current = certificate("C-2", "7.5")
-    call(staff, "POST", "/standards/zener/certificates", current)
-    wait_for(lambda: newest_recheck(bo, small)["finished_at"])
-    done = newest_recheck(ann, large)["recomputed"]
-    report(f"the small lab finished, with {done} of the large lab's lines done")
-
-    server.kill()
-    server.wait()
-    server = start()
-    report("restarted")
-    wait_for(lambda: newest_recheck(ann, large)["finished_at"])
-    recheck = newest_recheck(ann, large)
-    wait_for(lambda: f"ann: {recheck['flagged']} lines over" in log().replace(",", ""))
-    report("the large lab finished, and was mailed")
-
-    sheet = call(ann, "GET", f"{large}/rechecks/{recheck['id']}/lines.csv")
-    report("downloaded")
-    rows = list(csv.DictReader(io.StringIO(sheet)))
+def check_download(rows, lines, current, largest):
+    """The model is slow on the largest budgets, so `largest` says how many of those to check."""
     assert [row["line"] for row in rows] == list(lines)
-    assert all(row["changed_standards"] == "zener" for row in rows)
-    assert recheck["flagged"] == sum(row["flagged"] == "true" for row in rows)
-    for row in rows[:LARGEST_LINES][:100] + rows[LARGEST_LINES:]:
+    for row in rows[:LARGEST_LINES][:largest] + rows[LARGEST_LINES:]:
         check(row, lines[row["line"]], current)
 
-    seen = len(log())
+
+# The stories.
+
+def fill_a_lab(lab):
+    lines = {f"line-{i:05}": new_line(i < LARGEST_LINES) for i in range(LINES)}
+    lab.save(lines)
+    lab.call("PUT", "/lines/one-more", new_line(False), status=[409])
+    assert lab.call("GET", "/lines?limit=200")["next"]
+    report("saved the lines")
+    return lines
+
+
+def kill_during_a_recheck(large, lines):
+    """Returns the rows of the download."""
+    small = Lab("bo")
+    small.save({"only": new_line(False)})
+
+    def kill_once_the_small_lab_is_done():
+        wait_for(lambda: small.newest_recheck()["finished_at"])
+        done = large.newest_recheck()["recomputed"]
+        report(f"the small lab finished, with {done} of the large lab's lines done")
+        server.kill()
+        server.wait()
+        start()
+        report("restarted")
+
+    current = certificate("C-2", "7.5")
+    counts, rows, mail = large.recheck("zener", current, kill_once_the_small_lab_is_done)
+    report("the large lab finished, was mailed, and downloaded its recheck")
+    assert f"ann: {counts['flagged']} lines over" in mail.replace(",", "")
+    assert all(row["changed_standards"] == "zener" for row in rows)
+    assert counts["flagged"] == sum(row["flagged"] == "true" for row in rows)
+    check_download(rows, lines, current, largest=100)
+    return rows
+
+
+def correct_the_certificate(lab):
     correction = certificate("C-2a", "0.75") | {"calibrated_on": "2019-01-01", "replaces": "C-2"}
-    call(staff, "POST", "/standards/zener/certificates", correction)
-    link = f"{large}/rechecks/{newest_recheck(ann, large)['id']}/lines.csv"
-    wait_for(lambda: link in log()[seen:])
-    rows = list(csv.DictReader(io.StringIO(call(ann, "GET", link))))
+    _, rows, mail = lab.recheck("zener", correction)
     flagged = [row["line"] for row in rows if row["flagged"] == "true"]
     cleared = [row["line"] for row in rows
                if (row["previously_flagged"], row["flagged"]) == ("true", "false")]
-    mailed = re.findall(r'"- (line-\d+):.*\n.* (exceeds|is within) ', mail_since(seen))
+    mailed = re.findall(r'"- (line-\d+):.*\n.* (exceeds|is within) ', mail)
     assert cleared
     assert mailed == [(id, "exceeds") for id in flagged] + [(id, "is within") for id in cleared]
     report(f"a correction cleared {len(cleared)} lines, and they were mailed")
 
-    # From the last line back, so that most go from ahead of the recheck to behind it.
+
+def rename_during_a_recheck(lab, earlier_rows):
+    """C-3 has C-2's numbers, so each line should get its result in `earlier_rows` again."""
+    old_ids = [row["line"] for row in earlier_rows]
+    waiting = []
+
     def rename(id):
-        return call(ann, "POST", f"{large}/lines/{id}/rename", {"id": id.rjust(64, "0")})["result"]
+        renamed = lab.call("POST", f"/lines/{id}/rename", {"id": id.rjust(64, "0")})
+        if renamed["result"]["awaits_recheck"]:
+            waiting.append(id)
 
-    call(staff, "POST", "/standards/zener/certificates", certificate("C-3", "7.5"))
-    with ThreadPoolExecutor(8) as pool:
-        waiting = sum(result["awaits_recheck"] for result in pool.map(rename, reversed(lines)))
+    # From the last line back, so that most go from ahead of the recheck to behind it.
+    _, rows, _ = lab.recheck("zener", certificate("C-3", "7.5"),
+                             lambda: in_parallel(rename, reversed(old_ids)))
     assert waiting
-    wait_for(lambda: newest_recheck(ann, large)["finished_at"])
-    link = f"{large}/rechecks/{newest_recheck(ann, large)['id']}/lines.csv"
-    rows = list(csv.DictReader(io.StringIO(call(ann, "GET", link))))
-    assert [row["line"] for row in rows] == list(lines)
-    assert [(line["id"], line["result"]["expanded_uncertainty"]) for line in all_lines(ann, large)] == [
-        (row["line"].rjust(64, "0"), row["expanded_uncertainty"])
-        for row in csv.DictReader(io.StringIO(sheet))]
-    wait_for(lambda: link in log())
-    report(f"renamed every line, {waiting} of them before a recheck had reached them")
+    assert [row["line"] for row in rows] == old_ids
+    assert [(line["id"], line["result"]["expanded_uncertainty"]) for line in lab.all_lines()] == [
+        (row["line"].rjust(64, "0"), row["expanded_uncertainty"]) for row in earlier_rows]
+    report(f"renamed every line, {len(waiting)} of them before a recheck had reached them")
 
-    seen = len(log())
-    call(staff, "POST", "/standards/zener/certificates", certificate_with_points("C-4", POINTS))
-    link = f"{large}/rechecks/{newest_recheck(ann, large)['id']}/lines.csv"
-    wait_for(lambda: link in log()[seen:])
-    rows = list(csv.DictReader(io.StringIO(call(ann, "GET", link))))
+
+def give_the_standard_points(lab):
+    _, rows, mail = lab.recheck("zener", certificate_with_points("C-4", POINTS))
     assert [(row["flagged"], row["missing_points"]) for row in rows] == [("", "zener")] * LINES
-    assert len(re.findall(r'"- 0+line-\d+:.*\n.*  Missing: zener', mail_since(seen))) == LINES
+    assert len(re.findall(r'"- 0+line-\d+:.*\n.*  Missing: zener', mail)) == LINES
     report("the standard gained points, and every line was mailed as unsupported")
 
-    call(staff, "POST", "/standards",
-         {"id": "cell", "name": "Cell", "unit": "V", "certificate": certificate("C-1", "1")})
-    di, path = new_lab("di")
+
+def appoint_a_manager_after_many_rechecks():
+    register("cell", certificate("C-1", "1"))
+    lab = Lab("di")
     budget = [{"name": "Cell", "sensitivity": 1, "standard": "cell"}]
-    call(di, "PUT", f"{path}/lines/only", new_line(False) | {"budget": budget})
-    [manager] = call(staff, "GET", f"{path}/managers")["items"]
-    call(staff, "DELETE", f"{path}/managers/{manager['id']}")
+    lab.save({"only": new_line(False) | {"budget": budget}})
+    [manager] = call(staff, "GET", f"{lab.path}/managers")["items"]
+    call(staff, "DELETE", f"{lab.path}/managers/{manager['id']}")
+
     seen = len(log())
     for i in range(UNTOLD):
-        call(staff, "POST", "/standards/cell/certificates", certificate(f"D-{i}", "500"))
-    call(staff, "POST", f"{path}/managers", {"email": manager["email"]})
-    wait_for(lambda: log()[seen:].count(f"{path}/rechecks/") >= UNTOLD)
+        upload("cell", certificate(f"D-{i}", "500"))
+    call(staff, "POST", f"{lab.path}/managers", {"email": manager["email"]})
+    wait_for(lambda: log()[seen:].count(f"{lab.path}/rechecks/") >= UNTOLD)
     mailed = re.findall(r"Standard cell has a new certificate, D-(\d+)", log()[seen:])
     assert sorted(map(int, mailed)) == list(range(UNTOLD))
     report(f"a new manager was mailed {UNTOLD} rechecks")
 
-    first = certificate_with_points("C-1", POINTS)
-    call(staff, "POST", "/standards",
-         {"id": CAL, "name": "Calibrator", "unit": "V", "certificate": first})
-    cy, path = new_lab("cy")
-    lines = {f"line-{i:05}": line_with_points(i < LARGEST_LINES) for i in range(POINT_LINES)}
-    with ThreadPoolExecutor(8) as pool:
-        list(pool.map(lambda id: call(cy, "PUT", f"{path}/lines/{id}", lines[id]) and None, lines))
-    current = certificate_with_points("C-2", POINTS)
-    rows, _ = recheck_points(cy, path, current)
-    assert [row["line"] for row in rows] == list(lines)
-    for row in rows[:LARGEST_LINES][:30] + rows[LARGEST_LINES:]:
-        check(row, lines[row["line"]], current)
-    report("rechecked printed forms and points")
 
-    rows, logged = recheck_points(cy, path, certificate_with_points("C-3", POINTS[150:]))
+def recheck_printed_forms_and_points(lab):
+    """Returns the lines that it saved."""
+    lines = {f"line-{i:05}": line_with_points(i < LARGEST_LINES) for i in range(POINT_LINES)}
+    lab.save(lines)
+    current = certificate_with_points("C-2", POINTS)
+    check_download(lab.recheck(CAL, current).rows, lines, current, largest=30)
+    report("rechecked printed forms and points")
+    return lines
+
+
+def drop_points(lab, lines):
+    counts, rows, mail = lab.recheck(CAL, certificate_with_points("C-3", POINTS[150:]))
     for row in rows:
         cited = [part["point"] for part in lines[row["line"]]["budget"] if "point" in part]
         assert row["missing_points"].split() == sorted(f"{CAL}/{id}" for id in cited if id < POINTS[150])
         assert (row["flagged"] == "") == (row["missing_points"] != "")
     unsupported = [row["line"] for row in rows if row["missing_points"]]
-    assert re.findall(r'"- (line-\d+):.*\n.*  Missing: ', logged) == unsupported
-    assert newest_recheck(cy, path)["unsupported"] == len(unsupported)
+    assert re.findall(r'"- (line-\d+):.*\n.*  Missing: ', mail) == unsupported
+    assert counts["unsupported"] == len(unsupported)
     report(f"dropped points left {len(unsupported)} lines unsupported, and they were mailed")
+
+
+def main():
+    global staff
+    staff = log_in("staff")
+
+    register("zener", certificate("C-1", "1"))
+    ann = Lab("ann")
+    plain_lines = fill_a_lab(ann)
+    first_rows = kill_during_a_recheck(ann, plain_lines)
+    correct_the_certificate(ann)
+    rename_during_a_recheck(ann, first_rows)
+    give_the_standard_points(ann)
+
+    appoint_a_manager_after_many_rechecks()
+
+    register(CAL, certificate_with_points("C-1", POINTS))
+    cy = Lab("cy")
+    point_lines = recheck_printed_forms_and_points(cy)
+    drop_points(cy, point_lines)
 
     server.terminate()
     assert server.wait(30) == 0
+
+
+start()
+try:
+    main()
 finally:
     server.kill()
