@@ -14,7 +14,7 @@ import ./scenes/helpers/steps {
 
 with scenarios
 
-// A customer is a lab with finished rechecks. The next two tests find each route by themselves.
+// A customer is a lab with finished rechecks.
 fn set_up_customer(name: Str) -> Customer {
   staff = log_in("staff")
   (manager, standard) = (new_lab(staff, name), "standard-{staff.get("/labs").int_at("items.size")}")

@@ -47,8 +47,10 @@ fn of_set(terms: [Term], set: Text) -> Share {
 
   var sum = fraction.zero(), freedom = StatedFreedom.infinite
   for at, term in terms {
-    // Both are those of the set's terms so far.
+    // The sum is that of the set's terms so far.
     invariant sum.value() == sum_in_set(terms[..at], set)
+
+    // The degrees of freedom are the fewest among them.
     invariant freedom == fewest_in_set(terms[..at], set)
 
     if term.set != set { continue }

@@ -22,8 +22,8 @@ pub State is saved_state.Stored {
       assessments: _,
       rechecks: _,
       findings: _,
-      // No rule that runs looks at these three, which only track work that's under way. The claims
-      // in walk.stet, notices.stet and deliveries.stet say how they change.
+      // No rule that runs looks at these three, which only keep track of walks and mail. The
+      // claims in walk.stet, notices.stet and deliveries.stet say how they change.
       renames: _,
       untold: _,
       rounds: _,

@@ -10,6 +10,8 @@ import ./helpers/steps {
 
 with scenarios
 
+const padding = 75
+
 // Saves three batches of lines, which a recheck has to go through before any whose id is a word.
 fn pad(lab: Manager, accredited: Str, budget: [Text]) {
   for i in 0..padding { _ = lab.save("{i}", accredited, budget) }
@@ -25,8 +27,6 @@ fn upload_together(staff: TestClient, uploads: [(Text, Text)]) {
   scenarios.set_disk_fault(:ok)
   wait(1m)
 }
-
-const padding = 75
 
 test "a recheck names the other standard whose new certificate took a line over" {
   with_server(() => {

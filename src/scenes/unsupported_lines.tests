@@ -218,11 +218,8 @@ test "a mail has all of a line's 100 missing points" {
   with_server(() => {
     staff = log_in("staff")
     ann = new_lab(staff, "ann")
-    _ = add_standard_with(
-      staff,
-      "cal",
-      certificate("C-1", at_points(ids.map(id => point(id, plain("1"))))),
-    )
+    points = ids.map(id => point(id, plain("1")))
+    _ = add_standard_with(staff, "cal", certificate("C-1", at_points(points)))
     saved = ann.save("a", "200", ids.reversed().map(id => cites_point("cal", id)))
     expect result_of(saved) == "100.000 infinite 2.00 200 false"
     expect mail_after_upload(staff, "cal", calibrator("C-2", "1", none)).listing.last()

@@ -17,9 +17,8 @@ pub fn add_set_and_cell(staff: TestClient) {
   weights =
     certificate("C-1", at_points([point("100g", plain("1", "10")), point("200g", plain("2"))]))
   expect add_standard_with(staff, "set", weights).status() == 201
-  expect add_standard_with(staff, "cell", certificate("C-1", expanded("4.5", "2.13", "20")))
-      .status()
-    == 201
+  printed = certificate("C-1", expanded("4.5", "2.13", "20"))
+  expect add_standard_with(staff, "cell", printed).status() == 201
 }
 
 // The calibrator's certificate, with expanded uncertainties at 1V and 10V, and maybe a standard one
